@@ -1,0 +1,37 @@
+# Notes
+
+## Open questions
+The brief is silent on these, so each was decided as it says here.
+
+- **May the operator enter a lower output or a weaker wire than is already connected?** Yes, since the river falls in the dry season whatever the app says. The overloaded hours are then shown in red, and nothing more is offered in them. It's refused if an open offer would no longer fit, until that offer is withdrawn.
+- **May an offer move someone to hours that they didn't ask for?** No. An offer has all or some of the hours that were asked for, at the full power. To suggest others, the operator turns the request down with a message.
+- **May an operator make an offer on their own request?** Yes, since a village may have only one. The request's history says who made it.
+
+## Rules that always hold
+1. No offer overloads the turbine, or any wire on the way to its pole, in any hour. Exactly reaching a limit is allowed.
+2. An open offer counts as load until it expires or is answered or withdrawn, so two applicants are never promised the same spare power.
+3. Only the applicant can accept an offer. They get exactly what was offered, and only before it expires.
+4. Only an operator makes an offer, and only of hours that were asked for.
+5. An offer stands until its deadline, unless the applicant declines it or an operator withdraws it.
+6. Nobody applies in someone else's name, and only the applicant can change a request, while it's waiting.
+7. Only an operator changes the turbine or the line, or records or ends a connection.
+8. Every pole has one way back to the turbine, and a pole that's in use isn't removed.
+9. A request's history is never changed.
+10. A villager never sees another's request, phone number or messages.
+
+## Who may do what
+- **A visitor** can only join or sign in.
+- **A villager** sees the line and its load hour by hour, as totals with no names. At a pole with one house, that total is the house's. They apply, and see, change, cancel, accept and decline their own requests.
+- **An operator** can do all that too, and sees every request. They enter the line, make and withdraw offers, turn requests down, record connections that were there before the app, and disconnect any. They also invite and disable villagers.
+- **An admin** is an operator who can also give roles.
+
+## Other rules
+- A load draws its full watts for the whole of each of its hours, every day. Losses in the wires aren't counted.
+- A request holds no power while it waits. The desk lists the oldest first, but the operator may answer in any order.
+- A villager can have 5 requests waiting at once.
+- An offer is open for 1 to 30 days, as the operator chooses. Its applicant is told by email.
+- A withdrawn offer's request goes back to waiting. One that has expired or was declined is closed, and the villager can apply again.
+- Turning a request down, withdrawing an offer and disconnecting each need a reason, which the applicant sees.
+- A connection that the operator records has to fit, as an offer does.
+- No two poles have the same name. A pole can be moved to another branch, with all that it feeds.
+- Disabling an account leaves its requests and connections as they are.
