@@ -1,0 +1,51 @@
+// The turbine, and the branching line of poles that it feeds.
+import ../share/stretches { turbine }
+import ../share/watts { Output, Watts }
+
+pub type PoleName = Text
+  where not it.is_blank() and it.char_count() <= 40, "Enter a name of up to 40 characters."
+
+// `wire_watts` is what the wire from `fed_from` to this pole can carry.
+pub data Pole { name: PoleName, fed_from: Int, wire_watts: Watts }
+
+pub data Line { output: Output, poles: Map<Int, Pole> }
+
+// The most that a stretch can carry. One that isn't there can carry nothing.
+pub fn Line.limit(self, id: Int) -> Int {
+  claim if id == turbine { result == @output }
+  claim if id != turbine and @poles.get(id) is some(pole) { result == pole.wire_watts }
+
+  if id == turbine { @output } else { @poles.get(id)?.wire_watts else 0 }
+}
+
+pub fn Line.name(self, id: Int) -> Text {
+  if id == turbine { "Turbine" } else { @poles.get(id)?.name else "A pole that was removed" }
+}
+
+// The stretches that power passes through to reach a pole, from that pole back to the turbine. It's
+// empty if there's no such pole, or no way back.
+pub fn Line.route(self, id: Int) -> List<Int> {
+  // No stretch is skipped: each one is fed by the next.
+  claim result.is_empty() or (result[0] == id and result[result.size - 1] == turbine)
+  claim every i in 1..result.size { @poles.get(result[i - 1])?.fed_from == result[i] }
+
+  var route: List<Int> = [id], at = id
+  while at != turbine {
+    invariant route.size > 0 and route[0] == id and route[route.size - 1] == at
+    invariant every i in 1..route.size { @poles.get(route[i - 1])?.fed_from == route[i] }
+
+    pole = @poles.get(at) else return []
+    if route.size > @poles.size { return [] }  // It's going round a loop.
+    at = pole.fed_from
+    route.push(at)
+  }
+
+  route
+}
+
+// Every stretch, starting with the turbine. Each pole is followed by the branches that it feeds.
+pub fn Line.in_order(self) -> List<Int> {
+  var ids = @poles.keys()
+  ids.push(turbine)
+  ids.sorted_by(id => @route(id).reversed())
+}
