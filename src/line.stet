@@ -43,6 +43,8 @@ pub fn Line.route(self, id: Int) -> List<Int> {
   route
 }
 
+pub fn Line.is_joined_up(self) -> Bool { @poles.all((id, _) => not @route(id).is_empty()) }
+
 // Every stretch, starting with the turbine. Each pole is followed by the branches that it feeds.
 pub fn Line.in_order(self) -> List<Int> {
   var ids = @poles.keys()

@@ -16,6 +16,7 @@ pub type State {
   pub names: store.Table<Text, UserName> = store.Table(),
   pub output: Output = 0,
   pub poles: store.Table<Int, Pole> = store.Table(),
+  pub last_pole_id: Int = 0,
 }
 
 pub fn State.line(self) -> Line { Line { output: @output, poles: @poles.all().to_map() } }
@@ -43,12 +44,24 @@ pub State is saved_state.Stored {
   // This runs after every change, whichever mutation, job or sign-up made it. If a rule is broken,
   // nothing is saved.
   fn rules(before: State, after: State, edit tx: saved_state.Tx) {
-    State { names, output: _, poles: _ } = after
+    State { names, output, poles, last_pole_id: _ } = after
+    is_operator = tx.role >= Role.operator.rank()
 
     only_own_name = names.all_changes(before.names, (member_id, _, _) => member_id == tx.user_id)
-    tx.guard_rule(
-      "only an operator can set someone else's name",
-      only_own_name or tx.role >= Role.operator.rank(),
+    tx.guard_rule("only an operator can set someone else's name", only_own_name or is_operator)
+
+    is_same_line = output == before.output and poles.all_changes(before.poles, (_, _, _) => false)
+    kept_line =
+      tx.keeps_rule("only an operator changes the turbine or the line", is_operator or is_same_line)
+    proved require kept_line
+  }
+
+  // These run after every change too, and a new release tests them on all the rows that it finds.
+  fn invariants(before: State, after: State, edit checks: saved_state.Checks) {
+    has_same_poles = after.poles.all_changes(before.poles, (_, _, _) => false)
+    checks.guard_rule(
+      "every pole has a way back to the turbine",
+      has_same_poles or after.line().is_joined_up(),
     )
   }
 }

@@ -1,0 +1,72 @@
+// How an operator enters the turbine's output and the line of poles.
+import calls { Edit, Seen }
+import unicode
+import server/backend { Staff }
+import ../share/watts { Output, Watts }
+import ./line { Pole }
+import ./state { State }
+
+pub type PoleName = line.PoleName
+
+// A pole, as its form has it.
+pub data Wiring { name: PoleName, fed_from: Int, wire_watts: Watts }
+
+fn Wiring.new(pole: Pole) -> Wiring {
+  Wiring { name: pole.name, fed_from: pole.fed_from, wire_watts: pole.wire_watts }
+}
+
+export mutation set_output(_: Staff, edit db: State, output: Edit<Output>) -> Output {
+  db.output = output.over(db.output)
+  db.output
+}
+
+// Returns the new pole's id.
+export mutation add(_: Staff, edit db: State, wiring: Wiring) -> Int {
+  db.last_pole_id += 1
+  id = db.last_pole_id
+  save(edit db, id, wiring)
+  id
+}
+
+export mutation change(_: Staff, edit db: State, id: Int, change: Edit<Wiring>) -> Wiring {
+  wiring = change.over(Wiring(saved_pole(db, id)))
+  save(edit db, id, wiring)
+  wiring
+}
+
+export mutation remove(_: Staff, edit db: State, id: Int, seen: Seen<Wiring>) {
+  pole = saved_pole(db, id)
+  seen.check_unchanged(Wiring(pole))
+  if db.poles.all().values().first_where(other => other.fed_from == id) is some(next) {
+    fail calls.invalid("{pole.name} feeds {next.name}. Move or remove that pole first.")
+  }
+
+  db.poles.remove(id)
+}
+
+fn saved_pole(db: State, id: Int) -> Pole {
+  db.poles.get(id) else fail calls.not_found("That pole has been removed.")
+}
+
+fn save(edit db: State, id: Int, wiring: Wiring) {
+  Wiring { name, fed_from, wire_watts } = wiring
+  check_name_is_free(db, id, name)
+  feed = db.line().route(fed_from)
+  if feed.is_empty() {
+    fail calls.invalid("That pole is no longer on the line. Choose another.", field: "fed_from")
+  }
+
+  if feed.has(id) {
+    fail calls.invalid("A pole can't be fed by itself, or by one that it feeds.", field: "fed_from")
+  }
+
+  db.poles.put(id, Pole { name, fed_from, wire_watts })
+}
+
+// Villagers choose their pole by its name.
+fn check_name_is_free(db: State, id: Int, name: Str) {
+  (whole, wanted) = (db.line(), unicode.name_key(name))
+  if whole.in_order().any(other => other != id and unicode.name_key(whole.name(other)) == wanted) {
+    fail calls.invalid("That name is already on the line. Choose another.", field: "name")
+  }
+}

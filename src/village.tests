@@ -1,0 +1,49 @@
+// The village that most scenes begin with, and the calls that set it up.
+//
+//     Turbine (10,000 W) ─┬─ Bazaar (6,000 W) ─┬─ Mill (4,000 W)
+//                         │                    └─ School (3,000 W)
+//                         └─ Ridge (5,000 W)
+import calls { Edit }
+import server/scenarios { TestClient }
+import ../share/stretches { Stretch, turbine }
+import ./account { signed_in }
+import ./poles { Wiring }
+import ./supply
+
+pub const bazaar = 1
+pub const mill = 2
+pub const school = 3
+pub const ridge = 4
+
+// Returns the operator who entered it.
+pub fn set_up_village() -> TestClient {
+  operator = signed_in("admin")
+  set_output(operator, 10_000)
+  _ = add_pole(operator, "Bazaar", turbine, 6_000)
+  _ = add_pole(operator, "Mill", bazaar, 4_000)
+  _ = add_pole(operator, "School", bazaar, 3_000)
+  _ = add_pole(operator, "Ridge", turbine, 5_000)
+  operator
+}
+
+pub fn stretch(client: TestClient, id: Int) -> Stretch {
+  client.send(Server.supply.stretches()).first_where(it => it.id == id) else panic("no such pole")
+}
+
+pub fn wiring_of(client: TestClient, id: Int) -> Wiring {
+  pole = stretch(client, id)
+  Wiring { name: pole.name, fed_from: pole.route[1], wire_watts: pole.limit }
+}
+
+pub fn set_output(operator: TestClient, watts: Int) {
+  _ = operator.send(Server.poles.set_output(Edit.of(stretch(operator, turbine).limit, watts)))
+}
+
+pub fn add_pole(operator: TestClient, name: Str, fed_from: Int, wire_watts: Int) -> Int {
+  operator.send(Server.poles.add(Wiring { name, fed_from, wire_watts }))
+}
+
+pub fn rewire(operator: TestClient, id: Int, fed_from: Int, wire_watts: Int) {
+  was = wiring_of(operator, id)
+  _ = operator.send(Server.poles.change(id, Edit.of(was, Wiring { ..was, fed_from, wire_watts })))
+}
