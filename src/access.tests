@@ -1,15 +1,18 @@
+import calls { Edit }
 import server/access_test { Customer }
-import server/scenarios { anonymous }
+import server/scenarios { TestClient, anonymous }
 import server/two_worlds
 import ./account { joined, signed_in }
+import ./applying { Application }
 import ./main { play }
 import ./people { invited }
+import ./village { application, apply, case_of, mill, ridge, set_up_village }
 
 // This fails if a user can see or change what's another's, or use what's only for staff. It finds
 // each export by itself, so only what's meant to be shared is listed.
 test "each route keeps users apart" with scenarios {
   set_time_limit(5m)
-  access_test.run(play, set_up_users, [
+  access_test.run(play_in_village, set_up_users, [
     :shared("/_calls/account/join"),
     :shared("/_calls/reset/*"),
     :shared("/_calls/supply/stretches"),
@@ -31,11 +34,31 @@ test "only staff can tell what a member's email address is" with scenarios {
   })
 }
 
+test "a villager can't tell what a neighbor has applied for" with scenarios {
+  set_time_limit(5m)
+  two_worlds.run(play, worlds => {
+    (_, sita, hari) = (set_up_village(), joined("sita"), joined("hari"))
+    _ = worlds.secretly_either(
+      owner: sita,
+      outsiders: [hari, anonymous()],
+      () => sita.post_call(Server.applying.apply(application(mill, 100, [6], title: "Lights"))),
+      () => sita.post_call(Server.applying.apply(application(ridge, 900, [7], title: "Heater"))),
+    )
+  })
+}
+
 // List what a lower role may use after `except`, so that a route that's added later is refused too.
 const only_for_admins = """
   /_calls/people/* except /_calls/people/list /_calls/people/invite /_calls/people/withdraw
   /_calls/people/set_disabled
   """
+
+fn play_in_village(scene: fn()) {
+  play(() => {
+    _ = set_up_village()
+    scene()
+  })
+}
 
 // This is called for each of two users, on one server. If the test can't make an export work, it
 // prints a line to add here, and a release waits for that.
@@ -44,6 +67,7 @@ fn set_up_users(name: Str) -> Customer {
   expect signed_out.post("/_calls/sign_out", "").status() == 204
   ((clerk, _), (leaver, leaver_id)) =
     (invited("clerk-{name}", :operator), invited("left-{name}", :operator))
+  add_requests(user, name)
   Customer {
     people: [user],
     staff: [copy admin, copy clerk],  // They may see every user's data.
@@ -51,4 +75,13 @@ fn set_up_users(name: Str) -> Customer {
     refused: [(signed_out, "/_calls/account/my_name"), (clerk, only_for_admins)],
     leavers: [(leaver, admin.new_call(Server.people.set_disabled(leaver_id, true)))],
   }
+}
+
+fn add_requests(villager: TestClient, name: Str) {
+  asked = application(mill, 100, [6, 7], title: "{name}'s huller")
+  id = villager.send(Server.applying.apply(asked))
+  _ = villager.send(Server.applying.change(id, Edit.of(asked, Application {
+    ..asked,
+    note: "Ask for {name}",
+  })))
 }

@@ -41,6 +41,10 @@ export mutation remove(_: Staff, edit db: State, id: Int, seen: Seen<Wiring>) {
     fail calls.invalid("{pole.name} feeds {next.name}. Move or remove that pole first.")
   }
 
+  if db.is_pole_in_use(id) {
+    fail calls.invalid("{pole.name} has connections or open requests. Close those first.")
+  }
+
   db.poles.remove(id)
 }
 

@@ -1,11 +1,14 @@
 // What the server saves, and the rules that it follows. Rows are held in memory, and each change is
 // synced to a log on disk before the reply is sent.
 import server/members
-import server/saved_state
+import server/private_rows { Private }
+import server/saved_state { Tx }
 import server/store
 import ../share/watts { Output }
 import ./line { Line, Pole }
+import ./request { Deed, Event, Message, Particulars, Request }
 import ./roles { Role }
+import ./steps
 
 // A form shows the message that follows each `where`.
 pub type UserName = Text
@@ -17,9 +20,55 @@ pub type State {
   pub output: Output = 0,
   pub poles: store.Table<Int, Pole> = store.Table(),
   pub last_pole_id: Int = 0,
+
+  // These three go by a request's id.
+  pub requests: store.Table<Text, Request, store.InMemory, RequestIndexes> = store.Table(),
+  pub particulars: store.Table<Text, Private<Particulars>> = store.Table(),
+  pub history: store.Table<(Text, Text), Private<Event>> = store.Table(),
+}
+
+pub data RequestIndexes { applicant: store.Index<Text> }
+
+pub RequestIndexes is store.Indexes<Text, Request> {
+  fn add_keys(edit self, _id: Text, saved: Request) {
+    if saved.applicant_id is some(applicant_id) { @applicant.add(applicant_id) }
+  }
 }
 
 pub fn State.line(self) -> Line { Line { output: @output, poles: @poles.all().to_map() } }
+
+pub fn State.is_pole_in_use(self, id: Int) -> Bool {
+  @requests.all().values().any(saved => saved.pole == id and saved.is_open())
+}
+
+pub fn State.add_request(edit self, edit tx: Tx, id: Str, take added: Request, deed: Deed) {
+  @add_to_history(edit tx, id, added, deed, "")
+  @requests.insert(id, added)
+}
+
+pub fn State.save_request(
+  edit self,
+  edit tx: Tx,
+  id: Str,
+  take edited: Request,
+  deed: Deed,
+  message: Message = "",
+) {
+  @add_to_history(edit tx, id, edited, deed, message)
+  @requests.put(id, edited)
+}
+
+fn State.add_to_history(
+  edit self,
+  edit tx: Tx,
+  id: Str,
+  saved: Request,
+  deed: Deed,
+  message: Message,
+) {
+  event = Event { at: tx.now, by_id: tx.user_id, deed, status: saved.status, message }
+  @history.insert((id, tx.new_id()), Private(saved.owner(), event))
+}
 
 pub State is store.Tables
 
@@ -43,8 +92,8 @@ pub State is saved_state.Stored {
 
   // This runs after every change, whichever mutation, job or sign-up made it. If a rule is broken,
   // nothing is saved.
-  fn rules(before: State, after: State, edit tx: saved_state.Tx) {
-    State { names, output, poles, last_pole_id: _ } = after
+  fn rules(before: State, after: State, edit tx: Tx) {
+    State { names, output, poles, last_pole_id: _, requests, particulars, history } = after
     is_operator = tx.role >= Role.operator.rank()
 
     only_own_name = names.all_changes(before.names, (member_id, _, _) => member_id == tx.user_id)
@@ -54,6 +103,21 @@ pub State is saved_state.Stored {
     kept_line =
       tx.keeps_rule("only an operator changes the turbine or the line", is_operator or is_same_line)
     proved require kept_line
+
+    only_own_requests = requests.all_changes(before.requests, (_, was, now) => {
+      steps.is_asked_by_applicant(was, now, tx.user_id)
+    })
+
+    kept_requests = tx.keeps_rule("only the applicant says what they ask for", only_own_requests)
+    proved require kept_requests
+
+    only_own_particulars =
+      particulars.all_old_rows(before.particulars, row => row.owner == tx.user_id)
+    tx.guard_rule("only the applicant can reword a request", only_own_particulars)
+
+    history_is_fixed = history.all_old_rows(before.history, _ => false)
+    kept_history = tx.keeps_rule("a request's history is never changed", history_is_fixed)
+    proved require kept_history
   }
 
   // These run after every change too, and a new release tests them on all the rows that it finds.
@@ -63,5 +127,15 @@ pub State is saved_state.Stored {
       "every pole has a way back to the turbine",
       has_same_poles or after.line().is_joined_up(),
     )
+
+    is_on_a_pole = after.requests.all_changes(before.requests, (_, _, now) => {
+      if now is some(saved) and saved.is_open() { after.poles.has(saved.pole) } else { true }
+    })
+
+    keeps_used_poles = after.poles.all_changes(before.poles, (id, _, now) => {
+      now is not none or not after.is_pole_in_use(id)
+    })
+
+    checks.guard_rule("an open request's pole is on the line", is_on_a_pole and keeps_used_poles)
   }
 }

@@ -1,12 +1,32 @@
 // These tests break each rule on purpose. The mutations never do, so nothing else would notice if a
 // rule were weakened or removed.
+import ../share/status { Status }
 
 // The turbine gives 1,000 W. It feeds pole 1 by a wire of 600 W, and that feeds pole 2 by 800 W.
 fn sample() -> State {
   var village = State { output: 1_000 }
   put_pole(edit village, 1, fed_from: 0, wire_watts: 600)
   put_pole(edit village, 2, fed_from: 1, wire_watts: 800)
+  village.requests.insert("waiting", request_by("sita", :waiting))
+  village.particulars.insert("waiting", particulars("Lights"))
+  village.history.insert(("waiting", "1"), Private("sita", Event {
+    at: Moment.epoch(),
+    by_id: "sita",
+    deed: :applied,
+    status: :waiting,
+    message: "",
+  }))
+
   village
+}
+
+// It asks for 200 W at pole 2, from 6 pm to 8 pm.
+fn request_by(take applicant_id: Text?, take status: Status) -> Request {
+  Request { applicant_id, pole: 2, watts: 200, wanted: [18, 19], status, made: Moment.epoch() }
+}
+
+fn particulars(title: Str) -> Private<Particulars> {
+  Private("sita", Particulars { title, purpose: :home, phone: "", note: "" })
 }
 
 fn put_pole(edit db: State, id: Int, fed_from: Int = 0, wire_watts: Int = 100) {
@@ -39,4 +59,34 @@ test "every pole has a way back to the turbine" {
   expect broken_rule("ram", db => put_pole(edit db, 1, fed_from: each(1, 2, 9)))
     .contains("way back")
   expect broken_rule("ram", db => db.poles.remove(1)).contains("way back")
+}
+
+test "only the applicant says what they ask for" {
+  (sitas, rule) = (request_by("sita", :waiting), "only the applicant says")
+  expect broken_rule("sita", db => db.requests.put("new", sitas)) == ""
+  expect broken_rule(each("hari", "ram"), db => db.requests.put("new", sitas)).contains(rule)
+
+  edited = each(
+    Request { ..sitas, watts: 1 },
+    Request { ..sitas, pole: 1 },
+    Request { ..sitas, wanted: [3] },
+  )
+  expect broken_rule("sita", db => db.requests.put("waiting", edited)) == ""
+  expect broken_rule("ram", db => db.requests.put("waiting", edited)).contains(rule)
+  expect broken_rule("hari", db => db.requests.put("waiting", request_by("hari", :waiting)))
+    .contains(rule)
+  expect broken_rule("sita", db => db.requests.remove("waiting")).contains(rule)
+}
+
+test "only the applicant can reword a request, and nobody can change its history" {
+  expect broken_rule("sita", db => db.particulars.put("waiting", particulars("TV"))) == ""
+  expect broken_rule("ram", db => db.particulars.put("waiting", particulars("TV")))
+    .contains("reword")
+  expect broken_rule("ram", db => db.history.remove(("waiting", "1"))).contains("history")
+}
+
+test "an open request's pole is on the line" {
+  adrift = Request { ..request_by("sita", :waiting), pole: 9 }
+  expect broken_rule("sita", db => db.requests.put("new", adrift)).contains("pole is on the line")
+  expect broken_rule("ram", db => db.poles.remove(2)).contains("pole is on the line")
 }

@@ -7,7 +7,9 @@ import calls { Edit }
 import server/scenarios { TestClient }
 import ../share/stretches { Stretch, turbine }
 import ./account { signed_in }
+import ./applying { Application }
 import ./poles { Wiring }
+import ./requests { Case }
 import ./supply
 
 pub const bazaar = 1
@@ -46,4 +48,17 @@ pub fn add_pole(operator: TestClient, name: Str, fed_from: Int, wire_watts: Int)
 pub fn rewire(operator: TestClient, id: Int, fed_from: Int, wire_watts: Int) {
   was = wiring_of(operator, id)
   _ = operator.send(Server.poles.change(id, Edit.of(was, Wiring { ..was, fed_from, wire_watts })))
+}
+
+pub fn application(pole: Int, watts: Int, hours: [Int], title: Str = "Rice huller") -> Application {
+  Application { purpose: :mill, title, pole, watts, hours }
+}
+
+// Returns the request's id.
+pub fn apply(villager: TestClient, pole: Int, watts: Int, hours: [Int]) -> Text {
+  villager.send(Server.applying.apply(application(pole, watts, hours)))
+}
+
+pub fn case_of(client: TestClient, id: Str) -> Case {
+  client.send(Server.requests.one(id)).listed.case
 }

@@ -1,0 +1,36 @@
+// Where a request for power stands.
+//
+//     waiting ⇄ offered → connected, and from any of those to closed
+import ./hours { Hours }
+
+pub data Offer { hours: Hours, expires: Moment }
+
+pub type Ending = canceled | turned_down | declined | expired | disconnected
+pub type Status = waiting | offered(Offer) | connected(Hours) | closed(Ending)
+
+// The hours in which a request counts as load.
+pub fn Status.held_hours(self) -> List<Int> {
+  // An open offer holds its power just as a connection does, and nothing else holds any.
+  claim match self {
+    :offered(offer) => result == offer.hours
+    :connected(hours) => result == hours
+    :waiting | :closed(_) => result.is_empty()
+  }
+
+  match self {
+    :offered(Offer { hours, .. }) | :connected(hours) => hours
+    else => []
+  }
+}
+
+// Says so in a sentence, as for someone who tried to do what can no longer be done.
+pub table Status.sentence(self) -> Str {
+  :waiting               => "This request is waiting for an offer."
+  :offered(_)            => "This request has an open offer."
+  :connected(_)          => "This request is already connected."
+  :closed(:canceled)     => "This request was canceled."
+  :closed(:turned_down)  => "This request was turned down."
+  :closed(:declined)     => "This offer was declined."
+  :closed(:expired)      => "This offer has expired, and its power is free for others."
+  :closed(:disconnected) => "This connection has ended."
+}

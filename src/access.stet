@@ -1,0 +1,45 @@
+// Who may see and do what. Queries and mutations get their requests from these functions, and don't
+// test the user themselves. An export that only operators may call takes `Staff`.
+import calls
+import server/backend { Staff, User }
+import server/private_rows { Private }
+import ./request { Request }
+import ./roles { Role }
+import ./state { State }
+
+pub fn is_operator(user: User) -> Bool { user.role >= Role.operator.rank() }
+pub fn is_applicant(user: User, request: Request) -> Bool { request.applicant_id == user.id }
+
+// A villager can't tell someone else's request from one that doesn't exist.
+pub fn visible_request(db: State, user: User, id: Str) -> Request {
+  claim if succeeds {
+    result.applicant_id == user.id or user.role >= Role.operator.rank()
+  }
+
+  saved = db.requests.get(id) else fail missing()
+  if not is_applicant(user, saved) and not is_operator(user) { fail missing() }
+  saved
+}
+
+// A request for its applicant to change or answer. Even an operator can't do that for them.
+pub fn own_request(db: State, user: User, id: Str) -> Request {
+  saved = visible_request(db, user, id)
+  if not is_applicant(user, saved) { fail calls.forbidden("Only the applicant can do that.") }
+  saved
+}
+
+pub fn own_requests(db: State, user: User) -> List<(Text, Request)> {
+  db.requests.all_with_key(it => it.applicant, user.id).to_list()
+}
+
+// Returns none unless the user is the row's owner or an operator.
+pub fn open<T>(user: User, stored: Private<T>) -> read T? {
+  from stored
+
+  claim (result is not none) == (stored.owner == user.id or user.role >= Role.operator.rank())
+
+  if stored.owner != user.id and not is_operator(user) { return none }
+  stored.read(private_rows.read_as(stored.owner))
+}
+
+fn missing() -> calls.CallError { calls.not_found("There's no such request.") }

@@ -1,0 +1,102 @@
+// How a villager applies for power, and changes or cancels a request that's still waiting.
+import calls { Edit, Seen }
+import server/backend { Tx, User }
+import server/private_rows { Private }
+import ../share/hours { Hours, to_hours }
+import ../share/purpose { Purpose }
+import ../share/watts { Watts }
+import ./access
+import ./request { Particulars, Request }
+import ./state { State }
+
+pub type Title = request.Title
+pub type Phone = request.Phone
+pub type Message = request.Message
+
+// A request, as its form has it.
+pub data Application {
+  purpose: Purpose,
+  title: Title,
+  pole: Int,
+  watts: Watts,
+  hours: List<Int>,
+  phone: Phone = "",
+  note: Message = "",
+}
+
+// This keeps one person from burying the desk.
+const max_waiting = 5
+
+// Returns the new request's id. Hours that don't fit may be asked for, since waiting holds nothing.
+export mutation apply(user: User, edit db: State, edit tx: Tx, application: Application) -> Text {
+  waiting = access.own_requests(db, user).count(((_, saved)) => saved.status is :waiting)
+  if waiting >= max_waiting {
+    fail calls.invalid("You have {waiting} requests waiting. Cancel one, or wait for an answer.")
+  }
+
+  id = tx.new_id()
+  db.add_request(edit tx, id, application.to_request(db, user.id, tx.now), :applied)
+  db.particulars.put(id, Private(user.id, application.particulars()))
+  id
+}
+
+export mutation change(
+  user: User,
+  edit db: State,
+  edit tx: Tx,
+  id: Text,
+  change: Edit<Application>,
+) -> Application {
+  saved = access.own_request(db, user, id)
+  check_is_waiting(saved)
+  was = application_of(db, user, id, saved)
+  application = change.over(was)
+  if application == was { return was }
+
+  edited = application.to_request(db, user.id, saved.made)
+  db.save_request(edit tx, id, edited, :changed)
+  db.particulars.put(id, Private(user.id, application.particulars()))
+  Application { ..application, hours: edited.wanted }
+}
+
+export mutation cancel(user: User, edit db: State, edit tx: Tx, id: Text) {
+  saved = access.own_request(db, user, id)
+  check_is_waiting(saved)
+  db.save_request(edit tx, id, Request { ..saved, status: :closed(:canceled) }, :closed)
+}
+
+pub fn check_is_waiting(saved: Request) {
+  if saved.status is not :waiting { fail calls.invalid(saved.status.sentence()) }
+}
+
+pub fn checked_hours(chosen: [Int]) -> Hours {
+  to_hours(chosen) else fail calls.invalid("Choose at least one hour of the day.", field: "hours")
+}
+
+pub fn Application.to_request(self, db: State, take applicant_id: Text?, made: Moment) -> Request {
+  if not db.poles.has(@pole) {
+    fail calls.invalid("That pole is no longer on the line. Choose another.", field: "pole")
+  }
+
+  wanted = checked_hours(@hours)
+  Request { applicant_id, pole: @pole, watts: @watts, wanted, status: :waiting, made }
+}
+
+pub fn Application.particulars(self) -> Particulars {
+  Particulars { title: @title, purpose: @purpose, phone: @phone, note: @note }
+}
+
+pub fn application_of(db: State, user: User, id: Str, saved: Request) -> Application {
+  stored = db.particulars.get(id) else panic("a request is saved with its particulars")
+  Particulars { title, purpose, phone, note } =
+    access.open(user, stored) else fail calls.not_found()
+  Application {
+    purpose,
+    title,
+    pole: saved.pole,
+    watts: saved.watts,
+    hours: saved.wanted,
+    phone,
+    note,
+  }
+}

@@ -1,0 +1,35 @@
+// What's saved about a request for power.
+import ../share/hours { Hours }
+import ../share/purpose { Purpose }
+import ../share/status { Status }
+import ../share/watts { Watts }
+
+pub type Title = Text
+  where not it.is_blank() and it.char_count() <= 60, "Say what it's for, in up to 60 characters."
+
+pub type Phone = Text where it.char_count() <= 30, "Enter a phone number of up to 30 characters."
+pub type Message = Text where it.char_count() <= 500, "Keep this to 500 characters."
+
+// All that the sums and the rules need. A connection that an operator recorded has no applicant.
+pub data Request {
+  applicant_id: Text?,
+  pole: Int,
+  watts: Watts,
+  wanted: Hours,
+  status: Status,
+  made: Moment,
+}
+
+// The rest of it, which only its applicant and the operators may read.
+pub data Particulars { title: Title, purpose: Purpose, phone: Phone, note: Message }
+
+// An entry in a request's history: what was done, and the status that it led to. `by_id` is "" if
+// nobody did it, as when an offer expires.
+pub data Event { at: Moment, by_id: Text, deed: Deed, status: Status, message: Message }
+
+pub type Deed = applied | changed | offered | withdrew | accepted | recorded | closed
+
+// Who owns its private rows. That's nobody if it has no applicant, so only operators read them.
+pub fn Request.owner(self) -> Text { @applicant_id else "" }
+
+pub fn Request.is_open(self) -> Bool { @status is not :closed(_) }

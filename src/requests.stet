@@ -1,0 +1,56 @@
+// Requests, as their applicants and the operators see them.
+import server/backend { User }
+import ../share/status { Status }
+import ./access
+import ./account
+import ./applying { Application, application_of }
+import ./line { Line }
+import ./request { Request }
+import ./state { State }
+
+pub type Deed = request.Deed
+
+// All that a decision about a request depends on.
+pub data Case { key id: Text, application: Application, status: Status }
+
+// `applicant` is a name, and is none for a connection that an operator recorded.
+pub data Listed { case: Case, applicant: Text?, pole_name: Text, made: Moment }
+
+pub data Entry { at: Moment, by: Text, deed: Deed, status: Status, message: Text }
+pub data Detail { listed: Listed, history: List<Entry>, is_mine: Bool }
+
+// Gives the newest first.
+export query mine(user: User, db: State) -> List<Listed> {
+  whole = db.line()
+  access.own_requests(db, user).reversed().map(((id, saved)) => listed(db, whole, user, id, saved))
+}
+
+export query one(user: User, db: State, id: Text) -> Detail {
+  saved = access.visible_request(db, user, id)
+  Detail {
+    listed: listed(db, db.line(), user, id, saved),
+    history: history(db, user, id),
+    is_mine: access.is_applicant(user, saved),
+  }
+}
+
+pub fn case_of(db: State, user: User, id: Str, saved: Request) -> Case {
+  Case { id, application: application_of(db, user, id, saved), status: saved.status }
+}
+
+fn listed(db: State, whole: Line, user: User, id: Str, saved: Request) -> Listed {
+  Listed {
+    case: case_of(db, user, id, saved),
+    applicant: saved.applicant_id.map(applicant_id => account.name_of(db, applicant_id)),
+    pole_name: whole.name(saved.pole),
+    made: saved.made,
+  }
+}
+
+fn history(db: State, user: User, id: Str) -> List<Entry> {
+  db.history.all().under(id).values().filter_map(stored => {
+    event = try access.open(user, stored)
+    by = account.name_of(db, event.by_id)
+    Entry { at: event.at, by, deed: event.deed, status: event.status, message: event.message }
+  })
+}
