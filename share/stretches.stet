@@ -1,11 +1,66 @@
 // A stretch is a part of the line that has a limit: the turbine, or the wire that leads to a pole.
-// A wire has the id and the name of its pole.
+// A wire has the id and the name of its pole. The page and the server both work out what fits here.
+import ./hours { whole_day }
 
 // The turbine's id. Poles are numbered from 1.
 pub const turbine = 0
 
+// Watts for each hour of the day.
+pub type Hourly = List<Int> where it.size == 24
+
 // `route` has the ids of this stretch and of each one that feeds it, ending with the turbine.
-pub data Stretch { key id: Int, name: Text, route: List<Int>, limit: Int }
+// `load` is all that's promised through it, and `offered` is the part of that which is in open
+// offers.
+pub data Stretch {
+  key id: Int,
+  name: Text,
+  route: List<Int>,
+  limit: Int,
+  load: Hourly,
+  offered: Hourly,
+}
 
 pub fn Stretch.is_turbine(self) -> Bool { @id == turbine }
 pub fn Stretch.fed_from(self) -> Int? { @route.get(1) }
+
+// What to call it in the middle of a sentence.
+pub fn Stretch.phrase(self) -> Text {
+  if @is_turbine() { "the turbine" } else { "the wire to {@name}" }
+}
+
+// This is negative if a limit has been lowered below what's connected.
+pub fn Stretch.spare(self, hour: Int) -> Int { @limit - @load[hour] }
+
+pub fn Stretch.overloaded_hours(self) -> List<Int> { whole_day.filter(hour => @spare(hour) < 0) }
+
+// The earliest, if several tie.
+pub fn Stretch.busiest_hour(self) -> Int { whole_day.min_by(hour => @spare(hour)) else never }
+
+// The stretches from the turbine to a pole. It's empty if there's no such pole.
+pub fn path_to(line: [Stretch], pole: Int) -> List<Stretch> {
+  end = line.first_where(stretch => stretch.id == pole) else return []
+  end.route.reversed().filter_map(id => line.first_where(stretch => stretch.id == id))
+}
+
+// The most that a new load at the end of this path could draw in an hour.
+pub fn spare_along(path: [Stretch], hour: Int) -> Int {
+  max(0, path.map(stretch => stretch.spare(hour)).min() else 0)
+}
+
+// Those of `hours` in which the whole path can carry `watts` more.
+pub fn fitting_hours(path: [Stretch], watts: Int, hours: [Int]) -> List<Int> {
+  require watts >= 1
+  claim every hour in 0..24 {
+    result.has(hour)
+      == (hours.has(hour)
+        and not path.is_empty()
+        and every stretch in path { stretch.load[hour] + watts <= stretch.limit })
+  }
+
+  hours.filter(hour => watts <= spare_along(path, hour))
+}
+
+// The stretch that has the least to spare in any of these hours.
+pub fn bottleneck(path: [Stretch], hours: [Int]) -> Stretch? {
+  path.min_by(stretch => hours.map(hour => stretch.spare(hour)).min() else stretch.limit)
+}

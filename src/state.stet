@@ -22,10 +22,12 @@ pub type State {
   pub last_pole_id: Int = 0,
 
   // These three go by a request's id.
-  pub requests: store.Table<Text, Request, store.InMemory, RequestIndexes> = store.Table(),
+  pub requests: Requests = store.Table(),
   pub particulars: store.Table<Text, Private<Particulars>> = store.Table(),
   pub history: store.Table<(Text, Text), Private<Event>> = store.Table(),
 }
+
+pub type Requests = store.Table<Text, Request, store.InMemory, RequestIndexes>
 
 pub data RequestIndexes { applicant: store.Index<Text> }
 

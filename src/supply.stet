@@ -1,11 +1,12 @@
-// The line, as everyone who is signed in may see it.
+// The line and its load, as everyone who is signed in may see them. These are totals, with no
+// names.
 import server/backend { User }
 import ../share/stretches { Stretch }
+import ./loads
 import ./state { State }
 
+// Gives the turbine first, and each pole before those that it feeds.
 export query stretches(_: User, db: State) -> List<Stretch> {
   line = db.line()
-  line.in_order().map(id => {
-    Stretch { id, name: line.name(id), route: line.route(id), limit: line.limit(id) }
-  })
+  loads.measure(db.requests, line, line.in_order())
 }

@@ -1,0 +1,89 @@
+// Adds up the power that's promised on each stretch, and decides whether there's room for more.
+import calls
+import ../share/hours { Hours, hour_text }
+import ../share/stretches { Hourly, Stretch }
+import ../share/watts { Watts, watts_text }
+import ./line { Line }
+import ./request { Request }
+import ./state { Requests }
+
+// What "load" means: the watts of every open offer and every connection whose way to the turbine
+// passes through this stretch, and whose hours include this one.
+pub spec fn promised(requests: Requests, line: Line, id: Int, hour: Int) -> Int {
+  requests.entries().sum(entry => draw(entry.1, line, id, hour))
+}
+
+pub spec fn draw(request: Request, line: Line, id: Int, hour: Int) -> Int {
+  is_drawing = line.route(request.pole).has(id) and request.status.held_hours().has(hour)
+  if is_drawing { request.watts } else { 0 }
+}
+
+// A request with its route worked out, since that's needed for every stretch.
+data Load { route: List<Int>, watts: Watts, hours: List<Int>, is_offer: Bool }
+
+fn Load.on(self, id: Int, hour: Int) -> Int {
+  if @route.has(id) and @hours.has(hour) { @watts } else { 0 }
+}
+
+fn loads_of(requests: Requests, line: Line) -> List<Load> {
+  claim every id: Int {
+    every hour: Int {
+      result.sum(load => load.on(id, hour)) == promised(requests, line, id, hour)
+    }
+  }
+
+  requests.all().to_list().map(entry => Load {
+    route: line.route(entry.1.pole),
+    watts: entry.1.watts,
+    hours: entry.1.status.held_hours(),
+    is_offer: entry.1.status is :offered(_),
+  })
+}
+
+fn hourly(loads: [Load], id: Int) -> Hourly {
+  claim every hour in 0..24 { result[hour] == loads.sum(load => load.on(id, hour)) }
+
+  through = loads.filter(load => load.route.has(id))
+  List.filled_by(24, hour => through.sum(load => load.on(id, hour)))
+}
+
+// These stretches, with their limits and their loads.
+pub fn measure(requests: Requests, line: Line, ids: [Int]) -> List<Stretch> {
+  claim result.size == ids.size
+  claim every i, id in ids { result[i].id == id and result[i].limit == line.limit(id) }
+  claim every i, id in ids {
+    every hour in 0..24 { result[i].load[hour] == promised(requests, line, id, hour) }
+  }
+
+  loads = loads_of(requests, line)
+  offers = loads.filter(load => load.is_offer)
+  ids.map(id => Stretch {
+    id,
+    name: line.name(id),
+    route: line.route(id),
+    limit: line.limit(id),
+    load: hourly(loads, id),
+    offered: hourly(offers, id),
+  })
+}
+
+// Refuses a new load that would be too much for any stretch on its way, and says where and when.
+pub fn check_room(requests: Requests, line: Line, pole: Int, watts: Watts, hours: Hours) {
+  // It refuses nothing that fits.
+  claim succeeds == every id in line.route(pole) {
+    every hour in hours { promised(requests, line, id, hour) + watts <= line.limit(id) }
+  }
+
+  for stretch in measure(requests, line, line.route(pole)) {
+    if hours.first_where(hour => stretch.spare(hour) < watts) is some(hour) {
+      fail no_room(stretch, hour, watts)
+    }
+  }
+}
+
+fn no_room(stretch: Stretch, hour: Int, watts: Int) -> calls.CallError {
+  spare = watts_text(max(0, stretch.spare(hour)))
+  calls.invalid(
+    "That would overload {stretch.phrase()}. It has {spare} to spare at {hour_text(hour)}, and this needs {watts_text(watts)}."
+  )
+}
