@@ -6,7 +6,8 @@ import ./account { joined, signed_in }
 import ./applying { Application }
 import ./main { play }
 import ./people { invited }
-import ./village { application, apply, case_of, mill, ridge, set_up_village }
+import ./village { accept, application, mill, offer, ridge, seen, set_up_village }
+import ./offers
 
 // This fails if a user can see or change what's another's, or use what's only for staff. It finds
 // each export by itself, so only what's meant to be shared is listed.
@@ -67,21 +68,27 @@ fn set_up_users(name: Str) -> Customer {
   expect signed_out.post("/_calls/sign_out", "").status() == 204
   ((clerk, _), (leaver, leaver_id)) =
     (invited("clerk-{name}", :operator), invited("left-{name}", :operator))
-  add_requests(user, name)
+  add_requests(admin, user, name)
   Customer {
     people: [user],
     staff: [copy admin, copy clerk],  // They may see every user's data.
-    staff_only: ["/_calls/people/* /_calls/poles/*"],
+    staff_only: [
+      "/_calls/people/* /_calls/poles/* /_calls/offers/make /_calls/offers/turn_down /_calls/offers/withdraw",
+    ],
     refused: [(signed_out, "/_calls/account/my_name"), (clerk, only_for_admins)],
     leavers: [(leaver, admin.new_call(Server.people.set_disabled(leaver_id, true)))],
   }
 }
 
-fn add_requests(villager: TestClient, name: Str) {
+// Takes each step once, and leaves a request that's waiting and one that has an offer.
+fn add_requests(operator: TestClient, villager: TestClient, name: Str) {
   asked = application(mill, 100, [6, 7], title: "{name}'s huller")
-  id = villager.send(Server.applying.apply(asked))
-  _ = villager.send(Server.applying.change(id, Edit.of(asked, Application {
-    ..asked,
-    note: "Ask for {name}",
-  })))
+  ids = List.filled_by(5, _ => villager.send(Server.applying.apply(asked)))
+  for id in ids[..4] { offer(operator, id, [6]) }
+  accept(villager, ids[0])
+  villager.send(Server.offers.decline(seen(villager, ids[1])))
+  operator.send(Server.offers.withdraw(seen(operator, ids[2]), "Sorry, {name}"))
+  operator.send(Server.offers.turn_down(seen(operator, ids[2]), "Not now, {name}"))
+  reworded = Application { ..asked, note: "Ask for {name}" }
+  _ = villager.send(Server.applying.change(ids[4], Edit.of(asked, reworded)))
 }

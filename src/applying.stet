@@ -62,7 +62,7 @@ export mutation change(
 export mutation cancel(user: User, edit db: State, edit tx: Tx, id: Text) {
   saved = access.own_request(db, user, id)
   check_is_waiting(saved)
-  db.save_request(edit tx, id, Request { ..saved, status: :closed(:canceled) }, :closed)
+  db.close_request(edit tx, id, saved, :canceled)
 }
 
 pub fn check_is_waiting(saved: Request) {

@@ -4,12 +4,12 @@ import ./account { joined }
 import ./main { play }
 import ./poles { remove_pole }
 import ./requests
-import ./village { application, apply, case_of, mill, ridge, set_up_village }
+import ./village { application, apply, look_up, mill, ridge, set_up_village }
 
 with scenarios
 
 pub fn change_watts(villager: TestClient, id: Str, watts: Int) {
-  was = case_of(villager, id).application
+  was = look_up(villager, id).application
   _ = villager.send(Server.applying.change(id, Edit.of(was, Application { ..was, watts })))
 }
 
@@ -18,7 +18,7 @@ test "a villager applies, changes their request and cancels it" {
     (_, sita) = (set_up_village(), joined("sita"))
     id = apply(sita, mill, 3_000, [11, 9, 10, 9])
     change_watts(sita, id, 2_500)
-    expect case_of(sita, id).application == application(mill, 2_500, [9, 10, 11])
+    expect look_up(sita, id).application == application(mill, 2_500, [9, 10, 11])
 
     sita.send(Server.applying.cancel(id))
     expect change_watts(sita, id, 100) fails e and e.message == "This request was canceled."
@@ -41,7 +41,7 @@ test "another villager can't see a request, and even an operator can't change or
     (operator, sita, hari) = (set_up_village(), joined("sita"), joined("hari"))
     id = apply(sita, mill, 100, [6])
     expect hari.send(Server.requests.mine()).is_empty()
-    expect case_of(hari, id) fails e and e.kind is :not_found
+    expect look_up(hari, id) fails e and e.kind is :not_found
     expect hari.send(Server.applying.cancel(id)) fails e and e.kind is :not_found
     expect change_watts(operator, id, 50) fails e and e.kind is :forbidden
     expect operator.send(Server.applying.cancel(id)) fails e and e.kind is :forbidden

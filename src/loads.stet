@@ -1,6 +1,6 @@
 // Adds up the power that's promised on each stretch, and decides whether there's room for more.
 import calls
-import ../share/hours { Hours, hour_text }
+import ../share/hours { hour_text }
 import ../share/stretches { Hourly, Stretch }
 import ../share/watts { Watts, watts_text }
 import ./line { Line }
@@ -67,14 +67,60 @@ pub fn measure(requests: Requests, line: Line, ids: [Int]) -> List<Stretch> {
   })
 }
 
-// Refuses a new load that would be too much for any stretch on its way, and says where and when.
-pub fn check_room(requests: Requests, line: Line, pole: Int, watts: Watts, hours: Hours) {
-  // It refuses nothing that fits.
-  claim succeeds == every id in line.route(pole) {
+// Whether there's a way to this pole on which every stretch has `watts` to spare in these hours.
+pub spec fn has_room(requests: Requests, line: Line, pole: Int, watts: Int, hours: [Int]) -> Bool {
+  opaque
+
+  not line.route(pole).is_empty() and every id in line.route(pole) {
     every hour in hours { promised(requests, line, id, hour) + watts <= line.limit(id) }
   }
+}
 
-  for stretch in measure(requests, line, line.route(pole)) {
+// Whether every stretch on the way to a saved request is within its limit, in each hour that it
+// holds.
+pub fn is_carried(requests: Requests, line: Line, saved: Request) -> Bool {
+  claim result == has_room(requests, line, saved.pole, 0, saved.status.held_hours())
+
+  (path, hours) = (measure(requests, line, line.route(saved.pole)), saved.status.held_hours())
+  not path.is_empty()
+    and path.all(stretch => hours.all(hour => stretch.load[hour] <= stretch.limit))
+}
+
+// Saves a request that's to count as load, if there's room for it.
+pub fn hold(edit requests: Requests, line: Line, id: Str, holder: Request) {
+  spec hours = holder.status.held_hours()
+  claim succeeds == has_room(old requests, line, holder.pole, holder.watts, hours)
+  claim if succeeds { has_room(requests, line, holder.pole, 0, hours) }
+  claim if succeeds {
+    requests.differs_only_at(old requests, id) and identical(requests.row(id), some(holder))
+  }
+
+  // Nowhere on the whole line, in any hour, does this start an overload or make one worse.
+  claim every stretch: Int {
+    every hour: Int {
+      promised(requests, line, stretch, hour)
+        <= max(line.limit(stretch), promised(old requests, line, stretch, hour))
+    }
+  }
+
+  spec before = requests
+  check_room(requests, line, holder.pole, holder.watts, holder.status.held_hours())
+  requests.put(id, holder)
+  prove every stretch: Int {
+    every hour: Int {
+      promised(requests, line, stretch, hour)
+        <= promised(before, line, stretch, hour) + draw(holder, line, stretch, hour)
+    }
+  }
+}
+
+// Refuses a new load that would be too much for any stretch on its way, and says where and when.
+fn check_room(requests: Requests, line: Line, pole: Int, watts: Watts, hours: [Int]) {
+  claim succeeds == has_room(requests, line, pole, watts, hours)
+
+  path = measure(requests, line, line.route(pole))
+  if path.is_empty() { fail calls.invalid("That pole is no longer on the line.") }
+  for stretch in path {
     if hours.first_where(hour => stretch.spare(hour) < watts) is some(hour) {
       fail no_room(stretch, hour, watts)
     }

@@ -1,5 +1,5 @@
 // Compares the sums with a slow model that knows nothing of routes, on generated villages.
-import ../share/hours { between, whole_day }
+import ../share/hours { Hours, between, whole_day }
 import ../share/status { Offer, Status }
 import ../share/stretches { fitting_hours, path_to, turbine }
 import ./line { Pole }

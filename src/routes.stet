@@ -1,9 +1,11 @@
 // The server's routes.
 import server/backend
 import server/http
+import server/jobs
 import ./account
 import ./account_mail
 import ./applying
+import ./offers
 import ./people
 import ./poles
 import ./requests
@@ -22,12 +24,16 @@ pub fn config() -> http.Config {
 pub fn add(edit router: backend.Router) {
   account.add_routes(edit router)
   applying.add_routes(edit router)
+  offers.add_routes(edit router)
   people.add_routes(edit router)
   poles.add_routes(edit router)
   requests.add_routes(edit router)
   reset.add_routes(edit router)
   supply.add_routes(edit router)
   backend.add_sign_out(edit router, database)
+  router.background(
+    () => jobs.when_due(database, db => db.requests.times(it => it.expires), offers.expire)
+  )
   router.background(() => account_mail.send_codes(database))
   router.background(() => account_mail.send_links(database))
 }

@@ -4,8 +4,10 @@ import server/members
 import server/private_rows { Private }
 import server/saved_state { Tx }
 import server/store
+import ../share/status { Ending }
 import ../share/watts { Output }
 import ./line { Line, Pole }
+import ./loads
 import ./request { Deed, Event, Message, Particulars, Request }
 import ./roles { Role }
 import ./steps
@@ -29,11 +31,12 @@ pub type State {
 
 pub type Requests = store.Table<Text, Request, store.InMemory, RequestIndexes>
 
-pub data RequestIndexes { applicant: store.Index<Text> }
+pub data RequestIndexes { applicant: store.Index<Text>, expires: store.Due }
 
 pub RequestIndexes is store.Indexes<Text, Request> {
   fn add_keys(edit self, _id: Text, saved: Request) {
     if saved.applicant_id is some(applicant_id) { @applicant.add(applicant_id) }
+    if saved.status is :offered(offer) { @expires.add(offer.expires) }
   }
 }
 
@@ -58,6 +61,33 @@ pub fn State.save_request(
 ) {
   @add_to_history(edit tx, id, edited, deed, message)
   @requests.put(id, edited)
+}
+
+// Saves a request that's to count as load, or refuses if there's no room for it.
+pub fn State.hold_power(
+  edit self,
+  edit tx: Tx,
+  id: Str,
+  holder: Request,
+  deed: Deed,
+  message: Message = "",
+) {
+  whole = @line()
+  loads.hold(edit @requests, whole, id, holder)
+  @add_to_history(edit tx, id, holder, deed, message)
+  prove identical(@line(), whole)
+  prove loads.has_room(@requests, @line(), holder.pole, 0, holder.status.held_hours())
+}
+
+pub fn State.close_request(
+  edit self,
+  edit tx: Tx,
+  id: Str,
+  saved: Request,
+  ending: Ending,
+  message: Message = "",
+) {
+  @save_request(edit tx, id, Request { ..saved, status: :closed(ending) }, :closed, message)
 }
 
 fn State.add_to_history(
@@ -106,12 +136,41 @@ pub State is saved_state.Stored {
       tx.keeps_rule("only an operator changes the turbine or the line", is_operator or is_same_line)
     proved require kept_line
 
-    only_own_requests = requests.all_changes(before.requests, (_, was, now) => {
-      steps.is_asked_by_applicant(was, now, tx.user_id)
+    actor = steps.Actor { id: tx.user_id, is_operator, now: tx.now }
+    is_asked = requests.all_changes(
+      before.requests,
+      (_, was, new) => steps.is_asked_by_applicant(was, new, actor),
+    )
+    kept_asking = tx.keeps_rule("only the applicant says what they ask for", is_asked)
+    proved require kept_asking
+
+    is_offered = requests.all_changes(
+      before.requests,
+      (_, was, new) => steps.is_offered_by_operator(was, new, actor),
+    )
+    kept_offering =
+      tx.keeps_rule("only an operator offers, and only what was asked for", is_offered)
+    proved require kept_offering
+
+    is_accepted = requests.all_changes(
+      before.requests,
+      (_, was, new) => steps.is_accepted_by_applicant(was, new, actor),
+    )
+    kept_accepting = tx.keeps_rule("only the applicant accepts an offer, in time", is_accepted)
+    proved require kept_accepting
+
+    is_fair =
+      requests.all_changes(before.requests, (_, was, new) => steps.is_ended_fairly(was, new, actor))
+    kept_fairness = tx.keeps_rule("nobody else ends a request or its offer", is_fair)
+    proved require kept_fairness
+
+    has_room = requests.all_changes(before.requests, (_, was, new) => {
+      added = new else return true
+      not steps.adds_load(was, added) or loads.is_carried(requests, after.line(), added)
     })
 
-    kept_requests = tx.keeps_rule("only the applicant says what they ask for", only_own_requests)
-    proved require kept_requests
+    kept_room = tx.keeps_rule("no new load overloads the turbine or a wire", has_room)
+    proved require kept_room
 
     only_own_particulars =
       particulars.all_old_rows(before.particulars, row => row.owner == tx.user_id)
@@ -130,12 +189,12 @@ pub State is saved_state.Stored {
       has_same_poles or after.line().is_joined_up(),
     )
 
-    is_on_a_pole = after.requests.all_changes(before.requests, (_, _, now) => {
-      if now is some(saved) and saved.is_open() { after.poles.has(saved.pole) } else { true }
+    is_on_a_pole = after.requests.all_changes(before.requests, (_, _, new) => {
+      if new is some(saved) and saved.is_open() { after.poles.has(saved.pole) } else { true }
     })
 
-    keeps_used_poles = after.poles.all_changes(before.poles, (id, _, now) => {
-      now is not none or not after.is_pole_in_use(id)
+    keeps_used_poles = after.poles.all_changes(before.poles, (id, _, new) => {
+      new is not none or not after.is_pole_in_use(id)
     })
 
     checks.guard_rule("an open request's pole is on the line", is_on_a_pole and keeps_used_poles)

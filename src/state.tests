@@ -1,6 +1,6 @@
 // These tests break each rule on purpose. The mutations never do, so nothing else would notice if a
 // rule were weakened or removed.
-import ../share/status { Status }
+import ../share/status { Offer, Status }
 
 // The turbine gives 1,000 W. It feeds pole 1 by a wire of 600 W, and that feeds pole 2 by 800 W.
 fn sample() -> State {
@@ -8,6 +8,8 @@ fn sample() -> State {
   put_pole(edit village, 1, fed_from: 0, wire_watts: 600)
   put_pole(edit village, 2, fed_from: 1, wire_watts: 800)
   village.requests.insert("waiting", request_by("sita", :waiting))
+  village.requests.insert("offered", request_by("sita", offer_of([18])))
+  village.requests.insert("large", Request { ..request_by("hari", :waiting), watts: 401 })
   village.particulars.insert("waiting", particulars("Lights"))
   village.history.insert(("waiting", "1"), Private("sita", Event {
     at: Moment.epoch(),
@@ -25,6 +27,14 @@ fn request_by(take applicant_id: Text?, take status: Status) -> Request {
   Request { applicant_id, pole: 2, watts: 200, wanted: [18, 19], status, made: Moment.epoch() }
 }
 
+const deadline = Moment.epoch() + 24h
+
+fn offer_of(take hours: List<Int>) -> Status { :offered(Offer { hours, expires: deadline }) }
+
+fn set_status(edit db: State, id: Str, status: Status) {
+  _ = db.requests.update(id, saved => { saved.status = status })
+}
+
 fn particulars(title: Str) -> Private<Particulars> {
   Private("sita", Particulars { title, purpose: :home, phone: "", note: "" })
 }
@@ -34,10 +44,10 @@ fn put_pole(edit db: State, id: Int, fed_from: Int = 0, wire_watts: Int = 100) {
 }
 
 // Returns the rule that stops `user_id` from making this edit, or "". Only Ram is an operator.
-fn broken_rule(user_id: Str, make_edit: fn(edit State)) -> Text {
+fn broken_rule(user_id: Str, now: Moment = Moment.epoch(), make_edit: fn(edit State)) -> Text {
   role = if user_id == "ram" { Role.operator } else { Role.villager }
   before = sample()
-  var after = copy before, tx = saved_state.fake_tx(user_id, Moment.epoch(), role.rank())
+  var after = copy before, tx = saved_state.fake_tx(user_id, now, role.rank())
   make_edit(edit after)
   saved_state.run_rules(before, after, edit tx)
   if tx.broken_rule is some(error) { "{error.text()}" } else { "" }
@@ -89,4 +99,51 @@ test "an open request's pole is on the line" {
   adrift = Request { ..request_by("sita", :waiting), pole: 9 }
   expect broken_rule("sita", db => db.requests.put("new", adrift)).contains("pole is on the line")
   expect broken_rule("ram", db => db.poles.remove(2)).contains("pole is on the line")
+}
+
+test "only an operator offers, and only what was asked for" {
+  rule = "only an operator offers"
+  expect broken_rule("ram", db => set_status(edit db, "waiting", offer_of([19]))) == ""
+  expect broken_rule("sita", db => set_status(edit db, "waiting", offer_of([19]))).contains(rule)
+  expect broken_rule("ram", db => set_status(edit db, "waiting", offer_of([20]))).contains(rule)
+  expect broken_rule("ram", db => set_status(edit db, "offered", offer_of([19]))).contains(rule)
+}
+
+test "only the applicant accepts an offer, as it was made and before its deadline" {
+  (rule, accepted) = ("only the applicant accepts", Status.connected([18]))
+  expect broken_rule("sita", deadline - 1ms, db => set_status(edit db, "offered", accepted)) == ""
+  expect broken_rule("sita", deadline, db => set_status(edit db, "offered", accepted))
+    .contains(rule)
+  expect broken_rule(each("hari", "ram", ""), db => set_status(edit db, "offered", accepted))
+    .contains(rule)
+  expect broken_rule("sita", db => set_status(edit db, "offered", :connected([18, 19])))
+    .contains(rule)
+  expect broken_rule("sita", db => set_status(edit db, "waiting", accepted)).contains(rule)
+}
+
+test "nobody else ends a request or its offer" {
+  (rule, expired) = ("nobody else ends", Status.closed(:expired))
+  expect broken_rule("", deadline, db => set_status(edit db, "offered", expired)) == ""
+  expect broken_rule("ram", deadline - 1ms, db => set_status(edit db, "offered", expired))
+    .contains(rule)
+  expect broken_rule("ram", db => set_status(edit db, "offered", :closed(:declined))).contains(rule)
+  expect broken_rule("hari", db => set_status(edit db, "offered", :waiting)).contains(rule)
+  expect broken_rule(
+    "hari",
+    db => set_status(edit db, "waiting", :closed(each(:canceled, :turned_down))),
+  ).contains(rule)
+}
+
+// At 6 pm, the wire to pole 1 has 400 W to spare.
+test "no new load overloads the turbine or a wire" {
+  rule = "no new load overloads"
+  expect broken_rule("ram", db => set_status(edit db, "large", offer_of([19]))) == ""
+  expect broken_rule("ram", db => set_status(edit db, "large", offer_of([18, 19]))).contains(rule)
+
+  // Each of these would fit without the other.
+  twice = broken_rule("ram", db => {
+    for id in ["large", "waiting"] { set_status(edit db, id, offer_of([19])) }
+  })
+
+  expect twice.contains(rule)
 }

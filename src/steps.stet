@@ -1,15 +1,64 @@
 // The steps that a request may take, and who may take each. `State.rules` asks these of every
-// request that a change touches. `was` is none for a new one, and `now` for one that's removed.
+// request that a change touches. `was` is none for a new one, and `new` for one that's removed.
 import ./request { Request }
+
+// Who is making a change, and when. `id` is "" for the server itself.
+pub data Actor { id: Text, is_operator: Bool, now: Moment }
 
 // A request stays in its applicant's name for good, and only they can change what it asks for,
 // while it's waiting.
-pub fn is_asked_by_applicant(was: Request?, now: Request?, user_id: Str) -> Bool {
-  new = now else return false
-  previous = was else return new.applicant_id is none or new.applicant_id == user_id
+pub fn is_asked_by_applicant(was: Request?, new: Request?, actor: Actor) -> Bool {
+  after = new else return false
+  before = was else return after.applicant_id is none or after.applicant_id == actor.id
   may_change =
-    previous.applicant_id == user_id and previous.status is :waiting and new.status is :waiting
-  new.applicant_id == previous.applicant_id and (may_change or asks_the_same(previous, new))
+    before.applicant_id == actor.id and before.status is :waiting and after.status is :waiting
+  after.applicant_id == before.applicant_id and (may_change or asks_the_same(before, after))
+}
+
+// A request is only connected by its applicant, on the offer's terms and before its deadline.
+pub fn is_accepted_by_applicant(was: Request?, new: Request?, actor: Actor) -> Bool {
+  after = new else return true
+  :connected(hours) = after.status else return true
+  before = was else return false
+  match before.status {
+    :connected(same) => hours == same
+    :offered(offer) =>
+      before.applicant_id == actor.id and hours == offer.hours and actor.now < offer.expires
+    else => false
+  }
+}
+
+// An offer is only made by an operator, for a request that's waiting, of hours that it asks for.
+pub fn is_offered_by_operator(was: Request?, new: Request?, actor: Actor) -> Bool {
+  after = new else return true
+  :offered(offer) = after.status else return true
+  before = was else return false
+  before.status == after.status
+    or (actor.is_operator
+      and before.status is :waiting
+      and offer.hours.all(hour => after.wanted.has(hour)))
+}
+
+// Nobody else can take away power that's held for someone, or close or reopen their request.
+pub fn is_ended_fairly(was: Request?, new: Request?, actor: Actor) -> Bool {
+  (some(before), some(after)) = (was, new) else return true
+  is_applicant = before.applicant_id == actor.id
+  match (before.status, after.status) {
+    (:waiting, :closed(:canceled)) | (:offered(_), :closed(:declined)) => is_applicant
+    (:waiting, :closed(:turned_down)) | (:offered(_), :waiting) => actor.is_operator
+    (:connected(_), :closed(:disconnected)) => actor.is_operator
+    (:offered(offer), :closed(:expired)) => offer.expires <= actor.now
+    (_, :waiting | :closed(_)) => before.status == after.status
+    else => true
+  }
+}
+
+// Whether a request now draws power at a place or a time at which it didn't, or draws more.
+pub fn adds_load(was: Request?, after: Request) -> Bool {
+  hours = after.status.held_hours()
+  if hours.is_empty() { return false }
+  before = was else return true
+  before.pole != after.pole or before.watts != after.watts or before.status.held_hours() != hours
 }
 
 fn asks_the_same(a: Request, b: Request) -> Bool {

@@ -3,11 +3,12 @@
 //     Turbine (10,000 W) ─┬─ Bazaar (6,000 W) ─┬─ Mill (4,000 W)
 //                         │                    └─ School (3,000 W)
 //                         └─ Ridge (5,000 W)
-import calls { Edit }
+import calls { Edit, Seen }
 import server/scenarios { TestClient }
 import ../share/stretches { Stretch, turbine }
 import ./account { signed_in }
 import ./applying { Application }
+import ./offers
 import ./poles { Wiring }
 import ./requests { Case }
 import ./supply
@@ -59,6 +60,30 @@ pub fn apply(villager: TestClient, pole: Int, watts: Int, hours: [Int]) -> Text 
   villager.send(Server.applying.apply(application(pole, watts, hours)))
 }
 
-pub fn case_of(client: TestClient, id: Str) -> Case {
+pub fn look_up(client: TestClient, id: Str) -> Case {
   client.send(Server.requests.one(id)).listed.case
+}
+
+pub fn seen(client: TestClient, id: Str) -> Seen<Case> { Seen.of(look_up(client, id)) }
+
+pub fn offer(operator: TestClient, id: Str, hours: [Int], days: Int = 3) {
+  operator.send(Server.offers.make(seen(operator, id), hours, days, ""))
+}
+
+pub fn accept(villager: TestClient, id: Str) {
+  villager.send(Server.offers.accept(seen(villager, id)))
+}
+
+// Takes a request all the way from applying to accepting, and returns its id.
+pub fn connect(
+  operator: TestClient,
+  villager: TestClient,
+  pole: Int,
+  watts: Int,
+  hours: [Int],
+) -> Text {
+  id = apply(villager, pole, watts, hours)
+  offer(operator, id, hours)
+  accept(villager, id)
+  id
 }

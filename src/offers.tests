@@ -1,0 +1,181 @@
+import tasks
+import server/scenarios { TestClient, kill, move_clock, start, wait }
+import ../share/stretches { turbine }
+import ./account { joined }
+import ./applying { change_watts }
+import ./main { play }
+import ./people { invited }
+import ./village {
+  accept, apply, bazaar, look_up, connect, mill, offer, ridge, school, seen, set_up_village,
+  stretch,
+}
+
+with scenarios
+
+fn spare_at(client: TestClient, id: Int, hour: Int) -> Int { stretch(client, id).spare(hour) }
+
+// ## What fits
+
+test "an offer may fill a wire exactly, but not by a watt more" {
+  play(() => {
+    (operator, sita) = (set_up_village(), joined("sita"))
+    expect offer(operator, apply(sita, mill, 4_001, [9]), [9]) fails e
+      and e.message
+        == "That would overload the wire to Mill. It has 4,000 W to spare at 9 am–10 am, and this needs 4,001 W."
+    offer(operator, apply(sita, mill, 4_000, [9]), [9])
+  })
+}
+
+test "a shared wire further up, or the turbine, can be what's too full" {
+  play(() => {
+    (operator, sita) = (set_up_village(), joined("sita"))
+    _ = connect(operator, sita, mill, 4_000, [9])
+    expect offer(operator, apply(sita, school, 2_001, [9]), [9]) fails e
+      and e.message.contains("the wire to Bazaar")
+    _ = connect(operator, sita, school, 2_000, [9])
+    expect offer(operator, apply(sita, ridge, 4_001, [9]), [9]) fails e
+      and e.message.contains("the turbine")
+  })
+}
+
+test "when a full day won't fit, the other hours can be offered, and only those are held" {
+  play(() => {
+    (operator, sita, hari) = (set_up_village(), joined("sita"), joined("hari"))
+    _ = connect(operator, sita, mill, 3_000, [18])
+    id = apply(hari, mill, 2_000, [17, 18, 19, 20])
+    expect offer(operator, id, [17, 18, 19, 20]) fails e and e.message.contains("6 pm–7 pm")
+    expect offer(operator, id, [16, 17]) fails e
+      and e.message == "Offer only hours that were asked for."
+    expect offer(operator, id, []) fails e and e.field == "hours"
+    offer(operator, id, [17, 19])
+    accept(hari, id)
+    expect stretch(hari, mill).load[16..22] == [0, 2_000, 3_000, 2_000, 0, 0]
+  })
+}
+
+test "an open offer holds its power until it's declined, withdrawn or expires" {
+  play(() => {
+    (operator, sita, hari) = (set_up_village(), joined("sita"), joined("hari"))
+    (first, second) = (apply(sita, mill, 3_000, [9]), apply(hari, mill, 3_000, [9]))
+    offer(operator, first, [9], days: 1)
+    wait(23h)
+    expect offer(operator, second, [9]) fails e and e.message.contains("1,000 W to spare")
+    match each("decline", "withdraw", "expire") {
+      "decline" => sita.send(Server.offers.decline(seen(sita, first)))
+      "withdraw" => operator.send(Server.offers.withdraw(seen(operator, first), "A mistake"))
+      else => wait(61m)
+    }
+
+    offer(operator, second, [9])
+    expect accept(sita, first) fails e and e.kind is :invalid
+    expect spare_at(sita, mill, 9) == 1_000
+  })
+}
+
+test "two operators race to offer the same spare power to five people, and it's given once" {
+  play(() => {
+    simulate(only: [], () => {
+      operators = [set_up_village(), invited("ram", :operator).0]
+      calls = ["a", "b", "c", "d", "e"].map(name => {
+        villager = joined(name)
+        Server.offers.make(seen(villager, apply(villager, mill, 1_500, [9])), [9], 3, "")
+      })
+
+      replies = tasks.map_index(calls.size, i => operators[i % 2].post_call(calls[i]))
+      expect replies.count(reply => reply.status() == 200) == 2
+      expect spare_at(operators[0], mill, 9) == 1_000
+    })
+  })
+}
+
+// ## Who answers, and when
+
+test "only the applicant accepts or declines, and only an operator offers" {
+  play(() => {
+    (operator, sita, hari) = (set_up_village(), joined("sita"), joined("hari"))
+    id = apply(sita, mill, 500, [9])
+    expect offer(sita, id, [9]) fails e and e.kind is :forbidden
+    expect sita.send(Server.offers.turn_down(seen(sita, id), "No")) fails e and e.kind is :forbidden
+    expect accept(sita, id) fails e and e.message.contains("no open offer")
+
+    offer(operator, id, [9])
+    answer = each(Server.offers.accept(seen(sita, id)), Server.offers.decline(seen(sita, id)))
+    expect hari.send(answer) fails e and e.kind is :not_found
+    expect operator.send(answer) fails e and e.message == "Only the applicant can do that."
+    expect sita.send(Server.offers.withdraw(seen(sita, id), "No")) fails e and e.kind is :forbidden
+    sita.send(answer)
+  })
+}
+
+test "an offer that expires while the server is down can't be accepted, even if the clock goes back" {
+  play(() => {
+    (operator, sita) = (set_up_village(), joined("sita"))
+    id = apply(sita, mill, 500, [9])
+    offer(operator, id, [9], days: 1)
+    accepting = Server.offers.accept(seen(sita, id))
+    kill()
+    wait(25h)
+    start([])
+    expect sita.send(accepting) fails e and e.message.starts_with("This offer has expired")
+    wait(5s)
+    move_clock(-3h)
+    expect sita.send(accepting) fails e and e.message.starts_with("This offer has expired")
+    expect spare_at(sita, turbine, 9) == 10_000
+  })
+}
+
+test "an accepted offer doesn't expire" {
+  play(() => {
+    (operator, sita) = (set_up_village(), joined("sita"))
+    id = connect(operator, sita, mill, 500, [9])
+    wait(96h)
+    expect look_up(sita, id).status is :connected(_) and spare_at(sita, bazaar, 9) == 5_500
+  })
+}
+
+test "nobody decides on terms that they haven't seen" {
+  play(() => {
+    (operator, sita) = (set_up_village(), joined("sita"))
+    id = apply(sita, mill, 500, [9, 10])
+    offering = Server.offers.make(seen(operator, id), [9], 3, "")
+    change_watts(sita, id, 3_500)
+    expect operator.send(offering) fails e and e.code == "changed_elsewhere"
+
+    offer(operator, id, [9, 10])
+    accepting = Server.offers.accept(seen(sita, id))
+    expect change_watts(sita, id, 4_000) fails e and e.message == "This request has an open offer."
+    operator.send(Server.offers.withdraw(seen(operator, id), "Too much"))
+    offer(operator, id, [9])
+    expect sita.send(accepting) fails e and e.code == "changed_elsewhere"
+  })
+}
+
+test "if an offer is accepted and withdrawn at once, just one of those happens" {
+  play(() => {
+    simulate(only: [], () => {
+      (operator, sita) = (set_up_village(), joined("sita"))
+      id = apply(sita, mill, 500, [9])
+      offer(operator, id, [9])
+      both = [
+        sita.new_call(Server.offers.accept(seen(sita, id))),
+        operator.new_call(Server.offers.withdraw(seen(sita, id), "No")),
+      ]
+      worked = tasks.map_index(2, i => both[i].send().status() == 200)
+      expect worked[0] != worked[1]
+      expect spare_at(sita, mill, 9) == if worked[0] { 3_500 } else { 4_000 }
+    })
+  })
+}
+
+test "an offer is made once, even if the server crashes or its disk fails" {
+  play(() => {
+    (operator, sita) = (set_up_village(), joined("sita"))
+    id = apply(sita, mill, 500, [9])
+    offering = Server.offers.make(seen(sita, id), [9], 3, "")
+    same_call = operator.with_header("idempotency-key", "first-offer")
+    _ = simulate(() => same_call.post_call(offering))
+    same_call.send(offering)
+    expect spare_at(sita, mill, 9) == 3_500
+    expect sita.send(Server.requests.one(id)).history.size == 2
+  })
+}
