@@ -8,6 +8,7 @@ import ./main { play }
 import ./people { invited }
 import ./village { accept, application, mill, offer, ridge, seen, set_up_village }
 import ./offers
+import ./connections
 
 // This fails if a user can see or change what's another's, or use what's only for staff. It finds
 // each export by itself, so only what's meant to be shared is listed.
@@ -73,7 +74,8 @@ fn set_up_users(name: Str) -> Customer {
     people: [user],
     staff: [copy admin, copy clerk],  // They may see every user's data.
     staff_only: [
-      "/_calls/people/* /_calls/poles/* /_calls/offers/make /_calls/offers/turn_down /_calls/offers/withdraw",
+      "/_calls/people/* /_calls/poles/* /_calls/connections/*",
+      "/_calls/offers/make /_calls/offers/turn_down /_calls/offers/withdraw",
     ],
     refused: [(signed_out, "/_calls/account/my_name"), (clerk, only_for_admins)],
     leavers: [(leaver, admin.new_call(Server.people.set_disabled(leaver_id, true)))],
@@ -84,11 +86,13 @@ fn set_up_users(name: Str) -> Customer {
 fn add_requests(operator: TestClient, villager: TestClient, name: Str) {
   asked = application(mill, 100, [6, 7], title: "{name}'s huller")
   ids = List.filled_by(5, _ => villager.send(Server.applying.apply(asked)))
-  for id in ids[..4] { offer(operator, id, [6]) }
+  for id in ids[..4] { offer(operator, id, [6, 7]) }
   accept(villager, ids[0])
   villager.send(Server.offers.decline(seen(villager, ids[1])))
   operator.send(Server.offers.withdraw(seen(operator, ids[2]), "Sorry, {name}"))
   operator.send(Server.offers.turn_down(seen(operator, ids[2]), "Not now, {name}"))
+  recorded = operator.send(Server.connections.record(asked))
+  operator.send(Server.connections.disconnect(seen(operator, recorded), "Gone, {name}"))
   reworded = Application { ..asked, note: "Ask for {name}" }
   _ = villager.send(Server.applying.change(ids[4], Edit.of(asked, reworded)))
 }

@@ -86,6 +86,16 @@ pub fn is_carried(requests: Requests, line: Line, saved: Request) -> Bool {
     and path.all(stretch => hours.all(hour => stretch.load[hour] <= stretch.limit))
 }
 
+// A stretch that's over its limit in an hour when an open offer counts on it, if there is one.
+pub fn overloaded_offer(requests: Requests, line: Line) -> (Stretch, Int)? {
+  for stretch in measure(requests, line, line.in_order()) {
+    hour = stretch.overloaded_hours().first_where(it => stretch.offered[it] > 0) else continue
+    return (stretch, hour)
+  }
+
+  none
+}
+
 // Saves a request that's to count as load, if there's room for it.
 pub fn hold(edit requests: Requests, line: Line, id: Str, holder: Request) {
   spec hours = holder.status.held_hours()

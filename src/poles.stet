@@ -2,8 +2,11 @@
 import calls { Edit, Seen }
 import unicode
 import server/backend { Staff }
+import ../share/hours { hour_text }
 import ../share/watts { Output, Watts }
+import ./account
 import ./line { Pole }
+import ./loads
 import ./state { State }
 
 pub type PoleName = line.PoleName
@@ -17,6 +20,7 @@ fn Wiring.new(pole: Pole) -> Wiring {
 
 export mutation set_output(_: Staff, edit db: State, output: Edit<Output>) -> Output {
   db.output = output.over(db.output)
+  check_offers_still_fit(db)
   db.output
 }
 
@@ -31,6 +35,7 @@ export mutation add(_: Staff, edit db: State, wiring: Wiring) -> Int {
 export mutation change(_: Staff, edit db: State, id: Int, change: Edit<Wiring>) -> Wiring {
   wiring = change.over(Wiring(saved_pole(db, id)))
   save(edit db, id, wiring)
+  check_offers_still_fit(db)
   wiring
 }
 
@@ -73,4 +78,22 @@ fn check_name_is_free(db: State, id: Int, name: Str) {
   if whole.in_order().any(other => other != id and unicode.name_key(whole.name(other)) == wanted) {
     fail calls.invalid("That name is already on the line. Choose another.", field: "name")
   }
+}
+
+// A limit may fall below what's connected, since that's a fact to record. But an open offer can be
+// accepted at any moment, so it has to be withdrawn first.
+fn check_offers_still_fit(db: State) {
+  whole = db.line()
+  (stretch, hour) = loads.overloaded_offer(db.requests, whole) else return
+  offers = db.requests.all().values().filter(saved => {
+    saved.status is :offered(offer)
+      and offer.hours.has(hour)
+      and whole.route(saved.pole).has(stretch.id)
+  })
+
+  name =
+    account.name_of(db, offers.last()?.applicant_id else panic("an offer counts on that stretch"))
+  fail calls.invalid(
+    "An open offer to {name} would then overload {stretch.phrase()} at {hour_text(hour)}. Withdraw that offer first."
+  )
 }

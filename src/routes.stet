@@ -5,6 +5,7 @@ import server/jobs
 import ./account
 import ./account_mail
 import ./applying
+import ./connections
 import ./offers
 import ./people
 import ./poles
@@ -24,6 +25,7 @@ pub fn config() -> http.Config {
 pub fn add(edit router: backend.Router) {
   account.add_routes(edit router)
   applying.add_routes(edit router)
+  connections.add_routes(edit router)
   offers.add_routes(edit router)
   people.add_routes(edit router)
   poles.add_routes(edit router)

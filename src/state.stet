@@ -198,5 +198,16 @@ pub State is saved_state.Stored {
     })
 
     checks.guard_rule("an open request's pole is on the line", is_on_a_pole and keeps_used_poles)
+
+    adds_no_strain = has_same_poles
+      and after.output == before.output
+      and after.requests.all_changes(
+        before.requests,
+        (_, _, new) => new?.status is not some(:offered(_) | :connected(_)),
+      )
+    checks.guard_rule(
+      "every open offer fits",
+      adds_no_strain or loads.overloaded_offer(after.requests, after.line()) is none,
+    )
   }
 }

@@ -147,3 +147,19 @@ test "no new load overloads the turbine or a wire" {
 
   expect twice.contains(rule)
 }
+
+test "only an operator records a connection, which has to fit and is in nobody's name" {
+  existing = request_by(none, :connected([18]))
+  expect broken_rule("ram", db => db.requests.put("new", existing)) == ""
+  expect broken_rule("sita", db => db.requests.put("new", existing)).contains("applicant accepts")
+  own = request_by("ram", :connected([18]))
+  expect broken_rule("ram", db => db.requests.put("new", own)).contains("applicant accepts")
+  large = Request { ..existing, watts: 401 }
+  expect broken_rule("ram", db => db.requests.put("new", large)).contains("no new load overloads")
+}
+
+test "every open offer fits, whatever is done to the line" {
+  expect broken_rule("ram", db => { db.output = 200 }) == ""
+  expect broken_rule("ram", db => { db.output = 199 }).contains("every open offer fits")
+  expect broken_rule("ram", db => put_pole(edit db, 1, wire_watts: 199)).contains("offer fits")
+}

@@ -15,11 +15,12 @@ pub fn is_asked_by_applicant(was: Request?, new: Request?, actor: Actor) -> Bool
   after.applicant_id == before.applicant_id and (may_change or asks_the_same(before, after))
 }
 
-// A request is only connected by its applicant, on the offer's terms and before its deadline.
+// A request is only connected by its applicant, on the offer's terms and before its deadline. One
+// that an operator records as already connected has no applicant.
 pub fn is_accepted_by_applicant(was: Request?, new: Request?, actor: Actor) -> Bool {
   after = new else return true
   :connected(hours) = after.status else return true
-  before = was else return false
+  before = was else return actor.is_operator and after.applicant_id is none
   match before.status {
     :connected(same) => hours == same
     :offered(offer) =>

@@ -8,6 +8,7 @@ import server/scenarios { TestClient }
 import ../share/stretches { Stretch, turbine }
 import ./account { signed_in }
 import ./applying { Application }
+import ./connections
 import ./offers
 import ./poles { Wiring }
 import ./requests { Case }
@@ -86,4 +87,8 @@ pub fn connect(
   offer(operator, id, hours)
   accept(villager, id)
   id
+}
+
+pub fn record_load(operator: TestClient, pole: Int, watts: Int, hours: [Int]) -> Text {
+  operator.send(Server.connections.record(application(pole, watts, hours, title: "Old houses")))
 }

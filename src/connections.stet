@@ -1,0 +1,35 @@
+// How an operator records what was connected before the app, and ends any connection.
+import calls { Seen }
+import server/backend { Staff, Tx, User }
+import server/private_rows { Private }
+import ./access
+import ./applying { Application }
+import ./offers { Reason }
+import ./requests { Case, case_of }
+import ./state { State }
+
+// Returns the connection's id. It's in nobody's name, so this is no way to accept for a villager.
+export mutation record(_: Staff, edit db: State, edit tx: Tx, application: Application) -> Text {
+  id = tx.new_id()
+  if db.requests.has(id) { panic("a new id isn't in use") }
+
+  var existing = application.to_request(db, none, tx.now)
+  existing.status = :connected(existing.wanted)
+  db.hold_power(edit tx, id, existing, :recorded)
+  db.particulars.insert(id, Private(existing.owner(), application.particulars()))
+  id
+}
+
+export mutation disconnect(
+  staff: Staff,
+  edit db: State,
+  edit tx: Tx,
+  seen: Seen<Case>,
+  reason: Reason,
+) {
+  (id, user) = (seen.value.id, User.of_staff(staff))
+  saved = access.visible_request(db, user, id)
+  if saved.status is not :connected(_) { fail calls.invalid(saved.status.sentence()) }
+  seen.check_unchanged(case_of(db, user, id, saved))
+  db.close_request(edit tx, id, saved, :disconnected, reason)
+}
