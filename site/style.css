@@ -3,6 +3,19 @@
 /* The blue of a glacial river, on warm grays. */
 @palette { color: #0e6f8e; gray: warm }
 
+:root {
+  /* Every chart, map and picker gives these colors the same meaning. Stripes mark what doesn't fit, for those who can't tell red from green. */
+  --connected: light-dark(#4a8fab, #4f9dbd);
+  --held: light-dark(#f0a81f, #e3a72f);
+  --fits: light-dark(#3fa564, #4cb874);
+  --over: light-dark(#d23b3b, #ef6363);
+  --stripes: repeating-linear-gradient(135deg, var(--over) 0 2px, color-mix(in oklab, var(--over) 25%, var(--background)) 2px 6px);
+
+  /* These keep the hours lined up between a chart and the strips under it. */
+  --axis-width: 3rem;
+  --hour-gap: clamp(1px, 0.3vw, 4px);
+}
+
 .account { flex-wrap: nowrap; justify-content: space-between }
 .account a { display: flex; align-items: center; gap: 0.5rem; min-width: 0; color: inherit; text-decoration: none }
 .account a > span:last-child { overflow: hidden; text-overflow: ellipsis; white-space: nowrap }

@@ -1,13 +1,67 @@
-import test_tabs { css, open_tab }
-import server/scenarios { anonymous }
-import ./account { join_by_form }
+// Reads back the figures and the chart on the overview.
+import test_tabs { BrowserTab, css, open_tab }
+import server/scenarios { TestClient, anonymous, becomes_true, wait }
+import ./account { join_by_form, joined }
 import ./main { play }
+import ./village { apply, mill, offer, record_load, ridge, school, set_output, set_up_village }
 
-test "a new server has only a turbine, which a visitor can't see" with scenarios, test_tabs {
+with scenarios, test_tabs
+
+// At 6 pm, 4,500 W is connected. At 7 pm it's 3,000 W, and an offer holds 2,000 W more. The request
+// that's waiting counts for nothing.
+pub fn set_up_evening() -> (TestClient, TestClient) {
+  (operator, sita) = (set_up_village(), joined("sita"))
+  _ = record_load(operator, ridge, 3_000, [18, 19])
+  _ = record_load(operator, school, 1_500, [18])
+  offer(operator, apply(sita, mill, 2_000, [19, 20]), [19], days: 1)
+  _ = apply(sita, mill, 700, [19])
+  (operator, sita)
+}
+
+pub fn bar(tab: BrowserTab, hour: Int) -> Text {
+  tab.attribute(css(".bar[data-hour='{hour}']"), "aria-label") else ""
+}
+
+fn style(tab: BrowserTab, selector: Str) -> Text { tab.attribute(css(selector), "style") else "" }
+
+test "a new server's overview is empty, and a visitor can't see it" {
   play(() => {
     expect anonymous().send(Server.supply.stretches()) fails e and e.kind is :signed_out
     tab = open_tab("/")
     join_by_form(tab, "sita")
-    expect tab.texts(css("li")) == ["Turbine: 0 W"]
+    expect tab.texts(css(".stats dd"))[..3] == ["0 W", "0 W", "0 W"]
+  })
+}
+
+test "the overview counts connections and open offers, until those expire" {
+  play(() => {
+    tab = set_up_evening().1.open_tab("/")
+    expect tab.texts(css(".stats dd"))[..5]
+      == ["10,000 W", "5,000 W", "7 pm–8 pm", "5,000 W", "2,000 W"]
+    expect bar(tab, 18) == "6 pm–7 pm: 4,500 W connected, 5,500 W spare"
+    expect bar(tab, 19) == "7 pm–8 pm: 3,000 W connected, 2,000 W held, 5,000 W spare"
+    expect bar(tab, 20) == "8 pm–9 pm: 0 W connected, 10,000 W spare"
+
+    // The chart goes up to 12,000 W.
+    expect style(tab, ".bar[data-hour='19'] .connected").contains("25%")
+    expect style(tab, ".bar[data-hour='19'] .offered").contains("16.66%")
+    expect style(tab, ".limit").contains("83.33%")
+
+    tab.hide()
+    wait(25h)
+    tab.show()
+    expect becomes_true(15s, () => bar(tab, 19) == "7 pm–8 pm: 3,000 W connected, 7,000 W spare")
+  })
+}
+
+test "when the river falls, an open screen shows which hours are overloaded" {
+  play(() => {
+    operator = set_up_village()
+    _ = record_load(operator, ridge, 3_000, [18, 19])
+    tab = joined("sita").open_tab("/")
+    set_output(operator, 2_600)
+    expect becomes_true(15s, () => tab.has_text(css(".alert"), "the turbine can carry: 6 pm–8 pm."))
+    expect bar(tab, 18) == "6 pm–7 pm: 3,000 W connected, 400 W over"
+    expect tab.count(css(".bar .overloaded")) == 2 and tab.is_visible("400 W over")
   })
 }

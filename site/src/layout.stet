@@ -4,6 +4,7 @@ import icons { Icon }
 import router
 import widgets/dialog
 import widgets/toasts
+import widgets/tooltips
 import ../../src/account
 import ./sign_in { SignInAgain }
 
@@ -16,6 +17,7 @@ pub view Layout(children: view()) {
   <div class.signed-out={Server.session_ended}>children()</div>
   <dialog.ConfirmDialog/>
   <toasts.ToastList/>
+  <tooltips.Tooltips delay={50ms}/>
 
   // The last title wins, and the screen's may be private.
   if Server.session_ended { <title>"Sign in again"</title> }
@@ -35,7 +37,8 @@ pub view Shell(children: view()) in Layout {
     <header>
       <a class="brand" href="/"><Icon name={icons.zap}/>"Bijuli Desk"</a>
       <nav>
-        <NavLink href="/" section="" icon={icons.utility_pole} label="Line"/>
+        <NavLink href="/" section="" icon={icons.gauge} label="Overview"/>
+        <NavLink href="/line" section="line" icon={icons.utility_pole} label="Line"/>
         if @is_operator {
           <NavLink href="/people" section="people" icon={icons.users} label="People"/>
         }

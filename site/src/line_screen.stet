@@ -3,7 +3,7 @@ import ../../share/watts { watts_text }
 import ../../src/supply
 import ./layout { Shell }
 
-view LineScreen() at "/" in Shell {
+view LineScreen() at "/line" in Shell {
   live stretches = await Server.supply.stretches()
 
   <title>"The line"</title>

@@ -1,0 +1,65 @@
+// The first screen: how much of the turbine is in use, and what needs someone's attention.
+import icons { Icon }
+import ../../share/hours { hour_text, hours_text }
+import ../../share/stretches { Stretch }
+import ../../share/watts { watts_text }
+import ../../src/supply
+import ./layout { Shell }
+import ./load_chart { LoadChart }
+
+view OverviewScreen() at "/" in Shell {
+  live line = await Server.supply.stretches()
+
+  <title>"Overview"</title>
+  <header>
+    <hgroup>
+      <h1>"Village power"</h1><p>"What the turbine gives, and how much of it is promised."</p>
+    </hgroup>
+  </header>
+  <Overloads line={@line}/>
+  <Figures stretch={@line[0]}/>
+  <section>
+    <h2>"The turbine, hour by hour"</h2>
+    <LoadChart stretch={@line[0]}/>
+  </section>
+}
+
+view Overloads(line: [Stretch]) {
+  for stretch in line if not stretch.overloaded_hours().is_empty() {
+    <p class="alert danger">
+      <Icon name={icons.triangle_alert}/>
+      <span>
+        "More is connected than {stretch.phrase()} can carry: {hours_text(stretch.overloaded_hours())}. Nothing more can be offered through it in those hours."
+      </span>
+    </p>
+  }
+}
+
+pub view Figures(stretch: Stretch) {
+  live peak = stretch.busiest_hour()
+  live spare = stretch.spare(@peak)
+
+  <dl class="stats">
+    <div>
+      <dt>
+        if stretch.is_turbine() { "Turbine output" } else { "Wire limit" }
+      </dt>
+      <dd>{watts_text(stretch.limit)}</dd>
+    </div>
+    <div>
+      <dt>"Busiest hour"</dt>
+      <dd>{watts_text(stretch.load[@peak])}</dd>
+      if stretch.load[@peak] > 0 { <dd>{hour_text(@peak)}</dd> }
+    </div>
+    <div>
+      <dt>"Spare all day"</dt>
+      <dd>{watts_text(max(0, @spare))}</dd>
+      if @spare < 0 { <dd class="danger">"{watts_text(-@spare)} over"</dd> }
+    </div>
+    <div>
+      <dt>"Held for offers"</dt>
+      <dd>{watts_text(stretch.offered.max() else 0)}</dd>
+      <dd>"At most, in any hour"</dd>
+    </div>
+  </dl>
+}
