@@ -31,6 +31,12 @@ pub fn Stretch.phrase(self) -> Text {
 // This is negative if a limit has been lowered below what's connected.
 pub fn Stretch.spare(self, hour: Int) -> Int { @limit - @load[hour] }
 
+// This is rounded down, so that only a full stretch shows 100, but an overloaded one shows more.
+pub fn Stretch.percent_used(self, hour: Int) -> Int {
+  percent = @load[hour] * 100 / max(1, @limit)
+  if @spare(hour) < 0 { max(101, percent) } else { percent }
+}
+
 pub fn Stretch.overloaded_hours(self) -> List<Int> { whole_day.filter(hour => @spare(hour) < 0) }
 
 // The earliest, if several tie.

@@ -31,3 +31,9 @@ test "an overloaded wire has nothing to spare" {
   expect sample()[3].overloaded_hours() == [18] and sample()[3].busiest_hour() == 18
   expect spare_along(path_to(sample(), 3), 18) == 0
 }
+
+test "only a full stretch is 100% used" {
+  expect [999, 1_000, 1_001].map(watts => stretch([0], 1_000, watts).percent_used(18))
+    == [99, 100, 101]
+  expect stretch([0], 0, 0).percent_used(18) == 0
+}

@@ -1,11 +1,12 @@
+import test_tabs { css }
 import server/scenarios { TestClient }
 import ../share/stretches { turbine }
-import ./account { joined }
+import ./account { joined, signed_in }
 import ./main { play }
 import ./village {
   add_pole, bazaar, mill, rewire, ridge, school, set_output, set_up_village, stretch, wiring_of,
 }
-import ./supply
+import ./supply { set_up_evening }
 
 with scenarios
 
@@ -71,5 +72,60 @@ test "an operator whose screen is behind doesn't undo another's change" {
       and e.code == "changed_elsewhere"
     expect operator.send(Server.poles.set_output(Edit.of(8_000, 9_000))) fails e
       and e.code == "changed_elsewhere"
+  })
+}
+
+// ## Through the page
+
+test "an operator enters a new line, pole after pole, and corrects it" with test_tabs {
+  play(() => {
+    tab = signed_in("admin").open_tab("/line")
+    tab.click("Set output")
+    tab.type("Output in watts", "9000")
+    tab.click("Save")
+    for (name, watts) in [("Bazaar", "6000"), ("Mill", "4000")] {
+      tab.click("Add a pole")
+      tab.type("Pole name", name)
+      tab.type("Watts that its wire can carry", watts)
+      tab.click("Add")
+    }
+
+    expect tab.is_visible("Turbine → Bazaar → Mill") and tab.texts(css(".stats dd"))[0] == "4,000 W"
+    tab.click("Edit")
+    tab.type("Fed from", "Turbine")
+    tab.type("Watts that its wire can carry", "0")
+    tab.click("Save")
+    expect tab.is_visible("Enter a whole number of watts, from 1 to 1,000,000.")
+    tab.type("Watts that its wire can carry", "2500")
+    tab.click("Save")
+    expect tab.is_visible("Turbine → Mill") and tab.texts(css(".stats dd"))[0] == "2,500 W"
+
+    tab.click("Remove")
+    tab.click("Remove pole")
+    expect tab.is_visible("Feeds 1 pole") and tab.texts(css(".stats dd"))[0] == "9,000 W"
+  })
+}
+
+test "a villager sees how full each wire is, and has no tools" with test_tabs {
+  play(() => {
+    tab = set_up_evening().1.open_tab("/line")
+    expect tab.texts(css("[role=treeitem]"))
+      == ["Turbine 50%", "Bazaar 33%", "Mill 50%", "School 50%", "Ridge 60%"]
+    tab.click(css("[role=treeitem]", showing: "Bazaar"))
+    expect tab.texts(css(".stats dd"))[..5]
+      == ["6,000 W", "2,000 W", "7 pm–8 pm", "4,000 W", "2,000 W"]
+    expect not tab.is_visible("Add a pole") and not tab.is_visible("Edit")
+  })
+}
+
+test "an operator is warned before lowering the output, and told of an offer in the way"
+    with test_tabs {
+  play(() => {
+    tab = set_up_evening().0.open_tab("/line")
+    tab.click("Set output")
+    tab.type("Output in watts", "4999")
+    expect tab.is_visible("That's less than the 5,000 W that's promised at the busiest hour.")
+    tab.click("Save")
+    expect tab.has_text(css("dialog"), "An open offer to sita would then overload the turbine")
   })
 }
