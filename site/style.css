@@ -16,6 +16,11 @@
   --hour-gap: clamp(1px, 0.3vw, 4px);
 }
 
+.stats { grid-template-columns: repeat(4, minmax(0, 1fr)); column-gap: 1.5rem }
+@media (width < 40rem) {
+  .stats { grid-template-columns: repeat(2, minmax(0, 1fr)) }
+}
+
 .account { flex-wrap: nowrap; justify-content: space-between }
 .account a { display: flex; align-items: center; gap: 0.5rem; min-width: 0; color: inherit; text-decoration: none }
 .account a > span:last-child { overflow: hidden; text-overflow: ellipsis; white-space: nowrap }

@@ -1,9 +1,12 @@
 // Reads back the figures and the chart on the overview.
 import test_tabs { BrowserTab, css, open_tab }
 import server/scenarios { TestClient, anonymous, becomes_true, wait }
+import ../share/stretches { turbine }
 import ./account { join_by_form, joined }
 import ./main { play }
-import ./village { apply, mill, offer, record_load, ridge, school, set_output, set_up_village }
+import ./village {
+  apply, bazaar, mill, offer, record_load, rewire, ridge, school, set_output, set_up_village,
+}
 
 with scenarios, test_tabs
 
@@ -63,5 +66,29 @@ test "when the river falls, an open screen shows which hours are overloaded" {
     expect becomes_true(15s, () => tab.has_text(css(".alert"), "the turbine can carry: 6 pm–8 pm."))
     expect bar(tab, 18) == "6 pm–7 pm: 3,000 W connected, 400 W over"
     expect tab.count(css(".bar .overloaded")) == 2 and tab.is_visible("400 W over")
+  })
+}
+
+test "the map starts at the busiest hour, and shows each wire's load in the hour that's chosen" {
+  play(() => {
+    (operator, sita) = set_up_evening()
+    rewire(operator, ridge, turbine, 3_750)
+    rewire(operator, school, bazaar, 1_499)
+    tab = sita.open_tab("/")
+    expect tab.texts(css(".map .name")) == ["Turbine", "Bazaar", "Mill", "School", "Ridge"]
+    expect tab.texts(css(".map .usage")) == [
+      "5,000 of 10,000 W", "2,000 of 6,000 W", "2,000 of 4,000 W", "0 of 1,499 W",
+      "3,000 of 3,750 W",
+    ]
+    expect tab.texts(css(".tight .name")) == ["Ridge"] and tab.count(css(".wire.over")) == 0
+
+    tab.type("Hour", "18")
+    expect tab.texts(css(".map .usage"))[..3]
+      == ["4,500 of 10,000 W", "1,500 of 6,000 W", "0 of 4,000 W"]
+    expect tab.texts(css(".over .name")) == ["School"]
+
+    // School branches off at Bazaar, in the second column, and Ridge at the turbine, in the first.
+    expect tab.attribute(css(".wire.over"), "d") == "M225 38H290q10 0 10 10V104q0 10 10 10H375"
+    expect tab.attribute(css(".wire.tight"), "d") == "M75 38H140q10 0 10 10V180q0 10 10 10H225"
   })
 }

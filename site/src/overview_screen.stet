@@ -5,6 +5,7 @@ import ../../share/stretches { Stretch }
 import ../../share/watts { watts_text }
 import ../../src/supply
 import ./layout { Shell }
+import ./line_map { LineMap }
 import ./load_chart { LoadChart }
 
 view OverviewScreen() at "/" in Shell {
@@ -22,6 +23,12 @@ view OverviewScreen() at "/" in Shell {
     <h2>"The turbine, hour by hour"</h2>
     <LoadChart stretch={@line[0]}/>
   </section>
+  if @line.size > 1 {
+    <section>
+      <h2>"The wires"</h2>
+      <LineMap line={@line}/>
+    </section>
+  }
 }
 
 view Overloads(line: [Stretch]) {
