@@ -31,6 +31,10 @@ pub fn Stretch.phrase(self) -> Text {
 // This is negative if a limit has been lowered below what's connected.
 pub fn Stretch.spare(self, hour: Int) -> Int { @limit - @load[hour] }
 
+pub fn Stretch.least_spare(self, hours: [Int]) -> Int {
+  hours.map(hour => @spare(hour)).min() else @limit
+}
+
 // This is rounded down, so that only a full stretch shows 100, but an overloaded one shows more.
 pub fn Stretch.percent_used(self, hour: Int) -> Int {
   percent = @load[hour] * 100 / max(1, @limit)
@@ -68,5 +72,5 @@ pub fn fitting_hours(path: [Stretch], watts: Int, hours: [Int]) -> List<Int> {
 
 // The stretch that has the least to spare in any of these hours.
 pub fn bottleneck(path: [Stretch], hours: [Int]) -> Stretch? {
-  path.min_by(stretch => hours.map(hour => stretch.spare(hour)).min() else stretch.limit)
+  path.min_by(stretch => stretch.least_spare(hours))
 }

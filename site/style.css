@@ -21,6 +21,17 @@
   .stats { grid-template-columns: repeat(2, minmax(0, 1fr)) }
 }
 
+.with-aside { display: grid; grid-template-columns: minmax(0, 1fr) 19rem; align-items: start; gap: 2rem }
+@media (width < 68rem) {
+  .with-aside { grid-template-columns: minmax(0, 1fr) }
+}
+
+/* A cell for each hour of the day. */
+.day-strip { display: flex; gap: var(--hour-gap) }
+.day-strip i { flex: 1; height: 0.7rem; border-radius: 2px; background: var(--border) }
+.day-strip .fits { background: var(--fits) }
+.day-strip .too-much { background: var(--stripes) }
+
 .account { flex-wrap: nowrap; justify-content: space-between }
 .account a { display: flex; align-items: center; gap: 0.5rem; min-width: 0; color: inherit; text-decoration: none }
 .account a > span:last-child { overflow: hidden; text-overflow: ellipsis; white-space: nowrap }

@@ -5,8 +5,10 @@ import site
 import ./layout { Layout }
 import ./account_screen
 import ./line_screen
+import ./my_requests_screen
 import ./overview_screen
 import ./people_screen
+import ./request_screen
 import ./reset_screens
 import ./welcome { Welcome }
 

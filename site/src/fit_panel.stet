@@ -1,0 +1,109 @@
+// Shows which hours of a new load fit, and what's in the way of the rest.
+import icons { Icon }
+import ../../share/hours { hour_text, hours_text, whole_day }
+import ../../share/stretches { Stretch, bottleneck, fitting_hours }
+import ../../share/watts { watts_text }
+import ./load_chart { LoadChart, Proposal }
+
+// A longer way than this shows only its tightest stretches, until someone asks for the rest.
+const usual_rows = 6
+
+// `path` goes from the turbine to the pole. `watts` is 0 until it's known.
+pub view FitPanel(path: [Stretch], watts: Int, hours: [Int]) {
+  var chosen_id: Int? = none
+  var shows_all = false
+  live proposal = propose(path, watts, hours)
+  live tightest = path.sorted_by(stretch => stretch.least_spare(hours)).map(stretch => stretch.id)
+  live rows = path.filter(stretch => @shows_all or (@tightest.find(stretch.id) else 0) < usual_rows)
+
+  shown =
+    path.first_where(stretch => stretch.id == @chosen_id) else bottleneck(path, hours) else return
+
+  if @proposal.watts > 0 { <Verdict path={path} proposal={@proposal}/> }
+  <h3>"Load on {shown.phrase()}"</h3>
+  <LoadChart stretch={shown} proposal={@proposal}/>
+  <h3>"On the way to {path[path.size - 1].name}"</h3>
+  <div class="way">
+    for stretch in @rows {
+      <button
+        type="button"
+        class="plain"
+        aria-label="Chart {stretch.phrase()}"
+        aria-pressed={stretch.id == shown.id}
+        on.click={@chosen_id = stretch.id}
+      >
+        <Strip stretch={stretch} proposal={@proposal}/>
+      </button>
+    }
+    if @rows.size < path.size {
+      <button type="button" class="link" on.click={@shows_all = true}>
+        "Show all {path.size} stretches"
+      </button>
+    }
+  </div>
+}
+
+fn propose(path: [Stretch], watts: Int, hours: [Int]) -> Proposal {
+  if watts < 1 or hours.is_empty() { return Proposal {} }
+  Proposal { watts, hours, fitting: fitting_hours(path, watts, hours) }
+}
+
+view Verdict(path: [Stretch], proposal: Proposal) {
+  live refused = proposal.hours.filter(hour => not proposal.fitting.has(hour))
+  live others =
+    fitting_hours(path, proposal.watts, whole_day).filter(hour => not proposal.hours.has(hour))
+
+  if @refused.is_empty() {
+    <div class="verdict alert success" role="status">
+      <Icon name={icons.circle_check}/>
+      <p><strong>"Every hour fits: {hours_text(proposal.fitting)}."</strong></p>
+    </div>
+  } else {
+    <div
+      class="verdict alert"
+      class.danger={proposal.fitting.is_empty()}
+      class.warning={not proposal.fitting.is_empty()}
+      role="status"
+    >
+      <Icon name={icons.clock_alert}/>
+      <div>
+        <p><strong>{headline(proposal)}</strong></p>
+        if bottleneck(path, @refused) is some(stretch) {
+          <p>"No room: {hours_text(@refused)}. The tightest point is {stretch.phrase()}."</p>
+        }
+        if not @others.is_empty() { <p>"There's also room: {hours_text(@others)}."</p> }
+      </div>
+    </div>
+  }
+}
+
+fn headline(proposal: Proposal) -> Text {
+  (count, fitting) = (proposal.hours.size, proposal.fitting)
+  match fitting.size {
+    0 => "None of these hours fit."
+    1 => "1 of {count} hours fits: {hours_text(fitting)}."
+    else => "{fitting.size} of {count} hours fit: {hours_text(fitting)}."
+  }
+}
+
+// Marks the hours in which this one stretch could or couldn't carry the load.
+view Strip(stretch: Stretch, proposal: Proposal) {
+  live least = stretch.least_spare(if proposal.watts > 0 { proposal.hours } else { whole_day })
+
+  <span class="label">
+    <strong>
+      if stretch.is_turbine() { "Turbine" } else { "Wire to {stretch.name}" }
+    </strong>
+    <span class="muted">"{watts_text(max(0, @least))} spare at worst"</span>
+  </span>
+  <span class="day-strip">
+    for hour in whole_day {
+      needed = proposal.watts_at(hour)
+      <i
+        class.fits={0 < needed <= stretch.spare(hour)}
+        class.too-much={needed > max(0, stretch.spare(hour))}
+        data-tip="{hour_text(hour)}: {watts_text(max(0, stretch.spare(hour)))} spare"
+      ></i>
+    }
+  </span>
+}

@@ -1,0 +1,49 @@
+// The small marks by which a request is known on every screen.
+import icons { Icon }
+import ../../share/purpose { Purpose }
+import ../../share/status { Status }
+import ../../share/hours { hours_text }
+import ../../share/watts { watts_text }
+import ../../src/requests { Case }
+
+pub view StatusBadge(status: Status) {
+  <span
+    class="badge"
+    class.warning={status is :offered(_)}
+    class.success={status is :connected(_)}
+    class.primary={status is :waiting}
+  >
+    {status_label(status)}
+  </span>
+}
+
+pub table status_label(status: Status) -> Str {
+  :waiting               => "Waiting"
+  :offered(_)            => "Offer open"
+  :connected(_)          => "Connected"
+  :closed(:canceled)     => "Canceled"
+  :closed(:turned_down)  => "Turned down"
+  :closed(:declined)     => "Declined"
+  :closed(:expired)      => "Expired"
+  :closed(:disconnected) => "Disconnected"
+}
+
+pub view PurposeIcon(purpose: Purpose) {
+  match purpose {
+    :home => <Icon name={icons.house}/>
+    :mill => <Icon name={icons.wheat}/>
+    :welding => <Icon name={icons.anvil}/>
+    :shop => <Icon name={icons.store}/>
+    :other => <Icon name={icons.plug}/>
+  }
+}
+
+// The hours that a request holds, or else those that it asked for.
+pub fn current_hours(case: Case) -> List<Int> {
+  held = case.status.held_hours()
+  if held.is_empty() { case.application.hours } else { held }
+}
+
+pub fn terms_text(case: Case) -> Text {
+  "{watts_text(case.application.watts)}, {hours_text(current_hours(case))}"
+}

@@ -1,0 +1,42 @@
+// A villager's own requests and connections.
+import locale
+import ../../share/status { Status }
+import ../../src/requests { Listed }
+import ./labels { PurposeIcon, StatusBadge, terms_text }
+import ./layout { Shell }
+
+view MyRequestsScreen() at "/requests" in Shell {
+  live mine = await Server.requests.mine()
+
+  <title>"My requests"</title>
+  <header><h1>"My requests"</h1></header>
+  if @mine.is_empty() {
+    <p class="empty">"You haven't applied for power yet."</p>
+  }
+  <ul class="requests">
+    for listed in @mine.sorted_by(it => urgency(it.case.status)) key listed.case.id {
+      <li><RequestCard listed={listed}/></li>
+    }
+  </ul>
+}
+
+table urgency(status: Status) -> Int {
+  :offered(_)   => 0
+  :waiting      => 1
+  :connected(_) => 2
+  :closed(_)    => 3
+}
+
+view RequestCard(listed: Listed) {
+  live case = listed.case
+
+  <a class="card" href="/requests/{@case.id}" aria-label={@case.application.title}>
+    <span class="symbol"><PurposeIcon purpose={@case.application.purpose}/></span>
+    <span class="words">
+      <strong>{@case.application.title}</strong>
+      <span>{terms_text(@case)}</span>
+      <small class="muted">"{listed.pole_name}, applied {locale.moment_date(listed.made)}"</small>
+    </span>
+    <StatusBadge status={@case.status}/>
+  </a>
+}

@@ -1,0 +1,76 @@
+// One request, for its applicant or an operator.
+import locale
+import ../../share/hours { hours_text }
+import ../../share/stretches { path_to }
+import ../../share/watts { watts_text }
+import ../../src/requests { Entry, Listed }
+import ../../src/supply
+import ./fit_panel { FitPanel }
+import ./labels { StatusBadge, status_label }
+import ./layout { Shell }
+
+view RequestScreen(id: Text) at "/requests/{id}" in Shell {
+  live detail = await Server.requests.one(id)
+  live line = await Server.supply.stretches()
+  live case = @detail.listed.case
+  live path = path_to(@line, @case.application.pole)
+
+  <title>{@case.application.title}</title>
+  <header>
+    <hgroup>
+      <h1>{@case.application.title}</h1>
+      <p>
+        <StatusBadge status={@case.status}/>
+        " {@detail.listed.applicant else "Recorded by an operator"}"
+      </p>
+    </hgroup>
+  </header>
+  <div class="with-aside">
+    <div class="stack">
+      if @case.status is :waiting {
+        <FitPanel path={@path} watts={@case.application.watts} hours={@case.application.hours}/>
+      }
+    </div>
+    <aside class="stack">
+      <Facts listed={@detail.listed}/>
+      <h2>"History"</h2>
+      <ol class="history">
+        for i, entry in @detail.history key i { <HistoryEntry entry={entry}/> }
+      </ol>
+    </aside>
+  </div>
+}
+
+view Facts(listed: Listed) {
+  live asked = listed.case.application
+
+  <dl class="facts card">
+    <dt>"For"</dt><dd>{@asked.purpose.label}</dd>
+    <dt>"Pole"</dt><dd>{listed.pole_name}</dd>
+    <dt>"Power"</dt><dd>{watts_text(@asked.watts)}</dd>
+    <dt>"Asked for"</dt><dd>{hours_text(@asked.hours)}</dd>
+    if not @asked.phone.is_blank() { <dt>"Phone"</dt><dd>{@asked.phone}</dd> }
+    if not @asked.note.is_blank() { <dt>"Note"</dt><dd>{@asked.note}</dd> }
+  </dl>
+}
+
+view HistoryEntry(entry: Entry) {
+  <li>
+    <p>{what_happened(entry)}</p>
+    if not entry.message.is_blank() { <q>{entry.message}</q> }
+    <small class="muted">{locale.date_time(entry.at)}</small>
+  </li>
+}
+
+fn what_happened(entry: Entry) -> Text {
+  match entry.deed {
+    :applied => "{entry.by} applied"
+    :changed => "{entry.by} changed the request"
+    :offered => "{entry.by} offered {hours_text(entry.status.held_hours())}"
+    :withdrew => "{entry.by} withdrew the offer"
+    :accepted => "{entry.by} accepted"
+    :recorded => "{entry.by} recorded this connection"
+    :closed if entry.status is :closed(:expired) => "The offer expired"
+    :closed => "{status_label(entry.status)} by {entry.by}"
+  }
+}

@@ -1,0 +1,72 @@
+// Reads back what the page shows about requests.
+import test_tabs { css }
+import server/scenarios
+import ./account { joined }
+import ./main { play }
+import ./supply { bar, set_up_evening }
+import ./village { add_pole, apply, connect, mill, offer, ridge, school, set_up_village }
+
+with scenarios, test_tabs
+
+// Bazaar's wire has 4,500 W to spare at 6 pm and 4,000 W at 7 pm. School's has 1,500 W at 6 pm.
+test "a waiting request shows the hours that fit, and what's in the way of the rest" {
+  play(() => {
+    sita = set_up_evening().1
+    tab = sita.open_tab("/requests/{apply(sita, school, 2_000, [17, 18, 19])}")
+    expect tab.texts(css(".verdict p")) == [
+      "2 of 3 hours fit: 5 pm–6 pm, 7 pm–8 pm.",
+      "No room: 6 pm–7 pm. The tightest point is the wire to School.",
+      "There's also room: 8 pm–5 pm.",
+    ]
+    expect tab.texts(css(".way .muted"))
+      == ["5,000 W spare at worst", "4,000 W spare at worst", "1,500 W spare at worst"]
+    expect tab.count(css(".way .fits")) == 8 and tab.count(css(".way .too-much")) == 1
+    expect bar(tab, 18) == "6 pm–7 pm: 1,500 W connected, 1,500 W spare. It doesn't fit."
+
+    tab.click("Chart the turbine")
+    expect bar(tab, 19) == "7 pm–8 pm: 3,000 W connected, 2,000 W held, 5,000 W spare. It fits."
+    expect tab.count(css(".bar .fits")) == 2
+      and tab.count(css(".bar[data-hour='18'] .too-much")) == 1
+  })
+}
+
+test "a request fits if it takes the last watt, and not if it takes one more" {
+  play(() => {
+    sita = set_up_evening().1
+    (watts, verdict) =
+      each((2_000, "Every hour fits: 7 pm–8 pm."), (2_001, "None of these hours fit."))
+    tab = sita.open_tab("/requests/{apply(sita, mill, watts, [19])}")
+    expect tab.texts(css(".verdict strong")) == [verdict]
+    expect tab.count(css(".way .too-much")) == watts - 2_000
+  })
+}
+
+test "a long way shows its tightest stretches first" {
+  play(() => {
+    (operator, sita) = (set_up_village(), joined("sita"))
+    var end = ridge
+    for i in 1..=6 { end = add_pole(operator, "Far {i}", end, 1_000 - i) }
+    tab = sita.open_tab("/requests/{apply(sita, end, 100, [6])}")
+    expect tab.texts(css(".way strong")) == List.filled_by(6, i => "Wire to Far {i + 1}")
+    tab.click("Show all 8 stretches")
+    expect tab.texts(css(".way strong"))[..2] == ["Turbine", "Wire to Ridge"]
+  })
+}
+
+test "a villager's list has only their own requests, with an open offer first" {
+  play(() => {
+    (operator, sita) = (set_up_village(), joined("sita"))
+    expect sita.open_tab("/requests").is_visible("You haven't applied for power yet.")
+    offer(operator, apply(sita, mill, 900, [9, 10, 11]), [9, 10])
+    _ = connect(operator, sita, ridge, 100, [18])
+    _ = apply(sita, school, 300, [6])
+    others = apply(joined("hari"), mill, 50, [7])
+
+    tab = sita.open_tab("/requests")
+    expect tab.texts(css("li .badge")) == ["Offer open", "Waiting", "Connected"]
+    expect tab.texts(css(".words > span"))
+      == ["900 W, 9 am–11 am", "300 W, 6 am–7 am", "100 W, 6 pm–7 pm"]
+    tab.visit("/requests/{others}")
+    expect tab.is_visible("There's no such request.")
+  })
+}
