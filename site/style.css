@@ -26,6 +26,8 @@
   .with-aside { grid-template-columns: minmax(0, 1fr) }
 }
 
+.whole-width { max-width: none }
+
 /* A cell for each hour of the day. */
 .day-strip { display: flex; gap: var(--hour-gap) }
 .day-strip i { flex: 1; height: 0.7rem; border-radius: 2px; background: var(--border) }

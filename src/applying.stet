@@ -15,7 +15,7 @@ pub type Message = request.Message
 
 // A request, as its form has it.
 pub data Application {
-  purpose: Purpose,
+  purpose: Purpose = :home,
   title: Title,
   pole: Int,
   watts: Watts,

@@ -1,9 +1,11 @@
-import server/scenarios { TestClient, kill, start }
+import test_tabs { BrowserTab, css }
+import server/scenarios { TestClient, kill, start, wait }
 import ../share/stretches { turbine }
 import ./account { joined }
 import ./main { play }
 import ./poles { remove_pole }
 import ./requests
+import ./supply { set_up_evening }
 import ./village { application, apply, look_up, mill, ridge, set_up_village }
 
 with scenarios
@@ -79,5 +81,79 @@ test "a pole isn't removed until its requests are closed" {
     sita.send(Server.applying.cancel(id))
     remove_pole(operator, ridge)
     expect sita.send(Server.requests.mine())[0].pole_name == "A pole that was removed"
+  })
+}
+
+// ## Through the page
+
+fn fill_in_huller(tab: BrowserTab) {
+  tab.click("Mill")
+  tab.click("Rice huller, 2,200 W")
+  tab.type("Pole", "Mill")
+}
+
+test "the form shows which hours fit as it's filled in, and sends what was chosen" with test_tabs {
+  play(() => {
+    sita = set_up_evening().1
+    tab = sita.open_tab("/apply")
+    fill_in_huller(tab)
+    expect tab.is_visible("Every hour fits: 9 am–4 pm.")
+
+    tab.click("Evening")
+    tab.click("9 pm–10 pm")
+    expect tab.is_visible("3 of 4 hours fit: 5 pm–7 pm, 8 pm–9 pm.")
+    expect tab.texts(css(".tile small"))[17..21] == ["4,000", "4,000", "2,000", "4,000"]
+    expect tab.texts(css(".tile.full strong")) == ["7 pm"]
+
+    tab.click("Keep those that fit")
+    tab.click("Send request")
+    expect tab.texts(css(".facts dd")) == ["Mill", "Mill", "2,200 W", "5 pm–7 pm, 8 pm–9 pm"]
+  })
+}
+
+test "a mistake on the form is explained, and the rest stays" with test_tabs {
+  play(() => {
+    tab = set_up_evening().1.open_tab("/apply")
+    fill_in_huller(tab)
+    tab.type("Power in watts", "0")
+    tab.click("Clear")
+    tab.click("Send request")
+    expect tab.is_visible("Enter a whole number of watts, from 1 to 1,000,000.")
+    tab.type("Power in watts", "500")
+    tab.click("Send request")
+    expect tab.is_visible("Choose at least one hour of the day.")
+    expect tab.value("Short description") == "Rice huller"
+  })
+}
+
+test "a request is sent once, whatever the network does" with test_tabs {
+  play(() => {
+    (_, sita) = (set_up_village(), joined("sita"))
+    tab = sita.open_tab("/apply")
+    fill_in_huller(tab)
+    tab.set_network(each(:lost_request(1), :lost_reply(1), :repeat(5s)))
+    tab.click("Send request")
+    wait(45s)
+    expect sita.send(Server.requests.mine()).size == 1 and tab.is_visible("sita applied")
+  })
+}
+
+test "a villager changes a request, cancels it, and applies again from it" with test_tabs {
+  play(() => {
+    (_, sita) = (set_up_village(), joined("sita"))
+    tab = sita.open_tab("/requests/{apply(sita, mill, 900, [9])}")
+    tab.click("Change")
+    tab.type("Pole", "Ridge")
+    tab.click("8 am–9 am")
+    tab.click("Save")
+    tab.click("Cancel request")
+    tab.click("Cancel it")
+    expect tab.texts(css(".history p"))
+      == ["sita applied", "sita changed the request", "Canceled by sita"]
+
+    tab.click("Apply again")
+    tab.click("Send request")
+    expect tab.texts(css(".facts dd")) == ["Mill", "Ridge", "900 W", "8 am–10 am"]
+    expect sita.send(Server.requests.mine()).size == 2
   })
 }

@@ -4,6 +4,7 @@ import calls { CallError }
 import site
 import ./layout { Layout }
 import ./account_screen
+import ./apply_screens
 import ./line_screen
 import ./my_requests_screen
 import ./overview_screen

@@ -28,6 +28,10 @@ pub table status_label(status: Status) -> Str {
   :closed(:disconnected) => "Disconnected"
 }
 
+pub view ApplyLink() {
+  <a class="button primary" href="/apply"><Icon name={icons.plus}/>"Apply for power"</a>
+}
+
 pub view PurposeIcon(purpose: Purpose) {
   match purpose {
     :home => <Icon name={icons.house}/>

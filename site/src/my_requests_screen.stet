@@ -2,14 +2,14 @@
 import locale
 import ../../share/status { Status }
 import ../../src/requests { Listed }
-import ./labels { PurposeIcon, StatusBadge, terms_text }
+import ./labels { ApplyLink, PurposeIcon, StatusBadge, terms_text }
 import ./layout { Shell }
 
 view MyRequestsScreen() at "/requests" in Shell {
   live mine = await Server.requests.mine()
 
   <title>"My requests"</title>
-  <header><h1>"My requests"</h1></header>
+  <header><h1>"My requests"</h1><ApplyLink/></header>
   if @mine.is_empty() {
     <p class="empty">"You haven't applied for power yet."</p>
   }

@@ -4,6 +4,7 @@ import ../../share/hours { hour_text, hours_text }
 import ../../share/stretches { Stretch }
 import ../../share/watts { watts_text }
 import ../../src/supply
+import ./labels { ApplyLink }
 import ./layout { Shell }
 import ./line_map { LineMap }
 import ./load_chart { LoadChart }
@@ -16,6 +17,7 @@ view OverviewScreen() at "/" in Shell {
     <hgroup>
       <h1>"Village power"</h1><p>"What the turbine gives, and how much of it is promised."</p>
     </hgroup>
+    <ApplyLink/>
   </header>
   <Overloads line={@line}/>
   <Figures stretch={@line[0]}/>

@@ -1,9 +1,11 @@
 // One request, for its applicant or an operator.
 import locale
+import widgets/dialog
 import ../../share/hours { hours_text }
 import ../../share/stretches { path_to }
 import ../../share/watts { watts_text }
-import ../../src/requests { Entry, Listed }
+import ../../src/applying
+import ../../src/requests { Case, Entry, Listed }
 import ../../src/supply
 import ./fit_panel { FitPanel }
 import ./labels { StatusBadge, status_label }
@@ -24,6 +26,7 @@ view RequestScreen(id: Text) at "/requests/{id}" in Shell {
         " {@detail.listed.applicant else "Recorded by an operator"}"
       </p>
     </hgroup>
+    if @detail.is_mine { <ApplicantsTools case={@case}/> }
   </header>
   <div class="with-aside">
     <div class="stack">
@@ -39,6 +42,31 @@ view RequestScreen(id: Text) at "/requests/{id}" in Shell {
       </ol>
     </aside>
   </div>
+}
+
+view ApplicantsTools(case: Case) {
+  if case.status is :waiting {
+    <div class="row">
+      <button
+        class="ghost"
+        on.click={
+          if await dialog.confirm(
+            "Cancel this request?",
+            accept: "Cancel it",
+            decline: "Keep it",
+            is_destructive: true,
+          ) {
+            await Server.applying.cancel(case.id)
+          }
+        }
+      >
+        "Cancel request"
+      </button>
+      <a class="button" href="/requests/{case.id}/change">"Change"</a>
+    </div>
+  } else if case.status is :closed(_) {
+    <a class="button primary" href="/requests/{case.id}/again">"Apply again"</a>
+  }
 }
 
 view Facts(listed: Listed) {

@@ -1,0 +1,86 @@
+// The screens on which someone fills in an application.
+import editing { Draft }
+import router
+import ../../share/stretches { Stretch }
+import ../../src/applying { Application }
+import ../../src/requests
+import ../../src/supply
+import ./application_fields { ApplicationFields }
+import ./layout { Shell }
+
+view ApplyScreen() at "/apply" in Shell {
+  live line = await Server.supply.stretches()
+
+  <ApplyForm line={@line} earlier={none}/>
+}
+
+// Starts from a request that has been closed.
+view ApplyAgainScreen(id: Text) at "/requests/{id}/again" in Shell {
+  live line = await Server.supply.stretches()
+  live detail = await Server.requests.one(id)
+
+  <ApplyForm line={@line} earlier={@detail.listed.case.application}/>
+}
+
+view ApplyForm(line: [Stretch], earlier: Application?) {
+  var draft = Draft<Application>.blank().preset((edit new) => {
+    if earlier is some(application) { new.set(application) }
+  })
+
+  <title>"Apply for power"</title>
+  <header>
+    <hgroup>
+      <h1>"Apply for power"</h1>
+      <p>
+        "Ask for all the hours that you want. If some don't fit, the operator can offer you the rest."
+      </p>
+    </hgroup>
+  </header>
+  if line.size == 1 {
+    <p class="empty">
+      "The operator hasn't entered any poles yet, so there's nowhere to apply for."
+    </p>
+    return
+  }
+  <form
+    class="whole-width"
+    edits={edit @draft}
+    key={1}
+    on.submit={
+      id = await Server.applying.apply(form)
+      form.reset()
+      router.push("/requests/{id}")
+    }
+  >
+    <ApplicationFields draft={edit @draft} line={line}>
+      <button class="primary">"Send request"</button>
+    </ApplicationFields>
+  </form>
+}
+
+view ChangeScreen(id: Text) at "/requests/{id}/change" in Shell {
+  live line = await Server.supply.stretches()
+  live detail = await Server.requests.one(id)
+  var draft = Draft.of(@detail.listed.case.application)
+
+  <title>"Change your request"</title>
+  <header>
+    <hgroup>
+      <h1>"Change your request"</h1><p>"It keeps its place among those that are waiting."</p>
+    </hgroup>
+  </header>
+  <form
+    class="whole-width"
+    edits={edit @draft}
+    key={id}
+    on.submit={
+      await Server.applying.change(id, form)
+      router.push("/requests/{id}")
+    }
+  >
+    <ApplicationFields draft={edit @draft} line={@line}>
+      <button class="primary">"Save"</button>
+      <button type="button" on.click={router.push("/requests/{id}")}>"Cancel"</button>
+    </ApplicationFields>
+  </form>
+}
