@@ -1,10 +1,12 @@
 import tasks
-import server/scenarios { TestClient, kill, move_clock, start, wait }
+import test_tabs { css }
+import server/scenarios { TestClient, becomes_true, kill, move_clock, start, wait }
 import ../share/stretches { turbine }
 import ./account { joined }
 import ./applying { change_watts }
 import ./main { play }
 import ./people { invited }
+import ./supply { set_up_evening }
 import ./village {
   accept, apply, bazaar, look_up, connect, mill, offer, ridge, school, seen, set_up_village,
   stretch,
@@ -177,5 +179,111 @@ test "an offer is made once, even if the server crashes or its disk fails" {
     same_call.send(offering)
     expect spare_at(sita, mill, 9) == 3_500
     expect sita.send(Server.requests.one(id)).history.size == 2
+  })
+}
+
+// ## Through the page
+
+test "an operator offers restricted hours, and the applicant's open screen lets her accept"
+    with test_tabs {
+  play(() => {
+    (operator, sita) = set_up_evening()
+    id = apply(sita, school, 2_000, [16, 17, 18, 19])
+    (desk, phone) = (operator.open_tab("/requests/{id}"), sita.open_tab("/requests/{id}"))
+    expect not phone.is_visible("Send offer") and not desk.is_visible("Change")
+    expect desk.texts(css("output")) == ["2,000 W, 4 pm–6 pm, 7 pm–8 pm"]
+    expect desk.is_disabled("6 pm–7 pm") and desk.is_disabled("3 pm–4 pm")
+    desk.click("7 pm–8 pm")
+    desk.type("Open for", "3 days")
+    desk.type("Message (optional)", "Stop by six")
+    desk.click("Send offer")
+    expect desk.is_visible("Withdraw offer…") and not desk.is_visible("Accept offer")
+
+    expect becomes_true(15s, () => phone.is_visible("You have an offer"))
+    expect phone.texts(css(".offer .terms")) == ["2,000 W, 4 pm–6 pm"]
+    expect phone.is_visible("Restricted hours. This doesn't include 6 pm–8 pm.")
+    expect phone.count(css(".offer .fits")) == 2 and phone.count(css(".offer .too-much")) == 2
+    expect phone.has_text(css(".deadline"), "Mar 4, 2027")
+      and phone.has_text(css(".offer"), "Stop by six")
+    expect not phone.is_visible("Withdraw offer…")
+    phone.click("Accept offer")
+    expect phone.texts(css(".connection .terms")) == ["2,000 W, 4 pm–6 pm"]
+    expect phone.texts(css(".history p"))
+      == ["sita applied", "Admin offered 4 pm–6 pm", "sita accepted"]
+  })
+}
+
+test "of two operators who see the same spare power, the second is told where it went"
+    with test_tabs {
+  play(() => {
+    (first, second, sita) = (set_up_village(), invited("ram", :operator).0, joined("sita"))
+    fast = first.open_tab("/requests/{apply(sita, mill, 3_000, [9])}")
+    slow = second.open_tab("/requests/{apply(sita, mill, 3_000, [9, 10])}")
+    slow.set_network(:late_request(2s))
+    slow.click("Send offer")
+    fast.click("Send offer")
+    expect becomes_true(
+      10s,
+      () => slow.has_text(css("form"), "That would overload the wire to Mill."),
+    )
+
+    slow.set_network(:ok)
+    expect becomes_true(15s, () => slow.is_visible("Choose all that fit"))
+    slow.click("Choose all that fit")
+    slow.click("Send offer")
+    expect stretch(sita, mill).load[9..11] == [3_000, 3_000]
+  })
+}
+
+test "an Accept that arrives after the deadline is refused, and says why" with test_tabs {
+  play(() => {
+    (operator, sita) = (set_up_village(), joined("sita"))
+    id = apply(sita, mill, 500, [9])
+    offer(operator, id, [9], days: 1)
+    wait(24h - 5s)
+    tab = sita.open_tab("/requests/{id}")
+    tab.set_network(:offline)
+    tab.click("Accept offer")
+    wait(6s)
+    tab.set_network(:ok)
+    expect becomes_true(30s, () => tab.is_visible("Apply again"))
+    expect tab.has_text(css("main"), "This offer has expired") and spare_at(sita, mill, 9) == 4_000
+  })
+}
+
+test "an applicant declines an offer, after being asked if she's sure" with test_tabs {
+  play(() => {
+    sita = set_up_evening().1
+    tab = sita.open_tab("/requests/{sita.send(Server.requests.mine())[1].case.id}")
+    tab.click("Decline")
+    tab.click("Decline it")
+    expect tab.is_visible("This offer was declined.") and spare_at(sita, mill, 19) == 4_000
+  })
+}
+
+test "an operator gives a reason to withdraw, turn down or disconnect" with test_tabs {
+  play(() => {
+    (operator, sita) = (set_up_village(), joined("sita"))
+    (offered, connected) = (apply(sita, mill, 500, [9]), connect(operator, sita, mill, 100, [9]))
+    offer(operator, offered, [9])
+    tab = operator.open_tab("/")
+    for (id, button) in [
+      (offered, "Withdraw offer"),
+      (offered, "Turn down"),
+      (connected, "Disconnect"),
+    ] {
+      tab.visit("/requests/{id}")
+      tab.click("{button}…")
+      tab.type("Reason", " ")
+      tab.click(button)
+      expect tab.is_visible("Give a reason, in up to 500 characters.")
+      tab.type("Reason", "The river is low")
+      tab.click(button)
+    }
+
+    phone = sita.open_tab("/requests/{offered}")
+    expect phone.texts(css(".history p"))[2..]
+      == ["Admin withdrew the offer", "Turned down by Admin"]
+    expect phone.texts(css(".card q")) == ["The river is low"] and spare_at(sita, mill, 9) == 4_000
   })
 }

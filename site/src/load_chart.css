@@ -1,5 +1,5 @@
 .chart { display: grid; gap: 0.35rem; margin: 0; padding-top: 0.6rem; font-size: 0.75rem; color: var(--muted-foreground) }
-.plot, .hours, figcaption { margin-inline-start: var(--axis-width) }
+.plot, .chart .hours, figcaption { margin-inline-start: var(--axis-width) }
 .plot { position: relative; display: flex; gap: var(--hour-gap); height: clamp(10rem, 20vw, 14rem) }
 
 .tick, .limit { position: absolute; inset-inline: 0; pointer-events: none }
@@ -13,7 +13,7 @@
 .bar i { flex: none }
 .bar i:last-child { border-radius: 3px 3px 0 0 }
 
-.hours { display: grid; grid-template-columns: repeat(8, 1fr); white-space: nowrap }
+.hours { display: grid; grid-template-columns: repeat(8, minmax(0, 1fr)); font-size: 0.75rem; color: var(--muted-foreground); white-space: nowrap }
 figcaption { display: flex; flex-wrap: wrap; gap: 0.25rem 1rem; margin-top: 0.35rem }
 figcaption span { display: flex; align-items: center; gap: 0.35rem }
 figcaption i { width: 0.8rem; height: 0.8rem; border-radius: 3px }

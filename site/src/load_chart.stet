@@ -30,11 +30,15 @@ pub view LoadChart(stretch: Stretch, proposal: Proposal = Proposal {}) {
         <span>"Limit {watts_text(stretch.limit)}"</span>
       </div>
     </div>
-    <div class="hours" aria-hidden="true">
-      for hour in whole_day if hour % 3 == 0 { <span>{clock_text(hour)}</span> }
-    </div>
+    <HourLabels/>
     <Legend stretch={stretch} proposal={proposal}/>
   </figure>
+}
+
+pub view HourLabels() {
+  <div class="hours" aria-hidden="true">
+    for hour in whole_day if hour % 3 == 0 { <span>{clock_text(hour)}</span> }
+  </div>
 }
 
 view Bar(stretch: Stretch, proposal: Proposal, hour: Int, top: Int) {

@@ -1,4 +1,4 @@
-h1, dd, li { overflow-wrap: anywhere }
+h1, dd, li, q { overflow-wrap: anywhere }
 .facts { display: grid; grid-template-columns: auto minmax(0, 1fr); gap: 0.5rem 1rem; margin: 0 }
 .facts dt { color: var(--muted-foreground); font-weight: normal }
 .facts dd { margin: 0; white-space: pre-line }
@@ -7,4 +7,4 @@ h1, dd, li { overflow-wrap: anywhere }
 .history li { position: relative; display: grid; gap: 0.1rem; margin: 0 0 0 0.3rem; padding: 0 0 1rem 1.1rem; border-inline-start: 2px solid var(--border) }
 .history li:last-child { border-color: transparent }
 .history li::before { content: ""; position: absolute; inset: 0.3rem auto auto -0.4rem; width: 0.7rem; height: 0.7rem; border-radius: 50%; background: var(--primary) }
-.history q { font-style: italic }
+q { font-style: italic }

@@ -2,18 +2,24 @@
 import locale
 import widgets/dialog
 import ../../share/hours { hours_text }
+import ../../share/status { Status }
 import ../../share/stretches { path_to }
 import ../../share/watts { watts_text }
+import ../../src/account
 import ../../src/applying
 import ../../src/requests { Case, Entry, Listed }
 import ../../src/supply
 import ./fit_panel { FitPanel }
 import ./labels { StatusBadge, status_label }
 import ./layout { Shell }
+import ./offer_form { OfferForm }
+import ./terms_cards { ConnectionCard, OfferCard }
 
 view RequestScreen(id: Text) at "/requests/{id}" in Shell {
   live detail = await Server.requests.one(id)
   live line = await Server.supply.stretches()
+  live is_operator = await Server.account.is_operator()
+  live message = @detail.history.last()?.message else ""
   live case = @detail.listed.case
   live path = path_to(@line, @case.application.pole)
 
@@ -30,8 +36,25 @@ view RequestScreen(id: Text) at "/requests/{id}" in Shell {
   </header>
   <div class="with-aside">
     <div class="stack">
-      if @case.status is :waiting {
-        <FitPanel path={@path} watts={@case.application.watts} hours={@case.application.hours}/>
+      match @case.status {
+        :waiting => {
+          if @detail.is_mine {
+            <p class="alert">
+              "Your request is with the operator. No power is held for it until you get an offer."
+            </p>
+          }
+          <FitPanel path={@path} watts={@case.application.watts} hours={@case.application.hours}/>
+          if @is_operator { <OfferForm key={id} case={@case} path={@path}/> }
+        }
+        :offered(offer) => <OfferCard
+          case={@case}
+          offer={offer}
+          message={@message}
+          is_mine={@detail.is_mine}
+          is_operator={@is_operator}
+        />
+        :connected(_) => <ConnectionCard case={@case} is_operator={@is_operator}/>
+        :closed(_) => <Outcome status={@case.status} reason={@message}/>
       }
     </div>
     <aside class="stack">
@@ -67,6 +90,13 @@ view ApplicantsTools(case: Case) {
   } else if case.status is :closed(_) {
     <a class="button primary" href="/requests/{case.id}/again">"Apply again"</a>
   }
+}
+
+view Outcome(status: Status, reason: Str) {
+  <div class="card stack">
+    <h2>{status.sentence()}</h2>
+    if not reason.is_blank() { <q>{reason}</q> }
+  </div>
 }
 
 view Facts(listed: Listed) {

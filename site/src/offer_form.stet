@@ -1,0 +1,73 @@
+// Where an operator answers a request that's waiting.
+import calls
+import widgets/toasts
+import ../../share/hours { hours_text }
+import ../../share/stretches { Stretch, fitting_hours }
+import ../../share/watts { watts_text }
+import ../../src/offers
+import ../../src/requests { Case }
+import ./hour_picker { HourPicker }
+import ./reason_button { ReasonButton }
+
+pub view OfferForm(case: Case, path: [Stretch]) {
+  live decision = calls.deciding_on(case)
+  live watts = case.application.watts
+  live fitting = fitting_hours(path, @watts, case.application.hours)
+
+  // This doesn't follow `fitting`, so what's about to be offered never changes unnoticed.
+  var chosen = fitting_hours(path, case.application.watts, case.application.hours)
+
+  <div class="card stack">
+    <header class="row">
+      <h2>"Make an offer"</h2>
+      <ReasonButton
+        label="Turn down"
+        question="Turn this request down?"
+        on.confirm={await Server.offers.turn_down(@decision.seen, value.reason)}
+      />
+    </header>
+    if @fitting.is_empty() and @chosen.is_empty() {
+      <p class="muted">"There's nothing to offer now. The request can wait until there's room."</p>
+    } else {
+      <form
+        class="whole-width"
+        on.submit={
+          await Server.offers.make(@decision.seen, @chosen, form)
+          toasts.show("The offer has been made.", kind: :success)
+        }
+      >
+        <HourPicker
+          legend="Hours to offer"
+          chosen={@chosen}
+          allowed={@fitting + @chosen}
+          path={path}
+          watts={@watts}
+          on.change={@chosen = value}
+        >
+          if @chosen != @fitting {
+            <button type="button" class="small" on.click={@chosen = @fitting}>
+              "Choose all that fit"
+            </button>
+          }
+        </HourPicker>
+        <div class="terms">
+          <label>
+            "Open for"
+            <select name="days" value="7">
+              for days in [1, 3, 7, 14, 30] {
+                <option value={days}>{days.with_noun("day", "days")}</option>
+              }
+            </select>
+          </label>
+          <div><label>"Message (optional)" <input name="message" autocomplete="off"/></label></div>
+        </div>
+        <footer>
+          <button class="primary" disabled={@chosen.is_empty()}>"Send offer"</button>
+          if not @chosen.is_empty() {
+            <output>"{watts_text(@watts)}, {hours_text(@chosen)}"</output>
+          }
+        </footer>
+      </form>
+    }
+  </div>
+}

@@ -1,0 +1,99 @@
+// What has been offered or connected, and the buttons with which each person can answer or end it.
+import calls
+import locale
+import widgets/dialog
+import widgets/relative_time { RelativeTime }
+import ../../share/hours { hour_text, hours_text, whole_day }
+import ../../share/status { Offer }
+import ../../src/connections
+import ../../src/offers
+import ../../src/requests { Case }
+import ./labels { terms_text }
+import ./load_chart { HourLabels }
+import ./reason_button { ReasonButton }
+
+pub view OfferCard(case: Case, offer: Offer, message: Str, is_mine: Bool, is_operator: Bool) {
+  live decision = calls.deciding_on(case)
+
+  <div class="card stack offer">
+    <Terms
+      heading={if is_mine { "You have an offer" } else { "Waiting for the applicant's answer" }}
+      case={case}
+    />
+    if not message.is_blank() { <q>{message}</q> }
+    <p class="deadline">
+      "This power is held until {locale.date_time(offer.expires)} ("
+      <RelativeTime at={offer.expires}/>
+      ")."
+    </p>
+    <div class="row">
+      if is_mine {
+        <button class="primary" on.click={await Server.offers.accept(@decision.seen)}>
+          "Accept offer"
+        </button>
+        <button
+          on.click={if await confirm_declining() { await Server.offers.decline(@decision.seen) }}
+        >
+          "Decline"
+        </button>
+      }
+      if is_operator {
+        <ReasonButton
+          label="Withdraw offer"
+          question="Withdraw this offer?"
+          on.confirm={await Server.offers.withdraw(@decision.seen, value.reason)}
+        />
+      }
+    </div>
+  </div>
+}
+
+fn confirm_declining() -> Bool {
+  await dialog.confirm(
+    "Decline this offer?",
+    detail: "Your request will be closed, and the power can go to someone else.",
+    accept: "Decline it",
+    decline: "Go back",
+    is_destructive: true,
+  )
+}
+
+pub view ConnectionCard(case: Case, is_operator: Bool) {
+  live decision = calls.deciding_on(case)
+
+  <div class="card stack connection">
+    <Terms heading="Connected for these hours, every day" case={case}/>
+    if is_operator {
+      <div class="row">
+        <ReasonButton
+          label="Disconnect"
+          question="End this connection?"
+          on.confirm={await Server.connections.disconnect(@decision.seen, value.reason)}
+        />
+      </div>
+    }
+  </div>
+}
+
+view Terms(heading: Str, case: Case) {
+  live held = case.status.held_hours()
+  live left_out = case.application.hours.filter(hour => not @held.has(hour))
+
+  <h2>{heading}</h2>
+  <p class="terms">{terms_text(case)}</p>
+  <div>
+    <div class="day-strip" aria-hidden="true">
+      for hour in whole_day {
+        <i
+          class.fits={@held.has(hour)}
+          class.too-much={@left_out.has(hour)}
+          data-tip={hour_text(hour)}
+        ></i>
+      }
+    </div>
+    <HourLabels/>
+  </div>
+  if not @left_out.is_empty() {
+    <p class="alert warning">"Restricted hours. This doesn't include {hours_text(@left_out)}."</p>
+  }
+}
