@@ -26,7 +26,7 @@
   .with-aside { grid-template-columns: minmax(0, 1fr) }
 }
 
-.whole-width { max-width: none }
+.whole-width, .alert { max-width: none }
 
 /* A cell for each hour of the day. */
 .day-strip { display: flex; gap: var(--hour-gap) }

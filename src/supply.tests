@@ -92,3 +92,13 @@ test "the map starts at the busiest hour, and shows each wire's load in the hour
     expect tab.attribute(css(".wire.tight"), "d") == "M75 38H140q10 0 10 10V180q0 10 10 10H225"
   })
 }
+
+test "a pole on the map is drawn, and leads to its own chart" {
+  play(() => {
+    tab = set_up_evening().1.open_tab("/")
+    expect tab.bounding_boxes(css(".stop > a > circle")).map(box => box.width > 0.0)
+      == List.filled(5, true)
+    tab.click(css(".map .name", text: "Ridge"))
+    expect tab.address() == "/line?pole={ridge}" and tab.is_visible("Turbine → Ridge")
+  })
+}

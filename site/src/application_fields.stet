@@ -74,11 +74,14 @@ pub view ApplicationFields(edit draft: Draft<Application>, line: [Stretch], chil
             key label {
           <button type="button" class="small" on.click={@draft.hours.set(span)}>{label}</button>
         }
-        if 0 < @fitting.size < @hours.size {
-          <button type="button" class="small" on.click={@draft.hours.set(@fitting)}>
-            "Keep those that fit"
-          </button>
-        }
+        <button
+          type="button"
+          class="small"
+          disabled={not (0 < @fitting.size < @hours.size)}
+          on.click={@draft.hours.set(@fitting)}
+        >
+          "Keep those that fit"
+        </button>
       </HourPicker>
     </div>
     <aside class="stack">

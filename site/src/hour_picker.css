@@ -1,7 +1,8 @@
 .picker { display: grid; gap: 0.5rem; container-type: inline-size }
 .shortcuts { --gap: 0.35rem }
+.shortcuts:empty { display: none }
 .tiles { display: grid; grid-template-columns: repeat(6, minmax(0, 1fr)); gap: 4px }
-@container (width > 42rem) {
+@container (width > 46rem) {
   .tiles { grid-template-columns: repeat(12, minmax(0, 1fr)) }
 }
 
@@ -10,7 +11,7 @@
 .tile small { font-size: 0.7rem; color: var(--muted-foreground) }
 .tile input { position: absolute; inset: 0; width: 100%; height: 100%; margin: 0; opacity: 0; cursor: inherit }
 .tile:has(:focus-visible) { outline: 2px solid var(--ring); outline-offset: 1px }
-.tile:has(:disabled) { opacity: 0.4; cursor: default }
+.tile:has(:disabled) { border-color: var(--border); background: var(--muted); color: var(--muted-foreground); cursor: default }
 .tile:has(:checked) { border-color: var(--primary); background: var(--primary); color: var(--primary-foreground) }
 .tile:has(:checked) small { color: inherit }
 

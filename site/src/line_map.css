@@ -8,9 +8,9 @@
 .key { display: flex; align-items: center; gap: 0.35rem; font-size: 0.75rem; color: var(--muted-foreground) }
 .key::before { content: ""; width: 1.1rem; height: 4px; border-radius: 2px; background: var(--strain) }
 
-.map { overflow: auto; max-height: 75vh; padding: 1rem 0.25rem; border: 1px solid var(--border); border-radius: var(--radius); background: var(--card) }
-.map > svg { display: block; max-width: none; margin-inline: auto }
-.map a { text-decoration: none }
+.map { border: 1px solid var(--border); border-radius: var(--radius); background: var(--card) }
+.drawing { display: block; width: 100%; max-height: 70vh; margin: 1rem auto 2.5rem }
+.map a { color: inherit; text-decoration: none }
 .wire { fill: none; stroke: var(--strain); stroke-width: 4 }
 .wire.over { stroke-dasharray: 8 4 }
 .stop { color: var(--strain); text-anchor: middle }

@@ -1,5 +1,6 @@
 // A map of the line, like a railway's, with each wire colored by how full it is in one hour.
 import icons { Icon }
+import extra/zoomable { Zoomable }
 import ../../share/hours { hour_text }
 import ../../share/stretches { Stretch }
 import ../../share/watts { watts_text }
@@ -43,8 +44,8 @@ pub view LineMap(line: [Stretch]) {
     </label>
     for strain in Strain.all { <span class="key {strain.name}">{strain.label}</span> }
   </div>
-  <div class="map">
-    <svg width={@width} height={@height} role="group" aria-label="Map of the line">
+  <Zoomable label="Map of the line" class="map" most={max(3.0, F64(max(@width, @height)) / 200.0)}>
+    <svg class="drawing" viewBox="0 0 {@width} {@height}" style.max-width="{@width * 6 / 5}px">
       // Every wire is drawn before any pole, so that none covers one.
       for stretch in line.reversed() {
         from = @points.get(stretch.fed_from() else continue) else continue
@@ -56,17 +57,14 @@ pub view LineMap(line: [Stretch]) {
         <Stop stretch={stretch} at={at} hour={@hour}/>
       }
     </svg>
-  </div>
+  </Zoomable>
 }
 
 view Stop(stretch: Stretch, at: Point, hour: Int) {
   live usage = "{stretch.load[hour].with_commas()} of {watts_text(stretch.limit)}"
 
-  <a href="/line?pole={stretch.id}" aria-label="{stretch.name}: {@usage}">
-    <g
-      class="stop {strain_of(stretch.percent_used(hour)).name}"
-      transform="translate({at.x} {at.y})"
-    >
+  <g class="stop {strain_of(stretch.percent_used(hour)).name}" transform="translate({at.x} {at.y})">
+    <a href="/line?pole={stretch.id}" aria-label="{stretch.name}: {@usage}">
       if stretch.is_turbine() {
         <circle r="14"/>
         <Icon name={icons.fan} x="-9" y="-9" width="18" height="18"/>
@@ -75,8 +73,8 @@ view Stop(stretch: Stretch, at: Point, hour: Int) {
       }
       <text class="name" y="-20">{shortened(stretch.name)}</text>
       <text class="usage" y="28">{@usage}</text>
-    </g>
-  </a>
+    </a>
+  </g>
 }
 
 // A pole is one column after its feed. The first branch goes straight on, and each other one starts

@@ -62,10 +62,10 @@ pub view OfferForm(case: Case, path: [Stretch]) {
           <div><label>"Message (optional)" <input name="message" autocomplete="off"/></label></div>
         </div>
         <footer>
-          <button class="primary" disabled={@chosen.is_empty()}>"Send offer"</button>
           if not @chosen.is_empty() {
             <output>"{watts_text(@watts)}, {hours_text(@chosen)}"</output>
           }
+          <button class="primary" disabled={@chosen.is_empty()}>"Send offer"</button>
         </footer>
       </form>
     }
