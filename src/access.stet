@@ -32,6 +32,8 @@ pub fn own_requests(db: State, user: User) -> List<(Text, Request)> {
   db.requests.all_with_key(it => it.applicant, user.id).to_list()
 }
 
+pub fn all_requests(db: State, _: Staff) -> List<(Text, Request)> { db.requests.all().to_list() }
+
 // Returns none unless the user is the row's owner or an operator.
 pub fn open<T>(user: User, stored: Private<T>) -> read T? {
   from stored

@@ -74,7 +74,7 @@ fn set_up_users(name: Str) -> Customer {
     people: [user],
     staff: [copy admin, copy clerk],  // They may see every user's data.
     staff_only: [
-      "/_calls/people/* /_calls/poles/* /_calls/connections/*",
+      "/_calls/people/* /_calls/poles/* /_calls/connections/* /_calls/requests/everyones",
       "/_calls/offers/make /_calls/offers/turn_down /_calls/offers/withdraw",
     ],
     refused: [(signed_out, "/_calls/account/my_name"), (clerk, only_for_admins)],

@@ -1,5 +1,5 @@
 // Requests, as their applicants and the operators see them.
-import server/backend { User }
+import server/backend { Staff, User }
 import ../share/status { Status }
 import ./access
 import ./account
@@ -23,6 +23,11 @@ pub data Detail { listed: Listed, history: List<Entry>, is_mine: Bool }
 export query mine(user: User, db: State) -> List<Listed> {
   whole = db.line()
   access.own_requests(db, user).reversed().map(((id, saved)) => listed(db, whole, user, id, saved))
+}
+
+export query everyones(staff: Staff, db: State) -> List<Listed> {
+  (whole, user) = (db.line(), User.of_staff(staff))
+  access.all_requests(db, staff).map(((id, saved)) => listed(db, whole, user, id, saved))
 }
 
 export query one(user: User, db: State, id: Text) -> Detail {

@@ -1,5 +1,5 @@
 // Reads back what the page shows about requests.
-import test_tabs { css }
+import test_tabs { BrowserTab, css }
 import server/scenarios
 import ./account { joined }
 import ./main { play }
@@ -68,5 +68,63 @@ test "a villager's list has only their own requests, with an open offer first" {
       == ["900 W, 9 am–11 am", "300 W, 6 am–7 am", "100 W, 6 pm–7 pm"]
     tab.visit("/requests/{others}")
     expect tab.is_visible("There's no such request.")
+  })
+}
+
+// ## The desk
+
+fn column(tab: BrowserTab, number: Int) -> List<Text> {
+  tab.texts(css("tbody tr > :nth-child({number})"))
+}
+
+test "the desk lists each request in its tray, the oldest first, with how much of it fits" {
+  play(() => {
+    (operator, sita) = set_up_evening()
+    hari = joined("hari")
+    _ = apply(hari, school, 2_000, [17, 18, 19])
+    _ = apply(hari, ridge, 5_001, [3])
+    sita.send(Server.applying.cancel(apply(sita, mill, 10, [1])))
+
+    tab = operator.open_tab("/desk")
+    expect tab.texts(css("[role=tab]"))
+      == ["Waiting (3)", "Offered (1)", "Connected (2)", "Closed (1)"]
+    expect column(tab, 2) == ["sita", "hari", "hari"]
+      and column(tab, 3) == ["Mill", "School", "Ridge"]
+    expect column(tab, 4) == ["700 W", "2,000 W", "5,001 W"]
+    expect column(tab, 6) == ["Every hour", "2 of 3 hours", "No hours"]
+    tab.click("Closed (1)")
+    expect column(tab, 6) == ["Canceled"]
+    tab.click("Offered (1)")
+    expect column(tab, 5) == ["7 pm–8 pm"] and column(tab, 6) == ["Mar 2, 2027"]
+    tab.click("Rice huller")
+    expect tab.is_visible("Waiting for the applicant's answer")
+  })
+}
+
+test "a villager has no desk" {
+  play(() => {
+    tab = set_up_evening().1.open_tab("/desk")
+    expect not tab.is_visible("Connection desk") and not tab.has_text(css("body"), "Old houses")
+    tab.visit("/desk/record")
+    expect tab.is_visible("Only an operator can record a connection.")
+    expect tab.texts(css("nav a")) == ["Overview", "My requests", "Line"]
+  })
+}
+
+test "an operator records a connection, and is told when the next doesn't fit" {
+  play(() => {
+    tab = set_up_village().open_tab("/desk")
+    expect tab.is_visible("Nobody is waiting for an answer.")
+    tab.click("Record a connection")
+    for _ in 0..2 {
+      tab.click("Mill")
+      tab.click("Flour mill, 3,700 W")
+      tab.type("Pole", "Mill")
+      tab.click("Record")
+    }
+
+    expect tab.has_text(css("form"), "That would overload the wire to Mill. It has 300 W to spare")
+    tab.click("Back to the desk")
+    expect column(tab, 1) == ["Flour mill"] and column(tab, 5) == ["9 am–4 pm"]
   })
 }

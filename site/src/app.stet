@@ -5,6 +5,7 @@ import site
 import ./layout { Layout }
 import ./account_screen
 import ./apply_screens
+import ./desk_screen
 import ./line_screen
 import ./my_requests_screen
 import ./overview_screen

@@ -1,8 +1,11 @@
 // The screens on which someone fills in an application.
 import editing { Draft }
 import router
+import widgets/toasts
 import ../../share/stretches { Stretch }
+import ../../src/account
 import ../../src/applying { Application }
+import ../../src/connections
 import ../../src/requests
 import ../../src/supply
 import ./application_fields { ApplicationFields }
@@ -81,6 +84,42 @@ view ChangeScreen(id: Text) at "/requests/{id}/change" in Shell {
     <ApplicationFields draft={edit @draft} line={@line}>
       <button class="primary">"Save"</button>
       <button type="button" on.click={router.push("/requests/{id}")}>"Cancel"</button>
+    </ApplicationFields>
+  </form>
+}
+
+// The form stays open, since an operator who is starting out has a whole village to enter.
+view RecordScreen() at "/desk/record" in Shell {
+  live line = await Server.supply.stretches()
+  live is_operator = await Server.account.is_operator()
+  var draft = Draft<Application>.blank()
+
+  <title>"Record a connection"</title>
+  <header>
+    <hgroup>
+      <h1>"Record a connection"</h1>
+      <p>"For a home or a machine that's already on the line. It counts as load at once."</p>
+    </hgroup>
+  </header>
+  if not @is_operator {
+    <p class="empty">"Only an operator can record a connection."</p>
+    return
+  }
+  <form
+    class="whole-width"
+    edits={edit @draft}
+    key={1}
+    on.submit={
+      _ = await Server.connections.record(form)
+      form.reset()
+      toasts.show("The connection has been recorded.", kind: :success)
+    }
+  >
+    <ApplicationFields draft={edit @draft} line={@line}>
+      <button class="primary">"Record"</button>
+      <button type="button" on.click={router.push("/desk?tray=connected")}>
+        "Back to the desk"
+      </button>
     </ApplicationFields>
   </form>
 }

@@ -38,6 +38,9 @@ pub view Shell(children: view()) in Layout {
       <a class="brand" href="/"><Icon name={icons.zap}/>"Bijuli Desk"</a>
       <nav>
         <NavLink href="/" section="" icon={icons.gauge} label="Overview"/>
+        if @is_operator {
+          <NavLink href="/desk" section="desk" icon={icons.inbox} label="Desk"/>
+        }
         <NavLink href="/requests" section="requests" icon={icons.plug} label="My requests"/>
         <NavLink href="/line" section="line" icon={icons.utility_pole} label="Line"/>
         if @is_operator {

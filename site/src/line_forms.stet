@@ -33,6 +33,7 @@ pub view OutputDialog(source: Stretch, on.close) {
 
 pub view NewPoleDialog(feed: Stretch, on.add: Int, on.close) {
   <Dialog aria-label="Add a pole" on.close={on.close()}>
+    // allow(unchecked-edit): It only adds a pole, and the feed's id is all that it's given.
     <form
       on.submit={
         id = await Server.poles.add(form)

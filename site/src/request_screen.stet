@@ -3,11 +3,11 @@ import locale
 import widgets/dialog
 import ../../share/hours { hours_text }
 import ../../share/status { Status }
-import ../../share/stretches { path_to }
+import ../../share/stretches { Stretch, path_to }
 import ../../share/watts { watts_text }
 import ../../src/account
 import ../../src/applying
-import ../../src/requests { Case, Entry, Listed }
+import ../../src/requests { Case, Detail, Entry, Listed }
 import ../../src/supply
 import ./fit_panel { FitPanel }
 import ./labels { StatusBadge, status_label }
@@ -19,9 +19,23 @@ view RequestScreen(id: Text) at "/requests/{id}" in Shell {
   live detail = await Server.requests.one(id)
   live line = await Server.supply.stretches()
   live is_operator = await Server.account.is_operator()
-  live message = @detail.history.last()?.message else ""
-  live case = @detail.listed.case
-  live path = path_to(@line, @case.application.pole)
+
+  <RequestPage detail={@detail} line={@line} is_operator={@is_operator}/>
+}
+
+// The same, at an address that keeps an operator in the Desk.
+view DeskRequestScreen(id: Text) at "/desk/requests/{id}" in Shell {
+  live detail = await Server.requests.one(id)
+  live line = await Server.supply.stretches()
+  live is_operator = await Server.account.is_operator()
+
+  <RequestPage detail={@detail} line={@line} is_operator={@is_operator}/>
+}
+
+view RequestPage(detail: Detail, line: [Stretch], is_operator: Bool) {
+  live case = detail.listed.case
+  live path = path_to(line, @case.application.pole)
+  live message = detail.history.last()?.message else ""
 
   <title>{@case.application.title}</title>
   <header>
@@ -29,39 +43,39 @@ view RequestScreen(id: Text) at "/requests/{id}" in Shell {
       <h1>{@case.application.title}</h1>
       <p>
         <StatusBadge status={@case.status}/>
-        " {@detail.listed.applicant else "Recorded by an operator"}"
+        " {detail.listed.applicant else "Recorded by an operator"}"
       </p>
     </hgroup>
-    if @detail.is_mine { <ApplicantsTools case={@case}/> }
+    if detail.is_mine { <ApplicantsTools case={@case}/> }
   </header>
   <div class="with-aside">
     <div class="stack">
       match @case.status {
         :waiting => {
-          if @detail.is_mine {
+          if detail.is_mine {
             <p class="alert">
               "Your request is with the operator. No power is held for it until you get an offer."
             </p>
           }
           <FitPanel path={@path} watts={@case.application.watts} hours={@case.application.hours}/>
-          if @is_operator { <OfferForm key={id} case={@case} path={@path}/> }
+          if is_operator { <OfferForm key={@case.id} case={@case} path={@path}/> }
         }
         :offered(offer) => <OfferCard
           case={@case}
           offer={offer}
           message={@message}
-          is_mine={@detail.is_mine}
-          is_operator={@is_operator}
+          is_mine={detail.is_mine}
+          is_operator={is_operator}
         />
-        :connected(_) => <ConnectionCard case={@case} is_operator={@is_operator}/>
+        :connected(_) => <ConnectionCard case={@case} is_operator={is_operator}/>
         :closed(_) => <Outcome status={@case.status} reason={@message}/>
       }
     </div>
     <aside class="stack">
-      <Facts listed={@detail.listed}/>
+      <Facts listed={detail.listed}/>
       <h2>"History"</h2>
       <ol class="history">
-        for i, entry in @detail.history key i { <HistoryEntry entry={entry}/> }
+        for i, entry in detail.history key i { <HistoryEntry entry={entry}/> }
       </ol>
     </aside>
   </div>
