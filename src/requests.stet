@@ -30,6 +30,12 @@ export query everyones(staff: Staff, db: State) -> List<Listed> {
   access.all_requests(db, staff).map(((id, saved)) => listed(db, whole, user, id, saved))
 }
 
+// How many requests are waiting for this user to answer, which is none unless they're an operator.
+export query to_answer(user: User, db: State) -> Int {
+  if not access.is_operator(user) { return 0 }
+  db.requests.all().values().count(saved => saved.status is :waiting)
+}
+
 export query one(user: User, db: State, id: Text) -> Detail {
   saved = access.visible_request(db, user, id)
   Detail {

@@ -2,7 +2,7 @@
 import test_tabs { BrowserTab, css, open_tab }
 import server/scenarios { TestClient, anonymous, becomes_true, wait }
 import ../share/stretches { turbine }
-import ./account { join_by_form, joined }
+import ./account { join_by_form, joined, signed_in }
 import ./main { play }
 import ./village {
   apply, bazaar, mill, offer, record_load, rewire, ridge, school, set_output, set_up_village,
@@ -100,5 +100,30 @@ test "a pole on the map is drawn, and leads to its own chart" {
       == List.filled(5, true)
     tab.click(css(".map .name", text: "Ridge"))
     expect tab.address() == "/line?pole={ridge}" and tab.is_visible("Turbine → Ridge")
+  })
+}
+
+test "the overview leads an operator through setting up" {
+  play(() => {
+    operator = signed_in("admin")
+    tab = operator.open_tab("/")
+    expect tab.count(css(".card li a")) == 3
+    _ = set_up_village()
+    expect becomes_true(15s, () => tab.count(css(".card li a")) == 1)
+    _ = record_load(operator, mill, 100, [6])
+    expect becomes_true(15s, () => not tab.is_visible("Set up the desk"))
+  })
+}
+
+test "the overview tells each person what's waiting for them, and nobody else" {
+  play(() => {
+    (operator, sita) = set_up_evening()
+    expect operator.open_tab("/").texts(css(".prompt p")) == ["1 request is waiting for an answer."]
+    expect joined("hari").open_tab("/").count(css(".prompt")) == 0
+    tab = sita.open_tab("/")
+    expect tab.texts(css(".prompt strong"))
+      == ["You have an offer for Rice huller: 2,000 W, 7 pm–8 pm."]
+    tab.click("See the offer")
+    expect tab.is_visible("Accept offer")
   })
 }

@@ -3,14 +3,20 @@ import icons { Icon }
 import ../../share/hours { hour_text, hours_text }
 import ../../share/stretches { Stretch }
 import ../../share/watts { watts_text }
+import ../../src/account
+import ../../src/requests
 import ../../src/supply
 import ./labels { ApplyLink }
 import ./layout { Shell }
 import ./line_map { LineMap }
 import ./load_chart { LoadChart }
+import ./prompts { FirstSteps, OpenOffers, WaitingRequests }
 
 view OverviewScreen() at "/" in Shell {
   live line = await Server.supply.stretches()
+  live mine = await Server.requests.mine()
+  live to_answer = await Server.requests.to_answer()
+  live is_operator = await Server.account.is_operator()
 
   <title>"Overview"</title>
   <header>
@@ -19,6 +25,9 @@ view OverviewScreen() at "/" in Shell {
     </hgroup>
     <ApplyLink/>
   </header>
+  if @is_operator { <FirstSteps line={@line}/> }
+  <OpenOffers mine={@mine}/>
+  <WaitingRequests count={@to_answer}/>
   <Overloads line={@line}/>
   <Figures stretch={@line[0]}/>
   <section>
