@@ -4,6 +4,7 @@ import server/backend { Staff, Tx, User }
 import ../share/status { Offer, Status }
 import ./access
 import ./applying { check_is_waiting, checked_hours }
+import ./offer_mail
 import ./request { Request }
 import ./requests { Case, case_of }
 import ./state { State }
@@ -32,7 +33,9 @@ export mutation make(
     fail calls.invalid("Offer only hours that were asked for.", field: "hours")
   }
 
+  owner = saved.owner()
   db.hold_power(edit tx, id, Request { ..saved, status: :offered(offer) }, :offered, message)
+  offer_mail.add(edit tx, owner, id)
 }
 
 export mutation turn_down(

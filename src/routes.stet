@@ -6,6 +6,7 @@ import ./account
 import ./account_mail
 import ./applying
 import ./connections
+import ./offer_mail
 import ./offers
 import ./people
 import ./poles
@@ -36,6 +37,7 @@ pub fn add(edit router: backend.Router) {
   router.background(
     () => jobs.when_due(database, db => db.requests.times(it => it.expires), offers.expire)
   )
+  router.background(() => offer_mail.send_all())
   router.background(() => account_mail.send_codes(database))
   router.background(() => account_mail.send_links(database))
 }
