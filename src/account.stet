@@ -1,5 +1,5 @@
 // Joining, signing in, and a user's own account.
-import calls
+import calls { Edit }
 import server/backend { Password, Session, User }
 import ../share/joining { anyone_may_join }
 import ./access
@@ -12,6 +12,13 @@ pub type UserName = state.UserName
 pub fn name_of(db: State, user_id: Str) -> Text { db.names.get(user_id) else "" }
 
 export query my_name(user: User, db: State) -> Text { name_of(db, user.id) }
+
+// The first admin starts out as "Admin", which isn't how villagers know them.
+export mutation rename(user: User, edit db: State, name: Edit<UserName>) -> UserName {
+  chosen = name.over(db.names.get(user.id) else panic("every account has a name"))
+  db.names.put(user.id, chosen)
+  chosen
+}
 
 export query is_operator(user: User) -> Bool { access.is_operator(user) }
 export query is_admin(user: User) -> Bool { user.role >= Role.admin.rank() }

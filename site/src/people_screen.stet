@@ -1,4 +1,5 @@
-// The staff's list of accounts. For anyone else the query is refused, and they get the error page.
+// The operators' list of accounts. For anyone else the query is refused, and they get the error
+// page.
 import ../../src/account
 import ../../src/people { Person }
 import ../../src/roles { Role }
@@ -10,10 +11,17 @@ view PeopleScreen() at "/people" in Shell {
 
   <title>"People"</title>
   <h1>"People"</h1>
-  <ul class="list">
-    for person in @everyone { <PersonRow person={person} is_admin={@is_admin}/> }
-  </ul>
-  <h2>"Invite someone"</h2>
+  <div class="with-aside">
+    <ul class="list">
+      for person in @everyone.sorted_by(it => (-Int(it.role), it.name.lower_ascii())) {
+        <PersonRow person={person} is_admin={@is_admin}/>
+      }
+    </ul>
+    <InviteForm is_admin={@is_admin}/>
+  </div>
+}
+
+view InviteForm(is_admin: Bool) {
   <form
     class="card"
     on.submit={
@@ -21,17 +29,18 @@ view PeopleScreen() at "/people" in Shell {
       form.reset()
     }
   >
+    <h2>"Invite someone"</h2>
     <Field label="Their name" name="name" required autocomplete="off"/>
     <Field label="Their email" name="email" type="email" required autocomplete="off"/>
     <label>
       "Their role"
       <select name="role">
-        for role in Role.all.filter(it => @is_admin or it is :villager) key role {
+        for role in Role.all.filter(it => is_admin or it is :villager) key role {
           <option value={role}>{role.name}</option>
         }
       </select>
     </label>
-    if @is_admin {
+    if is_admin {
       <p class="muted">"An admin can demote or disable any other admin, including you."</p>
     }
     <button class="primary">"Invite"</button>
@@ -41,15 +50,17 @@ view PeopleScreen() at "/people" in Shell {
 view PersonRow(person: Person, is_admin: Bool) {
   <li tabindex="-1">
     <div>
-      "{person.name} ({person.email})"
+      {person.name}
       <small>
-        {person.role.name}
+        "{person.email}, {person.role.name}"
+        if person.is_disabled { ", disabled" }
         if person.is_invited { ", invited" }
       </small>
     </div>
     if person.may_change {
       for role in Role.all.filter(it => is_admin and it != person.role) key role {
         <button
+          class="ghost small"
           aria-label="Make {person.email} {role.name}"
           on.click={await Server.people.set_role(person.id, role)}
         >
@@ -58,6 +69,7 @@ view PersonRow(person: Person, is_admin: Bool) {
       }
       verb = if person.is_disabled { "Enable" } else { "Disable" }
       <button
+        class="ghost small"
         aria-label="{verb} {person.email}"
         on.click={await Server.people.set_disabled(person.id, not person.is_disabled)}
       >
@@ -65,6 +77,7 @@ view PersonRow(person: Person, is_admin: Bool) {
       </button>
       if person.is_invited {
         <button
+          class="ghost small"
           aria-label="Delete {person.email}"
           on.click={await Server.people.withdraw(person.id)}
         >
