@@ -21,8 +21,19 @@ pub spec fn draw(request: Request, line: Line, id: Int, hour: Int) -> Int {
 // A request with its route worked out, since that's needed for every stretch.
 data Load { route: List<Int>, watts: Watts, hours: List<Int>, is_offer: Bool }
 
-fn Load.on(self, id: Int, hour: Int) -> Int {
+spec fn Load.on(self, id: Int, hour: Int) -> Int {
   if @route.has(id) and @hours.has(hour) { @watts } else { 0 }
+}
+
+fn Load.add_to(self, edit totals: List<Int>) {
+  claim totals.size == old totals.size
+  claim every hour in 0..totals.size {
+    totals[hour] == (old totals)[hour] + if @hours.has(hour) { @watts } else { 0 }
+  }
+
+  for hour in 0..totals.size {
+    if @hours.has(hour) { totals[hour] += @watts }
+  }
 }
 
 fn loads_of(requests: Requests, line: Line) -> List<Load> {
@@ -43,8 +54,15 @@ fn loads_of(requests: Requests, line: Line) -> List<Load> {
 fn hourly(loads: [Load], id: Int) -> Hourly {
   claim every hour in 0..24 { result[hour] == loads.sum(load => load.on(id, hour)) }
 
-  through = loads.filter(load => load.route.has(id))
-  List.filled_by(24, hour => through.sum(load => load.on(id, hour)))
+  var totals = List.filled(24, 0)
+  for at, load in loads {
+    invariant totals.size == 24
+    invariant every h in 0..24 { totals[h] == loads[..at].sum(earlier => earlier.on(id, h)) }
+
+    if load.route.has(id) { load.add_to(edit totals) }
+  }
+
+  totals
 }
 
 // These stretches, with their limits and their loads.
