@@ -16,7 +16,9 @@
   --hour-gap: clamp(1px, 0.3vw, 4px);
 }
 
+.alert + .stats, .card + .stats { margin-top: 1.5rem }
 .stats { grid-template-columns: repeat(4, minmax(0, 1fr)); column-gap: 1.5rem }
+.stats dd:first-of-type { font-size: clamp(1.4rem, 2vw, 1.9rem); white-space: nowrap }
 @media (width < 40rem) {
   .stats { grid-template-columns: repeat(2, minmax(0, 1fr)) }
 }

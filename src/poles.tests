@@ -112,8 +112,8 @@ test "a villager sees how full each wire is, and has no tools" with test_tabs {
     expect tab.texts(css("[role=treeitem]"))
       == ["Turbine 50%", "Bazaar 33%", "Mill 50%", "School 50%", "Ridge 60%"]
     tab.click(css("[role=treeitem]", showing: "Bazaar"))
-    expect tab.texts(css(".stats dd"))[..5]
-      == ["6,000 W", "2,000 W", "7 pm–8 pm", "4,000 W", "2,000 W"]
+    expect tab.texts(css(".stats dd"))[..6]
+      == ["6,000 W", "2,000 W", "7 pm–8 pm", "4,000 W", "On this wire alone", "2,000 W"]
     expect not tab.is_visible("Add a pole") and not tab.is_visible("Edit")
   })
 }
@@ -127,5 +127,16 @@ test "an operator is warned before lowering the output, and told of an offer in 
     expect tab.is_visible("That's less than the 5,000 W that's promised at the busiest hour.")
     tab.click("Save")
     expect tab.has_text(css("dialog"), "An open offer to sita would then overload the turbine")
+  })
+}
+
+test "the far end of a long line can still be read" with test_tabs {
+  play(() => {
+    operator = set_up_village()
+    var end = ridge
+    for i in 1..=20 { end = add_pole(operator, "Far {i}", end, 900) }
+    tab = operator.open_tab("/line?pole={end}")
+    expect tab.is_visible("Turbine → 19 poles → Far 19 → Far 20")
+    expect not tab.overflows_horizontally(css(".poles"))
   })
 }

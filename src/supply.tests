@@ -39,8 +39,8 @@ test "a new server's overview is empty, and a visitor can't see it" {
 test "the overview counts connections and open offers, until those expire" {
   play(() => {
     tab = set_up_evening().1.open_tab("/")
-    expect tab.texts(css(".stats dd"))[..5]
-      == ["10,000 W", "5,000 W", "7 pm–8 pm", "5,000 W", "2,000 W"]
+    expect tab.texts(css(".stats dd"))[..6]
+      == ["10,000 W", "5,000 W", "7 pm–8 pm", "5,000 W", "Wires may allow less", "2,000 W"]
     expect bar(tab, 18) == "6 pm–7 pm: 4,500 W connected, 5,500 W spare"
     expect bar(tab, 19) == "7 pm–8 pm: 3,000 W connected, 2,000 W held, 5,000 W spare"
     expect bar(tab, 20) == "8 pm–9 pm: 0 W connected, 10,000 W spare"

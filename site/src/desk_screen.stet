@@ -17,7 +17,7 @@ import ./layout { Shell }
 table Tray  | label: Str  | date_label: Str | empty: Str {
   waiting   | "Waiting"   | "Applied"       | "Nobody is waiting for an answer."
   offered   | "Offered"   | "Expires"       | "There are no open offers."
-  connected | "Connected" | "Applied"       | "Nothing is connected yet."
+  connected | "Connected" | "Added"         | "Nothing is connected yet."
   closed    | "Closed"    | "Applied"       | "No request has been closed."
 }
 

@@ -9,7 +9,7 @@
 .key::before { content: ""; width: 1.1rem; height: 4px; border-radius: 2px; background: var(--strain) }
 
 .map { border: 1px solid var(--border); border-radius: var(--radius); background: var(--card) }
-.drawing { display: block; width: 100%; max-height: 70vh; margin: 1rem auto 2.5rem }
+.drawing { display: block; width: 100%; min-height: 11rem; max-height: 70vh; margin: 1rem auto 2.5rem }
 .map a { color: inherit; text-decoration: none }
 .wire { fill: none; stroke: var(--strain); stroke-width: 4 }
 .wire.over { stroke-dasharray: 8 4 }

@@ -39,7 +39,9 @@ view LineScreen(edit pole: Int = turbine) at "/line" in Shell {
 
 fn way_to(line: [Stretch], stretch: Stretch) -> Text {
   if stretch.is_turbine() { return "Feeds {(line.size - 1).with_noun("pole", "poles")}" }
-  path_to(line, stretch.id).map(it => it.name).join(" → ")
+  names = path_to(line, stretch.id).map(it => it.name)
+  if names.size <= 5 { return names.join(" → ") }
+  "Turbine → {names.size - 3} poles → {names[names.size - 2..].join(" → ")}"
 }
 
 view PoleTree(line: [Stretch], chosen: Int, on.choose: Int) {
@@ -57,7 +59,10 @@ view PoleTree(line: [Stretch], chosen: Int, on.choose: Int) {
     on.open: @folded = @ids.filter(id => not value.has(id)),
   )
 
-  <tree_view.Rows tree={@tree} label="Poles" class="poles"/>
+  // A line can be dozens of poles long, so the indent shrinks to leave room for the names.
+  live indent = min(16.0, 112.0 / F64(line.map(stretch => stretch.route.size).max() else 1))
+
+  <tree_view.Rows tree={@tree} label="Poles" class="poles" style.--pole-indent="{@indent}px"/>
 }
 
 fn tree_item(stretch: Stretch) -> trees.Item {

@@ -72,7 +72,13 @@ pub view Figures(stretch: Stretch) {
     <div>
       <dt>"Spare all day"</dt>
       <dd>{watts_text(max(0, @spare))}</dd>
-      if @spare < 0 { <dd class="danger">"{watts_text(-@spare)} over"</dd> }
+      if @spare < 0 {
+        <dd class="danger">"{watts_text(-@spare)} over"</dd>
+      } else {
+        <dd>
+          if stretch.is_turbine() { "Wires may allow less" } else { "On this wire alone" }
+        </dd>
+      }
     </div>
     <div>
       <dt>"Held for offers"</dt>

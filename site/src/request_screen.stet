@@ -43,7 +43,7 @@ view RequestPage(detail: Detail, line: [Stretch], is_operator: Bool) {
       <h1>{@case.application.title}</h1>
       <p>
         <StatusBadge status={@case.status}/>
-        " {detail.listed.applicant else "Recorded by an operator"}"
+        " {detail.listed.applicant else "Recorded by an operator"} · {watts_text(@case.application.watts)} at {detail.listed.pole_name}"
       </p>
     </hgroup>
     if detail.is_mine { <ApplicantsTools case={@case}/> }
@@ -120,7 +120,10 @@ view Facts(listed: Listed) {
     <dt>"For"</dt><dd>{@asked.purpose.label}</dd>
     <dt>"Pole"</dt><dd>{listed.pole_name}</dd>
     <dt>"Power"</dt><dd>{watts_text(@asked.watts)}</dd>
-    <dt>"Asked for"</dt><dd>{hours_text(@asked.hours)}</dd>
+    <dt>
+      if listed.applicant is none { "Hours" } else { "Asked for" }
+    </dt>
+    <dd>{hours_text(@asked.hours)}</dd>
     if not @asked.phone.is_blank() { <dt>"Phone"</dt><dd>{@asked.phone}</dd> }
     if not @asked.note.is_blank() { <dt>"Note"</dt><dd>{@asked.note}</dd> }
   </dl>
