@@ -1,5 +1,7 @@
 // What the server saves, and the rules that it follows. Rows are held in memory, and each change is
 // synced to a log on disk before the reply is sent.
+part saving
+
 import server/members
 import server/private_rows { Private }
 import server/saved_state { Tx }
@@ -46,62 +48,6 @@ pub fn State.is_pole_in_use(self, id: Int) -> Bool {
   @requests.all().values().any(saved => saved.pole == id and saved.is_open())
 }
 
-pub fn State.add_request(edit self, edit tx: Tx, id: Str, take added: Request, deed: Deed) {
-  @add_to_history(edit tx, id, added, deed, "")
-  @requests.insert(id, added)
-}
-
-pub fn State.save_request(
-  edit self,
-  edit tx: Tx,
-  id: Str,
-  take edited: Request,
-  deed: Deed,
-  message: Message = "",
-) {
-  @add_to_history(edit tx, id, edited, deed, message)
-  @requests.put(id, edited)
-}
-
-// Saves a request that's to count as load, or refuses if there's no room for it.
-pub fn State.hold_power(
-  edit self,
-  edit tx: Tx,
-  id: Str,
-  holder: Request,
-  deed: Deed,
-  message: Message = "",
-) {
-  whole = @line()
-  loads.hold(edit @requests, whole, id, holder)
-  @add_to_history(edit tx, id, holder, deed, message)
-  prove identical(@line(), whole)
-  prove loads.has_room(@requests, @line(), holder.pole, 0, holder.status.held_hours())
-}
-
-pub fn State.close_request(
-  edit self,
-  edit tx: Tx,
-  id: Str,
-  saved: Request,
-  ending: Ending,
-  message: Message = "",
-) {
-  @save_request(edit tx, id, Request { ..saved, status: :closed(ending) }, :closed, message)
-}
-
-fn State.add_to_history(
-  edit self,
-  edit tx: Tx,
-  id: Str,
-  saved: Request,
-  deed: Deed,
-  message: Message,
-) {
-  event = Event { at: tx.now, by_id: tx.user_id, deed, status: saved.status, message }
-  @history.insert((id, tx.new_id()), Private(saved.owner(), event))
-}
-
 pub State is store.Tables
 
 pub const database = saved_state.Database<State>.new()
@@ -111,8 +57,7 @@ pub const store_options: saved_state.Options = saved_state.Options {
   members: members.Options {
     token_transport: :cookie,
     names: :confirmed_emails,
-    // So that an admin who leaves can be removed by another. Any admin can then demote or disable
-    // the rest, so say that in your README.
+    // So that an admin who leaves can be removed by another.
     top_role: Role.admin.rank(),
   },
 }
@@ -123,17 +68,16 @@ pub State is saved_state.Stored {
   staff_role = Role.operator.rank()  // The lowest rank for an export that takes `Staff`.
 
   // This runs after every change, whichever mutation, job or sign-up made it. If a rule is broken,
-  // nothing is saved.
+  // nothing is saved. Each `proved require` shows that no change can break the rule above it.
   fn rules(before: State, after: State, edit tx: Tx) {
-    State { names, output, poles, last_pole_id: _, requests, particulars, history } = after
+    State { names, output: _, poles: _, last_pole_id: _, requests, particulars, history } = after
     is_operator = tx.role >= Role.operator.rank()
 
     only_own_name = names.all_changes(before.names, (member_id, _, _) => member_id == tx.user_id)
     tx.guard_rule("only an operator can set someone else's name", only_own_name or is_operator)
 
-    is_same_line = output == before.output and poles.all_changes(before.poles, (_, _, _) => false)
-    kept_line =
-      tx.keeps_rule("only an operator changes the turbine or the line", is_operator or is_same_line)
+    may_change_line = is_operator or has_same_line(before, after)
+    kept_line = tx.keeps_rule("only an operator changes the turbine or the line", may_change_line)
     proved require kept_line
 
     actor = steps.Actor { id: tx.user_id, is_operator, now: tx.now }
@@ -183,31 +127,34 @@ pub State is saved_state.Stored {
 
   // These run after every change too, and a new release tests them on all the rows that it finds.
   fn invariants(before: State, after: State, edit checks: saved_state.Checks) {
-    has_same_poles = after.poles.all_changes(before.poles, (_, _, _) => false)
-    checks.guard_rule(
-      "every pole has a way back to the turbine",
-      has_same_poles or after.line().is_joined_up(),
-    )
-
-    is_on_a_pole = after.requests.all_changes(before.requests, (_, _, new) => {
-      if new is some(saved) and saved.is_open() { after.poles.has(saved.pole) } else { true }
-    })
-
-    keeps_used_poles = after.poles.all_changes(before.poles, (id, _, new) => {
-      new is not none or not after.is_pole_in_use(id)
-    })
-
-    checks.guard_rule("an open request's pole is on the line", is_on_a_pole and keeps_used_poles)
-
-    adds_no_strain = has_same_poles
-      and after.output == before.output
-      and after.requests.all_changes(
-        before.requests,
-        (_, _, new) => new?.status is not some(:offered(_) | :connected(_)),
-      )
-    checks.guard_rule(
-      "every open offer fits",
-      adds_no_strain or loads.overloaded_offer(after.requests, after.line()) is none,
-    )
+    is_joined_up = has_same_line(before, after) or after.line().is_joined_up()
+    checks.guard_rule("every pole has a way back to the turbine", is_joined_up)
+    checks.guard_rule("an open request's pole is on the line", are_on_poles(before, after))
+    checks.guard_rule("every open offer fits", do_offers_fit(before, after))
   }
+}
+
+fn has_same_line(before: State, after: State) -> Bool {
+  after.output == before.output and after.poles.all_changes(before.poles, (_, _, _) => false)
+}
+
+// This can be broken by saving a request, or by removing a pole.
+fn are_on_poles(before: State, after: State) -> Bool {
+  have_poles = after.requests.all_changes(before.requests, (_, _, new) => {
+    if new is some(saved) and saved.is_open() { after.poles.has(saved.pole) } else { true }
+  })
+
+  have_poles and after.poles.all_changes(before.poles, (id, _, new) => {
+    new is not none or not after.is_pole_in_use(id)
+  })
+}
+
+// Measuring the whole line takes a while, so it's skipped for a change that can't have harmed it.
+fn do_offers_fit(before: State, after: State) -> Bool {
+  holds_nothing = after.requests.all_changes(before.requests, (_, _, new) => {
+    new?.status is not some(:offered(_) | :connected(_))
+  })
+
+  if holds_nothing and has_same_line(before, after) { return true }
+  loads.overloaded_offer(after.requests, after.line()) is none
 }

@@ -1,0 +1,58 @@
+// The ways in which a request is saved. Each adds an entry to its history.
+part of state
+
+pub fn State.add_request(edit self, edit tx: Tx, id: Str, take added: Request) {
+  @add_to_history(edit tx, id, added, :applied, "")
+  @requests.insert(id, added)
+}
+
+pub fn State.save_request(
+  edit self,
+  edit tx: Tx,
+  id: Str,
+  take edited: Request,
+  deed: Deed,
+  message: Message = "",
+) {
+  @add_to_history(edit tx, id, edited, deed, message)
+  @requests.put(id, edited)
+}
+
+// Saves a request that's to count as load, or refuses if there's no room for it.
+pub fn State.hold_power(
+  edit self,
+  edit tx: Tx,
+  id: Str,
+  holder: Request,
+  deed: Deed,
+  message: Message = "",
+) {
+  whole = @line()
+  loads.hold(edit @requests, whole, id, holder)
+  @add_to_history(edit tx, id, holder, deed, message)
+  prove identical(@line(), whole)
+  prove loads.has_room(@requests, @line(), holder.pole, 0, holder.status.held_hours())
+}
+
+pub fn State.close_request(
+  edit self,
+  edit tx: Tx,
+  id: Str,
+  saved: Request,
+  ending: Ending,
+  message: Message = "",
+) {
+  @save_request(edit tx, id, Request { ..saved, status: :closed(ending) }, :closed, message)
+}
+
+fn State.add_to_history(
+  edit self,
+  edit tx: Tx,
+  id: Str,
+  saved: Request,
+  deed: Deed,
+  message: Message,
+) {
+  event = Event { at: tx.now, by_id: tx.user_id, deed, status: saved.status, message }
+  @history.insert((id, tx.new_id()), Private(saved.owner(), event))
+}
