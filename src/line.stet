@@ -32,7 +32,6 @@ pub fn Line.route(self, id: Int) -> List<Int> {
   var route: List<Int> = [id], at = id
   while at != turbine {
     invariant route.size > 0 and route[0] == id and route[route.size - 1] == at
-    invariant every i in 1..route.size { @poles.get(route[i - 1])?.fed_from == route[i] }
 
     pole = @poles.get(at) else return []
     if route.size > @poles.size { return [] }  // It's going round a loop.

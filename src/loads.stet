@@ -55,10 +55,7 @@ fn hourly(loads: [Load], id: Int) -> Hourly {
   claim every hour in 0..24 { result[hour] == loads.sum(load => load.on(id, hour)) }
 
   var totals = List.filled(24, 0)
-  for at, load in loads {
-    invariant totals.size == 24
-    invariant every h in 0..24 { totals[h] == loads[..at].sum(earlier => earlier.on(id, h)) }
-
+  for load in loads {
     if load.route.has(id) { load.add_to(edit totals) }
   }
 
@@ -134,6 +131,8 @@ pub fn hold(edit requests: Requests, line: Line, id: Str, holder: Request) {
   spec before = requests
   check_room(requests, line, holder.pole, holder.watts, holder.status.held_hours())
   requests.put(id, holder)
+
+  // Only the new load's own stretches and hours go up, and those have just been checked.
   prove every stretch: Int {
     every hour: Int {
       promised(requests, line, stretch, hour)

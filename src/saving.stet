@@ -30,6 +30,8 @@ pub fn State.hold_power(
   whole = @line()
   loads.hold(edit @requests, whole, id, holder)
   @add_to_history(edit tx, id, holder, deed, message)
+
+  // These carry what `hold` claims over to the rule in `State.rules`.
   prove identical(@line(), whole)
   prove loads.has_room(@requests, @line(), holder.pole, 0, holder.status.held_hours())
 }
