@@ -29,6 +29,17 @@ test "a villager applies, changes their request and cancels it" {
   })
 }
 
+test "a request that's changed keeps its place" {
+  play(() => {
+    (_, sita) = (set_up_village(), joined("sita"))
+    id = apply(sita, mill, 3_000, [9])
+    made = sita.send(Server.requests.mine())[0].made
+    wait(1h)
+    change_watts(sita, id, 2_500)
+    expect sita.send(Server.requests.mine())[0].made == made
+  })
+}
+
 test "a request needs a pole that's on the line, and real hours" {
   play(() => {
     (_, sita) = (set_up_village(), joined("sita"))
@@ -104,6 +115,9 @@ test "the form shows which hours fit as it's filled in, and sends what was chose
     expect tab.is_visible("3 of 4 hours fit: 5 pm–7 pm, 8 pm–9 pm.")
     expect tab.texts(css(".tile small"))[17..21] == ["4,000", "4,000", "2,000", "4,000"]
     expect tab.texts(css(".tile.full strong")) == ["7 pm"]
+    tab.type("Power in watts", "2000")
+    expect tab.count(css(".tile.full")) == 0
+    tab.type("Power in watts", "2200")
 
     tab.click("Keep those that fit")
     tab.click("Send request")

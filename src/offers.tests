@@ -203,6 +203,8 @@ test "an operator offers restricted hours, and the applicant's open screen lets 
     expect phone.texts(css(".offer .terms")) == ["2,000 W, 4 pm–6 pm"]
     expect phone.is_visible("Restricted hours. This doesn't include 6 pm–8 pm.")
     expect phone.count(css(".offer .fits")) == 2 and phone.count(css(".offer .too-much")) == 2
+    expect phone.attribute(css(".offer i:nth-of-type(18).fits"), "data-tip") == "5 pm–6 pm"
+    expect phone.attribute(css(".offer i:nth-of-type(20).too-much"), "data-tip") == "7 pm–8 pm"
     expect phone.has_text(css(".deadline"), "Mar 4, 2027")
       and phone.has_text(css(".offer"), "Stop by six")
     expect not phone.is_visible("Withdraw offer…")

@@ -3,7 +3,7 @@ import test_tabs { BrowserTab, css }
 import server/scenarios
 import ./account { joined }
 import ./main { play }
-import ./supply { bar, set_up_evening }
+import ./supply { bar, set_up_evening, style }
 import ./village { add_pole, apply, connect, mill, offer, ridge, school, set_up_village }
 
 with scenarios, test_tabs
@@ -22,6 +22,9 @@ test "a waiting request shows the hours that fit, and what's in the way of the r
       == ["5,000 W spare at worst", "4,000 W spare at worst", "1,500 W spare at worst"]
     expect tab.count(css(".way .fits")) == 8 and tab.count(css(".way .too-much")) == 1
     expect bar(tab, 18) == "6 pm–7 pm: 1,500 W connected, 1,500 W spare. It doesn't fit."
+
+    // The chart goes up to 4,000 W.
+    expect style(tab, ".bar[data-hour='18'] .too-much").contains("50%")
 
     tab.click("Chart the turbine")
     expect bar(tab, 19) == "7 pm–8 pm: 3,000 W connected, 2,000 W held, 5,000 W spare. It fits."

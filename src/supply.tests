@@ -25,7 +25,9 @@ pub fn bar(tab: BrowserTab, hour: Int) -> Text {
   tab.attribute(css(".bar[data-hour='{hour}']"), "aria-label") else ""
 }
 
-fn style(tab: BrowserTab, selector: Str) -> Text { tab.attribute(css(selector), "style") else "" }
+pub fn style(tab: BrowserTab, selector: Str) -> Text {
+  tab.attribute(css(selector), "style") else ""
+}
 
 test "a new server's overview is empty, and a visitor can't see it" {
   play(() => {
@@ -49,6 +51,8 @@ test "the overview counts connections and open offers, until those expire" {
     expect style(tab, ".bar[data-hour='19'] .connected").contains("25%")
     expect style(tab, ".bar[data-hour='19'] .offered").contains("16.66%")
     expect style(tab, ".limit").contains("83.33%")
+    expect tab.texts(css(".tick"))[3] == "6,000"
+      and style(tab, ".tick:nth-of-type(4)").contains("50%")
 
     tab.hide()
     wait(25h)
@@ -125,5 +129,13 @@ test "the overview tells each person what's waiting for them, and nobody else" {
       == ["You have an offer for Rice huller: 2,000 W, 7 pm–8 pm."]
     tab.click("See the offer")
     expect tab.is_visible("Accept offer")
+  })
+}
+
+test "what's held for offers is the most in any one hour" {
+  play(() => {
+    (operator, sita) = set_up_evening()
+    offer(operator, apply(sita, ridge, 300, [19, 20]), [19, 20])
+    expect sita.open_tab("/").texts(css(".stats dd"))[5] == "2,300 W"
   })
 }
