@@ -20,18 +20,18 @@ The brief is silent on these, so each was decided as it says here.
 10. A villager never sees another's request, phone number or messages.
 
 ## Who may do what
-- **A visitor** can only join or sign in.
+- **A visitor** can only sign in, or join with an email address.
 - **A villager** sees the line and its load hour by hour, as totals with no names. At a pole with one house, that total is the house's. They apply, and see, change, cancel, accept and decline their own requests.
 - **An operator** can do all that too, and sees every request. They enter the line, make and withdraw offers, turn requests down, record connections that were there before the app, and disconnect any. They also invite and disable villagers.
 - **An admin** is an operator who can also give roles.
 
 ## Other rules
 - A load draws its full watts for the whole of each of its hours, every day. Losses in the wires aren't counted.
-- A request holds no power while it waits. The desk lists the oldest first, but the operator may answer in any order.
+- A request holds no power while it waits. It may ask for hours that don't fit. The desk lists the oldest first, but the operator may answer in any order.
 - A villager can have 5 requests waiting at once.
-- An offer is open for 1 to 30 days, as the operator chooses. Its applicant is told by email.
+- An offer is open for 1 to 30 days, as the operator chooses. Its applicant is told by email, with the deadline in Nepal's time. The page shows times in the device's zone.
 - A withdrawn offer's request goes back to waiting. One that has expired or was declined is closed, and the villager can apply again.
 - Turning a request down, withdrawing an offer and disconnecting each need a reason, which the applicant sees.
-- A connection that the operator records has to fit, as an offer does.
+- A connection that the operator records has to fit, as an offer does, and is in nobody's name. To correct one, they disconnect it and record it again.
 - No two poles have the same name. A pole can be moved to another branch, with all that it feeds.
 - Disabling an account leaves its requests and connections as they are.

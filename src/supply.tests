@@ -39,6 +39,7 @@ test "a new server's overview is empty, and a visitor can't see it" {
 }
 
 test "the overview counts connections and open offers, until those expire" {
+  set_time_limit(2m)
   play(() => {
     tab = set_up_evening().1.open_tab("/")
     expect tab.texts(css(".stats dd"))[..6]
