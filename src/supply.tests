@@ -35,6 +35,7 @@ test "a new server's overview is empty, and a visitor can't see it" {
     tab = open_tab("/")
     join_by_form(tab, "sita")
     expect tab.texts(css(".stats dd"))[..3] == ["0 W", "0 W", "0 W"]
+    expect tab.has_text(css(".empty"), "The chart appears once")
   })
 }
 

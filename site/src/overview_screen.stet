@@ -32,7 +32,11 @@ view OverviewScreen() at "/" in Shell {
   <Figures stretch={@line[0]}/>
   <section>
     <h2>"The turbine, hour by hour"</h2>
-    <LoadChart stretch={@line[0]}/>
+    if @line[0].limit == 0 and @line[0].load.max() == 0 {
+      <p class="empty">"The chart appears once the operator has entered the turbine's output."</p>
+    } else {
+      <LoadChart stretch={@line[0]}/>
+    }
   </section>
   if @line.size > 1 {
     <section>
