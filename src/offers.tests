@@ -76,13 +76,13 @@ test "an open offer holds its power until it's declined, withdrawn or expires" {
 
 test "two operators race to offer the same spare power to five people, and it's given once" {
   play(() => {
-    simulate(only: [], () => {
-      operators = [set_up_village(), invited("ram", :operator).0]
-      calls = ["a", "b", "c", "d", "e"].map(name => {
-        villager = joined(name)
-        Server.offers.make(seen(villager, apply(villager, mill, 1_500, [9])), [9], 3, "")
-      })
+    operators = [set_up_village(), invited("ram", :operator).0]
+    calls = ["a", "b", "c", "d", "e"].map(name => {
+      villager = joined(name)
+      Server.offers.make(seen(villager, apply(villager, mill, 1_500, [9])), [9], 3, "")
+    })
 
+    simulate(only: [], () => {
       replies = tasks.map_index(calls.size, i => operators[i % 2].post_call(calls[i]))
       expect replies.count(reply => reply.status() == 200) == 2
       expect spare_at(operators[0], mill, 9) == 1_000
@@ -154,14 +154,15 @@ test "nobody decides on terms that they haven't seen" {
 
 test "if an offer is accepted and withdrawn at once, just one of those happens" {
   play(() => {
+    (operator, sita) = (set_up_village(), joined("sita"))
+    id = apply(sita, mill, 500, [9])
+    offer(operator, id, [9])
+    both = [
+      sita.new_call(Server.offers.accept(seen(sita, id))),
+      operator.new_call(Server.offers.withdraw(seen(sita, id), "No")),
+    ]
+
     simulate(only: [], () => {
-      (operator, sita) = (set_up_village(), joined("sita"))
-      id = apply(sita, mill, 500, [9])
-      offer(operator, id, [9])
-      both = [
-        sita.new_call(Server.offers.accept(seen(sita, id))),
-        operator.new_call(Server.offers.withdraw(seen(sita, id), "No")),
-      ]
       worked = tasks.map_index(2, i => both[i].send().status() == 200)
       expect worked[0] != worked[1]
       expect spare_at(sita, mill, 9) == if worked[0] { 3_500 } else { 4_000 }
