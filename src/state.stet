@@ -42,7 +42,12 @@ pub RequestIndexes is store.Indexes<Text, Request> {
   }
 }
 
-pub fn State.line(self) -> Line { Line { output: @output, poles: @poles.all().to_map() } }
+pub fn State.line(self) -> Line {
+  claim result.output == @output
+  claim every id: Int { result.poles.get(id) == @poles.row(id) }
+
+  Line { output: @output, poles: @poles.all().to_map() }
+}
 
 pub fn State.is_pole_in_use(self, id: Int) -> Bool {
   @requests.all().values().any(saved => saved.pole == id and saved.is_open())
