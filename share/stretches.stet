@@ -41,7 +41,13 @@ pub fn Stretch.percent_used(self, hour: Int) -> Int {
   if @spare(hour) < 0 { max(101, percent) } else { percent }
 }
 
-pub fn Stretch.overloaded_hours(self) -> List<Int> { whole_day.filter(hour => @spare(hour) < 0) }
+pub fn Stretch.overloaded_hours(self) -> List<Int> {
+  claim every hour: Int {
+    result.has(hour) == (0 <= hour < 24 and @load[hour] > @limit)
+  }
+
+  whole_day.filter(hour => @spare(hour) < 0)
+}
 
 // The earliest, if several tie.
 pub fn Stretch.busiest_hour(self) -> Int { whole_day.min_by(hour => @spare(hour)) else never }

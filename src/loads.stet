@@ -1,4 +1,6 @@
 // Adds up the power that's promised on each stretch, and decides whether there's room for more.
+part proofs/loads
+
 import calls
 import ../share/hours { hour_text }
 import ../share/stretches { Hourly, Stretch }
@@ -16,6 +18,13 @@ pub spec fn promised(requests: Requests, line: Line, id: Int, hour: Int) -> Int 
 pub spec fn draw(request: Request, line: Line, id: Int, hour: Int) -> Int {
   is_drawing = line.route(request.pole).has(id) and request.status.held_hours().has(hour)
   if is_drawing { request.watts } else { 0 }
+}
+
+// The part of that which is in open offers.
+pub spec fn offered(requests: Requests, line: Line, id: Int, hour: Int) -> Int {
+  requests.entries().sum(entry => {
+    if entry.1.status is :offered(_) { draw(entry.1, line, id, hour) } else { 0 }
+  })
 }
 
 // A request with its route worked out, since that's needed for every stretch.
@@ -40,6 +49,13 @@ fn loads_of(requests: Requests, line: Line) -> List<Load> {
   claim every id: Int {
     every hour: Int {
       result.sum(load => load.on(id, hour)) == promised(requests, line, id, hour)
+    }
+  }
+
+  claim every id: Int {
+    every hour: Int {
+      result.filter(load => load.is_offer).sum(load => load.on(id, hour))
+        == offered(requests, line, id, hour)
     }
   }
 
@@ -68,6 +84,10 @@ pub fn measure(requests: Requests, line: Line, ids: [Int]) -> List<Stretch> {
   claim every i, id in ids { result[i].id == id and result[i].limit == line.limit(id) }
   claim every i, id in ids {
     every hour in 0..24 { result[i].load[hour] == promised(requests, line, id, hour) }
+  }
+
+  claim every i, id in ids {
+    every hour in 0..24 { result[i].offered[hour] == offered(requests, line, id, hour) }
   }
 
   loads = loads_of(requests, line)
@@ -101,13 +121,39 @@ pub fn is_carried(requests: Requests, line: Line, saved: Request) -> Bool {
     and path.all(stretch => hours.all(hour => stretch.load[hour] <= stretch.limit))
 }
 
+// Whether every open offer could be accepted: each stretch on its way is within its limit, in each
+// of its hours.
+pub spec fn offers_fit(requests: Requests, line: Line) -> Bool {
+  every key: Text {
+    if requests.row(key) is some(saved) and saved.status is :offered(offer) {
+      every id in line.route(saved.pole) {
+        every hour in offer.hours { promised(requests, line, id, hour) <= line.limit(id) }
+      }
+    }
+  }
+}
+
 // A stretch that's over its limit in an hour when an open offer counts on it, if there is one.
 pub fn overloaded_offer(requests: Requests, line: Line) -> (Stretch, Int)? {
+  claim (result is none) == offers_fit(requests, line)
+  claim if result is some((stretch, hour)) {
+    offered(requests, line, stretch.id, hour) > 0
+      and promised(requests, line, stretch.id, hour) > line.limit(stretch.id)
+  }
+
   for stretch in measure(requests, line, line.in_order()) {
     hour = stretch.overloaded_hours().first_where(it => stretch.offered[it] > 0) else continue
+    proof an_offer_is_there(requests, line, stretch.id, hour)
     return (stretch, hour)
   }
 
+  prove every id in line.in_order() {
+    every hour in 0..24 {
+      offered(requests, line, id, hour) <= 0 or promised(requests, line, id, hour) <= line.limit(id)
+    }
+  }
+
+  proof no_offer_is_missed(requests, line)
   none
 }
 

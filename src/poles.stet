@@ -83,6 +83,8 @@ fn check_name_is_free(db: State, id: Int, name: Str) {
 // A limit may fall below what's connected, since that's a fact to record. But an open offer can be
 // accepted at any moment, so it has to be withdrawn first.
 fn check_offers_still_fit(db: State) {
+  claim succeeds == loads.offers_fit(db.requests, db.line())
+
   whole = db.line()
   (stretch, hour) = loads.overloaded_offer(db.requests, whole) else return
   offers = db.requests.all().values().filter(saved => {
