@@ -8,6 +8,7 @@ import ./account
 import ./line { Pole }
 import ./loads
 import ./state { State }
+import ./valid
 
 pub type PoleName = line.PoleName
 
@@ -28,6 +29,8 @@ export mutation set_output(_: Staff, edit db: State, output: Edit<Output>) -> Ou
 export mutation add(_: Staff, edit db: State, wiring: Wiring) -> Int {
   db.last_pole_id += 1
   id = db.last_pole_id
+  if db.poles.has(id) { panic("a new id isn't in use") }
+
   save(edit db, id, wiring)
   id
 }
@@ -42,7 +45,8 @@ export mutation change(_: Staff, edit db: State, id: Int, change: Edit<Wiring>) 
 export mutation remove(_: Staff, edit db: State, id: Int, seen: Seen<Wiring>) {
   pole = saved_pole(db, id)
   seen.check_unchanged(Wiring(pole))
-  if db.poles.all().values().first_where(other => other.fed_from == id) is some(next) {
+  whole = db.line()
+  if whole.poles.values().first_where(other => other.fed_from == id) is some(next) {
     fail calls.invalid("{pole.name} feeds {next.name}. Move or remove that pole first.")
   }
 
@@ -50,7 +54,9 @@ export mutation remove(_: Staff, edit db: State, id: Int, seen: Seen<Wiring>) {
     fail calls.invalid("{pole.name} has connections or open requests. Close those first.")
   }
 
+  spec before = db.poles
   db.poles.remove(id)
+  proof valid.removing_a_pole(whole, before, db.poles, id)
 }
 
 fn saved_pole(db: State, id: Int) -> Pole {
@@ -60,7 +66,8 @@ fn saved_pole(db: State, id: Int) -> Pole {
 fn save(edit db: State, id: Int, wiring: Wiring) {
   Wiring { name, fed_from, wire_watts } = wiring
   check_name_is_free(db, id, name)
-  feed = db.line().route(fed_from)
+  whole = db.line()
+  feed = whole.route(fed_from)
   if feed.is_empty() {
     fail calls.invalid("That pole is no longer on the line. Choose another.", field: "fed_from")
   }
@@ -69,7 +76,9 @@ fn save(edit db: State, id: Int, wiring: Wiring) {
     fail calls.invalid("A pole can't be fed by itself, or by one that it feeds.", field: "fed_from")
   }
 
+  spec before = db.poles
   db.poles.put(id, Pole { name, fed_from, wire_watts })
+  proof valid.saving_a_pole(whole, before, db.poles, id, fed_from)
 }
 
 // Villagers choose their pole by its name.

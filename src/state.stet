@@ -13,6 +13,7 @@ import ./loads
 import ./request { Deed, Event, Message, Particulars, Request }
 import ./roles { Role }
 import ./steps
+import ./valid
 
 // A form shows the message that follows each `where`.
 pub type UserName = Text
@@ -50,6 +51,10 @@ pub fn State.line(self) -> Line {
 }
 
 pub fn State.is_pole_in_use(self, id: Int) -> Bool {
+  claim result == any key: Text {
+    @requests.row(key) is some(saved) and saved.pole == id and saved.status is not :closed(_)
+  }
+
   @requests.all().values().any(saved => saved.pole == id and saved.is_open())
 }
 
@@ -128,15 +133,34 @@ pub State is saved_state.Stored {
     history_is_fixed = history.all_old_rows(before.history, _ => false)
     kept_history = tx.keeps_rule("a request's history is never changed", history_is_fixed)
     proved require kept_history
+
+    // No mutation or job would break the invariants below, even if they weren't there to stop it.
+    if not tx.skips_proof {
+      proved require if valid.is_valid(before) { valid.is_valid(after) }
+    }
   }
 
   // These run after every change too, and a new release tests them on all the rows that it finds.
   fn invariants(before: State, after: State, edit checks: saved_state.Checks) {
-    is_joined_up = has_same_line(before, after) or after.line().is_joined_up()
+    is_joined_up = has_same_line(before, after) or after.is_joined_up()
     checks.guard_rule("every pole has a way back to the turbine", is_joined_up)
-    checks.guard_rule("an open request's pole is on the line", are_on_poles(before, after))
+    have_poles = are_on_poles(before, after)
+    checks.guard_rule("an open request's pole is on the line", have_poles)
     checks.guard_rule("every open offer fits", do_offers_fit(before, after))
+
+    // Those checks let no invalid rows through, so a server starts with valid ones.
+    proof valid.same_poles(before.poles, after.poles)
+    prove if valid.is_valid(before) and checks.have_passed() { is_joined_up and have_poles }
+    proved require if valid.is_valid(before) and checks.have_passed() { valid.is_valid(after) }
   }
+}
+
+fn State.is_joined_up(self) -> Bool {
+  claim result == valid.is_joined_up(@poles)
+
+  whole = @line()
+  proof valid.one_line_is_joined_up(whole, @poles)
+  whole.is_joined_up()
 }
 
 fn has_same_line(before: State, after: State) -> Bool {

@@ -1,0 +1,40 @@
+// What's true of the saved data at all times. None of this runs: `State.rules` proves that every
+// change keeps it true, and `State.invariants` that a server only starts on rows of which it's
+// true.
+part proofs/valid
+
+import server/store
+import ./line { Line, Pole }
+import ./state { Requests, State }
+
+pub type Poles = store.Table<Int, Pole>
+
+pub spec fn is_valid(db: State) -> Bool {
+  are_on_poles(db.requests, db.poles) and is_joined_up(db.poles)
+}
+
+pub proof fn new_state_is_valid() { claim is_valid(State {}) }
+
+// Every request that isn't closed is at a pole that's on the line.
+pub spec fn are_on_poles(requests: Requests, poles: Poles) -> Bool {
+  every id: Text {
+    if requests.row(id) is some(saved) and saved.status is not :closed(_) {
+      poles.row(saved.pole) is not none
+    }
+  }
+}
+
+// Every pole has a way back to the turbine.
+pub spec fn is_joined_up(poles: Poles) -> Bool {
+  opaque
+
+  every line: Line {
+    if has_poles(line, poles) { line.is_joined_up() }
+  }
+}
+
+// A proof can't call `State.line`, which would panic if there were more poles than a Map can hold.
+// So the rules above are about any line that it could return.
+pub spec fn has_poles(line: Line, poles: Poles) -> Bool {
+  every id: Int { line.poles.get(id) == poles.row(id) }
+}
