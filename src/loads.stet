@@ -166,6 +166,8 @@ pub fn hold(edit requests: Requests, line: Line, id: Str, holder: Request) {
     requests.differs_only_at(old requests, id) and identical(requests.row(id), some(holder))
   }
 
+  claim if offers_fit(old requests, line) { offers_fit(requests, line) }
+
   // Nowhere on the whole line, in any hour, does this start an overload or make one worse.
   claim every stretch: Int {
     every hour: Int {

@@ -54,9 +54,8 @@ export mutation remove(_: Staff, edit db: State, id: Int, seen: Seen<Wiring>) {
     fail calls.invalid("{pole.name} has connections or open requests. Close those first.")
   }
 
-  spec before = db.poles
   db.poles.remove(id)
-  proof valid.removing_a_pole(whole, before, db.poles, id)
+  proof valid.removing_a_pole(old db, db, whole, id)
 }
 
 fn saved_pole(db: State, id: Int) -> Pole {
@@ -76,9 +75,8 @@ fn save(edit db: State, id: Int, wiring: Wiring) {
     fail calls.invalid("A pole can't be fed by itself, or by one that it feeds.", field: "fed_from")
   }
 
-  spec before = db.poles
   db.poles.put(id, Pole { name, fed_from, wire_watts })
-  proof valid.saving_a_pole(whole, before, db.poles, id, fed_from)
+  proof valid.saving_a_pole(old db, db, whole, id, fed_from)
 }
 
 // Villagers choose their pole by its name.
@@ -92,9 +90,10 @@ fn check_name_is_free(db: State, id: Int, name: Str) {
 // A limit may fall below what's connected, since that's a fact to record. But an open offer can be
 // accepted at any moment, so it has to be withdrawn first.
 fn check_offers_still_fit(db: State) {
-  claim succeeds == loads.offers_fit(db.requests, db.line())
+  claim succeeds == valid.offers_fit(db.requests, db.poles, db.output)
 
   whole = db.line()
+  proof valid.one_line_fits(db.requests, whole, db.poles)
   (stretch, hour) = loads.overloaded_offer(db.requests, whole) else return
   offers = db.requests.all().values().filter(saved => {
     saved.status is :offered(offer)

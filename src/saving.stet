@@ -4,6 +4,7 @@ part of state
 pub fn State.add_request(edit self, edit tx: Tx, id: Str, take added: Request) {
   @add_to_history(edit tx, id, added, :applied, "")
   @requests.insert(id, added)
+  proof valid.saving_a_request(old self, @requests, id)
 }
 
 pub fn State.save_request(
@@ -16,6 +17,7 @@ pub fn State.save_request(
 ) {
   @add_to_history(edit tx, id, edited, deed, message)
   @requests.put(id, edited)
+  proof valid.saving_a_request(old self, @requests, id)
 }
 
 // Saves a request that's to count as load, or refuses if there's no room for it.
@@ -28,7 +30,9 @@ pub fn State.hold_power(
   message: Message = "",
 ) {
   whole = @line()
+  proof valid.one_line_fits(@requests, whole, @poles)
   loads.hold(edit @requests, whole, id, holder)
+  proof valid.one_line_fits(@requests, whole, @poles)
   @add_to_history(edit tx, id, holder, deed, message)
 
   // These carry what `hold` claims over to the rule in `State.rules`.

@@ -146,11 +146,15 @@ pub State is saved_state.Stored {
     checks.guard_rule("every pole has a way back to the turbine", is_joined_up)
     have_poles = are_on_poles(before, after)
     checks.guard_rule("an open request's pole is on the line", have_poles)
-    checks.guard_rule("every open offer fits", do_offers_fit(before, after))
+    offers_fit = do_offers_fit(before, after)
+    checks.guard_rule("every open offer fits", offers_fit)
 
     // Those checks let no invalid rows through, so a server starts with valid ones.
     proof valid.same_poles(before.poles, after.poles)
-    prove if valid.is_valid(before) and checks.have_passed() { is_joined_up and have_poles }
+    prove if valid.is_valid(before) and checks.have_passed() {
+      is_joined_up and have_poles and offers_fit
+    }
+
     proved require if valid.is_valid(before) and checks.have_passed() { valid.is_valid(after) }
   }
 }
@@ -185,5 +189,13 @@ fn do_offers_fit(before: State, after: State) -> Bool {
   })
 
   if holds_nothing and has_same_line(before, after) { return true }
-  loads.overloaded_offer(after.requests, after.line()) is none
+  after.do_offers_fit()
+}
+
+fn State.do_offers_fit(self) -> Bool {
+  claim result == valid.offers_fit(@requests, @poles, @output)
+
+  whole = @line()
+  proof valid.one_line_fits(@requests, whole, @poles)
+  loads.overloaded_offer(@requests, whole) is none
 }

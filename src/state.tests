@@ -162,4 +162,13 @@ test "every open offer fits, whatever is done to the line" {
   expect broken_rule("ram", db => { db.output = 200 }) == ""
   expect broken_rule("ram", db => { db.output = 199 }).contains("every open offer fits")
   expect broken_rule("ram", db => put_pole(edit db, 1, wire_watts: 199)).contains("offer fits")
+
+  // The offer's pole is moved behind a new one.
+  (watts, rule) = each((200, ""), (199, "every open offer fits"))
+  moved = broken_rule("ram", db => {
+    put_pole(edit db, 3, wire_watts: watts)
+    put_pole(edit db, 2, fed_from: 3, wire_watts: 800)
+  })
+
+  expect moved == rule
 }

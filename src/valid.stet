@@ -5,12 +5,16 @@ part proofs/valid
 
 import server/store
 import ./line { Line, Pole }
+import ./loads
 import ./state { Requests, State }
+import ./steps
 
 pub type Poles = store.Table<Int, Pole>
 
 pub spec fn is_valid(db: State) -> Bool {
-  are_on_poles(db.requests, db.poles) and is_joined_up(db.poles)
+  are_on_poles(db.requests, db.poles)
+    and is_joined_up(db.poles)
+    and offers_fit(db.requests, db.poles, db.output)
 }
 
 pub proof fn new_state_is_valid() { claim is_valid(State {}) }
@@ -30,6 +34,15 @@ pub spec fn is_joined_up(poles: Poles) -> Bool {
 
   every line: Line {
     if has_poles(line, poles) { line.is_joined_up() }
+  }
+}
+
+// Every open offer is within the limit of each stretch on its way, in each of its hours.
+pub spec fn offers_fit(requests: Requests, poles: Poles, output: Int) -> Bool {
+  opaque
+
+  every line: Line {
+    if has_poles(line, poles) and line.output == output { loads.offers_fit(requests, line) }
   }
 }
 

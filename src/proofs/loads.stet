@@ -32,3 +32,30 @@ proof fn an_offer_is_there(requests: Requests, line: Line, id: Int, hour: Int) {
     entry.1.status is :offered(_) and draw(entry.1, line, id, hour) > 0
   }
 }
+
+// A change to the line that leaves every open request's way alone moves no load.
+pub proof fn same_ways_have_same_loads(requests: Requests, a: Line, b: Line) {
+  require every key: Text {
+    if requests.row(key) is some(saved) and saved.is_open() {
+      a.route(saved.pole) == b.route(saved.pole)
+    }
+  }
+
+  claim every id: Int {
+    every hour: Int {
+      promised(requests, a, id, hour) == promised(requests, b, id, hour)
+    }
+  }
+
+  prove every id: Int {
+    every hour: Int {
+      promised(requests, a, id, hour) == promised(requests, b, id, hour)
+    }
+  } by {
+    sum_same(
+      requests.entries(),
+      entry => draw(entry.1, a, id, hour),
+      entry => draw(entry.1, b, id, hour),
+    )
+  }
+}

@@ -1,6 +1,9 @@
 // Lemmas that show that each kind of change keeps the saved data valid.
 part of valid
 
+// ## Reading the line
+
+// What's true of the line that was read is true of any other that could have been.
 pub proof fn one_line_is_joined_up(whole: Line, poles: Poles) {
   require has_poles(whole, poles)
   claim is_joined_up(poles) == whole.is_joined_up()
@@ -12,35 +15,129 @@ pub proof fn one_line_is_joined_up(whole: Line, poles: Poles) {
   }
 }
 
-pub proof fn saving_a_pole(whole: Line, before: Poles, after: Poles, id: Int, fed_from: Int) {
-  require has_poles(whole, before) and after.differs_only_at(before, id)
-  require after.row(id)?.fed_from == fed_from
-  require not whole.route(fed_from).is_empty() and not whole.route(fed_from).has(id)
-  claim if is_joined_up(before) { is_joined_up(after) }
+pub proof fn one_line_fits(requests: Requests, whole: Line, poles: Poles) {
+  require has_poles(whole, poles)
+  claim offers_fit(requests, poles, whole.output) == loads.offers_fit(requests, whole)
 
-  one_line_is_joined_up(whole, before)
   prove every other: Line {
-    if has_poles(other, after) and whole.is_joined_up() { other.is_joined_up() }
+    if has_poles(other, poles)
+        and other.output == whole.output
+        and loads.offers_fit(requests, whole) {
+      loads.offers_fit(requests, other)
+    }
   } by {
-    line.stays_joined_up(whole, other, id, fed_from)
-  }
-}
-
-pub proof fn removing_a_pole(whole: Line, before: Poles, after: Poles, id: Int) {
-  require has_poles(whole, before) and after.differs_only_at(before, id) and after.row(id) is none
-  require every _, pole in whole.poles { pole.fed_from != id }
-  claim if is_joined_up(before) { is_joined_up(after) }
-
-  one_line_is_joined_up(whole, before)
-  prove every other: Line {
-    if has_poles(other, after) and whole.is_joined_up() { other.is_joined_up() }
-  } by {
-    line.removing_an_end_keeps_routes(whole, other, id)
+    line.same_poles_have_same_routes(whole, other)
+    loads.same_ways_have_same_loads(requests, whole, other)
   }
 }
 
 pub proof fn same_poles(before: Poles, after: Poles) {
   claim if every id: Int { before.row(id) == after.row(id) } {
     is_joined_up(before) == is_joined_up(after)
+  }
+}
+
+// ## Changing it
+
+// `whole` is the line as it was in `before`. Changing a pole that's already there may overload an
+// offer, so that has to be checked afterward.
+pub proof fn saving_a_pole(before: State, after: State, whole: Line, id: Int, fed_from: Int) {
+  require has_poles(whole, before.poles) and whole.output == before.output
+  require after.poles.differs_only_at(before.poles, id)
+    and after.poles.row(id)?.fed_from == fed_from
+  require not whole.route(fed_from).is_empty() and not whole.route(fed_from).has(id)
+  claim if is_valid(before) { is_joined_up(after.poles) }
+  claim if is_valid(before) and before.poles.row(id) is none {
+    offers_fit(before.requests, after.poles, before.output)
+  }
+
+  one_line_is_joined_up(whole, before.poles)
+  idle_pole(before.requests, whole, before.poles, after.poles, id)
+  prove every other: Line {
+    if has_poles(other, after.poles) and whole.is_joined_up() { other.is_joined_up() }
+  } by {
+    line.stays_joined_up(whole, other, id, fed_from)
+  }
+}
+
+pub proof fn removing_a_pole(before: State, after: State, whole: Line, id: Int) {
+  require has_poles(whole, before.poles) and whole.output == before.output
+  require after.poles.differs_only_at(before.poles, id) and after.poles.row(id) is none
+  require every _, pole in whole.poles { pole.fed_from != id }
+  claim if is_valid(before) { is_joined_up(after.poles) }
+  claim if is_valid(before) and are_on_poles(before.requests, after.poles) {
+    offers_fit(before.requests, after.poles, before.output)
+  }
+
+  one_line_is_joined_up(whole, before.poles)
+  idle_pole(before.requests, whole, before.poles, after.poles, id)
+  prove every other: Line {
+    if has_poles(other, after.poles) and whole.is_joined_up() { other.is_joined_up() }
+  } by {
+    line.removing_an_end_keeps_routes(whole, other, id)
+  }
+}
+
+// Whether every open request has a way back that doesn't pass through this pole.
+spec fn is_idle(requests: Requests, whole: Line, id: Int) -> Bool {
+  every key: Text {
+    if requests.row(key) is some(saved) and saved.is_open() {
+      not whole.route(saved.pole).is_empty() and not whole.route(saved.pole).has(id)
+    }
+  }
+}
+
+// Adding or removing such a pole makes no difference to any offer.
+proof fn idle_pole(requests: Requests, whole: Line, before: Poles, after: Poles, id: Int) {
+  require has_poles(whole, before) and after.differs_only_at(before, id)
+  claim if is_idle(requests, whole, id) and offers_fit(requests, before, whole.output) {
+    offers_fit(requests, after, whole.output)
+  }
+
+  one_line_fits(requests, whole, before)
+  prove every other: Line {
+    if has_poles(other, after)
+        and other.output == whole.output
+        and is_idle(requests, whole, id)
+        and loads.offers_fit(requests, whole) {
+      loads.offers_fit(requests, other)
+    }
+  } by {
+    prove every key: Text {
+      if requests.row(key) is some(saved) and saved.is_open() {
+        other.route(saved.pole) == whole.route(saved.pole)
+      }
+    } by {
+      if requests.row(key) is some(saved) and saved.is_open() {
+        prove other.is_way(whole.route(saved.pole))
+      }
+    }
+
+    loads.same_ways_have_same_loads(requests, whole, other)
+  }
+}
+
+// ## Saving a request
+
+// One that's saved with no more power than it held takes no room from any offer.
+pub proof fn saving_a_request(before: State, after: Requests, id: Text) {
+  require after.differs_only_at(before.requests, id)
+
+  spec adds_nothing = after.row(id) is some(saved)
+    and saved.status is not :offered(_)
+    and not steps.adds_load(before.requests.row(id), saved)
+  claim if adds_nothing and is_valid(before) { offers_fit(after, before.poles, before.output) }
+
+  if adds_nothing {
+    prove every other: Line {
+      if loads.offers_fit(before.requests, other) { loads.offers_fit(after, other) }
+    } by {
+      prove every stretch: Int {
+        every hour: Int {
+          loads.promised(after, other, stretch, hour)
+            <= loads.promised(before.requests, other, stretch, hour)
+        }
+      }
+    }
   }
 }
