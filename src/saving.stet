@@ -30,9 +30,8 @@ pub fn State.hold_power(
   message: Message = "",
 ) {
   whole = @line()
-  proof valid.one_line_fits(@requests, whole, @poles)
   loads.hold(edit @requests, whole, id, holder)
-  proof valid.one_line_fits(@requests, whole, @poles)
+  proof valid.holding_power(old @requests, @requests, whole, @poles)
   @add_to_history(edit tx, id, holder, deed, message)
 
   // These carry what `hold` claims over to the rule in `State.rules`.

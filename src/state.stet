@@ -137,6 +137,8 @@ pub State is saved_state.Stored {
     // No mutation or job would break the invariants below, even if they weren't there to stop it.
     if not tx.skips_proof {
       proved require if valid.is_valid(before) { valid.is_valid(after) }
+      proved require valid.adds_no_overload(before.requests, requests, after.poles, after.output)
+      proved require if valid.is_valid(before) { valid.accepted_offers_fit(before, after) }
     }
   }
 

@@ -6,6 +6,7 @@ part proofs/valid
 import server/store
 import ./line { Line, Pole }
 import ./loads
+import ./loads { promised }
 import ./state { Requests, State }
 import ./steps
 
@@ -50,4 +51,38 @@ pub spec fn offers_fit(requests: Requests, poles: Poles, output: Int) -> Bool {
 // So the rules above are about any line that it could return.
 pub spec fn has_poles(line: Line, poles: Poles) -> Bool {
   every id: Int { line.poles.get(id) == poles.row(id) }
+}
+
+// ## Harm that no change may do
+
+// No stretch is promised more than it can carry in any hour, unless it was promised at least as
+// much already.
+pub spec fn adds_no_overload(before: Requests, after: Requests, poles: Poles, output: Int) -> Bool {
+  opaque
+
+  every line: Line {
+    if has_poles(line, poles) and line.output == output {
+      every id: Int {
+        every hour: Int {
+          promised(after, line, id, hour) <= max(line.limit(id), promised(before, line, id, hour))
+        }
+      }
+    }
+  }
+}
+
+// Whoever has just accepted an offer has a way to the turbine, and no stretch on it is overloaded
+// in their hours.
+pub spec fn accepted_offers_fit(before: State, after: State) -> Bool {
+  every id: Text {
+    if before.requests.row(id)?.status is some(:offered(_))
+        and after.requests.row(id) is some(saved)
+        and saved.status is :connected(hours) {
+      every line: Line {
+        if has_poles(line, after.poles) and line.output == after.output {
+          loads.has_room(after.requests, line, saved.pole, 0, hours)
+        }
+      }
+    }
+  }
 }

@@ -119,25 +119,62 @@ proof fn idle_pole(requests: Requests, whole: Line, before: Poles, after: Poles,
 
 // ## Saving a request
 
-// One that's saved with no more power than it held takes no room from any offer.
+// One that's saved with no more power than it held overloads nothing, and takes no room from any
+// offer.
 pub proof fn saving_a_request(before: State, after: Requests, id: Text) {
   require after.differs_only_at(before.requests, id)
 
   spec adds_nothing = after.row(id) is some(saved)
     and saved.status is not :offered(_)
     and not steps.adds_load(before.requests.row(id), saved)
+  claim if adds_nothing {
+    adds_no_overload(before.requests, after, before.poles, before.output)
+  }
+
   claim if adds_nothing and is_valid(before) { offers_fit(after, before.poles, before.output) }
 
   if adds_nothing {
     prove every other: Line {
-      if loads.offers_fit(before.requests, other) { loads.offers_fit(after, other) }
-    } by {
-      prove every stretch: Int {
+      every stretch: Int {
         every hour: Int {
-          loads.promised(after, other, stretch, hour)
-            <= loads.promised(before.requests, other, stretch, hour)
+          promised(after, other, stretch, hour) <= promised(before.requests, other, stretch, hour)
         }
       }
     }
+
+    prove every other: Line {
+      if loads.offers_fit(before.requests, other) { loads.offers_fit(after, other) }
+    }
+  }
+}
+
+// This carries what `loads.hold` claims of the line that was read over to any other.
+pub proof fn holding_power(before: Requests, after: Requests, whole: Line, poles: Poles) {
+  require has_poles(whole, poles)
+  require every id: Int {
+    every hour: Int {
+      promised(after, whole, id, hour) <= max(whole.limit(id), promised(before, whole, id, hour))
+    }
+  }
+
+  claim adds_no_overload(before, after, poles, whole.output)
+  claim offers_fit(before, poles, whole.output) == loads.offers_fit(before, whole)
+  claim offers_fit(after, poles, whole.output) == loads.offers_fit(after, whole)
+
+  one_line_fits(before, whole, poles)
+  one_line_fits(after, whole, poles)
+  prove every other: Line {
+    if has_poles(other, poles) and other.output == whole.output {
+      every id: Int {
+        every hour: Int {
+          promised(after, other, id, hour)
+            <= max(other.limit(id), promised(before, other, id, hour))
+        }
+      }
+    }
+  } by {
+    line.same_poles_have_same_routes(whole, other)
+    loads.same_ways_have_same_loads(before, whole, other)
+    loads.same_ways_have_same_loads(after, whole, other)
   }
 }
