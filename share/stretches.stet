@@ -54,6 +54,16 @@ pub fn Stretch.busiest_hour(self) -> Int { whole_day.min_by(hour => @spare(hour)
 
 // The stretches from the turbine to a pole. It's empty if there's no such pole.
 pub fn path_to(line: [Stretch], pole: Int) -> List<Stretch> {
+  claim every stretch in result { line.has(stretch) }
+
+  // It has every stretch on the way that's in `line`, and no other.
+  claim every id: Int {
+    result.any(stretch => stretch.id == id)
+      == (line.first_where(stretch => stretch.id == pole) is some(last)
+        and last.route.has(id)
+        and line.any(stretch => stretch.id == id))
+  }
+
   end = line.first_where(stretch => stretch.id == pole) else return []
   end.route.reversed().filter_map(id => line.first_where(stretch => stretch.id == id))
 }

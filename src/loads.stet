@@ -82,6 +82,7 @@ fn hourly(loads: [Load], id: Int) -> Hourly {
 pub fn measure(requests: Requests, line: Line, ids: [Int]) -> List<Stretch> {
   claim result.size == ids.size
   claim every i, id in ids { result[i].id == id and result[i].limit == line.limit(id) }
+  claim every i, id in ids { result[i].route == line.route(id) }
   claim every i, id in ids {
     every hour in 0..24 { result[i].load[hour] == promised(requests, line, id, hour) }
   }
