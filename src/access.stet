@@ -16,6 +16,9 @@ pub fn visible_request(db: State, user: User, id: Str) -> Request {
     result.applicant_id == user.id or user.role >= Role.operator.rank()
   }
 
+  claim if succeeds { identical(db.requests.row(id), some(result)) }
+  claim if db.requests.row(id)?.applicant_id == user.id { succeeds }
+
   saved = db.requests.get(id) else fail missing()
   if not is_applicant(user, saved) and not is_operator(user) { fail missing() }
   saved
@@ -23,12 +26,25 @@ pub fn visible_request(db: State, user: User, id: Str) -> Request {
 
 // A request for its applicant to change or answer. Even an operator can't do that for them.
 pub fn own_request(db: State, user: User, id: Str) -> Request {
+  claim succeeds == (db.requests.row(id)?.applicant_id == user.id)
+  claim if succeeds { identical(db.requests.row(id), some(result)) }
+
   saved = visible_request(db, user, id)
   if not is_applicant(user, saved) { fail calls.forbidden("Only the applicant can do that.") }
   saved
 }
 
 pub fn own_requests(db: State, user: User) -> List<(Text, Request)> {
+  claim every (id, saved) in result {
+    saved.applicant_id == user.id and identical(db.requests.row(id), some(saved))
+  }
+
+  claim every id: Text {
+    if db.requests.row(id)?.applicant_id == user.id {
+      any entry in result { entry.0 == id }
+    }
+  }
+
   db.requests.all_with_key(it => it.applicant, user.id).to_list()
 }
 

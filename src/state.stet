@@ -126,13 +126,31 @@ pub State is saved_state.Stored {
     kept_room = tx.keeps_rule("no new load overloads the turbine or a wire", has_room)
     proved require kept_room
 
-    only_own_particulars =
-      particulars.all_old_rows(before.particulars, row => row.owner == tx.user_id)
-    tx.guard_rule("only the applicant can reword a request", only_own_particulars)
+    is_reworded = particulars.all_changes(before.particulars, (id, _, new) => {
+      saved = before.requests.get(id) else return true
+      new is not none and saved.applicant_id == tx.user_id and saved.status is :waiting
+    })
+
+    kept_wording =
+      tx.keeps_rule("only the applicant can reword a request, while it's waiting", is_reworded)
+    proved require kept_wording
 
     history_is_fixed = history.all_old_rows(before.history, _ => false)
     kept_history = tx.keeps_rule("a request's history is never changed", history_is_fixed)
     proved require kept_history
+
+    // A private row is opened for its owner, so one with the wrong owner would be a leak.
+    have_right_owner = particulars.all_changes(
+      before.particulars,
+      (id, _, new) => is_applicants(requests.get(id), new?.owner),
+    )
+      and history.all_changes(
+        before.history,
+        (key, _, new) => is_applicants(requests.get(key.0), new?.owner),
+      )
+    kept_owners =
+      tx.keeps_rule("a request's private rows belong to its applicant", have_right_owner)
+    proved require kept_owners
 
     // No mutation or job would break the invariants below, even if they weren't there to stop it.
     if not tx.skips_proof {
@@ -167,6 +185,11 @@ fn State.is_joined_up(self) -> Bool {
   whole = @line()
   proof valid.one_line_is_joined_up(whole, @poles)
   whole.is_joined_up()
+}
+
+// Nobody owns the rows of a request that has no applicant.
+fn is_applicants(saved: Request?, owner: Text?) -> Bool {
+  saved is some(found) and owner == (found.applicant_id else "")
 }
 
 fn has_same_line(before: State, after: State) -> Bool {

@@ -11,14 +11,8 @@ fn sample() -> State {
   village.requests.insert("offered", request_by("sita", offer_of([18])))
   village.requests.insert("large", Request { ..request_by("hari", :waiting), watts: 401 })
   village.particulars.insert("waiting", particulars("Lights"))
-  village.history.insert(("waiting", "1"), Private("sita", Event {
-    at: Moment.epoch(),
-    by_id: "sita",
-    deed: :applied,
-    status: :waiting,
-    message: "",
-  }))
-
+  village.particulars.insert("offered", particulars("Lights"))
+  village.history.insert(("waiting", "1"), event("sita"))
   village
 }
 
@@ -35,8 +29,18 @@ fn set_status(edit db: State, id: Str, status: Status) {
   _ = db.requests.update(id, saved => { saved.status = status })
 }
 
-fn particulars(title: Str) -> Private<Particulars> {
-  Private("sita", Particulars { title, purpose: :home, phone: "", note: "" })
+fn particulars(title: Str, owner: Str = "sita") -> Private<Particulars> {
+  Private(owner, Particulars { title, purpose: :home, phone: "", note: "" })
+}
+
+fn event(owner: Str) -> Private<Event> {
+  Private(owner, Event {
+    at: Moment.epoch(),
+    by_id: "sita",
+    deed: :applied,
+    status: :waiting,
+    message: "",
+  })
 }
 
 fn put_pole(edit db: State, id: Int, fed_from: Int = 0, wire_watts: Int = 100) {
@@ -92,7 +96,24 @@ test "only the applicant can reword a request, and nobody can change its history
   expect broken_rule("sita", db => db.particulars.put("waiting", particulars("TV"))) == ""
   expect broken_rule("ram", db => db.particulars.put("waiting", particulars("TV")))
     .contains("reword")
+  expect broken_rule("sita", db => db.particulars.put("offered", particulars("TV")))
+    .contains("reword")
+  expect broken_rule("sita", db => db.particulars.remove("waiting")).contains("reword")
   expect broken_rule("ram", db => db.history.remove(("waiting", "1"))).contains("history")
+  expect broken_rule("sita", db => db.history.put(("waiting", "1"), event("hari")))
+    .contains("history")
+}
+
+test "a request's private rows belong to its applicant" {
+  rule = "belong to its applicant"
+  expect broken_rule("ram", db => db.history.put(("waiting", "2"), event("sita"))) == ""
+  expect broken_rule("ram", db => db.history.put(("waiting", "2"), event(each("ram", ""))))
+    .contains(rule)
+  expect broken_rule("ram", db => db.history.put(("missing", "2"), event("sita"))).contains(rule)
+  expect broken_rule(
+    "sita",
+    db => db.particulars.put(each("waiting", "missing"), particulars("TV", owner: "hari")),
+  ).contains(rule)
 }
 
 test "an open request's pole is on the line" {
