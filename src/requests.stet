@@ -6,6 +6,7 @@ import ./account
 import ./applying { Application, application_of }
 import ./line { Line }
 import ./request { Request }
+import ./roles { Role }
 import ./state { State }
 
 pub type Deed = request.Deed
@@ -21,6 +22,13 @@ pub data Detail { listed: Listed, history: List<Entry>, is_mine: Bool }
 
 // Gives the newest first.
 export query mine(user: User, db: State) -> List<Listed> {
+  // It lists the user's own requests, and nobody else's.
+  claim if succeeds {
+    every id: Text {
+      result.any(item => item.case.id == id) == (db.requests.row(id)?.applicant_id == user.id)
+    }
+  }
+
   whole = db.line()
   access.own_requests(db, user).reversed().map(((id, saved)) => listed(db, whole, user, id, saved))
 }
@@ -32,6 +40,8 @@ export query everyones(staff: Staff, db: State) -> List<Listed> {
 
 // How many requests are waiting for this user to answer, which is none unless they're an operator.
 export query to_answer(user: User, db: State) -> Int {
+  claim if succeeds and user.role < Role.operator.rank() { result == 0 }
+
   if not access.is_operator(user) { return 0 }
   db.requests.all().values().count(saved => saved.status is :waiting)
 }
