@@ -1,12 +1,15 @@
-import calls { Edit }
+import calls { Edit, Seen }
+import json
 import server/access_test { Customer }
-import server/scenarios { TestClient, anonymous }
+import server/scenarios { Reply, TestClient, anonymous }
 import server/two_worlds
+import ../share/purpose { Purpose }
 import ./account { joined, signed_in }
-import ./applying { Application }
+import ./applying { Application, change_watts }
 import ./main { play }
 import ./people { invited }
-import ./village { accept, application, mill, offer, ridge, seen, set_up_village }
+import ./requests { Case }
+import ./village { accept, application, apply, mill, offer, ridge, seen, set_up_village }
 import ./offers
 import ./connections
 
@@ -40,13 +43,93 @@ test "a villager can't tell what a neighbor has applied for" with scenarios {
   set_time_limit(5m)
   two_worlds.run(play, worlds => {
     (_, sita, hari) = (set_up_village(), joined("sita"), joined("hari"))
+    lights = application(mill, 100, [6], title: "Lights")
+    heater = Application {
+      ..application(ridge, 900, [7], title: "Heater"),
+      purpose: :shop,
+      phone: "9800000001",
+      note: "For the winter",
+    }
+
+    applied = worlds.secretly_either(
+      owner: sita,
+      outsiders: [hari, anonymous()],
+      () => sita.post_call(Server.applying.apply(lights)),
+      () => sita.post_call(Server.applying.apply(heater)),
+    )
+
+    pry(hari, [id_in(applied)], lights)
+  })
+}
+
+// The same power is held in both worlds, since everyone sees the totals.
+test "a villager can't tell a neighbor's phone number, note, messages or reasons" with scenarios {
+  set_time_limit(5m)
+  two_worlds.run(play, worlds => {
+    (operator, sita, hari) = (set_up_village(), joined("sita"), joined("hari"))
+    ids = List.filled_by(4, _ => apply(sita, mill, 100, [6]))
+    guess = reworded(application(mill, 100, [6]), "9800000001")
     _ = worlds.secretly_either(
       owner: sita,
       outsiders: [hari, anonymous()],
-      () => sita.post_call(Server.applying.apply(application(mill, 100, [6], title: "Lights"))),
-      () => sita.post_call(Server.applying.apply(application(ridge, 900, [7], title: "Heater"))),
+      () => say_everywhere(operator, sita, ids, "9800000001"),
+      () => say_everywhere(operator, sita, ids, "A longer secret"),
     )
+
+    pry(hari, ids, guess)
   })
+}
+
+test "a villager can't tell that a neighbor has applied, or was turned down" with scenarios {
+  set_time_limit(5m)
+  two_worlds.run(play, worlds => {
+    (operator, sita, hari) = (set_up_village(), joined("sita"), joined("hari"))
+    asked = application(mill, 100, [6])
+    applied = worlds.secretly(owner: sita, outsiders: [hari, anonymous()], () => {
+      operator.send(Server.offers.turn_down(seen(operator, apply(sita, ridge, 900, [7])), "No"))
+      sita.post_call(Server.applying.apply(asked))
+    })
+
+    pry(hari, [id_in(applied)], asked)
+  })
+}
+
+fn id_in(reply: Reply) -> Text { json.decode<Text>(reply.body) }
+
+// Makes the writes that `two_worlds` can't make up. One that compared a guess with what's saved
+// would give away whether it was right.
+fn pry(outsider: TestClient, ids: [Text], guess: Application) {
+  for id in ids {
+    _ = outsider.post_call(Server.applying.change(id, Edit.of(guess, guess)))
+    guessed = Seen.of(Case { id, application: guess, status: :waiting })
+    _ = outsider.post_call(Server.offers.accept(guessed))
+    _ = outsider.post_call(Server.offers.decline(guessed))
+  }
+
+  change_watts(outsider, outsider.send(Server.applying.apply(guess)), 200)
+}
+
+fn reworded(asked: Application, words: Str) -> Application {
+  Application { ..asked, title: words, phone: words, note: words }
+}
+
+// Puts these words in every place that takes any, and leaves the four requests waiting, offered,
+// turned down and disconnected.
+fn say_everywhere(operator: TestClient, villager: TestClient, ids: [Text], words: Str) -> Reply {
+  asked = application(mill, 100, [6])
+  for id in ids {
+    _ = villager.send(Server.applying.change(id, Edit.of(asked, reworded(asked, words))))
+  }
+
+  for id in ids[1..] {
+    operator.send(Server.offers.make(seen(operator, id), [6], 3, words))
+  }
+
+  operator.send(Server.offers.withdraw(seen(operator, ids[2]), words))
+  operator.send(Server.offers.turn_down(seen(operator, ids[2]), words))
+  accept(villager, ids[3])
+  operator.send(Server.connections.disconnect(seen(operator, ids[3]), words))
+  operator.post_call(Server.connections.record(reworded(asked, words)))
 }
 
 // List what a lower role may use after `except`, so that a route that's added later is refused too.
@@ -85,6 +168,13 @@ fn set_up_users(name: Str) -> Customer {
 // Takes each step once, and leaves a request that's waiting and one that has an offer.
 fn add_requests(operator: TestClient, villager: TestClient, name: Str) {
   asked = application(mill, 100, [6, 7], title: "{name}'s huller")
+  for purpose in Purpose.all {
+    villager.send(Server.applying.cancel(villager.send(Server.applying.apply(Application {
+      ..asked,
+      purpose,
+    }))))
+  }
+
   ids = List.filled_by(5, _ => villager.send(Server.applying.apply(asked)))
   for id in ids[..4] { offer(operator, id, [6, 7]) }
   accept(villager, ids[0])
@@ -93,6 +183,6 @@ fn add_requests(operator: TestClient, villager: TestClient, name: Str) {
   operator.send(Server.offers.turn_down(seen(operator, ids[2]), "Not now, {name}"))
   recorded = operator.send(Server.connections.record(asked))
   operator.send(Server.connections.disconnect(seen(operator, recorded), "Gone, {name}"))
-  reworded = Application { ..asked, note: "Ask for {name}" }
-  _ = villager.send(Server.applying.change(ids[4], Edit.of(asked, reworded)))
+  noted = Application { ..asked, note: "Ask for {name}" }
+  _ = villager.send(Server.applying.change(ids[4], Edit.of(asked, noted)))
 }
