@@ -1,0 +1,121 @@
+// Calls that overlap, tried in many orders. The operator is their own applicant here, since a short
+// set-up leaves time for more orders.
+import calls { Edit, Seen }
+import tasks
+import server/scenarios { TestClient, checkpoint, move_clock, wait }
+import ../share/stretches { turbine }
+import ./applying
+import ./main { play }
+import ./offers
+import ./poles
+import ./poles { Wiring }
+import ./requests
+import ./supply
+import ./village {
+  application, apply, bazaar, look_up, mill, offer, record_load, ridge, seen, set_up_village,
+  stretch, wiring_of,
+}
+
+with scenarios
+
+type LineChange = lower_output | weaken_wire | move_pole
+
+// Each of these leaves room for 2,500 W at the mill at 9 am.
+fn change_line(operator: TestClient, change: LineChange) -> scenarios.Call {
+  was = wiring_of(operator, bazaar)
+  match change {
+    :lower_output => operator.new_call(Server.poles.set_output(Edit.of(10_000, 5_000)))
+    :weaken_wire => operator.new_call(Server.poles.change(bazaar, Edit.of(was, Wiring {
+      ..was,
+      wire_watts: 2_500,
+    })))
+    :move_pole => operator.new_call(Server.poles.change(bazaar, Edit.of(was, Wiring {
+      ..was,
+      fed_from: ridge,
+    })))
+  }
+}
+
+test "if an offer races a change to the line that leaves it no room, just one of them is made" {
+  change = each(LineChange.lower_output, :weaken_wire, :move_pole)
+  play(() => {
+    operator = set_up_village()
+    _ = record_load(operator, ridge, 2_500, [9])
+    id = apply(operator, mill, 2_501, [9])
+    both = [
+      operator.new_call(Server.offers.make(seen(operator, id), [9], 3, "")),
+      change_line(operator, change),
+    ]
+
+    simulate(only: [], () => {
+      replies = tasks.map_index(2, i => both[i].send())
+      line = operator.send(Server.supply.stretches())
+      expect line.all(it => it.overloaded_hours().is_empty())
+      if replies[0].status() == 200 {
+        expect replies[1].contains("Withdraw that offer first") and line[0].offered[9] == 2_501
+      } else {
+        expect replies[0].contains("That would overload") and replies[1].status() == 200
+        expect line[0].offered[9] == 0
+      }
+    })
+  })
+}
+
+test "if an acceptance races its deadline and a rival's offer, the power goes to only one of them" {
+  lead = each(20ms, 2ms, 1ms, 0ms)
+  play(() => {
+    operator = set_up_village()
+    (first, rival) = (apply(operator, mill, 3_000, [9]), apply(operator, mill, 3_000, [9]))
+    offer(operator, first, [9], days: 1)
+    shown = look_up(operator, first)
+    :offered(open) = shown.status else panic("it has just been offered")
+    both = [
+      operator.new_call(Server.offers.accept(Seen.of(shown))),
+      operator.new_call(Server.offers.make(seen(operator, rival), [9], 3, "")),
+    ]
+
+    // The job that expires offers has time to notice that the clock has moved.
+    move_clock(24h - 5s)
+    wait(Duration.from_ms(open.expires.ms() - checkpoint().at) - lead)
+    simulate(only: [], () => {
+      replies = tasks.map_index(2, i => both[i].send())
+      wait(3s)
+      history = operator.send(Server.requests.one(first)).history
+      expect history.size == 3
+      if replies[0].status() == 200 {
+        expect history[2].status == :connected([9]) and history[2].at < open.expires
+        expect replies[1].contains("That would overload")
+          and stretch(operator, mill).load[9] == 3_000
+      } else {
+        expect replies[0].contains("This offer has expired")
+        expect history[2].status == :closed(:expired) and history[2].at >= open.expires
+        if replies[1].status() == 200 {
+          expect stretch(operator, mill).load[9] == 3_000
+        } else {
+          expect replies[1].contains("That would overload") and stretch(operator, mill).load[9] == 0
+        }
+      }
+    })
+  })
+}
+
+test "if a request races the removal of its pole, just one of them happens" {
+  play(() => {
+    operator = set_up_village()
+    both = [
+      operator.new_call(Server.applying.apply(application(ridge, 100, [9]))),
+      operator.new_call(Server.poles.remove(ridge, Seen.of(wiring_of(operator, ridge)))),
+    ]
+
+    simulate(only: [], () => {
+      replies = tasks.map_index(2, i => both[i].send())
+      poles_asked = operator.send(Server.requests.mine()).map(it => it.pole_name)
+      if replies[0].status() == 200 {
+        expect replies[1].contains("open requests") and poles_asked == ["Ridge"]
+      } else {
+        expect replies[0].contains("no longer on the line") and replies[1].status() == 200
+        expect poles_asked.is_empty()
+      }
+    })
+  })
+}
