@@ -3,7 +3,6 @@
 import calls { Edit, Seen }
 import tasks
 import server/scenarios { TestClient, checkpoint, move_clock, wait }
-import ../share/stretches { turbine }
 import ./applying
 import ./main { play }
 import ./offers

@@ -79,6 +79,8 @@ test "only the applicant says what they ask for" {
   (sitas, rule) = (request_by("sita", :waiting), "only the applicant says")
   expect broken_rule("sita", db => db.requests.put("new", sitas)) == ""
   expect broken_rule(each("hari", "ram"), db => db.requests.put("new", sitas)).contains(rule)
+  expect broken_rule(each("hari", "ram"), db => db.requests.put("new", request_by(none, :waiting)))
+    .contains(rule)
 
   edited = each(
     Request { ..sitas, watts: 1 },

@@ -9,7 +9,8 @@ pub data Actor { id: Text, is_operator: Bool, now: Moment }
 // while it's waiting.
 pub fn is_asked_by_applicant(was: Request?, new: Request?, actor: Actor) -> Bool {
   after = new else return false
-  before = was else return after.applicant_id is none or after.applicant_id == actor.id
+  is_recorded = after.applicant_id is none and after.status is :connected(_)
+  before = was else return is_recorded or after.applicant_id == actor.id
   may_change =
     before.applicant_id == actor.id and before.status is :waiting and after.status is :waiting
   after.applicant_id == before.applicant_id and (may_change or asks_the_same(before, after))
@@ -64,4 +65,32 @@ pub fn adds_load(was: Request?, after: Request) -> Bool {
 
 fn asks_the_same(a: Request, b: Request) -> Bool {
   a.pole == b.pole and a.watts == b.watts and a.wanted == b.wanted
+}
+
+// A rule that allowed too much would be proved too. So this says again, in a user's words, all that
+// the four rules let anyone do to a request that's already saved.
+pub proof fn only_these_steps_are_allowed(before: Request, after: Request, actor: Actor) {
+  spec is_allowed = is_asked_by_applicant(before, after, actor)
+    and is_accepted_by_applicant(before, after, actor)
+    and is_offered_by_operator(before, after, actor)
+    and is_ended_fairly(before, after, actor)
+  spec is_applicant = before.applicant_id == actor.id
+  spec has_same_terms =
+    before.pole == after.pole and before.watts == after.watts and before.wanted == after.wanted
+  claim is_allowed
+    == (after.applicant_id == before.applicant_id and match (before.status, after.status) {
+      (:waiting, :waiting) => has_same_terms or is_applicant
+      (:waiting, :closed(:canceled)) => has_same_terms and is_applicant
+      (:waiting, :closed(:turned_down)) => has_same_terms and actor.is_operator
+      (:waiting, :offered(offer)) => has_same_terms
+        and actor.is_operator
+        and every hour in offer.hours { before.wanted.has(hour) }
+      (:offered(offer), :connected(hours)) =>
+        has_same_terms and is_applicant and hours == offer.hours and actor.now < offer.expires
+      (:offered(_), :closed(:declined)) => has_same_terms and is_applicant
+      (:offered(_), :waiting) => has_same_terms and actor.is_operator
+      (:offered(offer), :closed(:expired)) => has_same_terms and actor.now >= offer.expires
+      (:connected(_), :closed(:disconnected)) => has_same_terms and actor.is_operator
+      else => has_same_terms and before.status == after.status
+    })
 }
