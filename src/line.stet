@@ -57,7 +57,6 @@ pub fn Line.route(self, id: Int) -> List<Int> {
   var route: List<Int> = [id], at = id
   while at != turbine {
     invariant route.size > 0 and route[0] == id and route[route.size - 1] == at
-    invariant route.size <= @poles.size + 1
     invariant every way: List<Int> {
       if @is_way(way) and way[0] == id { route.size <= way.size and route == way[..route.size] }
     }

@@ -148,12 +148,6 @@ pub fn overloaded_offer(requests: Requests, line: Line) -> (Stretch, Int)? {
     return (stretch, hour)
   }
 
-  prove every id in line.in_order() {
-    every hour in 0..24 {
-      offered(requests, line, id, hour) <= 0 or promised(requests, line, id, hour) <= line.limit(id)
-    }
-  }
-
   proof no_offer_is_missed(requests, line)
   none
 }

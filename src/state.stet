@@ -152,7 +152,8 @@ pub State is saved_state.Stored {
       tx.keeps_rule("a request's private rows belong to its applicant", have_right_owner)
     proved require kept_owners
 
-    // No mutation or job would break the invariants below, even if they weren't there to stop it.
+    // These never run. The first shows that no mutation or job would break the invariants below,
+    // even if those weren't there to stop it.
     if not tx.skips_proof {
       proved require if valid.is_valid(before) { valid.is_valid(after) }
       proved require valid.adds_no_overload(before.requests, requests, after.poles, after.output)
@@ -171,6 +172,8 @@ pub State is saved_state.Stored {
 
     // Those checks let no invalid rows through, so a server starts with valid ones.
     proof valid.same_poles(before.poles, after.poles)
+
+    // The proof for a start doesn't find this by itself, though `stet prove` calls it empty.
     prove if valid.is_valid(before) and checks.have_passed() {
       is_joined_up and have_poles and offers_fit
     }

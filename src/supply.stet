@@ -1,5 +1,7 @@
 // The line and its load, as everyone who is signed in may see them. These are totals, with no
 // names.
+part proofs/supply
+
 import server/backend { User }
 import ../share/stretches { Stretch, fitting_hours, path_to }
 import ../share/watts { Watts }
@@ -10,62 +12,4 @@ import ./state { State }
 export query stretches(_: User, db: State) -> List<Stretch> {
   line = db.line()
   loads.measure(db.requests, line, line.in_order())
-}
-
-// Nothing calls this. It proves that the hours which the page works out as fitting, from the reply
-// to `stretches`, are just those in which the server has room.
-pub fn fitting_hours_have_room(
-  user: User,
-  db: State,
-  pole: Int,
-  watts: Watts,
-  hours: [Int],
-) -> ProofOnly<Bool> fails nothing {
-  claim result
-
-  shown = stretches(user, db) catch _ { return proof_only(false) }
-  path = path_to(shown, pole)
-  fitting = fitting_hours(path, watts, hours)
-  line = db.line()
-  prove every id in line.route(pole) { line.in_order().has(id) }
-  prove every id in line.route(pole) {
-    any stretch in shown { stretch.id == id }
-  }
-
-  prove every stretch in shown {
-    stretch.route == line.route(stretch.id) and stretch.limit == line.limit(stretch.id)
-  }
-
-  prove every stretch in shown {
-    every hour in 0..24 {
-      stretch.load[hour] == loads.promised(db.requests, line, stretch.id, hour)
-    }
-  }
-
-  prove every id: Int {
-    path.any(stretch => stretch.id == id) == line.route(pole).has(id)
-  }
-
-  prove path.is_empty() == line.route(pole).is_empty()
-  prove every hour in 0..24 {
-    fitting.has(hour)
-      == (hours.has(hour) and loads.has_room(db.requests, line, pole, watts, [hour]))
-  } by {
-    prove (every stretch in path { stretch.load[hour] + watts <= stretch.limit })
-      == every id in line.route(pole) {
-        loads.promised(db.requests, line, id, hour) + watts <= line.limit(id)
-      }
-
-    prove loads.has_room(db.requests, line, pole, watts, [hour])
-      == (not line.route(pole).is_empty() and every id in line.route(pole) {
-        loads.promised(db.requests, line, id, hour) + watts <= line.limit(id)
-      })
-  }
-
-  proof_only(
-    every hour in 0..24 {
-      fitting.has(hour)
-        == (hours.has(hour) and loads.has_room(db.requests, line, pole, watts, [hour]))
-    }
-  )
 }

@@ -6,22 +6,13 @@ proof fn way_is_short(line: Line, way: [Int]) {
   require line.is_way(way)
   claim way.size <= line.poles.size + 1
 
+  // If it came back to a pole, it would go on as it did the first time, and never reach the
+  // turbine.
   prove every j in 0..way.size {
     every i in 0..j { way[i] != way[j] }
-  } by {
-    never_returns(line, way, i, j)
   }
 
   pigeonhole(way[..way.size - 1], id => id, line.poles.keys())
-}
-
-// If it came back to a pole, it would go on as it did the first time, and never reach the turbine.
-proof fn never_returns(line: Line, way: [Int], i: Int, j: Int) {
-  require line.is_way(way) and 0 <= i < j < way.size
-  claim way[i] != way[j]
-  decreases way.size - j
-
-  if j + 1 < way.size { never_returns(line, way, i + 1, j + 1) }
 }
 
 // Whether two lines have the same poles, apart from one.
@@ -35,9 +26,6 @@ pub proof fn stays_joined_up(before: Line, after: Line, id: Int, fed_from: Int) 
   require not before.route(fed_from).is_empty() and not before.route(fed_from).has(id)
   claim if before.is_joined_up() { after.is_joined_up() }
 
-  feed = before.route(fed_from)
-  prove after.is_way(feed)
-  prove after.route(fed_from) == feed
   extends_route(after, id, fed_from)
   prove every pole, _ in after.poles {
     if pole != id and before.is_joined_up() { not after.route(pole).is_empty() }
@@ -54,9 +42,10 @@ proof fn extends_route(line: Line, id: Int, fed_from: Int) {
     prove line.is_way([turbine])
   } else {
     way = [id] + line.route(fed_from)
-    prove line.is_way(way) and way[0] == id
+
+    // The pole's way is its own wire, and then its feed's way.
+    prove line.is_way(way)
     prove way.size <= line.poles.size + 1 by { way_is_short(line, way) }
-    prove line.route(id) == way
   }
 }
 
@@ -84,12 +73,6 @@ pub proof fn removing_an_end_keeps_routes(before: Line, after: Line, id: Int) {
   }
 
   claim if before.is_joined_up() { after.is_joined_up() }
-
-  prove every pole: Int {
-    if pole != id and not before.route(pole).is_empty() { after.route(pole) == before.route(pole) }
-  } by {
-    prove after.is_way(before.route(pole))
-  }
 }
 
 // The order in which the poles were read makes no difference.
@@ -97,6 +80,7 @@ pub proof fn same_poles_have_same_routes(a: Line, b: Line) {
   require every id: Int { a.poles.get(id) == b.poles.get(id) }
   claim every id: Int { a.route(id) == b.route(id) }
 
+  // A way on either line is a way on the other.
   prove every id: Int { a.route(id) == b.route(id) } by {
     prove a.route(id).is_empty() or b.is_way(a.route(id))
     prove b.route(id).is_empty() or a.is_way(b.route(id))

@@ -51,11 +51,5 @@ pub proof fn same_ways_have_same_loads(requests: Requests, a: Line, b: Line) {
     every hour: Int {
       promised(requests, a, id, hour) == promised(requests, b, id, hour)
     }
-  } by {
-    sum_same(
-      requests.entries(),
-      entry => draw(entry.1, a, id, hour),
-      entry => draw(entry.1, b, id, hour),
-    )
   }
 }

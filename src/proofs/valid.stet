@@ -51,7 +51,6 @@ pub proof fn saving_a_pole(before: State, after: State, whole: Line, id: Int, fe
     offers_fit(before.requests, after.poles, before.output)
   }
 
-  one_line_is_joined_up(whole, before.poles)
   idle_pole(before.requests, whole, before.poles, after.poles, id)
   prove every other: Line {
     if has_poles(other, after.poles) and whole.is_joined_up() { other.is_joined_up() }
@@ -69,7 +68,6 @@ pub proof fn removing_a_pole(before: State, after: State, whole: Line, id: Int) 
     offers_fit(before.requests, after.poles, before.output)
   }
 
-  one_line_is_joined_up(whole, before.poles)
   idle_pole(before.requests, whole, before.poles, after.poles, id)
   prove every other: Line {
     if has_poles(other, after.poles) and whole.is_joined_up() { other.is_joined_up() }
@@ -94,7 +92,6 @@ proof fn idle_pole(requests: Requests, whole: Line, before: Poles, after: Poles,
     offers_fit(requests, after, whole.output)
   }
 
-  one_line_fits(requests, whole, before)
   prove every other: Line {
     if has_poles(other, after)
         and other.output == whole.output
@@ -133,17 +130,14 @@ pub proof fn saving_a_request(before: State, after: Requests, id: Text) {
 
   claim if adds_nothing and is_valid(before) { offers_fit(after, before.poles, before.output) }
 
-  if adds_nothing {
-    prove every other: Line {
-      every stretch: Int {
-        every hour: Int {
-          promised(after, other, stretch, hour) <= promised(before.requests, other, stretch, hour)
-        }
+  // No stretch's load goes up.
+  prove every other: Line {
+    every stretch: Int {
+      every hour: Int {
+        not adds_nothing
+          or promised(after, other, stretch, hour)
+            <= promised(before.requests, other, stretch, hour)
       }
-    }
-
-    prove every other: Line {
-      if loads.offers_fit(before.requests, other) { loads.offers_fit(after, other) }
     }
   }
 }
@@ -162,7 +156,6 @@ pub proof fn holding_power(before: Requests, after: Requests, whole: Line, poles
   claim offers_fit(after, poles, whole.output) == loads.offers_fit(after, whole)
 
   one_line_fits(before, whole, poles)
-  one_line_fits(after, whole, poles)
   prove every other: Line {
     if has_poles(other, poles) and other.output == whole.output {
       every id: Int {
@@ -175,6 +168,5 @@ pub proof fn holding_power(before: Requests, after: Requests, whole: Line, poles
   } by {
     line.same_poles_have_same_routes(whole, other)
     loads.same_ways_have_same_loads(before, whole, other)
-    loads.same_ways_have_same_loads(after, whole, other)
   }
 }

@@ -1,0 +1,62 @@
+// Proves that the hours which the page works out as fitting, from the reply to `stretches`, are
+// just those in which the server has room. Nothing calls this code.
+part of supply
+
+pub fn fitting_hours_have_room(
+  user: User,
+  db: State,
+  pole: Int,
+  watts: Watts,
+  hours: [Int],
+) -> ProofOnly<Bool> fails nothing {
+  claim result
+
+  shown = stretches(user, db) catch _ { return proof_only(false) }
+  path = path_to(shown, pole)
+  fitting = fitting_hours(path, watts, hours)
+  line = db.line()
+
+  // The reply has every stretch on the way, with its true limit and load.
+  prove every id in line.route(pole) { line.in_order().has(id) }
+  prove every id in line.route(pole) {
+    any stretch in shown { stretch.id == id }
+  }
+
+  prove every stretch in shown {
+    stretch.route == line.route(stretch.id) and stretch.limit == line.limit(stretch.id)
+  }
+
+  prove every stretch in shown {
+    every hour in 0..24 {
+      stretch.load[hour] == loads.promised(db.requests, line, stretch.id, hour)
+    }
+  }
+
+  // So the path is the pole's whole way.
+  prove every id: Int {
+    path.any(stretch => stretch.id == id) == line.route(pole).has(id)
+  }
+
+  prove path.is_empty() == line.route(pole).is_empty()
+  prove every hour in 0..24 {
+    fitting.has(hour)
+      == (hours.has(hour) and loads.has_room(db.requests, line, pole, watts, [hour]))
+  } by {
+    prove (every stretch in path { stretch.load[hour] + watts <= stretch.limit })
+      == every id in line.route(pole) {
+        loads.promised(db.requests, line, id, hour) + watts <= line.limit(id)
+      }
+
+    prove loads.has_room(db.requests, line, pole, watts, [hour])
+      == (not line.route(pole).is_empty() and every id in line.route(pole) {
+        loads.promised(db.requests, line, id, hour) + watts <= line.limit(id)
+      })
+  }
+
+  proof_only(
+    every hour in 0..24 {
+      fitting.has(hour)
+        == (hours.has(hour) and loads.has_room(db.requests, line, pole, watts, [hour]))
+    }
+  )
+}
