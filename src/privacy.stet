@@ -46,7 +46,7 @@ fn is_hidden(db: State, user: User, id: Str) -> Bool {
 }
 
 // Whichever request a villager looks up, the reply is what it would be if a neighbor's request and
-// its particulars weren't there.
+// its particulars weren't there. If it's that very request, its history makes no difference either.
 pub fn looking_up_tells_nothing(
   edit db: State,
   user: User,
@@ -59,6 +59,7 @@ pub fn looking_up_tells_nothing(
   before = outcome(() => requests.one(user, db, asked))
   db.requests.remove(hidden)
   db.particulars.remove(hidden)
+  if asked == hidden { db.history.clear() }
   after = outcome(() => requests.one(user, db, asked))
   proof_only(identical(before, after))
 }
@@ -76,6 +77,7 @@ pub fn trying_tells_nothing(
   before = outcome(() => attempt.make(user, edit db, edit tx))
   db.requests.remove(attempt.id())
   db.particulars.remove(attempt.id())
+  db.history.clear()
   after = outcome(() => attempt.make(user, edit db, edit tx))
   proof_only(before is :refused(_) and identical(before, after))
 }
