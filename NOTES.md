@@ -9,11 +9,11 @@ The brief is silent on these, so each was decided as it says here.
 
 ## Rules that always hold
 1. No offer overloads the turbine, or any wire on the way to its pole, in any hour. Exactly reaching a limit is allowed.
-2. An open offer counts as load until it expires or is answered or withdrawn, so two applicants are never promised the same spare power.
+2. An open offer counts as load until it expires or is answered or withdrawn, so two applicants are never promised the same spare power. No change to the line or the output leaves an open offer without room.
 3. Only the applicant can accept an offer. They get exactly what was offered, and only before it expires.
 4. Only an operator makes an offer, and only of hours that were asked for.
 5. An offer stands until its deadline, unless the applicant declines it or an operator withdraws it.
-6. Nobody applies in someone else's name, and only the applicant can change a request, while it's waiting.
+6. Nobody applies in someone else's name, and only the applicant can change or reword a request, while it's waiting.
 7. Only an operator changes the turbine or the line, or records or ends a connection.
 8. Every pole has one way back to the turbine, and a pole that's in use isn't removed.
 9. A request's history is never changed.

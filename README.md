@@ -11,31 +11,42 @@ To check a change, run `stet prove --thorough` and then `stet test --thorough --
 ## What's proved
 For every change that the server can make:
 - A new offer, or a connection that an operator records, leaves the turbine, and every wire on the way to its pole, within its limit in each of its hours. That counts every connection and open offer.
+- Every open offer goes on fitting, whatever is done to the output, the wires or the poles. So it still fits when it's accepted.
+- No change to a request starts or worsens an overload anywhere. Only a change to the line or the output can.
+- Every pole has just one way back to the turbine, and every request that isn't closed is at a pole on the line. So no load is left out of the sums.
 - Only the applicant accepts an offer, on its terms and before its deadline.
-- Only an operator makes an offer, and only of hours that were asked for. Only an operator changes the line.
-- An offer ends only if its applicant answers it, an operator withdraws it, or its deadline has passed.
-- Only the applicant changes a request's pole, watts or hours, and only while it's waiting. No entry in its history is changed or removed.
+- Only an operator makes an offer, and only of hours that were asked for. Only an operator changes the line, turns a request down, or records or ends a connection.
+- An offer ends only if its applicant answers it, an operator withdraws it, or its deadline has passed. A closed request stays closed.
+- Nobody applies in someone else's name. Only the applicant changes or rewords a request, and only while it's waiting. No entry in its history is changed or removed.
+- A request's description, phone number, note and history are saved as its applicant's own.
 
-And for single functions:
-- The function that saves a new load refuses it only if there's no room, and never starts or worsens an overload anywhere on the line.
-- The function that picks the hours to show as fitting picks exactly those that have room on the stretches that it's given.
+About what's refused and shown:
+- The function that saves a new load refuses it only if there's no room. The check after a change to the line refuses only if an open offer wouldn't fit.
+- The hours that the page's shared code picks as fitting, from the server's reply, are just those in which the server has room.
 - A request's description, phone number, note and history can only be opened by one function, which opens them only for their owner or an operator.
+- A villager's list has all of their own requests and no others, and they aren't told how many are waiting at the desk.
+- If a villager looks up, changes, cancels, accepts or declines a neighbor's request, they get the same refusal as if there were no such request.
+
+### Where the proofs stop
+- They take Stet's word for its store, the clock, and who is signed in with what role.
+- They're about this build's changes. When it first starts on rows that another build saved, it checks that the line is joined up, that requests are on it and that open offers fit, and it won't start otherwise. It's proved that those checks miss nothing. The other rules aren't checked on such rows.
+- They don't show that a mutation saves what was typed, or that it doesn't refuse a good request for some other reason.
+- The proofs about a neighbor's request cover only the exports named above, so a new export isn't covered. Of a villager's list, they say which requests are in it, and not what's shown of each. They say nothing of how long a reply takes.
 
 ## What's checked on every change
-These aren't proved, but a change that broke one wouldn't be saved. The first proof above relies on the first of them to count every load.
-- Every pole has a way back to the turbine, and every open request's pole is on the line.
-- Every open offer still fits after the line or the output is changed.
+Only an operator can set someone else's name. That isn't proved, but a change that broke it wouldn't be saved.
 
 ## What's only tested
-- That the saved poles are read into the line correctly. The sums are compared with a separate model on generated villages, and on one of 300 poles in the built server.
-- That each rule refuses a change that breaks it, and that the server does accept what it should.
+- That the server accepts what it should. It's compared with a separate model on generated histories of requests, offers, changes to the line, passing days and crashes. A village of 300 poles goes through the built server.
 - That offers do expire on time, and that applicants are mailed.
-- That no reply gives a villager someone else's request. Everyone who is signed in sees each wire's total.
-- Races, lost replies, stale screens, crashes and restarts.
-- Everything that the page draws.
+- That no other reply tells a villager anything of a neighbor's request, phone number, note, messages or reasons, or that they've applied. Everyone who is signed in does see each wire's total, and how much of it is in open offers.
+- Races: two offers for the same power, an offer and a change to the line, an acceptance and its deadline or its withdrawal, and a request and the removal of its pole. Each is tried in some orders, and not in all.
+- Lost replies, stale screens, crashes and restarts.
+- Everything that the page draws, and that it asks about the pole, watts and hours that were typed.
 
 ## Where things are
-- src/state.stet has the saved data and its rules, with their details in src/steps.stet and src/loads.stet. src/access.stet says who may see what.
+- src/state.stet has the saved data and its rules, with their details in src/steps.stet, src/loads.stet and src/valid.stet. src/access.stet says who may see what, and src/privacy.stet has proofs about that.
+- src/proofs/ has the lemmas, and proofs/ has the proofs that took Stet a while to find.
 - share/ has what the page and the server both use, and site/ is the page.
 
 The page uses Stet's look, data table, tree, zoomable picture, tabs, dialogs, toasts and tooltips. It's in English only. Poles are chosen from a plain select and not a combobox, so that a phone shows its own list with no typing. Hours are ticked and not set with a range slider, since a home needs a morning and an evening. The list of people is the starter's, and the charts are drawn here, since Stet has no part for them.
