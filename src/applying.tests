@@ -6,7 +6,7 @@ import ./main { play }
 import ./poles { remove_pole }
 import ./requests
 import ./supply { set_up_evening }
-import ./village { application, apply, look_up, mill, ridge, set_up_village }
+import ./village { accept, application, apply, look_up, mill, offer, ridge, set_up_village }
 
 with scenarios
 
@@ -69,6 +69,37 @@ test "a villager has at most five requests waiting" {
     _ = apply(joined("hari"), mill, 100, [6])
     sita.send(Server.applying.cancel(ids[0]))
     _ = apply(sita, mill, 100, [6])
+  })
+}
+
+// A scene begins at 2:45 pm in Nepal.
+test "a villager makes at most twenty requests in a day, even if they're canceled" {
+  play(() => {
+    (_, sita) = (set_up_village(), joined("sita"))
+    for _ in 0..20 {
+      sita.send(Server.applying.cancel(apply(sita, mill, 100, [6])))
+    }
+
+    wait(9h + 10m)
+    expect apply(sita, mill, 100, [6]) fails e and e.message.contains("20 requests today")
+    _ = apply(joined("hari"), mill, 100, [6])
+    wait(5m)
+    _ = apply(sita, mill, 100, [6])
+  })
+}
+
+test "a request can't be changed without end, but can still be answered or canceled" {
+  play(() => {
+    (operator, sita) = (set_up_village(), joined("sita"))
+    id = apply(sita, mill, 100, [6])
+    for watts in 1..30 { change_watts(sita, id, watts) }
+    expect change_watts(sita, id, 100) fails e and e.message.contains("changed too many times")
+    if each(true, false) {
+      sita.send(Server.applying.cancel(id))
+    } else {
+      offer(operator, id, [6])
+      accept(sita, id)
+    }
   })
 }
 

@@ -66,6 +66,17 @@ def can_offer(watts):
         return False
 
 
+def repeat_until_refused(most):
+    """Returns how many saves worked. The server keeps each one's reply for a day."""
+    for count in range(most):
+        try:
+            call("account/rename", name={"was": "Admin", "now": "Admin"})
+        except urllib.error.HTTPError as refusal:
+            assert refusal.code == 429
+            return count
+    return most
+
+
 server = start_server()
 try:
     call("account/sign_in", email="admin@example.com", password="a-long-password")
@@ -83,5 +94,10 @@ try:
 
     spare = OUTPUT - loads[0][18]
     assert [can_offer(watts) for watts in (spare + 1, spare, 1)] == [False, True, False]
+
+    # That whole village took under a quarter of the saves that one account may make in a day.
+    # The two offers that were refused count too.
+    saves = 1 + POLES + CONNECTIONS + 6
+    assert saves + repeat_until_refused(5_000) == 5_000
 finally:
     server.kill()
