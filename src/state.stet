@@ -10,6 +10,7 @@ import ../share/status { Ending }
 import ../share/watts { Output }
 import ./line { Line, Pole }
 import ./loads
+import ./quotas
 import ./request { Deed, Event, Message, Particulars, Request }
 import ./roles { Role }
 import ./steps
@@ -34,11 +35,19 @@ pub type State {
 
 pub type Requests = store.Table<Text, Request, store.InMemory, RequestIndexes>
 
-pub data RequestIndexes { applicant: store.Index<Text>, expires: store.Due }
+pub data RequestIndexes {
+  applicant: store.Index<Text>,
+  applied: store.Index<(Text, Int)>,  // by applicant and day
+  expires: store.Due,
+}
 
 pub RequestIndexes is store.Indexes<Text, Request> {
   fn add_keys(edit self, _id: Text, saved: Request) {
-    if saved.applicant_id is some(applicant_id) { @applicant.add(applicant_id) }
+    if saved.applicant_id is some(applicant_id) {
+      @applicant.add(applicant_id)
+      @applied.add((applicant_id, quotas.day_of(saved.made)))
+    }
+
     if saved.status is :offered(offer) { @expires.add(offer.expires) }
   }
 }
@@ -151,6 +160,22 @@ pub State is saved_state.Stored {
     kept_owners =
       tx.keeps_rule("a request's private rows belong to its applicant", have_right_owner)
     proved require kept_owners
+
+    is_within_day = requests.all_changes(
+      before.requests,
+      (_, was, new) => quotas.is_within_day(requests, was, new, tx.now),
+    )
+    kept_day = tx.keeps_rule("nobody makes too many requests in a day", is_within_day)
+    proved require kept_day
+
+    is_history_short = history.all_changes(before.history, (key, _, _) => {
+      has_moved_on = before.requests.get(key.0)?.status != requests.get(key.0)?.status
+      has_moved_on or history.count_under(key.0) <= quotas.max_history
+    })
+
+    kept_length =
+      tx.keeps_rule("a long history only grows as its request moves on", is_history_short)
+    proved require kept_length
 
     // These never run. The first shows that no mutation or job would break the invariants below,
     // even if those weren't there to stop it.

@@ -118,6 +118,32 @@ test "a request's private rows belong to its applicant" {
   ).contains(rule)
 }
 
+// She has made two already that day.
+test "nobody makes too many requests in a day, or gives one another date" {
+  (rule, sitas) = ("nobody makes too many requests in a day", request_by("sita", :waiting))
+  (count, expected) = each((18, ""), (19, rule))
+  added = broken_rule("sita", db => {
+    for i in 0..count { db.requests.put("new {i}", sitas) }
+  })
+
+  expect added == expected
+  misdated = Request { ..sitas, made: Moment.epoch() - 1ms }
+  expect broken_rule("sita", db => db.requests.put(each("new", "waiting"), misdated)) == rule
+}
+
+// It has one entry already.
+test "a long history only grows as its request moves on" {
+  rule = "a long history only grows as its request moves on"
+  (count, status, expected) =
+    each((29, Status.waiting, ""), (30, Status.waiting, rule), (30, Status.closed(:canceled), ""))
+  added = broken_rule("sita", db => {
+    set_status(edit db, "waiting", status)
+    for i in 0..count { db.history.put(("waiting", "new {i}"), event("sita")) }
+  })
+
+  expect added == expected
+}
+
 test "an open request's pole is on the line" {
   adrift = Request { ..request_by("sita", :waiting), pole: 9 }
   expect broken_rule("sita", db => db.requests.put("new", adrift)).contains("pole is on the line")
