@@ -28,7 +28,8 @@ The brief is silent on these, so each was decided as it says here.
 ## Other rules
 - A load draws its full watts for the whole of each of its hours, every day. Losses in the wires aren't counted.
 - A request holds no power while it waits. It may ask for hours that don't fit. The desk lists the oldest first, but the operator may answer in any order.
-- A villager can have 5 requests waiting at once.
+- Nobody can apply while 5 of their requests are waiting, or more than 20 times in a day, which ends at midnight in Nepal. A request can't be changed once its history has 30 entries, but it can still be answered or canceled.
+- An account can save 5,000 times in 24 hours. Entering 300 poles and 800 connections takes 1,100 of those.
 - An offer is open for 1 to 30 days, as the operator chooses. Its applicant is told by email, with the deadline in Nepal's time. The page shows times in the device's zone.
 - A withdrawn offer's request goes back to waiting. One that has expired or was declined is closed, and the villager can apply again.
 - Turning a request down, withdrawing an offer and disconnecting each need a reason, which the applicant sees.

@@ -19,6 +19,7 @@ For every change that the server can make:
 - An offer ends only if its applicant answers it, an operator withdraws it, or its deadline has passed. A closed request stays closed.
 - Nobody applies in someone else's name. Only the applicant changes or rewords a request, and only while it's waiting. No entry in its history is changed or removed.
 - A request's description, phone number, note and history are saved as its applicant's own.
+- Nobody makes more than 20 requests in a day. A request's date is when it was made, and never changes. Once its history has 30 entries, only a change of its status adds to it.
 
 About what's refused and shown:
 - The function that saves a new load refuses it only if there's no room. The check after a change to the line refuses only if an open offer wouldn't fit.
@@ -45,7 +46,7 @@ Only an operator can set someone else's name. That isn't proved, but a change th
 - Everything that the page draws, and that it asks about the pole, watts and hours that were typed.
 
 ## Where things are
-- src/state.stet has the saved data and its rules, with their details in src/steps.stet, src/loads.stet and src/valid.stet. src/access.stet says who may see what, and src/privacy.stet has proofs about that.
+- src/state.stet has the saved data and its rules, with their details in src/steps.stet, src/loads.stet, src/quotas.stet and src/valid.stet. src/access.stet says who may see what, and src/privacy.stet has proofs about that.
 - src/proofs/ has the lemmas, and proofs/ has the proofs that took Stet a while to find.
 - share/ has what the page and the server both use, and site/ is the page.
 

@@ -6,6 +6,7 @@ import ../share/hours { Hours, to_hours }
 import ../share/purpose { Purpose }
 import ../share/watts { Watts }
 import ./access
+import ./quotas
 import ./request { Particulars, Request }
 import ./state { State }
 
@@ -24,14 +25,16 @@ pub data Application {
   note: Message = "",
 }
 
-// This keeps one person from burying the desk.
-const max_waiting = 5
-
 // Returns the new request's id. Hours that don't fit may be asked for, since waiting holds nothing.
 export mutation apply(user: User, edit db: State, edit tx: Tx, application: Application) -> Text {
   waiting = access.own_requests(db, user).count(((_, saved)) => saved.status is :waiting)
-  if waiting >= max_waiting {
+  if waiting >= quotas.max_waiting {
     fail calls.invalid("You have {waiting} requests waiting. Cancel one, or wait for an answer.")
+  }
+
+  today = quotas.made_today(db.requests, user.id, tx.now)
+  if today >= quotas.max_daily_requests {
+    fail calls.invalid("You've made {today} requests today. Try again tomorrow.")
   }
 
   id = tx.new_id()
@@ -52,6 +55,9 @@ export mutation change(
   was = application_of(db, user, id, saved)
   application = change.over(was)
   if application == was { return was }
+  if db.history.count_under(id) >= quotas.max_history {
+    fail calls.invalid("This request has been changed too many times. Cancel it, and apply again.")
+  }
 
   edited = application.to_request(db, user.id, saved.made)
   db.save_request(edit tx, id, edited, :changed)

@@ -3,6 +3,7 @@
 import ./request { Request }
 import ./state { Requests }
 
+pub const max_waiting = 5
 pub const max_daily_requests = 20
 
 // Once a history has this many entries, only a change of its request's status adds to it.

@@ -79,6 +79,8 @@ pub const store_options: saved_state.Options = saved_state.Options {
     // So that an admin who leaves can be removed by another.
     top_role: Role.admin.rank(),
   },
+  // Each save's reply is kept for a day, even if it changed nothing.
+  max_idempotency_keys_per_caller: 5_000,
 }
 
 pub State is saved_state.Stored {
