@@ -3,8 +3,8 @@ import ../share/stretches { turbine }
 import ./account { joined }
 import ./main { play }
 import ./village {
-  accept, apply, bazaar, connect, mill, offer, record_load, rewire, ridge, school, seen, set_output,
-  set_up_village, stretch,
+  accept, application, apply, bazaar, connect, mill, offer, record_load, rewire, ridge, school,
+  seen, set_output, set_up_village, stretch,
 }
 
 with scenarios
@@ -47,6 +47,22 @@ test "the output may fall below what's connected, and then nothing is offered in
       and e.message.contains("turbine. It has 0 W to spare")
     offer(operator, id, [17])
     accept(sita, id)
+  })
+}
+
+test "a connection is corrected while the river is low, and its power isn't offered to others" {
+  play(() => {
+    (operator, sita) = (set_up_village(), joined("sita"))
+    _ = record_load(operator, ridge, 2_000, [18])
+    at_wrong_pole = record_load(operator, mill, 3_000, [9, 18])
+    set_output(operator, 4_000)
+    cut_off(operator, at_wrong_pole)
+    _ = operator.post_call(Server.connections.record(application(school, 3_000, [9, 18])))
+
+    id = apply(sita, ridge, 2_000, [9, 12, 18])
+    expect offer(operator, id, [each(9, 18)]) fails e and e.message.contains("overload the turbine")
+    expect stretch(sita, turbine).overloaded_hours() == [18]
+    offer(operator, id, [12])
   })
 }
 
