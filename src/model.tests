@@ -78,7 +78,8 @@ fn Model.picked(self, pick: Pick) -> Int {
   if open.is_empty() { 0 } else { open[pick % open.size] }
 }
 
-// Returns whether the action is allowed. If it isn't, the model is to be thrown away.
+// Returns whether the action is allowed. If it isn't, the model is to be thrown away. What's really
+// on the line is always taken down, however full it is, unless an open offer is in the way.
 fn Model.take_action(edit self, action: Action) -> Bool {
   match action {
     :apply(person, asked) => {
@@ -86,9 +87,8 @@ fn Model.take_action(edit self, action: Action) -> Bool {
       @rows.count(row => row.applicant == person and row.stage is :waiting) <= 5
     }
     :record(asked) => {
-      row = Row { id: "", applicant: none, asked, stage: :connected, held: asked.span.hours }
-      @rows.push(row)
-      @carries(row)
+      @rows.push(Row { id: "", applicant: none, asked, stage: :connected, held: asked.span.hours })
+      @carries_offers()
     }
     :offer(pick, span, is_long) => {
       at = @picked(pick)
