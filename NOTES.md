@@ -3,13 +3,14 @@
 ## Open questions
 The brief is silent on these, so each was decided as it says here.
 
+- **May the operator record an existing connection that doesn't fit?** Yes, after being asked if they mean it. It draws its power anyway, and if it were refused, that power would be offered to someone else. It's refused if an open offer would no longer fit. The price is that the app can't stop an operator from passing off a new load as an old one. The alternative is to let only an admin record an overload.
 - **May the operator enter a lower output or a weaker wire than is already connected?** Yes, since the river falls in the dry season whatever the app says. The overloaded hours are then shown in red, and nothing more is offered in them. It's refused if an open offer would no longer fit, until that offer is withdrawn.
 - **May an offer move someone to hours that they didn't ask for?** No. An offer has all or some of the hours that were asked for, at the full power. To suggest others, the operator turns the request down with a message.
 - **May an operator make an offer on their own request?** Yes, since a village may have only one. The request's history says who made it.
 
 ## Rules that always hold
 1. No offer overloads the turbine, or any wire on the way to its pole, in any hour. Exactly reaching a limit is allowed.
-2. An open offer counts as load until it expires or is answered or withdrawn, so two applicants are never promised the same spare power. No change to the line or the output leaves an open offer without room.
+2. An open offer counts as load until it expires or is answered or withdrawn, so two applicants are never promised the same spare power. No change to the line or the output, and no recorded connection, leaves an open offer without room.
 3. Only the applicant can accept an offer. They get exactly what was offered, and only before it expires.
 4. Only an operator makes an offer, and only of hours that were asked for.
 5. An offer stands until its deadline, unless the applicant declines it or an operator withdraws it.
@@ -33,6 +34,6 @@ The brief is silent on these, so each was decided as it says here.
 - An offer is open for 1 to 30 days, as the operator chooses. Its applicant is told by email, with the deadline in Nepal's time. The page shows times in the device's zone.
 - A withdrawn offer's request goes back to waiting. One that has expired or was declined is closed, and the villager can apply again.
 - Turning a request down, withdrawing an offer and disconnecting each need a reason, which the applicant sees.
-- A connection that the operator records has to fit, as an offer does, and is in nobody's name. To correct one, they disconnect it and record it again.
+- A connection that the operator records is in nobody's name. To correct one, they disconnect it and record it again.
 - No two poles have the same name. A pole can be moved to another branch, with all that it feeds.
 - Disabling an account leaves its requests and connections as they are.

@@ -10,9 +10,9 @@ To check a change, run `stet prove --thorough` and then `stet test --thorough --
 
 ## What's proved
 For every change that the server can make:
-- A new offer, or a connection that an operator records, leaves the turbine, and every wire on the way to its pole, within its limit in each of its hours. That counts every connection and open offer.
-- Every open offer goes on fitting, whatever is done to the output, the wires or the poles. So it still fits when it's accepted.
-- No change to a request starts or worsens an overload anywhere. Only a change to the line or the output can.
+- A new offer leaves the turbine, and every wire on the way to its pole, within its limit in each of its hours. That counts every connection and open offer.
+- Every open offer goes on fitting, whatever is done to the output, the wires or the poles, and whatever is recorded. So it still fits when it's accepted.
+- No change to a request starts or worsens an overload anywhere. Only an operator can, by changing the line or the output, or by recording a connection that's already there.
 - Every pole has just one way back to the turbine, and every request that isn't closed is at a pole on the line. So no load is left out of the sums.
 - Only the applicant accepts an offer, on its terms and before its deadline.
 - Only an operator makes an offer, and only of hours that were asked for. Only an operator changes the line, turns a request down, or records or ends a connection.
@@ -22,7 +22,7 @@ For every change that the server can make:
 - Nobody makes more than 20 requests in a day. A request's date is when it was made, and never changes. Once its history has 30 entries, only a change of its status adds to it.
 
 About what's refused and shown:
-- The function that saves a new load refuses it only if there's no room. The check after a change to the line refuses only if an open offer wouldn't fit.
+- The function that saves an offer refuses it only if there's no room. The check after a change to the line, or a recorded connection, refuses only if an open offer wouldn't fit.
 - The hours that the page's shared code picks as fitting, from the server's reply, are just those in which the server has room.
 - A request's description, phone number, note and history can only be opened by one function, which opens them only for their owner or an operator.
 - A villager's list has all of their own requests and no others, and they aren't told how many are waiting at the desk.
@@ -38,7 +38,7 @@ About what's refused and shown:
 Only an operator can set someone else's name. That isn't proved, but a change that broke it wouldn't be saved.
 
 ## What's only tested
-- That the server accepts what it should. It's compared with a separate model on generated histories of requests, offers, changes to the line, passing days and crashes. A village of 300 poles goes through the built server.
+- That the server accepts what it should, such as an existing connection that doesn't fit. It's compared with a separate model on generated histories of requests, offers, changes to the line, passing days and crashes. A village of 300 poles goes through the built server.
 - That offers do expire on time, and that applicants are mailed.
 - That no other reply tells a villager anything of a neighbor's request, phone number, note, messages or reasons, or that they've applied. Everyone who is signed in does see each wire's total, and how much of it is in open offers.
 - Races: two offers for the same power, an offer and a change to the line, an acceptance and its deadline or its withdrawal, and a request and the removal of its pole. Each is tried in some orders, and not in all.

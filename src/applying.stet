@@ -38,7 +38,7 @@ export mutation apply(user: User, edit db: State, edit tx: Tx, application: Appl
   }
 
   id = tx.new_id()
-  db.add_request(edit tx, id, application.to_request(db, user.id, tx.now))
+  db.add_request(edit tx, id, application.to_request(db, user.id, tx.now), :applied)
   db.particulars.insert(id, Private(user.id, application.particulars()))
   id
 }

@@ -5,17 +5,20 @@ import server/private_rows { Private }
 import ./access
 import ./applying { Application }
 import ./offers { Reason }
+import ./poles
 import ./requests { Case, case_of }
 import ./state { State }
 
 // Returns the connection's id. It's in nobody's name, so this is no way to accept for a villager.
+// It needn't fit, since it draws its power anyway. Left out, that power would be offered again.
 export mutation record(_: Staff, edit db: State, edit tx: Tx, application: Application) -> Text {
   id = tx.new_id()
   if db.requests.has(id) { panic("a new id isn't in use") }
 
   var existing = application.to_request(db, none, tx.now)
   existing.status = :connected(existing.wanted)
-  db.hold_power(edit tx, id, existing, :recorded)
+  db.add_request(edit tx, id, existing, :recorded)
+  poles.check_offers_still_fit(db)
   db.particulars.insert(id, Private(existing.owner(), application.particulars()))
   id
 }

@@ -87,9 +87,9 @@ fn check_name_is_free(db: State, id: Int, name: Str) {
   }
 }
 
-// A limit may fall below what's connected, since that's a fact to record. But an open offer can be
-// accepted at any moment, so it has to be withdrawn first.
-fn check_offers_still_fit(db: State) {
+// More may be connected than a limit allows, since that's a fact to record. But an open offer can
+// be accepted at any moment, so it has to be withdrawn first.
+pub fn check_offers_still_fit(db: State) {
   claim succeeds == valid.offers_fit(db.requests, db.poles, db.output)
 
   whole = db.line()

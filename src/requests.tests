@@ -114,7 +114,7 @@ test "a villager has no desk" {
   })
 }
 
-test "an operator records a connection, and is told when the next doesn't fit" {
+test "an operator records a connection, and is asked first if the next doesn't fit" {
   play(() => {
     tab = set_up_village().open_tab("/desk")
     expect tab.is_visible("Nobody is waiting for an answer.")
@@ -126,8 +126,11 @@ test "an operator records a connection, and is told when the next doesn't fit" {
       tab.click("Record")
     }
 
-    expect tab.has_text(css("form"), "That would overload the wire to Mill. It has 300 W to spare")
+    expect tab.is_visible("This overloads the line: 9 am–4 pm.")
+    (answer, count) = each(("Go back", 1), ("Record it", 2))
+    tab.click(answer)
     tab.click("Back to the desk")
-    expect column(tab, 1) == ["Flour mill"] and column(tab, 5) == ["9 am–4 pm"]
+    expect column(tab, 1) == List.filled(count, Text("Flour mill"))
+    expect column(tab, 5) == List.filled(count, Text("9 am–4 pm"))
   })
 }

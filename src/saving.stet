@@ -1,8 +1,8 @@
 // The ways in which a request is saved. Each adds an entry to its history.
 part of state
 
-pub fn State.add_request(edit self, edit tx: Tx, id: Str, take added: Request) {
-  @add_to_history(edit tx, id, added, :applied, "")
+pub fn State.add_request(edit self, edit tx: Tx, id: Str, take added: Request, deed: Deed) {
+  @add_to_history(edit tx, id, added, deed, "")
   @requests.insert(id, added)
   proof valid.saving_a_request(old self, @requests, id)
 }
@@ -20,7 +20,7 @@ pub fn State.save_request(
   proof valid.saving_a_request(old self, @requests, id)
 }
 
-// Saves a request that's to count as load, or refuses if there's no room for it.
+// Saves an offer, which counts as load, or refuses if there's no room for it.
 pub fn State.hold_power(
   edit self,
   edit tx: Tx,

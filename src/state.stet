@@ -131,10 +131,11 @@ pub State is saved_state.Stored {
 
     has_room = requests.all_changes(before.requests, (_, was, new) => {
       added = new else return true
+      if steps.is_recording(was, new) { return true }
       not steps.adds_load(was, added) or loads.is_carried(requests, after.line(), added)
     })
 
-    kept_room = tx.keeps_rule("no new load overloads the turbine or a wire", has_room)
+    kept_room = tx.keeps_rule("no offer overloads the turbine or a wire", has_room)
     proved require kept_room
 
     is_reworded = particulars.all_changes(before.particulars, (id, _, new) => {
@@ -184,6 +185,7 @@ pub State is saved_state.Stored {
     if not tx.skips_proof {
       proved require if valid.is_valid(before) { valid.is_valid(after) }
       proved require valid.adds_no_overload(before.requests, requests, after.poles, after.output)
+        or valid.only_records(before.requests, requests)
       proved require if valid.is_valid(before) { valid.accepted_offers_fit(before, after) }
     }
   }

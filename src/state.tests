@@ -184,8 +184,8 @@ test "nobody else ends a request or its offer" {
 }
 
 // At 6 pm, the wire to pole 1 has 400 W to spare.
-test "no new load overloads the turbine or a wire" {
-  rule = "no new load overloads"
+test "no offer overloads the turbine or a wire" {
+  rule = "no offer overloads"
   expect broken_rule("ram", db => set_status(edit db, "large", offer_of([19]))) == ""
   expect broken_rule("ram", db => set_status(edit db, "large", offer_of([18, 19]))).contains(rule)
 
@@ -197,14 +197,16 @@ test "no new load overloads the turbine or a wire" {
   expect twice.contains(rule)
 }
 
-test "only an operator records a connection, which has to fit and is in nobody's name" {
+test "only an operator records a connection, in nobody's name and not over an open offer" {
   existing = request_by(none, :connected([18]))
   expect broken_rule("ram", db => db.requests.put("new", existing)) == ""
   expect broken_rule("sita", db => db.requests.put("new", existing)).contains("applicant accepts")
   own = request_by("ram", :connected([18]))
   expect broken_rule("ram", db => db.requests.put("new", own)).contains("applicant accepts")
   large = Request { ..existing, watts: 401 }
-  expect broken_rule("ram", db => db.requests.put("new", large)).contains("no new load overloads")
+  expect broken_rule("ram", db => db.requests.put("new", large)).contains("every open offer fits")
+  later = Request { ..existing, watts: 5_000, status: :connected([19]) }
+  expect broken_rule("ram", db => db.requests.put("new", later)) == ""
 }
 
 test "every open offer fits, whatever is done to the line" {

@@ -9,8 +9,7 @@ pub data Actor { id: Text, is_operator: Bool, now: Moment }
 // while it's waiting.
 pub fn is_asked_by_applicant(was: Request?, new: Request?, actor: Actor) -> Bool {
   after = new else return false
-  is_recorded = after.applicant_id is none and after.status is :connected(_)
-  before = was else return is_recorded or after.applicant_id == actor.id
+  before = was else return is_recording(was, new) or after.applicant_id == actor.id
   may_change =
     before.applicant_id == actor.id and before.status is :waiting and after.status is :waiting
   after.applicant_id == before.applicant_id and (may_change or asks_the_same(before, after))
@@ -53,6 +52,14 @@ pub fn is_ended_fairly(was: Request?, new: Request?, actor: Actor) -> Bool {
     (_, :waiting | :closed(_)) => before.status == after.status
     else => true
   }
+}
+
+// Whether this adds a connection that was already on the line, in nobody's name.
+pub fn is_recording(was: Request?, new: Request?) -> Bool {
+  was is none
+    and new is some(added)
+    and added.applicant_id is none
+    and added.status is :connected(_)
 }
 
 // Whether a request now draws power at a place or a time at which it didn't, or draws more.

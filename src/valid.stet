@@ -71,6 +71,13 @@ pub spec fn adds_no_overload(before: Requests, after: Requests, poles: Poles, ou
   }
 }
 
+// A change that only records what was already on the line may bring an overload to light.
+pub spec fn only_records(before: Requests, after: Requests) -> Bool {
+  every id: Text {
+    identical(before.row(id), after.row(id)) or steps.is_recording(before.row(id), after.row(id))
+  }
+}
+
 // Whoever has just accepted an offer has a way to the turbine, and no stretch on it is overloaded
 // in their hours.
 pub spec fn accepted_offers_fit(before: State, after: State) -> Bool {

@@ -1,8 +1,10 @@
 // The screens on which someone fills in an application.
 import editing { Draft }
 import router
+import widgets/dialog
 import widgets/toasts
-import ../../share/stretches { Stretch }
+import ../../share/hours { hours_text }
+import ../../share/stretches { Stretch, fitting_hours, path_to }
 import ../../src/account
 import ../../src/applying { Application }
 import ../../src/connections
@@ -110,6 +112,7 @@ view RecordScreen() at "/desk/record" in Shell {
     edits={edit @draft}
     key={1}
     on.submit={
+      if @draft.value() is some(entered) and not await is_meant(entered, @line) { return }
       _ = await Server.connections.record(form)
       form.reset()
       toasts.show("The connection has been recorded.", kind: :success)
@@ -122,4 +125,17 @@ view RecordScreen() at "/desk/record" in Shell {
       </button>
     </ApplicationFields>
   </form>
+}
+
+// A connection that doesn't fit is recorded too, but it may be a slip, so this asks first.
+fn is_meant(entered: Application, line: [Stretch]) -> Bool {
+  fitting = fitting_hours(path_to(line, entered.pole), entered.watts, entered.hours)
+  overloaded = entered.hours.filter(hour => not fitting.has(hour))
+  overloaded.is_empty()
+    or await dialog.confirm(
+      "This overloads the line: {hours_text(overloaded)}.",
+      detail: "If it's really connected, record it, so that its power isn't offered to anyone else.",
+      accept: "Record it",
+      decline: "Go back",
+    )
 }
