@@ -1,4 +1,5 @@
 // Reads back what the page shows about requests.
+import calls { Edit }
 import test_tabs { BrowserTab, css }
 import server/scenarios
 import ./account { joined }
@@ -101,6 +102,15 @@ test "the desk lists each request in its tray, the oldest first, with how much o
     expect column(tab, 5) == ["7 pm–8 pm"] and column(tab, 6) == ["Mar 2, 2027"]
     tab.click("Rice huller")
     expect tab.is_visible("Waiting for the applicant's answer")
+  })
+}
+
+test "an operator can tell that a request isn't from the neighbor whose name it has" {
+  play(() => {
+    (operator, _, hari) = (set_up_village(), joined("sita"), joined("hari"))
+    _ = hari.send(Server.account.rename(Edit.of("hari", "sita")))
+    tab = operator.open_tab("/desk/requests/{apply(hari, mill, 100, [6])}")
+    expect tab.has_text(css("main"), "hari@example.com")
   })
 }
 
