@@ -4,8 +4,10 @@ import test_tabs { BrowserTab, css }
 import server/scenarios
 import ./account { joined }
 import ./main { play }
+import ./offers
+import ./people { invited }
 import ./supply { bar, set_up_evening, style }
-import ./village { add_pole, apply, connect, mill, offer, ridge, school, set_up_village }
+import ./village { add_pole, apply, connect, mill, offer, ridge, school, seen, set_up_village }
 
 with scenarios, test_tabs
 
@@ -111,6 +113,39 @@ test "an operator can tell that a request isn't from the neighbor whose name it 
     _ = hari.send(Server.account.rename(Edit.of("hari", "sita")))
     tab = operator.open_tab("/desk/requests/{apply(hari, mill, 100, [6])}")
     expect tab.has_text(css("main"), "hari@example.com")
+  })
+}
+
+type Alias = sita | hari | ram
+
+// Names are chosen freely and needn't differ, so only an address says who someone is.
+test "whatever names people take, an operator sees whose account took each step" (
+  aliases: [Alias; 3],
+  is_own_request: Bool,
+) {
+  play(() => {
+    (admin, (ram, _), hari) = (set_up_village(), invited("ram", :operator), joined("hari"))
+    (applicant, address) = if is_own_request {
+      (copy ram, "ram@example.com")
+    } else {
+      (copy hari, "hari@example.com")
+    }
+
+    id = apply(applicant, mill, 100, [6])
+    offer(ram, id, [6])
+    admin.send(Server.offers.withdraw(seen(admin, id), "Who is this?"))
+    for i, client in [copy admin, copy ram, copy hari] {
+      name = client.send(Server.account.my_name())
+      _ = client.send(Server.account.rename(Edit.of(name, aliases[i].name)))
+    }
+
+    tab = admin.open_tab("/desk")
+    expect tab.texts(css("tbody .account-address")) == [address]
+    tab.click("Rice huller")
+    expect tab.texts(css(".facts .account-address")) == [address]
+    expect tab.texts(css(".history .account-address"))
+      == [address, "ram@example.com", "admin@example.com"]
+    expect not hari.open_tab("/requests/{id}").screen().contains("@")
   })
 }
 
