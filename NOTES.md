@@ -14,7 +14,7 @@ The brief is silent on these, so each was decided as it says here.
 3. Only the applicant can accept an offer. They get exactly what was offered, and only before it expires.
 4. Only an operator makes an offer, and only of hours that were asked for.
 5. An offer stands until its deadline, unless the applicant declines it or an operator withdraws it.
-6. Nobody applies in someone else's name, and only the applicant can change or reword a request, while it's waiting.
+6. Nobody applies on someone else's account, and only the applicant can change or reword a request, while it's waiting.
 7. Only an operator changes the turbine or the line, or records or ends a connection.
 8. Every pole has one way back to the turbine, and a pole that's in use isn't removed.
 9. A request's history is never changed.
@@ -36,4 +36,5 @@ The brief is silent on these, so each was decided as it says here.
 - Turning a request down, withdrawing an offer and disconnecting each need a reason, which the applicant sees.
 - A connection that the operator records is in nobody's name. To correct one, they disconnect it and record it again.
 - No two poles have the same name. A pole can be moved to another branch, with all that it feeds.
+- People choose their own names, which needn't differ, and a history shows the names that they have now. So operators also see each person's email address, and whether their account is disabled.
 - Disabling an account leaves its requests and connections as they are.

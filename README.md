@@ -17,7 +17,7 @@ For every change that the server can make:
 - Only the applicant accepts an offer, on its terms and before its deadline.
 - Only an operator makes an offer, and only of hours that were asked for. Only an operator changes the line, turns a request down, or records or ends a connection.
 - An offer ends only if its applicant answers it, an operator withdraws it, or its deadline has passed. A closed request stays closed.
-- Nobody applies in someone else's name. Only the applicant changes or rewords a request, and only while it's waiting. No entry in its history is changed or removed.
+- Nobody applies on someone else's account. Only the applicant changes or rewords a request, and only while it's waiting. No entry in its history is changed or removed.
 - A request's description, phone number, note and history are saved as its applicant's own.
 - Nobody makes more than 20 requests in a day. A request's date is when it was made, and never changes. Once its history has 30 entries, only a change of its status adds to it.
 
@@ -42,6 +42,7 @@ Only an operator can set someone else's name. That isn't proved, but a change th
 - That offers do expire on time, and that applicants are mailed.
 - That no other reply tells a villager anything of a neighbor's request, phone number, note, messages or reasons, or that they've applied. Everyone who is signed in does see each wire's total, and how much of it is in open offers.
 - Races: two offers for the same power, an offer and a change to the line, an acceptance and its deadline or its withdrawal, and a request and the removal of its pole. Each is tried in some orders, and not in all.
+- That an operator sees the address of the account behind each name. Names prove nothing, since anyone can take any.
 - Lost replies, stale screens, crashes and restarts.
 - Everything that the page draws, and that it asks about the pole, watts and hours that were typed.
 

@@ -158,7 +158,7 @@ fn set_up_users(name: Str) -> Customer {
     staff: [copy admin, copy clerk],  // They may see every user's data.
     staff_only: [
       "/_calls/people/* /_calls/poles/* /_calls/connections/* /_calls/requests/everyones",
-      "/_calls/offers/make /_calls/offers/turn_down /_calls/offers/withdraw",
+      "/_calls/offers/make /_calls/offers/turn_down /_calls/offers/withdraw /_calls/addresses/*",
     ],
     refused: [(signed_out, "/_calls/account/my_name"), (clerk, only_for_admins)],
     leavers: [(leaver, admin.new_call(Server.people.set_disabled(leaver_id, true)))],

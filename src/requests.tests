@@ -95,13 +95,13 @@ test "the desk lists each request in its tray, the oldest first, with how much o
     expect tab.texts(css("[role=tab]"))
       == ["Waiting (3)", "Offered (1)", "Connected (2)", "Closed (1)"]
     expect column(tab, 2) == ["sita", "hari", "hari"]
-      and column(tab, 3) == ["Mill", "School", "Ridge"]
-    expect column(tab, 4) == ["700 W", "2,000 W", "5,001 W"]
-    expect column(tab, 6) == ["Every hour", "2 of 3 hours", "No hours"]
+      and column(tab, 4) == ["Mill", "School", "Ridge"]
+    expect column(tab, 5) == ["700 W", "2,000 W", "5,001 W"]
+    expect column(tab, 7) == ["Every hour", "2 of 3 hours", "No hours"]
     tab.click("Closed (1)")
-    expect column(tab, 6) == ["Canceled"]
+    expect column(tab, 7) == ["Canceled"]
     tab.click("Offered (1)")
-    expect column(tab, 5) == ["7 pm–8 pm"] and column(tab, 6) == ["Mar 2, 2027"]
+    expect column(tab, 6) == ["7 pm–8 pm"] and column(tab, 7) == ["Mar 2, 2027"]
     tab.click("Rice huller")
     expect tab.is_visible("Waiting for the applicant's answer")
   })
@@ -176,6 +176,6 @@ test "an operator records a connection, and is asked first if the next doesn't f
     tab.click(answer)
     tab.click("Back to the desk")
     expect column(tab, 1) == List.filled(count, Text("Flour mill"))
-    expect column(tab, 5) == List.filled(count, Text("9 am–4 pm"))
+    expect column(tab, 6) == List.filled(count, Text("9 am–4 pm"))
   })
 }

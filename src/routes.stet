@@ -4,6 +4,7 @@ import server/http
 import server/jobs
 import ./account
 import ./account_mail
+import ./addresses
 import ./applying
 import ./connections
 import ./offer_mail
@@ -24,6 +25,7 @@ pub fn config() -> http.Config {
 // A file's add_routes serves its queries and mutations.
 pub fn add(edit router: backend.Router) {
   account.add_routes(edit router)
+  addresses.add_routes(edit router)
   applying.add_routes(edit router)
   connections.add_routes(edit router)
   offers.add_routes(edit router)

@@ -8,6 +8,7 @@ import ../../share/hours { hours_text }
 import ../../share/status { Status }
 import ../../share/stretches { Stretch, fitting_hours, path_to }
 import ../../share/watts { watts_text }
+import ../../src/addresses
 import ../../src/applying { Application }
 import ../../src/requests { Listed }
 import ../../src/supply
@@ -36,6 +37,7 @@ pub data Row {
   id: Text,
   title: Text,
   applicant: Text,
+  address: Text,
   pole: Text,
   watts: Int,
   hours: Text,
@@ -49,7 +51,9 @@ pub Row is fields.Fields
 view DeskScreen(edit tray: Tray = :waiting) at "/desk" in Shell {
   live all = await Server.requests.everyones()
   live line = await Server.supply.stretches()
-  live rows = @all.filter(it => tray_of(it.case.status) == @tray).map(it => row_of(it, @line))
+  live accounts = await Server.addresses.of_applicants()
+  live rows =
+    @all.filter(it => tray_of(it.case.status) == @tray).map(it => row_of(it, @line, @accounts))
 
   <title>"Desk"</title>
   <header>
@@ -98,6 +102,7 @@ fn columns_of(tray: Tray) -> List<Column> {
   var columns: List<Column> = [
     data_table.column("title", "For", cell_class: "wrap"),
     data_table.column("applicant", "Applicant"),
+    data_table.column("address", "Account", cell_class: "account-address"),
     data_table.column("pole", "Pole", filter: true),
     data_table.column("watts", "Power"),
     data_table.column("hours", "Hours", sortable: false, cell_class: "wrap"),
@@ -115,7 +120,7 @@ fn columns_of(tray: Tray) -> List<Column> {
   columns
 }
 
-fn row_of(listed: Listed, line: [Stretch]) -> Row {
+fn row_of(listed: Listed, line: [Stretch], accounts: Map<Text, Text>) -> Row {
   (asked, status) = (listed.case.application, listed.case.status)
   (standing, tone) = if status is :waiting {
     fit_of(asked, line)
@@ -127,6 +132,7 @@ fn row_of(listed: Listed, line: [Stretch]) -> Row {
     id: listed.case.id,
     title: asked.title,
     applicant: listed.applicant else "—",
+    address: accounts.get(listed.case.id) else "—",
     pole: listed.pole_name,
     watts: asked.watts,
     hours: hours_text(current_hours(listed.case)),

@@ -6,6 +6,7 @@ import ../../share/status { Status }
 import ../../share/stretches { Stretch, path_to }
 import ../../share/watts { watts_text }
 import ../../src/account
+import ../../src/addresses
 import ../../src/applying
 import ../../src/requests { Case, Detail, Entry, Listed }
 import ../../src/supply
@@ -71,14 +72,32 @@ view RequestPage(detail: Detail, line: [Stretch], is_operator: Bool) {
         :closed(_) => <Outcome status={@case.status} reason={@message}/>
       }
     </div>
-    <aside class="stack">
-      <Facts listed={detail.listed}/>
-      <h2>"History"</h2>
-      <ol class="history">
-        for i, entry in detail.history key i { <HistoryEntry entry={entry}/> }
-      </ol>
-    </aside>
+    if is_operator {
+      <OperatorsAside detail={detail}/>
+    } else {
+      <Aside detail={detail} accounts={[]}/>
+    }
   </div>
+}
+
+view OperatorsAside(detail: Detail) {
+  live accounts = Server.addresses.in_history(detail.listed.case.id)
+
+  <Aside detail={detail} accounts={@accounts else []}/>
+}
+
+// `accounts` has the address behind each entry in the history, of which the first is the
+// applicant's.
+view Aside(detail: Detail, accounts: [Text?]) {
+  <aside class="stack">
+    <Facts listed={detail.listed} address={accounts.first() else none}/>
+    <h2>"History"</h2>
+    <ol class="history">
+      for i, entry in detail.history key i {
+        <HistoryEntry entry={entry} address={accounts.get(i) else none}/>
+      }
+    </ol>
+  </aside>
 }
 
 view ApplicantsTools(case: Case) {
@@ -113,7 +132,7 @@ view Outcome(status: Status, reason: Str) {
   </div>
 }
 
-view Facts(listed: Listed) {
+view Facts(listed: Listed, address: Text?) {
   live asked = listed.case.application
 
   <dl class="facts card">
@@ -124,15 +143,19 @@ view Facts(listed: Listed) {
       if listed.applicant is none { "Hours" } else { "Asked for" }
     </dt>
     <dd>{hours_text(@asked.hours)}</dd>
+    if listed.applicant is not none and address is some(applicants) {
+      <dt>"Account"</dt><dd class="account-address">{applicants}</dd>
+    }
     if not @asked.phone.is_blank() { <dt>"Phone"</dt><dd>{@asked.phone}</dd> }
     if not @asked.note.is_blank() { <dt>"Note"</dt><dd>{@asked.note}</dd> }
   </dl>
 }
 
-view HistoryEntry(entry: Entry) {
+view HistoryEntry(entry: Entry, address: Text?) {
   <li>
     <p>{what_happened(entry)}</p>
     if not entry.message.is_blank() { <q>{entry.message}</q> }
+    if address is some(known) { <small class="muted account-address">{known}</small> }
     <small class="muted">{locale.date_time(entry.at)}</small>
   </li>
 }

@@ -1,0 +1,27 @@
+// Tells an operator whose account is behind a name, since anyone can take any name.
+import server/backend { Staff, User }
+import ./access
+import ./state { database }
+
+// By a request's id. A connection that an operator recorded has no applicant, so it's left out.
+export query of_applicants(staff: Staff) -> Map<Text, Text> {
+  var addresses = Map<Text, Text>()
+  for (id, saved) in access.all_requests(database.state(), staff) {
+    if address_of(saved.owner()) is some(address) { addresses[id] = address }
+  }
+
+  addresses
+}
+
+// One for each entry in a request's history, in order. It's none if nobody took that step.
+export query in_history(staff: Staff, id: Text) -> List<Text?> {
+  database.state().history.all().under(id).values().map(stored => {
+    event = access.open(User.of_staff(staff), stored) else panic("an operator can open any row")
+    address_of(event.by_id)
+  })
+}
+
+fn address_of(user_id: Str) -> Text? {
+  member = try database.members().get(user_id)
+  if member.disabled { "{member.name} (disabled)" } else { member.name }
+}
