@@ -1,6 +1,7 @@
 import server/scenarios { becomes_true, checkpoint, last_as_reply, wait }
 import ./account { joined }
 import ./main { play }
+import ./people { invited }
 import ./village { apply, mill, offer, set_up_village }
 
 test "an applicant is mailed their offer, with its deadline in Nepal's time" with scenarios {
@@ -16,5 +17,17 @@ test "an applicant is mailed their offer, with its deadline in Nepal's time" wit
     expect text.contains("https://app.example/requests/{id}")
     wait(1h)
     expect since.outgoing_calls("MAIL").size == 1
+  })
+}
+
+test "someone whose account is disabled isn't mailed an offer" with scenarios {
+  play(() => {
+    (operator, (bo, bo_id)) = (set_up_village(), invited("bo"))
+    id = apply(bo, mill, 2_200, [9])
+    operator.send(Server.people.set_disabled(bo_id, true))
+    since = checkpoint()
+    offer(operator, id, [9])
+    wait(1h)
+    expect since.outgoing_calls("MAIL").is_empty()
   })
 }
