@@ -1,10 +1,12 @@
 import test_tabs { open_tab }
-import server/scenarios { TestClient, anonymous, checkpoint }
+import server/scenarios { TestClient, anonymous, checkpoint, move_clock, wait }
 import ./account { mailed_code, signed_in }
 import ./main { play }
+import ./offers
 import ./people
 import ./reset
 import ./roles { Role }
+import ./village { apply, mill, offer, seen, set_up_village }
 
 // Returns someone whom the admin has invited, and their account's id.
 pub fn invited(name: Str, role: Role = :villager) -> (TestClient, Text) {
@@ -56,5 +58,39 @@ test "an admin can disable another, even the first, but not themselves" with sce
     ann.send(Server.people.set_disabled(id_of(ann, "admin"), true))
     expect first.send(Server.people.list()) fails e and e.kind is :signed_out
     expect ann.send(Server.people.set_disabled(ann_id, true)) fails e and e.kind is :forbidden
+  })
+}
+
+type Deed = offer | withdraw | turn_down | wait_a_day | reset_password | invite_again
+type Deeds = List<Deed> where it.size <= 6
+
+test "whatever is done once an account is disabled, it's sent no mail" (deeds: Deeds)
+    with scenarios {
+  set_time_limit(2m)
+  play(() => {
+    (admin, (bo, bo_id)) = (set_up_village(), invited("bo"))
+    ids = [apply(bo, mill, 100, [6]), apply(bo, mill, 100, [6])]
+    offer(admin, ids[0], [6], days: 1)
+    wait(1m)
+    admin.send(Server.people.set_disabled(bo_id, true))
+
+    since = checkpoint()
+    for deed in deeds {
+      for id in ids {
+        match deed {
+          :offer => _ = admin.post_call(Server.offers.make(seen(admin, id), [6], 1, ""))
+          :withdraw => _ = admin.post_call(Server.offers.withdraw(seen(admin, id), "No"))
+          :turn_down => _ = admin.post_call(Server.offers.turn_down(seen(admin, id), "No"))
+          :wait_a_day => move_clock(12h)
+          :reset_password => _ = anonymous().post_call(Server.reset.send_link("bo@example.com"))
+          :invite_again =>
+            _ = admin.post_call(Server.people.invite("bo", "bo@example.com", :villager))
+        }
+      }
+
+      wait(1m)
+    }
+
+    expect since.outgoing_calls("MAIL bo@example.com").is_empty()
   })
 }
