@@ -39,7 +39,7 @@ Only an operator can set someone else's name. That isn't proved, but a change th
 
 ## What's only tested
 - That the server accepts what it should, such as an existing connection that doesn't fit. It's compared with a separate model on generated histories of requests, offers, changes to the line, passing days and crashes. A village of 300 poles goes through the built server.
-- That offers do expire on time, and that applicants are mailed.
+- That offers do expire on time, and that applicants are mailed, unless their account is disabled.
 - That no other reply tells a villager anything of a neighbor's request, phone number, note, messages or reasons, or that they've applied. Everyone who is signed in does see each wire's total, and how much of it is in open offers.
 - Races: two offers for the same power, an offer and a change to the line, an acceptance and its deadline or its withdrawal, and a request and the removal of its pole. Each is tried in some orders, and not in all.
 - That an operator sees the address of the account behind each name. Names prove nothing, since anyone can take any.

@@ -27,11 +27,13 @@ pub fn send_all() {
   OfferMails {}.run_calls(database, :one_peer, job => send(mailer, site_url, job.value))
 }
 
-// If this fails, it's called again later. By then the offer may have gone, and nothing is sent.
+// If this fails, it's called again later. By then the offer may have gone, or the account been
+// disabled, and nothing is sent.
 fn send(mailer: Mailer, site_url: Href, id: Str) {
   saved = database.state().requests.get(id) else return
   :offered(offer) = saved.status else return
   applicant = database.members().get(saved.owner()) else return
+  if applicant.disabled { return }
   address = smtp.Address.parse_international(applicant.name)
     else fail jobs.give_up(error.other("the applicant's address isn't valid"))
 
