@@ -202,3 +202,32 @@ test "a villager changes a request, cancels it, and applies again from it" with 
     expect sita.send(Server.requests.mine()).size == 2
   })
 }
+
+// Opens one of the four screens that have the application form, and fills it in.
+fn begin_application(screen: Str) -> (TestClient, BrowserTab) {
+  (operator, sita) = (set_up_village(), joined("sita"))
+  id = apply(sita, ridge, 900, [9])
+  if screen == "again" { sita.send(Server.applying.cancel(id)) }
+  client = if screen == "record" { operator } else { sita }
+  tab = client.open_tab(match screen {
+    "apply" => "/apply"
+    "record" => "/desk/record"
+    else => "/requests/{id}/{screen}"
+  })
+
+  fill_in_huller(tab)
+  tab.click("5 am–6 am")
+  tab.type("Note (optional)", "Behind the temple")
+  wait(2s)
+  (client, tab)
+}
+
+test "a half-made application is still there after a reload" with test_tabs {
+  play(() => {
+    tab = begin_application(each("apply", "again", "change", "record")).1
+    tab.reload()
+    expect tab.is_visible("Every hour fits: 5 am–6 am, 9 am–4 pm.") and tab.is_checked("Mill")
+    expect tab.is_visible("On the way to Mill") and tab.value("Power in watts") == "2200"
+    expect tab.value("Note (optional)") == "Behind the temple"
+  })
+}
