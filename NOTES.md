@@ -35,6 +35,7 @@ The brief is silent on these, so each was decided as it says here.
 - A withdrawn offer's request goes back to waiting. One that has expired or was declined is closed, and the villager can apply again.
 - Turning a request down, withdrawing an offer and disconnecting each need a reason, which the applicant sees.
 - A connection that the operator records is in nobody's name. To correct one, they disconnect it and record it again.
+- A half-made application stays on its device until it's sent, or its writer signs out.
 - No two poles have the same name. A pole can be moved to another branch, with all that it feeds.
 - People choose their own names, which needn't differ, and a history shows the names that they have now. So operators also see each person's email address, and whether their account is disabled.
 - Disabling an account leaves its requests and connections as they are, and it's sent no more mail.

@@ -43,7 +43,7 @@ Only an operator can set someone else's name. That isn't proved, but a change th
 - That no other reply tells a villager anything of a neighbor's request, phone number, note, messages or reasons, or that they've applied. Everyone who is signed in does see each wire's total, and how much of it is in open offers.
 - Races: two offers for the same power, an offer and a change to the line, an acceptance and its deadline or its withdrawal, and a request and the removal of its pole. Each is tried in some orders, and not in all.
 - That an operator sees the address of the account behind each name. Names prove nothing, since anyone can take any.
-- Lost replies, stale screens, crashes and restarts.
+- Lost replies, stale screens, a form that's reloaded, crashes and restarts.
 - Everything that the page draws, and that it asks about the pole, watts and hours that were typed.
 
 ## Where things are

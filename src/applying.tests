@@ -1,7 +1,7 @@
 import test_tabs { BrowserTab, css }
 import server/scenarios { TestClient, kill, start, wait }
 import ../share/stretches { turbine }
-import ./account { joined }
+import ./account { joined, sign_in_by_form }
 import ./main { play }
 import ./poles { remove_pole }
 import ./requests
@@ -204,7 +204,7 @@ test "a villager changes a request, cancels it, and applies again from it" with 
 }
 
 // Opens one of the four screens that have the application form, and fills it in.
-fn begin_application(screen: Str) -> (TestClient, BrowserTab) {
+fn begin_application(screen: Str) -> BrowserTab {
   (operator, sita) = (set_up_village(), joined("sita"))
   id = apply(sita, ridge, 900, [9])
   if screen == "again" { sita.send(Server.applying.cancel(id)) }
@@ -219,15 +219,32 @@ fn begin_application(screen: Str) -> (TestClient, BrowserTab) {
   tab.click("5 am–6 am")
   tab.type("Note (optional)", "Behind the temple")
   wait(2s)
-  (client, tab)
+  tab
 }
 
 test "a half-made application is still there after a reload" with test_tabs {
   play(() => {
-    tab = begin_application(each("apply", "again", "change", "record")).1
+    tab = begin_application(each("apply", "again", "change", "record"))
     tab.reload()
     expect tab.is_visible("Every hour fits: 5 am–6 am, 9 am–4 pm.") and tab.is_checked("Mill")
     expect tab.is_visible("On the way to Mill") and tab.value("Power in watts") == "2200"
     expect tab.value("Note (optional)") == "Behind the temple"
+  })
+}
+
+test "a draft is gone once it's sent or canceled, or its writer signs out" with test_tabs {
+  play(() => {
+    (screen, button) = each(
+      ("apply", "Send request"),
+      ("record", "Record"),
+      ("change", "Cancel"),
+      ("apply", "Sign out"),
+    )
+    tab = begin_application(screen)
+    address = tab.address()
+    tab.click(button)
+    if button == "Sign out" { sign_in_by_form(tab, "sita", "a-password") }
+    tab.visit(address)
+    expect tab.value("Note (optional)") == "" and not tab.screen().contains("Behind the temple")
   })
 }

@@ -14,7 +14,8 @@ import ./request_screen
 import ./reset_screens
 import ./welcome { Welcome }
 
-const config = site.Config {}
+// Neighbors share phones, and a draft can have a phone number and a note.
+const config = site.Config { erase_unsent_at_sign_out: true }
 
 // This takes a screen's place if there's no such address, or if a query that the screen awaits is
 // refused.

@@ -1,4 +1,5 @@
 // The screens on which someone fills in an application.
+import drafts
 import editing { Draft }
 import router
 import widgets/dialog
@@ -60,6 +61,7 @@ view ApplyForm(line: [Stretch], earlier: Application?) {
     <ApplicationFields draft={edit @draft} line={line}>
       <button class="primary">"Send request"</button>
     </ApplicationFields>
+    <drafts.Autosave name="application"/>
   </form>
 }
 
@@ -85,8 +87,17 @@ view ChangeScreen(id: Text) at "/requests/{id}/change" in Shell {
   >
     <ApplicationFields draft={edit @draft} line={@line}>
       <button class="primary">"Save"</button>
-      <button type="button" on.click={router.push("/requests/{id}")}>"Cancel"</button>
+      <button
+        type="button"
+        on.click={
+          form.reset()
+          router.push("/requests/{id}")
+        }
+      >
+        "Cancel"
+      </button>
     </ApplicationFields>
+    <drafts.Autosave name="application"/>
   </form>
 }
 
@@ -124,6 +135,7 @@ view RecordScreen() at "/desk/record" in Shell {
         "Back to the desk"
       </button>
     </ApplicationFields>
+    <drafts.Autosave name="application"/>
   </form>
 }
 
