@@ -141,3 +141,27 @@ test "what's held for offers is the most in any one hour" {
     expect sita.open_tab("/").texts(css(".stats dd"))[5] == "2,300 W"
   })
 }
+
+// Presses Tab until the focus is in the chart, and goes to its first hour.
+fn tab_to_chart(tab: BrowserTab) {
+  for _ in 0..30 {
+    if tab.count(css(".bar:focus")) == 0 { tab.press("tab") }
+  }
+
+  expect tab.count(css(".bar:focus")) == 1
+  tab.press("home")
+}
+
+fn tooltip(tab: BrowserTab) -> List<Text> {
+  wait(1s)
+  tab.texts(css("[role=tooltip]"))
+}
+
+test "an hour's figures can be read with the keyboard" {
+  play(() => {
+    tab = set_up_evening().1.open_tab("/")
+    tab_to_chart(tab)
+    for _ in 0..19 { tab.press("right") }
+    expect tooltip(tab) == ["7 pm–8 pm: 3,000 W connected, 2,000 W held, 5,000 W spare"]
+  })
+}
