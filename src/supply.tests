@@ -165,3 +165,23 @@ test "an hour's figures can be read with the keyboard" {
     expect tooltip(tab) == ["7 pm–8 pm: 3,000 W connected, 2,000 W held, 5,000 W spare"]
   })
 }
+
+test "on every chart, the keys reach all that the pointer can, and Tab leaves it" {
+  set_time_limit(2m)
+  play(() => {
+    sita = set_up_evening().1
+    tab = sita.open_tab(
+      each("/", "/line?pole={mill}", "/requests/{apply(sita, school, 2_000, [18])}")
+    )
+    tab_to_chart(tab)
+    for hour in 0..24 {
+      expect tooltip(tab) == [tab.attribute(css(".bar[data-hour='{hour}']"), "data-tip") else ""]
+      tab.press("right")
+    }
+
+    tab.press("left")
+    expect tab.is_focused(css(".bar[data-hour='22']"))
+    tab.press("shift+tab")
+    expect tab.count(css(".bar:focus")) == 0
+  })
+}
