@@ -51,7 +51,7 @@ Only an operator can set someone else's name. That isn't proved, but a change th
 - src/proofs/ has the lemmas, and proofs/ has the proofs that took Stet a while to find.
 - share/ has what the page and the server both use, and site/ is the page.
 
-The page uses Stet's look, data table, tree, zoomable picture, tabs, dialogs, toasts and tooltips. It's in English only. Poles are chosen from a plain select and not a combobox, so that a phone shows its own list with no typing. Hours are ticked and not set with a range slider, since a home needs a morning and an evening. The list of people is the starter's, and the charts are drawn here, since Stet has no part for them.
+The page uses Stet's look, data table, tree, zoomable picture, tabs, dialogs, toasts, tooltips, drafts and list keys. It's in English only. Poles are chosen from a plain select and not a combobox, so that a phone shows its own list with no typing. Hours are ticked and not set with a range slider, since a home needs a morning and an evening. The list of people is the starter's, and the charts are drawn here, since Stet has no part for them.
 
 ## Putting it online
 For a hosting service, run `stet release --verify --target x86_64-linux-gnu` and then `stet deploy docker`, which adds a Dockerfile and out/backup. Ship everything in out/, and give it these settings.

@@ -142,14 +142,13 @@ test "what's held for offers is the most in any one hour" {
   })
 }
 
-// Presses Tab until the focus is in the chart, and goes to its first hour.
+// Presses Tab until the focus is in the chart.
 fn tab_to_chart(tab: BrowserTab) {
   for _ in 0..30 {
     if tab.count(css(".bar:focus")) == 0 { tab.press("tab") }
   }
 
   expect tab.count(css(".bar:focus")) == 1
-  tab.press("home")
 }
 
 fn tooltip(tab: BrowserTab) -> List<Text> {
@@ -181,7 +180,9 @@ test "on every chart, the keys reach all that the pointer can, and Tab leaves it
 
     tab.press("left")
     expect tab.is_focused(css(".bar[data-hour='22']"))
-    tab.press("shift+tab")
+    tab.press("home")
+    expect tab.is_focused(css(".bar[data-hour='0']"))
+    tab.press("tab")
     expect tab.count(css(".bar:focus")) == 0
   })
 }

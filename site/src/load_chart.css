@@ -9,7 +9,7 @@
 .limit span { position: absolute; bottom: 4px; padding: 0 0.3rem; border-radius: 4px; background: var(--background); color: var(--foreground); font-weight: 600 }
 
 .bar { position: relative; display: flex; flex: 1; flex-direction: column-reverse }
-.bar:hover { background: color-mix(in oklab, var(--foreground) 6%, transparent) }
+.bar:hover, .bar:focus-visible { background: color-mix(in oklab, var(--foreground) 6%, transparent) }
 .bar i { flex: none }
 .bar i:last-child { border-radius: 3px 3px 0 0 }
 

@@ -1,4 +1,5 @@
 // A stretch's load in each hour of the day, against its limit.
+import widgets/list_keys
 import ../../share/hours { clock_text, hour_text, whole_day }
 import ../../share/stretches { Stretch }
 import ../../share/watts { watts_text }
@@ -12,19 +13,33 @@ pub fn Proposal.watts_at(self, hour: Int) -> Int {
 }
 
 pub view LoadChart(stretch: Stretch, proposal: Proposal = Proposal {}) {
+  // Tab stops at this hour's bar, and the arrow keys go to the others.
+  var current: Size = 0
   live tallest = whole_day.map(hour => stretch.load[hour] + proposal.watts_at(hour)).max() else 0
   live ticks = scale(max(@tallest, stretch.limit))
   live top = @ticks[@ticks.size - 1]
 
+  fn go(move: list_keys.Move) {
+    @current = list_keys.item_after(move, @current, 24, :stop, _ => true) else never
+    Window.focus("bar-{@current}")
+  }
+
   <figure class="chart" aria-label="Load on {stretch.phrase()}, hour by hour">
-    <div class="plot">
+    <div
+      class="plot"
+      on.keydown={
+        move = list_keys.move_for(event.key, :row) else return
+        event.prevent_default()
+        go(move)
+      }
+    >
       for tick in @ticks {
         <div class="tick" style.bottom="{percent(tick, @top)}%">
           <span>{tick.with_commas()}</span>
         </div>
       }
       for hour in whole_day {
-        <Bar stretch={stretch} proposal={proposal} hour={hour} top={@top}/>
+        <Bar stretch={stretch} proposal={proposal} hour={hour} top={@top} id="bar-{hour}" tabindex={if hour == @current { 0 } else { -1 }} on.focus={@current = hour}/>
       }
       <div class="limit" style.bottom="{percent(stretch.limit, @top)}%">
         <span>"Limit {watts_text(stretch.limit)}"</span>
@@ -41,11 +56,11 @@ pub view HourLabels() {
   </div>
 }
 
-view Bar(stretch: Stretch, proposal: Proposal, hour: Int, top: Int) {
+view Bar(stretch: Stretch, proposal: Proposal, hour: Int, top: Int, ...div) {
   live offered = stretch.offered[hour]
   live description = describe(stretch, proposal, hour)
 
-  <div class="bar" data-hour={hour} role="img" aria-label={@description} data-tip={@description}>
+  <div class="bar" data-hour={hour} role="img" aria-label={@description} data-tip={@description} ...>
     <i
       class={if stretch.spare(hour) < 0 { "overloaded" } else { "connected" }}
       style.height="{percent(stretch.load[hour] - @offered, top)}%"
