@@ -20,6 +20,7 @@ For every change that the server can make:
 - Nobody applies on someone else's account. Only the applicant changes or rewords a request, and only while it's waiting. No entry in its history is changed or removed.
 - A request's description, phone number, note and history are saved as its applicant's own.
 - Nobody makes more than 20 requests in a day. A request's date is when it was made, and never changes. Once its history has 30 entries, only a change of its status adds to it.
+- Only an operator sets someone else's name.
 
 About what's refused and shown:
 - The function that saves an offer refuses it only if there's no room. The check after a change to the line, or a recorded connection, refuses only if an open offer wouldn't fit.
@@ -33,9 +34,6 @@ About what's refused and shown:
 - They're about this build's changes. When it first starts on rows that another build saved, it checks that the line is joined up, that requests are on it and that open offers fit, and it won't start otherwise. It's proved that those checks miss nothing. The other rules aren't checked on such rows.
 - They don't show that a mutation saves what was typed, or that it doesn't refuse a good request for some other reason.
 - The proofs about a neighbor's request cover only the exports named above, so a new export isn't covered. Of a villager's list, they say which requests are in it, and not what's shown of each. They say nothing of how long a reply takes.
-
-## What's checked on every change
-Only an operator can set someone else's name. That isn't proved, but a change that broke it wouldn't be saved.
 
 ## What's only tested
 - That the server accepts what it should, such as an existing connection that doesn't fit. It's compared with a separate model on generated histories of requests, offers, changes to the line, passing days and crashes. A village of 300 poles goes through the built server.

@@ -95,7 +95,9 @@ pub State is saved_state.Stored {
     is_operator = tx.role >= Role.operator.rank()
 
     only_own_name = names.all_changes(before.names, (member_id, _, _) => member_id == tx.user_id)
-    tx.guard_rule("only an operator can set someone else's name", only_own_name or is_operator)
+    kept_names =
+      tx.keeps_rule("only an operator can set someone else's name", only_own_name or is_operator)
+    proved require kept_names
 
     may_change_line = is_operator or has_same_line(before, after)
     kept_line = tx.keeps_rule("only an operator changes the turbine or the line", may_change_line)
