@@ -4,9 +4,13 @@
 The brief is silent on these, so each was decided as it says here.
 
 - **May the operator record an existing connection that doesn't fit?** Yes, after being asked if they mean it. It draws its power anyway, and if it were refused, that power would be offered to someone else. It's refused if an open offer would no longer fit. The price is that the app can't stop an operator from passing off a new load as an old one. The alternative is to let only an admin record an overload.
-- **May the operator enter a lower output or a weaker wire than is already connected?** Yes, since the river falls in the dry season whatever the app says. The overloaded hours are then shown in red, and nothing more is offered in them. It's refused if an open offer would no longer fit, until that offer is withdrawn.
+- **May the operator enter a lower output or a weaker wire than is already connected?** Yes, since the river falls in the dry season whatever the app says. The overloaded hours are then shown in red, and nothing more is offered in them. It's refused if an open offer would no longer fit, until that offer is withdrawn. Its applicant can still accept it until then. The alternative is to withdraw such offers in the same change.
+- **Should moving a pole warn of an overload?** It doesn't. A pole with 4,000 W connected can be moved behind a 3,000 W wire, and the red hours only show afterward. The alternative is to ask first, as recording a connection does.
+- **Should strangers be able to join?** Anyone with an email address can. They then see each wire's load, which at a pole with one house tells when that house uses power, and what it has been offered. The limits on requests are for each account, so someone with many addresses could still bury the desk. The alternative is to join by invitation only, which is one line in share/joining.stet.
+- **May an offer be made to a disabled account?** Yes. The desk marks the account as disabled, but the power is held until the offer expires or is withdrawn, though nobody can accept it. The alternative is to refuse such an offer, and withdraw any that are open when an account is disabled.
+- **May an operator take back an offer before it expires, and should the applicant be mailed?** They may, with a reason, and no mail is sent. So the applicant's last mail still says that the power is held. The alternatives are to mail them again, or to let no offer be withdrawn.
 - **May an offer move someone to hours that they didn't ask for?** No. An offer has all or some of the hours that were asked for, at the full power. To suggest others, the operator turns the request down with a message.
-- **May an operator make an offer on their own request?** Yes, since a village may have only one. The request's history says who made it.
+- **May an operator make an offer on their own request?** Yes, since a village may have only one. The request's history says who made it, but nothing flags it, and they can serve themselves ahead of those who have waited longer. The alternative is to need another operator wherever there is one.
 
 ## Rules that always hold
 1. No offer overloads the turbine, or any wire on the way to its pole, in any hour. Exactly reaching a limit is allowed.

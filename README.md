@@ -33,16 +33,17 @@ About what's refused and shown:
 - They take Stet's word for its store, the clock, and who is signed in with what role.
 - They're about this build's changes. When it first starts on rows that another build saved, it checks that the line is joined up, that requests are on it and that open offers fit, and it won't start otherwise. It's proved that those checks miss nothing. The other rules aren't checked on such rows.
 - They don't show that a mutation saves what was typed, or that it doesn't refuse a good request for some other reason.
+- They don't show that an offer's deadline is the one that was chosen, or that each step adds an entry to the history in the name of whoever took it. Nor do they show where a day ends, for the limit on requests. Those are only tested.
 - The proofs about a neighbor's request cover only the exports named above, so a new export isn't covered. Of a villager's list, they say which requests are in it, and not what's shown of each. They say nothing of how long a reply takes.
 
 ## What's only tested
-- That the server accepts what it should, such as an existing connection that doesn't fit. It's compared with a separate model on generated histories of requests, offers, changes to the line, passing days and crashes. A village of 300 poles goes through the built server.
+- That the server accepts what it should, such as an existing connection that doesn't fit. It's compared with a separate model on generated histories of requests, offers, changes to the line, passing days and crashes. A village of 300 poles goes through the built server, as does the limit on an account's saves.
 - That offers do expire on time, and that applicants are mailed, unless their account is disabled.
 - That no other reply tells a villager anything of a neighbor's request, phone number, note, messages or reasons, or that they've applied. Everyone who is signed in does see each wire's total, and how much of it is in open offers.
 - Races: two offers for the same power, an offer and a change to the line, an acceptance and its deadline or its withdrawal, and a request and the removal of its pole. Each is tried in some orders, and not in all.
 - That an operator sees the address of the account behind each name. Names prove nothing, since anyone can take any.
 - Lost replies, stale screens, a form that's reloaded, crashes and restarts.
-- Everything that the page draws, and that it asks about the pole, watts and hours that were typed.
+- Everything that the page draws, that its charts can be read by keyboard, and that it asks about the pole, watts and hours that were typed.
 
 ## Where things are
 - src/state.stet has the saved data and its rules, with their details in src/steps.stet, src/loads.stet, src/quotas.stet and src/valid.stet. src/access.stet says who may see what, and src/privacy.stet has proofs about that.
