@@ -39,7 +39,15 @@ pub view LoadChart(stretch: Stretch, proposal: Proposal = Proposal {}) {
         </div>
       }
       for hour in whole_day {
-        <Bar stretch={stretch} proposal={proposal} hour={hour} top={@top} id="bar-{hour}" tabindex={if hour == @current { 0 } else { -1 }} on.focus={@current = hour}/>
+        <Bar
+          stretch={stretch}
+          proposal={proposal}
+          hour={hour}
+          top={@top}
+          id="bar-{hour}"
+          tabindex={if hour == @current { 0 } else { -1 }}
+          on.focus={@current = hour}
+        />
       }
       <div class="limit" style.bottom="{percent(stretch.limit, @top)}%">
         <span>"Limit {watts_text(stretch.limit)}"</span>
@@ -60,7 +68,14 @@ view Bar(stretch: Stretch, proposal: Proposal, hour: Int, top: Int, ...div) {
   live offered = stretch.offered[hour]
   live description = describe(stretch, proposal, hour)
 
-  <div class="bar" data-hour={hour} role="img" aria-label={@description} data-tip={@description} ...>
+  <div
+    class="bar"
+    data-hour={hour}
+    role="img"
+    aria-label={@description}
+    data-tip={@description}
+    ...
+  >
     <i
       class={if stretch.spare(hour) < 0 { "overloaded" } else { "connected" }}
       style.height="{percent(stretch.load[hour] - @offered, top)}%"
