@@ -1,33 +1,21 @@
 # Notes
 
-## Open questions
-The brief is silent on these, so each was decided as it says here.
-
-- **May the operator record an existing connection that doesn't fit?** Yes, after being asked if they mean it. It draws its power anyway, and if it were refused, that power would be offered to someone else. It's refused if an open offer would no longer fit. The price is that the app can't stop an operator from passing off a new load as an old one. The alternative is to let only an admin record an overload.
-- **May the operator enter a lower output or a weaker wire than is already connected?** Yes, since the river falls in the dry season whatever the app says. The overloaded hours are then shown in red, and nothing more is offered in them. It's refused if an open offer would no longer fit, until that offer is withdrawn. Its applicant can still accept it until then. The alternative is to withdraw such offers in the same change.
-- **Should moving a pole warn of an overload?** It doesn't. A pole with 4,000 W connected can be moved behind a 3,000 W wire, and the red hours only show afterward. The alternative is to ask first, as recording a connection does.
-- **Should strangers be able to join?** Anyone with an email address can. They then see each wire's load, which at a pole with one house tells when that house uses power, and what it has been offered. The limits on requests are for each account, so someone with many addresses could still bury the desk. The alternative is to join by invitation only, which is one line in share/joining.stet.
-- **May an offer be made to a disabled account?** Yes. The desk marks the account as disabled, but the power is held until the offer expires or is withdrawn, though nobody can accept it. The alternative is to refuse such an offer, and withdraw any that are open when an account is disabled.
-- **May an operator take back an offer before it expires, and should the applicant be mailed?** They may, with a reason, and no mail is sent. So the applicant's last mail still says that the power is held. The alternatives are to mail them again, or to let no offer be withdrawn.
-- **May an offer move someone to hours that they didn't ask for?** No. An offer has all or some of the hours that were asked for, at the full power. To suggest others, the operator turns the request down with a message.
-- **May an operator make an offer on their own request?** Yes, since a village may have only one. The request's history says who made it, but nothing flags it, and they can serve themselves ahead of those who have waited longer. The alternative is to need another operator wherever there is one.
-
 ## Rules that always hold
 1. No offer overloads the turbine, or any wire on the way to its pole, in any hour. Exactly reaching a limit is allowed.
 2. An open offer counts as load until it expires or is answered or withdrawn, so two applicants are never promised the same spare power. No change to the line or the output, and no recorded connection, leaves an open offer without room.
 3. Only the applicant can accept an offer. They get exactly what was offered, and only before it expires.
-4. Only an operator makes an offer, and only of hours that were asked for.
-5. An offer stands until its deadline, unless the applicant declines it or an operator withdraws it.
+4. Only an operator makes an offer, and only of hours that were asked for. No offer is made to an account that's disabled.
+5. An offer's deadline is the one that the operator chose. It stands until then, unless the applicant declines it or an operator withdraws it.
 6. Nobody applies on someone else's account, and only the applicant can change or reword a request, while it's waiting.
 7. Only an operator changes the turbine or the line, or records or ends a connection.
 8. Every pole has one way back to the turbine, and a pole that's in use isn't removed.
-9. A request's history is never changed.
+9. A request's history has one entry for every step, under the person who took it, and an expiry under nobody. No entry is ever changed.
 10. A villager never sees another's request, phone number or messages.
 
 ## Who may do what
-- **A visitor** can only sign in, or join with an email address.
+- **A visitor** can only sign in or join. Anyone with an email address may join.
 - **A villager** sees the line and its load hour by hour, as totals with no names. At a pole with one house, that total is the house's. They apply, and see, change, cancel, accept and decline their own requests.
-- **An operator** can do all that too, and sees every request. They enter the line, make and withdraw offers, turn requests down, record connections that were there before the app, and disconnect any. They also invite and disable villagers.
+- **An operator** can do all that too, and sees every request. They enter the line, make and withdraw offers, turn requests down, record connections that were there before the app, and disconnect any. They may answer their own request. They also invite and disable villagers.
 - **An admin** is an operator who can also give roles.
 
 ## Other rules
@@ -35,11 +23,18 @@ The brief is silent on these, so each was decided as it says here.
 - A request holds no power while it waits. It may ask for hours that don't fit. The desk lists the oldest first, but the operator may answer in any order.
 - Nobody can apply while 5 of their requests are waiting, or more than 20 times in a day, which ends at midnight in Nepal. A request can't be changed once its history has 30 entries, but it can still be answered or canceled.
 - An account can save 5,000 times in 24 hours. Entering 300 poles and 800 connections takes 1,100 of those.
-- An offer is open for 1 to 30 days, as the operator chooses. Its applicant is told by email, with the deadline in Nepal's time. The page shows times in the device's zone.
+- An offer has all or some of the hours that were asked for, at the full power. To suggest others, the operator turns the request down with a message.
+- An offer is open for 1 to 30 days. Its deadline is always given in Nepal's time, and says so. The page shows other times in the device's zone. While more than a day is left, that's rounded to the nearest day.
+- An applicant is mailed when an offer is made, and when it's withdrawn, with the reason. Mail that can't be sent is tried for three days. A delayed offer isn't mailed once it has ended, nor a delayed withdrawal once a newer offer has been made on that request.
 - A withdrawn offer's request goes back to waiting. One that has expired or was declined is closed, and the villager can apply again.
 - Turning a request down, withdrawing an offer and disconnecting each need a reason, which the applicant sees.
 - A connection that the operator records is in nobody's name. To correct one, they disconnect it and record it again.
+- An operator may record an existing connection that doesn't fit, after being asked if they mean it. It draws its power anyway, and would otherwise be offered to someone else.
+- The output or a wire's limit may fall below what's connected. The overloaded hours are then shown in red, and nothing more is offered in them. Open offers in its way must be withdrawn first, so that the operator chooses who loses.
 - A half-made application stays on its device until it's sent, or its writer signs out.
+- A half-made offer's hours, days and message stay on their device, for that request alone, until the operator sends the offer, turns the request down or signs out. A kept hour that no longer fits, or is no longer asked for, stays ticked and is pointed out, but can't be offered.
 - No two poles have the same name. A pole can be moved to another branch, with all that it feeds.
+- If a move would start or worsen an overload in any hour, the operator is asked first, and told each such wire, its limit, and its load in its busiest hour after the move. A new limit that's saved with the move counts as part of it. A move that would leave an open offer without room is refused, with no question.
 - People choose their own names, which needn't differ, and a history shows the names that they have now. So operators also see each person's email address, and whether their account is disabled.
-- Disabling an account leaves its requests and connections as they are, and it's sent no more mail.
+- Disabling an account leaves its requests, open offers and connections as they are, and it's sent no more mail. A request of its that's waiting says so in place of the offer form, and can be turned down.
+- A span of hours, such as "6 pm–8 pm", is never broken across lines.
