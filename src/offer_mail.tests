@@ -1,8 +1,8 @@
-import server/scenarios { becomes_true, checkpoint, last_as_reply, wait }
+import server/scenarios { Checkpoint, becomes_true, checkpoint, last_as_reply, set_peer, wait }
 import ./account { joined }
 import ./main { play }
 import ./people { invited }
-import ./village { apply, mill, offer, set_up_village }
+import ./village { apply, mill, offer, set_up_village, withdraw }
 
 test "an applicant is mailed their offer, with its deadline in Nepal's time" with scenarios {
   play(() => {
@@ -29,5 +29,50 @@ test "someone whose account is disabled isn't mailed an offer" with scenarios {
     offer(operator, id, [9])
     wait(1h)
     expect since.outgoing_calls("MAIL").is_empty()
+  })
+}
+
+// ## Withdrawals
+
+fn mails_to(name: Str, since: Checkpoint) -> List<Text> {
+  since.outgoing_calls("MAIL {name}@example.com").map(call => last_as_reply([call]).body)
+}
+
+test "an applicant is mailed that their offer was withdrawn, unless their account is disabled"
+    with scenarios {
+  play(() => {
+    (operator, (bo, bo_id)) = (set_up_village(), invited("bo"))
+    (id, since) = (apply(bo, mill, 2_200, [9, 10]), checkpoint())
+    offer(operator, id, [9, 10])
+    wait(1m)
+    is_disabled = each(false, true)
+    operator.send(Server.people.set_disabled(bo_id, is_disabled))
+    withdraw(operator, id, reason: "The river is low")
+    wait(1h)
+
+    mails = mails_to("bo", since)
+    expect mails.size == if is_disabled { 1 } else { 2 }
+    expect mails[0].contains("offer you 2,200 W, 9 am–11 am.")
+    if is_disabled { return }
+    expect mails[1].contains("no longer held") and mails[1].contains("The river is low")
+    expect mails[1].contains("https://app.example/requests/{id}")
+  })
+}
+
+test "a delayed withdrawal isn't mailed once there's a newer offer" with scenarios {
+  play(() => {
+    (operator, sita) = (set_up_village(), joined("sita"))
+    id = apply(sita, mill, 2_200, [9, 10])
+    offer(operator, id, [9, 10])
+    wait(1m)
+    since = checkpoint()
+    set_peer("smtp", :down)
+    withdraw(operator, id)
+    wait(1m)
+    offer(operator, id, [9])
+    wait(1m)
+    set_peer("smtp", :ok)
+    wait(1h)
+    expect mails_to("sita", since) is [only] and only.contains("offer you 2,200 W, 9 am–10 am.")
   })
 }

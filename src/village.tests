@@ -71,6 +71,10 @@ pub fn offer(operator: TestClient, id: Str, hours: [Int], days: Int = 3) {
   operator.send(Server.offers.make(seen(operator, id), hours, days, ""))
 }
 
+pub fn withdraw(operator: TestClient, id: Str, reason: Str = "The river is low") {
+  operator.send(Server.offers.withdraw(seen(operator, id), reason))
+}
+
 pub fn accept(villager: TestClient, id: Str) {
   villager.send(Server.offers.accept(seen(villager, id)))
 }
