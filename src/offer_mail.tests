@@ -1,8 +1,12 @@
-import server/scenarios { Checkpoint, becomes_true, checkpoint, last_as_reply, set_peer, wait }
+import server/scenarios {
+  Checkpoint, becomes_true, checkpoint, kill, last_as_reply, set_peer, start, wait,
+}
+import ../share/hours { whole_day }
 import ./account { joined }
 import ./main { play }
+import ./offers
 import ./people { invited }
-import ./village { apply, mill, offer, set_up_village, withdraw }
+import ./village { apply, look_up, mill, offer, seen, set_up_village, withdraw }
 
 test "an applicant is mailed their offer, with its deadline in Nepal's time" with scenarios {
   play(() => {
@@ -63,6 +67,7 @@ test "a delayed withdrawal isn't mailed once there's a newer offer" with scenari
   play(() => {
     (operator, sita) = (set_up_village(), joined("sita"))
     id = apply(sita, mill, 2_200, [9, 10])
+    if each(false, true) { set_peer("smtp", :down) }  // Then the first offer's mail is delayed too.
     offer(operator, id, [9, 10])
     wait(1m)
     since = checkpoint()
@@ -74,5 +79,67 @@ test "a delayed withdrawal isn't mailed once there's a newer offer" with scenari
     set_peer("smtp", :ok)
     wait(1h)
     expect mails_to("sita", since) is [only] and only.contains("offer you 2,200 W, 9 am–10 am.")
+  })
+}
+
+// `offer_or_withdraw` does whichever of those a request allows, and `close` declines its offer or
+// turns it down.
+type Which = Int where 0 <= it <= 1
+type Step = offer_or_withdraw(Which) | close(Which) | restart
+
+// One villager has two requests, each with an offer. Each run of steps is taken while mail is down.
+test "after any outage, each request's newest offer or withdrawal is mailed once, and no other" (
+  outages: [[Step; 4]; 2],
+) with scenarios {
+  set_time_limit(2m)
+  play(() => {
+    (operator, sita) = (set_up_village(), joined("sita"))
+    ids = List.filled_by(2, _ => apply(sita, mill, 100, whole_day))
+    for id in ids { offer(operator, id, [23]) }
+    wait(1m)
+
+    for steps in outages {
+      since = checkpoint()
+      set_peer("smtp", :down, optional: true)
+      var news: List<Text?> = [none, none]
+      for i, step in steps {
+        match step {
+          :offer_or_withdraw(which) => match look_up(sita, ids[which]).status {
+            :waiting => {
+              offer(operator, ids[which], [i + 1])
+              news[which] = "offer you 100 W, {i + 1} am"
+            }
+            :offered(_) => {
+              withdraw(operator, ids[which], reason: "Reason {i}")
+              news[which] = "Reason {i}"
+            }
+            else => {}
+          }
+          :close(which) => match look_up(sita, ids[which]).status {
+            :waiting => operator.send(Server.offers.turn_down(seen(operator, ids[which]), "No"))
+            :offered(_) => {
+              sita.send(Server.offers.decline(seen(sita, ids[which])))
+              news[which] = none
+            }
+            else => {}
+          }
+          :restart => {
+            kill()
+            start([])
+          }
+        }
+      }
+
+      set_peer("smtp", :ok)
+      wait(15m)
+      mails = mails_to("sita", since)
+      for which, id in ids {
+        about_it = mails.filter(text => text.contains(id))
+        expect match news[which] {
+          some(words) => about_it is [only] and only.contains(words)
+          none => about_it.is_empty()
+        }
+      }
+    }
   })
 }
