@@ -1,5 +1,7 @@
-// Tells an applicant of their offer by email, since it may expire before they next look.
+// Tells an applicant of their offer by email, since it may expire before they next look. They're
+// also told if it's withdrawn, since they may be counting on it.
 import error
+import json { Json }
 import smtp
 import tzdata
 import server/jobs
@@ -12,26 +14,61 @@ import ./mail_settings { Mailer }
 import ./request { Request }
 import ./state { database }
 
-// Each job holds a request's id.
+// It's about a withdrawal if it has the reason for one, and otherwise about the open offer.
+data News { request_id: Text, withdrawal_reason: Text? = none }
+
+News is Json { is_saved = true }
+
 data OfferMails {}
 
-OfferMails is jobs.Queue { name = "offer_mails" }
+OfferMails is jobs.Queue {
+  name = "offer_mails"
+  Value = News
 
-pub fn add(edit tx: Tx, owner: Str, request_id: Str) {
-  OfferMails {}.add(edit tx, owner, request_id)
+  // An earlier release's job is just a request's id.
+  fn read(saved: jobs.SavedJson) -> News {
+    if saved.text().starts_with("\{") {
+      saved.read<News>()
+    } else {
+      News { request_id: saved.text() }
+    }
+  }
+}
+
+pub fn add_offer(edit tx: Tx, request_id: Str) { add(edit tx, News { request_id }) }
+
+pub fn add_withdrawal(edit tx: Tx, request_id: Str, reason: Str) {
+  add(edit tx, News { request_id, withdrawal_reason: reason })
+}
+
+// A request owns its jobs, so that its newest news can replace any that hasn't been sent.
+fn add(edit tx: Tx, news: News) {
+  OfferMails {}.remove_for(edit tx, news.request_id)
+  OfferMails {}.add(edit tx, news.request_id, news)
 }
 
 // Sends them until the server stops. `account_mail.send_links` logs what's wrong with the settings.
 pub fn send_all() {
   (mailer, site_url) = (mail_settings.mailer(), mail_settings.site_url()) catch _ { return }
-  OfferMails {}.run_calls(database, :one_peer, job => send(mailer, site_url, job.value))
+  OfferMails {}.run_calls(
+    database,
+    :one_peer,
+    job => send(mailer, site_url, job.value),
+    options: jobs.Options { max_concurrent_per_owner: 1 },  // so that none overtakes an older one
+  )
 }
 
 // If this fails, it's called again later. By then the offer may have gone, or the account been
 // disabled, and nothing is sent.
-fn send(mailer: Mailer, site_url: Href, id: Str) {
-  saved = database.state().requests.get(id) else return
-  :offered(offer) = saved.status else return
+fn send(mailer: Mailer, site_url: Href, news: News) {
+  saved = database.state().requests.get(news.request_id) else return
+  link: Href = "{site_url}/requests/{news.request_id}"
+  (subject, text) = match (news.withdrawal_reason, saved.status) {
+    (some(reason), _) => ("Your offer of power was withdrawn", withdrawal_letter(reason, link))
+    (none, :offered(offer)) => ("You have an offer of power", offer_letter(saved, offer, link))
+    else => return
+  }
+
   applicant = database.members().get(saved.owner()) else return
   if applicant.disabled { return }
   address = smtp.Address.parse_international(applicant.name)
@@ -40,19 +77,32 @@ fn send(mailer: Mailer, site_url: Href, id: Str) {
   message = smtp.Mail {
     sender: smtp.Mailbox { name: "", address: mailer.sender },
     to: [smtp.Mailbox { name: "", address }],
-    subject: "You have an offer of power",
-    text: letter(saved, offer, "{site_url}/requests/{id}"),
+    subject,
+    text,
   }
 
   with mail.Transport = mailer.relay { jobs.require_sent(mail.try_send("", message)) }
 }
 
-fn letter(saved: Request, offer: Offer, link: Href) -> Text {
+fn offer_letter(saved: Request, offer: Offer, link: Href) -> Text {
   nepal = tzdata.load("Asia/Kathmandu") else panic("that zone is built in")
   """
     The cooperative can offer you {watts_text(saved.watts)}, {hours_text(offer.hours)}.
 
     It's held for you until {nepal.format("%F at %H:%M", offer.expires)}, Nepal time. To accept or decline it, open:
+    {link}
+
+    """
+}
+
+// This gives no terms, since the request may have been changed or closed before it's sent.
+fn withdrawal_letter(reason: Str, link: Href) -> Text {
+  """
+    The cooperative has withdrawn its offer, so that power is no longer held for you.
+
+    The operator's reason: {reason}
+
+    To see where your request stands, open:
     {link}
 
     """

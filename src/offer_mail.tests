@@ -82,6 +82,28 @@ test "a delayed withdrawal isn't mailed once there's a newer offer" with scenari
   })
 }
 
+test "a mail that the relay has stalled on isn't tried again once there's newer news"
+    with scenarios {
+  play(() => {
+    (operator, sita) = (set_up_village(), joined("sita"))
+    id = apply(sita, mill, 2_200, [9, 10])
+    offer(operator, id, [9, 10])
+    wait(1m)
+    set_peer("smtp", :stall)
+    withdraw(operator, id)
+    wait(5s)
+    set_peer("smtp", :ok)
+    since = checkpoint()
+    offer(operator, id, [9])
+
+    // The offer waits its turn, in case the withdrawal does get through.
+    wait(5s)
+    expect mails_to("sita", since).is_empty()
+    wait(1h)
+    expect mails_to("sita", since) is [only] and only.contains("offer you 2,200 W, 9 am–10 am.")
+  })
+}
+
 // `offer_or_withdraw` does whichever of those a request allows, and `close` declines its offer or
 // turns it down.
 type Which = Int where 0 <= it <= 1

@@ -33,9 +33,8 @@ export mutation make(
     fail calls.invalid("Offer only hours that were asked for.", field: "hours")
   }
 
-  owner = saved.owner()
   db.hold_power(edit tx, id, Request { ..saved, status: :offered(offer) }, :offered, message)
-  offer_mail.add(edit tx, owner, id)
+  offer_mail.add_offer(edit tx, id)
 }
 
 export mutation turn_down(
@@ -62,6 +61,7 @@ export mutation withdraw(
   _ = open_offer(saved, tx.now)
   seen.check_unchanged(case_of(db, user, id, saved))
   db.save_request(edit tx, id, Request { ..saved, status: :waiting }, :withdrew, reason)
+  offer_mail.add_withdrawal(edit tx, id, reason)
 }
 
 // The offer has counted as load since it was made, so there's no need to look for room.
