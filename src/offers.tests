@@ -109,6 +109,37 @@ test "only the applicant accepts or declines, and only an operator offers" {
   })
 }
 
+test "a disabled account is offered nothing, so its neighbor can have the power" {
+  play(() => {
+    (operator, (bo, bo_id), sita) = (set_up_village(), invited("bo"), joined("sita"))
+    (first, second) = (apply(bo, mill, 4_000, [9, 10]), apply(sita, mill, 4_000, [9, 10]))
+    operator.send(Server.people.set_disabled(bo_id, true))
+    expect offer(operator, first, [9, 10], days: 30) fails e
+      and e.message == "The applicant's account is disabled, so nobody could accept an offer."
+    detail = operator.send(Server.requests.one(first))
+    expect detail.listed.case.status is :waiting and detail.history.size == 1
+    expect stretch(operator, mill).load.max() == 0
+
+    offer(operator, second, [9])
+    operator.send(Server.people.set_disabled(bo_id, false))
+    offer(operator, first, [10])
+    expect stretch(operator, mill).load[9..11] == [4_000, 4_000]
+  })
+}
+
+test "an offer that's open when its account is disabled stands until it expires" {
+  play(() => {
+    (operator, (bo, bo_id)) = (set_up_village(), invited("bo"))
+    id = apply(bo, mill, 4_000, [9])
+    offer(operator, id, [9], days: 1)
+    operator.send(Server.people.set_disabled(bo_id, true))
+    wait(23h)
+    expect look_up(operator, id).status is :offered(_) and spare_at(operator, mill, 9) == 0
+    wait(61m)
+    expect look_up(operator, id).status is :closed(:expired)
+  })
+}
+
 test "an offer that expires while the server is down can't be accepted, even if the clock goes back" {
   play(() => {
     (operator, sita) = (set_up_village(), joined("sita"))
@@ -235,6 +266,25 @@ test "of two operators who see the same spare power, the second is told where it
     slow.click("Choose all that fit")
     slow.click("Send offer")
     expect stretch(sita, mill).load[9..11] == [3_000, 3_000]
+  })
+}
+
+test "a disabled account's request says so in place of the offer form, and can be turned down"
+    with test_tabs {
+  play(() => {
+    (operator, (bo, bo_id)) = (set_up_village(), invited("bo"))
+    tab = operator.open_tab("{each("", "/desk")}/requests/{apply(bo, mill, 4_000, [9])}")
+    expect tab.is_visible("Send offer")
+    for is_disabled in [true, false, true] {
+      operator.send(Server.people.set_disabled(bo_id, is_disabled))
+      expect becomes_true(15s, () => tab.is_visible("Send offer") != is_disabled)
+      expect tab.has_text(css("main"), "The applicant's account is disabled") == is_disabled
+    }
+
+    tab.click("Turn down…")
+    tab.type("Reason", "Moved away")
+    tab.click("Turn down")
+    expect tab.is_visible("This request was turned down.")
   })
 }
 
