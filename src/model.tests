@@ -3,11 +3,12 @@
 import calls { CallError, Seen }
 import server/scenarios { TestClient, kill, move_clock, start, wait }
 import ../share/status { Ending }
-import ./account { joined }
+import ./account { joined, signed_in }
 import ./applying
 import ./connections
 import ./main { play }
 import ./offers
+import ./people { id_of }
 import ./requests
 import ./supply
 import ./village { accept, apply, offer, record_load, rewire, seen, set_output, set_up_village }
@@ -36,6 +37,7 @@ type Action =
   | accept_as(Pick, Person)
   | set_output(Kilowatts)
   | rewire(Pole, Feed, Kilowatts)
+  | disable_hari(Bool)
   | next_day
   | crash
 
@@ -50,6 +52,17 @@ data Model {
   limits: List<Int> = [10_000, 6_000, 4_000, 3_000, 5_000],
   rows: List<Row> = [],
   day: Int = 0,
+  is_hari_disabled: Bool = false,
+}
+
+fn Model.is_disabled(self, person: Person?) -> Bool { person is some(:hari) and @is_hari_disabled }
+
+fn Model.actor(self, action: Action) -> Person {
+  match action {
+    :apply(person, _) | :accept_as(_, person) => person
+    :answer(pick, :accept | :decline | :cancel) => @rows[@picked(pick)].applicant else :operator
+    else => :operator
+  }
 }
 
 fn Model.passes_through(self, pole: Int, stretch: Int) -> Bool {
@@ -81,6 +94,7 @@ fn Model.picked(self, pick: Pick) -> Int {
 // Returns whether the action is allowed. If it isn't, the model is to be thrown away. What's really
 // on the line is always taken down, however full it is, unless an open offer is in the way.
 fn Model.take_action(edit self, action: Action) -> Bool {
+  if @is_disabled(@actor(action)) { return false }
   match action {
     :apply(person, asked) => {
       @rows.push(Row { id: "", applicant: person, asked, stage: :waiting })
@@ -100,6 +114,7 @@ fn Model.take_action(edit self, action: Action) -> Bool {
       }
 
       was.stage is :waiting
+        and not @is_disabled(was.applicant)
         and span.hours.all(hour => was.asked.span.hours.has(hour))
         and @carries(@rows[at])
     }
@@ -115,6 +130,10 @@ fn Model.take_action(edit self, action: Action) -> Bool {
       @feeds[pole] = feed
       @limits[pole] = 1_000 * kilowatts
       @carries_offers()
+    }
+    :disable_hari(is_disabled) => {
+      @is_hari_disabled = is_disabled
+      true
     }
     :next_day => {
       for at in 0..@rows.size {
@@ -167,6 +186,8 @@ fn send(clients: [TestClient], model: Model, action: Action) -> Text? {
     )
     :set_output(kilowatts) => set_output(operator, 2_000 * kilowatts)
     :rewire(pole, feed, kilowatts) => rewire(operator, pole, feed, 1_000 * kilowatts)
+    :disable_hari(is_disabled) =>
+      operator.send(Server.people.set_disabled(id_of(operator, "hari"), is_disabled))
     :next_day => {
       move_clock(24h)
       wait(3s)
@@ -193,10 +214,15 @@ fn send_answer(clients: [TestClient], row: Row, answer: Answer) {
   }
 }
 
-fn take_on_both(clients: [TestClient], edit model: Model, action: Action) {
+fn take_on_both(edit clients: List<TestClient>, edit model: Model, action: Action) {
   var next = copy model
   is_allowed = next.take_action(action)
   new_id = send(clients, model, action) catch refusal {
+    if model.is_disabled(model.actor(action)) {
+      expect refusal.kind is :signed_out
+      return
+    }
+
     // A rule that stopped a mutation's mistake would give another kind.
     expect not is_allowed and refusal.kind is :invalid | :forbidden | :not_found
     return
@@ -204,6 +230,10 @@ fn take_on_both(clients: [TestClient], edit model: Model, action: Action) {
 
   expect is_allowed
   if new_id is some(id) { next.rows[next.rows.size - 1].id = id }
+  if model.is_hari_disabled and not next.is_hari_disabled {
+    clients[Int(Person.hari)] = signed_in("hari")
+  }
+
   model = next
 }
 
@@ -235,18 +265,18 @@ test "the server allows just what the model does, and ends up with the same" (
 ) with scenarios {
   set_time_limit(2m)
   play(() => {
-    clients = [set_up_village(), joined("sita"), joined("hari")]
+    var clients: List<TestClient> = [set_up_village(), joined("sita"), joined("hari")]
     var model = Model {}
     for i, asked in first {
-      take_on_both(clients, edit model, :apply(Person.all[i % 3], asked))
+      take_on_both(edit clients, edit model, :apply(Person.all[i % 3], asked))
     }
 
     for i in 0..3 {
-      take_on_both(clients, edit model, :offer(i, first[i].span, i == 0))
+      take_on_both(edit clients, edit model, :offer(i, first[i].span, i == 0))
     }
 
     for action in actions {
-      take_on_both(clients, edit model, action)
+      take_on_both(edit clients, edit model, action)
       expect_same(clients[0], model)
     }
   })

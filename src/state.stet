@@ -119,6 +119,15 @@ pub State is saved_state.Stored {
       tx.keeps_rule("only an operator offers, and only what was asked for", is_offered)
     proved require kept_offering
 
+    can_be_accepted = requests.all_changes(before.requests, (_, was, new) => {
+      saved = new else return true
+      is_new_offer = saved.status is :offered(_) and was?.status != saved.status
+      not is_new_offer or tx.members.get(saved.owner())?.disabled != true
+    })
+
+    kept_accounts = tx.keeps_rule("no offer is made to a disabled account", can_be_accepted)
+    proved require kept_accounts
+
     is_accepted = requests.all_changes(
       before.requests,
       (_, was, new) => steps.is_accepted_by_applicant(was, new, actor),
