@@ -34,3 +34,6 @@ pub table Status.sentence(self) -> Str {
   :closed(:expired)      => "This offer has expired, and its power is free for others."
   :closed(:disconnected) => "This connection has ended."
 }
+
+pub const disabled_sentence =
+  "The applicant's account is disabled, so nobody could accept an offer."

@@ -1,4 +1,5 @@
-// Tells an operator whose account is behind a name, since anyone can take any name.
+// Tells an operator whose account is behind a name, since anyone can take any name, and whether
+// that account is disabled.
 import server/backend { Staff, User }
 import ./access
 import ./state { database }
@@ -19,6 +20,11 @@ export query in_history(staff: Staff, id: Text) -> List<Text?> {
     event = access.open(User.of_staff(staff), stored) else panic("an operator can open any row")
     address_of(event.by_id)
   })
+}
+
+export query is_applicant_disabled(staff: Staff, id: Text) -> Bool {
+  saved = access.visible_request(database.state(), User.of_staff(staff), id)
+  database.members().get(saved.owner())?.disabled == true
 }
 
 fn address_of(user_id: Str) -> Text? {

@@ -24,13 +24,17 @@ test "an applicant is mailed their offer, with its deadline in Nepal's time" wit
   })
 }
 
-test "someone whose account is disabled isn't mailed an offer" with scenarios {
+test "someone whose account is disabled isn't sent a mail that was delayed" with scenarios {
   play(() => {
     (operator, (bo, bo_id)) = (set_up_village(), invited("bo"))
     id = apply(bo, mill, 2_200, [9])
-    operator.send(Server.people.set_disabled(bo_id, true))
     since = checkpoint()
+    set_peer("smtp", :down)
     offer(operator, id, [9])
+    if each(false, true) { withdraw(operator, id) }
+    wait(1m)
+    operator.send(Server.people.set_disabled(bo_id, true))
+    set_peer("smtp", :ok)
     wait(1h)
     expect since.outgoing_calls("MAIL").is_empty()
   })

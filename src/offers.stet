@@ -1,7 +1,7 @@
 // An operator answers a request with an offer, and its applicant answers that.
 import calls { Seen }
 import server/backend { Staff, Tx, User }
-import ../share/status { Offer, Status }
+import ../share/status { Offer, Status, disabled_sentence }
 import ./access
 import ./applying { check_is_waiting, checked_hours }
 import ./offer_mail
@@ -28,6 +28,8 @@ export mutation make(
 ) {
   id = seen.value.id
   saved = waiting_request(db, staff, seen)
+  if tx.members.get(saved.owner())?.disabled == true { fail calls.invalid(disabled_sentence) }
+
   offer = Offer { hours: checked_hours(hours), expires: tx.now + 24h * days }
   if not offer.hours.all(hour => saved.wanted.has(hour)) {
     fail calls.invalid("Offer only hours that were asked for.", field: "hours")

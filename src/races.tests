@@ -6,6 +6,8 @@ import server/scenarios { TestClient, checkpoint, move_clock, wait }
 import ./applying
 import ./main { play }
 import ./offers
+import ./people
+import ./people { invited }
 import ./poles
 import ./poles { Wiring }
 import ./requests
@@ -115,6 +117,24 @@ test "if a request races the removal of its pole, just one of them happens" {
         expect replies[0].contains("no longer on the line") and replies[1].status() == 200
         expect poles_asked.is_empty()
       }
+    })
+  })
+}
+
+test "if an offer races the disabling of its account, it's made whole or refused whole" {
+  play(() => {
+    (operator, (bo, bo_id)) = (set_up_village(), invited("bo"))
+    id = apply(bo, mill, 500, [9])
+    both = [
+      operator.new_call(Server.offers.make(seen(operator, id), [9], 3, "")),
+      operator.new_call(Server.people.set_disabled(bo_id, true)),
+    ]
+
+    simulate(only: [], () => {
+      replies = tasks.map_index(2, i => both[i].send())
+      is_made = replies[0].status() == 200
+      expect replies[1].status() == 200 and (is_made or replies[0].contains("account is disabled"))
+      expect stretch(operator, mill).load[9] == if is_made { 500 } else { 0 }
     })
   })
 }

@@ -158,6 +158,18 @@ test "only an operator offers, and only what was asked for" {
   expect broken_rule("ram", db => set_status(edit db, "offered", offer_of([19]))).contains(rule)
 }
 
+test "no offer is made to a disabled account" {
+  var before = sample(), tx = saved_state.fake_tx("ram", Moment.epoch(), Role.operator.rank())
+  bo = members.add_account(edit tx, "bo@example.com", members.no_password(), database).to_member()
+  members.disable(edit tx, bo.id, members.allowed_by_app(), database)
+  before.requests.insert("new", request_by(bo.id, :waiting))
+  var after = copy before
+  set_status(edit after, "new", offer_of([19]))
+  saved_state.run_rules(before, after, edit tx)
+  expect tx.broken_rule is some(error)
+    and "{error.text()}" == "no offer is made to a disabled account"
+}
+
 test "only the applicant accepts an offer, as it was made and before its deadline" {
   (rule, accepted) = ("only the applicant accepts", Status.connected([18]))
   expect broken_rule("sita", deadline - 1ms, db => set_status(edit db, "offered", accepted)) == ""

@@ -2,8 +2,10 @@
 import calls
 import widgets/toasts
 import ../../share/hours { hours_text }
+import ../../share/status { disabled_sentence }
 import ../../share/stretches { Stretch, fitting_hours }
 import ../../share/watts { watts_text }
+import ../../src/addresses
 import ../../src/offers
 import ../../src/requests { Case }
 import ./hour_picker { HourPicker }
@@ -11,6 +13,7 @@ import ./reason_button { ReasonButton }
 
 pub view OfferForm(case: Case, path: [Stretch]) {
   live decision = calls.deciding_on(case)
+  live is_applicant_disabled = Server.addresses.is_applicant_disabled(case.id)
   live watts = case.application.watts
   live fitting = fitting_hours(path, @watts, case.application.hours)
 
@@ -26,7 +29,11 @@ pub view OfferForm(case: Case, path: [Stretch]) {
         on.confirm={await Server.offers.turn_down(@decision.seen, value.reason)}
       />
     </header>
-    if @fitting.is_empty() and @chosen.is_empty() {
+    if @is_applicant_disabled is none {
+      <p class="skeleton"></p>
+    } else if @is_applicant_disabled == true {
+      <p class="alert warning">"{disabled_sentence} The request can wait, or be turned down."</p>
+    } else if @fitting.is_empty() and @chosen.is_empty() {
       <p class="muted">"There's nothing to offer now. The request can wait until there's room."</p>
     } else {
       <form
