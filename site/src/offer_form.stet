@@ -1,5 +1,6 @@
 // Where an operator answers a request that's waiting.
 import calls
+import storage
 import widgets/toasts
 import ../../share/hours { hours_text }
 import ../../share/status { disabled_sentence }
@@ -9,6 +10,7 @@ import ../../src/addresses
 import ../../src/offers
 import ../../src/requests { Case }
 import ./hour_picker { HourPicker }
+import ./offer_draft { OfferDraft }
 import ./reason_button { ReasonButton }
 
 pub view OfferForm(case: Case, path: [Stretch]) {
@@ -18,7 +20,9 @@ pub view OfferForm(case: Case, path: [Stretch]) {
   live fitting = fitting_hours(path, @watts, case.application.hours)
 
   // This doesn't follow `fitting`, so what's about to be offered never changes unnoticed.
-  var chosen = fitting_hours(path, case.application.watts, case.application.hours)
+  var suggested = fitting_hours(path, case.application.watts, case.application.hours)
+  live kept = storage.slot(offer_draft.key_for(case.id), OfferDraft { hours: @suggested })
+  live chosen = @kept.value.hours
 
   <div class="card stack">
     <header class="row">
@@ -26,7 +30,10 @@ pub view OfferForm(case: Case, path: [Stretch]) {
       <ReasonButton
         label="Turn down"
         question="Turn this request down?"
-        on.confirm={await Server.offers.turn_down(@decision.seen, value.reason)}
+        on.confirm={
+          await Server.offers.turn_down(@decision.seen, value.reason)
+          offer_draft.forget(case.id)
+        }
       />
     </header>
     if @is_applicant_disabled is none {
@@ -36,10 +43,13 @@ pub view OfferForm(case: Case, path: [Stretch]) {
     } else if @fitting.is_empty() and @chosen.is_empty() {
       <p class="muted">"There's nothing to offer now. The request can wait until there's room."</p>
     } else {
+      // `kept` has all of this form, so the page needn't store what's typed in it a second time.
       <form
         class="whole-width"
+        data-never-store=""
         on.submit={
           await Server.offers.make(@decision.seen, @chosen, form)
+          offer_draft.forget(case.id)
           toasts.show("The offer has been made.", kind: :success)
         }
       >
@@ -49,24 +59,43 @@ pub view OfferForm(case: Case, path: [Stretch]) {
           allowed={@fitting + @chosen}
           path={path}
           watts={@watts}
-          on.change={@chosen = value}
+          on.change={@kept.change(draft => { draft.hours = value })}
         >
           if @chosen != @fitting {
-            <button type="button" class="small" on.click={@chosen = @fitting}>
+            <button
+              type="button"
+              class="small"
+              on.click={@kept.set(OfferDraft { ..@kept.value, hours: @fitting })}
+            >
               "Choose all that fit"
             </button>
           }
         </HourPicker>
+        <StaleHours chosen={@chosen} asked={case.application.hours} fitting={@fitting}/>
         <div class="terms">
           <label>
             "Open for"
-            <select name="days" value="7">
+            <select
+              name="days"
+              value={@kept.value.days}
+              on.change={@kept.change(draft => { draft.days = value })}
+            >
               for days in [1, 3, 7, 14, 30] {
                 <option value={days}>{days.with_noun("day", "days")}</option>
               }
             </select>
           </label>
-          <div><label>"Message (optional)" <input name="message" autocomplete="off"/></label></div>
+          <div>
+            <label>
+              "Message (optional)"
+              <input
+                name="message"
+                autocomplete="off"
+                value={@kept.value.message}
+                on.input={@kept.change(draft => { draft.message = value })}
+              />
+            </label>
+          </div>
         </div>
         <footer>
           if not @chosen.is_empty() {
@@ -77,4 +106,17 @@ pub view OfferForm(case: Case, path: [Stretch]) {
       </form>
     }
   </div>
+}
+
+// Points out the ticked hours for which the server would now refuse the offer.
+view StaleHours(chosen: [Int], asked: [Int], fitting: [Int]) {
+  live unasked = chosen.filter(hour => not asked.has(hour))
+  live full = chosen.filter(hour => asked.has(hour) and not fitting.has(hour))
+
+  for (why, hours) in [("No longer asked for", @unasked), ("No longer fits", @full)] key why {
+    if hours.is_empty() { continue }
+    <p class="alert warning stale-hours">
+      "{why}: {hours_text(hours)}. Untick that to offer the rest."
+    </p>
+  }
 }

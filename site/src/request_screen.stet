@@ -62,6 +62,7 @@ view RequestPage(detail: Detail, line: [Stretch], is_operator: Bool) {
           if is_operator { <OfferForm key={@case.id} case={@case} path={@path}/> }
         }
         :offered(offer) => <OfferCard
+          key={@case.id}
           case={@case}
           offer={offer}
           message={@message}

@@ -10,10 +10,13 @@ import ../../src/offers
 import ../../src/requests { Case }
 import ./labels { terms_text }
 import ./load_chart { HourLabels }
+import ./offer_draft
 import ./reason_button { ReasonButton }
 
 pub view OfferCard(case: Case, offer: Offer, message: Str, is_mine: Bool, is_operator: Bool) {
   live decision = calls.deciding_on(case)
+
+  task forget_draft { offer_draft.forget_if_sent(case.id, offer, message) }
 
   <div class="card stack offer">
     <Terms
