@@ -1,9 +1,13 @@
 // The question that an operator is asked before a pole's move overloads a wire.
 import test_tabs { BrowserTab, css }
 import server/scenarios { TestClient }
-import ../share/stretches { turbine }
+import ../share/hours { whole_day }
+import ../share/stretches { Stretch, turbine }
 import ./main { play }
-import ./village { mill, record_load, ridge, school, set_up_village, wiring_of }
+import ./supply
+import ./village {
+  apply, bazaar, mill, offer, record_load, ridge, school, set_up_village, wiring_of,
+}
 
 with scenarios, test_tabs
 
@@ -38,5 +42,100 @@ test "a move that reaches a wire's limit exactly asks nothing" {
     tab = begin_move(operator, ridge, "Mill")
     tab.click("Save")
     expect warning(tab) == "" and wiring_of(operator, ridge).fed_from == mill
+  })
+}
+
+// Bazaar's own wire is overloaded already, and is no worse for the move.
+test "a move counts all that the pole feeds, and an overload that worsens outside the busiest hour" {
+  play(() => {
+    operator = set_up_village()
+    _ = record_load(operator, mill, 3_500, [9])
+    _ = record_load(operator, school, 3_000, [9])
+    _ = record_load(operator, ridge, 5_001, [9])
+    _ = record_load(operator, ridge, 12_000, [18])
+    tab = begin_move(operator, bazaar, "Ridge")
+    tab.click("Save")
+    expect warning(tab)
+      == "The wire to Ridge has a limit of 5,000 W, and would carry 12,000 W in its busiest hour."
+  })
+}
+
+test "a move that would leave an open offer without room is refused, with no question" {
+  play(() => {
+    operator = set_up_village()
+    offer(operator, apply(operator, ridge, 4_000, [18]), [18])
+    tab = begin_move(operator, ridge, "School")
+    tab.click("Save")
+    expect warning(tab) == "" and tab.has_text(css("dialog"), "Withdraw that offer first.")
+    expect wiring_of(operator, ridge).fed_from == turbine
+  })
+}
+
+test "if the load changes while the question is open, the operator is asked again" {
+  play(() => {
+    operator = set_up_village()
+    _ = record_load(operator, ridge, 4_000, [18])
+    tab = begin_move(operator, ridge, "School")
+    tab.click("Save")
+    _ = record_load(operator, mill, 2_500, [18])
+    tab.click("Move it")
+    expect warning(tab)
+      .starts_with("The wire to Bazaar has a limit of 6,000 W, and would carry 6,500 W")
+    expect wiring_of(operator, ridge).fed_from == turbine
+    tab.click("Move it")
+    expect wiring_of(operator, ridge).fed_from == school
+  })
+}
+
+type Pole = Int where 1 <= it <= 4
+type Feed = Int where 0 <= it <= 4
+type Kilowatts = Int where 1 <= it <= 6
+data Load { pole: Pole, kilowatts: Kilowatts, is_late: Bool }
+
+fn excess(line: [Stretch], id: Int, hour: Int) -> Int {
+  wire = line.first_where(it => it.id == id) else panic("no such pole")
+  max(0, wire.load[hour] - wire.limit)
+}
+
+// The operator always goes ahead, so what they were told can be compared with what happened.
+test "whatever is moved, the question names just the wires that the move leaves more overloaded" (
+  loads: [Load; 4],
+  pole: Pole,
+  pick: Feed,
+  new_wire: Kilowatts?,
+) {
+  set_time_limit(2m)
+  play(() => {
+    operator = set_up_village()
+    for load in loads {
+      _ = record_load(operator, load.pole, 1_000 * load.kilowatts, [
+        if load.is_late { 23 } else { 0 },
+      ])
+    }
+
+    before = operator.send(Server.supply.stretches())
+    feeds = before.filter(it => not it.route.has(pole))
+    feed = feeds[pick % feeds.size]
+    is_move = feed.id != wiring_of(operator, pole).fed_from
+    tab = begin_move(operator, pole, feed.name)
+    if new_wire is some(kilowatts) { tab.type("Watts that its wire can carry", "{kilowatts}000") }
+    tab.click("Save")
+    told = warning(tab)
+    if told != "" { tab.click("Move it") }
+    expect wiring_of(operator, pole).fed_from == feed.id
+
+    after = operator.send(Server.supply.stretches())
+    worse = after.filter(wire => {
+      is_move
+        and whole_day.any(hour => excess(after, wire.id, hour) > excess(before, wire.id, hour))
+    })
+
+    expect told
+      == worse
+        .map(wire => {
+          (limit, peak) = (wire.limit.with_commas(), (wire.load.max() else 0).with_commas())
+          "The wire to {wire.name} has a limit of {limit} W, and would carry {peak} W in its busiest hour."
+        })
+        .join(" ")
   })
 }
