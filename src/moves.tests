@@ -4,9 +4,10 @@ import server/scenarios { TestClient }
 import ../share/hours { whole_day }
 import ../share/stretches { Stretch, turbine }
 import ./main { play }
+import ./poles { Overload, Wiring }
 import ./supply
 import ./village {
-  apply, bazaar, mill, offer, record_load, ridge, school, set_up_village, wiring_of,
+  apply, bazaar, mill, offer, record_load, rewire, ridge, school, set_up_village, wiring_of,
 }
 
 with scenarios, test_tabs
@@ -60,6 +61,25 @@ test "a move counts all that the pole feeds, and an overload that worsens outsid
   })
 }
 
+test "a weaker wire counts as part of a move, but asks nothing by itself" {
+  play(() => {
+    operator = set_up_village()
+    _ = record_load(operator, ridge, 4_000, [18])
+    (feed, expected) = each(
+      ("Turbine", ""),
+      (
+        "Mill",
+        "The wire to Ridge has a limit of 3,999 W, and would carry 4,000 W in its busiest hour.",
+      ),
+    )
+    tab = begin_move(operator, ridge, feed)
+    tab.type("Watts that its wire can carry", "3999")
+    tab.click("Save")
+    expect warning(tab) == expected
+    expect wiring_of(operator, ridge).wire_watts == if expected == "" { 3_999 } else { 5_000 }
+  })
+}
+
 test "a move that would leave an open offer without room is refused, with no question" {
   play(() => {
     operator = set_up_village()
@@ -97,7 +117,7 @@ fn excess(line: [Stretch], id: Int, hour: Int) -> Int {
   max(0, wire.load[hour] - wire.limit)
 }
 
-// The operator always goes ahead, so what they were told can be compared with what happened.
+// Each move is then made, so that what was foretold can be compared with what happened.
 test "whatever is moved, the question names just the wires that the move leaves more overloaded" (
   loads: [Load; 4],
   pole: Pole,
@@ -115,27 +135,22 @@ test "whatever is moved, the question names just the wires that the move leaves 
 
     before = operator.send(Server.supply.stretches())
     feeds = before.filter(it => not it.route.has(pole))
-    feed = feeds[pick % feeds.size]
-    is_move = feed.id != wiring_of(operator, pole).fed_from
-    tab = begin_move(operator, pole, feed.name)
-    if new_wire is some(kilowatts) { tab.type("Watts that its wire can carry", "{kilowatts}000") }
-    tab.click("Save")
-    told = warning(tab)
-    if told != "" { tab.click("Move it") }
-    expect wiring_of(operator, pole).fed_from == feed.id
+    was = wiring_of(operator, pole)
+    fed_from = feeds[pick % feeds.size].id
+    wire_watts = new_wire.map(kilowatts => 1_000 * kilowatts) else was.wire_watts
+    told = operator.send(Server.poles.overloads_after(pole, Wiring { ..was, fed_from, wire_watts }))
+    expect operator.send(Server.supply.stretches()) == before
 
+    rewire(operator, pole, fed_from, wire_watts)
     after = operator.send(Server.supply.stretches())
     worse = after.filter(wire => {
-      is_move
-        and whole_day.any(hour => excess(after, wire.id, hour) > excess(before, wire.id, hour))
+      whole_day.any(hour => excess(after, wire.id, hour) > excess(before, wire.id, hour))
     })
 
-    expect told
-      == worse
-        .map(wire => {
-          (limit, peak) = (wire.limit.with_commas(), (wire.load.max() else 0).with_commas())
-          "The wire to {wire.name} has a limit of {limit} W, and would carry {peak} W in its busiest hour."
-        })
-        .join(" ")
+    expect told == worse.map(wire => Overload {
+      pole_name: wire.name,
+      limit: wire.limit,
+      peak: wire.load.max() else 0,
+    })
   })
 }

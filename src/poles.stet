@@ -42,6 +42,24 @@ export mutation change(_: Staff, edit db: State, id: Int, change: Edit<Wiring>) 
   wiring
 }
 
+// `peak` is the wire's load in its busiest hour.
+pub data Overload { pole_name: Text, limit: Int, peak: Int }
+
+// The overloads that `change` would start or worsen. This refuses any wiring that `change` would.
+export query overloads_after(_: Staff, db: State, id: Int, wiring: Wiring) -> List<Overload> {
+  _ = saved_pole(db, id)
+  var trial = copy db
+
+  // allow(lost-edit): It's a dry run.
+  save(edit trial, id, wiring)
+  check_offers_still_fit(trial)
+  loads.worsened(db.requests, db.line(), trial.line()).map(wire => Overload {
+    pole_name: wire.name,
+    limit: wire.limit,
+    peak: wire.load[wire.busiest_hour()],
+  })
+}
+
 export mutation remove(_: Staff, edit db: State, id: Int, seen: Seen<Wiring>) {
   pole = saved_pole(db, id)
   seen.check_unchanged(Wiring(pole))

@@ -3,7 +3,7 @@ import editing { Draft }
 import widgets/dialog { Dialog }
 import ../../share/stretches { Stretch, turbine }
 import ../../share/watts { Output, watts_text }
-import ../../src/poles { Wiring }
+import ../../src/poles { Overload, Wiring }
 import ./layout { Field }
 
 pub fn wiring_of(pole: Stretch) -> Wiring {
@@ -57,6 +57,10 @@ pub view EditPoleDialog(line: [Stretch], pole: Stretch, on.close) {
       edits={edit @draft}
       key={pole.id}
       on.submit={
+        if @draft.value() is some(wiring) and wiring.fed_from != pole.fed_from() {
+          if not await is_move_meant(pole.id, wiring) { return }
+        }
+
         await Server.poles.change(pole.id, form)
         on.close()
       }
@@ -81,6 +85,31 @@ pub view EditPoleDialog(line: [Stretch], pole: Stretch, on.close) {
       <Buttons label="Save" on.close={on.close()}/>
     </form>
   </Dialog>
+}
+
+// Asks first if a move would start or worsen an overload. The screen may be behind, and loads may
+// change while the question is open, so the server is asked both before and after it.
+fn is_move_meant(id: Int, wiring: Wiring) -> Bool {
+  var agreed = List<Overload>()
+  loop {
+    overloads = await Server.poles.overloads_after(id, wiring)
+    if overloads.all(overload => agreed.has(overload)) { return true }
+    goes_ahead = await dialog.confirm(
+      "Moving {wiring.name} overloads the line.",
+      detail: overloads.map(overload_text).join(" "),
+      accept: "Move it",
+      decline: "Go back",
+      is_destructive: true,
+    )
+
+    if not goes_ahead { return false }
+    agreed = overloads
+  }
+}
+
+fn overload_text(overload: Overload) -> Text {
+  (limit, peak) = (watts_text(overload.limit), watts_text(overload.peak))
+  "The wire to {overload.pole_name} has a limit of {limit}, and would carry {peak} in its busiest hour."
 }
 
 // Warns of a limit that's below what's promised, before it's saved.
