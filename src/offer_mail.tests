@@ -12,12 +12,13 @@ test "an applicant is mailed their offer, with its deadline in Nepal's time" wit
   play(() => {
     (operator, sita) = (set_up_village(), joined("sita"))
     (id, since) = (apply(sita, mill, 2_200, [9, 10, 18]), checkpoint())
-    offer(operator, id, [9, 10], days: 3)
+    (days, date) = each((3, "2027-03-04"), (30, "2027-03-31"))
+    offer(operator, id, [9, 10], days: days)
     expect becomes_true(20s, () => not since.outgoing_calls("MAIL sita@example.com").is_empty())
 
     text = last_as_reply(since.outgoing_calls("MAIL sita@example.com")).body
     expect text.contains("offer you 2,200 W, 9 am–11 am.")
-    expect text.contains("until 2027-03-04 at 14:45, Nepal time")
+    expect text.contains("until {date} at 14:45, Nepal time")
     expect text.contains("https://app.example/requests/{id}")
     wait(1h)
     expect since.outgoing_calls("MAIL").size == 1

@@ -26,6 +26,13 @@ export mutation make(
   days: Days,
   message: Message,
 ) {
+  // It's open for just the days that were chosen, and has just the hours.
+  claim if succeeds {
+    db.requests.row(seen.value.id)?.status is some(:offered(made))
+      and made.expires == tx.now + 24h * days
+      and every hour: Int { made.hours.has(hour) == hours.has(hour) }
+  }
+
   id = seen.value.id
   saved = waiting_request(db, staff, seen)
   if tx.members.get(saved.owner())?.disabled == true { fail calls.invalid(disabled_sentence) }

@@ -2,7 +2,7 @@ import tasks
 import test_tabs { css }
 import server/scenarios { TestClient, becomes_true, kill, move_clock, start, wait }
 import ../share/stretches { turbine }
-import ./account { joined }
+import ./account { joined, signed_in }
 import ./applying { change_watts }
 import ./main { play }
 import ./people { invited }
@@ -140,6 +140,25 @@ test "an offer that's open when its account is disabled stands until it expires"
   })
 }
 
+test "an offer is open for just the days that were chosen, however many" {
+  days = each(1..=30)
+  play(() => {
+    operator = set_up_village()
+    (answered, unanswered) = (apply(operator, mill, 500, [9]), apply(operator, mill, 300, [9]))
+    for id in [answered, unanswered] { offer(operator, id, [9], days: days) }
+
+    // A session lasts for 30 days at most.
+    move_clock(24h * days - 1m)
+    later = signed_in("admin")
+    wait(5s)
+    expect stretch(later, mill).offered[9] == 800
+    accept(later, answered)
+    wait(2m - 5s)
+    expect look_up(later, unanswered).status is :closed(:expired)
+      and spare_at(later, mill, 9) == 3_500
+  })
+}
+
 test "an offer that expires while the server is down can't be accepted, even if the clock goes back" {
   play(() => {
     (operator, sita) = (set_up_village(), joined("sita"))
@@ -244,6 +263,19 @@ test "an operator offers restricted hours, and the applicant's open screen lets 
     expect phone.texts(css(".connection .terms")) == ["2,000 W, 4 pm–6 pm"]
     expect phone.texts(css(".history p"))
       == ["sita applied", "Admin offered 4 pm–6 pm", "sita accepted"]
+  })
+}
+
+test "each choice of days on the form gives an offer of just that many" with test_tabs {
+  days = each(1, 3, 7, 14, 30)
+  play(() => {
+    operator = set_up_village()
+    id = apply(operator, mill, 500, [9])
+    tab = operator.open_tab("/requests/{id}")
+    tab.type("Open for", days.with_noun("day", "days"))
+    tab.click("Send offer")
+    made = operator.send(Server.requests.one(id)).history[1]
+    expect made.status is :offered(open) and open.expires.ms() - made.at.ms() == days * 86_400_000
   })
 }
 

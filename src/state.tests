@@ -156,6 +156,8 @@ test "only an operator offers, and only what was asked for" {
   expect broken_rule("sita", db => set_status(edit db, "waiting", offer_of([19]))).contains(rule)
   expect broken_rule("ram", db => set_status(edit db, "waiting", offer_of([20]))).contains(rule)
   expect broken_rule("ram", db => set_status(edit db, "offered", offer_of([19]))).contains(rule)
+  moved = Status.offered(Offer { hours: [18], expires: deadline + each(-1ms, 1ms) })
+  expect broken_rule("ram", db => set_status(edit db, "offered", moved)).contains(rule)
 }
 
 test "no offer is made to a disabled account" {
