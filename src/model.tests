@@ -8,13 +8,13 @@ import ./applying
 import ./connections
 import ./main { play }
 import ./offers
-import ./people { id_of }
+import ./people { id_of, invited }
 import ./requests
 import ./supply
 import ./village { accept, apply, offer, record_load, rewire, seen, set_output, set_up_village }
 
 // There are few values of each, so that loads often meet each other, and meet a limit exactly.
-type Person = operator | sita | hari
+type Person = operator | sita | hari | ram  // Ram is a second operator.
 type Pole = Int where 1 <= it <= 4
 type Feed = Int where 0 <= it <= 4
 type Kilowatts = Int where 1 <= it <= 4
@@ -44,7 +44,16 @@ type Action =
 type Answer = accept | decline | cancel | withdraw | turn_down | disconnect
 
 type Stage = waiting | offered(last_day: Int) | connected | closed(Ending)
-data Row { id: Text, applicant: Person?, asked: Asked, stage: Stage, held: List<Int> = [] }
+
+// `steps` has who took each one, which is nobody for an expiry.
+data Row {
+  id: Text,
+  applicant: Person?,
+  asked: Asked,
+  stage: Stage,
+  held: List<Int> = [],
+  steps: List<Person?> = [],
+}
 
 // `feeds` and `limits` go by a stretch's id, and begin as `set_up_village` leaves them.
 data Model {
@@ -61,6 +70,7 @@ fn Model.actor(self, action: Action) -> Person {
   match action {
     :apply(person, _) | :accept_as(_, person) => person
     :answer(pick, :accept | :decline | :cancel) => @rows[@picked(pick)].applicant else :operator
+    :answer(_, :withdraw | :turn_down | :disconnect) => :ram
     else => :operator
   }
 }
@@ -94,14 +104,28 @@ fn Model.picked(self, pick: Pick) -> Int {
 // Returns whether the action is allowed. If it isn't, the model is to be thrown away. What's really
 // on the line is always taken down, however full it is, unless an open offer is in the way.
 fn Model.take_action(edit self, action: Action) -> Bool {
-  if @is_disabled(@actor(action)) { return false }
+  actor = @actor(action)
+  if @is_disabled(actor) { return false }
+  if action is :offer(pick, _, _) | :answer(pick, _) | :accept_as(pick, _) {
+    at = @picked(pick)
+    @rows[at].steps.push(actor)
+  }
+
   match action {
     :apply(person, asked) => {
-      @rows.push(Row { id: "", applicant: person, asked, stage: :waiting })
+      @rows.push(Row { id: "", applicant: person, asked, stage: :waiting, steps: [actor] })
       @rows.count(row => row.applicant == person and row.stage is :waiting) <= 5
     }
     :record(asked) => {
-      @rows.push(Row { id: "", applicant: none, asked, stage: :connected, held: asked.span.hours })
+      @rows.push(Row {
+        id: "",
+        applicant: none,
+        asked,
+        stage: :connected,
+        held: asked.span.hours,
+        steps: [actor],
+      })
+
       @carries_offers()
     }
     :offer(pick, span, is_long) => {
@@ -139,6 +163,7 @@ fn Model.take_action(edit self, action: Action) -> Bool {
       for at in 0..@rows.size {
         if @rows[at].stage == :offered(@day) {
           @rows[at] = Row { ..@rows[at], stage: :closed(:expired), held: [] }
+          @rows[at].steps.push(none)
         }
       }
 
@@ -202,7 +227,7 @@ fn send(clients: [TestClient], model: Model, action: Action) -> Text? {
 }
 
 fn send_answer(clients: [TestClient], row: Row, answer: Answer) {
-  (operator, applicant) = (clients[0], clients[Int(row.applicant else :operator)])
+  (operator, applicant) = (clients[Int(Person.ram)], clients[Int(row.applicant else :operator)])
   shown = seen(operator, row.id)
   match answer {
     :accept => applicant.send(Server.offers.accept(shown))
@@ -256,6 +281,14 @@ fn expect_same(operator: TestClient, model: Model) {
   }
 }
 
+fn name_of(person: Person?) -> Text {
+  match person {
+    some(:operator) => "Admin"
+    some(other) => other.name
+    none => ""
+  }
+}
+
 type Actions = List<Action> where it.size <= 24
 
 // Each history begins with four requests, and an attempt to offer three of them.
@@ -265,7 +298,12 @@ test "the server allows just what the model does, and ends up with the same" (
 ) with scenarios {
   set_time_limit(2m)
   play(() => {
-    var clients: List<TestClient> = [set_up_village(), joined("sita"), joined("hari")]
+    var clients: List<TestClient> = [
+      set_up_village(),
+      joined("sita"),
+      joined("hari"),
+      invited("ram", :operator).0,
+    ]
     var model = Model {}
     for i, asked in first {
       take_on_both(edit clients, edit model, :apply(Person.all[i % 3], asked))
@@ -278,6 +316,11 @@ test "the server allows just what the model does, and ends up with the same" (
     for action in actions {
       take_on_both(edit clients, edit model, action)
       expect_same(clients[0], model)
+    }
+
+    for row in model.rows {
+      history = clients[0].send(Server.requests.one(row.id)).history
+      expect history.map(entry => entry.by) == row.steps.map(name_of)
     }
   })
 }

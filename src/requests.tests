@@ -3,6 +3,7 @@ import calls { Edit }
 import test_tabs { BrowserTab, css }
 import server/scenarios
 import ./account { joined }
+import ./connections
 import ./main { play }
 import ./offers
 import ./people { invited }
@@ -74,6 +75,16 @@ test "a villager's list has only their own requests, with an open offer first" {
       == ["900 W, 9 am–11 am", "300 W, 6 am–7 am", "100 W, 6 pm–7 pm"]
     tab.visit("/requests/{others}")
     expect tab.is_visible("There's no such request.")
+  })
+}
+
+test "a history has each step under whoever took it" {
+  play(() => {
+    (first, (second, _), sita) = (set_up_village(), invited("ram", :operator), joined("sita"))
+    id = connect(first, sita, mill, 500, [9])
+    second.send(Server.connections.disconnect(seen(second, id), "Unpaid"))
+    expect sita.open_tab("/requests/{id}").texts(css(".history p"))
+      == ["sita applied", "Admin offered 9 am–10 am", "sita accepted", "Disconnected by ram"]
   })
 }
 

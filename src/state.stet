@@ -8,6 +8,7 @@ import server/saved_state { Tx }
 import server/store
 import ../share/status { Ending }
 import ../share/watts { Output }
+import ./entries
 import ./line { Line, Pole }
 import ./loads
 import ./quotas
@@ -198,6 +199,9 @@ pub State is saved_state.Stored {
       proved require valid.adds_no_overload(before.requests, requests, after.poles, after.output)
         or valid.only_records(before.requests, requests)
       proved require if valid.is_valid(before) { valid.accepted_offers_fit(before, after) }
+      proved require entries.miss_no_step(before, after)
+      proved require entries.repeat_no_step(before, after)
+      proved require entries.are_true(before, after, actor)
     }
   }
 
