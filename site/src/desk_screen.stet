@@ -12,14 +12,15 @@ import ../../src/addresses
 import ../../src/applying { Application }
 import ../../src/requests { Listed }
 import ../../src/supply
+import ./deadlines { nepal }
 import ./labels { current_hours, status_label }
 import ./layout { Shell }
 
-table Tray  | label: Str  | date_label: Str | empty: Str {
-  waiting   | "Waiting"   | "Applied"       | "Nobody is waiting for an answer."
-  offered   | "Offered"   | "Expires"       | "There are no open offers."
-  connected | "Connected" | "Added"         | "Nothing is connected yet."
-  closed    | "Closed"    | "Applied"       | "No request has been closed."
+table Tray  | label: Str  | date_label: Str        | empty: Str {
+  waiting   | "Waiting"   | "Applied"              | "Nobody is waiting for an answer."
+  offered   | "Offered"   | "Expires (Nepal time)" | "There are no open offers."
+  connected | "Connected" | "Added"                | "Nothing is connected yet."
+  closed    | "Closed"    | "Applied"              | "No request has been closed."
 }
 
 table tray_of(status: Status) -> Tray {
@@ -91,6 +92,7 @@ view RequestTable(tray: Tray, rows: List<Row>) {
         "title" => <a class="row-link" href="/desk/requests/{row.id}">{row.title}</a>
         "watts" => "{watts_text(row.watts)}"
         "standing" => <span class="badge {row.tone.name}">{row.standing}</span>
+        "date" if tray is :offered => "{locale.moment_date(row.date, zone: nepal)}"
         "date" => "{locale.moment_date(row.date)}"
         else => "{@table.cell_text(row, field)}"
       }

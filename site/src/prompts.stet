@@ -1,8 +1,8 @@
 // What the overview asks someone to do next.
 import icons { Icon }
-import locale
 import ../../share/stretches { Stretch }
 import ../../src/requests { Listed }
+import ./deadlines { deadline_text }
 import ./labels { terms_text }
 
 pub view OpenOffers(mine: [Listed]) {
@@ -14,7 +14,7 @@ pub view OpenOffers(mine: [Listed]) {
         <strong>
           "You have an offer for {listed.case.application.title}: {terms_text(listed.case)}."
         </strong>
-        " Answer by {locale.date_time(offer.expires)}."
+        " Answer by {deadline_text(offer.expires)}."
       </p>
       <a class="button small" href="/requests/{listed.case.id}">"See the offer"</a>
     </div>
