@@ -1,13 +1,12 @@
 // What has been offered or connected, and the buttons with which each person can answer or end it.
 import calls
 import widgets/dialog
-import widgets/relative_time { RelativeTime }
 import ../../share/hours { hour_text, hours_text, whole_day }
 import ../../share/status { Offer }
 import ../../src/connections
 import ../../src/offers
 import ../../src/requests { Case }
-import ./deadlines { deadline_text }
+import ./deadlines { TimeLeft, deadline_text }
 import ./labels { terms_text }
 import ./load_chart { HourLabels }
 import ./offer_draft
@@ -26,7 +25,7 @@ pub view OfferCard(case: Case, offer: Offer, message: Str, is_mine: Bool, is_ope
     if not message.is_blank() { <q>{message}</q> }
     <p class="deadline">
       "This power is held until {deadline_text(offer.expires)} ("
-      <RelativeTime at={offer.expires}/>
+      <TimeLeft deadline={offer.expires}/>
       ")."
     </p>
     <div class="row">
