@@ -33,11 +33,17 @@ pub fn clock_text(hour: Int) -> Text {
 pub fn hour_text(hour: Int) -> Text { "{clock_text(hour)}–{clock_text(hour + 1)}" }
 
 // Gives runs of hours, as in "5 am–8 am, 10 pm–2 am".
-pub fn hours_text(hours: [Int]) -> Text {
-  if whole_day.all(hour => hours.has(hour)) { return "all day" }
+pub fn hours_text(hours: [Int]) -> Text { spans(hours).join(", ") }
+
+pub fn spans(hours: [Int]) -> List<Text> {
+  if whole_day.all(hour => hours.has(hour)) { return ["all day"] }
   starts = whole_day.filter(hour => hours.has(hour) and not hours.has((hour + 23) % 24))
-  starts.map(start => "{clock_text(start)}–{clock_text(end_of_run(hours, start))}").join(", ")
+  starts.map(start => "{clock_text(start)}–{clock_text(end_of_run(hours, start))}")
 }
+
+// Keeps a span on one line where there can be no markup, as in a refusal. It gets no-break spaces,
+// and a word joiner after its dash.
+pub fn unbroken(span: Str) -> Text { span.replace(" ", "\u{a0}").replace("–", "–\u{2060}") }
 
 fn end_of_run(hours: [Int], start: Int) -> Int {
   var end = start

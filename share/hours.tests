@@ -16,3 +16,5 @@ test "hours are written as runs, each up to the end of its last hour" {
   expect hours_text(between(19, 18)) == "7 pm–6 pm"
   expect hours_text(whole_day) == "all day"
 }
+
+expect unbroken("6 pm–8 pm") == "6\u{a0}pm–\u{2060}8\u{a0}pm"

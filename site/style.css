@@ -29,6 +29,7 @@
 }
 
 .whole-width, .alert { max-width: none }
+.hour-span { white-space: nowrap }
 
 /* A cell for each hour of the day. */
 .day-strip { display: flex; gap: var(--hour-gap) }

@@ -1,4 +1,5 @@
 import server/scenarios { TestClient }
+import ../share/hours { unbroken }
 import ../share/stretches { turbine }
 import ./account { joined }
 import ./main { play }
@@ -75,7 +76,7 @@ test "the line can't be changed so that an open offer would overload it" {
 
     expect set_output(operator, 5_499) fails e
       and e.message
-        == "An open offer to sita would then overload the turbine at 6 pm–7 pm. Withdraw that offer first."
+        == "An open offer to sita would then overload the turbine at {unbroken("6 pm–7 pm")}. Withdraw that offer first."
     expect rewire(operator, bazaar, turbine, 2_999) fails e and e.message.contains("wire to Bazaar")
     expect rewire(operator, mill, ridge, 4_000) fails e and e.message.contains("wire to Ridge")
     expect rewire(operator, ridge, mill, 5_000) fails e and e.message.contains("wire to Mill")

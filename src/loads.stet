@@ -2,7 +2,7 @@
 part proofs/loads
 
 import calls
-import ../share/hours { hour_text }
+import ../share/hours { hour_text, unbroken }
 import ../share/stretches { Hourly, Stretch, turbine }
 import ../share/watts { Watts, watts_text }
 import ./line { Line }
@@ -251,6 +251,6 @@ fn check_room(requests: Requests, line: Line, pole: Int, watts: Watts, hours: [I
 fn no_room(stretch: Stretch, hour: Int, watts: Int) -> calls.CallError {
   spare = watts_text(max(0, stretch.spare(hour)))
   calls.invalid(
-    "That would overload {stretch.phrase()}. It has {spare} to spare at {hour_text(hour)}, and this needs {watts_text(watts)}."
+    "That would overload {stretch.phrase()}. It has {spare} to spare at {unbroken(hour_text(hour))}, and this needs {watts_text(watts)}."
   )
 }

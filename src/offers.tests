@@ -1,6 +1,7 @@
 import tasks
 import test_tabs { css }
 import server/scenarios { TestClient, becomes_true, kill, move_clock, start, wait }
+import ../share/hours { unbroken }
 import ../share/stretches { turbine }
 import ./account { joined, signed_in }
 import ./applying { change_watts }
@@ -23,7 +24,7 @@ test "an offer may fill a wire exactly, but not by a watt more" {
     (operator, sita) = (set_up_village(), joined("sita"))
     expect offer(operator, apply(sita, mill, 4_001, [9]), [9]) fails e
       and e.message
-        == "That would overload the wire to Mill. It has 4,000 W to spare at 9 am–10 am, and this needs 4,001 W."
+        == "That would overload the wire to Mill. It has 4,000 W to spare at {unbroken("9 am–10 am")}, and this needs 4,001 W."
     offer(operator, apply(sita, mill, 4_000, [9]), [9])
   })
 }
@@ -45,7 +46,8 @@ test "when a full day won't fit, the other hours can be offered, and only those 
     (operator, sita, hari) = (set_up_village(), joined("sita"), joined("hari"))
     _ = connect(operator, sita, mill, 3_000, [18])
     id = apply(hari, mill, 2_000, [17, 18, 19, 20])
-    expect offer(operator, id, [17, 18, 19, 20]) fails e and e.message.contains("6 pm–7 pm")
+    expect offer(operator, id, [17, 18, 19, 20]) fails e
+      and e.message.contains(unbroken("6 pm–7 pm"))
     expect offer(operator, id, [16, 17]) fails e
       and e.message == "Offer only hours that were asked for."
     expect offer(operator, id, []) fails e and e.field == "hours"

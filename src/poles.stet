@@ -2,7 +2,7 @@
 import calls { Edit, Seen }
 import unicode
 import server/backend { Staff }
-import ../share/hours { hour_text }
+import ../share/hours { hour_text, unbroken }
 import ../share/watts { Output, Watts }
 import ./account
 import ./line { Pole }
@@ -122,6 +122,6 @@ pub fn check_offers_still_fit(db: State) {
   name =
     account.name_of(db, offers.last()?.applicant_id else panic("an offer counts on that stretch"))
   fail calls.invalid(
-    "An open offer to {name} would then overload {stretch.phrase()} at {hour_text(hour)}. Withdraw that offer first."
+    "An open offer to {name} would then overload {stretch.phrase()} at {unbroken(hour_text(hour))}. Withdraw that offer first."
   )
 }

@@ -2,6 +2,7 @@
 import calls { Edit }
 import test_tabs { BrowserTab, css }
 import server/scenarios
+import ../share/hours { unbroken }
 import ./account { joined }
 import ./connections
 import ./main { play }
@@ -182,7 +183,7 @@ test "an operator records a connection, and is asked first if the next doesn't f
       tab.click("Record")
     }
 
-    expect tab.is_visible("This overloads the line: 9 am–4 pm.")
+    expect tab.is_visible("This overloads the line: {unbroken("9 am–4 pm")}.")
     (answer, count) = each(("Go back", 1), ("Record it", 2))
     tab.click(answer)
     tab.click("Back to the desk")

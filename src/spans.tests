@@ -6,7 +6,10 @@ import ./village { apply, mill, offer, record_load, ridge, set_up_village }
 
 with scenarios, test_tabs
 
-// Only a span has that dash.
+fn count_spans(text: Str) -> Int {
+  ["am–", "pm–", "noon–", "midnight–"].sum(start => text.split_text(start).size - 1)
+}
+
 test "no screen breaks a span of hours across lines on a phone" {
   set_time_limit(2m)
   play(() => {
@@ -26,7 +29,7 @@ test "no screen breaks a span of hours across lines on a phone" {
       tab.visit(address)
       for width in [320, 360, 390] {
         tab.resize(width, 800)
-        expect tab.count(css(".hour-span")) == tab.screen().split_text("–").size - 1
+        expect tab.count(css(".hour-span")) == count_spans(tab.texts(css("main"))[0])
 
         // Two lines of the smallest type are taller than this, and one of the largest isn't.
         expect tab.bounding_boxes(css(".hour-span")).all(box => box.height < 30.0)

@@ -4,7 +4,7 @@ import editing { Draft }
 import router
 import widgets/dialog
 import widgets/toasts
-import ../../share/hours { hours_text }
+import ../../share/hours { spans, unbroken }
 import ../../share/stretches { Stretch, fitting_hours, path_to }
 import ../../src/account
 import ../../src/applying { Application }
@@ -145,7 +145,7 @@ fn is_meant(entered: Application, line: [Stretch]) -> Bool {
   overloaded = entered.hours.filter(hour => not fitting.has(hour))
   overloaded.is_empty()
     or await dialog.confirm(
-      "This overloads the line: {hours_text(overloaded)}.",
+      "This overloads the line: {spans(overloaded).map(span => unbroken(span)).join(", ")}.",
       detail: "If it's really connected, record it, so that its power isn't offered to anyone else.",
       accept: "Record it",
       decline: "Go back",

@@ -13,7 +13,7 @@ import ../../src/applying { Application }
 import ../../src/requests { Listed }
 import ../../src/supply
 import ./deadlines { nepal }
-import ./labels { current_hours, status_label }
+import ./labels { Spans, current_hours, status_label }
 import ./layout { Shell }
 
 table Tray  | label: Str  | date_label: Str        | empty: Str {
@@ -90,6 +90,7 @@ view RequestTable(tray: Tray, rows: List<Row>) {
     view cell(row, field) {
       match field {
         "title" => <a class="row-link" href="/desk/requests/{row.id}">{row.title}</a>
+        "hours" => <Spans text={row.hours}/>
         "watts" => "{watts_text(row.watts)}"
         "standing" => <span class="badge {row.tone.name}">{row.standing}</span>
         "date" if tray is :offered => "{locale.moment_date(row.date, zone: nepal)}"

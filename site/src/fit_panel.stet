@@ -1,8 +1,9 @@
 // Shows which hours of a new load fit, and what's in the way of the rest.
 import icons { Icon }
-import ../../share/hours { hour_text, hours_text, whole_day }
+import ../../share/hours { hour_text, whole_day }
 import ../../share/stretches { Stretch, bottleneck, fitting_hours }
 import ../../share/watts { watts_text }
+import ./labels { HoursText }
 import ./load_chart { LoadChart, Proposal }
 
 // A longer way than this shows only its tightest stretches, until someone asks for the rest.
@@ -56,7 +57,7 @@ view Verdict(path: [Stretch], proposal: Proposal) {
   if @refused.is_empty() {
     <div class="verdict alert success" role="status">
       <Icon name={icons.circle_check}/>
-      <p><strong>"Every hour fits: {hours_text(proposal.fitting)}."</strong></p>
+      <p><strong>"Every hour fits: "<HoursText hours={proposal.fitting}/>"."</strong></p>
     </div>
   } else {
     <div
@@ -67,22 +68,29 @@ view Verdict(path: [Stretch], proposal: Proposal) {
     >
       <Icon name={icons.clock_alert}/>
       <div>
-        <p><strong>{headline(proposal)}</strong></p>
+        <p><strong><Headline proposal={proposal}/></strong></p>
         if bottleneck(path, @refused) is some(stretch) {
-          <p>"No room: {hours_text(@refused)}. The tightest point is {stretch.phrase()}."</p>
+          <p>
+            "No room: "<HoursText hours={@refused}/>". The tightest point is {stretch.phrase()}."
+          </p>
         }
-        if not @others.is_empty() { <p>"There's also room: {hours_text(@others)}."</p> }
+        if not @others.is_empty() {
+          <p>"There's also room: "<HoursText hours={@others}/>"."</p>
+        }
       </div>
     </div>
   }
 }
 
-fn headline(proposal: Proposal) -> Text {
-  (count, fitting) = (proposal.hours.size, proposal.fitting)
-  match fitting.size {
-    0 => "None of these hours fit."
-    1 => "1 of {count} hours fits: {hours_text(fitting)}."
-    else => "{fitting.size} of {count} hours fit: {hours_text(fitting)}."
+view Headline(proposal: Proposal) {
+  live count = proposal.fitting.size
+
+  if @count == 0 {
+    "None of these hours fit."
+  } else {
+    "{@count} of {proposal.hours.size} hours {if @count == 1 { "fits" } else { "fit" }}: "
+    <HoursText hours={proposal.fitting}/>
+    "."
   }
 }
 

@@ -48,6 +48,17 @@ pub fn current_hours(case: Case) -> List<Int> {
   if held.is_empty() { case.application.hours } else { held }
 }
 
-pub fn terms_text(case: Case) -> Text {
-  "{watts_text(case.application.watts)}, {hours_text(current_hours(case))}"
+pub view TermsText(case: Case) {
+  "{watts_text(case.application.watts)}, "
+  <HoursText hours={current_hours(case)}/>
+}
+
+pub view HoursText(hours: [Int]) { <Spans text={hours_text(hours)}/> }
+
+// Draws what `hours_text` gave, so that a line can break between two spans, but not inside one.
+pub view Spans(text: Str) {
+  for i, span in text.split_text(", ") key i {
+    if i > 0 { ", " }
+    <span class="hour-span">{span}</span>
+  }
 }

@@ -4,6 +4,7 @@ import extra/zoomable { Zoomable }
 import ../../share/hours { hour_text }
 import ../../share/stretches { Stretch }
 import ../../share/watts { watts_text }
+import ./labels { HoursText }
 
 const column_width = 150
 const row_height = 76
@@ -31,7 +32,7 @@ pub view LineMap(line: [Stretch]) {
 
   <div class="row controls">
     <label>
-      <strong>{hour_text(@hour)}</strong>
+      <strong><HoursText hours={[@hour]}/></strong>
       <input
         type="range"
         aria-label="Hour"

@@ -2,7 +2,7 @@
 import locale
 import ../../share/status { Status }
 import ../../src/requests { Listed }
-import ./labels { ApplyLink, PurposeIcon, StatusBadge, terms_text }
+import ./labels { ApplyLink, PurposeIcon, StatusBadge, TermsText }
 import ./layout { Shell }
 
 view MyRequestsScreen() at "/requests" in Shell {
@@ -34,7 +34,7 @@ view RequestCard(listed: Listed) {
     <span class="symbol"><PurposeIcon purpose={@case.application.purpose}/></span>
     <span class="words">
       <strong>{@case.application.title}</strong>
-      <span>{terms_text(@case)}</span>
+      <span><TermsText case={@case}/></span>
       <small class="muted">"{listed.pole_name}, applied {locale.moment_date(listed.made)}"</small>
     </span>
     <StatusBadge status={@case.status}/>

@@ -2,7 +2,6 @@
 import calls
 import storage
 import widgets/toasts
-import ../../share/hours { hours_text }
 import ../../share/status { disabled_sentence }
 import ../../share/stretches { Stretch, fitting_hours }
 import ../../share/watts { watts_text }
@@ -10,6 +9,7 @@ import ../../src/addresses
 import ../../src/offers
 import ../../src/requests { Case }
 import ./hour_picker { HourPicker }
+import ./labels { HoursText }
 import ./offer_draft { OfferDraft }
 import ./reason_button { ReasonButton }
 
@@ -99,7 +99,7 @@ pub view OfferForm(case: Case, path: [Stretch]) {
         </div>
         <footer>
           if not @chosen.is_empty() {
-            <output>"{watts_text(@watts)}, {hours_text(@chosen)}"</output>
+            <output>"{watts_text(@watts)}, "<HoursText hours={@chosen}/></output>
           }
           <button class="primary" disabled={@chosen.is_empty()}>"Send offer"</button>
         </footer>
@@ -116,7 +116,7 @@ view StaleHours(chosen: [Int], asked: [Int], fitting: [Int]) {
   for (why, hours) in [("No longer asked for", @unasked), ("No longer fits", @full)] key why {
     if hours.is_empty() { continue }
     <p class="alert warning stale-hours">
-      "{why}: {hours_text(hours)}. Untick that to offer the rest."
+      <span>"{why}: "<HoursText hours={hours}/>". Untick that to offer the rest."</span>
     </p>
   }
 }

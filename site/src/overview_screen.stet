@@ -1,12 +1,11 @@
 // The first screen: how much of the turbine is in use, and what needs someone's attention.
 import icons { Icon }
-import ../../share/hours { hour_text, hours_text }
 import ../../share/stretches { Stretch }
 import ../../share/watts { watts_text }
 import ../../src/account
 import ../../src/requests
 import ../../src/supply
-import ./labels { ApplyLink }
+import ./labels { ApplyLink, HoursText }
 import ./layout { Shell }
 import ./line_map { LineMap }
 import ./load_chart { LoadChart }
@@ -51,7 +50,9 @@ view Overloads(line: [Stretch]) {
     <p class="alert danger">
       <Icon name={icons.triangle_alert}/>
       <span>
-        "More is connected than {stretch.phrase()} can carry: {hours_text(stretch.overloaded_hours())}. Nothing more can be offered through it in those hours."
+        "More is connected than {stretch.phrase()} can carry: "
+        <HoursText hours={stretch.overloaded_hours()}/>
+        ". Nothing more can be offered through it in those hours."
       </span>
     </p>
   }
@@ -71,7 +72,7 @@ pub view Figures(stretch: Stretch) {
     <div>
       <dt>"Busiest hour"</dt>
       <dd>{watts_text(stretch.load[@peak])}</dd>
-      if stretch.load[@peak] > 0 { <dd>{hour_text(@peak)}</dd> }
+      if stretch.load[@peak] > 0 { <dd><HoursText hours={[@peak]}/></dd> }
     </div>
     <div>
       <dt>"Spare all day"</dt>

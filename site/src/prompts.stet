@@ -3,7 +3,7 @@ import icons { Icon }
 import ../../share/stretches { Stretch }
 import ../../src/requests { Listed }
 import ./deadlines { deadline_text }
-import ./labels { terms_text }
+import ./labels { TermsText }
 
 pub view OpenOffers(mine: [Listed]) {
   for listed in mine key listed.case.id {
@@ -12,7 +12,8 @@ pub view OpenOffers(mine: [Listed]) {
       <Icon name={icons.mail_open}/>
       <p>
         <strong>
-          "You have an offer for {listed.case.application.title}: {terms_text(listed.case)}."
+          "You have an offer for {listed.case.application.title}: "
+          <TermsText case={listed.case}/>"."
         </strong>
         " Answer by {deadline_text(offer.expires)}."
       </p>

@@ -1,7 +1,6 @@
 // One request, for its applicant or an operator.
 import locale
 import widgets/dialog
-import ../../share/hours { hours_text }
 import ../../share/status { Status }
 import ../../share/stretches { Stretch, path_to }
 import ../../share/watts { watts_text }
@@ -11,7 +10,7 @@ import ../../src/applying
 import ../../src/requests { Case, Detail, Entry, Listed }
 import ../../src/supply
 import ./fit_panel { FitPanel }
-import ./labels { StatusBadge, status_label }
+import ./labels { HoursText, StatusBadge, status_label }
 import ./layout { Shell }
 import ./offer_form { OfferForm }
 import ./terms_cards { ConnectionCard, OfferCard }
@@ -143,7 +142,7 @@ view Facts(listed: Listed, address: Text?) {
     <dt>
       if listed.applicant is none { "Hours" } else { "Asked for" }
     </dt>
-    <dd>{hours_text(@asked.hours)}</dd>
+    <dd><HoursText hours={@asked.hours}/></dd>
     if listed.applicant is not none and address is some(applicants) {
       <dt>"Account"</dt><dd class="account-address">{applicants}</dd>
     }
@@ -154,18 +153,21 @@ view Facts(listed: Listed, address: Text?) {
 
 view HistoryEntry(entry: Entry, address: Text?) {
   <li>
-    <p>{what_happened(entry)}</p>
+    <p><WhatHappened entry={entry}/></p>
     if not entry.message.is_blank() { <q>{entry.message}</q> }
     if address is some(known) { <small class="muted account-address">{known}</small> }
     <small class="muted">{locale.date_time(entry.at)}</small>
   </li>
 }
 
-fn what_happened(entry: Entry) -> Text {
+view WhatHappened(entry: Entry) {
   match entry.deed {
     :applied => "{entry.by} applied"
     :changed => "{entry.by} changed the request"
-    :offered => "{entry.by} offered {hours_text(entry.status.held_hours())}"
+    :offered => {
+      "{entry.by} offered "
+      <HoursText hours={entry.status.held_hours()}/>
+    }
     :withdrew => "{entry.by} withdrew the offer"
     :accepted => "{entry.by} accepted"
     :recorded => "{entry.by} recorded this connection"

@@ -1,13 +1,13 @@
 // What has been offered or connected, and the buttons with which each person can answer or end it.
 import calls
 import widgets/dialog
-import ../../share/hours { hour_text, hours_text, whole_day }
+import ../../share/hours { hour_text, whole_day }
 import ../../share/status { Offer }
 import ../../src/connections
 import ../../src/offers
 import ../../src/requests { Case }
 import ./deadlines { TimeLeft, deadline_text }
-import ./labels { terms_text }
+import ./labels { HoursText, TermsText }
 import ./load_chart { HourLabels }
 import ./offer_draft
 import ./reason_button { ReasonButton }
@@ -82,7 +82,7 @@ view Terms(heading: Str, case: Case) {
   live left_out = case.application.hours.filter(hour => not @held.has(hour))
 
   <h2>{heading}</h2>
-  <p class="terms">{terms_text(case)}</p>
+  <p class="terms"><TermsText case={case}/></p>
   <div>
     <div class="day-strip" aria-hidden="true">
       for hour in whole_day {
@@ -96,6 +96,8 @@ view Terms(heading: Str, case: Case) {
     <HourLabels/>
   </div>
   if not @left_out.is_empty() {
-    <p class="alert warning">"Restricted hours. This doesn't include {hours_text(@left_out)}."</p>
+    <p class="alert warning">
+      <span>"Restricted hours. This doesn't include "<HoursText hours={@left_out}/>"."</span>
+    </p>
   }
 }
