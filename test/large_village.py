@@ -66,6 +66,17 @@ def can_offer(watts):
         return False
 
 
+def check_move(stretches):
+    """Asks about moving the busiest branch behind the farthest other pole, on a wire of one watt."""
+    branch = max(stretches[1:], key=lambda stretch: max(stretch["load"]))
+    feed = max((it for it in stretches if branch["id"] not in it["route"]), key=lambda it: len(it["route"]))
+    wiring = {"name": branch["name"], "fed_from": feed["id"], "wire_watts": 1}
+    began = time.monotonic()
+    overloads = call("poles/overloads_after", id=branch["id"], wiring=wiring)
+    print(f"Trying a move took {time.monotonic() - began:.3f} s.")
+    assert overloads == [{"pole_name": branch["name"], "limit": 1, "peak": max(branch["load"])}]
+
+
 def repeat_until_refused(most):
     """Returns how many saves worked. The server keeps each one's reply for a day."""
     for count in range(most):
@@ -91,6 +102,7 @@ try:
     stretches = call("supply/stretches")
     print(f"Charting it took {time.monotonic() - began:.3f} s.")
     assert {stretch["id"]: stretch["load"] for stretch in stretches} == loads
+    check_move(stretches)
 
     spare = OUTPUT - loads[0][18]
     assert [can_offer(watts) for watts in (spare + 1, spare, 1)] == [False, True, False]
