@@ -90,3 +90,8 @@ pub fn fitting_hours(path: [Stretch], watts: Int, hours: [Int]) -> List<Int> {
 pub fn bottleneck(path: [Stretch], hours: [Int]) -> Stretch? {
   path.min_by(stretch => stretch.least_spare(hours))
 }
+
+// Those of `hours` in which this one stretch can't carry `watts` more.
+pub fn Stretch.blocked_hours(self, watts: Int, hours: [Int]) -> List<Int> {
+  hours.filter(hour => watts > @spare(hour))
+}

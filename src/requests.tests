@@ -2,14 +2,17 @@
 import calls { Edit }
 import test_tabs { BrowserTab, css }
 import server/scenarios
-import ../share/hours { unbroken }
+import ../share/hours { between, unbroken }
 import ./account { joined }
 import ./connections
 import ./main { play }
 import ./offers
 import ./people { invited }
-import ./supply { bar, set_up_evening, style }
-import ./village { add_pole, apply, connect, mill, offer, ridge, school, seen, set_up_village }
+import ./supply { bar, hours_drawn, set_up_evening, style }
+import ./village {
+  add_pole, apply, connect, mill, offer, record_load, ridge, school, seen, set_output,
+  set_up_village,
+}
 
 with scenarios, test_tabs
 
@@ -20,7 +23,7 @@ test "a waiting request shows the hours that fit, and what's in the way of the r
     tab = sita.open_tab("/requests/{apply(sita, school, 2_000, [17, 18, 19])}")
     expect tab.texts(css(".verdict p")) == [
       "2 of 3 hours fit: 5 pm–6 pm, 7 pm–8 pm.",
-      "No room: 6 pm–7 pm. The tightest point is the wire to School.",
+      "The wire to School blocks 6 pm–7 pm.",
       "There's also room: 8 pm–5 pm.",
     ]
     expect tab.texts(css(".way .muted"))
@@ -34,7 +37,34 @@ test "a waiting request shows the hours that fit, and what's in the way of the r
     tab.click("Chart the turbine")
     expect bar(tab, 19) == "7 pm–8 pm: 3,000 W connected, 2,000 W held, 5,000 W spare. It fits."
     expect tab.count(css(".bar .fits")) == 2
-      and tab.count(css(".bar[data-hour='18'] .too-much")) == 1
+      and tab.count(css(".bar[data-hour='18'] .elsewhere")) == 1
+  })
+}
+
+test "a verdict names each stretch that blocks an hour, and a chart sets the others' hours apart" {
+  play(() => {
+    (operator, sita) = (set_up_village(), joined("sita"))
+    _ = record_load(operator, mill, 2_500, between(9, 13))
+    _ = record_load(operator, school, 2_800, between(18, 20))
+    tab = sita.open_tab("/requests/{apply(sita, mill, 3_500, between(8, 20))}")
+    expect tab.texts(css(".verdict p"))[1..3]
+      == ["The wire to Bazaar blocks 6 pm–8 pm.", "The wire to Mill blocks 9 am–1 pm."]
+    expect tab.is_visible("Load on the wire to Mill") and tab.is_visible("Blocked elsewhere")
+    expect hours_drawn(tab, "too-much") == between(9, 13)
+    expect hours_drawn(tab, "elsewhere") == between(18, 20)
+    expect bar(tab, 18) == "6 pm–7 pm: 0 W connected, 4,000 W spare. It's blocked elsewhere."
+
+    // Now several stretches block the same hours.
+    set_output(operator, 5_999)
+    tab.reload()
+    expect tab.texts(css(".verdict p"))[1..4] == [
+      "The turbine blocks 9 am–1 pm, 6 pm–8 pm.",
+      "The wire to Bazaar blocks 6 pm–8 pm.",
+      "The wire to Mill blocks 9 am–1 pm.",
+    ]
+    tab.click("Chart the turbine")
+    expect hours_drawn(tab, "too-much") == between(9, 13) + between(18, 20)
+    expect not tab.is_visible("Blocked elsewhere")
   })
 }
 

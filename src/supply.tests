@@ -1,6 +1,7 @@
 // Reads back the figures and the chart on the overview.
 import test_tabs { BrowserTab, css, open_tab }
 import server/scenarios { TestClient, anonymous, becomes_true, wait }
+import ../share/hours { whole_day }
 import ../share/stretches { turbine }
 import ./account { join_by_form, joined, signed_in }
 import ./main { play }
@@ -23,6 +24,11 @@ pub fn set_up_evening() -> (TestClient, TestClient) {
 
 pub fn bar(tab: BrowserTab, hour: Int) -> Text {
   tab.attribute(css(".bar[data-hour='{hour}']"), "aria-label") else ""
+}
+
+// The hours whose bars have a part of this class.
+pub fn hours_drawn(tab: BrowserTab, class: Str) -> List<Int> {
+  whole_day.filter(hour => tab.count(css(".bar[data-hour='{hour}'] .{class}")) > 0)
 }
 
 pub fn style(tab: BrowserTab, selector: Str) -> Text {

@@ -69,9 +69,12 @@ view Verdict(path: [Stretch], proposal: Proposal) {
       <Icon name={icons.clock_alert}/>
       <div>
         <p><strong><Headline proposal={proposal}/></strong></p>
-        if bottleneck(path, @refused) is some(stretch) {
+        for stretch in path {
+          blocked = stretch.blocked_hours(proposal.watts, proposal.hours)
+          if blocked.is_empty() { continue }
           <p>
-            "No room: "<HoursText hours={@refused}/>". The tightest point is {stretch.phrase()}."
+            if stretch.is_turbine() { "The turbine" } else { "The wire to {stretch.name}" }
+            " blocks "<HoursText hours={blocked}/>"."
           </p>
         }
         if not @others.is_empty() {

@@ -23,6 +23,7 @@ figcaption i { width: 0.8rem; height: 0.8rem; border-radius: 3px }
 .overloaded { background: var(--over) }
 .fits { background: var(--fits) }
 .too-much { background: var(--stripes) }
+.elsewhere { box-sizing: border-box; border: 1.5px dotted var(--muted-foreground); background: color-mix(in oklab, var(--muted-foreground) 15%, var(--background)) }
 
 @media (width < 40rem) {
   .hours span:nth-child(even) { visibility: hidden }

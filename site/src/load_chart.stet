@@ -12,6 +12,18 @@ pub fn Proposal.watts_at(self, hour: Int) -> Int {
   if @hours.has(hour) { @watts } else { 0 }
 }
 
+// How one of a proposal's hours fares on the stretch that's charted.
+table Fit   | class: Literal | sentence: Str {
+  fits      | "fits"         | "It fits."
+  too_much  | "too-much"     | "It doesn't fit."
+  elsewhere | "elsewhere"    | "It's blocked elsewhere."
+}
+
+fn Proposal.fit(self, stretch: Stretch, hour: Int) -> Fit {
+  if @fitting.has(hour) { return :fits }
+  if stretch.blocked_hours(@watts, [hour]).is_empty() { :elsewhere } else { :too_much }
+}
+
 pub view LoadChart(stretch: Stretch, proposal: Proposal = Proposal {}) {
   // Tab stops at this hour's bar, and the arrow keys go to the others.
   var current: Size = 0
@@ -85,7 +97,7 @@ view Bar(stretch: Stretch, proposal: Proposal, hour: Int, top: Int, ...div) {
     }
     if proposal.watts_at(hour) > 0 {
       <i
-        class={if proposal.fitting.has(hour) { "fits" } else { "too-much" }}
+        class={proposal.fit(stretch, hour).class}
         style.height="{percent(proposal.watts, top)}%"
       ></i>
     }
@@ -103,6 +115,9 @@ view Legend(stretch: Stretch, proposal: Proposal) {
       <span><i class="fits"></i>"New load fits"</span>
       <span><i class="too-much"></i>"Doesn't fit"</span>
     }
+    if proposal.hours.any(hour => proposal.fit(stretch, hour) is :elsewhere) {
+      <span><i class="elsewhere"></i>"Blocked elsewhere"</span>
+    }
   </figcaption>
 }
 
@@ -112,7 +127,7 @@ fn describe(stretch: Stretch, proposal: Proposal, hour: Int) -> Text {
   if offered > 0 { text.add(", {watts_text(offered)} held") }
   text.add(if spare < 0 { ", {watts_text(-spare)} over" } else { ", {watts_text(spare)} spare" })
   if proposal.watts_at(hour) > 0 {
-    text.add(if proposal.fitting.has(hour) { ". It fits." } else { ". It doesn't fit." })
+    text.add(". {proposal.fit(stretch, hour).sentence}")
   }
 
   text
