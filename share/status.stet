@@ -5,7 +5,14 @@ import ./hours { Hours }
 
 pub data Offer { hours: Hours, expires: Moment }
 
-pub type Ending = canceled | turned_down | declined | expired | disconnected
+pub type Ending =
+  | canceled
+  | turned_down
+  | declined
+  | expired
+  | disconnected
+  | dropped  // It was a change, and its connection was disconnected.
+
 pub type Status = waiting | offered(Offer) | connected(Hours) | closed(Ending)
 
 // The hours in which a request counts as load.
@@ -33,6 +40,7 @@ pub table Status.sentence(self) -> Str {
   :closed(:declined)     => "This offer was declined."
   :closed(:expired)      => "This offer has expired, and its power is free for others."
   :closed(:disconnected) => "This connection has ended."
+  :closed(:dropped)      => "This change was closed, since its connection has ended."
 }
 
 pub const disabled_sentence =

@@ -36,6 +36,8 @@ test "only staff can tell what a member's email address is" with scenarios {
       () => admin.post_call(Server.people.invite("Ann", "ann@example.com", :villager)),
       () => admin.post_call(Server.people.invite("Ann", "amy@example.com", :villager)),
     )
+
+    _ = bo.post_call(Server.applying.ask_for_change("missing", application(mill, 100, [6])))
   })
 }
 
@@ -101,6 +103,7 @@ fn id_in(reply: Reply) -> Text { json.decode<Text>(reply.body) }
 fn pry(outsider: TestClient, ids: [Text], guess: Application) {
   for id in ids {
     _ = outsider.post_call(Server.applying.change(id, Edit.of(guess, guess)))
+    _ = outsider.post_call(Server.applying.ask_for_change(id, guess))
     guessed = Seen.of(Case { id, application: guess, status: :waiting })
     _ = outsider.post_call(Server.offers.accept(guessed))
     _ = outsider.post_call(Server.offers.decline(guessed))
@@ -185,4 +188,9 @@ fn add_requests(operator: TestClient, villager: TestClient, name: Str) {
   operator.send(Server.connections.disconnect(seen(operator, recorded), "Gone, {name}"))
   noted = Application { ..asked, note: "Ask for {name}" }
   _ = villager.send(Server.applying.change(ids[4], Edit.of(asked, noted)))
+  for purpose in Purpose.all {
+    larger = Application { ..asked, purpose, watts: 200 }
+    change = villager.send(Server.applying.ask_for_change(ids[0], larger))
+    villager.send(Server.applying.cancel(change))
+  }
 }

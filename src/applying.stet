@@ -1,12 +1,15 @@
-// How a villager applies for power, and changes or cancels a request that's still waiting.
+// How a villager applies for power or for a change to their connection, and edits or cancels a
+// request that's still waiting.
 import calls { Edit, Seen }
 import server/backend { Tx, User }
 import server/private_rows { Private }
+import ../share/connection { Connection, same_terms_sentence }
 import ../share/hours { Hours, to_hours }
 import ../share/purpose { Purpose }
 import ../share/watts { Watts }
 import ./access
 import ./quotas
+import ./replacing
 import ./request { Particulars, Request }
 import ./state { State }
 
@@ -27,6 +30,33 @@ pub data Application {
 
 // Returns the new request's id. Hours that don't fit may be asked for, since waiting holds nothing.
 export mutation apply(user: User, edit db: State, edit tx: Tx, application: Application) -> Text {
+  send_in(user, edit db, edit tx, application, none)
+}
+
+// Asks for these terms in place of a connection's, and returns the new request's id.
+export mutation ask_for_change(
+  user: User,
+  edit db: State,
+  edit tx: Tx,
+  id: Text,
+  application: Application,
+) -> Text {
+  saved = access.own_request(db, user, id)
+  present = saved.connection(id) else fail calls.invalid(saved.status.sentence())
+  if not replacing.open_changes(db.requests, id).is_empty() {
+    fail calls.invalid("This connection already has a change that's waiting or offered.")
+  }
+
+  send_in(user, edit db, edit tx, application, present)
+}
+
+fn send_in(
+  user: User,
+  edit db: State,
+  edit tx: Tx,
+  application: Application,
+  replaces: Connection?,
+) -> Text {
   waiting = access.own_requests(db, user).count(((_, saved)) => saved.status is :waiting)
   if waiting >= quotas.max_waiting {
     fail calls.invalid("You have {waiting} requests waiting. Cancel one, or wait for an answer.")
@@ -38,7 +68,7 @@ export mutation apply(user: User, edit db: State, edit tx: Tx, application: Appl
   }
 
   id = tx.new_id()
-  db.add_request(edit tx, id, application.to_request(db, user.id, tx.now), :applied)
+  db.add_request(edit tx, id, application.to_request(db, user.id, tx.now, replaces), :applied)
   db.particulars.insert(id, Private(user.id, application.particulars()))
   id
 }
@@ -59,7 +89,7 @@ export mutation change(
     fail calls.invalid("This request has been changed too many times. Cancel it, and apply again.")
   }
 
-  edited = application.to_request(db, user.id, saved.made)
+  edited = application.to_request(db, user.id, saved.made, saved.replaces)
   db.save_request(edit tx, id, edited, :changed)
   db.particulars.put(id, Private(user.id, application.particulars()))
   Application { ..application, hours: edited.wanted }
@@ -75,17 +105,26 @@ pub fn check_is_waiting(saved: Request) {
   if saved.status is not :waiting { fail calls.invalid(saved.status.sentence()) }
 }
 
+// Refuses a change that, with these hours, would leave its connection as it is.
+pub fn check_differs(asked: Request, hours: [Int]) {
+  if asked.replaces is some(present) and present.has_terms(asked.pole, asked.watts, hours) {
+    fail calls.invalid(same_terms_sentence)
+  }
+}
+
 pub fn checked_hours(chosen: [Int]) -> Hours {
   to_hours(chosen) else fail calls.invalid("Choose at least one hour of the day.", field: "hours")
 }
 
-pub fn Application.to_request(self, db: State, take applicant_id: Text?, made: Moment) -> Request {
+pub fn Application.to_request(self, db: State, take applicant_id: Text?, made: Moment, take replaces: Connection?) -> Request {
   if not db.poles.has(@pole) {
     fail calls.invalid("That pole is no longer on the line. Choose another.", field: "pole")
   }
 
   wanted = checked_hours(@hours)
-  Request { applicant_id, pole: @pole, watts: @watts, wanted, status: :waiting, made }
+  asked = Request { applicant_id, pole: @pole, watts: @watts, wanted, status: :waiting, made, replaces }
+  check_differs(asked, wanted)
+  asked
 }
 
 pub fn Application.particulars(self) -> Particulars {

@@ -6,6 +6,7 @@ import ./access
 import ./applying { Application }
 import ./offers { Reason }
 import ./poles
+import ./replacing
 import ./requests { Case, case_of }
 import ./state { State }
 
@@ -15,7 +16,7 @@ export mutation record(_: Staff, edit db: State, edit tx: Tx, application: Appli
   id = tx.new_id()
   if db.requests.has(id) { panic("a new id isn't in use") }
 
-  var existing = application.to_request(db, none, tx.now)
+  var existing = application.to_request(db, none, tx.now, none)
   existing.status = :connected(existing.wanted)
   db.add_request(edit tx, id, existing, :recorded)
   poles.check_offers_still_fit(db)
@@ -34,5 +35,9 @@ export mutation disconnect(
   saved = access.visible_request(db, user, id)
   if saved.status is not :connected(_) { fail calls.invalid(saved.status.sentence()) }
   seen.check_unchanged(case_of(db, user, id, saved))
+  if replacing.open_changes(db.requests, id).first() is some((change_id, change)) {
+    db.close_request(edit tx, change_id, change, :dropped, reason)
+  }
+
   db.close_request(edit tx, id, saved, :disconnected, reason)
 }

@@ -3,7 +3,7 @@ import calls { Seen }
 import server/backend { Staff, Tx, User }
 import ../share/status { Offer, Status, disabled_sentence }
 import ./access
-import ./applying { check_is_waiting, checked_hours }
+import ./applying { check_differs, check_is_waiting, checked_hours }
 import ./offer_mail
 import ./request { Request }
 import ./requests { Case, case_of }
@@ -42,6 +42,7 @@ export mutation make(
     fail calls.invalid("Offer only hours that were asked for.", field: "hours")
   }
 
+  check_differs(saved, offer.hours)
   db.hold_power(edit tx, id, Request { ..saved, status: :offered(offer) }, :offered, message)
   offer_mail.add_offer(edit tx, id)
 }

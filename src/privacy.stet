@@ -13,6 +13,7 @@ import ./state { State }
 // Every mutation that a villager may call with a request's id. Add a case for each new one.
 pub type Attempt =
   | change(id: Text, change: Edit<Application>)
+  | ask_for_change(id: Text, application: Application)
   | cancel(id: Text)
   | accept(Seen<Case>)
   | decline(Seen<Case>)
@@ -26,7 +27,7 @@ fn outcome<T, E>(ask: fn() -> T fails E) -> Outcome<T, E> {
 
 fn Attempt.id(self) -> Text {
   match self {
-    :change(id, _) | :cancel(id) => id
+    :change(id, _) | :ask_for_change(id, _) | :cancel(id) => id
     :accept(seen) | :decline(seen) => seen.value.id
   }
 }
@@ -34,6 +35,7 @@ fn Attempt.id(self) -> Text {
 fn Attempt.make(self, user: User, edit db: State, edit tx: Tx) {
   match self {
     :change(id, change) => _ = applying.change(user, edit db, edit tx, id, change)
+    :ask_for_change(id, asked) => _ = applying.ask_for_change(user, edit db, edit tx, id, asked)
     :cancel(id) => applying.cancel(user, edit db, edit tx, id)
     :accept(seen) => offers.accept(user, edit db, edit tx, seen)
     :decline(seen) => offers.decline(user, edit db, edit tx, seen)

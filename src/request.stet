@@ -1,4 +1,5 @@
 // What's saved about a request for power.
+import ../share/connection { Connection }
 import ../share/hours { Hours }
 import ../share/purpose { Purpose }
 import ../share/status { Status }
@@ -11,6 +12,7 @@ pub type Phone = Text where it.char_count() <= 30, "Enter a phone number of up t
 pub type Message = Text where it.char_count() <= 500, "Keep this to 500 characters."
 
 // All that the sums and the rules need. A connection that an operator recorded has no applicant.
+// A change to a connection is a request too, and `replaces` is that connection.
 pub data Request {
   applicant_id: Text?,
   pole: Int,
@@ -18,6 +20,7 @@ pub data Request {
   wanted: Hours,
   status: Status,
   made: Moment,
+  replaces: Connection? = none,
 }
 
 // The rest of it, which only its applicant and the operators may read.
@@ -33,3 +36,14 @@ pub type Deed = applied | changed | offered | withdrew | accepted | recorded | c
 pub fn Request.owner(self) -> Text { @applicant_id else "" }
 
 pub fn Request.is_open(self) -> Bool { @status is not :closed(_) }
+
+// The connection that this asks to change, for as long as it's waiting or offered.
+pub fn Request.changing(self) -> Connection? {
+  if @status is :waiting | :offered(_) { @replaces } else { none }
+}
+
+// Its terms, if it's a live connection.
+pub fn Request.connection(self, id: Str) -> Connection? {
+  :connected(hours) = @status else return none
+  Connection { id, pole: @pole, watts: @watts, hours }
+}

@@ -12,6 +12,7 @@ import ./entries
 import ./line { Line, Pole }
 import ./loads
 import ./quotas
+import ./replacing
 import ./request { Deed, Event, Message, Particulars, Request }
 import ./roles { Role }
 import ./steps
@@ -39,6 +40,7 @@ pub type Requests = store.Table<Text, Request, store.InMemory, RequestIndexes>
 pub data RequestIndexes {
   applicant: store.Index<Text>,
   applied: store.Index<(Text, Int)>,  // by applicant and day
+  changing: store.Index<Text>,        // the open changes, by their connection
   expires: store.Due,
 }
 
@@ -49,6 +51,7 @@ pub RequestIndexes is store.Indexes<Text, Request> {
       @applied.add((applicant_id, quotas.day_of(saved.made)))
     }
 
+    if saved.changing() is some(present) { @changing.add(present.id) }
     if saved.status is :offered(offer) { @expires.add(offer.expires) }
   }
 }
@@ -141,6 +144,18 @@ pub State is saved_state.Stored {
     kept_fairness = tx.keeps_rule("nobody else ends a request or its offer", is_fair)
     proved require kept_fairness
 
+    differs =
+      requests.all_changes(before.requests, (_, was, new) => replacing.is_for_other_terms(was, new))
+    kept_differing = tx.keeps_rule("a change is for other terms than the present ones", differs)
+    proved require kept_differing
+
+    end_together = requests.all_changes(
+      before.requests,
+      (id, _, _) => replacing.ends_with_its_pair(before.requests, requests, id),
+    )
+    kept_pairs = tx.keeps_rule("a change and its connection move on together", end_together)
+    proved require kept_pairs
+
     has_room = requests.all_changes(before.requests, (_, was, new) => {
       added = new else return true
       if steps.is_recording(was, new) { return true }
@@ -213,6 +228,8 @@ pub State is saved_state.Stored {
     checks.guard_rule("an open request's pole is on the line", have_poles)
     offers_fit = do_offers_fit(before, after)
     checks.guard_rule("every open offer fits", offers_fit)
+    are_paired = are_paired_well(before.requests, after.requests)
+    checks.guard_rule("an open change is the only one for its holder's connection", are_paired)
 
     // Those checks let no invalid rows through, so a server starts with valid ones.
     proof valid.same_poles(before.poles, after.poles)
@@ -251,6 +268,18 @@ fn are_on_poles(before: State, after: State) -> Bool {
 
   have_poles and after.poles.all_changes(before.poles, (id, _, new) => {
     new is not none or not after.is_pole_in_use(id)
+  })
+}
+
+// This can be broken by saving a change, or by saving its connection.
+fn are_paired_well(before: Requests, after: Requests) -> Bool {
+  after.all_changes(before, (id, _, new) => {
+    replacing.is_paired_well(after, id)
+      and if new?.replaces is some(present) {
+        replacing.is_paired_well(after, present.id)
+      } else {
+        true
+      }
   })
 }
 

@@ -1,5 +1,6 @@
 // These tests break each rule on purpose. The mutations never do, so nothing else would notice if a
 // rule were weakened or removed.
+import ../share/connection { Connection }
 import ../share/status { Offer, Status }
 
 // The turbine gives 1,000 W. It feeds pole 1 by a wire of 600 W, and that feeds pole 2 by 800 W.
@@ -10,6 +11,8 @@ fn sample() -> State {
   village.requests.insert("waiting", request_by("sita", :waiting))
   village.requests.insert("offered", request_by("sita", offer_of([18])))
   village.requests.insert("large", Request { ..request_by("hari", :waiting), watts: 401 })
+  village.requests.insert("live", Request { ..request_by("gita", :connected([6])), watts: 50 })
+  village.requests.insert("change", change_by("gita", offer_of([6])))
   village.particulars.insert("waiting", particulars("Lights"))
   village.particulars.insert("offered", particulars("Lights"))
   village.history.insert(("waiting", "1"), event("sita"))
@@ -19,6 +22,12 @@ fn sample() -> State {
 // It asks for 200 W at pole 2, from 6 pm to 8 pm.
 fn request_by(take applicant_id: Text?, take status: Status) -> Request {
   Request { applicant_id, pole: 2, watts: 200, wanted: [18, 19], status, made: Moment.epoch() }
+}
+
+// It asks for 80 W from 6 am to 8 am, in place of a connection's 50 W from 6 am to 7 am.
+fn change_by(take applicant_id: Text?, take status: Status) -> Request {
+  replaces = Connection { id: "live", pole: 2, watts: 50, hours: [6] }
+  Request { ..request_by(applicant_id, status), watts: 80, wanted: [6, 7], replaces }
 }
 
 const deadline = Moment.epoch() + 24h
@@ -236,4 +245,54 @@ test "every open offer fits, whatever is done to the line" {
   })
 
   expect moved == rule
+}
+
+// Gita declines the change that she has open, and asks for this one.
+fn ask_instead(user_id: Str, change: Request) -> Text {
+  broken_rule(user_id, db => {
+    set_status(edit db, "change", :closed(:declined))
+    db.requests.put("new", change)
+  })
+}
+
+test "an open change is the only one for its holder's connection" {
+  (rule, gitas) = ("an open change is the only one", change_by("gita", :waiting))
+  expect ask_instead("gita", gitas) == ""
+  expect broken_rule("gita", db => db.requests.put("new", gitas)).contains(rule)
+  expect broken_rule("ram", db => set_status(edit db, "live", :closed(:disconnected)))
+    .contains(rule)
+  (id, watts) = each(("live", 51), ("waiting", 50), ("missing", 50))
+  replaces = Connection { id, pole: 2, watts, hours: [6] }
+  expect ask_instead("gita", Request { ..gitas, replaces }).contains(rule)
+
+  neighbors = broken_rule("ram", deadline, db => {
+    set_status(edit db, "change", :closed(:expired))
+    db.requests.put("new", Request { ..change_by("ram", :waiting), made: deadline })
+  })
+
+  expect neighbors.contains(rule)
+}
+
+test "a change is for other terms than the present ones, and stays with its connection" {
+  gitas = change_by("gita", :waiting)
+  expect ask_instead("gita", Request { ..gitas, watts: 50 }) == ""
+  expect ask_instead("gita", Request { ..gitas, watts: 50, wanted: [6] }).contains("other terms")
+  expect broken_rule("ram", db => db.requests.put("change", Request { ..gitas, replaces: none }))
+    .contains("only the applicant says")
+}
+
+test "a change is only dropped by an operator, as its connection is disconnected" {
+  (user_id, ending, rule) = each(
+    ("ram", Status.closed(:disconnected), ""),
+    ("gita", Status.closed(:disconnected), "nobody else ends a request or its offer"),
+    ("ram", Status.connected([6]), "a change and its connection move on together"),
+  )
+  dropped = broken_rule(user_id, db => {
+    set_status(edit db, "change", :closed(:dropped))
+    set_status(edit db, "live", ending)
+  })
+
+  expect dropped == rule
+  expect broken_rule("ram", db => set_status(edit db, "offered", :closed(:dropped)))
+    .contains("move on together")
 }

@@ -12,7 +12,9 @@ pub fn is_asked_by_applicant(was: Request?, new: Request?, actor: Actor) -> Bool
   before = was else return is_recording(was, new) or after.applicant_id == actor.id
   may_change =
     before.applicant_id == actor.id and before.status is :waiting and after.status is :waiting
-  after.applicant_id == before.applicant_id and (may_change or asks_the_same(before, after))
+  after.applicant_id == before.applicant_id
+    and after.replaces == before.replaces
+    and (may_change or asks_the_same(before, after))
 }
 
 // A request is only connected by its applicant, on the offer's terms and before its deadline. One
@@ -48,6 +50,7 @@ pub fn is_ended_fairly(was: Request?, new: Request?, actor: Actor) -> Bool {
     (:waiting, :closed(:canceled)) | (:offered(_), :closed(:declined)) => is_applicant
     (:waiting, :closed(:turned_down)) | (:offered(_), :waiting) => actor.is_operator
     (:connected(_), :closed(:disconnected)) => actor.is_operator
+    (:waiting | :offered(_), :closed(:dropped)) => actor.is_operator
     (:offered(offer), :closed(:expired)) => offer.expires <= actor.now
     (_, :waiting | :closed(_)) => before.status == after.status
     else => true
@@ -59,6 +62,7 @@ pub fn is_recording(was: Request?, new: Request?) -> Bool {
   was is none
     and new is some(added)
     and added.applicant_id is none
+    and added.replaces is none
     and added.status is :connected(_)
 }
 
@@ -85,7 +89,7 @@ pub proof fn only_these_steps_are_allowed(before: Request, after: Request, actor
   spec has_same_terms =
     before.pole == after.pole and before.watts == after.watts and before.wanted == after.wanted
   claim is_allowed
-    == (after.applicant_id == before.applicant_id and match (before.status, after.status) {
+    == (after.applicant_id == before.applicant_id and after.replaces == before.replaces and match (before.status, after.status) {
       (:waiting, :waiting) => has_same_terms or is_applicant
       (:waiting, :closed(:canceled)) => has_same_terms and is_applicant
       (:waiting, :closed(:turned_down)) => has_same_terms and actor.is_operator
@@ -98,6 +102,7 @@ pub proof fn only_these_steps_are_allowed(before: Request, after: Request, actor
       (:offered(_), :waiting) => has_same_terms and actor.is_operator
       (:offered(offer), :closed(:expired)) => has_same_terms and actor.now >= offer.expires
       (:connected(_), :closed(:disconnected)) => has_same_terms and actor.is_operator
+      (:waiting | :offered(_), :closed(:dropped)) => has_same_terms and actor.is_operator
       else => has_same_terms and before.status == after.status
     })
 }

@@ -6,7 +6,7 @@
 import calls { Edit, Seen }
 import server/scenarios { TestClient }
 import ../share/stretches { Stretch, turbine }
-import ./account { signed_in }
+import ./account { joined, signed_in }
 import ./applying { Application }
 import ./connections
 import ./offers
@@ -61,6 +61,11 @@ pub fn apply(villager: TestClient, pole: Int, watts: Int, hours: [Int]) -> Text 
   villager.send(Server.applying.apply(application(pole, watts, hours)))
 }
 
+// Returns the change's id.
+pub fn ask_for_change(villager: TestClient, id: Str, pole: Int, watts: Int, hours: [Int]) -> Text {
+  villager.send(Server.applying.ask_for_change(id, application(pole, watts, hours)))
+}
+
 pub fn look_up(client: TestClient, id: Str) -> Case {
   client.send(Server.requests.one(id)).listed.case
 }
@@ -79,6 +84,10 @@ pub fn accept(villager: TestClient, id: Str) {
   villager.send(Server.offers.accept(seen(villager, id)))
 }
 
+pub fn disconnect(operator: TestClient, id: Str, reason: Str = "Unpaid bills") {
+  operator.send(Server.connections.disconnect(seen(operator, id), reason))
+}
+
 // Takes a request all the way from applying to accepting, and returns its id.
 pub fn connect(
   operator: TestClient,
@@ -95,4 +104,11 @@ pub fn connect(
 
 pub fn record_load(operator: TestClient, pole: Int, watts: Int, hours: [Int]) -> Text {
   operator.send(Server.connections.record(application(pole, watts, hours, title: "Old houses")))
+}
+
+// Returns the operator, Sita, and the id of her huller, which is 3,000 W at Mill, 9 am–noon.
+pub fn set_up_huller() -> (TestClient, TestClient, Text) {
+  (operator, sita) = (set_up_village(), joined("sita"))
+  huller = connect(operator, sita, mill, 3_000, [9, 10, 11])
+  (operator, sita, huller)
 }
