@@ -20,6 +20,14 @@ pub data Stretch {
   offered: Hourly,
 }
 
+// Watts that pass through each stretch of a route, in some hours. The default is none anywhere.
+// Below, `present` is what a connection draws now, if the load that's being tried would replace it.
+pub data Draw { route: List<Int> = [], watts: Int = 0, hours: List<Int> = [] }
+
+pub fn Draw.on(self, id: Int, hour: Int) -> Int {
+  if @route.has(id) and @hours.has(hour) { @watts } else { 0 }
+}
+
 pub fn Stretch.is_turbine(self) -> Bool { @id == turbine }
 pub fn Stretch.fed_from(self) -> Int? { @route.get(1) }
 
@@ -31,8 +39,15 @@ pub fn Stretch.phrase(self) -> Text {
 // This is negative if a limit has been lowered below what's connected.
 pub fn Stretch.spare(self, hour: Int) -> Int { @limit - @load[hour] }
 
-pub fn Stretch.least_spare(self, hours: [Int]) -> Int {
-  hours.map(hour => @spare(hour)).min() else @limit
+// The most that a load could draw through it. What's drawn already can be kept, even in an
+// overload.
+pub fn Stretch.room(self, hour: Int, present: Draw) -> Int {
+  kept = present.on(@id, hour)
+  if kept > 0 { kept + max(0, @spare(hour)) } else { @spare(hour) }
+}
+
+pub fn Stretch.least_room(self, hours: [Int], present: Draw) -> Int {
+  hours.map(hour => @room(hour, present)).min() else @limit
 }
 
 // This is rounded down, so that only a full stretch shows 100, but an overloaded one shows more.
@@ -69,29 +84,35 @@ pub fn path_to(line: [Stretch], pole: Int) -> List<Stretch> {
 }
 
 // The most that a new load at the end of this path could draw in an hour.
-pub fn spare_along(path: [Stretch], hour: Int) -> Int {
-  max(0, path.map(stretch => stretch.spare(hour)).min() else 0)
+pub fn spare_along(path: [Stretch], hour: Int, present: Draw = Draw {}) -> Int {
+  max(0, path.map(stretch => stretch.room(hour, present)).min() else 0)
 }
 
-// Those of `hours` in which the whole path can carry `watts` more.
-pub fn fitting_hours(path: [Stretch], watts: Int, hours: [Int]) -> List<Int> {
-  require watts >= 1
+// Those of `hours` in which the whole path can carry a load of `watts`.
+pub fn fitting_hours(
+  path: [Stretch],
+  watts: Int,
+  hours: [Int],
+  present: Draw = Draw {},
+) -> List<Int> {
+  require watts >= 1 and present.watts >= 0
   claim every hour in 0..24 {
     result.has(hour)
-      == (hours.has(hour)
-        and not path.is_empty()
-        and every stretch in path { stretch.load[hour] + watts <= stretch.limit })
+      == (hours.has(hour) and not path.is_empty() and every stretch in path {
+        more = watts - present.on(stretch.id, hour)
+        more <= 0 or stretch.load[hour] + more <= stretch.limit
+      })
   }
 
-  hours.filter(hour => watts <= spare_along(path, hour))
+  hours.filter(hour => watts <= spare_along(path, hour, present: present))
 }
 
 // The stretch that has the least to spare in any of these hours.
-pub fn bottleneck(path: [Stretch], hours: [Int]) -> Stretch? {
-  path.min_by(stretch => stretch.least_spare(hours))
+pub fn bottleneck(path: [Stretch], hours: [Int], present: Draw = Draw {}) -> Stretch? {
+  path.min_by(stretch => stretch.least_room(hours, present))
 }
 
-// Those of `hours` in which this one stretch can't carry `watts` more.
-pub fn Stretch.blocked_hours(self, watts: Int, hours: [Int]) -> List<Int> {
-  hours.filter(hour => watts > @spare(hour))
+// Those of `hours` in which this one stretch can't carry a load of `watts`.
+pub fn Stretch.blocked_hours(self, watts: Int, hours: [Int], present: Draw) -> List<Int> {
+  hours.filter(hour => watts > @room(hour, present))
 }

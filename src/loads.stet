@@ -2,8 +2,9 @@
 part proofs/loads
 
 import calls
+import ../share/connection { Connection }
 import ../share/hours { hour_text, unbroken }
-import ../share/stretches { Hourly, Stretch, turbine }
+import ../share/stretches { Draw, Hourly, Stretch, turbine }
 import ../share/watts { Watts, watts_text }
 import ./line { Line }
 import ./request { Request }
@@ -15,12 +16,23 @@ pub spec fn promised(requests: Requests, line: Line, id: Int, hour: Int) -> Int 
   requests.entries().sum(entry => draw(entry.1, line, id, hour))
 }
 
+// The offer of a change adds only what's above its connection's draw, so that the two together
+// count as the larger.
 pub spec fn draw(request: Request, line: Line, id: Int, hour: Int) -> Int {
   is_drawing = line.route(request.pole).has(id) and request.status.held_hours().has(hour)
-  if is_drawing { request.watts } else { 0 }
+  if is_drawing {
+    max(0, request.watts - drawn(request.changing(), line, id, hour))
+  } else {
+    0
+  }
 }
 
-// The part of that which is in open offers.
+pub spec fn drawn(present: Connection?, line: Line, id: Int, hour: Int) -> Int {
+  terms = present else return 0
+  if line.route(terms.pole).has(id) and terms.hours.has(hour) { terms.watts } else { 0 }
+}
+
+// The part of the load that is in open offers.
 pub spec fn offered(requests: Requests, line: Line, id: Int, hour: Int) -> Int {
   requests.entries().sum(entry => {
     if entry.1.status is :offered(_) { draw(entry.1, line, id, hour) } else { 0 }
@@ -28,21 +40,32 @@ pub spec fn offered(requests: Requests, line: Line, id: Int, hour: Int) -> Int {
 }
 
 // A request with its route worked out, since that's needed for every stretch.
-data Load { route: List<Int>, watts: Watts, hours: List<Int>, is_offer: Bool }
+data Load { route: List<Int>, watts: Watts, hours: List<Int>, present: Draw, is_offer: Bool }
 
 spec fn Load.on(self, id: Int, hour: Int) -> Int {
-  if @route.has(id) and @hours.has(hour) { @watts } else { 0 }
+  if @route.has(id) and @hours.has(hour) { max(0, @watts - @present.on(id, hour)) } else { 0 }
 }
 
-fn Load.add_to(self, edit totals: List<Int>) {
+fn Load.add_to(self, edit totals: List<Int>, id: Int) {
   claim totals.size == old totals.size
   claim every hour in 0..totals.size {
-    totals[hour] == (old totals)[hour] + if @hours.has(hour) { @watts } else { 0 }
+    totals[hour]
+      == (old totals)[hour]
+        + if @hours.has(hour) { max(0, @watts - @present.on(id, hour)) } else { 0 }
   }
 
   for hour in 0..totals.size {
-    if @hours.has(hour) { totals[hour] += @watts }
+    if @hours.has(hour) { totals[hour] += max(0, @watts - @present.on(id, hour)) }
   }
+}
+
+fn draw_of(present: Connection?, line: Line) -> Draw {
+  claim every id: Int {
+    every hour: Int { result.on(id, hour) == drawn(present, line, id, hour) }
+  }
+
+  terms = present else return Draw {}
+  Draw { route: line.route(terms.pole), watts: terms.watts, hours: terms.hours }
 }
 
 fn loads_of(requests: Requests, line: Line) -> List<Load> {
@@ -63,6 +86,7 @@ fn loads_of(requests: Requests, line: Line) -> List<Load> {
     route: line.route(entry.1.pole),
     watts: entry.1.watts,
     hours: entry.1.status.held_hours(),
+    present: draw_of(entry.1.changing(), line),
     is_offer: entry.1.status is :offered(_),
   })
 }
@@ -72,7 +96,7 @@ fn hourly(loads: [Load], id: Int) -> Hourly {
 
   var totals = List.filled(24, 0)
   for load in loads {
-    if load.route.has(id) { load.add_to(edit totals) }
+    if load.route.has(id) { load.add_to(edit totals, id) }
   }
 
   totals
@@ -103,32 +127,57 @@ pub fn measure(requests: Requests, line: Line, ids: [Int]) -> List<Stretch> {
   })
 }
 
-// Whether there's a way to this pole on which every stretch has `watts` to spare in these hours.
-pub spec fn has_room(requests: Requests, line: Line, pole: Int, watts: Int, hours: [Int]) -> Bool {
+// Whether there's a way to this pole on which every stretch has `watts` to spare in these hours,
+// less whatever the connection that would be replaced draws there.
+pub spec fn has_room(
+  requests: Requests,
+  line: Line,
+  pole: Int,
+  watts: Int,
+  hours: [Int],
+  present: Connection?,
+) -> Bool {
   opaque
 
   not line.route(pole).is_empty() and every id in line.route(pole) {
-    every hour in hours { promised(requests, line, id, hour) + watts <= line.limit(id) }
+    every hour in hours {
+      more = watts - drawn(present, line, id, hour)
+      more <= 0 or promised(requests, line, id, hour) + more <= line.limit(id)
+    }
   }
 }
 
-// Whether every stretch on the way to a saved request is within its limit, in each hour that it
-// holds.
+// Whether every stretch on the way to a saved request is within its limit, in each hour in which
+// that request adds to its load.
+pub spec fn carries(requests: Requests, line: Line, saved: Request) -> Bool {
+  opaque
+
+  not line.route(saved.pole).is_empty() and every id in line.route(saved.pole) {
+    every hour in saved.status.held_hours() {
+      draw(saved, line, id, hour) == 0 or promised(requests, line, id, hour) <= line.limit(id)
+    }
+  }
+}
+
 pub fn is_carried(requests: Requests, line: Line, saved: Request) -> Bool {
-  claim result == has_room(requests, line, saved.pole, 0, saved.status.held_hours())
+  claim result == carries(requests, line, saved)
 
   (path, hours) = (measure(requests, line, line.route(saved.pole)), saved.status.held_hours())
-  not path.is_empty()
-    and path.all(stretch => hours.all(hour => stretch.load[hour] <= stretch.limit))
+  present = draw_of(saved.changing(), line)
+  not path.is_empty() and path.all(stretch => hours.all(hour => {
+    saved.watts <= present.on(stretch.id, hour) or stretch.load[hour] <= stretch.limit
+  }))
 }
 
 // Whether every open offer could be accepted: each stretch on its way is within its limit, in each
-// of its hours.
+// hour in which the offer adds to its load.
 pub spec fn offers_fit(requests: Requests, line: Line) -> Bool {
   every key: Text {
     if requests.row(key) is some(saved) and saved.status is :offered(offer) {
       every id in line.route(saved.pole) {
-        every hour in offer.hours { promised(requests, line, id, hour) <= line.limit(id) }
+        every hour in offer.hours {
+          draw(saved, line, id, hour) == 0 or promised(requests, line, id, hour) <= line.limit(id)
+        }
       }
     }
   }
@@ -150,6 +199,14 @@ pub fn overloaded_offer(requests: Requests, line: Line) -> (Stretch, Int)? {
 
   proof no_offer_is_missed(requests, line)
   none
+}
+
+// Whether an open offer adds to a stretch's load in this hour.
+pub fn counts_on(saved: Request, line: Line, id: Int, hour: Int) -> Bool {
+  saved.status is :offered(offer)
+    and offer.hours.has(hour)
+    and line.route(saved.pole).has(id)
+    and saved.watts > draw_of(saved.changing(), line).on(id, hour)
 }
 
 // The watts by which a stretch is overloaded.
@@ -206,8 +263,9 @@ fn is_worse(was: Stretch, now: Stretch) -> Bool {
 // Saves a request that's to count as load, if there's room for it.
 pub fn hold(edit requests: Requests, line: Line, id: Str, holder: Request) {
   spec hours = holder.status.held_hours()
-  claim succeeds == has_room(old requests, line, holder.pole, holder.watts, hours)
-  claim if succeeds { has_room(requests, line, holder.pole, 0, hours) }
+  claim succeeds
+    == has_room(old requests, line, holder.pole, holder.watts, hours, holder.changing())
+  claim if succeeds { carries(requests, line, holder) }
   claim if succeeds {
     requests.differs_only_at(old requests, id) and identical(requests.row(id), some(holder))
   }
@@ -223,7 +281,14 @@ pub fn hold(edit requests: Requests, line: Line, id: Str, holder: Request) {
   }
 
   spec before = requests
-  check_room(requests, line, holder.pole, holder.watts, holder.status.held_hours())
+  check_room(
+    requests,
+    line,
+    holder.pole,
+    holder.watts,
+    holder.status.held_hours(),
+    holder.changing(),
+  )
   requests.put(id, holder)
 
   // Only the new load's own stretches and hours go up, and those have just been checked.
@@ -236,21 +301,30 @@ pub fn hold(edit requests: Requests, line: Line, id: Str, holder: Request) {
 }
 
 // Refuses a new load that would be too much for any stretch on its way, and says where and when.
-fn check_room(requests: Requests, line: Line, pole: Int, watts: Watts, hours: [Int]) {
-  claim succeeds == has_room(requests, line, pole, watts, hours)
+fn check_room(
+  requests: Requests,
+  line: Line,
+  pole: Int,
+  watts: Watts,
+  hours: [Int],
+  replaced: Connection?,
+) {
+  claim succeeds == has_room(requests, line, pole, watts, hours, replaced)
 
   path = measure(requests, line, line.route(pole))
   if path.is_empty() { fail calls.invalid("That pole is no longer on the line.") }
+  present = draw_of(replaced, line)
   for stretch in path {
-    if hours.first_where(hour => stretch.spare(hour) < watts) is some(hour) {
-      fail no_room(stretch, hour, watts)
+    if hours.first_where(hour => stretch.room(hour, present) < watts) is some(hour) {
+      fail no_room(stretch, hour, watts, present)
     }
   }
 }
 
-fn no_room(stretch: Stretch, hour: Int, watts: Int) -> calls.CallError {
-  spare = watts_text(max(0, stretch.spare(hour)))
+fn no_room(stretch: Stretch, hour: Int, watts: Int, present: Draw) -> calls.CallError {
+  (spare, kept) = (watts_text(max(0, stretch.spare(hour))), present.on(stretch.id, hour))
+  needed = if kept > 0 { "{watts_text(watts - kept)} more" } else { watts_text(watts) }
   calls.invalid(
-    "That would overload {stretch.phrase()}. It has {spare} to spare at {unbroken(hour_text(hour))}, and this needs {watts_text(watts)}."
+    "That would overload {stretch.phrase()}. It has {spare} to spare at {unbroken(hour_text(hour))}, and this needs {needed}."
   )
 }

@@ -80,5 +80,5 @@ test "the hours that the page shows as fitting are just those that the server ha
   (whole, pole) = (db.line(), new.pole % 5 + 1)
   path = path_to(measure(db.requests, whole, whole.in_order()), pole)
   is_shown = fitting_hours(path, new.watts(), whole_day).has(new.from)
-  expect is_shown != (check_room(db.requests, whole, pole, new.watts(), [new.from]) fails _)
+  expect is_shown != (check_room(db.requests, whole, pole, new.watts(), [new.from], none) fails _)
 }

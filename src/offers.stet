@@ -80,7 +80,7 @@ export mutation accept(user: User, edit db: State, edit tx: Tx, seen: Seen<Case>
   saved = access.own_request(db, user, id)
   offer = open_offer(saved, tx.now)
   seen.check_unchanged(case_of(db, user, id, saved))
-  db.save_request(edit tx, id, Request { ..saved, status: :connected(offer.hours) }, :accepted)
+  db.connect(edit tx, id, saved, offer)
 }
 
 export mutation decline(user: User, edit db: State, edit tx: Tx, seen: Seen<Case>) {

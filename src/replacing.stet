@@ -29,10 +29,20 @@ pub fn is_for_other_terms(was: Request?, new: Request?) -> Bool {
   was?.status is some(:offered(_)) or not present.has_terms(after.pole, after.watts, after.wanted)
 }
 
-// A change is only dropped as its connection is disconnected.
-pub fn ends_with_its_pair(before: Requests, after: Requests, id: Str) -> Bool {
+// A connection is replaced just when its change is accepted. A change is only dropped as its
+// connection is disconnected.
+pub fn moves_with_its_pair(before: Requests, after: Requests, id: Str) -> Bool {
   (some(was), some(new)) = (before.get(id), after.get(id)) else return true
   match (was.status, new.status) {
+    (:connected(_), :closed(:replaced(by))) => before.get(by) is some(change)
+      and change.status is :offered(_)
+      and change.replaces == was.connection(id)
+      and after.get(by)?.status is some(:connected(_))
+    (:offered(_), :connected(_)) => {
+      present = was.replaces else return true
+      before.get(present.id)?.status is some(:connected(_))
+        and after.get(present.id)?.status == :closed(:replaced(id))
+    }
     (:waiting | :offered(_), :closed(:dropped)) => was.replaces is some(present)
       and before.get(present.id)?.status is some(:connected(_))
       and after.get(present.id)?.status is some(:closed(:disconnected))

@@ -36,7 +36,22 @@ pub fn State.hold_power(
 
   // These carry what `hold` claims over to the rule in `State.rules`.
   prove identical(@line(), whole)
-  prove loads.has_room(@requests, @line(), holder.pole, 0, holder.status.held_hours())
+  prove loads.carries(@requests, @line(), holder)
+}
+
+// Connects an offer that has been accepted. If it's a change, its connection is closed in the same
+// step, so the old and the new are never both connected.
+pub fn State.connect(edit self, edit tx: Tx, id: Str, saved: Request, offer: Offer) {
+  if saved.replaces is some(present) {
+    was = @requests.get(present.id) else panic("a request is never removed")
+    if was.connection(present.id) != present or was.applicant_id != saved.applicant_id {
+      panic("an open change has the terms of its holder's connection")
+    }
+
+    @close_request(edit tx, present.id, was, :replaced(id))
+  }
+
+  @save_request(edit tx, id, Request { ..saved, status: :connected(offer.hours) }, :accepted)
 }
 
 pub fn State.close_request(

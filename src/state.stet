@@ -6,7 +6,7 @@ import server/members
 import server/private_rows { Private }
 import server/saved_state { Tx }
 import server/store
-import ../share/status { Ending }
+import ../share/status { Ending, Offer }
 import ../share/watts { Output }
 import ./entries
 import ./line { Line, Pole }
@@ -149,11 +149,11 @@ pub State is saved_state.Stored {
     kept_differing = tx.keeps_rule("a change is for other terms than the present ones", differs)
     proved require kept_differing
 
-    end_together = requests.all_changes(
+    move_together = requests.all_changes(
       before.requests,
-      (id, _, _) => replacing.ends_with_its_pair(before.requests, requests, id),
+      (id, _, _) => replacing.moves_with_its_pair(before.requests, requests, id),
     )
-    kept_pairs = tx.keeps_rule("a change and its connection move on together", end_together)
+    kept_pairs = tx.keeps_rule("a change and its connection move on together", move_together)
     proved require kept_pairs
 
     has_room = requests.all_changes(before.requests, (_, was, new) => {

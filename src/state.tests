@@ -1,7 +1,7 @@
 // These tests break each rule on purpose. The mutations never do, so nothing else would notice if a
 // rule were weakened or removed.
 import ../share/connection { Connection }
-import ../share/status { Offer, Status }
+import ../share/status { Status }
 
 // The turbine gives 1,000 W. It feeds pole 1 by a wire of 600 W, and that feeds pole 2 by 800 W.
 fn sample() -> State {
@@ -287,12 +287,24 @@ test "a change is only dropped by an operator, as its connection is disconnected
     ("gita", Status.closed(:disconnected), "nobody else ends a request or its offer"),
     ("ram", Status.connected([6]), "a change and its connection move on together"),
   )
-  dropped = broken_rule(user_id, db => {
-    set_status(edit db, "change", :closed(:dropped))
-    set_status(edit db, "live", ending)
-  })
-
-  expect dropped == rule
+  expect settle(user_id, ending, :closed(:dropped)) == rule
   expect broken_rule("ram", db => set_status(edit db, "offered", :closed(:dropped)))
     .contains("move on together")
+}
+
+test "a connection is replaced just when its holder accepts its change" {
+  (rule, replaced) = ("move on together", Status.closed(:replaced("change")))
+  expect settle("gita", replaced, :connected([6])) == ""
+  expect settle(each("sita", "ram"), replaced, :connected([6])).contains("applicant accepts")
+  expect settle("gita", replaced, :connected([6, 7])).contains("applicant accepts")
+  expect settle("gita", :connected([6]), :connected([6])).contains(rule)
+  expect settle("gita", replaced, :closed(:declined)).contains(rule)
+  expect settle("gita", :closed(:replaced("offered")), :connected([6])).contains(rule)
+}
+
+fn settle(user_id: Str, connection: Status, change: Status) -> Text {
+  broken_rule(user_id, db => {
+    set_status(edit db, "live", connection)
+    set_status(edit db, "change", change)
+  })
 }

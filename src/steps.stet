@@ -51,6 +51,7 @@ pub fn is_ended_fairly(was: Request?, new: Request?, actor: Actor) -> Bool {
     (:waiting, :closed(:turned_down)) | (:offered(_), :waiting) => actor.is_operator
     (:connected(_), :closed(:disconnected)) => actor.is_operator
     (:waiting | :offered(_), :closed(:dropped)) => actor.is_operator
+    (:connected(_), :closed(:replaced(_))) => is_applicant
     (:offered(offer), :closed(:expired)) => offer.expires <= actor.now
     (_, :waiting | :closed(_)) => before.status == after.status
     else => true
@@ -102,6 +103,7 @@ pub proof fn only_these_steps_are_allowed(before: Request, after: Request, actor
       (:offered(_), :waiting) => has_same_terms and actor.is_operator
       (:offered(offer), :closed(:expired)) => has_same_terms and actor.now >= offer.expires
       (:connected(_), :closed(:disconnected)) => has_same_terms and actor.is_operator
+      (:connected(_), :closed(:replaced(_))) => has_same_terms and is_applicant
       (:waiting | :offered(_), :closed(:dropped)) => has_same_terms and actor.is_operator
       else => has_same_terms and before.status == after.status
     })

@@ -79,15 +79,15 @@ pub spec fn only_records(before: Requests, after: Requests) -> Bool {
 }
 
 // Whoever has just accepted an offer has a way to the turbine, and no stretch on it is overloaded
-// in their hours.
+// in their hours. For a change, that's wherever it draws more than the old terms did.
 pub spec fn accepted_offers_fit(before: State, after: State) -> Bool {
   every id: Text {
-    if before.requests.row(id)?.status is some(:offered(_))
-        and after.requests.row(id) is some(saved)
-        and saved.status is :connected(hours) {
+    if before.requests.row(id) is some(accepted)
+        and accepted.status is :offered(_)
+        and after.requests.row(id)?.status is some(:connected(_)) {
       every line: Line {
         if has_poles(line, after.poles) and line.output == after.output {
-          loads.has_room(after.requests, line, saved.pole, 0, hours)
+          loads.carries(after.requests, line, accepted)
         }
       }
     }

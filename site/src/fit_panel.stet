@@ -1,7 +1,7 @@
 // Shows which hours of a new load fit, and what's in the way of the rest.
 import icons { Icon }
 import ../../share/hours { hour_text, whole_day }
-import ../../share/stretches { Stretch, bottleneck, fitting_hours }
+import ../../share/stretches { Draw, Stretch, bottleneck, fitting_hours }
 import ../../share/watts { watts_text }
 import ./labels { HoursText }
 import ./load_chart { LoadChart, Proposal }
@@ -14,7 +14,7 @@ pub view FitPanel(path: [Stretch], watts: Int, hours: [Int]) {
   var chosen_id: Int? = none
   var shows_all = false
   live proposal = propose(path, watts, hours)
-  live tightest = path.sorted_by(stretch => stretch.least_spare(hours)).map(stretch => stretch.id)
+  live tightest = path.sorted_by(stretch => stretch.least_room(hours, Draw {})).map(stretch => stretch.id)
   live rows = path.filter(stretch => @shows_all or (@tightest.find(stretch.id) else 0) < usual_rows)
 
   shown =
@@ -70,7 +70,7 @@ view Verdict(path: [Stretch], proposal: Proposal) {
       <div>
         <p><strong><Headline proposal={proposal}/></strong></p>
         for stretch in path {
-          blocked = stretch.blocked_hours(proposal.watts, proposal.hours)
+          blocked = stretch.blocked_hours(proposal.watts, proposal.hours, Draw {})
           if blocked.is_empty() { continue }
           <p>
             if stretch.is_turbine() { "The turbine" } else { "The wire to {stretch.name}" }
@@ -99,7 +99,7 @@ view Headline(proposal: Proposal) {
 
 // Marks the hours in which this one stretch could or couldn't carry the load.
 view Strip(stretch: Stretch, proposal: Proposal) {
-  live least = stretch.least_spare(if proposal.watts > 0 { proposal.hours } else { whole_day })
+  live least = stretch.least_room(if proposal.watts > 0 { proposal.hours } else { whole_day }, Draw {})
 
   <span class="label">
     <strong>

@@ -26,6 +26,7 @@ pub table status_label(status: Status) -> Str {
   :closed(:declined)     => "Declined"
   :closed(:expired)      => "Expired"
   :closed(:disconnected) => "Disconnected"
+  :closed(:replaced(_)) => "Replaced"
   :closed(:dropped)      => "Closed"
 }
 

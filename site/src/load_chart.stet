@@ -1,7 +1,7 @@
 // A stretch's load in each hour of the day, against its limit.
 import widgets/list_keys
 import ../../share/hours { clock_text, hour_text, whole_day }
-import ../../share/stretches { Stretch }
+import ../../share/stretches { Draw, Stretch }
 import ../../share/watts { watts_text }
 
 // A load that isn't promised yet, to draw on top. `fitting` has those of its hours that the whole
@@ -21,7 +21,7 @@ table Fit   | class: Literal | sentence: Str {
 
 fn Proposal.fit(self, stretch: Stretch, hour: Int) -> Fit {
   if @fitting.has(hour) { return :fits }
-  if stretch.blocked_hours(@watts, [hour]).is_empty() { :elsewhere } else { :too_much }
+  if stretch.blocked_hours(@watts, [hour], Draw {}).is_empty() { :elsewhere } else { :too_much }
 }
 
 pub view LoadChart(stretch: Stretch, proposal: Proposal = Proposal {}) {

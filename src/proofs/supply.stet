@@ -40,14 +40,14 @@ pub fn fitting_hours_have_room(
   prove path.is_empty() == line.route(pole).is_empty()
   prove every hour in 0..24 {
     fitting.has(hour)
-      == (hours.has(hour) and loads.has_room(db.requests, line, pole, watts, [hour]))
+      == (hours.has(hour) and loads.has_room(db.requests, line, pole, watts, [hour], none))
   } by {
     prove (every stretch in path { stretch.load[hour] + watts <= stretch.limit })
       == every id in line.route(pole) {
         loads.promised(db.requests, line, id, hour) + watts <= line.limit(id)
       }
 
-    prove loads.has_room(db.requests, line, pole, watts, [hour])
+    prove loads.has_room(db.requests, line, pole, watts, [hour], none)
       == (not line.route(pole).is_empty() and every id in line.route(pole) {
         loads.promised(db.requests, line, id, hour) + watts <= line.limit(id)
       })
@@ -56,7 +56,7 @@ pub fn fitting_hours_have_room(
   proof_only(
     every hour in 0..24 {
       fitting.has(hour)
-        == (hours.has(hour) and loads.has_room(db.requests, line, pole, watts, [hour]))
+        == (hours.has(hour) and loads.has_room(db.requests, line, pole, watts, [hour], none))
     }
   )
 }
