@@ -9,4 +9,9 @@ pub fn Connection.has_terms(self, pole: Int, watts: Int, hours: [Int]) -> Bool {
   pole == @pole and watts == @watts and hours == @hours
 }
 
+// An offer's hours replace all of the old ones.
+pub fn Connection.lost_hours(self, offered: [Int]) -> List<Int> {
+  @hours.filter(hour => not offered.has(hour))
+}
+
 pub const same_terms_sentence = "Those are the connection's present terms, so nothing would change."

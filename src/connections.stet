@@ -4,6 +4,7 @@ import server/backend { Staff, Tx, User }
 import server/private_rows { Private }
 import ./access
 import ./applying { Application }
+import ./offer_mail
 import ./offers { Reason }
 import ./poles
 import ./replacing
@@ -37,6 +38,7 @@ export mutation disconnect(
   seen.check_unchanged(case_of(db, user, id, saved))
   if replacing.open_changes(db.requests, id).first() is some((change_id, change)) {
     db.close_request(edit tx, change_id, change, :dropped, reason)
+    if change.status is :offered(_) { offer_mail.add_disconnection(edit tx, change_id, reason) }
   }
 
   db.close_request(edit tx, id, saved, :disconnected, reason)

@@ -1,5 +1,5 @@
 // Tells an applicant of their offer by email, since it may expire before they next look. They're
-// also told if it's withdrawn, since they may be counting on it.
+// also told if it's withdrawn or its connection is disconnected, since they may be counting on it.
 import error
 import json { Json }
 import smtp
@@ -7,6 +7,7 @@ import tzdata
 import server/jobs
 import server/mail
 import server/saved_state { Tx }
+import ../share/connection { Connection }
 import ../share/hours { hours_text }
 import ../share/status { Offer }
 import ../share/watts { watts_text }
@@ -15,7 +16,8 @@ import ./request { Request }
 import ./state { database }
 
 // It's about a withdrawal if it has the reason for one, and otherwise about the open offer.
-data News { request_id: Text, withdrawal_reason: Text? = none }
+// `is_disconnection` says that the offer was of a change, and ended with its connection.
+data News { request_id: Text, withdrawal_reason: Text? = none, is_disconnection: Bool = false }
 
 News is Json { is_saved = true }
 
@@ -41,6 +43,10 @@ pub fn add_withdrawal(edit tx: Tx, request_id: Str, reason: Str) {
   add(edit tx, News { request_id, withdrawal_reason: reason })
 }
 
+pub fn add_disconnection(edit tx: Tx, request_id: Str, reason: Str) {
+  add(edit tx, News { request_id, withdrawal_reason: reason, is_disconnection: true })
+}
+
 // A request owns its jobs, so that its newest news can replace any that hasn't been sent.
 fn add(edit tx: Tx, news: News) {
   OfferMails {}.remove_for(edit tx, news.request_id)
@@ -64,6 +70,8 @@ fn send(mailer: Mailer, site_url: Href, news: News) {
   saved = database.state().requests.get(news.request_id) else return
   link: Href = "{site_url}/requests/{news.request_id}"
   (subject, text) = match (news.withdrawal_reason, saved.status) {
+    (some(reason), _) if news.is_disconnection =>
+      ("Your connection and its offer have ended", disconnection_letter(reason, link))
     (some(reason), _) => ("Your offer of power was withdrawn", withdrawal_letter(reason, link))
     (none, :offered(offer)) => ("You have an offer of power", offer_letter(saved, offer, link))
     else => return
@@ -86,12 +94,28 @@ fn send(mailer: Mailer, site_url: Href, news: News) {
 
 fn offer_letter(saved: Request, offer: Offer, link: Href) -> Text {
   nepal = tzdata.load("Asia/Kathmandu") else panic("that zone is built in")
+  terms = if saved.replaces is some(present) {
+    change_terms(present, saved, offer)
+  } else {
+    "{watts_text(saved.watts)}, {hours_text(offer.hours)}."
+  }
+
   """
-    The cooperative can offer you {watts_text(saved.watts)}, {hours_text(offer.hours)}.
+    The cooperative can offer you {terms}
 
     It's held for you until {nepal.format("%F at %H:%M", offer.expires)}, Nepal time. To accept or decline it, open:
     {link}
 
+    """
+}
+
+fn change_terms(present: Connection, saved: Request, offer: Offer) -> Text {
+  (line, lost) = (database.state().line(), present.lost_hours(offer.hours))
+  loss = if lost.is_empty() { "" } else { " If you accept, you'd lose {hours_text(lost)}." }
+  """
+    {watts_text(saved.watts)} at {line.name(saved.pole)}, {hours_text(offer.hours)}.
+
+    That would replace your {watts_text(present.watts)} at {line.name(present.pole)}, {hours_text(present.hours)}.{loss}
     """
 }
 
@@ -103,6 +127,18 @@ fn withdrawal_letter(reason: Str, link: Href) -> Text {
     The operator's reason: {reason}
 
     To see where your request stands, open:
+    {link}
+
+    """
+}
+
+fn disconnection_letter(reason: Str, link: Href) -> Text {
+  """
+    The cooperative has ended your connection, so the power that it offered in its place is no longer held for you.
+
+    The operator's reason: {reason}
+
+    To see the change that was closed, open:
     {link}
 
     """

@@ -1,12 +1,15 @@
 import server/scenarios {
   Checkpoint, becomes_true, checkpoint, kill, last_as_reply, set_peer, start, wait,
 }
-import ../share/hours { whole_day }
+import ../share/hours { between, whole_day }
 import ./account { joined }
 import ./main { play }
 import ./offers
 import ./people { invited }
-import ./village { apply, look_up, mill, offer, seen, set_up_village, withdraw }
+import ./village {
+  accept, apply, ask_for_change, disconnect, look_up, mill, offer, school, seen, set_up_huller,
+  set_up_village, stretch, withdraw,
+}
 
 test "an applicant is mailed their offer, with its deadline in Nepal's time" with scenarios {
   play(() => {
@@ -168,5 +171,46 @@ test "after any outage, each request's newest offer or withdrawal is mailed once
         }
       }
     }
+  })
+}
+
+// ## Changes
+
+test "the offer of a change is mailed with both sets of terms, and any hours that would be lost"
+    with scenarios {
+  play(() => {
+    (operator, sita, huller) = set_up_huller()
+    id = ask_for_change(sita, huller, school, 2_500, between(9, 17))
+    wait(1m)
+    since = checkpoint()
+    (from, offered, loss) = each(
+      (14, "2 pm–4 pm", " If you accept, you'd lose 9 am–noon."),
+      (10, "10 am–4 pm", " If you accept, you'd lose 9 am–10 am."),
+      (9, "9 am–4 pm", ""),
+    )
+    offer(operator, id, between(from, 16))
+    wait(1h)
+    [only] = mails_to("sita", since) else panic("one mail is sent")
+    expect only.contains("offer you 2,500 W at School, {offered}.")
+    expect only.lines().has("That would replace your 3,000 W at Mill, 9 am–noon.{loss}")
+  })
+}
+
+test "disconnecting ends the offer of a change, and its holder is mailed why" with scenarios {
+  play(() => {
+    (operator, sita, huller) = set_up_huller()
+    id = ask_for_change(sita, huller, mill, 4_000, between(9, 13))
+    is_offered = each(true, false)
+    if is_offered { offer(operator, id, between(9, 13)) }
+    wait(1m)
+    since = checkpoint()
+    disconnect(operator, huller, reason: "Unpaid bills")
+    expect stretch(sita, mill).load.max() == 0 and look_up(sita, id).status == :closed(:dropped)
+    expect accept(sita, id) fails e and e.message.contains("its connection has ended")
+
+    wait(1h)
+    mails = mails_to("sita", since)
+    expect mails.size == if is_offered { 1 } else { 0 }
+    expect mails.all(text => text.contains("no longer held") and text.contains("Unpaid bills"))
   })
 }
