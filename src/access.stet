@@ -3,7 +3,7 @@
 import calls
 import server/backend { Staff, User }
 import server/private_rows { Private }
-import ./request { Request }
+import ./request { Event, Particulars, Request }
 import ./roles { Role }
 import ./state { State }
 
@@ -50,13 +50,43 @@ pub fn own_requests(db: State, user: User) -> List<(Text, Request)> {
 
 pub fn all_requests(db: State, _: Staff) -> List<(Text, Request)> { db.requests.all().to_list() }
 
-// Returns none unless the user is the row's owner or an operator.
-pub fn open<T>(user: User, stored: Private<T>) -> read T? {
+pub fn particulars(db: State, user: User, id: Str) -> Particulars? {
+  claim (result is not none)
+    == (db.particulars.row(id) is some(stored) and may_read(db, user, id, stored.owner))
+
+  stored = try db.particulars.get(id)
+  copy (try open(db, user, id, stored))
+}
+
+// Gives the oldest first.
+pub fn history(db: State, user: User, id: Str) -> List<Event> {
+  claim every event in result {
+    any key: (Text, Text) {
+      key.0 == id
+        and db.history.row(key) is some(stored)
+        and stored.read(private_rows.read_as(stored.owner)) == event
+        and may_read(db, user, id, stored.owner)
+    }
+  }
+
+  db.history.all().under(id).values().filter_map(stored => copy (try open(db, user, id, stored)))
+}
+
+// A request's private row is for its owner and the operators. One that nobody owns is from before a
+// recorded connection had a holder, and is for that holder too, since no entry is ever changed.
+spec fn may_read(db: State, user: User, id: Str, owner: Str) -> Bool {
+  user.role >= Role.operator.rank()
+    or owner == user.id
+    or (owner == "" and db.requests.row(id)?.applicant_id == user.id)
+}
+
+fn open<T>(db: State, user: User, id: Str, stored: Private<T>) -> read T? {
   from stored
 
-  claim (result is not none) == (stored.owner == user.id or user.role >= Role.operator.rank())
+  claim (result is not none) == may_read(db, user, id, stored.owner)
 
-  if stored.owner != user.id and not is_operator(user) { return none }
+  is_inherited = stored.owner == "" and db.requests.get(id)?.applicant_id == user.id
+  if stored.owner != user.id and not is_inherited and not is_operator(user) { return none }
   stored.read(private_rows.read_as(stored.owner))
 }
 

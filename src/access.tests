@@ -7,9 +7,9 @@ import ../share/purpose { Purpose }
 import ./account { joined, signed_in }
 import ./applying { Application, change_watts }
 import ./main { play }
-import ./people { invited }
+import ./people { id_of, invited }
 import ./requests { Case }
-import ./village { accept, application, apply, mill, offer, ridge, seen, set_up_village }
+import ./village { accept, application, apply, assign, mill, offer, ridge, seen, set_up_village }
 import ./offers
 import ./connections
 
@@ -117,7 +117,8 @@ fn reworded(asked: Application, words: Str) -> Application {
 }
 
 // Puts these words in every place that takes any, and leaves the four requests waiting, offered,
-// turned down and disconnected.
+// turned down and disconnected. The villager is also given a connection, and offered a change to
+// it.
 fn say_everywhere(operator: TestClient, villager: TestClient, ids: [Text], words: Str) -> Reply {
   asked = application(mill, 100, [6])
   for id in ids {
@@ -132,6 +133,11 @@ fn say_everywhere(operator: TestClient, villager: TestClient, ids: [Text], words
   operator.send(Server.offers.turn_down(seen(operator, ids[2]), words))
   accept(villager, ids[3])
   operator.send(Server.connections.disconnect(seen(operator, ids[3]), words))
+  recorded = operator.send(Server.connections.record(reworded(asked, words)))
+  assign(operator, recorded, id_of(operator, "sita"))
+  larger = reworded(application(mill, 200, [6]), words)
+  change = villager.send(Server.applying.ask_for_change(recorded, larger))
+  operator.send(Server.offers.make(seen(operator, change), [6], 3, words))
   operator.post_call(Server.connections.record(reworded(asked, words)))
 }
 
@@ -171,6 +177,8 @@ fn set_up_users(name: Str) -> Customer {
 // Takes each step once, and leaves a request that's waiting and one that has an offer.
 fn add_requests(operator: TestClient, villager: TestClient, name: Str) {
   asked = application(mill, 100, [6, 7], title: "{name}'s huller")
+  lights = application(ridge, 10, [18], title: "{name}'s lights")
+  assign(operator, operator.send(Server.connections.record(lights)), id_of(operator, name))
   for purpose in Purpose.all {
     villager.send(Server.applying.cancel(villager.send(Server.applying.apply(Application {
       ..asked,

@@ -4,7 +4,7 @@ import server/backend { Staff, User }
 import ./access
 import ./state { database }
 
-// By a request's id. A connection that an operator recorded has no applicant, so it's left out.
+// By a request's id. A connection that's in nobody's name is left out.
 export query of_applicants(staff: Staff) -> Map<Text, Text> {
   var addresses = Map<Text, Text>()
   for (id, saved) in access.all_requests(database.state(), staff) {
@@ -16,10 +16,7 @@ export query of_applicants(staff: Staff) -> Map<Text, Text> {
 
 // One for each entry in a request's history, in order. It's none if nobody took that step.
 export query in_history(staff: Staff, id: Text) -> List<Text?> {
-  database.state().history.all().under(id).values().map(stored => {
-    event = access.open(User.of_staff(staff), stored) else panic("an operator can open any row")
-    address_of(event.by_id)
-  })
+  access.history(database.state(), User.of_staff(staff), id).map(event => address_of(event.by_id))
 }
 
 export query is_applicant_disabled(staff: Staff, id: Text) -> Bool {

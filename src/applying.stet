@@ -132,9 +132,8 @@ pub fn Application.particulars(self) -> Particulars {
 }
 
 pub fn application_of(db: State, user: User, id: Str, saved: Request) -> Application {
-  stored = db.particulars.get(id) else panic("a request is saved with its particulars")
   Particulars { title, purpose, phone, note } =
-    access.open(user, stored) else fail calls.not_found()
+    access.particulars(db, user, id) else panic("a request is saved with its applicant's particulars")
   Application {
     purpose,
     title,

@@ -1,4 +1,5 @@
-// How an operator records what was connected before the app, and ends any connection.
+// How an operator records what was connected before the app, puts that in its household's name, and
+// ends any connection.
 import calls { Seen }
 import server/backend { Staff, Tx, User }
 import server/private_rows { Private }
@@ -7,7 +8,9 @@ import ./applying { Application }
 import ./offer_mail
 import ./offers { Reason }
 import ./poles
+import ./quotas
 import ./replacing
+import ./request { Request }
 import ./requests { Case, case_of }
 import ./state { State }
 
@@ -25,6 +28,20 @@ export mutation record(_: Staff, edit db: State, edit tx: Tx, application: Appli
   id
 }
 
+// It's then the holder's to see and change.
+export mutation assign(staff: Staff, edit db: State, edit tx: Tx, seen: Seen<Case>, holder_id: Text) {
+  (id, saved) = (seen.value.id, live_connection(db, staff, seen))
+  if saved.applicant_id is not none {
+    fail calls.invalid("This is already in someone's name. To correct that, disconnect it and record it again.")
+  }
+
+  holder = tx.members.get(holder_id) else fail calls.invalid("There's no such account.", field: "holder_id")
+  if holder.disabled { fail calls.invalid("That account is disabled.", field: "holder_id") }
+  if db.history.count_under(id) >= quotas.max_history { panic("a recorded connection has one entry") }
+
+  db.save_request(edit tx, id, Request { ..saved, applicant_id: holder_id, is_assigned: true }, :assigned)
+}
+
 export mutation disconnect(
   staff: Staff,
   edit db: State,
@@ -32,14 +49,19 @@ export mutation disconnect(
   seen: Seen<Case>,
   reason: Reason,
 ) {
-  (id, user) = (seen.value.id, User.of_staff(staff))
-  saved = access.visible_request(db, user, id)
-  if saved.status is not :connected(_) { fail calls.invalid(saved.status.sentence()) }
-  seen.check_unchanged(case_of(db, user, id, saved))
+  (id, saved) = (seen.value.id, live_connection(db, staff, seen))
   if replacing.open_changes(db.requests, id).first() is some((change_id, change)) {
     db.close_request(edit tx, change_id, change, :dropped, reason)
     if change.status is :offered(_) { offer_mail.add_disconnection(edit tx, change_id, reason) }
   }
 
   db.close_request(edit tx, id, saved, :disconnected, reason)
+}
+
+fn live_connection(db: State, staff: Staff, seen: Seen<Case>) -> Request {
+  (id, user) = (seen.value.id, User.of_staff(staff))
+  saved = access.visible_request(db, user, id)
+  if saved.status is not :connected(_) { fail calls.invalid(saved.status.sentence()) }
+  seen.check_unchanged(case_of(db, user, id, saved))
+  saved
 }

@@ -51,6 +51,7 @@ table deed_of(was: Status?, new: Status) -> Deed? {
   some(:waiting)    | :offered(_)   => Deed.offered
   some(:offered(_)) | :waiting      => Deed.withdrew
   some(:offered(_)) | :connected(_) => Deed.accepted
+  some(:connected(_)) | :connected(_) => Deed.assigned
   some(:closed(_))  | _             => none
   some(_)           | :closed(_)    => Deed.closed
   _                 | _             => none

@@ -18,8 +18,8 @@ import ./privacy
 import ./routes
 import ./state { database }
 
-// Only access.open can look inside a request's particulars or its history.
-claim never uses private_rows.read_as except [access.open]
+// Only these two can look inside a request's particulars or its history.
+claim never uses private_rows.read_as except [access.particulars, access.history]
 
 fn main() {
   system.private_file_modes()  // so that this machine's other users can't read what it saves

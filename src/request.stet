@@ -11,8 +11,9 @@ pub type Title = Text
 pub type Phone = Text where it.char_count() <= 30, "Enter a phone number of up to 30 characters."
 pub type Message = Text where it.char_count() <= 500, "Keep this to 500 characters."
 
-// All that the sums and the rules need. A connection that an operator recorded has no applicant.
-// A change to a connection is a request too, and `replaces` is that connection.
+// All that the sums and the rules need. A connection that an operator recorded has no applicant,
+// until it's put in someone's name and `is_assigned`. A change to a connection is a request too, and
+// `replaces` is that connection.
 pub data Request {
   applicant_id: Text?,
   pole: Int,
@@ -21,6 +22,7 @@ pub data Request {
   status: Status,
   made: Moment,
   replaces: Connection? = none,
+  is_assigned: Bool = false,
 }
 
 // The rest of it, which only its applicant and the operators may read.
@@ -30,9 +32,9 @@ pub data Particulars { title: Title, purpose: Purpose, phone: Phone, note: Messa
 // nobody did it, as when an offer expires.
 pub data Event { at: Moment, by_id: Text, deed: Deed, status: Status, message: Message }
 
-pub type Deed = applied | changed | offered | withdrew | accepted | recorded | closed
+pub type Deed = applied | changed | offered | withdrew | accepted | recorded | assigned | closed
 
-// Who owns its private rows. That's nobody if it has no applicant, so only operators read them.
+// Who owns the private rows that it's given now. That's nobody if it has no applicant.
 pub fn Request.owner(self) -> Text { @applicant_id else "" }
 
 pub fn Request.is_open(self) -> Bool { @status is not :closed(_) }

@@ -14,8 +14,8 @@ pub type Deed = request.Deed
 // All that a decision about a request depends on.
 pub data Case { key id: Text, application: Application, status: Status }
 
-// `applicant` is a name, and is none for a connection that an operator recorded.
-pub data Listed { case: Case, applicant: Text?, pole_name: Text, made: Moment }
+// `applicant` is a name, and is none for a recorded connection that's in nobody's name.
+pub data Listed { case: Case, applicant: Text?, is_recorded: Bool, pole_name: Text, made: Moment }
 
 pub data Entry { at: Moment, by: Text, deed: Deed, status: Status, message: Text }
 pub data Detail { listed: Listed, history: List<Entry>, is_mine: Bool }
@@ -62,15 +62,15 @@ pub fn case_of(db: State, user: User, id: Str, saved: Request) -> Case {
 fn listed(db: State, whole: Line, user: User, id: Str, saved: Request) -> Listed {
   Listed {
     case: case_of(db, user, id, saved),
-    applicant: saved.applicant_id.map(applicant_id => account.name_of(db, applicant_id)),
+    applicant: saved.applicant_id.map(applicant_id => db.names.get(applicant_id) else "A deleted account"),
+    is_recorded: saved.applicant_id is none or saved.is_assigned,
     pole_name: whole.name(saved.pole),
     made: saved.made,
   }
 }
 
 fn history(db: State, user: User, id: Str) -> List<Entry> {
-  db.history.all().under(id).values().filter_map(stored => {
-    event = try access.open(user, stored)
+  access.history(db, user, id).map(event => {
     by = account.name_of(db, event.by_id)
     Entry { at: event.at, by, deed: event.deed, status: event.status, message: event.message }
   })

@@ -48,7 +48,7 @@ pub RequestIndexes is store.Indexes<Text, Request> {
   fn add_keys(edit self, _id: Text, saved: Request) {
     if saved.applicant_id is some(applicant_id) {
       @applicant.add(applicant_id)
-      @applied.add((applicant_id, quotas.day_of(saved.made)))
+      if not saved.is_assigned { @applied.add((applicant_id, quotas.day_of(saved.made))) }
     }
 
     if saved.changing() is some(present) { @changing.add(present.id) }
@@ -131,6 +131,16 @@ pub State is saved_state.Stored {
 
     kept_accounts = tx.keeps_rule("no offer is made to a disabled account", can_be_accepted)
     proved require kept_accounts
+
+    has_account = requests.all_changes(before.requests, (_, was, new) => {
+      holder_id = new?.applicant_id else return true
+      is_new_holder = was is some(saved) and saved.applicant_id != holder_id
+      not is_new_holder or tx.members.get(holder_id)?.disabled == false
+    })
+
+    kept_holders =
+      tx.keeps_rule("a connection is only given to an account that isn't disabled", has_account)
+    proved require kept_holders
 
     is_accepted = requests.all_changes(
       before.requests,

@@ -181,6 +181,39 @@ test "no offer is made to a disabled account" {
     and "{error.text()}" == "no offer is made to a disabled account"
 }
 
+test "only an operator gives a connection a holder, once, and only an account that isn't disabled" {
+  (nobody, sita): (Text?, Text?) = (none, "sita")
+  (role, holder, is_disabled, status, watts, rule) = each(
+    (Role.operator, nobody, false, Status.connected([3]), 200, ""),
+    (Role.villager, nobody, false, Status.connected([3]), 200, "only the applicant says"),
+    (Role.operator, sita, false, Status.connected([3]), 200, "only the applicant says"),
+    (Role.operator, nobody, false, Status.closed(:disconnected), 200, "only the applicant says"),
+    (Role.operator, nobody, false, Status.connected([3]), 100, "only the applicant says"),
+    (Role.operator, nobody, true, Status.connected([3]), 200, "an account that isn't disabled"),
+  )
+  var before = sample(), tx = saved_state.fake_tx("ram", Moment.epoch(), role.rank())
+  bo = members.add_account(edit tx, "bo@example.com", members.no_password(), database).to_member()
+  if is_disabled {
+    members.disable(edit tx, bo.id, members.allowed_by_app(), database)
+  }
+
+  before.requests.insert("old", request_by(holder, status))
+  var after = copy before
+  after.requests.put("old", Request { ..request_by(bo.id, status), watts, is_assigned: true })
+  saved_state.run_rules(before, after, edit tx)
+  expect if tx.broken_rule is some(error) {
+    rule != "" and "{error.text()}".contains(rule)
+  } else {
+    rule == ""
+  }
+}
+
+test "nobody gets round the day's limit by calling their own request assigned" {
+  disguised = Request { ..request_by("sita", :waiting), is_assigned: true }
+  expect broken_rule("sita", db => db.requests.put(each("new", "waiting"), disguised))
+    .contains("only the applicant says")
+}
+
 test "only the applicant accepts an offer, as it was made and before its deadline" {
   (rule, accepted) = ("only the applicant accepts", Status.connected([18]))
   expect broken_rule("sita", deadline - 1ms, db => set_status(edit db, "offered", accepted)) == ""

@@ -6,13 +6,18 @@ import ./request { Request }
 pub data Actor { id: Text, is_operator: Bool, now: Moment }
 
 // A request stays in its applicant's name for good, and only they can change what it asks for,
-// while it's waiting.
+// while it's waiting. An operator can put a connection that has none in someone's name.
 pub fn is_asked_by_applicant(was: Request?, new: Request?, actor: Actor) -> Bool {
   after = new else return false
-  before = was else return is_recording(was, new) or after.applicant_id == actor.id
+  before = was else {
+    return not after.is_assigned and (is_recording(was, new) or after.applicant_id == actor.id)
+  }
+
+  if is_assigning(before, after) { return actor.is_operator }
   may_change =
     before.applicant_id == actor.id and before.status is :waiting and after.status is :waiting
   after.applicant_id == before.applicant_id
+    and after.is_assigned == before.is_assigned
     and after.replaces == before.replaces
     and (may_change or asks_the_same(before, after))
 }
@@ -67,6 +72,14 @@ pub fn is_recording(was: Request?, new: Request?) -> Bool {
     and added.status is :connected(_)
 }
 
+// Whether this gives a live connection its first holder, and changes nothing else.
+fn is_assigning(before: Request, after: Request) -> Bool {
+  before.applicant_id is none
+    and before.status is :connected(_)
+    and after.applicant_id is not none
+    and after == Request { ..before, applicant_id: after.applicant_id, is_assigned: true }
+}
+
 // Whether a request now draws power at a place or a time at which it didn't, or draws more.
 pub fn adds_load(was: Request?, after: Request) -> Bool {
   hours = after.status.held_hours()
@@ -89,8 +102,16 @@ pub proof fn only_these_steps_are_allowed(before: Request, after: Request, actor
   spec is_applicant = before.applicant_id == actor.id
   spec has_same_terms =
     before.pole == after.pole and before.watts == after.watts and before.wanted == after.wanted
+  spec is_same_request = after.applicant_id == before.applicant_id
+    and after.is_assigned == before.is_assigned
+    and after.replaces == before.replaces
+  spec is_given_a_holder = actor.is_operator
+    and before.status is :connected(_)
+    and before.applicant_id is none
+    and after.applicant_id is some(holder_id)
+    and after == Request { ..before, applicant_id: holder_id, is_assigned: true }
   claim is_allowed
-    == (after.applicant_id == before.applicant_id and after.replaces == before.replaces and match (before.status, after.status) {
+    == (is_given_a_holder or (is_same_request and match (before.status, after.status) {
       (:waiting, :waiting) => has_same_terms or is_applicant
       (:waiting, :closed(:canceled)) => has_same_terms and is_applicant
       (:waiting, :closed(:turned_down)) => has_same_terms and actor.is_operator
@@ -106,5 +127,5 @@ pub proof fn only_these_steps_are_allowed(before: Request, after: Request, actor
       (:connected(_), :closed(:replaced(_))) => has_same_terms and is_applicant
       (:waiting | :offered(_), :closed(:dropped)) => has_same_terms and actor.is_operator
       else => has_same_terms and before.status == after.status
-    })
+    }))
 }

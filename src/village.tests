@@ -106,6 +106,10 @@ pub fn record_load(operator: TestClient, pole: Int, watts: Int, hours: [Int]) ->
   operator.send(Server.connections.record(application(pole, watts, hours, title: "Old houses")))
 }
 
+pub fn assign(operator: TestClient, id: Str, holder_id: Str) {
+  operator.send(Server.connections.assign(seen(operator, id), holder_id))
+}
+
 // Returns the operator, Sita, and the id of her huller, which is 3,000 W at Mill, 9 am–noon.
 pub fn set_up_huller() -> (TestClient, TestClient, Text) {
   (operator, sita) = (set_up_village(), joined("sita"))

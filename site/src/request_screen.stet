@@ -171,6 +171,7 @@ view WhatHappened(entry: Entry) {
     :withdrew => "{entry.by} withdrew the offer"
     :accepted => "{entry.by} accepted"
     :recorded => "{entry.by} recorded this connection"
+    :assigned => "{entry.by} put it in its holder's name"
     :closed if entry.status is :closed(:expired) => "The offer expired"
     :closed => "{status_label(entry.status)} by {entry.by}"
   }

@@ -1,0 +1,97 @@
+// Putting a recorded connection in someone's name.
+import calls { Seen }
+import server/scenarios { TestClient }
+import ../share/hours { between }
+import ./account { joined }
+import ./applying { Application }
+import ./changes { offer_change }
+import ./connections
+import ./main { play }
+import ./people
+import ./people { id_of }
+import ./requests
+import ./village {
+  accept, application, apply, assign, connect, disconnect, look_up, mill, school, seen,
+  set_up_village, stretch,
+}
+
+with scenarios
+
+// Returns the id of 200 W at School, 6 pm–10 pm.
+fn record_lights(operator: TestClient) -> Text {
+  lights = application(school, 200, between(18, 22), title: "Lights")
+  operator.send(Server.connections.record(Application {
+    ..lights,
+    phone: "98001",
+    note: "Blue door",
+  }))
+}
+
+test "a recorded connection that's put in a villager's name is theirs to see and change" {
+  play(() => {
+    (operator, sita, hari) = (set_up_village(), joined("sita"), joined("hari"))
+    id = record_lights(operator)
+    expect look_up(sita, id) fails e and e.kind is :not_found
+    assign(operator, id, id_of(operator, "sita"))
+    expect sita.send(Server.requests.mine()) is [only]
+      and only.case.id == id
+      and (only.case.application.phone, only.case.application.note) == ("98001", "Blue door")
+    expect hari.send(Server.requests.mine()).is_empty()
+    expect look_up(hari, id) fails e and e.kind is :not_found
+    expect sita.send(Server.requests.one(id)).history.map(it => "{it.by} {it.deed.name}")
+      == ["Admin recorded", "Admin assigned"]
+    expect stretch(sita, school).load[18] == 200
+
+    accept(sita, offer_change(operator, sita, id, school, 500, between(18, 22)))
+    expect stretch(sita, school).load[18] == 500
+  })
+}
+
+test "only an operator gives one, while it's live and in nobody's name, to an enabled account" {
+  play(() => {
+    (operator, sita, _) = (set_up_village(), joined("sita"), joined("hari"))
+    (sita_id, hari_id) = (id_of(operator, "sita"), id_of(operator, "hari"))
+    (id, ended) = (record_lights(operator), record_lights(operator))
+    expect sita.send(Server.connections.assign(seen(operator, id), each(sita_id, hari_id))) fails e
+      and e.kind is :forbidden
+
+    operator.send(Server.people.set_disabled(hari_id, true))
+    expect assign(operator, id, hari_id) fails e and e.message == "That account is disabled."
+    expect assign(operator, id, each("", "missing")) fails e
+      and e.message.contains("no such account")
+    disconnect(operator, ended)
+    expect assign(operator, ended, sita_id) fails e and e.message == "This connection has ended."
+
+    assign(operator, id, sita_id)
+    for held in [id, connect(operator, sita, mill, 100, [6])] {
+      expect assign(operator, held, id_of(operator, "admin")) fails e
+        and e.message.contains("already in someone's name")
+    }
+  })
+}
+
+test "being given a connection uses none of a villager's twenty requests, and needs none" {
+  play(() => {
+    (operator, sita) = (set_up_village(), joined("sita"))
+    assign(operator, record_lights(operator), id_of(operator, "sita"))
+    for _ in 0..20 {
+      sita.send(Server.applying.cancel(apply(sita, mill, 100, [6])))
+    }
+
+    assign(operator, record_lights(operator), id_of(operator, "sita"))
+  })
+}
+
+test "an invitation isn't deleted while a live connection is in its name" {
+  play(() => {
+    operator = set_up_village()
+    operator.send(Server.people.invite("Bo", "bo@example.com", :villager))
+    (id, bo_id) = (record_lights(operator), id_of(operator, "bo"))
+    assign(operator, id, bo_id)
+    expect operator.send(Server.people.withdraw(bo_id)) fails e
+      and e.message.contains("Disconnect it")
+    disconnect(operator, id)
+    operator.send(Server.people.withdraw(bo_id))
+    expect operator.send(Server.requests.one(id)).listed.applicant == "A deleted account"
+  })
+}
