@@ -11,7 +11,10 @@ import ./offers
 import ./people { id_of, invited }
 import ./requests
 import ./supply
-import ./village { accept, apply, offer, record_load, rewire, seen, set_output, set_up_village }
+import ./village {
+  accept, apply, ask_for_change, assign, offer, record_load, rewire, seen, set_output,
+  set_up_village,
+}
 
 // There are few values of each, so that loads often meet each other, and meet a limit exactly.
 type Person = operator | sita | hari | ram  // Ram is a second operator.
@@ -32,6 +35,8 @@ data Asked { pole: Pole, kilowatts: Kilowatts, span: Span }
 type Action =
   | apply(Person, Asked)
   | record(Asked)
+  | ask_for_change(Pick, Asked)
+  | assign(Pick, Person)
   | offer(Pick, Span, is_long: Bool)
   | answer(Pick, Answer)
   | accept_as(Pick, Person)
@@ -45,7 +50,8 @@ type Answer = accept | decline | cancel | withdraw | turn_down | disconnect
 
 type Stage = waiting | offered(last_day: Int) | connected | closed(Ending)
 
-// `steps` has who took each one, which is nobody for an expiry.
+// `steps` has who took each one, which is nobody for an expiry. A change has the position of its
+// connection in `changes`.
 data Row {
   id: Text,
   applicant: Person?,
@@ -53,6 +59,7 @@ data Row {
   stage: Stage,
   held: List<Int> = [],
   steps: List<Person?> = [],
+  changes: Int? = none,
 }
 
 // `feeds` and `limits` go by a stretch's id, and begin as `set_up_village` leaves them.
@@ -69,7 +76,8 @@ fn Model.is_disabled(self, person: Person?) -> Bool { person is some(:hari) and 
 fn Model.actor(self, action: Action) -> Person {
   match action {
     :apply(person, _) | :accept_as(_, person) => person
-    :answer(pick, :accept | :decline | :cancel) => @rows[@picked(pick)].applicant else :operator
+    :answer(pick, :accept | :decline | :cancel) | :ask_for_change(pick, _) =>
+      @rows[@picked(pick)].applicant else :operator
     :answer(_, :withdraw | :turn_down | :disconnect) => :ram
     else => :operator
   }
@@ -79,17 +87,47 @@ fn Model.passes_through(self, pole: Int, stretch: Int) -> Bool {
   pole == stretch or (pole != 0 and @passes_through(@feeds[pole], stretch))
 }
 
+fn Model.watts(self, row: Row, stretch: Int, hour: Int) -> Int {
+  is_on = row.held.has(hour) and @passes_through(row.asked.pole, stretch)
+  if is_on { 1_000 * row.asked.kilowatts } else { 0 }
+}
+
+fn Model.open_change(self, at: Int) -> Int? {
+  @rows.find_where(row => row.changes == at and row.stage is :waiting | :offered(_))
+}
+
+// A connection and its open change count as whichever is larger.
 fn Model.load(self, stretch: Int, hour: Int) -> Int {
-  @rows
-    .filter(row => row.held.has(hour) and @passes_through(row.asked.pole, stretch))
-    .sum(row => 1_000 * row.asked.kilowatts)
+  var total = 0
+  for at, row in @rows {
+    if row.changes is not none and row.stage is not :connected { continue }
+    offered = @open_change(at).map(change => @watts(@rows[change], stretch, hour)) else 0
+    total += max(@watts(row, stretch, hour), offered)
+  }
+
+  total
+}
+
+fn Model.connected(self, stretch: Int, hour: Int) -> Int {
+  @rows.filter(row => row.stage is :connected).sum(row => @watts(row, stretch, hour))
 }
 
 fn Model.carries(self, row: Row) -> Bool {
-  [0, 1, 2, 3, 4].all(
-    stretch => not @passes_through(row.asked.pole, stretch)
-      or row.held.all(hour => @load(stretch, hour) <= @limits[stretch])
-  )
+  [0, 1, 2, 3, 4].all(stretch => row.held.all(hour => {
+    was = row.changes.map(at => @watts(@rows[at], stretch, hour)) else 0
+    @watts(row, stretch, hour) <= was or @load(stretch, hour) <= @limits[stretch]
+  }))
+}
+
+// Whether a change would, with these hours, leave its connection as it is.
+fn Model.changes_nothing(self, row: Row, hours: [Int]) -> Bool {
+  present = @rows[row.changes else return false]
+  (present.asked.pole, present.asked.kilowatts) == (row.asked.pole, row.asked.kilowatts)
+    and present.held == hours
+}
+
+fn Model.waiting(self, person: Person) -> Int {
+  @rows.count(row => row.applicant == person and row.stage is :waiting)
 }
 
 fn Model.carries_offers(self) -> Bool {
@@ -106,7 +144,7 @@ fn Model.picked(self, pick: Pick) -> Int {
 fn Model.take_action(edit self, action: Action) -> Bool {
   actor = @actor(action)
   if @is_disabled(actor) { return false }
-  if action is :offer(pick, _, _) | :answer(pick, _) | :accept_as(pick, _) {
+  if action is :offer(pick, _, _) | :answer(pick, _) | :accept_as(pick, _) | :assign(pick, _) {
     at = @picked(pick)
     @rows[at].steps.push(actor)
   }
@@ -114,7 +152,21 @@ fn Model.take_action(edit self, action: Action) -> Bool {
   match action {
     :apply(person, asked) => {
       @rows.push(Row { id: "", applicant: person, asked, stage: :waiting, steps: [actor] })
-      @rows.count(row => row.applicant == person and row.stage is :waiting) <= 5
+      @waiting(person) <= 5
+    }
+    :ask_for_change(pick, asked) => {
+      at = @picked(pick)
+      is_free =
+        @rows[at].stage is :connected and @rows[at].applicant == actor and @open_change(at) is none
+      change = Row { id: "", applicant: actor, asked, stage: :waiting, steps: [actor], changes: at }
+      @rows.push(change)
+      is_free and not @changes_nothing(change, asked.span.hours) and @waiting(actor) <= 5
+    }
+    :assign(pick, person) => {
+      at = @picked(pick)
+      is_free = @rows[at].stage is :connected and @rows[at].applicant is none
+      @rows[at].applicant = person
+      is_free and not @is_disabled(person)
     }
     :record(asked) => {
       @rows.push(Row {
@@ -140,6 +192,7 @@ fn Model.take_action(edit self, action: Action) -> Bool {
       was.stage is :waiting
         and not @is_disabled(was.applicant)
         and span.hours.all(hour => was.asked.span.hours.has(hour))
+        and not @changes_nothing(was, span.hours)
         and @carries(@rows[at])
     }
     :answer(pick, answer) => @answer(@picked(pick), answer)
@@ -161,10 +214,7 @@ fn Model.take_action(edit self, action: Action) -> Bool {
     }
     :next_day => {
       for at in 0..@rows.size {
-        if @rows[at].stage == :offered(@day) {
-          @rows[at] = Row { ..@rows[at], stage: :closed(:expired), held: [] }
-          @rows[at].steps.push(none)
-        }
+        if @rows[at].stage == :offered(@day) { @close(at, :expired, none) }
       }
 
       @day += 1
@@ -175,10 +225,20 @@ fn Model.take_action(edit self, action: Action) -> Bool {
 }
 
 fn Model.answer(edit self, at: Int, answer: Answer) -> Bool {
-  edit row = @rows[at]
-  row.stage = try_answer(row.stage, answer) else return false
-  if row.stage is not :connected { row.held = [] }
+  stage = try_answer(@rows[at].stage, answer) else return false
+  if answer is :accept and @rows[at].changes is some(replaced) {
+    @close(replaced, :replaced(@rows[at].id), @rows[at].applicant)
+  }
+
+  if answer is :disconnect and @open_change(at) is some(change) { @close(change, :dropped, :ram) }
+  @rows[at].stage = stage
+  if stage is not :connected { @rows[at].held = [] }
   true
+}
+
+fn Model.close(edit self, at: Int, take ending: Ending, by: Person?) {
+  @rows[at] = Row { ..@rows[at], stage: :closed(ending), held: [] }
+  @rows[at].steps.push(by)
 }
 
 table try_answer(stage: Stage, answer: Answer) -> Stage? {
@@ -199,6 +259,18 @@ fn send(clients: [TestClient], model: Model, action: Action) -> Text? {
       return apply(clients[Int(person)], asked.pole, 1_000 * asked.kilowatts, asked.span.hours)
     :record(asked) =>
       return record_load(operator, asked.pole, 1_000 * asked.kilowatts, asked.span.hours)
+    :ask_for_change(pick, asked) => return ask_for_change(
+      clients[Int(model.actor(action))],
+      model.rows[model.picked(pick)].id,
+      asked.pole,
+      1_000 * asked.kilowatts,
+      asked.span.hours,
+    )
+    :assign(pick, person) => assign(
+      operator,
+      model.rows[model.picked(pick)].id,
+      id_of(operator, name_of(person).lower_ascii()),
+    )
     :offer(pick, span, is_long) => offer(
       operator,
       model.rows[model.picked(pick)].id,
@@ -259,6 +331,16 @@ fn take_on_both(edit clients: List<TestClient>, edit model: Model, action: Actio
     clients[Int(Person.hari)] = signed_in("hari")
   }
 
+  // Only an operator's change to the line, or what they record, can start or worsen an overload.
+  if action is not :record(_) | :rewire(_, _, _) {
+    for stretch in 0..5 {
+      for hour in Span.both.hours {
+        expect next.connected(stretch, hour)
+          <= max(model.limits[stretch], model.connected(stretch, hour))
+      }
+    }
+  }
+
   model = next
 }
 
@@ -266,6 +348,8 @@ fn expect_same(operator: TestClient, model: Model) {
   for stretch in operator.send(Server.supply.stretches()) {
     expect stretch.limit == model.limits[stretch.id]
     expect stretch.load == List.filled_by(24, hour => model.load(stretch.id, hour))
+    expect stretch.offered
+      == List.filled_by(24, hour => stretch.load[hour] - model.connected(stretch.id, hour))
   }
 
   listed = operator.send(Server.requests.everyones())
@@ -291,12 +375,7 @@ fn name_of(person: Person?) -> Text {
 
 type Actions = List<Action> where it.size <= 24
 
-// Each history begins with four requests, and an attempt to offer three of them.
-test "the server allows just what the model does, and ends up with the same" (
-  first: [Asked; 4],
-  actions: Actions,
-) with scenarios {
-  set_time_limit(2m)
+fn compare(opening: [Action], actions: [Action]) {
   play(() => {
     var clients: List<TestClient> = [
       set_up_village(),
@@ -305,14 +384,8 @@ test "the server allows just what the model does, and ends up with the same" (
       invited("ram", :operator).0,
     ]
     var model = Model {}
-    for i, asked in first {
-      take_on_both(edit clients, edit model, :apply(Person.all[i % 3], asked))
-    }
-
-    for i in 0..3 {
-      take_on_both(edit clients, edit model, :offer(i, first[i].span, i == 0))
-    }
-
+    for action in opening { take_on_both(edit clients, edit model, action) }
+    expect_same(clients[0], model)
     for action in actions {
       take_on_both(edit clients, edit model, action)
       expect_same(clients[0], model)
@@ -323,4 +396,30 @@ test "the server allows just what the model does, and ends up with the same" (
       expect history.map(entry => entry.by) == row.steps.map(name_of)
     }
   })
+}
+
+// Each history begins with four requests, and an attempt to offer three of them.
+test "the server allows just what the model does, and ends up with the same" (
+  first: [Asked; 4],
+  actions: Actions,
+) with scenarios {
+  set_time_limit(2m)
+  var opening = List<Action>()
+  for i, asked in first { opening.push(:apply(Person.all[i % 3], asked)) }
+  for i in 0..3 { opening.push(:offer(i, first[i].span, i == 0)) }
+  compare(opening, actions)
+}
+
+// Each begins with three connections, which needn't fit, and an attempt to offer a change to each.
+test "the server changes connections just as the model does" (
+  recorded: [Asked; 3],
+  changes: [Asked; 3],
+  actions: Actions,
+) with scenarios {
+  set_time_limit(2m)
+  var opening = List<Action>()
+  for i, asked in recorded { opening.extend([:record(asked), :assign(i, Person.all[i])]) }
+  for i, asked in changes { opening.push(:ask_for_change(i, asked)) }
+  for i, asked in changes { opening.push(:offer(3 + i, asked.span, i == 0)) }
+  compare(opening, actions)
 }

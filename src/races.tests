@@ -4,6 +4,8 @@ import calls { Edit, Seen }
 import tasks
 import server/scenarios { TestClient, checkpoint, move_clock, wait }
 import ./applying
+import ./changes { offer_change }
+import ./connections
 import ./main { play }
 import ./offers
 import ./people
@@ -13,8 +15,8 @@ import ./poles { Wiring }
 import ./requests
 import ./supply
 import ./village {
-  application, apply, bazaar, look_up, mill, offer, record_load, ridge, seen, set_up_village,
-  stretch, wiring_of,
+  application, apply, bazaar, connect, look_up, mill, offer, record_load, ridge, seen,
+  set_up_village, stretch, wiring_of,
 }
 
 with scenarios
@@ -135,6 +137,46 @@ test "if an offer races the disabling of its account, it's made whole or refused
       is_made = replies[0].status() == 200
       expect replies[1].status() == 200 and (is_made or replies[0].contains("account is disabled"))
       expect stretch(operator, mill).load[9] == if is_made { 500 } else { 0 }
+    })
+  })
+}
+
+test "if accepting a change races a disconnection, just one of them happens" {
+  play(() => {
+    operator = set_up_village()
+    huller = connect(operator, operator, mill, 3_000, [9])
+    id = offer_change(operator, operator, huller, mill, 4_000, [9])
+    both = [
+      operator.new_call(Server.offers.accept(seen(operator, id))),
+      operator.new_call(Server.connections.disconnect(seen(operator, huller), "Unpaid bills")),
+    ]
+
+    simulate(only: [], () => {
+      replies = tasks.map_index(2, i => both[i].send())
+      load = stretch(operator, mill).load[9]
+      if replies[0].status() == 200 {
+        expect replies[1].contains("replaced by a change") and load == 4_000
+      } else {
+        expect replies[0].contains("connection has ended")
+          and replies[1].status() == 200
+          and load == 0
+      }
+    })
+  })
+}
+
+test "if two changes to a connection are asked for at once, just one of them is taken" {
+  play(() => {
+    operator = set_up_village()
+    huller = connect(operator, operator, mill, 3_000, [9])
+    both = [100, 200].map(watts => {
+      operator.new_call(Server.applying.ask_for_change(huller, application(mill, watts, [9])))
+    })
+
+    simulate(only: [], () => {
+      replies = tasks.map_index(2, i => both[i].send())
+      expect replies.count(reply => reply.status() == 200) == 1
+      expect replies.count(reply => reply.contains("already has a change")) == 1
     })
   })
 }
