@@ -12,7 +12,7 @@ pub type Ending =
   | expired
   | disconnected
   | replaced(by: Text)  // It was a connection, and its holder accepted the change with this id.
-  | dropped  // It was a change, and its connection was disconnected.
+  | dropped             // It was a change, and its connection was disconnected.
 
 pub type Status = waiting | offered(Offer) | connected(Hours) | closed(Ending)
 
@@ -41,7 +41,7 @@ pub table Status.sentence(self) -> Str {
   :closed(:declined)     => "This offer was declined."
   :closed(:expired)      => "This offer has expired, and its power is free for others."
   :closed(:disconnected) => "This connection has ended."
-  :closed(:replaced(_)) => "These terms were replaced by a change."
+  :closed(:replaced(_))  => "These terms were replaced by a change."
   :closed(:dropped)      => "This change was closed, since its connection has ended."
 }
 

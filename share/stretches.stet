@@ -1,5 +1,6 @@
 // A stretch is a part of the line that has a limit: the turbine, or the wire that leads to a pole.
 // A wire has the id and the name of its pole. The page and the server both work out what fits here.
+import ./connection { Connection }
 import ./hours { whole_day }
 
 // The turbine's id. Poles are numbered from 1.
@@ -81,6 +82,12 @@ pub fn path_to(line: [Stretch], pole: Int) -> List<Stretch> {
 
   end = line.first_where(stretch => stretch.id == pole) else return []
   end.route.reversed().filter_map(id => line.first_where(stretch => stretch.id == id))
+}
+
+pub fn draw_of(line: [Stretch], present: Connection?) -> Draw {
+  terms = present else return Draw {}
+  route = line.first_where(stretch => stretch.id == terms.pole)?.route else []
+  Draw { route, watts: terms.watts, hours: terms.hours }
 }
 
 // The most that a new load at the end of this path could draw in an hour.

@@ -116,13 +116,28 @@ pub fn checked_hours(chosen: [Int]) -> Hours {
   to_hours(chosen) else fail calls.invalid("Choose at least one hour of the day.", field: "hours")
 }
 
-pub fn Application.to_request(self, db: State, take applicant_id: Text?, made: Moment, take replaces: Connection?) -> Request {
+pub fn Application.to_request(
+  self,
+  db: State,
+  take applicant_id: Text?,
+  made: Moment,
+  take replaces: Connection?,
+) -> Request {
   if not db.poles.has(@pole) {
     fail calls.invalid("That pole is no longer on the line. Choose another.", field: "pole")
   }
 
   wanted = checked_hours(@hours)
-  asked = Request { applicant_id, pole: @pole, watts: @watts, wanted, status: :waiting, made, replaces }
+  asked = Request {
+    applicant_id,
+    pole: @pole,
+    watts: @watts,
+    wanted,
+    status: :waiting,
+    made,
+    replaces,
+  }
+
   check_differs(asked, wanted)
   asked
 }
@@ -132,8 +147,8 @@ pub fn Application.particulars(self) -> Particulars {
 }
 
 pub fn application_of(db: State, user: User, id: Str, saved: Request) -> Application {
-  Particulars { title, purpose, phone, note } =
-    access.particulars(db, user, id) else panic("a request is saved with its applicant's particulars")
+  Particulars { title, purpose, phone, note } = access.particulars(db, user, id)
+    else panic("a request is saved with its applicant's particulars")
   Application {
     purpose,
     title,

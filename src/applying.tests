@@ -6,7 +6,9 @@ import ./main { play }
 import ./poles { remove_pole }
 import ./requests
 import ./supply { set_up_evening }
-import ./village { accept, application, apply, look_up, mill, offer, ridge, set_up_village }
+import ./village {
+  accept, application, apply, connect, look_up, mill, offer, ridge, set_up_village,
+}
 
 with scenarios
 
@@ -203,10 +205,15 @@ test "a villager changes a request, cancels it, and applies again from it" with 
   })
 }
 
-// Opens one of the four screens that have the application form, and fills it in.
+// Opens one of the five screens that have the application form, and fills it in.
 fn begin_application(screen: Str) -> BrowserTab {
   (operator, sita) = (set_up_village(), joined("sita"))
-  id = apply(sita, ridge, 900, [9])
+  id = if screen == "new-terms" {
+    connect(operator, sita, ridge, 900, [9])
+  } else {
+    apply(sita, ridge, 900, [9])
+  }
+
   if screen == "again" { sita.send(Server.applying.cancel(id)) }
   client = if screen == "record" { operator } else { sita }
   tab = client.open_tab(match screen {
@@ -224,7 +231,7 @@ fn begin_application(screen: Str) -> BrowserTab {
 
 test "a half-made application is still there after a reload" with test_tabs {
   play(() => {
-    tab = begin_application(each("apply", "again", "change", "record"))
+    tab = begin_application(each("apply", "again", "change", "new-terms", "record"))
     tab.reload()
     expect tab.is_visible("Every hour fits: 5 am–6 am, 9 am–4 pm.") and tab.is_checked("Mill")
     expect tab.is_visible("On the way to Mill") and tab.value("Power in watts") == "2200"
@@ -238,6 +245,7 @@ test "a draft is gone once it's sent or canceled, or its writer signs out" with 
       ("apply", "Send request"),
       ("record", "Record"),
       ("change", "Cancel"),
+      ("new-terms", "Cancel"),
       ("apply", "Sign out"),
     )
     tab = begin_application(screen)

@@ -29,17 +29,36 @@ export mutation record(_: Staff, edit db: State, edit tx: Tx, application: Appli
 }
 
 // It's then the holder's to see and change.
-export mutation assign(staff: Staff, edit db: State, edit tx: Tx, seen: Seen<Case>, holder_id: Text) {
+export mutation assign(
+  staff: Staff,
+  edit db: State,
+  edit tx: Tx,
+  seen: Seen<Case>,
+  holder_id: Text,
+) {
   (id, saved) = (seen.value.id, live_connection(db, staff, seen))
   if saved.applicant_id is not none {
-    fail calls.invalid("This is already in someone's name. To correct that, disconnect it and record it again.")
+    fail calls.invalid(
+      "This is already in someone's name. To correct that, disconnect it and record it again."
+    )
   }
 
-  holder = tx.members.get(holder_id) else fail calls.invalid("There's no such account.", field: "holder_id")
-  if holder.disabled { fail calls.invalid("That account is disabled.", field: "holder_id") }
-  if db.history.count_under(id) >= quotas.max_history { panic("a recorded connection has one entry") }
+  holder = tx.members.get(holder_id)
+    else fail calls.invalid("There's no such account.", field: "holder_id")
+  if holder.disabled {
+    fail calls.invalid("That account is disabled.", field: "holder_id")
+  }
 
-  db.save_request(edit tx, id, Request { ..saved, applicant_id: holder_id, is_assigned: true }, :assigned)
+  if db.history.count_under(id) >= quotas.max_history {
+    panic("a recorded connection has one entry")
+  }
+
+  db.save_request(
+    edit tx,
+    id,
+    Request { ..saved, applicant_id: holder_id, is_assigned: true },
+    :assigned,
+  )
 }
 
 export mutation disconnect(

@@ -1,6 +1,7 @@
 // Compares the sums with a slow model that knows nothing of routes, on generated villages.
 import ../share/hours { Hours, between, whole_day }
 import ../share/status { Offer, Status }
+import ../share/stretches
 import ../share/stretches { fitting_hours, path_to, turbine }
 import ./line { Pole }
 import ./state { State }
@@ -81,4 +82,26 @@ test "the hours that the page shows as fitting are just those that the server ha
   path = path_to(measure(db.requests, whole, whole.in_order()), pole)
   is_shown = fitting_hours(path, new.watts(), whole_day).has(new.from)
   expect is_shown != (check_room(db.requests, whole, pole, new.watts(), [new.from], none) fails _)
+}
+
+// The first use is the connection that would be changed.
+test "the hours that the page shows as fitting a change are just those that the server has room in" (
+  wires: [Wire; 5],
+  first: Use,
+  others: List<Use>,
+  new: Use,
+) {
+  db = village(wires, [Use { ..first, stage: :connected }] + others)
+  (whole, pole, present) = (db.line(), new.pole % 5 + 1, db.requests.get("0")?.connection("0"))
+  shown = measure(db.requests, whole, whole.in_order())
+  fitting = fitting_hours(
+    path_to(shown, pole),
+    new.watts(),
+    whole_day,
+    present: stretches.draw_of(shown, present),
+  )
+  for hour in [first.from, new.from] {
+    expect fitting.has(hour)
+      != (check_room(db.requests, whole, pole, new.watts(), [hour], present) fails _)
+  }
 }

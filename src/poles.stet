@@ -113,7 +113,8 @@ pub fn check_offers_still_fit(db: State) {
   whole = db.line()
   proof valid.one_line_fits(db.requests, whole, db.poles)
   (stretch, hour) = loads.overloaded_offer(db.requests, whole) else return
-  offers = db.requests.all().values().filter(saved => loads.counts_on(saved, whole, stretch.id, hour))
+  offers =
+    db.requests.all().values().filter(saved => loads.counts_on(saved, whole, stretch.id, hour))
   name =
     account.name_of(db, offers.last()?.applicant_id else panic("an offer counts on that stretch"))
   fail calls.invalid(

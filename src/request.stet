@@ -12,8 +12,8 @@ pub type Phone = Text where it.char_count() <= 30, "Enter a phone number of up t
 pub type Message = Text where it.char_count() <= 500, "Keep this to 500 characters."
 
 // All that the sums and the rules need. A connection that an operator recorded has no applicant,
-// until it's put in someone's name and `is_assigned`. A change to a connection is a request too, and
-// `replaces` is that connection.
+// until it's put in someone's name and `is_assigned`. A change to a connection is a request too,
+// and `replaces` is that connection.
 pub data Request {
   applicant_id: Text?,
   pole: Int,

@@ -1,5 +1,6 @@
 // Requests, as their applicants and the operators see them.
 import server/backend { Staff, User }
+import ../share/connection { Connection }
 import ../share/status { Status }
 import ./access
 import ./account
@@ -14,8 +15,18 @@ pub type Deed = request.Deed
 // All that a decision about a request depends on.
 pub data Case { key id: Text, application: Application, status: Status }
 
+// The connection that a change would replace, or has replaced.
+pub data Earlier { terms: Connection, pole_name: Text }
+
 // `applicant` is a name, and is none for a recorded connection that's in nobody's name.
-pub data Listed { case: Case, applicant: Text?, is_recorded: Bool, pole_name: Text, made: Moment }
+pub data Listed {
+  case: Case,
+  applicant: Text?,
+  is_recorded: Bool,
+  pole_name: Text,
+  made: Moment,
+  earlier: Earlier?,
+}
 
 pub data Entry { at: Moment, by: Text, deed: Deed, status: Status, message: Text }
 pub data Detail { listed: Listed, history: List<Entry>, is_mine: Bool }
@@ -62,10 +73,13 @@ pub fn case_of(db: State, user: User, id: Str, saved: Request) -> Case {
 fn listed(db: State, whole: Line, user: User, id: Str, saved: Request) -> Listed {
   Listed {
     case: case_of(db, user, id, saved),
-    applicant: saved.applicant_id.map(applicant_id => db.names.get(applicant_id) else "A deleted account"),
+    applicant: saved.applicant_id.map(
+      applicant_id => db.names.get(applicant_id) else "A deleted account"
+    ),
     is_recorded: saved.applicant_id is none or saved.is_assigned,
     pole_name: whole.name(saved.pole),
     made: saved.made,
+    earlier: saved.replaces.map(terms => Earlier { terms, pole_name: whole.name(terms.pole) }),
   }
 }
 

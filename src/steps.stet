@@ -9,9 +9,8 @@ pub data Actor { id: Text, is_operator: Bool, now: Moment }
 // while it's waiting. An operator can put a connection that has none in someone's name.
 pub fn is_asked_by_applicant(was: Request?, new: Request?, actor: Actor) -> Bool {
   after = new else return false
-  before = was else {
-    return not after.is_assigned and (is_recording(was, new) or after.applicant_id == actor.id)
-  }
+  before = was
+    else return not after.is_assigned and (is_recording(was, new) or after.applicant_id == actor.id)
 
   if is_assigning(before, after) { return actor.is_operator }
   may_change =
@@ -111,21 +110,22 @@ pub proof fn only_these_steps_are_allowed(before: Request, after: Request, actor
     and after.applicant_id is some(holder_id)
     and after == Request { ..before, applicant_id: holder_id, is_assigned: true }
   claim is_allowed
-    == (is_given_a_holder or (is_same_request and match (before.status, after.status) {
-      (:waiting, :waiting) => has_same_terms or is_applicant
-      (:waiting, :closed(:canceled)) => has_same_terms and is_applicant
-      (:waiting, :closed(:turned_down)) => has_same_terms and actor.is_operator
-      (:waiting, :offered(offer)) => has_same_terms
-        and actor.is_operator
-        and every hour in offer.hours { before.wanted.has(hour) }
-      (:offered(offer), :connected(hours)) =>
-        has_same_terms and is_applicant and hours == offer.hours and actor.now < offer.expires
-      (:offered(_), :closed(:declined)) => has_same_terms and is_applicant
-      (:offered(_), :waiting) => has_same_terms and actor.is_operator
-      (:offered(offer), :closed(:expired)) => has_same_terms and actor.now >= offer.expires
-      (:connected(_), :closed(:disconnected)) => has_same_terms and actor.is_operator
-      (:connected(_), :closed(:replaced(_))) => has_same_terms and is_applicant
-      (:waiting | :offered(_), :closed(:dropped)) => has_same_terms and actor.is_operator
-      else => has_same_terms and before.status == after.status
-    }))
+    == (is_given_a_holder
+      or (is_same_request and match (before.status, after.status) {
+        (:waiting, :waiting) => has_same_terms or is_applicant
+        (:waiting, :closed(:canceled)) => has_same_terms and is_applicant
+        (:waiting, :closed(:turned_down)) => has_same_terms and actor.is_operator
+        (:waiting, :offered(offer)) => has_same_terms
+          and actor.is_operator
+          and every hour in offer.hours { before.wanted.has(hour) }
+        (:offered(offer), :connected(hours)) =>
+          has_same_terms and is_applicant and hours == offer.hours and actor.now < offer.expires
+        (:offered(_), :closed(:declined)) => has_same_terms and is_applicant
+        (:offered(_), :waiting) => has_same_terms and actor.is_operator
+        (:offered(offer), :closed(:expired)) => has_same_terms and actor.now >= offer.expires
+        (:connected(_), :closed(:disconnected)) => has_same_terms and actor.is_operator
+        (:connected(_), :closed(:replaced(_))) => has_same_terms and is_applicant
+        (:waiting | :offered(_), :closed(:dropped)) => has_same_terms and actor.is_operator
+        else => has_same_terms and before.status == after.status
+      }))
 }

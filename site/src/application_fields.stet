@@ -1,8 +1,9 @@
 // The fields of an application, beside a chart that follows them as they're filled in.
 import editing { Draft }
+import ../../share/connection { Connection }
 import ../../share/hours { between, whole_day }
 import ../../share/purpose { Purpose }
-import ../../share/stretches { Stretch, fitting_hours, path_to }
+import ../../share/stretches { Stretch, draw_of, fitting_hours, path_to }
 import ../../share/watts { Watts, watts_text }
 import ../../src/applying { Application, Title }
 import ./fit_panel { FitPanel }
@@ -33,12 +34,22 @@ const examples: List<Example> = [
   Example { purpose: :other, title: "Water pump", watts: 750, hours: between(13, 15) },
 ]
 
-// The children are the form's buttons.
-pub view ApplicationFields(edit draft: Draft<Application>, line: [Stretch], children: view()) {
+// `replaces` is the connection that this would change. The children are the form's buttons.
+pub view ApplicationFields(
+  edit draft: Draft<Application>,
+  line: [Stretch],
+  replaces: Connection? = none,
+  children: view(),
+) {
   live path = if @draft.pole.value() is some(pole) { path_to(line, pole) } else { [] }
   live watts: Int = @draft.watts.value() else 0
   live hours = @draft.hours.value() else []
-  live fitting = if @watts > 0 { fitting_hours(@path, @watts, @hours) } else { [] }
+  live present = draw_of(line, replaces)
+  live fitting = if @watts > 0 {
+    fitting_hours(@path, @watts, @hours, present: @present)
+  } else {
+    []
+  }
 
   <div class="application">
     <div class="stack">
@@ -63,6 +74,7 @@ pub view ApplicationFields(edit draft: Draft<Application>, line: [Stretch], chil
         allowed={whole_day}
         path={@path}
         watts={@watts}
+        present={@present}
         on.change={@draft.hours.set(value)}
       >
         for (label, span) in [
@@ -88,7 +100,7 @@ pub view ApplicationFields(edit draft: Draft<Application>, line: [Stretch], chil
       if @path.is_empty() {
         <p class="empty">"Choose a pole to see which hours have room."</p>
       } else {
-        <FitPanel path={@path} watts={@watts} hours={@hours}/>
+        <FitPanel path={@path} watts={@watts} hours={@hours} present={@present}/>
       }
     </aside>
     <div class="stack">

@@ -4,6 +4,7 @@ import editing { Draft }
 import router
 import widgets/dialog
 import widgets/toasts
+import ../../share/connection { Connection }
 import ../../share/hours { spans, unbroken }
 import ../../share/stretches { Stretch, fitting_hours, path_to }
 import ../../src/account
@@ -12,6 +13,7 @@ import ../../src/connections
 import ../../src/requests
 import ../../src/supply
 import ./application_fields { ApplicationFields }
+import ./labels { TermsAt }
 import ./layout { Shell }
 
 view ApplyScreen() at "/apply" in Shell {
@@ -85,13 +87,75 @@ view ChangeScreen(id: Text) at "/requests/{id}/change" in Shell {
       router.push("/requests/{id}")
     }
   >
-    <ApplicationFields draft={edit @draft} line={@line}>
+    <ApplicationFields draft={edit @draft} line={@line} replaces={@detail.listed.earlier?.terms}>
       <button class="primary">"Save"</button>
       <button
         type="button"
         on.click={
           form.reset()
           router.push("/requests/{id}")
+        }
+      >
+        "Cancel"
+      </button>
+    </ApplicationFields>
+    <drafts.Autosave name="application"/>
+  </form>
+}
+
+view NewTermsScreen(id: Text) at "/requests/{id}/new-terms" in Shell {
+  live line = await Server.supply.stretches()
+  live detail = await Server.requests.one(id)
+  live case = @detail.listed.case
+
+  <title>"Ask for a change"</title>
+  <header>
+    <hgroup>
+      <h1>"Ask for a change"</h1>
+      <p>"A connection goes on as it is, unless its holder accepts an offer of other terms."</p>
+    </hgroup>
+  </header>
+  if @detail.is_mine and @case.status is :connected(hours) {
+    present = Connection { id, pole: @case.application.pole, watts: @case.application.watts, hours }
+    <p class="present">
+      "You now have "
+      <TermsAt watts={present.watts} pole_name={@detail.listed.pole_name} hours={hours}/>"."
+    </p>
+    <NewTermsForm line={@line} present={present} asked={@case.application}/>
+  } else {
+    <p class="empty">
+      if @detail.is_mine {
+        {@case.status.sentence()}
+      } else {
+        "Only its holder can ask to change a connection."
+      }
+      <a href="/requests/{id}">"See where it stands"</a>
+    </p>
+  }
+}
+
+// It starts from the hours that are connected, which may be fewer than were `asked` for.
+view NewTermsForm(line: [Stretch], present: Connection, asked: Application) {
+  var draft = Draft<Application>.blank()
+    .preset((edit new) => { new.set(Application { ..asked, hours: present.hours }) })
+
+  <form
+    class="whole-width"
+    edits={edit @draft}
+    key={present.id}
+    on.submit={
+      id = await Server.applying.ask_for_change(present.id, form)
+      form.reset()
+      router.push("/requests/{id}")
+    }
+  >
+    <ApplicationFields draft={edit @draft} line={line} replaces={present}>
+      <button class="primary">"Send request"</button>
+      <button
+        type="button"
+        on.click={
+          form.reset()
+          router.push("/requests/{present.id}")
         }
       >
         "Cancel"

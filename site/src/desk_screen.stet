@@ -6,7 +6,7 @@ import extra/data_table { Column, DataTable }
 import widgets/tabs
 import ../../share/hours { hours_text }
 import ../../share/status { Status }
-import ../../share/stretches { Stretch, fitting_hours, path_to }
+import ../../share/stretches { Draw, Stretch, draw_of, fitting_hours, path_to }
 import ../../share/watts { watts_text }
 import ../../src/addresses
 import ../../src/applying { Application }
@@ -126,7 +126,7 @@ fn columns_of(tray: Tray) -> List<Column> {
 fn row_of(listed: Listed, line: [Stretch], accounts: Map<Text, Text>) -> Row {
   (asked, status) = (listed.case.application, listed.case.status)
   (standing, tone) = if status is :waiting {
-    fit_of(asked, line)
+    fit_of(asked, line, draw_of(line, listed.earlier?.terms))
   } else {
     (Text(status_label(status)), Tone.muted)
   }
@@ -145,8 +145,8 @@ fn row_of(listed: Listed, line: [Stretch], accounts: Map<Text, Text>) -> Row {
   }
 }
 
-fn fit_of(asked: Application, line: [Stretch]) -> (Text, Tone) {
-  count = fitting_hours(path_to(line, asked.pole), asked.watts, asked.hours).size
+fn fit_of(asked: Application, line: [Stretch], present: Draw) -> (Text, Tone) {
+  count = fitting_hours(path_to(line, asked.pole), asked.watts, asked.hours, present: present).size
   if count == asked.hours.size { return ("Every hour", :success) }
   if count == 0 { return ("No hours", :danger) }
   ("{count} of {asked.hours.size} hours", :warning)

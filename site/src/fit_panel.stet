@@ -9,20 +9,28 @@ import ./load_chart { LoadChart, Proposal }
 // A longer way than this shows only its tightest stretches, until someone asks for the rest.
 const usual_rows = 6
 
-// `path` goes from the turbine to the pole. `watts` is 0 until it's known.
-pub view FitPanel(path: [Stretch], watts: Int, hours: [Int]) {
+// `path` goes from the turbine to the pole. `watts` is 0 until it's known. `present` is the
+// connection that the load would replace.
+pub view FitPanel(path: [Stretch], watts: Int, hours: [Int], present: Draw) {
   var chosen_id: Int? = none
   var shows_all = false
-  live proposal = propose(path, watts, hours)
-  live tightest = path.sorted_by(stretch => stretch.least_room(hours, Draw {})).map(stretch => stretch.id)
+  live proposal = propose(path, watts, hours, present)
+  live tightest =
+    path.sorted_by(stretch => stretch.least_room(hours, present)).map(stretch => stretch.id)
   live rows = path.filter(stretch => @shows_all or (@tightest.find(stretch.id) else 0) < usual_rows)
 
-  shown =
-    path.first_where(stretch => stretch.id == @chosen_id) else bottleneck(path, hours) else return
+  shown = path.first_where(stretch => stretch.id == @chosen_id)
+    else bottleneck(path, hours, present: present)
+    else return
 
   if @proposal.watts > 0 { <Verdict path={path} proposal={@proposal}/> }
   <h3>"Load on {shown.phrase()}"</h3>
   <LoadChart stretch={shown} proposal={@proposal}/>
+  if present.watts > 0 {
+    <p class="muted">
+      "The chart adds only what's above the present connection. What's spare below includes its power."
+    </p>
+  }
   <h3>"On the way to {path[path.size - 1].name}"</h3>
   <div class="way">
     for stretch in @rows {
@@ -44,15 +52,15 @@ pub view FitPanel(path: [Stretch], watts: Int, hours: [Int]) {
   </div>
 }
 
-fn propose(path: [Stretch], watts: Int, hours: [Int]) -> Proposal {
-  if watts < 1 or hours.is_empty() { return Proposal {} }
-  Proposal { watts, hours, fitting: fitting_hours(path, watts, hours) }
+fn propose(path: [Stretch], watts: Int, hours: [Int], present: Draw) -> Proposal {
+  if watts < 1 or hours.is_empty() { return Proposal { present } }
+  Proposal { watts, hours, fitting: fitting_hours(path, watts, hours, present: present), present }
 }
 
 view Verdict(path: [Stretch], proposal: Proposal) {
   live refused = proposal.hours.filter(hour => not proposal.fitting.has(hour))
-  live others =
-    fitting_hours(path, proposal.watts, whole_day).filter(hour => not proposal.hours.has(hour))
+  live others = fitting_hours(path, proposal.watts, whole_day, present: proposal.present)
+    .filter(hour => not proposal.hours.has(hour))
 
   if @refused.is_empty() {
     <div class="verdict alert success" role="status">
@@ -70,7 +78,7 @@ view Verdict(path: [Stretch], proposal: Proposal) {
       <div>
         <p><strong><Headline proposal={proposal}/></strong></p>
         for stretch in path {
-          blocked = stretch.blocked_hours(proposal.watts, proposal.hours, Draw {})
+          blocked = stretch.blocked_hours(proposal.watts, proposal.hours, proposal.present)
           if blocked.is_empty() { continue }
           <p>
             if stretch.is_turbine() { "The turbine" } else { "The wire to {stretch.name}" }
@@ -99,7 +107,10 @@ view Headline(proposal: Proposal) {
 
 // Marks the hours in which this one stretch could or couldn't carry the load.
 view Strip(stretch: Stretch, proposal: Proposal) {
-  live least = stretch.least_room(if proposal.watts > 0 { proposal.hours } else { whole_day }, Draw {})
+  live least = stretch.least_room(
+    if proposal.watts > 0 { proposal.hours } else { whole_day },
+    proposal.present,
+  )
 
   <span class="label">
     <strong>
@@ -109,11 +120,11 @@ view Strip(stretch: Stretch, proposal: Proposal) {
   </span>
   <span class="day-strip">
     for hour in whole_day {
-      needed = proposal.watts_at(hour)
+      (is_needed, room) = (proposal.hours.has(hour), stretch.room(hour, proposal.present))
       <i
-        class.fits={0 < needed <= stretch.spare(hour)}
-        class.too-much={needed > max(0, stretch.spare(hour))}
-        data-tip="{hour_text(hour)}: {watts_text(max(0, stretch.spare(hour)))} spare"
+        class.fits={is_needed and proposal.watts <= room}
+        class.too-much={is_needed and proposal.watts > room}
+        data-tip="{hour_text(hour)}: {watts_text(max(0, room))} spare"
       ></i>
     }
   </span>

@@ -1,6 +1,6 @@
 // A box to tick for each hour of the day, which shows what's spare in it.
 import ../../share/hours { clock_text, hour_text, whole_day }
-import ../../share/stretches { Stretch, spare_along }
+import ../../share/stretches { Draw, Stretch, spare_along }
 
 // Only the `allowed` hours can be ticked. Until there's a `path`, nothing is known about what's
 // spare. The children are the buttons that choose several hours at once.
@@ -10,6 +10,7 @@ pub view HourPicker(
   allowed: [Int],
   path: [Stretch],
   watts: Int,
+  present: Draw,
   children: view(),
   on.change: List<Int>,
 ) {
@@ -18,7 +19,7 @@ pub view HourPicker(
     <div class="row shortcuts">children()</div>
     <div class="tiles">
       for hour in whole_day {
-        spare = spare_along(path, hour)
+        spare = spare_along(path, hour, present: present)
         <label class="tile" class.full={not path.is_empty() and spare < max(1, watts)}>
           <input
             type="checkbox"
@@ -40,6 +41,7 @@ pub view HourPicker(
       "Each box is one hour, from the time that's on it."
       if not path.is_empty() {
         " The number is the watts to spare, in red if that's too few."
+        if present.watts > 0 { " It includes the present connection's power." }
       }
     </small>
   </fieldset>

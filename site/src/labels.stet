@@ -26,7 +26,7 @@ pub table status_label(status: Status) -> Str {
   :closed(:declined)     => "Declined"
   :closed(:expired)      => "Expired"
   :closed(:disconnected) => "Disconnected"
-  :closed(:replaced(_)) => "Replaced"
+  :closed(:replaced(_))  => "Replaced"
   :closed(:dropped)      => "Closed"
 }
 
@@ -53,6 +53,11 @@ pub fn current_hours(case: Case) -> List<Int> {
 pub view TermsText(case: Case) {
   "{watts_text(case.application.watts)}, "
   <HoursText hours={current_hours(case)}/>
+}
+
+pub view TermsAt(watts: Int, pole_name: Str, hours: [Int]) {
+  "{watts_text(watts)} at {pole_name}, "
+  <HoursText hours={hours}/>
 }
 
 pub view HoursText(hours: [Int]) { <Spans text={hours_text(hours)}/> }

@@ -11,6 +11,7 @@
 .bar { position: relative; display: flex; flex: 1; flex-direction: column-reverse }
 .bar:hover, .bar:focus-visible { background: color-mix(in oklab, var(--foreground) 6%, transparent) }
 .bar i { flex: none }
+.bar .adds-nothing { min-height: 4px }
 .bar i:last-child { border-radius: 3px 3px 0 0 }
 
 .hours { display: grid; grid-template-columns: repeat(8, minmax(0, 1fr)); font-size: 0.75rem; color: var(--muted-foreground); white-space: nowrap }

@@ -5,11 +5,17 @@ import ../../share/stretches { Draw, Stretch }
 import ../../share/watts { watts_text }
 
 // A load that isn't promised yet, to draw on top. `fitting` has those of its hours that the whole
-// way to its pole can carry.
-pub data Proposal { watts: Int = 0, hours: List<Int> = [], fitting: List<Int> = [] }
+// way to its pole can carry, and `present` is the connection that it would replace.
+pub data Proposal {
+  watts: Int = 0,
+  hours: List<Int> = [],
+  fitting: List<Int> = [],
+  present: Draw = Draw {},
+}
 
-pub fn Proposal.watts_at(self, hour: Int) -> Int {
-  if @hours.has(hour) { @watts } else { 0 }
+// What it would add to a stretch's load.
+fn Proposal.added(self, stretch: Stretch, hour: Int) -> Int {
+  if @hours.has(hour) { max(0, @watts - @present.on(stretch.id, hour)) } else { 0 }
 }
 
 // How one of a proposal's hours fares on the stretch that's charted.
@@ -21,13 +27,14 @@ table Fit   | class: Literal | sentence: Str {
 
 fn Proposal.fit(self, stretch: Stretch, hour: Int) -> Fit {
   if @fitting.has(hour) { return :fits }
-  if stretch.blocked_hours(@watts, [hour], Draw {}).is_empty() { :elsewhere } else { :too_much }
+  if stretch.blocked_hours(@watts, [hour], @present).is_empty() { :elsewhere } else { :too_much }
 }
 
 pub view LoadChart(stretch: Stretch, proposal: Proposal = Proposal {}) {
   // Tab stops at this hour's bar, and the arrow keys go to the others.
   var current: Size = 0
-  live tallest = whole_day.map(hour => stretch.load[hour] + proposal.watts_at(hour)).max() else 0
+  live tallest =
+    whole_day.map(hour => stretch.load[hour] + proposal.added(stretch, hour)).max() else 0
   live ticks = scale(max(@tallest, stretch.limit))
   live top = @ticks[@ticks.size - 1]
 
@@ -95,10 +102,11 @@ view Bar(stretch: Stretch, proposal: Proposal, hour: Int, top: Int, ...div) {
     if @offered > 0 {
       <i class="offered" style.height="{percent(@offered, top)}%"></i>
     }
-    if proposal.watts_at(hour) > 0 {
+    if proposal.hours.has(hour) {
       <i
+        class.adds-nothing={proposal.added(stretch, hour) == 0}
         class={proposal.fit(stretch, hour).class}
-        style.height="{percent(proposal.watts, top)}%"
+        style.height="{percent(proposal.added(stretch, hour), top)}%"
       ></i>
     }
   </div>
@@ -126,9 +134,7 @@ fn describe(stretch: Stretch, proposal: Proposal, hour: Int) -> Text {
   var text = "{hour_text(hour)}: {watts_text(stretch.load[hour] - offered)} connected"
   if offered > 0 { text.add(", {watts_text(offered)} held") }
   text.add(if spare < 0 { ", {watts_text(-spare)} over" } else { ", {watts_text(spare)} spare" })
-  if proposal.watts_at(hour) > 0 {
-    text.add(". {proposal.fit(stretch, hour).sentence}")
-  }
+  if proposal.hours.has(hour) { text.add(". {proposal.fit(stretch, hour).sentence}") }
 
   text
 }

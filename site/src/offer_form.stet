@@ -3,7 +3,7 @@ import calls
 import storage
 import widgets/toasts
 import ../../share/status { disabled_sentence }
-import ../../share/stretches { Stretch, fitting_hours }
+import ../../share/stretches { Draw, Stretch, fitting_hours }
 import ../../share/watts { watts_text }
 import ../../src/addresses
 import ../../src/offers
@@ -13,14 +13,15 @@ import ./labels { HoursText }
 import ./offer_draft { OfferDraft }
 import ./reason_button { ReasonButton }
 
-pub view OfferForm(case: Case, path: [Stretch]) {
+pub view OfferForm(case: Case, path: [Stretch], present: Draw) {
   live decision = calls.deciding_on(case)
   live is_applicant_disabled = Server.addresses.is_applicant_disabled(case.id)
   live watts = case.application.watts
-  live fitting = fitting_hours(path, @watts, case.application.hours)
+  live fitting = fitting_hours(path, @watts, case.application.hours, present: present)
 
   // This doesn't follow `fitting`, so what's about to be offered never changes unnoticed.
-  var suggested = fitting_hours(path, case.application.watts, case.application.hours)
+  var suggested =
+    fitting_hours(path, case.application.watts, case.application.hours, present: present)
   live kept = storage.slot(offer_draft.key_for(case.id), OfferDraft { hours: @suggested })
   live chosen = @kept.value.hours
 
@@ -59,6 +60,7 @@ pub view OfferForm(case: Case, path: [Stretch]) {
           allowed={@fitting + @chosen}
           path={path}
           watts={@watts}
+          present={present}
           on.change={@kept.change(draft => { draft.hours = value })}
         >
           if @chosen != @fitting {

@@ -2,7 +2,7 @@
 import locale
 import widgets/dialog
 import ../../share/status { Status }
-import ../../share/stretches { Stretch, path_to }
+import ../../share/stretches { Stretch, draw_of, path_to }
 import ../../share/watts { watts_text }
 import ../../src/account
 import ../../src/addresses
@@ -35,6 +35,7 @@ view DeskRequestScreen(id: Text) at "/desk/requests/{id}" in Shell {
 view RequestPage(detail: Detail, line: [Stretch], is_operator: Bool) {
   live case = detail.listed.case
   live path = path_to(line, @case.application.pole)
+  live present = draw_of(line, detail.listed.earlier?.terms)
   live message = detail.history.last()?.message else ""
 
   <title>{@case.application.title}</title>
@@ -57,8 +58,15 @@ view RequestPage(detail: Detail, line: [Stretch], is_operator: Bool) {
               "Your request is with the operator. No power is held for it until you get an offer."
             </p>
           }
-          <FitPanel path={@path} watts={@case.application.watts} hours={@case.application.hours}/>
-          if is_operator { <OfferForm key={@case.id} case={@case} path={@path}/> }
+          <FitPanel
+            path={@path}
+            watts={@case.application.watts}
+            hours={@case.application.hours}
+            present={@present}
+          />
+          if is_operator {
+            <OfferForm key={@case.id} case={@case} path={@path} present={@present}/>
+          }
         }
         :offered(offer) => <OfferCard
           key={@case.id}
@@ -120,6 +128,8 @@ view ApplicantsTools(case: Case) {
       </button>
       <a class="button" href="/requests/{case.id}/change">"Change"</a>
     </div>
+  } else if case.status is :connected(_) {
+    <a class="button" href="/requests/{case.id}/new-terms">"Ask for a change"</a>
   } else if case.status is :closed(_) {
     <a class="button primary" href="/requests/{case.id}/again">"Apply again"</a>
   }
