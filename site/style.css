@@ -29,6 +29,7 @@
 }
 
 .whole-width, .alert { max-width: none }
+.changed-from { display: block; margin-top: 0.2rem; color: var(--muted-foreground); font-weight: normal }
 .hour-span { white-space: nowrap }
 
 /* A cell for each hour of the day. */

@@ -3,6 +3,7 @@
 import calls
 import server/backend { Staff, User }
 import server/private_rows { Private }
+import ./replacing
 import ./request { Event, Particulars, Request }
 import ./roles { Role }
 import ./state { State }
@@ -46,6 +47,15 @@ pub fn own_requests(db: State, user: User) -> List<(Text, Request)> {
   }
 
   db.requests.all_with_key(it => it.applicant, user.id).to_list()
+}
+
+// The id of the change that's waiting or offered for a connection, if the user may see it.
+pub fn open_change(db: State, user: User, id: Str) -> Text? {
+  changes = replacing.open_changes(db.requests, id)
+  changes
+    .filter(((_, change)) => is_applicant(user, change) or is_operator(user))
+    .map(entry => entry.0)
+    .min()
 }
 
 pub fn all_requests(db: State, _: Staff) -> List<(Text, Request)> { db.requests.all().to_list() }

@@ -29,7 +29,9 @@ pub data Listed {
 }
 
 pub data Entry { at: Moment, by: Text, deed: Deed, status: Status, message: Text }
-pub data Detail { listed: Listed, history: List<Entry>, is_mine: Bool }
+
+// `open_change` is the id of a connection's change that's waiting or offered.
+pub data Detail { listed: Listed, history: List<Entry>, is_mine: Bool, open_change: Text? }
 
 // Gives the newest first.
 export query mine(user: User, db: State) -> List<Listed> {
@@ -63,6 +65,7 @@ export query one(user: User, db: State, id: Text) -> Detail {
     listed: listed(db, db.line(), user, id, saved),
     history: history(db, user, id),
     is_mine: access.is_applicant(user, saved),
+    open_change: access.open_change(db, user, id),
   }
 }
 

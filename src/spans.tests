@@ -2,7 +2,9 @@
 import test_tabs { css }
 import server/scenarios
 import ./main { play }
-import ./village { apply, mill, offer, record_load, ridge, set_up_village }
+import ./village {
+  apply, ask_for_change, connect, mill, offer, record_load, ridge, school, set_up_village,
+}
 
 with scenarios, test_tabs
 
@@ -17,6 +19,13 @@ test "no screen breaks a span of hours across lines on a phone" {
     _ = record_load(operator, ridge, 5_001, hours[..5])
     (offered, waiting) = (apply(operator, mill, 500, hours), apply(operator, ridge, 500, hours))
     offer(operator, offered, hours[3..])
+    changed = ask_for_change(
+      operator,
+      connect(operator, operator, school, 100, hours[5..]),
+      school,
+      200,
+      [20],
+    )
     tab = operator.open_tab("/")
     for address in [
       "/",
@@ -25,6 +34,7 @@ test "no screen breaks a span of hours across lines on a phone" {
       "/requests",
       "/requests/{offered}",
       "/requests/{waiting}",
+      "/requests/{changed}",
     ] {
       tab.visit(address)
       for width in [320, 360, 390] {

@@ -149,7 +149,7 @@ view NewTermsForm(line: [Stretch], present: Connection, asked: Application) {
       router.push("/requests/{id}")
     }
   >
-    <ApplicationFields draft={edit @draft} line={line} replaces={present}>
+    <ApplicationFields draft={edit @draft} line={line} replaces={copy present}>
       <button class="primary">"Send request"</button>
       <button
         type="button"

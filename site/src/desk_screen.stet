@@ -12,6 +12,7 @@ import ../../src/addresses
 import ../../src/applying { Application }
 import ../../src/requests { Listed }
 import ../../src/supply
+import ./change_parts { changed_from }
 import ./deadlines { nepal }
 import ./labels { Spans, current_hours, status_label }
 import ./layout { Shell }
@@ -33,10 +34,13 @@ table tray_of(status: Status) -> Tray {
 // These are the look's names for a badge's colors.
 pub type Tone = muted | success | warning | danger
 
-// `standing` is how much of a waiting request fits, or else its status.
+// `standing` is how much of a waiting request fits, or else its status. Only a change has
+// `old_power` and `old_hours`.
 pub data Row {
   id: Text,
   title: Text,
+  old_power: Text,
+  old_hours: Text,
   applicant: Text,
   address: Text,
   pole: Text,
@@ -89,7 +93,16 @@ view RequestTable(tray: Tray, rows: List<Row>) {
   <DataTable table={@table} label={tray.label} empty={tray.empty}>
     view cell(row, field) {
       match field {
-        "title" => <a class="row-link" href="/desk/requests/{row.id}">{row.title}</a>
+        "title" => <div>
+          <a class="row-link" href="/desk/requests/{row.id}">{row.title}</a>
+          if not row.old_power.is_empty() {
+            <small class="changed-from">
+              <span class="badge hue-1">"Change"</span>
+              " from {row.old_power}, "
+              <Spans text={row.old_hours}/>
+            </small>
+          }
+        </div>
         "hours" => <Spans text={row.hours}/>
         "watts" => "{watts_text(row.watts)}"
         "standing" => <span class="badge {row.tone.name}">{row.standing}</span>
@@ -126,14 +139,17 @@ fn columns_of(tray: Tray) -> List<Column> {
 fn row_of(listed: Listed, line: [Stretch], accounts: Map<Text, Text>) -> Row {
   (asked, status) = (listed.case.application, listed.case.status)
   (standing, tone) = if status is :waiting {
-    fit_of(asked, line, draw_of(line, listed.earlier?.terms))
+    fit_of(asked, line, draw_of(line, copy listed.earlier?.terms))
   } else {
     (Text(status_label(status)), Tone.muted)
   }
 
+  earlier = changed_from(listed)
   Row {
     id: listed.case.id,
     title: asked.title,
+    old_power: earlier.map(it => "{watts_text(it.terms.watts)} at {it.pole_name}") else "",
+    old_hours: earlier.map(it => hours_text(it.terms.hours)) else "",
     applicant: listed.applicant else "—",
     address: accounts.get(listed.case.id) else "—",
     pole: listed.pole_name,

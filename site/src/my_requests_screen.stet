@@ -2,6 +2,7 @@
 import locale
 import ../../share/status { Status }
 import ../../src/requests { Listed }
+import ./change_parts { ChangeBadge, EarlierTerms, changed_from }
 import ./labels { ApplyLink, PurposeIcon, StatusBadge, TermsText }
 import ./layout { Shell }
 
@@ -36,6 +37,11 @@ view RequestCard(listed: Listed) {
       <strong>{@case.application.title}</strong>
       <span><TermsText case={@case}/></span>
       <small class="muted">"{listed.pole_name}, applied {locale.moment_date(listed.made)}"</small>
+      if changed_from(listed) is some(earlier) {
+        <small class="changed-from">
+          <ChangeBadge listed={listed}/>" from "<EarlierTerms earlier={earlier}/>
+        </small>
+      }
     </span>
     <StatusBadge status={@case.status}/>
   </a>

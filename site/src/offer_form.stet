@@ -2,28 +2,33 @@
 import calls
 import storage
 import widgets/toasts
+import ../../share/connection { same_terms_sentence }
 import ../../share/status { disabled_sentence }
 import ../../share/stretches { Draw, Stretch, fitting_hours }
 import ../../share/watts { watts_text }
 import ../../src/addresses
 import ../../src/offers
-import ../../src/requests { Case }
+import ../../src/requests { Listed }
+import ./change_parts { BothTerms }
 import ./hour_picker { HourPicker }
 import ./labels { HoursText }
 import ./offer_draft { OfferDraft }
 import ./reason_button { ReasonButton }
 
-pub view OfferForm(case: Case, path: [Stretch], present: Draw) {
-  live decision = calls.deciding_on(case)
-  live is_applicant_disabled = Server.addresses.is_applicant_disabled(case.id)
-  live watts = case.application.watts
-  live fitting = fitting_hours(path, @watts, case.application.hours, present: present)
+pub view OfferForm(listed: Listed, path: [Stretch], present: Draw) {
+  live case = listed.case
+  live decision = calls.deciding_on(@case)
+  live is_applicant_disabled = Server.addresses.is_applicant_disabled(@case.id)
+  live watts = @case.application.watts
+  live fitting = fitting_hours(path, @watts, @case.application.hours, present: present)
 
   // This doesn't follow `fitting`, so what's about to be offered never changes unnoticed.
   var suggested =
-    fitting_hours(path, case.application.watts, case.application.hours, present: present)
-  live kept = storage.slot(offer_draft.key_for(case.id), OfferDraft { hours: @suggested })
+    fitting_hours(path, @case.application.watts, @case.application.hours, present: present)
+  live kept = storage.slot(offer_draft.key_for(@case.id), OfferDraft { hours: @suggested })
   live chosen = @kept.value.hours
+  live changes_nothing =
+    listed.earlier?.terms.has_terms(@case.application.pole, @watts, @chosen) == true
 
   <div class="card stack">
     <header class="row">
@@ -33,7 +38,7 @@ pub view OfferForm(case: Case, path: [Stretch], present: Draw) {
         question="Turn this request down?"
         on.confirm={
           await Server.offers.turn_down(@decision.seen, value.reason)
-          offer_draft.forget(case.id)
+          offer_draft.forget(@case.id)
         }
       />
     </header>
@@ -50,7 +55,7 @@ pub view OfferForm(case: Case, path: [Stretch], present: Draw) {
         data-never-store=""
         on.submit={
           await Server.offers.make(@decision.seen, @chosen, form)
-          offer_draft.forget(case.id)
+          offer_draft.forget(@case.id)
           toasts.show("The offer has been made.", kind: :success)
         }
       >
@@ -73,7 +78,11 @@ pub view OfferForm(case: Case, path: [Stretch], present: Draw) {
             </button>
           }
         </HourPicker>
-        <StaleHours chosen={@chosen} asked={case.application.hours} fitting={@fitting}/>
+        <StaleHours chosen={@chosen} asked={@case.application.hours} fitting={@fitting}/>
+        if not @chosen.is_empty() {
+          <BothTerms listed={listed} label="To offer" hours={@chosen}/>
+        }
+        if @changes_nothing { <p class="alert warning">{same_terms_sentence}</p> }
         <div class="terms">
           <label>
             "Open for"
@@ -103,7 +112,9 @@ pub view OfferForm(case: Case, path: [Stretch], present: Draw) {
           if not @chosen.is_empty() {
             <output>"{watts_text(@watts)}, "<HoursText hours={@chosen}/></output>
           }
-          <button class="primary" disabled={@chosen.is_empty()}>"Send offer"</button>
+          <button class="primary" disabled={@chosen.is_empty() or @changes_nothing}>
+            "Send offer"
+          </button>
         </footer>
       </form>
     }

@@ -12,7 +12,7 @@ pub view OpenOffers(mine: [Listed]) {
       <Icon name={icons.mail_open}/>
       <p>
         <strong>
-          "You have an offer for {listed.case.application.title}: "
+          "You have an offer {if listed.earlier is none { "for" } else { "to change" }} {listed.case.application.title}: "
           <TermsText case={listed.case}/>"."
         </strong>
         " Answer by {deadline_text(offer.expires)}."

@@ -1,14 +1,14 @@
 // One request, for its applicant or an operator.
 import locale
 import widgets/dialog
-import ../../share/status { Status }
 import ../../share/stretches { Stretch, draw_of, path_to }
 import ../../share/watts { watts_text }
 import ../../src/account
 import ../../src/addresses
 import ../../src/applying
-import ../../src/requests { Case, Detail, Entry, Listed }
+import ../../src/requests { Detail, Entry, Listed }
 import ../../src/supply
+import ./change_parts { BothTerms, ChangeBadge, EarlierTerms, RequestLink, changed_from }
 import ./fit_panel { FitPanel }
 import ./labels { HoursText, StatusBadge, status_label }
 import ./layout { Shell }
@@ -43,11 +43,11 @@ view RequestPage(detail: Detail, line: [Stretch], is_operator: Bool) {
     <hgroup>
       <h1>{@case.application.title}</h1>
       <p>
-        <StatusBadge status={@case.status}/>
+        <StatusBadge status={@case.status}/>" "<ChangeBadge listed={detail.listed}/>
         " {detail.listed.applicant else "Recorded by an operator"} · {watts_text(@case.application.watts)} at {detail.listed.pole_name}"
       </p>
     </hgroup>
-    if detail.is_mine { <ApplicantsTools case={@case}/> }
+    if detail.is_mine { <ApplicantsTools detail={detail}/> }
   </header>
   <div class="with-aside">
     <div class="stack">
@@ -56,8 +56,10 @@ view RequestPage(detail: Detail, line: [Stretch], is_operator: Bool) {
           if detail.is_mine {
             <p class="alert">
               "Your request is with the operator. No power is held for it until you get an offer."
+              if detail.listed.earlier is not none { " Your connection goes on as it is." }
             </p>
           }
+          <BothTerms listed={detail.listed} label="Asked for" hours={@case.application.hours}/>
           <FitPanel
             path={@path}
             watts={@case.application.watts}
@@ -65,19 +67,23 @@ view RequestPage(detail: Detail, line: [Stretch], is_operator: Bool) {
             present={@present}
           />
           if is_operator {
-            <OfferForm key={@case.id} case={@case} path={@path} present={@present}/>
+            <OfferForm key={@case.id} listed={detail.listed} path={@path} present={@present}/>
           }
         }
         :offered(offer) => <OfferCard
           key={@case.id}
-          case={@case}
+          listed={detail.listed}
           offer={offer}
           message={@message}
           is_mine={detail.is_mine}
           is_operator={is_operator}
         />
-        :connected(_) => <ConnectionCard case={@case} is_operator={is_operator}/>
-        :closed(_) => <Outcome status={@case.status} reason={@message}/>
+        :connected(_) => <ConnectionCard
+          case={@case}
+          open_change={detail.open_change}
+          is_operator={is_operator}
+        />
+        :closed(_) => <Outcome listed={detail.listed} reason={@message}/>
       }
     </div>
     if is_operator {
@@ -102,13 +108,15 @@ view Aside(detail: Detail, accounts: [Text?]) {
     <h2>"History"</h2>
     <ol class="history">
       for i, entry in detail.history key i {
-        <HistoryEntry entry={entry} address={accounts.get(i) else none}/>
+        <HistoryEntry listed={detail.listed} entry={entry} address={accounts.get(i) else none}/>
       }
     </ol>
   </aside>
 }
 
-view ApplicantsTools(case: Case) {
+view ApplicantsTools(detail: Detail) {
+  case = detail.listed.case
+
   if case.status is :waiting {
     <div class="row">
       <button
@@ -129,16 +137,30 @@ view ApplicantsTools(case: Case) {
       <a class="button" href="/requests/{case.id}/change">"Change"</a>
     </div>
   } else if case.status is :connected(_) {
-    <a class="button" href="/requests/{case.id}/new-terms">"Ask for a change"</a>
-  } else if case.status is :closed(_) {
-    <a class="button primary" href="/requests/{case.id}/again">"Apply again"</a>
+    if detail.open_change is none {
+      <a class="button" href="/requests/{case.id}/new-terms">"Ask for a change"</a>
+    }
+  } else if case.status is :closed(ending) and ending is not :replaced(_) {
+    // A new application would count on top of the connection that's still there.
+    if ending is not :dropped and changed_from(detail.listed) is some(earlier) {
+      <a class="button primary" href="/requests/{earlier.terms.id}/new-terms">"Ask again"</a>
+    } else {
+      <a class="button primary" href="/requests/{case.id}/again">"Apply again"</a>
+    }
   }
 }
 
-view Outcome(status: Status, reason: Str) {
+view Outcome(listed: Listed, reason: Str) {
+  status = listed.case.status
+
   <div class="card stack">
     <h2>{status.sentence()}</h2>
     if not reason.is_blank() { <q>{reason}</q> }
+    if status is :closed(:replaced(by)) {
+      <p><RequestLink id={by}>"See the terms that replaced them"</RequestLink></p>
+    } else if status is not :closed(:dropped) and changed_from(listed) is not none {
+      <p>"The connection was left as it was."</p>
+    }
   </div>
 }
 
@@ -153,6 +175,12 @@ view Facts(listed: Listed, address: Text?) {
       if listed.applicant is none { "Hours" } else { "Asked for" }
     </dt>
     <dd><HoursText hours={@asked.hours}/></dd>
+    if listed.earlier is some(earlier) {
+      <dt>
+        if changed_from(listed) is none { "Earlier terms" } else { "Change from" }
+      </dt>
+      <dd><RequestLink id={earlier.terms.id}><EarlierTerms earlier={earlier}/></RequestLink></dd>
+    }
     if listed.applicant is not none and address is some(applicants) {
       <dt>"Account"</dt><dd class="account-address">{applicants}</dd>
     }
@@ -161,17 +189,18 @@ view Facts(listed: Listed, address: Text?) {
   </dl>
 }
 
-view HistoryEntry(entry: Entry, address: Text?) {
+view HistoryEntry(listed: Listed, entry: Entry, address: Text?) {
   <li>
-    <p><WhatHappened entry={entry}/></p>
+    <p><WhatHappened listed={listed} entry={entry}/></p>
     if not entry.message.is_blank() { <q>{entry.message}</q> }
     if address is some(known) { <small class="muted account-address">{known}</small> }
     <small class="muted">{locale.date_time(entry.at)}</small>
   </li>
 }
 
-view WhatHappened(entry: Entry) {
+view WhatHappened(listed: Listed, entry: Entry) {
   match entry.deed {
+    :applied if listed.earlier is not none => "{entry.by} asked for a change"
     :applied => "{entry.by} applied"
     :changed => "{entry.by} changed the request"
     :offered => {
@@ -183,6 +212,8 @@ view WhatHappened(entry: Entry) {
     :recorded => "{entry.by} recorded this connection"
     :assigned => "{entry.by} put it in its holder's name"
     :closed if entry.status is :closed(:expired) => "The offer expired"
+    :closed
+      if entry.status is :closed(:replaced(_)) => "{entry.by} accepted a change to these terms"
     :closed => "{status_label(entry.status)} by {entry.by}"
   }
 }

@@ -5,23 +5,25 @@ import ../../share/hours { hour_text, whole_day }
 import ../../share/status { Offer }
 import ../../src/connections
 import ../../src/offers
-import ../../src/requests { Case }
+import ../../src/requests { Case, Listed }
+import ./change_parts { BothTerms, RequestLink }
 import ./deadlines { TimeLeft, deadline_text }
 import ./labels { HoursText, TermsText }
 import ./load_chart { HourLabels }
 import ./offer_draft
 import ./reason_button { ReasonButton }
 
-pub view OfferCard(case: Case, offer: Offer, message: Str, is_mine: Bool, is_operator: Bool) {
-  live decision = calls.deciding_on(case)
+pub view OfferCard(listed: Listed, offer: Offer, message: Str, is_mine: Bool, is_operator: Bool) {
+  live decision = calls.deciding_on(listed.case)
 
-  task forget_draft { offer_draft.forget_if_sent(case.id, offer, message) }
+  task forget_draft { offer_draft.forget_if_sent(listed.case.id, offer, message) }
 
   <div class="card stack offer">
     <Terms
       heading={if is_mine { "You have an offer" } else { "Waiting for the applicant's answer" }}
-      case={case}
+      case={listed.case}
     />
+    <BothTerms listed={listed} label="Offered" hours={offer.hours}/>
     if not message.is_blank() { <q>{message}</q> }
     <p class="deadline">
       "This power is held until {deadline_text(offer.expires)} ("
@@ -34,7 +36,9 @@ pub view OfferCard(case: Case, offer: Offer, message: Str, is_mine: Bool, is_ope
           "Accept offer"
         </button>
         <button
-          on.click={if await confirm_declining() { await Server.offers.decline(@decision.seen) }}
+          on.click={
+            if await confirm_declining(listed) { await Server.offers.decline(@decision.seen) }
+          }
         >
           "Decline"
         </button>
@@ -50,26 +54,44 @@ pub view OfferCard(case: Case, offer: Offer, message: Str, is_mine: Bool, is_ope
   </div>
 }
 
-fn confirm_declining() -> Bool {
+fn confirm_declining(listed: Listed) -> Bool {
   await dialog.confirm(
     "Decline this offer?",
-    detail: "Your request will be closed, and the power can go to someone else.",
+    detail: if listed.earlier is none {
+      "Your request will be closed, and the power can go to someone else."
+    } else {
+      "Your connection will go on as it is, and anything more that's held can go to someone else."
+    },
     accept: "Decline it",
     decline: "Go back",
     is_destructive: true,
   )
 }
 
-pub view ConnectionCard(case: Case, is_operator: Bool) {
+pub view ConnectionCard(case: Case, open_change: Text?, is_operator: Bool) {
   live decision = calls.deciding_on(case)
 
   <div class="card stack connection">
     <Terms heading="Connected for these hours, every day" case={case}/>
+    if open_change is some(id) {
+      <p class="alert">
+        <span>
+          "A change to this connection has been asked for. "
+          <RequestLink id={id}>"See the change"</RequestLink>
+        </span>
+      </p>
+    }
     if is_operator {
       <div class="row">
         <ReasonButton
           label="Disconnect"
-          question="End this connection?"
+          question={
+            if open_change is none {
+              "End this connection?"
+            } else {
+              "End this connection, and close its change?"
+            }
+          }
           on.confirm={await Server.connections.disconnect(@decision.seen, value.reason)}
         />
       </div>
