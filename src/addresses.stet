@@ -14,6 +14,10 @@ export query of_applicants(staff: Staff) -> Map<Text, Text> {
   addresses
 }
 
+export query of_applicant(staff: Staff, id: Text) -> Text? {
+  address_of(access.visible_request(database.state(), User.of_staff(staff), id).owner())
+}
+
 // One for each entry in a request's history, in order. It's none if nobody took that step.
 export query in_history(staff: Staff, id: Text) -> List<Text?> {
   access.history(database.state(), User.of_staff(staff), id).map(event => address_of(event.by_id))

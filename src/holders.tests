@@ -1,7 +1,9 @@
 // Putting a recorded connection in someone's name.
-import calls { Seen }
+import calls { Edit }
+import test_tabs { css }
 import server/scenarios { TestClient }
 import ../share/hours { between }
+import ./account
 import ./account { joined }
 import ./applying { Application }
 import ./changes { offer_change }
@@ -93,5 +95,32 @@ test "an invitation isn't deleted while a live connection is in its name" {
     disconnect(operator, id)
     operator.send(Server.people.withdraw(bo_id))
     expect operator.send(Server.requests.one(id)).listed.applicant == "A deleted account"
+  })
+}
+
+test "an operator is warned, and chooses a holder by name and address" with test_tabs {
+  play(() => {
+    (operator, sita, hari, _) = (set_up_village(), joined("sita"), joined("hari"), joined("gita"))
+    _ = hari.send(Server.account.rename(Edit.of("hari", "sita")))
+    operator.send(Server.people.set_disabled(id_of(operator, "gita"), true))
+    desk = operator.open_tab("/desk/requests/{record_lights(operator)}")
+    desk.click("Put in someone's name…")
+    expect desk.has_text(css("dialog .alert"), "will see its phone number, note and history")
+    desk.type("Name or email address", "ita")
+    expect desk.texts(css("[role=option]"))
+      == ["sita (hari@example.com)", "sita (sita@example.com)"]
+    desk.click(css("[role=option]", text: "sita (sita@example.com)"))
+    desk.click("Put in their name")
+    expect desk.texts(css(".facts .account-address")) == ["sita@example.com"]
+    expect not desk.is_visible("Put in someone's name…") and desk.count(css("dialog[open]")) == 0
+
+    tab = sita.open_tab("/requests")
+    expect tab.is_visible("School, recorded Mar 1, 2027")
+    tab.click("Lights")
+    expect tab.texts(css(".history p"))
+      == ["Admin recorded this connection", "Admin put it in the name of sita"]
+    expect tab.texts(css(".facts dd"))
+      == ["Mill", "School", "200 W", "6 pm–10 pm", "98001", "Blue door"]
+    expect tab.is_visible("Ask for a change") and not tab.screen().contains("@")
   })
 }

@@ -36,7 +36,9 @@ view RequestCard(listed: Listed) {
     <span class="words">
       <strong>{@case.application.title}</strong>
       <span><TermsText case={@case}/></span>
-      <small class="muted">"{listed.pole_name}, applied {locale.moment_date(listed.made)}"</small>
+      <small class="muted">
+        "{listed.pole_name}, {if listed.is_recorded { "recorded" } else { "applied" }} {locale.moment_date(listed.made)}"
+      </small>
       if changed_from(listed) is some(earlier) {
         <small class="changed-from">
           <ChangeBadge listed={listed}/>" from "<EarlierTerms earlier={earlier}/>

@@ -79,7 +79,7 @@ view RequestPage(detail: Detail, line: [Stretch], is_operator: Bool) {
           is_operator={is_operator}
         />
         :connected(_) => <ConnectionCard
-          case={@case}
+          listed={detail.listed}
           open_change={detail.open_change}
           is_operator={is_operator}
         />
@@ -89,22 +89,22 @@ view RequestPage(detail: Detail, line: [Stretch], is_operator: Bool) {
     if is_operator {
       <OperatorsAside detail={detail}/>
     } else {
-      <Aside detail={detail} accounts={[]}/>
+      <Aside detail={detail} address={none} accounts={[]}/>
     }
   </div>
 }
 
 view OperatorsAside(detail: Detail) {
+  live address = Server.addresses.of_applicant(detail.listed.case.id)
   live accounts = Server.addresses.in_history(detail.listed.case.id)
 
-  <Aside detail={detail} accounts={@accounts else []}/>
+  <Aside detail={detail} address={@address else none} accounts={@accounts else []}/>
 }
 
-// `accounts` has the address behind each entry in the history, of which the first is the
-// applicant's.
-view Aside(detail: Detail, accounts: [Text?]) {
+// `address` is the applicant's, and `accounts` has the one behind each entry in the history.
+view Aside(detail: Detail, address: Text?, accounts: [Text?]) {
   <aside class="stack">
-    <Facts listed={detail.listed} address={accounts.first() else none}/>
+    <Facts listed={detail.listed} address={address}/>
     <h2>"History"</h2>
     <ol class="history">
       for i, entry in detail.history key i {
@@ -172,7 +172,7 @@ view Facts(listed: Listed, address: Text?) {
     <dt>"Pole"</dt><dd>{listed.pole_name}</dd>
     <dt>"Power"</dt><dd>{watts_text(@asked.watts)}</dd>
     <dt>
-      if listed.applicant is none { "Hours" } else { "Asked for" }
+      if listed.is_recorded { "Hours" } else { "Asked for" }
     </dt>
     <dd><HoursText hours={@asked.hours}/></dd>
     if listed.earlier is some(earlier) {
@@ -181,7 +181,7 @@ view Facts(listed: Listed, address: Text?) {
       </dt>
       <dd><RequestLink id={earlier.terms.id}><EarlierTerms earlier={earlier}/></RequestLink></dd>
     }
-    if listed.applicant is not none and address is some(applicants) {
+    if address is some(applicants) {
       <dt>"Account"</dt><dd class="account-address">{applicants}</dd>
     }
     if not @asked.phone.is_blank() { <dt>"Phone"</dt><dd>{@asked.phone}</dd> }
@@ -210,7 +210,7 @@ view WhatHappened(listed: Listed, entry: Entry) {
     :withdrew => "{entry.by} withdrew the offer"
     :accepted => "{entry.by} accepted"
     :recorded => "{entry.by} recorded this connection"
-    :assigned => "{entry.by} put it in its holder's name"
+    :assigned => "{entry.by} put it in the name of {listed.applicant else "its holder"}"
     :closed if entry.status is :closed(:expired) => "The offer expired"
     :closed
       if entry.status is :closed(:replaced(_)) => "{entry.by} accepted a change to these terms"

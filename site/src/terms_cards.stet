@@ -8,6 +8,7 @@ import ../../src/offers
 import ../../src/requests { Case, Listed }
 import ./change_parts { BothTerms, RequestLink }
 import ./deadlines { TimeLeft, deadline_text }
+import ./holder_button { HolderButton }
 import ./labels { HoursText, TermsText }
 import ./load_chart { HourLabels }
 import ./offer_draft
@@ -68,11 +69,11 @@ fn confirm_declining(listed: Listed) -> Bool {
   )
 }
 
-pub view ConnectionCard(case: Case, open_change: Text?, is_operator: Bool) {
-  live decision = calls.deciding_on(case)
+pub view ConnectionCard(listed: Listed, open_change: Text?, is_operator: Bool) {
+  live decision = calls.deciding_on(listed.case)
 
   <div class="card stack connection">
-    <Terms heading="Connected for these hours, every day" case={case}/>
+    <Terms heading="Connected for these hours, every day" case={listed.case}/>
     if open_change is some(id) {
       <p class="alert">
         <span>
@@ -83,6 +84,7 @@ pub view ConnectionCard(case: Case, open_change: Text?, is_operator: Bool) {
     }
     if is_operator {
       <div class="row">
+        if listed.applicant is none { <HolderButton case={listed.case}/> }
         <ReasonButton
           label="Disconnect"
           question={
