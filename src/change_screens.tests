@@ -176,6 +176,10 @@ test "after a change is declined, asking again is for a change and not for a sec
     expect tab.is_visible("The connection was left as it was.")
     tab.click("Ask again")
     expect tab.is_visible("You now have 3,000 W at Mill, 9 am–noon.")
+    expect not tab.is_visible("See the change")
+    _ = ask_for_change(sita, huller, mill, 100, [9])
+    tab.reload()
+    expect tab.has_text(css(".alert.warning"), "only one change waiting or offered")
   })
 }
 

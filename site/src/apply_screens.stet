@@ -117,10 +117,18 @@ view NewTermsScreen(id: Text) at "/requests/{id}/new-terms" in Shell {
   </header>
   if @detail.is_mine and @case.status is :connected(hours) {
     present = Connection { id, pole: @case.application.pole, watts: @case.application.watts, hours }
-    <p class="present">
+    <p>
       "You now have "
       <TermsAt watts={present.watts} pole_name={@detail.listed.pole_name} hours={hours}/>"."
     </p>
+    if @detail.open_change is some(change_id) {
+      <p class="alert warning">
+        <span>
+          "It can have only one change waiting or offered. "
+          <a href="/requests/{change_id}">"See the change"</a>
+        </span>
+      </p>
+    }
     <NewTermsForm line={@line} present={present} asked={@case.application}/>
   } else {
     <p class="empty">
