@@ -1,5 +1,5 @@
 #!/usr/bin/env python3
-"""Enters a large village into the built server, and checks its sums and offers after a kill."""
+"""Enters a large village into the built server, and checks its sums, offers and changes after a kill."""
 import json
 import os
 import random
@@ -9,7 +9,7 @@ import urllib.error
 import urllib.request
 import uuid
 
-POLES, CONNECTIONS, OUTPUT = 300, 800, 100_000
+POLES, CONNECTIONS, CHANGES, OUTPUT = 300, 800, 15, 100_000
 URL = os.environ["URL"]
 browser = urllib.request.build_opener(urllib.request.ProxyHandler({}), urllib.request.HTTPCookieProcessor())
 
@@ -57,9 +57,8 @@ def enter_village():
 
 def can_offer(watts):
     request_id = call("applying/apply", application=application(POLES, watts, [18]))
-    case = call("requests/one", id=request_id)["listed"]["case"]
     try:
-        call("offers/make", seen=case, hours=[18], days=1, message="")
+        call("offers/make", seen=case_of(request_id), hours=[18], days=1, message="")
         return True
     except urllib.error.HTTPError as refusal:
         assert "would overload" in refusal.read().decode()
@@ -75,6 +74,32 @@ def check_move(stretches):
     overloads = call("poles/overloads_after", id=branch["id"], wiring=wiring)
     print(f"Trying a move took {time.monotonic() - began:.3f} s.")
     assert overloads == [{"pole_name": branch["name"], "limit": 1, "peak": max(branch["load"])}]
+
+
+def case_of(request_id):
+    return call("requests/one", id=request_id)["listed"]["case"]
+
+
+def check_changes(stretches):
+    """Offers some connections one watt more, and accepts each. Returns how many saves that took."""
+    me, listed = call("people/list")[0]["id"], call("requests/everyones")[:CHANGES]
+    began, changes = time.monotonic(), []
+    for item in listed:
+        case, terms = item["case"], item["case"]["application"]
+        call("connections/assign", seen=case, holder_id=me)
+        changes.append(call("applying/ask_for_change", id=case["id"], application=terms | {"watts": terms["watts"] + 1}))
+        call("offers/make", seen=case_of(changes[-1]), hours=terms["hours"], days=1, message="")
+
+    added = [sum(hour in item["case"]["application"]["hours"] for item in listed) for hour in range(24)]
+    expected = [load + more for load, more in zip(stretches[0]["load"], added)]
+    turbine = call("supply/stretches")[0]
+    assert (turbine["load"], turbine["offered"]) == (expected, added)
+    for change in changes:
+        call("offers/accept", seen=case_of(change))
+    turbine = call("supply/stretches")[0]
+    assert (turbine["load"], turbine["offered"]) == (expected, [0] * 24)
+    print(f"Changing {CHANGES} connections took {time.monotonic() - began:.1f} s.")
+    return 4 * CHANGES
 
 
 def repeat_until_refused(most):
@@ -103,13 +128,14 @@ try:
     print(f"Charting it took {time.monotonic() - began:.3f} s.")
     assert {stretch["id"]: stretch["load"] for stretch in stretches} == loads
     check_move(stretches)
+    change_saves = check_changes(stretches)
 
-    spare = OUTPUT - loads[0][18]
+    spare = OUTPUT - call("supply/stretches")[0]["load"][18]
     assert [can_offer(watts) for watts in (spare + 1, spare, 1)] == [False, True, False]
 
     # That whole village took under a quarter of the saves that one account may make in a day.
     # The two offers that were refused count too.
-    saves = 1 + POLES + CONNECTIONS + 6
+    saves = 1 + POLES + CONNECTIONS + change_saves + 6
     assert saves + repeat_until_refused(5_000) == 5_000
 finally:
     server.kill()
