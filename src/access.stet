@@ -51,11 +51,22 @@ pub fn own_requests(db: State, user: User) -> List<(Text, Request)> {
 
 // The id of the change that's waiting or offered for a connection, if the user may see it.
 pub fn open_change(db: State, user: User, id: Str) -> Text? {
+  claim if result is some(key) { is_visible_change(db, user, id, key) }
+  claim every key: Text {
+    if is_visible_change(db, user, id, key) { result is some(first) and first <= key }
+  }
+
   changes = replacing.open_changes(db.requests, id)
   changes
     .filter(((_, change)) => is_applicant(user, change) or is_operator(user))
     .map(entry => entry.0)
     .min()
+}
+
+spec fn is_visible_change(db: State, user: User, id: Str, key: Text) -> Bool {
+  db.requests.row(key) is some(change)
+    and change.changing()?.id == id
+    and (change.applicant_id == user.id or user.role >= Role.operator.rank())
 }
 
 pub fn all_requests(db: State, _: Staff) -> List<(Text, Request)> { db.requests.all().to_list() }
@@ -65,7 +76,7 @@ pub fn particulars(db: State, user: User, id: Str) -> Particulars? {
     == (db.particulars.row(id) is some(stored) and may_read(db, user, id, stored.owner))
 
   stored = try db.particulars.get(id)
-  copy (try open(db, user, id, stored))
+  copy (try open(user, holds(db, user, id), stored))
 }
 
 // Gives the oldest first.
@@ -79,7 +90,8 @@ pub fn history(db: State, user: User, id: Str) -> List<Event> {
     }
   }
 
-  db.history.all().under(id).values().filter_map(stored => copy (try open(db, user, id, stored)))
+  is_holder = holds(db, user, id)
+  db.history.all().under(id).values().filter_map(stored => copy (try open(user, is_holder, stored)))
 }
 
 // A request's private row is for its owner and the operators. One that nobody owns is from before a
@@ -90,13 +102,13 @@ spec fn may_read(db: State, user: User, id: Str, owner: Str) -> Bool {
     or (owner == "" and db.requests.row(id)?.applicant_id == user.id)
 }
 
-fn open<T>(db: State, user: User, id: Str, stored: Private<T>) -> read T? {
+fn holds(db: State, user: User, id: Str) -> Bool { db.requests.get(id)?.applicant_id == user.id }
+
+fn open<T>(user: User, is_holder: Bool, stored: Private<T>) -> read T? {
   from stored
 
-  claim (result is not none) == may_read(db, user, id, stored.owner)
-
-  is_inherited = stored.owner == "" and db.requests.get(id)?.applicant_id == user.id
-  if stored.owner != user.id and not is_inherited and not is_operator(user) { return none }
+  is_theirs = stored.owner == user.id or (stored.owner == "" and is_holder)
+  if not is_theirs and not is_operator(user) { return none }
   stored.read(private_rows.read_as(stored.owner))
 }
 

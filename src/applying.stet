@@ -89,7 +89,9 @@ export mutation change(
     fail calls.invalid("This request has been changed too many times. Cancel it, and apply again.")
   }
 
-  edited = application.to_request(db, user.id, saved.made, saved.replaces)
+  Request { pole, watts, wanted, .. } =
+    application.to_request(db, user.id, saved.made, saved.replaces)
+  edited = Request { ..saved, pole, watts, wanted }
   db.save_request(edit tx, id, edited, :changed)
   db.particulars.put(id, Private(user.id, application.particulars()))
   Application { ..application, hours: edited.wanted }

@@ -5,6 +5,7 @@ import server/backend { Staff, Tx, User }
 import server/private_rows { Private }
 import ./access
 import ./applying { Application }
+import ./entries
 import ./offer_mail
 import ./offers { Reason }
 import ./poles
@@ -13,6 +14,7 @@ import ./replacing
 import ./request { Request }
 import ./requests { Case, case_of }
 import ./state { State }
+import ./steps { Actor }
 
 // Returns the connection's id. It's in nobody's name, so this is no way to accept for a villager.
 // It needn't fit, since it draws its power anyway. Left out, that power would be offered again.
@@ -70,11 +72,18 @@ export mutation disconnect(
 ) {
   (id, saved) = (seen.value.id, live_connection(db, staff, seen))
   if replacing.open_changes(db.requests, id).first() is some((change_id, change)) {
+    prove change_id != id and change.is_open()
     db.close_request(edit tx, change_id, change, :dropped, reason)
     if change.status is :offered(_) { offer_mail.add_disconnection(edit tx, change_id, reason) }
   }
 
+  // The proof that each entry in the history is true takes these two entries one at a time.
+  spec between = db
+  spec actor = Actor { id: tx.user_id, is_operator: true, now: tx.now }
+  prove entries.are_true(old db, between, actor)
   db.close_request(edit tx, id, saved, :disconnected, reason)
+  prove entries.are_true(between, db, actor)
+  prove entries.are_true(old db, db, actor)
 }
 
 fn live_connection(db: State, staff: Staff, seen: Seen<Case>) -> Request {

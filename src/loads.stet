@@ -32,6 +32,29 @@ pub spec fn drawn(present: Connection?, line: Line, id: Int, hour: Int) -> Int {
   if line.route(terms.pole).has(id) and terms.hours.has(hour) { terms.watts } else { 0 }
 }
 
+// That says what's wanted: a connection and its offered change count as whichever draws more.
+pub proof fn a_change_counts_as_the_larger(
+  held: Request,
+  change: Request,
+  key: Text,
+  line: Line,
+  id: Int,
+  hour: Int,
+) {
+  require held.status is :connected(_) and change.replaces == held.connection(key)
+
+  spec as_accepted = if change.status is :offered(offer) {
+    Request { ..change, status: :connected(offer.hours) }
+  } else {
+    change
+  }
+
+  claim if change.status is :offered(_) {
+    draw(held, line, id, hour) + draw(change, line, id, hour)
+      == max(draw(held, line, id, hour), draw(as_accepted, line, id, hour))
+  }
+}
+
 // The part of the load that is in open offers.
 pub spec fn offered(requests: Requests, line: Line, id: Int, hour: Int) -> Int {
   requests.entries().sum(entry => {
@@ -164,6 +187,12 @@ pub fn is_carried(requests: Requests, line: Line, saved: Request) -> Bool {
 
   (path, hours) = (measure(requests, line, line.route(saved.pole)), saved.status.held_hours())
   present = draw_of(saved.changing(), line)
+  prove every stretch in path {
+    every hour in hours {
+      (saved.watts <= present.on(stretch.id, hour)) == (draw(saved, line, stretch.id, hour) == 0)
+    }
+  }
+
   not path.is_empty() and path.all(stretch => hours.all(hour => {
     saved.watts <= present.on(stretch.id, hour) or stretch.load[hour] <= stretch.limit
   }))

@@ -2,20 +2,47 @@
 // row of its own.
 import ./request { Request }
 import ./state { Requests }
+import ./valid
 
 // The changes that are waiting or offered for a connection. `State.invariants` allows only one.
 pub fn open_changes(requests: Requests, id: Str) -> List<(Text, Request)> {
+  claim every (key, change) in result {
+    identical(requests.row(key), some(change)) and change.changing()?.id == id
+  }
+
+  claim every key: Text {
+    if requests.row(key)?.changing()?.id == id {
+      any entry in result { entry.0 == key }
+    }
+  }
+
   requests.all_with_key(it => it.changing, id).to_list()
 }
 
-// Whether a connection has at most one open change, which is its holder's and has its true terms.
-pub fn is_paired_well(requests: Requests, id: Str) -> Bool {
-  changes = open_changes(requests, id)
-  (_, change) = changes.first() else return true
-  changes.size == 1
-    and requests.get(id) is some(present)
-    and present.applicant_id == change.applicant_id
-    and present.connection(id) == change.replaces
+// Whether every open change is its connection's only one, is its holder's, and has its true terms.
+pub fn are_paired(requests: Requests) -> Bool {
+  claim result == valid.are_paired(requests)
+
+  changes = requests.all_by(it => it.changing).to_list()
+  for i, entry in changes {
+    invariant every done in changes[..i] { valid.is_paired(requests, done.0) }
+
+    if not is_paired(requests, entry.0) { return false }
+  }
+
+  true
+}
+
+fn is_paired(requests: Requests, id: Str) -> Bool {
+  claim result == valid.is_paired(requests, id)
+
+  change = requests.get(id) else return true
+  present = change.changing() else return true
+  held = requests.get(present.id) else return false
+  open_changes(requests, present.id).all(entry => entry.0 == id)
+    and held.applicant_id is not none
+    and held.applicant_id == change.applicant_id
+    and held.connection(present.id) == present
 }
 
 // A change never asks for the present terms, and isn't offered them.

@@ -41,6 +41,11 @@ pub fn Request.is_open(self) -> Bool { @status is not :closed(_) }
 
 // The connection that this asks to change, for as long as it's waiting or offered.
 pub fn Request.changing(self) -> Connection? {
+  claim match @status {
+    :waiting | :offered(_) => result == @replaces
+    :connected(_) | :closed(_) => result is none
+  }
+
   if @status is :waiting | :offered(_) { @replaces } else { none }
 }
 

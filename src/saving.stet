@@ -32,6 +32,7 @@ pub fn State.hold_power(
   whole = @line()
   loads.hold(edit @requests, whole, id, holder)
   proof valid.holding_power(old @requests, @requests, whole, @poles)
+  proof valid.offering(old @requests, @requests, id, @poles, @output)
   @add_to_history(edit tx, id, holder, deed, message)
 
   // These carry what `hold` claims over to the rule in `State.rules`.
@@ -42,6 +43,8 @@ pub fn State.hold_power(
 // Connects an offer that has been accepted. If it's a change, its connection is closed in the same
 // step, so the old and the new are never both connected.
 pub fn State.connect(edit self, edit tx: Tx, id: Str, saved: Request, offer: Offer) {
+  proved require identical(@requests.row(id), some(saved)) and saved.status == :offered(offer)
+
   if saved.replaces is some(present) {
     was = @requests.get(present.id) else panic("a request is never removed")
     if was.connection(present.id) != present or was.applicant_id != saved.applicant_id {
@@ -51,7 +54,9 @@ pub fn State.connect(edit self, edit tx: Tx, id: Str, saved: Request, offer: Off
     @close_request(edit tx, present.id, was, :replaced(id))
   }
 
+  spec between = @requests
   @save_request(edit tx, id, Request { ..saved, status: :connected(offer.hours) }, :accepted)
+  proof valid.accepting_an_offer(old self, between, @requests, id)
 }
 
 pub fn State.close_request(

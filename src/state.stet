@@ -220,13 +220,23 @@ pub State is saved_state.Stored {
     // These never run. The first shows that no mutation or job would break the invariants below,
     // even if those weren't there to stop it.
     if not tx.skips_proof {
+      proved require entries.are_true(before, after, actor)
+      proved require entries.repeat_no_step(before, after)
+      proved require entries.miss_no_step(before, after)
       proved require if valid.is_valid(before) { valid.is_valid(after) }
       proved require valid.adds_no_overload(before.requests, requests, after.poles, after.output)
         or valid.only_records(before.requests, requests)
+      proved require if valid.is_valid(before) {
+        valid.connects_no_overload(before.requests, requests, after.poles, after.output)
+          or valid.only_records(before.requests, requests)
+      }
+
+      proved require valid.nobody_loses_power(before.requests, requests, actor)
+      proved require if valid.are_never_both_connected(before.requests) {
+        valid.are_never_both_connected(requests)
+      }
+
       proved require if valid.is_valid(before) { valid.accepted_offers_fit(before, after) }
-      proved require entries.miss_no_step(before, after)
-      proved require entries.repeat_no_step(before, after)
-      proved require entries.are_true(before, after, actor)
     }
   }
 
@@ -238,7 +248,8 @@ pub State is saved_state.Stored {
     checks.guard_rule("an open request's pole is on the line", have_poles)
     offers_fit = do_offers_fit(before, after)
     checks.guard_rule("every open offer fits", offers_fit)
-    are_paired = are_paired_well(before.requests, after.requests)
+    are_paired = after.requests.all_changes(before.requests, (_, _, _) => false)
+      or replacing.are_paired(after.requests)
     checks.guard_rule("an open change is the only one for its holder's connection", are_paired)
 
     // Those checks let no invalid rows through, so a server starts with valid ones.
@@ -278,18 +289,6 @@ fn are_on_poles(before: State, after: State) -> Bool {
 
   have_poles and after.poles.all_changes(before.poles, (id, _, new) => {
     new is not none or not after.is_pole_in_use(id)
-  })
-}
-
-// This can be broken by saving a change, or by saving its connection.
-fn are_paired_well(before: Requests, after: Requests) -> Bool {
-  after.all_changes(before, (id, _, new) => {
-    replacing.is_paired_well(after, id)
-      and if new?.replaces is some(present) {
-        replacing.is_paired_well(after, present.id)
-      } else {
-        true
-      }
   })
 }
 

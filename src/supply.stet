@@ -3,7 +3,8 @@
 part proofs/supply
 
 import server/backend { User }
-import ../share/stretches { Stretch, fitting_hours, path_to }
+import ../share/connection { Connection }
+import ../share/stretches { Stretch, draw_of, fitting_hours, path_to }
 import ../share/watts { Watts }
 import ./loads
 import ./state { State }

@@ -7,6 +7,7 @@ import server/store
 import ./line { Line, Pole }
 import ./loads
 import ./loads { promised }
+import ./request { Request }
 import ./state { Requests, State }
 import ./steps
 
@@ -16,6 +17,7 @@ pub spec fn is_valid(db: State) -> Bool {
   are_on_poles(db.requests, db.poles)
     and is_joined_up(db.poles)
     and offers_fit(db.requests, db.poles, db.output)
+    and are_paired(db.requests)
 }
 
 pub proof fn new_state_is_valid() { claim is_valid(State {}) }
@@ -47,6 +49,24 @@ pub spec fn offers_fit(requests: Requests, poles: Poles, output: Int) -> Bool {
   }
 }
 
+// Every change that's waiting or offered is to its applicant's live connection, has that one's true
+// terms, and is its only such change.
+pub spec fn are_paired(requests: Requests) -> Bool {
+  every id: Text { is_paired(requests, id) }
+}
+
+pub spec fn is_paired(requests: Requests, id: Text) -> Bool {
+  change = requests.row(id) else return true
+  present = change.changing() else return true
+  requests.row(present.id) is some(held)
+    and held.applicant_id is not none
+    and held.applicant_id == change.applicant_id
+    and held.connection(present.id) == present
+    and every other: Text {
+      other == id or requests.row(other)?.changing()?.id != present.id
+    }
+}
+
 // A proof can't call `State.line`, which would panic if there were more poles than a Map can hold.
 // So the rules above are about any line that it could return.
 pub spec fn has_poles(line: Line, poles: Poles) -> Bool {
@@ -67,6 +87,68 @@ pub spec fn adds_no_overload(before: Requests, after: Requests, poles: Poles, ou
           promised(after, line, id, hour) <= max(line.limit(id), promised(before, line, id, hour))
         }
       }
+    }
+  }
+}
+
+// The same, of what's really connected. So it doesn't rest on how an open offer is counted.
+pub spec fn connects_no_overload(
+  before: Requests,
+  after: Requests,
+  poles: Poles,
+  output: Int,
+) -> Bool {
+  opaque
+
+  every line: Line {
+    if has_poles(line, poles) and line.output == output {
+      every id: Int {
+        every hour: Int {
+          connected(after, line, id, hour) <= max(line.limit(id), connected(before, line, id, hour))
+        }
+      }
+    }
+  }
+}
+
+spec fn connected(requests: Requests, line: Line, id: Int, hour: Int) -> Int {
+  requests.entries().sum(entry => connected_draw(entry.1, line, id, hour))
+}
+
+spec fn connected_draw(saved: Request, line: Line, id: Int, hour: Int) -> Int {
+  :connected(hours) = saved.status else return 0
+  if line.route(saved.pole).has(id) and hours.has(hour) { saved.watts } else { 0 }
+}
+
+// A connection keeps its terms and its holder, unless an operator disconnects it, or its holder
+// accepts a change to it in time, and has just what was offered in its place.
+pub spec fn nobody_loses_power(before: Requests, after: Requests, actor: steps.Actor) -> Bool {
+  every id: Text {
+    if before.row(id) is some(was) and was.status is :connected(_) {
+      after.row(id) is some(now) and match now.status {
+        :connected(_) => (now.pole, now.watts, now.status) == (was.pole, was.watts, was.status)
+          and (was.applicant_id is none or now.applicant_id == was.applicant_id)
+        :closed(:disconnected) => actor.is_operator
+        :closed(:replaced(by)) => before.row(by) is some(change)
+          and change.replaces?.id == id
+          and was.applicant_id == actor.id
+          and change.applicant_id == actor.id
+          and change.status is :offered(offer)
+          and actor.now < offer.expires
+          and after.row(by) == Request { ..change, status: :connected(offer.hours) }
+        else => false
+      }
+    }
+  }
+}
+
+// Once a change is connected, what it replaced is closed.
+pub spec fn are_never_both_connected(requests: Requests) -> Bool {
+  every id: Text {
+    if requests.row(id) is some(saved)
+        and saved.status is :connected(_)
+        and saved.replaces is some(earlier) {
+      requests.row(earlier.id)?.status is some(:closed(_))
     }
   }
 }

@@ -16,7 +16,8 @@ proof fn no_offer_is_missed(requests: Requests, line: Line) {
     if requests.row(key) is some(saved) and saved.status is :offered(offer) {
       every id in line.route(saved.pole) {
         every hour in offer.hours {
-          line.in_order().has(id) and offered(requests, line, id, hour) > 0
+          line.in_order().has(id)
+            and (draw(saved, line, id, hour) == 0 or offered(requests, line, id, hour) > 0)
         }
       }
     }
@@ -33,11 +34,18 @@ proof fn an_offer_is_there(requests: Requests, line: Line, id: Int, hour: Int) {
   }
 }
 
-// A change to the line that leaves every open request's way alone moves no load.
+// A change to the line that leaves every open request's way alone moves no load. A change's load
+// also depends on the way to its old pole.
 pub proof fn same_ways_have_same_loads(requests: Requests, a: Line, b: Line) {
   require every key: Text {
     if requests.row(key) is some(saved) and saved.is_open() {
       a.route(saved.pole) == b.route(saved.pole)
+    }
+  }
+
+  require every key: Text {
+    if requests.row(key)?.changing() is some(present) {
+      a.route(present.pole) == b.route(present.pole)
     }
   }
 

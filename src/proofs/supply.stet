@@ -8,12 +8,14 @@ pub fn fitting_hours_have_room(
   pole: Int,
   watts: Watts,
   hours: [Int],
+  replaced: Connection?,
 ) -> ProofOnly<Bool> fails nothing {
   claim result
 
   shown = stretches(user, db) catch _ { return proof_only(false) }
   path = path_to(shown, pole)
-  fitting = fitting_hours(path, watts, hours)
+  present = draw_of(shown, replaced)
+  fitting = fitting_hours(path, watts, hours, present: present)
   line = db.line()
 
   // The reply has every stretch on the way, with its true limit and load.
@@ -32,6 +34,17 @@ pub fn fitting_hours_have_room(
     }
   }
 
+  // It has the old pole's way too, if there is one.
+  prove if replaced is some(terms) and not line.route(terms.pole).is_empty() {
+    line.in_order().has(terms.pole) and any stretch in shown { stretch.id == terms.pole }
+  }
+
+  prove every id: Int {
+    every hour: Int {
+      present.on(id, hour) == loads.drawn(replaced, line, id, hour)
+    }
+  }
+
   // So the path is the pole's whole way.
   prove every id: Int {
     path.any(stretch => stretch.id == id) == line.route(pole).has(id)
@@ -40,23 +53,28 @@ pub fn fitting_hours_have_room(
   prove path.is_empty() == line.route(pole).is_empty()
   prove every hour in 0..24 {
     fitting.has(hour)
-      == (hours.has(hour) and loads.has_room(db.requests, line, pole, watts, [hour], none))
+      == (hours.has(hour) and loads.has_room(db.requests, line, pole, watts, [hour], replaced))
   } by {
-    prove (every stretch in path { stretch.load[hour] + watts <= stretch.limit })
+    prove (every stretch in path {
+      more = watts - present.on(stretch.id, hour)
+      more <= 0 or stretch.load[hour] + more <= stretch.limit
+    })
       == every id in line.route(pole) {
-        loads.promised(db.requests, line, id, hour) + watts <= line.limit(id)
+        more = watts - loads.drawn(replaced, line, id, hour)
+        more <= 0 or loads.promised(db.requests, line, id, hour) + more <= line.limit(id)
       }
 
-    prove loads.has_room(db.requests, line, pole, watts, [hour], none)
+    prove loads.has_room(db.requests, line, pole, watts, [hour], replaced)
       == (not line.route(pole).is_empty() and every id in line.route(pole) {
-        loads.promised(db.requests, line, id, hour) + watts <= line.limit(id)
+        more = watts - loads.drawn(replaced, line, id, hour)
+        more <= 0 or loads.promised(db.requests, line, id, hour) + more <= line.limit(id)
       })
   }
 
   proof_only(
     every hour in 0..24 {
       fitting.has(hour)
-        == (hours.has(hour) and loads.has_room(db.requests, line, pole, watts, [hour], none))
+        == (hours.has(hour) and loads.has_room(db.requests, line, pole, watts, [hour], replaced))
     }
   )
 }

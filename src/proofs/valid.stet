@@ -88,7 +88,9 @@ spec fn is_idle(requests: Requests, whole: Line, id: Int) -> Bool {
 // Adding or removing such a pole makes no difference to any offer.
 proof fn idle_pole(requests: Requests, whole: Line, before: Poles, after: Poles, id: Int) {
   require has_poles(whole, before) and after.differs_only_at(before, id)
-  claim if is_idle(requests, whole, id) and offers_fit(requests, before, whole.output) {
+  claim if is_idle(requests, whole, id)
+      and are_paired(requests)
+      and offers_fit(requests, before, whole.output) {
     offers_fit(requests, after, whole.output)
   }
 
@@ -96,6 +98,7 @@ proof fn idle_pole(requests: Requests, whole: Line, before: Poles, after: Poles,
     if has_poles(other, after)
         and other.output == whole.output
         and is_idle(requests, whole, id)
+        and are_paired(requests)
         and loads.offers_fit(requests, whole) {
       loads.offers_fit(requests, other)
     }
@@ -124,11 +127,15 @@ pub proof fn saving_a_request(before: State, after: Requests, id: Text) {
   spec adds_nothing = after.row(id) is some(saved)
     and saved.status is not :offered(_)
     and not steps.adds_load(before.requests.row(id), saved)
+    and (saved.status is not :connected(_) or before.requests.row(id)?.status == saved.status)
   claim if adds_nothing {
     adds_no_overload(before.requests, after, before.poles, before.output)
+      and connects_no_overload(before.requests, after, before.poles, before.output)
   }
 
-  claim if adds_nothing and is_valid(before) { offers_fit(after, before.poles, before.output) }
+  claim if adds_nothing and offers_fit(before.requests, before.poles, before.output) {
+    offers_fit(after, before.poles, before.output)
+  }
 
   // No stretch's load goes up.
   prove every other: Line {
@@ -139,6 +146,125 @@ pub proof fn saving_a_request(before: State, after: Requests, id: Text) {
             <= promised(before.requests, other, stretch, hour)
       }
     }
+  }
+
+  prove every other: Line {
+    every stretch: Int {
+      every hour: Int {
+        not adds_nothing
+          or connected(after, other, stretch, hour)
+            <= connected(before.requests, other, stretch, hour)
+      }
+    }
+  }
+}
+
+// Whether `after` is `before` with this offer accepted. `between` is as it was once any connection
+// that the offer replaces had been closed.
+spec fn is_accepted(before: Requests, between: Requests, after: Requests, id: Text) -> Bool {
+  before.row(id) is some(saved)
+    and saved.status is :offered(offer)
+    and after.differs_only_at(between, id)
+    and after.row(id) == Request { ..saved, status: :connected(offer.hours) }
+    and if saved.replaces is some(present) {
+      between.differs_only_at(before, present.id)
+        and before.row(present.id)?.connection(present.id) == present
+        and between.row(present.id)?.status is some(:closed(_))
+    } else {
+      identical(between, before)
+    }
+}
+
+// Accepting takes no more than was held. What's connected only grows where the offer held power,
+// and there the whole load was within the limit.
+pub proof fn accepting_an_offer(before: State, between: Requests, after: Requests, id: Text) {
+  require is_accepted(before.requests, between, after, id)
+  claim adds_no_overload(before.requests, after, before.poles, before.output)
+  claim if is_valid(before) { offers_fit(after, before.poles, before.output) }
+  claim if is_valid(before) {
+    connects_no_overload(before.requests, after, before.poles, before.output)
+  }
+
+  claim if is_valid(before) and before.requests.row(id) is some(saved) {
+    every line: Line {
+      if has_poles(line, before.poles) and line.output == before.output {
+        loads.carries(after, line, saved)
+      }
+    }
+  }
+
+  prove every line: Line {
+    every stretch: Int {
+      every hour: Int {
+        promised(after, line, stretch, hour) <= promised(before.requests, line, stretch, hour)
+      }
+    }
+  } by {
+    accepting_on_a_stretch(before.requests, between, after, id, line, stretch, hour)
+  }
+
+  prove every line: Line {
+    if loads.offers_fit(before.requests, line) {
+      every stretch: Int {
+        every hour: Int {
+          connected(after, line, stretch, hour)
+            <= max(line.limit(stretch), connected(before.requests, line, stretch, hour))
+        }
+      }
+    }
+  } by {
+    prove every stretch: Int {
+      every hour: Int {
+        connected(after, line, stretch, hour)
+          <= max(line.limit(stretch), connected(before.requests, line, stretch, hour))
+      }
+    } by {
+      accepting_on_a_stretch(before.requests, between, after, id, line, stretch, hour)
+    }
+  }
+}
+
+proof fn accepting_on_a_stretch(
+  before: Requests,
+  between: Requests,
+  after: Requests,
+  id: Text,
+  line: Line,
+  stretch: Int,
+  hour: Int,
+) {
+  require is_accepted(before, between, after, id)
+  claim promised(after, line, stretch, hour) <= promised(before, line, stretch, hour)
+  claim if loads.offers_fit(before, line) {
+    connected(after, line, stretch, hour)
+      <= max(line.limit(stretch), connected(before, line, stretch, hour))
+  }
+
+  prove connected(after, line, stretch, hour) <= promised(after, line, stretch, hour)
+
+  saving_moves_the_sums(between, after, id, line, stretch, hour)
+  if before.row(id)?.replaces is some(present) {
+    saving_moves_the_sums(before, between, present.id, line, stretch, hour)
+  }
+}
+
+proof fn saving_moves_the_sums(
+  before: Requests,
+  after: Requests,
+  id: Text,
+  line: Line,
+  stretch: Int,
+  hour: Int,
+) {
+  require after.differs_only_at(before, id)
+  claim if before.row(id) is some(was) and after.row(id) is some(now) {
+    promised(after, line, stretch, hour) - promised(before, line, stretch, hour)
+      == loads.draw(now, line, stretch, hour) - loads.draw(was, line, stretch, hour)
+  }
+
+  claim if before.row(id) is some(was) and after.row(id) is some(now) {
+    connected(after, line, stretch, hour) - connected(before, line, stretch, hour)
+      == connected_draw(now, line, stretch, hour) - connected_draw(was, line, stretch, hour)
   }
 }
 
@@ -168,5 +294,22 @@ pub proof fn holding_power(before: Requests, after: Requests, whole: Line, poles
   } by {
     line.same_poles_have_same_routes(whole, other)
     loads.same_ways_have_same_loads(before, whole, other)
+  }
+}
+
+// An offer connects nothing.
+pub proof fn offering(before: Requests, after: Requests, id: Text, poles: Poles, output: Int) {
+  require after.differs_only_at(before, id)
+  claim if after.row(id)?.status is some(:offered(_)) {
+    connects_no_overload(before, after, poles, output)
+  }
+
+  prove every line: Line {
+    every stretch: Int {
+      every hour: Int {
+        after.row(id)?.status is not some(:offered(_))
+          or connected(after, line, stretch, hour) <= connected(before, line, stretch, hour)
+      }
+    }
   }
 }
