@@ -14,11 +14,13 @@
 11. A connection's terms change only when its holder accepts an offer, in time, and then to exactly what was offered. The old and the new are never both connected.
 12. Whichever open offers are accepted, declined or left to expire, in any order, no overload starts or worsens.
 13. Asking for a change never costs a villager the power that they have.
+14. A reopened offer has exactly the pole, watts and hours of the one that expired, and the deadline that the operator chose.
+15. Only an operator reopens an offer, and only one that has expired. Every other closed request stays closed.
 
 ## Who may do what
 - **A visitor** can only sign in or join. Anyone with an email address may join.
 - **A villager** sees the line and its load hour by hour, as totals with no names. At a pole with one house, that total is the house's. They apply, and see, change, cancel, accept and decline their own requests. They ask to change the connections that they hold.
-- **An operator** can do all that too, and sees every request. They enter the line, make and withdraw offers, turn requests down, record connections that were there before the app, put those in people's names, and disconnect any. They may answer their own request. They also invite and disable villagers.
+- **An operator** can do all that too, and sees every request. They enter the line, make, withdraw and reopen offers, turn requests down, record connections that were there before the app, put those in people's names, and disconnect any. They may answer their own request. They also invite and disable villagers.
 - **An admin** is an operator who can also give roles.
 
 ## Other rules
@@ -28,8 +30,8 @@
 - An account can save 5,000 times in 24 hours. Entering 300 poles and 800 connections takes 1,100 of those.
 - An offer has all or some of the hours that were asked for, at the full power. To suggest others, the operator turns the request down with a message.
 - An offer is open for 1 to 30 days. Its deadline is always given in Nepal's time, and says so. The page shows other times in the device's zone. While more than a day is left, that's rounded to the nearest day.
-- An applicant is mailed when an offer is made, and when it's withdrawn, with the reason. Mail that can't be sent is tried for three days. A delayed offer isn't mailed once it has ended, nor a delayed withdrawal once a newer offer has been made on that request.
-- A withdrawn offer's request goes back to waiting. One that has expired or was declined is closed, and the villager can apply again.
+- An applicant is mailed when an offer is made or reopened, and when it's withdrawn, with the reason. Mail that can't be sent is tried for three days. A delayed offer isn't mailed once it has ended, nor a delayed withdrawal once a newer offer has been made on that request.
+- A withdrawn offer's request goes back to waiting. One that has expired or was declined is closed, and the villager can apply again. For an expired one, their screen also says that they can ask an operator to reopen it.
 - Turning a request down, withdrawing an offer and disconnecting each need a reason, which the applicant sees.
 - An operator may record an existing connection that doesn't fit, after being asked if they mean it. It draws its power anyway, and would otherwise be offered to someone else.
 - The output or a wire's limit may fall below what's connected. The overloaded hours are then shown in red, and nothing more is offered in them. Open offers in its way must be withdrawn first, so that the operator chooses who loses.
@@ -41,6 +43,14 @@
 - Disabling an account leaves its requests, open offers and connections as they are, and it's sent no more mail. A request of its that's waiting says so in place of the offer form, and can be turned down.
 - A span of hours, such as "6 pm–8 pm", is never broken across lines.
 - A verdict names each wire, or the turbine, that blocks any hour, with its hours. A chart draws an hour that only other stretches block as "Blocked elsewhere".
+
+## Reopening an offer
+- An operator reopens an expired offer for 1 to 30 days from that moment, with a message if they like. Its screen first shows the terms, which are those of the request's last offer and can't be edited. An open offer can't be given more days.
+- It's the same request, with its date, description and history, which gets one more entry. It uses none of the applicant's limits on requests. It's then an offer like any other, so it goes back to waiting if it's withdrawn, and can be reopened again if it expires.
+- The rules for any offer outrank reopening. So it's refused if any of its hours no longer fits, if its pole has been removed, or while the applicant's account is disabled. It's never reopened for fewer hours.
+- The offer of a change is only reopened while the connection that it was to change is live, and has no other change waiting or offered. Once that connection has been disconnected or replaced, it can't be reopened.
+- The operator's screen says which of those is in the way. The villager's doesn't.
+- Having applied again doesn't stop an offer from being reopened. The two requests are separate, and each counts as load once it's offered.
 
 ## Changing a connection
 - A change asks for another pole, watts or hours. It's a request like any other, with the same steps, limits, privacy and mail. It joins the desk's list as of when it's asked, marked as a change, with both sets of terms.
