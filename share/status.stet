@@ -1,6 +1,8 @@
 // Where a request for power stands.
 //
 //     waiting ⇄ offered → connected, and from any of those to closed
+//
+// An operator can take one whose offer has expired back to offered.
 import ./hours { Hours }
 
 pub data Offer { hours: Hours, expires: Moment }

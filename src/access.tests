@@ -168,6 +168,7 @@ fn set_up_users(name: Str) -> Customer {
     staff_only: [
       "/_calls/people/* /_calls/poles/* /_calls/connections/* /_calls/requests/everyones",
       "/_calls/offers/make /_calls/offers/turn_down /_calls/offers/withdraw /_calls/addresses/*",
+      "/_calls/reopening/*",
     ],
     refused: [(signed_out, "/_calls/account/my_name"), (clerk, only_for_admins)],
     leavers: [(leaver, admin.new_call(Server.people.set_disabled(leaver_id, true)))],

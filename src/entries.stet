@@ -52,6 +52,7 @@ table deed_of(was: Status?, new: Status) -> Deed? {
   some(:offered(_))   | :waiting      => Deed.withdrew
   some(:offered(_))   | :connected(_) => Deed.accepted
   some(:connected(_)) | :connected(_) => Deed.assigned
+  some(:closed(:expired)) | :offered(_) => Deed.reopened
   some(:closed(_))    | _             => none
   some(_)             | :closed(_)    => Deed.closed
   _                   | _             => none

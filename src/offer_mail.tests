@@ -46,7 +46,7 @@ test "someone whose account is disabled isn't sent a mail that was delayed" with
 
 // ## Withdrawals
 
-fn mails_to(name: Str, since: Checkpoint) -> List<Text> {
+pub fn mails_to(name: Str, since: Checkpoint) -> List<Text> {
   since.outgoing_calls("MAIL {name}@example.com").map(call => last_as_reply([call]).body)
 }
 

@@ -11,6 +11,7 @@ import ./offer_mail
 import ./offers
 import ./people
 import ./poles
+import ./reopening
 import ./requests
 import ./reset
 import ./state { database }
@@ -31,6 +32,7 @@ pub fn add(edit router: backend.Router) {
   offers.add_routes(edit router)
   people.add_routes(edit router)
   poles.add_routes(edit router)
+  reopening.add_routes(edit router)
   requests.add_routes(edit router)
   reset.add_routes(edit router)
   supply.add_routes(edit router)

@@ -57,9 +57,13 @@ fn put_pole(edit db: State, id: Int, fed_from: Int = 0, wire_watts: Int = 100) {
 }
 
 // Returns the rule that stops `user_id` from making this edit, or "". Only Ram is an operator.
-fn broken_rule(user_id: Str, now: Moment = Moment.epoch(), make_edit: fn(edit State)) -> Text {
+fn broken_rule(
+  user_id: Str,
+  now: Moment = Moment.epoch(),
+  before: State = sample(),
+  make_edit: fn(edit State),
+) -> Text {
   role = if user_id == "ram" { Role.operator } else { Role.villager }
-  before = sample()
   var after = copy before, tx = saved_state.fake_tx(user_id, now, role.rank())
   make_edit(edit after)
   saved_state.run_rules(before, after, edit tx)
@@ -167,6 +171,28 @@ test "only an operator offers, and only what was asked for" {
   expect broken_rule("ram", db => set_status(edit db, "offered", offer_of([19]))).contains(rule)
   moved = Status.offered(Offer { hours: [18], expires: deadline + each(-1ms, 1ms) })
   expect broken_rule("ram", db => set_status(edit db, "offered", moved)).contains(rule)
+}
+
+test "only an operator reopens an offer, and only one that has expired" {
+  (user_id, ending, rule) = each(
+    ("ram", Ending.expired, ""),
+    ("sita", Ending.expired, "only an operator offers, and only what was asked for"),
+    ("ram", Ending.declined, "only an operator offers, and only what was asked for"),
+    ("ram", Ending.canceled, "only an operator offers, and only what was asked for"),
+  )
+  expect broken_rule_after(ending, user_id, offer_of([18])) == rule
+}
+
+test "an expired offer's request goes nowhere else" {
+  expect broken_rule_after(:expired, each("ram", "sita"), :waiting).contains("nobody else ends")
+  expect broken_rule_after(:expired, "sita", :connected([18])).contains("applicant accepts")
+}
+
+// Returns the rule that stops `user_id` from giving this status to a request that has ended, or "".
+fn broken_rule_after(ending: Ending, user_id: Str, status: Status) -> Text {
+  var before = sample()
+  set_status(edit before, "offered", :closed(ending))
+  broken_rule(user_id, before: before, db => set_status(edit db, "offered", status))
 }
 
 test "no offer is made to a disabled account" {

@@ -35,18 +35,20 @@ pub fn is_accepted_by_applicant(was: Request?, new: Request?, actor: Actor) -> B
   }
 }
 
-// An offer is only made by an operator, for a request that's waiting, of hours that it asks for.
+// An offer is only made by an operator, of hours that were asked for. Its request has to be
+// waiting, or to have had its offer expire.
 pub fn is_offered_by_operator(was: Request?, new: Request?, actor: Actor) -> Bool {
   after = new else return true
   :offered(offer) = after.status else return true
   before = was else return false
   before.status == after.status
     or (actor.is_operator
-      and before.status is :waiting
+      and before.status is :waiting | :closed(:expired)
       and offer.hours.all(hour => after.wanted.has(hour)))
 }
 
-// Nobody else can take away power that's held for someone, or close or reopen their request.
+// Nobody else can take away power that's held for someone, or close their request, or put a closed
+// one back among those that wait.
 pub fn is_ended_fairly(was: Request?, new: Request?, actor: Actor) -> Bool {
   (some(before), some(after)) = (was, new) else return true
   is_applicant = before.applicant_id == actor.id
@@ -115,7 +117,7 @@ pub proof fn only_these_steps_are_allowed(before: Request, after: Request, actor
         (:waiting, :waiting) => has_same_terms or is_applicant
         (:waiting, :closed(:canceled)) => has_same_terms and is_applicant
         (:waiting, :closed(:turned_down)) => has_same_terms and actor.is_operator
-        (:waiting, :offered(offer)) => has_same_terms
+        (:waiting | :closed(:expired), :offered(offer)) => has_same_terms
           and actor.is_operator
           and every hour in offer.hours { before.wanted.has(hour) }
         (:offered(offer), :connected(hours)) =>

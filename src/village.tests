@@ -3,14 +3,16 @@
 //     Turbine (10,000 W) ─┬─ Bazaar (6,000 W) ─┬─ Mill (4,000 W)
 //                         │                    └─ School (3,000 W)
 //                         └─ Ridge (5,000 W)
-import calls { Edit, Seen }
-import server/scenarios { TestClient }
+import calls { Edit, ExportCall, Seen }
+import server/scenarios { TestClient, move_clock, wait }
+import ../share/status { Offer }
 import ../share/stretches { Stretch, turbine }
 import ./account { joined, signed_in }
 import ./applying { Application }
 import ./connections
 import ./offers
 import ./poles { Wiring }
+import ./reopening { ExpiredOffer }
 import ./requests { Case }
 import ./supply
 
@@ -78,6 +80,28 @@ pub fn offer(operator: TestClient, id: Str, hours: [Int], days: Int = 3) {
 
 pub fn withdraw(operator: TestClient, id: Str, reason: Str = "The river is low") {
   operator.send(Server.offers.withdraw(seen(operator, id), reason))
+}
+
+// Any offers that are then due have expired when this returns.
+pub fn let_days_pass(days: Int) {
+  move_clock(24h * days)
+  wait(3s)
+}
+
+// The call that reopens a request's last offer. It makes one up for a request that has had none.
+pub fn reopening_of(operator: TestClient, id: Str, days: Int = 3, message: Str = "") -> ExportCall<()> {
+  detail = operator.send(Server.requests.one(id))
+  var last = Offer { hours: [0], expires: Moment.epoch() }
+  for entry in detail.history {
+    if entry.status is :offered(made) { last = made }
+  }
+
+  shown = ExpiredOffer { case: detail.listed.case, offer: last }
+  Server.reopening.reopen(Seen.of(shown), days, message)
+}
+
+pub fn reopen(operator: TestClient, id: Str, days: Int = 3, message: Str = "") {
+  operator.send(reopening_of(operator, id, days: days, message: message))
 }
 
 pub fn accept(villager: TestClient, id: Str) {

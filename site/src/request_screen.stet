@@ -207,6 +207,7 @@ view WhatHappened(listed: Listed, entry: Entry) {
       "{entry.by} offered "
       <HoursText hours={entry.status.held_hours()}/>
     }
+    :reopened => "{entry.by} reopened the offer"
     :withdrew => "{entry.by} withdrew the offer"
     :accepted => "{entry.by} accepted"
     :recorded => "{entry.by} recorded this connection"

@@ -1,0 +1,44 @@
+// An operator reopens an offer that has expired, on the same terms and with a new deadline.
+import calls { Seen }
+import server/backend { Staff, Tx, User }
+import ../share/status { Offer, disabled_sentence }
+import ./access
+import ./offer_mail
+import ./offers { Days, Message }
+import ./request { Request }
+import ./requests { Case, case_of }
+import ./state { State }
+
+// All that the decision depends on. The case alone would look the same if other hours had since
+// been offered, and had expired too.
+pub data ExpiredOffer { case: Case, offer: Offer }
+
+// Its power was freed when it expired, so it has to find room as a new offer does.
+export mutation reopen(
+  staff: Staff,
+  edit db: State,
+  edit tx: Tx,
+  seen: Seen<ExpiredOffer>,
+  days: Days,
+  message: Message,
+) {
+  (id, user) = (seen.value.case.id, User.of_staff(staff))
+  saved = access.visible_request(db, user, id)
+  expired = expired_offer(db, user, id, saved)
+    else fail calls.invalid("{saved.status.sentence()} Only an expired offer can be reopened.")
+  seen.check_unchanged(expired)
+  if tx.members.get(saved.owner())?.disabled == true { fail calls.invalid(disabled_sentence) }
+
+  offer = Offer { hours: expired.offer.hours, expires: tx.now + 24h * days }
+  db.hold_power(edit tx, id, Request { ..saved, status: :offered(offer) }, :reopened, message)
+  offer_mail.add_offer(edit tx, id)
+}
+
+// A closed request doesn't keep the hours that were offered, but its history does.
+fn expired_offer(db: State, user: User, id: Str, saved: Request) -> ExpiredOffer? {
+  if saved.status is not :closed(:expired) { return none }
+  history = access.history(db, user, id)
+  some(:offered(offer)) = history.last_where(event => event.status is :offered(_))?.status
+    else panic("an offer that has expired is in the history")
+  ExpiredOffer { case: case_of(db, user, id, saved), offer }
+}
