@@ -5,6 +5,7 @@ import ../share/status { Offer, disabled_sentence }
 import ./access
 import ./offer_mail
 import ./offers { Days, Message }
+import ./replacing
 import ./request { Request }
 import ./requests { Case, case_of }
 import ./state { State }
@@ -28,6 +29,7 @@ export mutation reopen(
     else fail calls.invalid("{saved.status.sentence()} Only an expired offer can be reopened.")
   seen.check_unchanged(expired)
   if tx.members.get(saved.owner())?.disabled == true { fail calls.invalid(disabled_sentence) }
+  check_can_replace(db, saved)
 
   offer = Offer { hours: expired.offer.hours, expires: tx.now + 24h * days }
   db.hold_power(edit tx, id, Request { ..saved, status: :offered(offer) }, :reopened, message)
@@ -41,4 +43,17 @@ fn expired_offer(db: State, user: User, id: Str, saved: Request) -> ExpiredOffer
   some(:offered(offer)) = history.last_where(event => event.status is :offered(_))?.status
     else panic("an offer that has expired is in the history")
   ExpiredOffer { case: case_of(db, user, id, saved), offer }
+}
+
+// Since a change expired, its connection may have ended, been replaced or had another asked for.
+fn check_can_replace(db: State, saved: Request) {
+  present = saved.replaces else return
+  held = db.requests.get(present.id) else panic("a request is never removed")
+  if held.connection(present.id) != present {
+    fail calls.invalid("The connection that this would change has since ended or been replaced.")
+  }
+
+  if not replacing.open_changes(db.requests, present.id).is_empty() {
+    fail calls.invalid("Its connection now has another change that's waiting or offered.")
+  }
 }

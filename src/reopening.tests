@@ -4,13 +4,15 @@ import server/scenarios { TestClient, checkpoint, kill, move_clock, start, wait 
 import ../share/hours { between, unbroken }
 import ../share/status { Status }
 import ./account { joined }
+import ./changes { offer_change }
 import ./main { play }
 import ./offer_mail { mails_to }
 import ./people { id_of, invited }
 import ./poles { remove_pole }
 import ./village {
-  accept, apply, connect, disconnect, let_days_pass, look_up, mill, offer, record_load, reopen,
-  reopening_of, school, seen, set_output, set_up_village, stretch, withdraw,
+  accept, apply, ask_for_change, set_up_huller, connect, disconnect, let_days_pass, look_up, mill,
+  offer, record_load, reopen, reopening_of, school, seen, set_output, set_up_village, stretch,
+  withdraw,
 }
 import ./applying
 
@@ -236,5 +238,73 @@ test "an offer isn't reopened while its applicant's account is disabled" {
     expect reopen(operator, id) fails e and e.message == disabled_sentence
     operator.send(Server.people.set_disabled(id_of(operator, "sita"), false))
     reopen(operator, id)
+  })
+}
+
+// ## Changes
+
+// Returns the operator, Sita, her connection of 3,000 W at Mill, 9 am–noon, and its change to
+// 4,000 W, 9 am–1 pm, whose offer has expired.
+pub fn set_up_expired_change() -> (TestClient, TestClient, Text, Text) {
+  (operator, sita, huller) = set_up_huller()
+  id = offer_change(operator, sita, huller, mill, 4_000, between(9, 13))
+  let_days_pass(3)
+  (operator, sita, huller, id)
+}
+
+test "a reopened change is mailed with both sets of terms, and replaces its connection" {
+  play(() => {
+    (operator, sita, huller, id) = set_up_expired_change()
+    since = checkpoint()
+    reopen(operator, id)
+    expect stretch(sita, mill).offered[9..13] == [1_000, 1_000, 1_000, 4_000]
+    expect ask_for_change(sita, huller, mill, 100, [9]) fails e
+      and e.message.contains("already has")
+    wait(1h)
+    [mail] = mails_to("sita", since) else panic("one more mail is sent")
+    expect mail.contains("offer you 4,000 W at Mill, 9 am–1 pm.")
+    expect mail.contains("That would replace your 3,000 W at Mill, 9 am–noon.")
+
+    accept(sita, id)
+    expect sita.send(Server.requests.mine()).map(it => it.case.status)
+      == [:connected([9, 10, 11, 12]), :closed(:replaced(id))]
+    expect stretch(sita, mill).load[8..14] == [0, 4_000, 4_000, 4_000, 4_000, 0]
+  })
+}
+
+test "a change isn't reopened once its connection has been disconnected or replaced" {
+  play(() => {
+    (operator, sita, huller, id) = set_up_expired_change()
+    if each(false, true) {
+      disconnect(operator, huller)
+    } else {
+      accept(sita, offer_change(operator, sita, huller, school, 100, [6]))
+    }
+
+    expect reopen(operator, id) fails e and e.message.contains("has since ended or been replaced")
+  })
+}
+
+test "a change isn't reopened while its connection has another that's waiting or offered" {
+  play(() => {
+    (operator, sita, huller, id) = set_up_expired_change()
+    other = ask_for_change(sita, huller, school, 100, [6])
+    expect reopen(operator, id) fails e and e.message.contains("has another change")
+    offer(operator, other, [6], days: 1)
+    expect reopen(operator, id) fails e and e.message.contains("has another change")
+
+    let_days_pass(1)
+    reopen(operator, id)
+    expect reopen(operator, other) fails e and e.message.contains("has another change")
+  })
+}
+
+test "disconnecting closes a reopened change for good" {
+  play(() => {
+    (operator, sita, huller, id) = set_up_expired_change()
+    reopen(operator, id)
+    disconnect(operator, huller)
+    expect look_up(sita, id).status == :closed(:dropped) and stretch(sita, mill).load.max() == 0
+    expect reopen(operator, id) fails e and e.message.contains("Only an expired offer")
   })
 }
