@@ -45,15 +45,15 @@ spec fn is_new(before: State, after: State, key: Key) -> Bool {
 }
 
 table deed_of(was: Status?, new: Status) -> Deed? {
-  none                | :waiting      => Deed.applied
-  none                | :connected(_) => Deed.recorded
-  some(:waiting)      | :waiting      => Deed.changed
-  some(:waiting)      | :offered(_)   => Deed.offered
-  some(:offered(_))   | :waiting      => Deed.withdrew
-  some(:offered(_))   | :connected(_) => Deed.accepted
-  some(:connected(_)) | :connected(_) => Deed.assigned
-  some(:closed(:expired)) | :offered(_) => Deed.reopened
-  some(:closed(_))    | _             => none
-  some(_)             | :closed(_)    => Deed.closed
-  _                   | _             => none
+  none                    | :waiting      => Deed.applied
+  none                    | :connected(_) => Deed.recorded
+  some(:waiting)          | :waiting      => Deed.changed
+  some(:waiting)          | :offered(_)   => Deed.offered
+  some(:offered(_))       | :waiting      => Deed.withdrew
+  some(:offered(_))       | :connected(_) => Deed.accepted
+  some(:connected(_))     | :connected(_) => Deed.assigned
+  some(:closed(:expired)) | :offered(_)   => Deed.reopened
+  some(:closed(_))        | _             => none
+  some(_)                 | :closed(_)    => Deed.closed
+  _                       | _             => none
 }

@@ -330,7 +330,7 @@ pub fn hold(edit requests: Requests, line: Line, id: Str, holder: Request) {
 }
 
 // Refuses a new load that would be too much for any stretch on its way, and says where and when.
-fn check_room(
+pub fn check_room(
   requests: Requests,
   line: Line,
   pole: Int,

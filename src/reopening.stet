@@ -3,16 +3,29 @@ import calls { Seen }
 import server/backend { Staff, Tx, User }
 import ../share/status { Offer, disabled_sentence }
 import ./access
+import ./loads
 import ./offer_mail
 import ./offers { Days, Message }
 import ./replacing
 import ./request { Request }
 import ./requests { Case, case_of }
-import ./state { State }
+import ./state { State, database }
 
 // All that the decision depends on. The case alone would look the same if other hours had since
 // been offered, and had expired too.
 pub data ExpiredOffer { case: Case, offer: Offer }
+
+// `obstacle` is why `reopen` would now refuse it.
+pub data Prospect { expired: ExpiredOffer, obstacle: Text? }
+
+// It's none unless the request's offer has expired.
+export query prospect(staff: Staff, id: Text) -> Prospect? {
+  db = database.state()
+  user = User.of_staff(staff)
+  saved = access.visible_request(db, user, id)
+  expired = try expired_offer(db, user, id, saved)
+  Prospect { expired, obstacle: obstacle(db, saved, expired.offer.hours) }
+}
 
 // Its power was freed when it expired, so it has to find room as a new offer does.
 export mutation reopen(
@@ -43,6 +56,18 @@ fn expired_offer(db: State, user: User, id: Str, saved: Request) -> ExpiredOffer
   some(:offered(offer)) = history.last_where(event => event.status is :offered(_))?.status
     else panic("an offer that has expired is in the history")
   ExpiredOffer { case: case_of(db, user, id, saved), offer }
+}
+
+fn obstacle(db: State, saved: Request, hours: [Int]) -> Text? {
+  if database.members().get(saved.owner())?.disabled == true { return disabled_sentence }
+  {
+    check_can_replace(db, saved)
+    loads.check_room(db.requests, db.line(), saved.pole, saved.watts, hours, saved.replaces)
+  } catch refusal {
+    return refusal.message
+  }
+
+  none
 }
 
 // Since a change expired, its connection may have ended, been replaced or had another asked for.

@@ -32,7 +32,16 @@ pub data Particulars { title: Title, purpose: Purpose, phone: Phone, note: Messa
 // nobody did it, as when an offer expires.
 pub data Event { at: Moment, by_id: Text, deed: Deed, status: Status, message: Message }
 
-pub type Deed = applied | changed | offered | withdrew | accepted | recorded | assigned | closed | reopened
+pub type Deed =
+  | applied
+  | changed
+  | offered
+  | withdrew
+  | accepted
+  | recorded
+  | assigned
+  | closed
+  | reopened
 
 // Who owns the private rows that it's given now. That's nobody if it has no applicant.
 pub fn Request.owner(self) -> Text { @applicant_id else "" }

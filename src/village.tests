@@ -89,7 +89,12 @@ pub fn let_days_pass(days: Int) {
 }
 
 // The call that reopens a request's last offer. It makes one up for a request that has had none.
-pub fn reopening_of(operator: TestClient, id: Str, days: Int = 3, message: Str = "") -> ExportCall<()> {
+pub fn reopening_of(
+  operator: TestClient,
+  id: Str,
+  days: Int = 3,
+  message: Str = "",
+) -> ExportCall<()> {
   detail = operator.send(Server.requests.one(id))
   var last = Offer { hours: [0], expires: Moment.epoch() }
   for entry in detail.history {

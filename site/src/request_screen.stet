@@ -13,6 +13,7 @@ import ./fit_panel { FitPanel }
 import ./labels { HoursText, StatusBadge, status_label }
 import ./layout { Shell }
 import ./offer_form { OfferForm }
+import ./reopen_form { ReopenCard }
 import ./terms_cards { ConnectionCard, OfferCard }
 
 view RequestScreen(id: Text) at "/requests/{id}" in Shell {
@@ -83,7 +84,12 @@ view RequestPage(detail: Detail, line: [Stretch], is_operator: Bool) {
           open_change={detail.open_change}
           is_operator={is_operator}
         />
-        :closed(_) => <Outcome listed={detail.listed} reason={@message}/>
+        :closed(ending) => {
+          <Outcome listed={detail.listed} reason={@message} is_operator={is_operator}/>
+          if ending is :expired and is_operator {
+            <ReopenCard key={@case.id} listed={detail.listed}/>
+          }
+        }
       }
     </div>
     if is_operator {
@@ -150,7 +156,7 @@ view ApplicantsTools(detail: Detail) {
   }
 }
 
-view Outcome(listed: Listed, reason: Str) {
+view Outcome(listed: Listed, reason: Str, is_operator: Bool) {
   status = listed.case.status
 
   <div class="card stack">
@@ -160,6 +166,10 @@ view Outcome(listed: Listed, reason: Str) {
       <p><RequestLink id={by}>"See the terms that replaced them"</RequestLink></p>
     } else if status is not :closed(:dropped) and changed_from(listed) is not none {
       <p>"The connection was left as it was."</p>
+    }
+    if status is :closed(:expired) and not is_operator {
+      again = if listed.earlier is none { "apply again" } else { "ask for the change again" }
+      <p>"You can ask an operator to reopen it, or {again}."</p>
     }
   </div>
 }

@@ -1,0 +1,56 @@
+// Where an operator reopens an offer that has expired.
+import calls
+import widgets/toasts
+import ../../src/reopening { Prospect }
+import ../../src/requests { Listed }
+import ./change_parts { BothTerms }
+import ./labels { TermsAt }
+
+pub view ReopenCard(listed: Listed) {
+  live prospect = Server.reopening.prospect(listed.case.id)
+
+  <div class="card stack reopening">
+    <h2>"Offer the same terms again"</h2>
+    if @prospect is some(some(found)) {
+      <ReopenForm listed={listed} prospect={found}/>
+    } else {
+      <p class="skeleton"></p>
+    }
+  </div>
+}
+
+view ReopenForm(listed: Listed, prospect: Prospect) {
+  live decision = calls.deciding_on(prospect.expired)
+  live hours = prospect.expired.offer.hours
+
+  <p class="terms">
+    <TermsAt watts={listed.case.application.watts} pole_name={listed.pole_name} hours={@hours}/>
+  </p>
+  if prospect.obstacle is some(obstacle) {
+    <p class="alert warning obstacle">{obstacle}</p>
+  } else {
+    <BothTerms listed={listed} label="To offer" hours={@hours}/>
+  }
+  <form
+    class="whole-width"
+    on.submit={
+      await Server.reopening.reopen(@decision.seen, form)
+      toasts.show("The offer has been reopened.", kind: :success)
+    }
+  >
+    <div class="choices">
+      <label>
+        "Open for"
+        <select name="days" value="7">
+          for days in 1..=30 {
+            <option value={days}>{days.with_noun("day", "days")}</option>
+          }
+        </select>
+      </label>
+      <div><label>"Message (optional)" <input name="message" autocomplete="off"/></label></div>
+    </div>
+    <footer>
+      <button class="primary" disabled={prospect.obstacle is not none}>"Reopen offer"</button>
+    </footer>
+  </form>
+}

@@ -1,0 +1,167 @@
+// Reads back what the page shows about reopening an expired offer.
+import test_tabs { css }
+import server/scenarios { becomes_true }
+import ../share/hours { between, unbroken }
+import ../share/status { disabled_sentence }
+import ./account { joined }
+import ./main { play }
+import ./people { id_of, invited }
+import ./poles { remove_pole }
+import ./reopening { set_up_expired_change, set_up_offer }
+import ./village {
+  accept, ask_for_change, disconnect, let_days_pass, mill, offer, record_load, reopen, seen,
+  withdraw,
+}
+import ./requests
+import ./offers
+import ./applying
+
+with scenarios, test_tabs
+
+test "an operator sees the terms and reopens the offer, and the applicant accepts it" {
+  play(() => {
+    (operator, sita, id) = set_up_offer()
+    let_days_pass(9)
+    (desk, phone) = (operator.open_tab("/desk/requests/{id}"), sita.open_tab("/requests/{id}"))
+    expect phone.is_visible("You can ask an operator to reopen it, or apply again.")
+    expect phone.is_visible("Apply again") and not phone.is_visible("Reopen offer")
+    expect not joined("hari").open_tab("/requests/{id}").is_visible("Reopen offer")
+
+    expect desk.texts(css(".reopening .terms")) == ["3,000 W at Mill, 9 am–noon"]
+    expect desk.count(css(".reopening input, .reopening select")) == 2
+    expect not desk.has_text(css("main"), "ask an operator")
+    desk.type("Open for", "2 days")
+    desk.type("Message (optional)", "Welcome home")
+    desk.click("Reopen offer")
+    expect desk.is_visible("Withdraw offer…") and not desk.is_visible("Reopen offer")
+    desk.visit("/desk?tray=offered")
+    expect desk.is_visible("Offered (1)") and desk.is_visible("Closed (0)")
+    for cell in ["3,000 W", "9 am–noon", "Mar 12, 2027"] { expect desk.texts(css("td")).has(cell) }
+
+    expect becomes_true(15s, () => phone.is_visible("You have an offer"))
+    expect phone.texts(css(".offer .terms")) == ["3,000 W, 9 am–noon"]
+    expect phone.has_text(css(".deadline"), "Mar 12, 2027, 2:45 PM, Nepal time")
+    expect phone.texts(css(".offer q")) == ["Welcome home"]
+    phone.click("Accept offer")
+    expect phone.texts(css(".connection .terms")) == ["3,000 W, 9 am–noon"]
+    expect phone.texts(css(".history q")) == ["Welcome home"]
+    expect phone.texts(css(".history p")) == [
+      "sita applied",
+      "Admin offered 9 am–noon",
+      "The offer expired",
+      "Admin reopened the offer",
+      "sita accepted",
+    ]
+  })
+}
+
+test "each choice of days reopens an offer for just that many" {
+  days = each(1..=30)
+  play(() => {
+    (operator, _, id) = set_up_offer()
+    let_days_pass(1)
+    tab = operator.open_tab("/requests/{id}")
+    expect tab.count(css("option")) == 30
+    tab.type("Open for", days.with_noun("day", "days"))
+    tab.click("Reopen offer")
+    made = operator.send(Server.requests.one(id)).history[3]
+    expect made.status is :offered(open) and open.expires.ms() - made.at.ms() == days * 86_400_000
+  })
+}
+
+test "no other request has the button, or says that it can be reopened" {
+  play(() => {
+    (operator, sita, id) = set_up_offer()
+    match each("open", "declined", "canceled", "turned down", "disconnected") {
+      "declined" => sita.send(Server.offers.decline(seen(sita, id)))
+      "canceled" => {
+        withdraw(operator, id)
+        sita.send(Server.applying.cancel(id))
+      }
+      "turned down" => {
+        withdraw(operator, id)
+        operator.send(Server.offers.turn_down(seen(operator, id), "No"))
+      }
+      "disconnected" => {
+        accept(sita, id)
+        disconnect(operator, id)
+      }
+      else => {}
+    }
+
+    for client in [operator, sita] {
+      tab = client.open_tab("/requests/{id}")
+      expect tab.is_visible("Rice huller") and not tab.screen().lower_ascii().contains("reopen")
+    }
+  })
+}
+
+test "a change's screen gives both sets of terms, before and after it's reopened" {
+  play(() => {
+    (operator, sita, _, id) = set_up_expired_change()
+    expect sita.open_tab("/requests/{id}")
+      .is_visible("You can ask an operator to reopen it, or ask for the change again.")
+    tab = operator.open_tab("/desk/requests/{id}")
+    both: List<Text> = ["3,000 W at Mill, 9 am–noon", "4,000 W at Mill, 9 am–1 pm"]
+    expect tab.texts(css(".reopening .both-terms dd")) == both
+    tab.click("Reopen offer")
+    expect tab.texts(css(".offer .both-terms dd")) == both
+  })
+}
+
+test "an open screen says what has come in the way of reopening" {
+  play(() => {
+    (operator, sita, huller, id) = set_up_expired_change()
+    tab = operator.open_tab("/desk/requests/{id}")
+    expect not tab.is_disabled("Reopen offer")
+    obstacle = match each("load", "account", "change", "connection") {
+      "load" => {
+        _ = record_load(operator, mill, 1, [10])
+        "It has 999 W to spare at {unbroken("10 am–11 am")}, and this needs 1,000 W more."
+      }
+      "account" => {
+        operator.send(Server.people.set_disabled(id_of(operator, "sita"), true))
+        disabled_sentence
+      }
+      "change" => {
+        _ = ask_for_change(sita, huller, mill, 100, [9])
+        "has another change"
+      }
+      else => {
+        disconnect(operator, huller)
+        "has since ended"
+      }
+    }
+
+    expect becomes_true(15s, () => tab.is_disabled("Reopen offer"))
+    expect tab.has_text(css(".obstacle"), obstacle) and not tab.is_visible("Connected now")
+  })
+}
+
+test "an offer whose pole has been removed says so" {
+  play(() => {
+    (operator, _, id) = set_up_offer()
+    let_days_pass(1)
+    remove_pole(operator, mill)
+    tab = operator.open_tab("/desk/requests/{id}")
+    expect tab.is_visible("That pole is no longer on the line.") and tab.is_disabled("Reopen offer")
+  })
+}
+
+test "an offer is reopened once if the reply is lost, and its message isn't kept for next time" {
+  play(() => {
+    (operator, _, id) = set_up_offer()
+    let_days_pass(1)
+    tab = operator.open_tab("/desk/requests/{id}")
+    tab.type("Open for", "1 day")
+    tab.type("Message (optional)", "Welcome home")
+    tab.set_network(:lost_reply(1))
+    tab.click("Reopen offer")
+    expect becomes_true(30s, () => tab.is_visible("Withdraw offer…"))
+    expect operator.send(Server.requests.one(id)).history.size == 4
+
+    let_days_pass(1)
+    expect becomes_true(30s, () => tab.is_visible("Reopen offer"))
+    expect tab.value("Message (optional)") == ""
+  })
+}
