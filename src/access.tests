@@ -9,7 +9,10 @@ import ./applying { Application, change_watts }
 import ./main { play }
 import ./people { id_of, invited }
 import ./requests { Case }
-import ./village { accept, application, apply, assign, mill, offer, ridge, seen, set_up_village }
+import ./village {
+  accept, application, apply, assign, let_days_pass, reopen, mill, offer, ridge, seen,
+  set_up_village,
+}
 import ./offers
 import ./connections
 
@@ -129,6 +132,10 @@ fn say_everywhere(operator: TestClient, villager: TestClient, ids: [Text], words
     operator.send(Server.offers.make(seen(operator, id), [6], 3, words))
   }
 
+  operator.send(Server.offers.withdraw(seen(operator, ids[2]), words))
+  offer(operator, ids[2], [6], days: 1)
+  let_days_pass(1)
+  reopen(operator, ids[2], message: words)
   operator.send(Server.offers.withdraw(seen(operator, ids[2]), words))
   operator.send(Server.offers.turn_down(seen(operator, ids[2]), words))
   accept(villager, ids[3])

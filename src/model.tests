@@ -12,7 +12,7 @@ import ./people { id_of, invited }
 import ./requests
 import ./supply
 import ./village {
-  accept, apply, ask_for_change, assign, offer, record_load, rewire, seen, set_output,
+  accept, apply, ask_for_change, assign, offer, record_load, reopen, rewire, seen, set_output,
   set_up_village,
 }
 
@@ -31,13 +31,14 @@ table Span | hours: List<Int> {
 
 data Asked { pole: Pole, kilowatts: Kilowatts, span: Span }
 
-// A Pick chooses among the requests that are open.
+// A Pick chooses among the requests that are open, or for `reopen`, those that are closed.
 type Action =
   | apply(Person, Asked)
   | record(Asked)
   | ask_for_change(Pick, Asked)
   | assign(Pick, Person)
   | offer(Pick, Span, is_long: Bool)
+  | reopen(Pick, is_long: Bool)
   | answer(Pick, Answer)
   | accept_as(Pick, Person)
   | set_output(Kilowatts)
@@ -58,6 +59,7 @@ data Row {
   asked: Asked,
   stage: Stage,
   held: List<Int> = [],
+  last_offered: List<Int> = [],
   steps: List<Person?> = [],
   changes: Int? = none,
 }
@@ -78,7 +80,7 @@ fn Model.actor(self, action: Action) -> Person {
     :apply(person, _) | :accept_as(_, person) => person
     :answer(pick, :accept | :decline | :cancel) | :ask_for_change(pick, _) =>
       @rows[@picked(pick)].applicant else :operator
-    :answer(_, :withdraw | :turn_down | :disconnect) => :ram
+    :answer(_, :withdraw | :turn_down | :disconnect) | :reopen(_, _) => :ram
     else => :operator
   }
 }
@@ -139,6 +141,11 @@ fn Model.picked(self, pick: Pick) -> Int {
   if open.is_empty() { 0 } else { open[pick % open.size] }
 }
 
+fn Model.picked_closed(self, pick: Pick) -> Int {
+  closed = List.filled_by(@rows.size, i => i).filter(i => @rows[i].stage is :closed(_))
+  if closed.is_empty() { @picked(pick) } else { closed[pick % closed.size] }
+}
+
 // Returns whether the action is allowed. If it isn't, the model is to be thrown away. What's really
 // on the line is always taken down, however full it is, unless an open offer is in the way.
 fn Model.take_action(edit self, action: Action) -> Bool {
@@ -187,12 +194,30 @@ fn Model.take_action(edit self, action: Action) -> Bool {
         ..was,
         stage: :offered(@day + if is_long { 1 } else { 0 }),
         held: span.hours,
+        last_offered: span.hours,
       }
 
       was.stage is :waiting
         and not @is_disabled(was.applicant)
         and span.hours.all(hour => was.asked.span.hours.has(hour))
         and not @changes_nothing(was, span.hours)
+        and @carries(@rows[at])
+    }
+    :reopen(pick, is_long) => {
+      at = @picked_closed(pick)
+      was = copy @rows[at]
+      has_lost_its_place = was.changes is some(present)
+        and (@rows[present].stage is not :connected or @open_change(present) is not none)
+      @rows[at] = Row {
+        ..was,
+        stage: :offered(@day + if is_long { 1 } else { 0 }),
+        held: was.last_offered,
+      }
+
+      @rows[at].steps.push(actor)
+      was.stage == :closed(:expired)
+        and not @is_disabled(was.applicant)
+        and not has_lost_its_place
         and @carries(@rows[at])
     }
     :answer(pick, answer) => @answer(@picked(pick), answer)
@@ -275,6 +300,11 @@ fn send(clients: [TestClient], model: Model, action: Action) -> Text? {
       operator,
       model.rows[model.picked(pick)].id,
       span.hours,
+      days: if is_long { 2 } else { 1 },
+    )
+    :reopen(pick, is_long) => reopen(
+      clients[Int(Person.ram)],
+      model.rows[model.picked_closed(pick)].id,
       days: if is_long { 2 } else { 1 },
     )
     :answer(pick, answer) => send_answer(clients, model.rows[model.picked(pick)], answer)
@@ -421,5 +451,26 @@ test "the server changes connections just as the model does" (
   for i, asked in recorded { opening.extend([:record(asked), :assign(i, Person.all[i])]) }
   for i, asked in changes { opening.push(:ask_for_change(i, asked)) }
   for i, asked in changes { opening.push(:offer(3 + i, asked.span, i == 0)) }
+  compare(opening, actions)
+}
+
+// Each begins with attempts to offer a change and two requests, which then expire. After some other
+// steps, there's an attempt to reopen each.
+test "the server reopens offers just as the model does" (
+  asked: [Asked; 4],
+  offered: [Span; 3],
+  meanwhile: [Action; 4],
+  actions: Actions,
+) with scenarios {
+  set_time_limit(2m)
+  var opening: List<Action> = [:record(asked[0]), :assign(0, :sita), :ask_for_change(0, asked[1])]
+  opening.extend([:apply(:sita, asked[2]), :apply(:hari, asked[3])])
+  for i, span in offered {
+    opening.extend([:offer(1 + i, span, false), :offer(1 + i, asked[1 + i].span, false)])
+  }
+
+  opening.push(:next_day)
+  opening.extend(meanwhile)
+  for i in reverse 0..3 { opening.push(:reopen(i, i == 0)) }
   compare(opening, actions)
 }

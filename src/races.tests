@@ -15,8 +15,8 @@ import ./poles { Wiring }
 import ./requests
 import ./supply
 import ./village {
-  application, apply, bazaar, connect, look_up, mill, offer, record_load, ridge, seen,
-  set_up_village, stretch, wiring_of,
+  application, apply, bazaar, connect, let_days_pass, reopening_of, look_up, mill, offer,
+  record_load, ridge, seen, set_up_village, stretch, wiring_of,
 }
 
 with scenarios
@@ -177,6 +177,55 @@ test "if two changes to a connection are asked for at once, just one of them is 
       replies = tasks.map_index(2, i => both[i].send())
       expect replies.count(reply => reply.status() == 200) == 1
       expect replies.count(reply => reply.contains("already has a change")) == 1
+    })
+  })
+}
+
+test "if reopening races another reopening or a rival's offer, the power is held just once" {
+  is_rival = each(false, true)
+  play(() => {
+    operator = set_up_village()
+    (id, rival) = (apply(operator, mill, 3_000, [9]), apply(operator, mill, 3_000, [9]))
+    offer(operator, id, [9], days: 1)
+    let_days_pass(1)
+    other = if is_rival {
+      Server.offers.make(seen(operator, rival), [9], 3, "")
+    } else {
+      reopening_of(operator, id, days: 30)
+    }
+
+    both = [operator.new_call(reopening_of(operator, id)), operator.new_call(other)]
+
+    simulate(only: [], () => {
+      replies = tasks.map_index(2, i => both[i].send())
+      refusal = if is_rival { "That would overload" } else { "has an open offer" }
+      expect replies.count(reply => reply.status() == 200) == 1
+      expect replies.count(reply => reply.contains(refusal)) == 1
+      expect stretch(operator, mill).load[9] == 3_000
+    })
+  })
+}
+
+test "if reopening a change races a request for another, just one of them is left open" {
+  play(() => {
+    operator = set_up_village()
+    huller = connect(operator, operator, mill, 3_000, [9])
+    id = offer_change(operator, operator, huller, mill, 4_000, [9])
+    let_days_pass(3)
+    both = [
+      operator.new_call(reopening_of(operator, id)),
+      operator.new_call(Server.applying.ask_for_change(huller, application(mill, 100, [9]))),
+    ]
+
+    simulate(only: [], () => {
+      replies = tasks.map_index(2, i => both[i].send())
+      load = stretch(operator, mill).load[9]
+      if replies[0].status() == 200 {
+        expect replies[1].contains("already has a change") and load == 4_000
+      } else {
+        expect replies[0].contains("has another change") and replies[1].status() == 200
+        expect load == 3_000
+      }
     })
   })
 }
