@@ -3,6 +3,7 @@
 import calls
 import server/backend { Staff, User }
 import server/private_rows { Private }
+import ./entries
 import ./replacing
 import ./request { Event, Particulars, Request }
 import ./roles { Role }
@@ -90,8 +91,16 @@ pub fn history(db: State, user: User, id: Str) -> List<Event> {
     }
   }
 
+  claim if user.role >= Role.operator.rank() { entries.ends_with_last_offer(db, id, result) }
+
   is_holder = holds(db, user, id)
-  db.history.all().under(id).values().filter_map(stored => copy (try open(user, is_holder, stored)))
+  rows = db.history.all().under(id).to_list()
+  events = rows.filter_map(row => copy (try open(user, is_holder, row.1)))
+  if is_operator(user) {
+    proof entries.reading_in_order(db, id, rows, events)
+  }
+
+  events
 }
 
 // A request's private row is for its owner and the operators. One that nobody owns is from before a

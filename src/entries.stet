@@ -1,7 +1,9 @@
 // What each change has to add to the history. The server never runs this: `State.rules` proves it.
-import server/private_rows
-import ../share/status { Status }
-import ./request { Deed }
+part proofs/entries
+
+import server/private_rows { Private }
+import ../share/status { Offer, Status }
+import ./request { Deed, Event }
 import ./state { State }
 import ./steps { Actor }
 
@@ -38,6 +40,34 @@ pub spec fn are_true(before: State, after: State, actor: Actor) -> Bool {
         and event.deed == deed_of(before.requests.row(key.0)?.status, saved.status)
     }
   }
+}
+
+// A reopened offer has its request's pole and watts, and the hours of the last offer in its
+// history.
+pub spec fn reopen_the_last_offer(before: State, after: State) -> Bool {
+  every id: Text {
+    if before.requests.row(id) is some(was)
+        and was.status is :closed(_)
+        and after.requests.row(id) is some(saved)
+        and saved.status is :offered(offer) {
+      saved.pole == was.pole and saved.watts == was.watts and is_last_offer(before, id, offer.hours)
+    }
+  }
+}
+
+// An entry's id sorts after those of all earlier ones.
+pub spec fn is_last_offer(db: State, id: Text, hours: [Int]) -> Bool {
+  any key: Key {
+    key.0 == id and offer_at(db, key) is some(offer) and offer.hours == hours and every later: Key {
+      if later.0 == id and later.1 > key.1 { offer_at(db, later) is none }
+    }
+  }
+}
+
+spec fn offer_at(db: State, key: Key) -> Offer? {
+  stored = try db.history.row(key)
+  event = try stored.read(private_rows.read_as(stored.owner))
+  if event.status is :offered(offer) { offer } else { none }
 }
 
 spec fn is_new(before: State, after: State, key: Key) -> Bool {

@@ -3,6 +3,8 @@ import calls { Seen }
 import server/backend { Staff, Tx, User }
 import ../share/status { Offer, disabled_sentence }
 import ./access
+import ./applying { check_differs }
+import ./entries
 import ./loads
 import ./offer_mail
 import ./offers { Days, Message }
@@ -36,21 +38,40 @@ export mutation reopen(
   days: Days,
   message: Message,
 ) {
+  // It's open for just the days that were chosen, on the terms that the operator saw.
+  claim if succeeds {
+    db.requests.row(seen.value.case.id) is some(reopened)
+      and reopened.status is :offered(made)
+      and made.expires == tx.now + 24h * days
+      and made.hours == seen.value.offer.hours
+      and reopened.pole == seen.value.case.application.pole
+      and reopened.watts == seen.value.case.application.watts
+  }
+
   (id, user) = (seen.value.case.id, User.of_staff(staff))
   saved = access.visible_request(db, user, id)
   expired = expired_offer(db, user, id, saved)
     else fail calls.invalid("{saved.status.sentence()} Only an expired offer can be reopened.")
   seen.check_unchanged(expired)
   if tx.members.get(saved.owner())?.disabled == true { fail calls.invalid(disabled_sentence) }
-  check_can_replace(db, saved)
+  check_has_place(db, saved)
 
   offer = Offer { hours: expired.offer.hours, expires: tx.now + 24h * days }
+  if not offer.hours.all(hour => saved.wanted.has(hour)) {
+    panic("an offer's hours were asked for")
+  }
+
+  check_differs(saved, offer.hours)
   db.hold_power(edit tx, id, Request { ..saved, status: :offered(offer) }, :reopened, message)
   offer_mail.add_offer(edit tx, id)
 }
 
 // A closed request doesn't keep the hours that were offered, but its history does.
 fn expired_offer(db: State, user: User, id: Str, saved: Request) -> ExpiredOffer? {
+  claim if access.is_operator(user) and result is some(expired) {
+    entries.is_last_offer(db, id, expired.offer.hours)
+  }
+
   if saved.status is not :closed(:expired) { return none }
   history = access.history(db, user, id)
   some(:offered(offer)) = history.last_where(event => event.status is :offered(_))?.status
@@ -61,7 +82,7 @@ fn expired_offer(db: State, user: User, id: Str, saved: Request) -> ExpiredOffer
 fn obstacle(db: State, saved: Request, hours: [Int]) -> Text? {
   if database.members().get(saved.owner())?.disabled == true { return disabled_sentence }
   {
-    check_can_replace(db, saved)
+    check_has_place(db, saved)
     loads.check_room(db.requests, db.line(), saved.pole, saved.watts, hours, saved.replaces)
   } catch refusal {
     return refusal.message
@@ -70,12 +91,18 @@ fn obstacle(db: State, saved: Request, hours: [Int]) -> Text? {
   none
 }
 
-// Since a change expired, its connection may have ended, been replaced or had another asked for.
-fn check_can_replace(db: State, saved: Request) {
+// Since it expired, its pole may have been removed. If it's a change, its connection may have
+// ended, been replaced or had another asked for.
+fn check_has_place(db: State, saved: Request) {
+  if not db.poles.has(saved.pole) { fail calls.invalid("That pole is no longer on the line.") }
   present = saved.replaces else return
   held = db.requests.get(present.id) else panic("a request is never removed")
   if held.connection(present.id) != present {
     fail calls.invalid("The connection that this would change has since ended or been replaced.")
+  }
+
+  if held.applicant_id is none or held.applicant_id != saved.applicant_id {
+    panic("a connection keeps its holder")
   }
 
   if not replacing.open_changes(db.requests, present.id).is_empty() {

@@ -223,6 +223,7 @@ pub State is saved_state.Stored {
       proved require entries.are_true(before, after, actor)
       proved require entries.repeat_no_step(before, after)
       proved require entries.miss_no_step(before, after)
+      proved require entries.reopen_the_last_offer(before, after)
       proved require if valid.is_valid(before) { valid.is_valid(after) }
       proved require valid.adds_no_overload(before.requests, requests, after.poles, after.output)
         or valid.only_records(before.requests, requests)

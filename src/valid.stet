@@ -142,13 +142,13 @@ pub spec fn nobody_loses_power(before: Requests, after: Requests, actor: steps.A
   }
 }
 
-// Once a change is connected, what it replaced is closed.
+// Once a change is connected, what it replaced is closed as replaced, so it can't be reopened.
 pub spec fn are_never_both_connected(requests: Requests) -> Bool {
   every id: Text {
     if requests.row(id) is some(saved)
         and saved.status is :connected(_)
         and saved.replaces is some(earlier) {
-      requests.row(earlier.id)?.status is some(:closed(_))
+      requests.row(earlier.id)?.status is some(:closed(:replaced(_)))
     }
   }
 }
