@@ -3,7 +3,8 @@ import test_tabs { css }
 import server/scenarios
 import ./main { play }
 import ./village {
-  apply, ask_for_change, connect, mill, offer, record_load, ridge, school, set_up_village,
+  apply, ask_for_change, connect, let_days_pass, mill, offer, record_load, ridge, school,
+  set_up_village,
 }
 
 with scenarios, test_tabs
@@ -19,6 +20,9 @@ test "no screen breaks a span of hours across lines on a phone" {
     _ = record_load(operator, ridge, 5_001, hours[..5])
     (offered, waiting) = (apply(operator, mill, 500, hours), apply(operator, ridge, 500, hours))
     offer(operator, offered, hours[3..])
+    expired = apply(operator, mill, 500, hours)
+    offer(operator, expired, hours, days: 1)
+    let_days_pass(1)
     changed = ask_for_change(
       operator,
       connect(operator, operator, school, 100, hours[5..]),
@@ -35,6 +39,7 @@ test "no screen breaks a span of hours across lines on a phone" {
       "/requests/{offered}",
       "/requests/{waiting}",
       "/requests/{changed}",
+      "/requests/{expired}",
     ] {
       tab.visit(address)
       for width in [320, 360, 390] {
