@@ -1,6 +1,6 @@
 # Bijuli Desk
 
-The connection desk of a village cooperative that runs on one small water turbine. (*Bijuli* is Nepali for electricity.) An operator enters the turbine's output and the branching line of poles. Villagers apply with a pole, their watts and their hours, and a chart shows at once which hours fit. The operator offers all of those hours or some, and the power is held until the applicant answers or the offer expires. A connection's holder can ask to change its pole, watts or hours in the same way, and keeps what they have meanwhile. NOTES.md has the rules.
+The connection desk of a village cooperative that runs on one small water turbine. (*Bijuli* is Nepali for electricity.) An operator enters the turbine's output and the branching line of poles. Villagers apply with a pole, their watts and their hours, and a chart shows at once which hours fit. The operator offers all of those hours or some, and the power is held until the applicant answers or the offer expires. An operator can reopen an expired offer, if it still fits. A connection's holder can ask to change its pole, watts or hours in the same way, and keeps what they have meanwhile. NOTES.md has the rules.
 
     ADMIN_EMAIL=you@example.com ADMIN_PASSWORD=a-long-password stet run --watch
 
@@ -10,7 +10,7 @@ To check a change, run `stet prove --thorough` and then `stet test --thorough --
 
 ## What's proved
 For every change that the server can make:
-- A new offer leaves the turbine, and every wire on the way to its pole, within its limit in each of its hours. That counts every connection and open offer. A connection and its offered change count as whichever draws more, and a change need only fit where it draws more than the old terms.
+- A new or reopened offer leaves the turbine, and every wire on the way to its pole, within its limit in each of its hours. That counts every connection and open offer. A connection and its offered change count as whichever draws more, and a change need only fit where it draws more than the old terms.
 - Every open offer goes on fitting, whatever is done to the output, the wires or the poles, and whatever is recorded. So it still fits when it's accepted.
 - No change to a request starts or worsens an overload anywhere, in what's promised or in what's really connected. So open offers can be accepted, declined or left to expire in any order. Only an operator can, by changing the line or the output, or by recording a connection that's already there.
 - Every pole has just one way back to the turbine, and every request that isn't closed is at a pole on the line. So no load is left out of the sums.
@@ -19,8 +19,9 @@ For every change that the server can make:
 - A change that's waiting or offered is to its applicant's own live connection, and is the only such change to it. So disconnecting closes it. The present terms are never asked for or offered.
 - Only an operator puts a connection in someone's name, and only a live one that has no holder, for an account that isn't disabled. Its terms stay the same.
 - Only an operator makes an offer, and only of hours that were asked for. Only an operator changes the line, turns a request down, or records or disconnects a connection.
-- No offer is made to an account that's disabled.
-- An open offer's hours and deadline never change. It ends only if its applicant answers it, an operator withdraws it or disconnects the connection that it would change, or its deadline has passed. A closed request stays closed.
+- No offer is made or reopened for an account that's disabled.
+- An open offer's hours and deadline never change. It ends only if its applicant answers it, an operator withdraws it or disconnects the connection that it would change, or its deadline has passed.
+- Only an operator reopens an offer, and only one that has expired. It has the same pole and watts, and the hours of the last offer in its history. Every other closed request stays closed.
 - Nobody applies on someone else's account. Only the applicant changes or rewords a request, and only while it's waiting.
 - Each change to a request adds just one entry to its history, with what was done, when, and who did it. An expiry is in nobody's name. No entry is changed or removed.
 - A request's description, phone number, note and history are saved as its applicant's own, or as nobody's while it has none.
@@ -28,7 +29,7 @@ For every change that the server can make:
 - Only an operator sets someone else's name.
 
 About what's saved, refused and shown:
-- The mutation that makes an offer saves just the hours that it was sent, and a deadline just as many days away as it was sent.
+- The mutation that makes an offer saves just the hours that it was sent, and a deadline just as many days away as it was sent. The one that reopens an offer saves such a deadline too, and just the pole, watts and hours that it was told the operator saw.
 - Given the line before and after a move, the function that compares them finds just the wires on which an overload starts or worsens in some hour, with their new limits and loads.
 - The function that saves an offer refuses it only if there's no room. The check after a change to the line, or a recorded connection, refuses only if an open offer wouldn't fit.
 - The hours that the page's shared code picks as fitting, from the server's reply, are just those in which the server has room, for a new load or for a change.
@@ -37,18 +38,20 @@ About what's saved, refused and shown:
 - If a villager looks up, edits, asks to change, cancels, accepts or declines a neighbor's request, they get the same refusal as if there were no such request.
 
 ### Where the proofs stop
-- They take Stet's word for its store, the clock, and who is signed in with what role.
+- They take Stet's word for its store, the clock, that a later entry in a history has a later id, and who is signed in with what role.
 - They're about this build's changes. When it first starts on rows that another build saved, it checks that the line is joined up, that requests are on it, that open offers fit and that open changes match their connections, and it won't start otherwise. It's proved that those checks miss nothing. The other rules aren't checked on such rows.
+- That a reopened offer's hours were asked for, and that a reopened change is still its applicant's, are checked on every call, which stops if they aren't.
 - But for an offer's hours and days, they don't show that a mutation saves what was typed. Nor do they show that it doesn't refuse a good request for some other reason.
 - They don't show that the page sends the days that were chosen, that an entry in the history has the reason that was given, or how the history is shown. They don't show that the page counts a change's present terms on each screen, or names the right wires and lost hours. They don't cover working out the line after a move, or asking the operator about it. Nor do they show where a day ends, for the limit on requests. Those are only tested.
 - The proofs about a neighbor's request cover only the exports named above, so a new export isn't covered. Of a villager's list, they say which requests are in it, and not what's shown of each. They say nothing of how long a reply takes.
 
 ## What's only tested
-- That the server accepts what it should, such as an existing connection that doesn't fit. It's compared with a separate model on generated histories of requests, offers, changes to connections and to the line, new holders, disabled accounts, passing days and crashes. A village of 300 poles goes through the built server, as does the limit on an account's saves.
-- That offers do expire on time, and that applicants are mailed of offers, withdrawals and offers that end with a disconnection, unless their account is disabled. After an outage, only a request's newest news is mailed.
+- That the server accepts what it should, such as an existing connection that doesn't fit. It's compared with a separate model on generated histories of requests, offers, reopenings, changes to connections and to the line, new holders, disabled accounts, passing days and crashes. A village of 300 poles goes through the built server, as does the limit on an account's saves. That script reopens nothing, since no offer expires in under a day.
+- That offers do expire on time, and that applicants are mailed of new and reopened offers, withdrawals and offers that end with a disconnection, unless their account is disabled. After an outage, only a request's newest news is mailed.
+- That reopening uses none of the applicant's limits, and that the operator's screen says what's in its way.
 - That a new holder is shown a recorded connection's whole history, that it uses none of their limits, and that their invitation can't be deleted while it's live.
 - That no other reply tells a villager anything of a neighbor's request, phone number, note, messages or reasons, or that they've applied. Everyone who is signed in does see each wire's total, and how much of it is in open offers.
-- Races: two offers for the same power, an offer and a change to the line, an acceptance and its deadline or its withdrawal, a request and the removal of its pole, two changes to one connection, and accepting a change and a disconnection. Each is tried in some orders, and not in all.
+- Races: two offers for the same power, an offer and a change to the line, an acceptance and its deadline or its withdrawal, a request and the removal of its pole, two changes to one connection, accepting a change and a disconnection, and a reopening and a rival offer, another reopening or a new change. Each is tried in some orders, and not in all.
 - That an operator sees the address of the account behind each name. Names prove nothing, since anyone can take any.
 - Lost replies, stale screens, a form that's reloaded, a half-made offer that's kept on its device, crashes and restarts.
 - Everything that the page draws, such as deadlines in Nepal's time and spans of hours on a phone, that its charts can be read by keyboard, and that it asks about the pole, watts and hours that were typed.
@@ -64,6 +67,6 @@ The page uses Stet's look, data table, tree, zoomable picture, tabs, dialogs, to
 For a hosting service, run `stet release --verify --target x86_64-linux-gnu` and then `stet deploy docker`, which adds a Dockerfile and out/backup. Ship everything in out/, and give it these settings.
 - HOST=0.0.0.0 serves other machines, and PORT is 8080 by default. HOSTS lists the names that people call it by, separated by commas, such as power.example.com or a router's nas.lan or nas.fritz.box. The server refuses any other, apart from an address or a local name such as localhost.
 - STET_BEHIND_PROXY=https says that a proxy in front of it handles TLS. With no proxy, as on a local network, set it to `none`. Passwords and cookies then travel unencrypted.
-- DATA is the folder that it saves in, which has to be on a disk that lasts. After the first start, set DATA_THERE=1, so that it won't start empty if that disk is missing. Back it up with `out/backup --from FOLDER --to NEW_FOLDER`, and never with cp. A build from before connections could be changed won't open data that this one has saved, so going back to one takes a backup.
+- DATA is the folder that it saves in, which has to be on a disk that lasts. After the first start, set DATA_THERE=1, so that it won't start empty if that disk is missing. Back it up with `out/backup --from FOLDER --to NEW_FOLDER`, and never with cp. A build from before offers could be reopened won't open data that this one has saved, so going back to one takes a backup.
 - ADMIN_EMAIL and ADMIN_PASSWORD add an admin. Use an address that's yours, since its mail can reset the password. If no admin can sign in, a new address adds another. Any admin can demote or disable the others.
 - SMTP is the mail relay's HOST:PORT, and SMTP_LOGIN is user:password@HOST if it needs a login. MAIL_FROM is the sender's address, and SITE_URL is where a mail's links lead.
