@@ -9,41 +9,50 @@ Open http://127.0.0.1:8081 and sign in with those. The overview leads you throug
 To check a change, run `stet prove --thorough` and then `stet test --thorough --scripts`, which also needs Chromium and Python 3.
 
 ## What's proved
-For every change that the server can make:
+These hold whatever anyone sends to the server. A *change* is a request for other terms in place of a connection's.
+
+**The line**
 - A new or reopened offer leaves the turbine, and every wire on the way to its pole, within its limit in each of its hours. That counts every connection and open offer. A connection and its offered change count as whichever draws more, and a change need only fit where it draws more than the old terms.
 - Every open offer goes on fitting, whatever is done to the output, the wires or the poles, and whatever is recorded. So it still fits when it's accepted.
-- No change to a request starts or worsens an overload anywhere, in what's promised or in what's really connected. So open offers can be accepted, declined or left to expire in any order. Only an operator can, by changing the line or the output, or by recording a connection that's already there.
+- Open offers can be accepted, declined or left to expire in any order, and no overload starts or worsens. That can only happen when an operator edits the line or the output, or records a connection that's already there.
 - Every pole has just one way back to the turbine, and every request that isn't closed is at a pole on the line. So no load is left out of the sums.
-- Only the applicant accepts an offer, on its terms and before its deadline.
-- A connection keeps its terms and its holder, unless an operator disconnects it, or its holder accepts a change to it in time. They then have just what was offered. The old and the new are never both connected.
-- A change that's waiting or offered is to its applicant's own live connection, and is the only such change to it. So disconnecting closes it. The present terms are never asked for or offered.
-- Only an operator puts a connection in someone's name, and only a live one that has no holder, for an account that isn't disabled. Its terms stay the same.
-- Only an operator makes an offer, and only of hours that were asked for. Only an operator changes the line, turns a request down, or records or disconnects a connection.
+- The check for room refuses an offer only if it doesn't fit. It refuses an edit to the line, or a recorded connection, only if an open offer would no longer fit.
+- The code that the page uses to pick the hours that fit picks just those in which the server has room, for a new load or for a change.
+- The check before a pole is moved finds just the wires on which an overload would start or worsen, with their new limits and loads.
+
+**Offers**
+- Only an operator makes an offer, and only of hours that were asked for. It has just the hours that they sent, and is open for just the days that they sent.
+- Only an operator reopens an offer, and only one that has expired. It has the pole, watts and hours of the request's last offer, and is open for just the days that they sent. If their screen sent other terms, it's refused. Every other closed request stays closed.
 - No offer is made or reopened for an account that's disabled.
 - An open offer's hours and deadline never change. It ends only if its applicant answers it, an operator withdraws it or disconnects the connection that it would change, or its deadline has passed.
-- Only an operator reopens an offer, and only one that has expired. It has the same pole and watts, and the hours of the last offer in its history. Every other closed request stays closed.
-- Nobody applies on someone else's account. Only the applicant changes or rewords a request, and only while it's waiting.
-- Each change to a request adds just one entry to its history, with what was done, when, and who did it. An expiry is in nobody's name. No entry is changed or removed.
-- A request's description, phone number, note and history are saved as its applicant's own, or as nobody's while it has none.
-- Nobody makes more than 20 requests in a day, counting changes. A request's date is when it was made, and never changes. Once its history has 30 entries, only a change of its status adds to it.
-- Only an operator sets someone else's name.
+- Only the applicant accepts an offer, on its terms and before its deadline.
 
-About what's saved, refused and shown:
-- The mutation that makes an offer saves just the hours that it was sent, and a deadline just as many days away as it was sent. The one that reopens an offer saves such a deadline too, and just the pole, watts and hours that it was told the operator saw.
-- Given the line before and after a move, the function that compares them finds just the wires on which an overload starts or worsens in some hour, with their new limits and loads.
-- The function that saves an offer refuses it only if there's no room. The check after a change to the line, or a recorded connection, refuses only if an open offer wouldn't fit.
-- The hours that the page's shared code picks as fitting, from the server's reply, are just those in which the server has room, for a new load or for a change.
-- A request's description, phone number, note and history can only be opened by two functions, which open them only for their owner or an operator. Those that nobody owns are also opened for that request's holder.
+**Connections**
+- A connection keeps its terms and its holder, unless an operator disconnects it, or its holder accepts a change to it in time. They then have just what was offered. The old and the new are never both connected.
+- A change that's waiting or offered is to its applicant's own live connection, and is the only such change to it. So disconnecting closes it.
+- A change isn't asked for or offered if it's found to have the present terms. Comparing the terms is only tested.
+- Only an operator puts a connection in someone's name, and only a live one that has no holder, for an account that isn't disabled. Its terms stay the same.
+
+**Requests and people**
+- Only an operator edits the line, turns a request down, records or disconnects a connection, or sets someone else's name.
+- Nobody applies on someone else's account. Only the applicant edits a request, and only while it's waiting. Its date is when it was made, and never changes.
+- Each step that a request takes adds just one entry to its history, with what was done, when it was saved, and who did it. An expiry is in nobody's name. No entry is changed or removed.
+- Nobody's count of requests for a day goes over the limit, and a request can't be edited once its history is at its limit. That the limits are 20 and 30, that every request and change is counted, and where a day ends are only tested.
+
+**Privacy**
+- A request's saved description, phone number, note and history are opened only for its applicant or holder, or for an operator.
 - A villager's list has all of their own requests and no others, and they aren't told how many are waiting at the desk.
 - If a villager looks up, edits, asks to change, cancels, accepts or declines a neighbor's request, they get the same refusal as if there were no such request.
 
 ### Where the proofs stop
-- They take Stet's word for its store, the clock, that a later entry in a history has a later id, and who is signed in with what role.
-- They're about this build's changes. When it first starts on rows that another build saved, it checks that the line is joined up, that requests are on it, that open offers fit and that open changes match their connections, and it won't start otherwise. It's proved that those checks miss nothing. The other rules aren't checked on such rows.
-- That a reopened offer's hours were asked for, and that a reopened change is still its applicant's, are checked on every call, which stops if they aren't.
-- But for an offer's hours and days, they don't show that a mutation saves what was typed. Nor do they show that it doesn't refuse a good request for some other reason.
-- They don't show that the page sends the days that were chosen, that an entry in the history has the reason that was given, or how the history is shown. They don't show that the page counts a change's present terms on each screen, or names the right wires and lost hours. They don't cover working out the line after a move, or asking the operator about it. Nor do they show where a day ends, for the limit on requests. Those are only tested.
-- The proofs about a neighbor's request cover only the exports named above, so a new export isn't covered. Of a villager's list, they say which requests are in it, and not what's shown of each. They say nothing of how long a reply takes.
+- They trust Stet for its store, the clock, the order of a history's entries, and who is signed in with what role. That only an admin gives roles is only tested.
+- They say what the server never does. That it takes a good request, and that offers expire on time, is only tested.
+- Apart from an offer's hours and days, they don't show that the server saves what it was sent, such as a request's watts or a wire's limit. Nor do they show that an entry in a history has the reason that was given.
+- They don't cover mail: what it says, whom it goes to, or when.
+- They don't cover the screens: what those send, which figures they pass to the proved code, or what they draw. Nor do they cover working out the line after a move, or asking the operator about it.
+- The privacy proofs cover only the calls that are named above, so a new one isn't covered. Of a villager's list, they say which requests are in it, and not what's shown of each. They say nothing of how long a reply takes.
+- Two rules are checked on every reopening, which saves nothing if one fails: that the offer's hours were asked for, and that a change's connection is still its applicant's.
+- They're about what this build saves. When it first starts on another build's data, it checks that the line is joined up, that requests are on it, that open offers fit and that open changes match their connections, and it won't start otherwise. It's proved that those four checks miss nothing. The other rules aren't checked on that data.
 
 ## What's only tested
 - That the server accepts what it should, such as an existing connection that doesn't fit. It's compared with a separate model on generated histories of requests, offers, reopenings, changes to connections and to the line, new holders, disabled accounts, passing days and crashes. A village of 300 poles goes through the built server, as does the limit on an account's saves. That script reopens nothing, since no offer expires in under a day.
