@@ -1,0 +1,90 @@
+// The question that an operator is asked before a recorded connection overloads the line.
+import test_tabs { BrowserTab, css }
+import server/scenarios { TestClient, wait }
+import ./main { play }
+import ./requests
+import ./village { bazaar, mill, record_load, rewire, set_up_village, stretch }
+
+with scenarios, test_tabs
+
+// Fills in 3,700 W at Mill, 9 am–4 pm.
+fn begin_flour_mill(operator: TestClient) -> BrowserTab {
+  tab = operator.open_tab("/desk/record")
+  tab.click("Mill")
+  tab.click("Flour mill, 3,700 W")
+  tab.type("Pole", "Mill")
+  tab
+}
+
+// It's empty if nothing is being asked. This leaves out the joiners that keep a span on one line.
+fn question(tab: BrowserTab) -> Text {
+  tab.texts(css("dialog.confirm h2")).join(" ").replace("\u{2060}", "")
+}
+
+fn flour_mills(operator: TestClient) -> Int {
+  operator.send(Server.requests.everyones()).count(it => it.case.application.title == "Flour mill")
+}
+
+test "an operator whose signal dropped is asked about a load that was recorded meanwhile" {
+  play(() => {
+    operator = set_up_village()
+    tab = begin_flour_mill(operator)
+    tab.set_network(:offline)
+    _ = record_load(operator, mill, 3_000, [9])
+    tab.click("Record")
+    wait(5s)
+    tab.set_network(:ok)
+    wait(10s)
+    expect stretch(operator, mill).load[9] == 3_000
+    expect question(tab) == "This overloads the line: 9 am–10 am."
+
+    tab.click("Go back")
+    if each(false, true) { tab.reload() }
+    expect tab.value("Power in watts") == "3700" and tab.value("Short description") == "Flour mill"
+    tab.click("Record")
+    expect question(tab) == "This overloads the line: 9 am–10 am."
+    tab.click("Record it")
+    expect stretch(operator, mill).load[9] == 6_700 and flour_mills(operator) == 1
+    expect tab.value("Power in watts") == ""
+  })
+}
+
+test "an operator whose signal dropped is asked about a limit that was lowered meanwhile" {
+  play(() => {
+    operator = set_up_village()
+    tab = begin_flour_mill(operator)
+    tab.set_network(:offline)
+    rewire(operator, mill, bazaar, 3_699)
+    tab.click("Record")
+    tab.set_network(:ok)
+    wait(10s)
+    expect flour_mills(operator) == 0 and question(tab) == "This overloads the line: 9 am–4 pm."
+  })
+}
+
+test "if another hour fills up while the question is open, the operator is asked about both" {
+  play(() => {
+    operator = set_up_village()
+    _ = record_load(operator, mill, 3_000, [9])
+    tab = begin_flour_mill(operator)
+    tab.click("Record")
+    expect question(tab) == "This overloads the line: 9 am–10 am."
+    _ = record_load(operator, mill, 3_000, [14])
+    tab.click("Record it")
+    expect flour_mills(operator) == 0
+    expect question(tab) == "This overloads the line: 9 am–10 am, 2 pm–3 pm."
+    tab.click("Record it")
+    load = stretch(operator, mill).load
+    expect load[9] == 6_700 and load[14] == 6_700 and flour_mills(operator) == 1
+  })
+}
+
+test "a connection that reaches a wire's limit exactly is recorded with no question" {
+  play(() => {
+    operator = set_up_village()
+    tab = begin_flour_mill(operator)
+    tab.type("Power in watts", "4000")
+    tab.click("Record")
+    expect question(tab) == "" and stretch(operator, mill).load[9] == 4_000
+  })
+}
