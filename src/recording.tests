@@ -1,9 +1,10 @@
 // The question that an operator is asked before a recorded connection overloads the line.
 import test_tabs { BrowserTab, css }
 import server/scenarios { TestClient, wait }
+import ../share/hours { between, hours_text }
 import ./main { play }
 import ./requests
-import ./village { bazaar, mill, record_load, rewire, set_up_village, stretch }
+import ./village { bazaar, mill, record_load, rewire, ridge, set_output, set_up_village, stretch }
 
 with scenarios, test_tabs
 
@@ -86,5 +87,61 @@ test "a connection that reaches a wire's limit exactly is recorded with no quest
     tab.type("Power in watts", "4000")
     tab.click("Record")
     expect question(tab) == "" and stretch(operator, mill).load[9] == 4_000
+  })
+}
+
+type Pole = Int where 1 <= it <= 4
+type Kilowatts = Int where 1 <= it <= 8
+type Hour = Int where 8 <= it <= 12
+
+// What's done on another device.
+type Meanwhile = load(Pole, Kilowatts, Hour) | output(Kilowatts) | rewire_mill(Bool, Kilowatts)
+
+// When that's done: before a press, while the screen has no signal, or while the save is on its
+// way.
+type Timing = in_sight | offline | in_flight
+
+fn Meanwhile.happen(self, operator: TestClient) {
+  match self {
+    :load(pole, kilowatts, hour) => _ = record_load(operator, pole, 1_000 * kilowatts, [hour])
+    :output(kilowatts) => set_output(operator, 3_000 + 1_000 * kilowatts)
+    :rewire_mill(is_moved, kilowatts) =>
+      rewire(operator, mill, if is_moved { ridge } else { bazaar }, 2_700 + 1_000 * kilowatts)
+  }
+}
+
+// The flour mill's hours in which `more` watts at Mill would leave a stretch over its limit.
+fn hours_over_limit(operator: TestClient, more: Int) -> List<Int> {
+  way = stretch(operator, mill).route.map(id => stretch(operator, id))
+  between(9, 16).filter(hour => way.any(it => it.load[hour] + more > it.limit))
+}
+
+// The operator presses Record, and then agrees to each question.
+test "whatever happens meanwhile, a connection is recorded just when each overloaded hour is agreed" (
+  earlier: [Meanwhile; 2],
+  presses: [(Meanwhile, Timing); 3],
+) {
+  set_time_limit(2m)
+  play(() => {
+    operator = set_up_village()
+    for change in earlier { change.happen(operator) }
+    tab = begin_flour_mill(operator)
+    var agreed = List<Int>()
+    for (change, timing) in presses {
+      if timing is :offline { tab.set_network(:offline) }
+      if timing is :in_flight { tab.set_network(:late_request(1s), optional: true) }
+      if timing is not :in_flight { change.happen(operator) }
+      tab.click(if agreed.is_empty() { "Record" } else { "Record it" })
+      if timing is :in_flight { change.happen(operator) }
+      tab.set_network(:ok)
+      wait(10s)
+
+      saved = flour_mills(operator)
+      overloaded = hours_over_limit(operator, if saved == 0 { 3_700 } else { 0 })
+      expect saved == if overloaded.all(hour => agreed.has(hour)) { 1 } else { 0 }
+      if saved == 1 { return }
+      expect question(tab) == "This overloads the line: {hours_text(overloaded)}."
+      agreed = overloaded
+    }
   })
 }
