@@ -16,6 +16,7 @@
 13. Asking for a change never costs a villager the power that they have.
 14. A reopened offer has exactly the pole, watts and hours of the one that expired, and the deadline that the operator chose.
 15. Only an operator reopens an offer, and only one that has expired. Every other closed request stays closed.
+16. A connection is recorded only if the operator has agreed to every hour that it overloads at the moment of saving.
 
 ## Who may do what
 - **A visitor** can only sign in or join. Anyone with an email address may join.
@@ -27,13 +28,13 @@
 - A load draws its full watts for the whole of each of its hours, every day. Losses in the wires aren't counted.
 - A request holds no power while it waits. It may ask for hours that don't fit. The desk lists the oldest first, but the operator may answer in any order.
 - Nobody can apply while 5 of their requests are waiting, or more than 20 times in a day, which ends at midnight in Nepal. A request can't be changed once its history has 30 entries, but it can still be answered or canceled.
-- An account can save 5,000 times in 24 hours. Entering 300 poles and 800 connections takes 1,100 of those.
+- An account can save 5,000 times in 24 hours. Entering 300 poles and 800 connections takes 1,100 of those. A save that's stopped to ask about an overload counts too.
 - An offer has all or some of the hours that were asked for, at the full power. To suggest others, the operator turns the request down with a message.
 - An offer is open for 1 to 30 days. Its deadline is always given in Nepal's time, and says so. The page shows other times in the device's zone. While more than a day is left, that's rounded to the nearest day.
 - An applicant is mailed when an offer is made or reopened, and when it's withdrawn, with the reason. Mail that can't be sent is tried for three days. A delayed offer isn't mailed once it has ended, nor a delayed withdrawal once a newer offer has been made on that request.
 - A withdrawn offer's request goes back to waiting. One that has expired or was declined is closed, and the villager can apply again. For an expired one, their screen also says that they can ask an operator to reopen it.
 - Turning a request down, withdrawing an offer and disconnecting each need a reason, which the applicant sees.
-- An operator may record an existing connection that doesn't fit, after being asked if they mean it. It draws its power anyway, and would otherwise be offered to someone else.
+- An operator may record an existing connection that doesn't fit, after being asked if they mean it. It draws its power anyway, and would otherwise be offered to someone else. The question names every hour that it would overload, and is asked again if another has filled up since. Until they agree, nothing is saved and the form stays filled in.
 - The output or a wire's limit may fall below what's connected. The overloaded hours are then shown in red, and nothing more is offered in them. Open offers in its way must be withdrawn first, so that the operator chooses who loses.
 - A half-made application stays on its device until it's sent, or its writer signs out.
 - A half-made offer's hours, days and message stay on their device, for that request alone, until the operator sends the offer, turns the request down or signs out. A kept hour that no longer fits, or is no longer asked for, stays ticked and is pointed out, but can't be offered.

@@ -17,6 +17,7 @@ These hold whatever anyone sends to the server. A *change* is a request for othe
 - Open offers can be accepted, declined or left to expire in any order, and no overload starts or worsens. That can only happen when an operator edits the line or the output, or records a connection that's already there.
 - Every pole has just one way back to the turbine, and every request that isn't closed is at a pole on the line. So no load is left out of the sums.
 - The check for room refuses an offer only if it doesn't fit. It refuses an edit to the line, or a recorded connection, only if an open offer would no longer fit.
+- A recorded connection leaves nothing on its way over its limit in any of its hours, apart from those that were sent with it as agreed. The check for that finds just the hours that it would overload. That the page sends only hours that the operator was asked about is only tested.
 - The code that the page uses to pick the hours that fit picks just those in which the server has room, for a new load or for a change.
 - The check before a pole is moved finds just the wires on which an overload would start or worsen, with their new limits and loads.
 
@@ -60,7 +61,7 @@ These hold whatever anyone sends to the server. A *change* is a request for othe
 - That reopening uses none of the applicant's limits, and that the operator's screen says what's in its way.
 - That a new holder is shown a recorded connection's whole history, that it uses none of their limits, and that their invitation can't be deleted while it's live.
 - That no other reply tells a villager anything of a neighbor's request, phone number, note, messages or reasons, or that they've applied. Everyone who is signed in does see each wire's total, and how much of it is in open offers.
-- Races: two offers for the same power, an offer and a change to the line, an acceptance and its deadline or its withdrawal, a request and the removal of its pole, two changes to one connection, accepting a change and a disconnection, and a reopening and a rival offer, another reopening or a new change. Each is tried in some orders, and not in all.
+- Races: two offers for the same power, an offer and a change to the line, an acceptance and its deadline or its withdrawal, a request and the removal of its pole, two recorded connections that only fit alone, two changes to one connection, accepting a change and a disconnection, and a reopening and a rival offer, another reopening or a new change. Each is tried in some orders, and not in all.
 - That an operator sees the address of the account behind each name. Names prove nothing, since anyone can take any.
 - Lost replies, stale screens, a form that's reloaded, a half-made offer that's kept on its device, crashes and restarts.
 - Everything that the page draws, such as deadlines in Nepal's time and spans of hours on a phone, that its charts can be read by keyboard, and that it asks about the pole, watts and hours that were typed.

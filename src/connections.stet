@@ -3,9 +3,11 @@
 import calls { Seen }
 import server/backend { Staff, Tx, User }
 import server/private_rows { Private }
+import ../share/overloads { not_agreed }
 import ./access
 import ./applying { Application }
 import ./entries
+import ./loads
 import ./offer_mail
 import ./offers { Reason }
 import ./poles
@@ -18,16 +20,49 @@ import ./steps { Actor }
 
 // Returns the connection's id. It's in nobody's name, so this is no way to accept for a villager.
 // It needn't fit, since it draws its power anyway. Left out, that power would be offered again.
-export mutation record(_: Staff, edit db: State, edit tx: Tx, application: Application) -> Text {
+// But that may be a slip, so each hour that it overloads has to be among those that were `agreed`.
+export mutation record(
+  _: Staff,
+  edit db: State,
+  edit tx: Tx,
+  application: Application,
+  agreed: List<Int> = [],
+) -> Text {
+  // Once it's saved, nothing on its way is over its limit in any other of its hours.
+  claim if succeeds {
+    db.requests.row(result) is some(saved)
+      and loads.only_overloads(db.requests, db.line(), saved, agreed)
+  }
+
   id = tx.new_id()
   if db.requests.has(id) { panic("a new id isn't in use") }
 
   var existing = application.to_request(db, none, tx.now, none)
+  whole = db.line()
+  overloaded =
+    loads.overloaded_by(db.requests, whole, existing.pole, existing.watts, existing.wanted)
+  if not overloaded.all(hour => agreed.has(hour)) {
+    fail calls.invalid("That overloads the line, so it wasn't recorded.").with_code(not_agreed)
+  }
+
   existing.status = :connected(existing.wanted)
   db.add_request(edit tx, id, existing, :recorded)
+  proof loads.adding_a_load(old db.requests, db.requests, whole, id, existing, agreed)
   poles.check_offers_still_fit(db)
   db.particulars.insert(id, Private(existing.owner(), application.particulars()))
+  prove identical(db.line(), whole)
   id
+}
+
+// The hours that `record` needs the operator to agree to.
+export query overloaded_hours(_: Staff, db: State, application: Application) -> List<Int> {
+  loads.overloaded_by(
+    db.requests,
+    db.line(),
+    application.pole,
+    application.watts,
+    application.hours,
+  )
 }
 
 // It's then the holder's to see and change.

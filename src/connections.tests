@@ -58,7 +58,9 @@ test "a connection is corrected while the river is low, and its power isn't offe
     at_wrong_pole = record_load(operator, mill, 3_000, [9, 18])
     set_output(operator, 4_000)
     cut_off(operator, at_wrong_pole)
-    _ = operator.post_call(Server.connections.record(application(school, 3_000, [9, 18])))
+    _ = operator.post_call(Server.connections.record(application(school, 3_000, [9, 18]), agreed: [
+      18,
+    ]))
 
     id = apply(sita, ridge, 2_000, [9, 12, 18])
     expect offer(operator, id, [each(9, 18)]) fails e and e.message.contains("overload the turbine")

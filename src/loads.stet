@@ -238,6 +238,52 @@ pub fn counts_on(saved: Request, line: Line, id: Int, hour: Int) -> Bool {
     and saved.watts > draw_of(saved.changing(), line).on(id, hour)
 }
 
+// Whether every stretch on the way to a saved request is within its limit, in each of its hours
+// apart from these.
+pub spec fn only_overloads(requests: Requests, line: Line, saved: Request, hours: [Int]) -> Bool {
+  opaque
+
+  every id in line.route(saved.pole) {
+    every hour in saved.status.held_hours() {
+      hours.has(hour) or promised(requests, line, id, hour) <= line.limit(id)
+    }
+  }
+}
+
+// Whether some stretch on the way to a pole has less than `watts` to spare in this hour.
+pub spec fn is_short(requests: Requests, line: Line, pole: Int, watts: Int, hour: Int) -> Bool {
+  opaque
+
+  any id in line.route(pole) { promised(requests, line, id, hour) + watts > line.limit(id) }
+}
+
+// Those of `hours` in which a new load would leave a stretch on its way over its limit.
+pub fn overloaded_by(
+  requests: Requests,
+  line: Line,
+  pole: Int,
+  watts: Watts,
+  hours: [Int],
+) -> List<Int> {
+  claim every hour: Int {
+    result.has(hour)
+      == (0 <= hour < 24 and hours.has(hour) and is_short(requests, line, pole, watts, hour))
+  }
+
+  path = measure(requests, line, line.route(pole))
+  var found = List<Int>()
+  for hour in 0..24 {
+    invariant every it: Int {
+      found.has(it)
+        == (0 <= it < hour and hours.has(it) and is_short(requests, line, pole, watts, it))
+    }
+
+    if hours.has(hour) and path.any(stretch => stretch.spare(hour) < watts) { found.push(hour) }
+  }
+
+  found
+}
+
 // The watts by which a stretch is overloaded.
 spec fn excess(requests: Requests, line: Line, id: Int, hour: Int) -> Int {
   max(0, promised(requests, line, id, hour) - line.limit(id))

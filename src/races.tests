@@ -3,6 +3,7 @@
 import calls { Edit, Seen }
 import tasks
 import server/scenarios { TestClient, checkpoint, move_clock, wait }
+import ../share/overloads { not_agreed }
 import ./applying
 import ./changes { offer_change }
 import ./connections
@@ -16,7 +17,7 @@ import ./requests
 import ./supply
 import ./village {
   application, apply, bazaar, connect, let_days_pass, reopening_of, look_up, mill, offer,
-  record_load, ridge, seen, set_up_village, stretch, wiring_of,
+  record_load, ridge, school, seen, set_up_village, stretch, wiring_of,
 }
 
 with scenarios
@@ -226,6 +227,23 @@ test "if reopening a change races a request for another, just one of them is lef
         expect replies[0].contains("has another change") and replies[1].status() == 200
         expect load == 3_000
       }
+    })
+  })
+}
+
+test "if two connections that only fit alone are recorded at once, one is stopped for a question" {
+  play(() => {
+    operator = set_up_village()
+    both = [mill, school].map(
+      pole => operator.new_call(Server.connections.record(application(pole, 3_000, [9])))
+    )
+    _ = record_load(operator, bazaar, 1, [9])
+
+    simulate(only: [], () => {
+      replies = tasks.map_index(2, i => both[i].send())
+      expect replies.count(reply => reply.status() == 200) == 1
+      expect replies.count(reply => reply.contains(not_agreed)) == 1
+      expect stretch(operator, bazaar).load[9] == 3_001
     })
   })
 }

@@ -4,7 +4,9 @@ import server/scenarios { TestClient, wait }
 import ../share/hours { between, hours_text }
 import ./main { play }
 import ./requests
-import ./village { bazaar, mill, record_load, rewire, ridge, set_output, set_up_village, stretch }
+import ./village {
+  bazaar, disconnect, mill, record_load, rewire, ridge, set_output, set_up_village, stretch,
+}
 
 with scenarios, test_tabs
 
@@ -87,6 +89,41 @@ test "a connection that reaches a wire's limit exactly is recorded with no quest
     tab.type("Power in watts", "4000")
     tab.click("Record")
     expect question(tab) == "" and stretch(operator, mill).load[9] == 4_000
+  })
+}
+
+test "after going back, a connection that has come to fit is recorded with no question" {
+  play(() => {
+    operator = set_up_village()
+    in_the_way = record_load(operator, mill, 3_000, [9])
+    tab = begin_flour_mill(operator)
+    tab.click("Record")
+    tab.click("Go back")
+    expect not tab.has_text(css("form"), "wasn't recorded")
+    disconnect(operator, in_the_way)
+    tab.click("Record")
+    expect question(tab) == "" and stretch(operator, mill).load[9] == 3_700
+  })
+}
+
+test "a connection is recorded once if the reply is lost, whether or not there was a question" {
+  play(() => {
+    operator = set_up_village()
+    is_asked = each(false, true)
+    if is_asked { _ = record_load(operator, mill, 3_000, [9]) }
+    tab = begin_flour_mill(operator)
+    if is_asked { tab.click("Record") }
+    tab.set_network(:lost_reply(1))
+    tab.click(if is_asked { "Record it" } else { "Record" })
+    if each(false, true) {
+      tab.reload()
+      wait(1m)
+      tab.click("Record")
+      if question(tab) != "" { tab.click("Record it") }
+    }
+
+    wait(1m)
+    expect flour_mills(operator) == 1 and question(tab) == ""
   })
 }
 

@@ -131,8 +131,11 @@ pub fn connect(
   id
 }
 
+// The operator agrees to any overload.
 pub fn record_load(operator: TestClient, pole: Int, watts: Int, hours: [Int]) -> Text {
-  operator.send(Server.connections.record(application(pole, watts, hours, title: "Old houses")))
+  operator.send(
+    Server.connections.record(application(pole, watts, hours, title: "Old houses"), agreed: hours)
+  )
 }
 
 pub fn assign(operator: TestClient, id: Str, holder_id: Str) {

@@ -6,7 +6,8 @@ import widgets/dialog
 import widgets/toasts
 import ../../share/connection { Connection }
 import ../../share/hours { spans, unbroken }
-import ../../share/stretches { Stretch, fitting_hours, path_to }
+import ../../share/overloads { not_agreed }
+import ../../share/stretches { Stretch }
 import ../../src/account
 import ../../src/applying { Application }
 import ../../src/connections
@@ -195,8 +196,17 @@ view RecordScreen() at "/desk/record" in Shell {
     edits={edit @draft}
     key={1}
     on.submit={
-      if @draft.value() is some(entered) and not await is_meant(entered, @line) { return }
-      _ = await Server.connections.record(form)
+      var agreed = List<Int>()
+      loop {
+        _ = await Server.connections.record(form, agreed: agreed) catch refusal {
+          if refusal.code != not_agreed { fail refusal }
+          agreed = await Server.connections.overloaded_hours(form)
+          if await is_meant(agreed) { continue } else { return }
+        }
+
+        break
+      }
+
       form.reset()
       toasts.show("The connection has been recorded.", kind: :success)
     }
@@ -212,9 +222,7 @@ view RecordScreen() at "/desk/record" in Shell {
 }
 
 // A connection that doesn't fit is recorded too, but it may be a slip, so this asks first.
-fn is_meant(entered: Application, line: [Stretch]) -> Bool {
-  fitting = fitting_hours(path_to(line, entered.pole), entered.watts, entered.hours)
-  overloaded = entered.hours.filter(hour => not fitting.has(hour))
+fn is_meant(overloaded: [Int]) -> Bool {
   overloaded.is_empty()
     or await dialog.confirm(
       "This overloads the line: {spans(overloaded).map(span => unbroken(span)).join(", ")}.",

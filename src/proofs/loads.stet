@@ -61,3 +61,27 @@ pub proof fn same_ways_have_same_loads(requests: Requests, a: Line, b: Line) {
     }
   }
 }
+
+// A new load overloads no hour in which its way had its watts to spare.
+pub proof fn adding_a_load(
+  before: Requests,
+  after: Requests,
+  line: Line,
+  key: Text,
+  added: Request,
+  agreed: [Int],
+) {
+  require after.differs_only_at(before, key) and identical(after.row(key), some(added))
+  require every hour in added.status.held_hours() {
+    agreed.has(hour) or not is_short(before, line, added.pole, added.watts, hour)
+  }
+
+  claim only_overloads(after, line, added, agreed)
+
+  prove every id: Int {
+    every hour: Int {
+      promised(after, line, id, hour)
+        <= promised(before, line, id, hour) + draw(added, line, id, hour)
+    }
+  }
+}
