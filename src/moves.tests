@@ -1,6 +1,6 @@
 // The question that an operator is asked before a pole's move overloads a wire.
 import test_tabs { BrowserTab, css }
-import server/scenarios { TestClient }
+import server/scenarios { TestClient, wait }
 import ../share/hours { whole_day }
 import ../share/stretches { Stretch, turbine }
 import ./main { play }
@@ -102,6 +102,23 @@ test "if the load changes while the question is open, the operator is asked agai
     expect warning(tab)
       .starts_with("The wire to Bazaar has a limit of 6,000 W, and would carry 6,500 W")
     expect wiring_of(operator, ridge).fed_from == turbine
+    tab.click("Move it")
+    expect wiring_of(operator, ridge).fed_from == school
+  })
+}
+
+test "if the load changes while a move is on its way to the server, the operator is asked" {
+  play(() => {
+    operator = set_up_village()
+    _ = record_load(operator, ridge, 2_000, [18])
+    tab = begin_move(operator, ridge, "School")
+    tab.set_network(:late_request(1s))
+    tab.click("Save")
+    _ = record_load(operator, school, 2_000, [18])
+    wait(5s)
+    expect wiring_of(operator, ridge).fed_from == turbine
+    expect warning(tab)
+      == "The wire to School has a limit of 3,000 W, and would carry 4,000 W in its busiest hour."
     tab.click("Move it")
     expect wiring_of(operator, ridge).fed_from == school
   })
