@@ -3,6 +3,7 @@ import test_tabs { BrowserTab, css }
 import server/scenarios { TestClient, wait }
 import ../share/hours { whole_day }
 import ../share/stretches { Stretch, turbine }
+import ../share/watts { watts_text }
 import ./main { play }
 import ./poles { Overload, Wiring }
 import ./supply
@@ -129,9 +130,25 @@ type Feed = Int where 0 <= it <= 4
 type Kilowatts = Int where 1 <= it <= 6
 data Load { pole: Pole, kilowatts: Kilowatts, is_late: Bool }
 
+fn Load.record(self, operator: TestClient) {
+  _ = record_load(operator, @pole, 1_000 * @kilowatts, [if @is_late { 23 } else { 0 }])
+}
+
 fn excess(line: [Stretch], id: Int, hour: Int) -> Int {
   wire = line.first_where(it => it.id == id) else panic("no such pole")
   max(0, wire.load[hour] - wire.limit)
+}
+
+fn worsened(before: [Stretch], after: [Stretch]) -> List<Overload> {
+  worse = after.filter(wire => {
+    whole_day.any(hour => excess(after, wire.id, hour) > excess(before, wire.id, hour))
+  })
+
+  worse.map(wire => Overload {
+    pole_name: wire.name,
+    limit: wire.limit,
+    peak: wire.load.max() else 0,
+  })
 }
 
 // Each move is then made, so that what was foretold can be compared with what happened.
@@ -144,12 +161,7 @@ test "whatever is moved, the question names just the wires that the move leaves 
   set_time_limit(2m)
   play(() => {
     operator = set_up_village()
-    for load in loads {
-      _ = record_load(operator, load.pole, 1_000 * load.kilowatts, [
-        if load.is_late { 23 } else { 0 },
-      ])
-    }
-
+    for load in loads { load.record(operator) }
     before = operator.send(Server.supply.stretches())
     feeds = before.filter(it => not it.route.has(pole))
     was = wiring_of(operator, pole)
@@ -159,15 +171,39 @@ test "whatever is moved, the question names just the wires that the move leaves 
     expect operator.send(Server.supply.stretches()) == before
 
     rewire(operator, pole, fed_from, wire_watts)
-    after = operator.send(Server.supply.stretches())
-    worse = after.filter(wire => {
-      whole_day.any(hour => excess(after, wire.id, hour) > excess(before, wire.id, hour))
-    })
+    expect told == worsened(before, operator.send(Server.supply.stretches()))
+  })
+}
 
-    expect told == worse.map(wire => Overload {
-      pole_name: wire.name,
-      limit: wire.limit,
-      peak: wire.load.max() else 0,
-    })
+// The operator presses Save, and then agrees to each question. A load is recorded while each of the
+// first presses is on its way.
+test "whatever is recorded meanwhile, a move only causes the overloads that were last agreed to" (
+  loads: [Load; 2],
+  is_to_mill: Bool,
+) {
+  set_time_limit(2m)
+  play(() => {
+    operator = set_up_village()
+    _ = record_load(operator, ridge, 2_000, [0, 23])
+    tab = begin_move(operator, ridge, if is_to_mill { "Mill" } else { "School" })
+    var agreed = ""
+    for press in 0..=loads.size {
+      tab.set_network(:late_request(1s), optional: true)
+      tab.click(if agreed == "" { "Save" } else { "Move it" })
+      if loads.get(press) is some(load) { load.record(operator) }
+      wait(5s)
+      if warning(tab) == "" { break }
+      agreed = warning(tab)
+    }
+
+    // Moving it back shows what the move did.
+    expect wiring_of(operator, ridge).fed_from == if is_to_mill { mill } else { school }
+    after = operator.send(Server.supply.stretches())
+    rewire(operator, ridge, turbine, 5_000)
+    for wire in worsened(operator.send(Server.supply.stretches()), after) {
+      expect agreed.contains(
+        "{wire.pole_name} has a limit of {watts_text(wire.limit)}, and would carry {watts_text(wire.peak)}"
+      )
+    }
   })
 }
