@@ -39,7 +39,7 @@
 - A half-made application stays on its device until it's sent, or its writer signs out.
 - A half-made offer's hours, days and message stay on their device, for that request alone, until the operator sends the offer, turns the request down or signs out. A kept hour that no longer fits, or is no longer asked for, stays ticked and is pointed out, but can't be offered.
 - No two poles have the same name. A pole can be moved to another branch, with all that it feeds.
-- If a move would start or worsen an overload in any hour, the operator is asked first, and told each such wire, its limit, and its load in its busiest hour after the move. A new limit that's saved with the move counts as part of it. A move that would leave an open offer without room is refused, with no question.
+- If a move would start or worsen an overload in any hour, the operator is asked first, and told each such wire, its limit, and its load in its busiest hour after the move. They're asked again if that has changed by the moment of saving. A new limit that's saved with the move counts as part of it. A move that would leave an open offer without room is refused, with no question.
 - People choose their own names, which needn't differ, and a history shows the names that they have now. So operators also see each person's email address, and whether their account is disabled.
 - Disabling an account leaves its requests, open offers and connections as they are, and it's sent no more mail. A request of its that's waiting says so in place of the offer form, and can be turned down.
 - A span of hours, such as "6 pm–8 pm", is never broken across lines.

@@ -50,7 +50,7 @@ These hold whatever anyone sends to the server. A *change* is a request for othe
 - They say what the server never does. That it takes a good request, and that offers expire on time, is only tested.
 - Apart from an offer's hours and days, they don't show that the server saves what it was sent, such as a request's watts or a wire's limit. Nor do they show that an entry in a history has the reason that was given.
 - They don't cover mail: what it says, whom it goes to, or when.
-- They don't cover the screens: what those send, which figures they pass to the proved code, or what they draw. Nor do they cover working out the line after a move, or asking the operator about it.
+- They don't cover the screens: what those send, which figures they pass to the proved code, or what they draw. Nor do they cover working out the line after a move, or that it's only saved once the operator has agreed to its overloads.
 - The privacy proofs cover only the calls that are named above, so a new one isn't covered. Of a villager's list, they say which requests are in it, and not what's shown of each. They say nothing of how long a reply takes.
 - Two rules are checked on every reopening, which saves nothing if one fails: that the offer's hours were asked for, and that a change's connection is still its applicant's.
 - They're about what this build saves. When it first starts on another build's data, it checks that the line is joined up, that requests are on it, that open offers fit and that open changes match their connections, and it won't start otherwise. It's proved that those four checks miss nothing. The other rules aren't checked on that data.

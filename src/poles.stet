@@ -3,9 +3,10 @@ import calls { Edit, Seen }
 import unicode
 import server/backend { Staff }
 import ../share/hours { hour_text, unbroken }
+import ../share/overloads { not_agreed }
 import ../share/watts { Output, Watts }
 import ./account
-import ./line { Pole }
+import ./line { Line, Pole }
 import ./loads
 import ./state { State }
 import ./valid
@@ -35,10 +36,23 @@ export mutation add(_: Staff, edit db: State, wiring: Wiring) -> Int {
   id
 }
 
-export mutation change(_: Staff, edit db: State, id: Int, change: Edit<Wiring>) -> Wiring {
-  wiring = change.over(Wiring(saved_pole(db, id)))
+// If it's a move, each overload that it starts or worsens has to be among those that were `agreed`.
+export mutation change(
+  _: Staff,
+  edit db: State,
+  id: Int,
+  change: Edit<Wiring>,
+  agreed: List<Overload> = [],
+) -> Wiring {
+  (was, before) = (saved_pole(db, id), db.line())
+  wiring = change.over(Wiring(was))
   save(edit db, id, wiring)
   check_offers_still_fit(db)
+  is_move = wiring.fed_from != was.fed_from
+  if is_move and not overloads_since(db, before).all(overload => agreed.has(overload)) {
+    fail calls.invalid("That overloads the line, so it wasn't moved.").with_code(not_agreed)
+  }
+
   wiring
 }
 
@@ -53,7 +67,11 @@ export query overloads_after(_: Staff, db: State, id: Int, wiring: Wiring) -> Li
   // allow(lost-edit): It's a dry run.
   save(edit trial, id, wiring)
   check_offers_still_fit(trial)
-  loads.worsened(db.requests, db.line(), trial.line()).map(wire => Overload {
+  overloads_since(trial, db.line())
+}
+
+fn overloads_since(db: State, before: Line) -> List<Overload> {
+  loads.worsened(db.requests, before, db.line()).map(wire => Overload {
     pole_name: wire.name,
     limit: wire.limit,
     peak: wire.load[wire.busiest_hour()],

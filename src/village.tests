@@ -49,9 +49,14 @@ pub fn add_pole(operator: TestClient, name: Str, fed_from: Int, wire_watts: Int)
   operator.send(Server.poles.add(Wiring { name, fed_from, wire_watts }))
 }
 
+// The operator agrees to any overload.
 pub fn rewire(operator: TestClient, id: Int, fed_from: Int, wire_watts: Int) {
   was = wiring_of(operator, id)
-  _ = operator.send(Server.poles.change(id, Edit.of(was, Wiring { ..was, fed_from, wire_watts })))
+  wiring = Wiring { ..was, fed_from, wire_watts }
+
+  // If that's refused, the change itself has to be too.
+  agreed = operator.send(Server.poles.overloads_after(id, wiring)) catch _ { [] }
+  _ = operator.send(Server.poles.change(id, Edit.of(was, wiring), agreed: agreed))
 }
 
 pub fn application(pole: Int, watts: Int, hours: [Int], title: Str = "Rice huller") -> Application {

@@ -1,6 +1,7 @@
 // The dialogs in which an operator enters the turbine's output and the poles.
 import editing { Draft }
 import widgets/dialog { Dialog }
+import ../../share/overloads { not_agreed }
 import ../../share/stretches { Stretch, turbine }
 import ../../share/watts { Output, watts_text }
 import ../../src/poles { Overload, Wiring }
@@ -57,11 +58,18 @@ pub view EditPoleDialog(line: [Stretch], pole: Stretch, on.close) {
       edits={edit @draft}
       key={pole.id}
       on.submit={
-        if @draft.value() is some(wiring) and wiring.fed_from != pole.fed_from() {
-          if not await is_move_meant(pole.id, wiring) { return }
+        var agreed = List<Overload>()
+        loop {
+          await Server.poles.change(pole.id, form, agreed: agreed) catch refusal {
+            if refusal.code != not_agreed { fail refusal }
+            wiring = @draft.value() else fail refusal
+            agreed = await Server.poles.overloads_after(pole.id, wiring)
+            if await is_move_meant(wiring.name, agreed) { continue } else { return }
+          }
+
+          break
         }
 
-        await Server.poles.change(pole.id, form)
         on.close()
       }
     >
@@ -87,24 +95,15 @@ pub view EditPoleDialog(line: [Stretch], pole: Stretch, on.close) {
   </Dialog>
 }
 
-// Asks first if a move would start or worsen an overload. The screen may be behind, and loads may
-// change while the question is open, so the server is asked both before and after it.
-fn is_move_meant(id: Int, wiring: Wiring) -> Bool {
-  var agreed = List<Overload>()
-  loop {
-    overloads = await Server.poles.overloads_after(id, wiring)
-    if overloads.all(overload => agreed.has(overload)) { return true }
-    goes_ahead = await dialog.confirm(
-      "Moving {wiring.name} overloads the line.",
+fn is_move_meant(name: Str, overloads: [Overload]) -> Bool {
+  overloads.is_empty()
+    or await dialog.confirm(
+      "Moving {name} overloads the line.",
       detail: overloads.map(overload_text).join(" "),
       accept: "Move it",
       decline: "Go back",
       is_destructive: true,
     )
-
-    if not goes_ahead { return false }
-    agreed = overloads
-  }
 }
 
 fn overload_text(overload: Overload) -> Text {
