@@ -9,8 +9,8 @@ import ./people { id_of, invited }
 import ./poles { remove_pole }
 import ./reopening { set_up_expired_change, set_up_offer }
 import ./village {
-  accept, ask_for_change, disconnect, let_days_pass, mill, offer, record_load, reopen, seen,
-  withdraw,
+  accept, apply, ask_for_change, connect, disconnect, let_days_pass, mill, offer, record_load,
+  reopen, ridge, seen, set_up_village, stretch, withdraw,
 }
 import ./requests
 import ./offers
@@ -163,5 +163,33 @@ test "an offer is reopened once if the reply is lost, and its message isn't kept
     let_days_pass(1)
     expect becomes_true(30s, () => tab.is_visible("Reopen offer"))
     expect tab.value("Message (optional)") == ""
+  })
+}
+
+// ## The applicant's later requests
+
+test "an expired offer's screen shows that its applicant has since been connected" {
+  play(() => {
+    (operator, sita) = (set_up_village(), joined("sita"))
+    _ = connect(operator, sita, ridge, 100, [18])
+    id = apply(sita, mill, 2_000, between(9, 12))
+    offer(operator, id, between(9, 12), days: 1)
+    let_days_pass(1)
+    sita.send(Server.applying.cancel(apply(sita, ridge, 200, [19])))
+    _ = connect(operator, joined("hari"), ridge, 300, [20])
+    tab = operator.open_tab("/desk/requests/{id}")
+    expect tab.is_visible("Reopen offer") and not tab.screen().contains("on top of")
+
+    again = connect(operator, sita, mill, 2_000, between(9, 12))
+    expect becomes_true(15s, () => tab.screen().contains("Reopening counts on top of it."))
+    expect tab.texts(css(".later li a")) == ["Rice huller"]
+    expect tab.texts(css(".later li small")) == ["2,000 W at Mill, 9 am–noon"]
+    expect tab.texts(css(".later li .badge")) == ["Connected"]
+    tab.click(css(".later li a"))
+    expect tab.address() == "/desk/requests/{again}"
+
+    tab.back()
+    tab.click("Reopen offer")
+    expect stretch(operator, mill).load[9..12] == [4_000, 4_000, 4_000]
   })
 }
