@@ -1,7 +1,7 @@
 // Reads back what the page shows about reopening an expired offer.
 import test_tabs { css }
-import server/scenarios { becomes_true }
-import ../share/hours { between, unbroken }
+import server/scenarios { TestClient, becomes_true, move_clock }
+import ../share/hours { between, hour_text, unbroken }
 import ../share/status { disabled_sentence }
 import ./account { joined }
 import ./main { play }
@@ -9,8 +9,8 @@ import ./people { id_of, invited }
 import ./poles { remove_pole }
 import ./reopening { set_up_expired_change, set_up_offer }
 import ./village {
-  accept, apply, ask_for_change, connect, disconnect, let_days_pass, mill, offer, record_load,
-  reopen, ridge, seen, set_up_village, stretch, withdraw,
+  accept, apply, ask_for_change, assign, connect, disconnect, let_days_pass, mill, offer,
+  record_load, reopen, ridge, seen, set_up_village, stretch, withdraw,
 }
 import ./requests
 import ./offers
@@ -191,5 +191,86 @@ test "an expired offer's screen shows that its applicant has since been connecte
     tab.back()
     tab.click("Reopen offer")
     expect stretch(operator, mill).load[9..12] == [4_000, 4_000, 4_000]
+  })
+}
+
+// What becomes of another request, and the badge that it's then listed with, if it's listed.
+table Fate     | badge: Str {
+  waiting      | "Waiting"
+  offered      | "Offer open"
+  connected    | "Connected"
+  recorded     | "Connected"
+  changed      | "Connected"
+  canceled     | ""
+  declined     | ""
+  disconnected | ""
+}
+
+data Other { fate: Fate, is_neighbors: Bool }
+
+// Returns the id of 100 W at Ridge in this hour. If it was offered, another hour was asked for too.
+fn Fate.bring_about(
+  self,
+  operator: TestClient,
+  villager: TestClient,
+  name: Str,
+  hour: Int,
+) -> Text {
+  if self is :recorded {
+    id = record_load(operator, ridge, 100, [hour])
+    assign(operator, id, id_of(operator, name))
+    return id
+  }
+
+  id = match self {
+    :waiting => apply(villager, ridge, 100, [hour])
+    :changed =>
+      ask_for_change(villager, connect(operator, villager, mill, 1, [0]), ridge, 100, [hour, 23])
+    else => apply(villager, ridge, 100, [hour, 23])
+  }
+
+  if self is :canceled { villager.send(Server.applying.cancel(id)) }
+  if self is :waiting | :canceled { return id }
+  offer(operator, id, [hour], days: 30)
+  if self is :declined { villager.send(Server.offers.decline(seen(villager, id))) }
+  if self is :connected | :changed | :disconnected { accept(villager, id) }
+  if self is :disconnected { disconnect(operator, id) }
+  id
+}
+
+// Two others come before the request, one while its offer is open, and two once that has expired.
+test "whatever else was asked for, the screen lists just the applicant's later ones that are open" (
+  others: [Other; 5],
+  is_clock_set_back: Bool,
+) {
+  set_time_limit(2m)
+  play(() => {
+    (operator, sita, hari) = (set_up_village(), joined("sita"), joined("hari"))
+    var id = "", expected = List<(Text, Text, Text)>()
+    for i, other in others {
+      if i == 2 {
+        id = apply(sita, mill, 2_000, [9])
+        offer(operator, id, [9], days: 1)
+        if is_clock_set_back { move_clock(-1h) }
+      }
+
+      if i == 3 { let_days_pass(2) }
+      (villager, name) = if other.is_neighbors { (copy hari, "hari") } else { (copy sita, "sita") }
+      other_id = other.fate.bring_about(operator, villager, name, i)
+      if i >= 2 and not other.is_neighbors and other.fate.badge != "" {
+        expected.push((other_id, "100 W at Ridge, {hour_text(i)}", other.fate.badge))
+      }
+    }
+
+    tab = operator.open_tab("/desk/requests/{id}")
+    expect tab.screen().contains("Reopening counts on top of") == not expected.is_empty()
+    expect tab.texts(css(".later li small")) == expected.map(it => it.1)
+    expect tab.texts(css(".later li .badge")) == expected.map(it => it.2)
+    for i, (other_id, _, _) in expected {
+      expect tab.attribute(css(".later li:nth-child({i + 1}) a"), "href")
+        == "/desk/requests/{other_id}"
+    }
+
+    expect not tab.is_disabled("Reopen offer")
   })
 }
