@@ -52,6 +52,7 @@
 - The offer of a change is only reopened while the connection that it was to change is live, and has no other change waiting or offered. Once that connection has been disconnected or replaced, it can't be reopened.
 - The operator's screen says which of those is in the way. The villager's doesn't.
 - Having applied again doesn't stop an offer from being reopened. The two requests are separate, and each counts as load once it's offered.
+- So the operator's screen warns that reopening counts on top of the applicant's later requests and connections that are waiting, offered or connected. It lists each with its description, pole, watts, hours, status and a link. "Later" means applied for or recorded after the expired request was made, so it includes a change that was asked for since, even to an older connection.
 
 ## Changing a connection
 - A change asks for another pole, watts or hours. It's a request like any other, with the same steps, limits, privacy and mail. It joins the desk's list as of when it's asked, marked as a change, with both sets of terms.

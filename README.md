@@ -8,6 +8,9 @@ Open http://127.0.0.1:8081 and sign in with those. The overview leads you throug
 
 To check a change, run `stet prove --thorough` and then `stet test --thorough --scripts`, which also needs Chromium and Python 3.
 
+## Limits
+- The desk can't tell whether two requests are one machine. An expired offer's screen lists the applicant's later requests and connections, and the operator has to judge before reopening it.
+
 ## What's proved
 These hold whatever anyone sends to the server. A *change* is a request for other terms in place of a connection's.
 
@@ -24,6 +27,7 @@ These hold whatever anyone sends to the server. A *change* is a request for othe
 **Offers**
 - Only an operator makes an offer, and only of hours that were asked for. It has just the hours that they sent, and is open for just the days that they sent.
 - Only an operator reopens an offer, and only one that has expired. It has the pole, watts and hours of the request's last offer, and is open for just the days that they sent. If their screen sent other terms, it's refused. Every other closed request stays closed.
+- The search for an applicant's later requests finds just those of theirs that came after the expired one and aren't closed. That the screen lists them is only tested.
 - No offer is made or reopened for an account that's disabled.
 - An open offer's hours and deadline never change. It ends only if its applicant answers it, an operator withdraws it or disconnects the connection that it would change, or its deadline has passed.
 - Only the applicant accepts an offer, on its terms and before its deadline.
@@ -46,7 +50,7 @@ These hold whatever anyone sends to the server. A *change* is a request for othe
 - If a villager looks up, edits, asks to change, cancels, accepts or declines a neighbor's request, they get the same refusal as if there were no such request.
 
 ### Where the proofs stop
-- They trust Stet for its store, the clock, the order of a history's entries, and who is signed in with what role. That only an admin gives roles is only tested.
+- They trust Stet for its store, the clock, the order of requests and of a history's entries, and who is signed in with what role. That only an admin gives roles is only tested.
 - They say what the server never does. That it takes a good request, and that offers expire on time, is only tested.
 - Apart from an offer's hours and days, they don't show that the server saves what it was sent, such as a request's watts or a wire's limit. Nor do they show that an entry in a history has the reason that was given.
 - They don't cover mail: what it says, whom it goes to, or when.

@@ -72,6 +72,21 @@ spec fn is_visible_change(db: State, user: User, id: Str, key: Text) -> Bool {
 
 pub fn all_requests(db: State, _: Staff) -> List<(Text, Request)> { db.requests.all().to_list() }
 
+// The applicant's requests and connections that came after this one and aren't closed, oldest
+// first. An id sorts after all earlier ones, even if the clock has been set back.
+pub fn later_requests(db: State, _: Staff, id: Str, applicant_id: Str) -> List<(Text, Request)> {
+  claim every key: Text {
+    result.any(entry => entry.0 == key)
+      == (db.requests.row(key) is some(saved)
+        and saved.applicant_id == applicant_id
+        and key > id
+        and saved.status is not :closed(_))
+  }
+
+  theirs = db.requests.all_with_key(it => it.applicant, applicant_id).to_list()
+  theirs.filter(((key, saved)) => key > id and saved.is_open())
+}
+
 pub fn particulars(db: State, user: User, id: Str) -> Particulars? {
   claim (result is not none)
     == (db.particulars.row(id) is some(stored) and may_read(db, user, id, stored.owner))

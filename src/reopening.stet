@@ -10,15 +10,16 @@ import ./offer_mail
 import ./offers { Days, Message }
 import ./replacing
 import ./request { Request }
-import ./requests { Case, case_of }
+import ./requests { Case, Listed, case_of, listed }
 import ./state { State, database }
 
 // All that the decision depends on. The case alone would look the same if other hours had since
 // been offered, and had expired too.
 pub data ExpiredOffer { case: Case, offer: Offer }
 
-// `obstacle` is why `reopen` would now refuse it.
-pub data Prospect { expired: ExpiredOffer, obstacle: Text? }
+// `obstacle` is why `reopen` would now refuse it. `later` has what the applicant has asked for or
+// been given since, which may be for the same machine. That's only a warning.
+pub data Prospect { expired: ExpiredOffer, obstacle: Text?, later: List<Listed> }
 
 // It's none unless the request's offer has expired.
 export query prospect(staff: Staff, id: Text) -> Prospect? {
@@ -26,7 +27,10 @@ export query prospect(staff: Staff, id: Text) -> Prospect? {
   user = User.of_staff(staff)
   saved = access.visible_request(db, user, id)
   expired = try expired_offer(db, user, id, saved)
-  Prospect { expired, obstacle: obstacle(db, saved, expired.offer.hours) }
+  whole = db.line()
+  later = access.later_requests(db, staff, id, saved.owner())
+    .map(((other_id, other)) => listed(db, whole, user, other_id, other))
+  Prospect { expired, obstacle: obstacle(db, saved, expired.offer.hours), later }
 }
 
 // Its power was freed when it expired, so it has to find room as a new offer does.

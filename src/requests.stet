@@ -73,7 +73,7 @@ pub fn case_of(db: State, user: User, id: Str, saved: Request) -> Case {
   Case { id, application: application_of(db, user, id, saved), status: saved.status }
 }
 
-fn listed(db: State, whole: Line, user: User, id: Str, saved: Request) -> Listed {
+pub fn listed(db: State, whole: Line, user: User, id: Str, saved: Request) -> Listed {
   Listed {
     case: case_of(db, user, id, saved),
     applicant: saved.applicant_id.map(

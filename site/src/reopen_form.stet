@@ -3,8 +3,8 @@ import calls
 import widgets/toasts
 import ../../src/reopening { Prospect }
 import ../../src/requests { Listed }
-import ./change_parts { BothTerms }
-import ./labels { TermsAt }
+import ./change_parts { BothTerms, RequestLink }
+import ./labels { StatusBadge, TermsAt, current_hours }
 
 pub view ReopenCard(listed: Listed) {
   live prospect = Server.reopening.prospect(listed.case.id)
@@ -31,6 +31,7 @@ view ReopenForm(listed: Listed, prospect: Prospect) {
   } else {
     <BothTerms listed={listed} label="To offer" hours={@hours}/>
   }
+  if not prospect.later.is_empty() { <LaterRequests later={prospect.later}/> }
   <form
     class="whole-width"
     on.submit={
@@ -53,4 +54,32 @@ view ReopenForm(listed: Listed, prospect: Prospect) {
       <button class="primary" disabled={prospect.obstacle is not none}>"Reopen offer"</button>
     </footer>
   </form>
+}
+
+view LaterRequests(later: [Listed]) {
+  <div class="alert warning later">
+    <div>
+      <p>
+        if later.size == 1 {
+          "The applicant has a later request or connection. Reopening counts on top of it."
+        } else {
+          "The applicant has later requests or connections. Reopening counts on top of them."
+        }
+        " Check that the same machine isn't counted twice."
+      </p>
+      <ul class="list">
+        for other in later key other.case.id {
+          <li>
+            <div>
+              <RequestLink id={other.case.id}>{other.case.application.title}</RequestLink>
+              <small>
+                <TermsAt watts={other.case.application.watts} pole_name={other.pole_name} hours={current_hours(other.case)}/>
+              </small>
+            </div>
+            <StatusBadge status={other.case.status}/>
+          </li>
+        }
+      </ul>
+    </div>
+  </div>
 }
