@@ -1,11 +1,15 @@
 // The hours that a request or a connection is listed with, on its holder's list and at the desk.
 import test_tabs { css }
 import server/scenarios { TestClient, kill, start }
-import ../share/hours { between }
+import ../share/hours { between, hours_text }
 import ./account { joined }
 import ./main { play }
 import ./offers
-import ./village { accept, apply, ask_for_change, disconnect, mill, offer, seen, set_up_village }
+import ./people { id_of }
+import ./village {
+  accept, apply, ask_for_change, assign, disconnect, let_days_pass, mill, offer, record_load,
+  reopen, seen, set_up_village, withdraw,
+}
 
 with scenarios, test_tabs
 
@@ -16,8 +20,11 @@ fn villagers_list(villager: TestClient) -> List<Text> {
   List.filled_by(badges.size, i => "{badges[i]}: {terms[i]}")
 }
 
-fn desk_hours(operator: TestClient, tray: Str) -> List<Text> {
-  operator.open_tab("/desk?tray={tray}").texts(css("tbody tr > :nth-child(6)"))
+fn desk_terms(operator: TestClient, tray: Str) -> List<Text> {
+  tab = operator.open_tab("/desk?tray={tray}")
+  (watts, hours) =
+    (tab.texts(css("tbody tr > :nth-child(5)")), tab.texts(css("tbody tr > :nth-child(6)")))
+  List.filled_by(watts.size, i => "{watts[i]}, {hours[i]}")
 }
 
 // Returns the operator, Sita, and her huller, which asked for 9 am–1 pm and has 9 am–noon.
@@ -36,8 +43,8 @@ test "a connection that was replaced is listed with the hours that it had" {
     offer(operator, change, between(9, 13))
     accept(sita, change)
     expect villagers_list(sita) == ["Connected: 3,000 W, 9 am–1 pm", "Replaced: 3,000 W, 9 am–noon"]
-    expect desk_hours(operator, "connected") == ["9 am–1 pm"]
-    expect desk_hours(operator, "closed") == ["9 am–noon"]
+    expect desk_terms(operator, "connected") == ["3,000 W, 9 am–1 pm"]
+    expect desk_terms(operator, "closed") == ["3,000 W, 9 am–noon"]
   })
 }
 
@@ -48,7 +55,7 @@ test "one that was disconnected is too, and its screen still says what was asked
     kill()
     start([])
     expect villagers_list(sita) == ["Disconnected: 3,000 W, 9 am–noon"]
-    expect desk_hours(operator, "closed") == ["9 am–noon"]
+    expect desk_terms(operator, "closed") == ["3,000 W, 9 am–noon"]
     tab = sita.open_tab("/requests/{id}")
     expect tab.texts(css(".facts dt"))[3] == "Asked for"
       and tab.texts(css(".facts dd"))[3] == "9 am–1 pm"
@@ -61,6 +68,66 @@ test "a request that was turned down is listed with the hours that it asked for"
     id = apply(sita, mill, 3_000, between(9, 13))
     operator.send(Server.offers.turn_down(seen(operator, id), "No"))
     expect villagers_list(sita) == ["Turned down: 3,000 W, 9 am–1 pm"]
-    expect desk_hours(operator, "closed") == ["9 am–1 pm"]
+    expect desk_terms(operator, "closed") == ["3,000 W, 9 am–1 pm"]
+  })
+}
+
+type Until = Int where 10 <= it <= 13
+type Answer = accept | accept_once_reopened | decline
+
+// Each request is for 9 am–1 pm. An offer that ends at `withdrawn` may come before the last one.
+data Round { withdrawn: Until?, offered: Until, answer: Answer }
+
+// Each round is a change to the connection, or a new request while there's none.
+test "however a connection began and ended, it's listed with the hours that were connected" (
+  recorded: Until?,
+  rounds: [Round; 3],
+  is_disconnected: Bool,
+) {
+  set_time_limit(2m)
+  play(() => {
+    (operator, sita, asked) = (set_up_village(), joined("sita"), between(9, 13))
+    var connection: Text? = none
+    var expected = List<(Int, Text)>()  // The watts tell the rows apart.
+    if recorded is some(until) {
+      id = record_load(operator, mill, 100, between(9, until))
+      assign(operator, id, id_of(operator, "sita"))
+      connection = id
+      expected.push((100, hours_text(between(9, until))))
+    }
+
+    for i, round in rounds {
+      watts = 200 + i
+      id = match connection {
+        some(present) => ask_for_change(sita, present, mill, watts, asked)
+        none => apply(sita, mill, watts, asked)
+      }
+
+      if round.withdrawn is some(until) {
+        offer(operator, id, between(9, until))
+        withdraw(operator, id)
+      }
+
+      offer(operator, id, between(9, round.offered), days: 1)
+      if round.answer is :decline {
+        sita.send(Server.offers.decline(seen(sita, id)))
+        expected.push((watts, hours_text(asked)))
+        continue
+      }
+
+      if round.answer is :accept_once_reopened {
+        let_days_pass(1)
+        reopen(operator, id)
+      }
+
+      accept(sita, id)
+      connection = id
+      expected.push((watts, hours_text(between(9, round.offered))))
+    }
+
+    if is_disconnected and connection is some(id) { disconnect(operator, id) }
+    terms = expected.map(((watts, hours)) => "{watts} W, {hours}")
+    expect sita.open_tab("/requests").texts(css(".words > span")).sorted() == terms
+    expect (desk_terms(operator, "connected") + desk_terms(operator, "closed")).sorted() == terms
   })
 }
