@@ -17,6 +17,7 @@
 14. A reopened offer has exactly the pole, watts and hours of the one that expired, and the deadline that the operator chose.
 15. Only an operator reopens an offer, and only one that has expired. Every other closed request stays closed.
 16. A connection is recorded only if the operator has agreed to every hour that it overloads at the moment of saving.
+17. A connection, live or closed, is always listed with the hours that were connected.
 
 ## Who may do what
 - **A visitor** can only sign in or join. Anyone with an email address may join.
@@ -33,6 +34,7 @@
 - An offer is open for 1 to 30 days. Its deadline is always given in Nepal's time, and says so. The page shows other times in the device's zone. While more than a day is left, that's rounded to the nearest day.
 - An applicant is mailed when an offer is made or reopened, and when it's withdrawn, with the reason. Mail that can't be sent is tried for three days. A delayed offer isn't mailed once it has ended, nor a delayed withdrawal once a newer offer has been made on that request.
 - A withdrawn offer's request goes back to waiting. One that has expired or was declined is closed, and the villager can apply again. For an expired one, their screen also says that they can ask an operator to reopen it.
+- A closed request that was never connected is listed with the hours that it asked for. Every request's own screen gives those too.
 - Turning a request down, withdrawing an offer and disconnecting each need a reason, which the applicant sees.
 - An operator may record an existing connection that doesn't fit, after being asked if they mean it. It draws its power anyway, and would otherwise be offered to someone else. The question names every hour that it would overload, and is asked again if another has filled up since. Until they agree, nothing is saved and the form stays filled in.
 - The output or a wire's limit may fall below what's connected. The overloaded hours are then shown in red, and nothing more is offered in them. Open offers in its way must be withdrawn first, so that the operator chooses who loses.

@@ -63,6 +63,7 @@ These hold whatever anyone sends to the server. A *change* is a request for othe
 - That the server accepts what it should, such as an existing connection that doesn't fit. It's compared with a separate model on generated histories of requests, offers, reopenings, changes to connections and to the line, new holders, disabled accounts, passing days and crashes. A village of 300 poles goes through the built server, as does the limit on an account's saves. That script reopens nothing, since no offer expires in under a day.
 - That offers do expire on time, and that applicants are mailed of new and reopened offers, withdrawals and offers that end with a disconnection, unless their account is disabled. After an outage, only a request's newest news is mailed.
 - That reopening uses none of the applicant's limits, and that the operator's screen says what's in its way.
+- That a connection is listed with the hours that were connected, also once it's closed.
 - That a new holder is shown a recorded connection's whole history, that it uses none of their limits, and that their invitation can't be deleted while it's live.
 - That no other reply tells a villager anything of a neighbor's request, phone number, note, messages or reasons, or that they've applied. Everyone who is signed in does see each wire's total, and how much of it is in open offers.
 - Races: two offers for the same power, an offer and a change to the line, an acceptance and its deadline or its withdrawal, a request and the removal of its pole, two recorded connections that only fit alone, two changes to one connection, accepting a change and a disconnection, and a reopening and a rival offer, another reopening or a new change. Each is tried in some orders, and not in all.

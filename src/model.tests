@@ -60,6 +60,7 @@ data Row {
   stage: Stage,
   held: List<Int> = [],
   last_offered: List<Int> = [],
+  once_connected: List<Int>? = none,
   steps: List<Person?> = [],
   changes: Int? = none,
 }
@@ -182,6 +183,7 @@ fn Model.take_action(edit self, action: Action) -> Bool {
         asked,
         stage: :connected,
         held: asked.span.hours,
+        once_connected: asked.span.hours,
         steps: [actor],
       })
 
@@ -257,7 +259,7 @@ fn Model.answer(edit self, at: Int, answer: Answer) -> Bool {
 
   if answer is :disconnect and @open_change(at) is some(change) { @close(change, :dropped, :ram) }
   @rows[at].stage = stage
-  if stage is not :connected { @rows[at].held = [] }
+  if stage is :connected { @rows[at].once_connected = @rows[at].held } else { @rows[at].held = [] }
   true
 }
 
@@ -392,6 +394,9 @@ fn expect_same(operator: TestClient, model: Model) {
       (:closed(ending), :closed(expected)) => ending == expected
       else => false
     }
+
+    otherwise = if row.stage is :offered(_) { row.held } else { row.asked.span.hours }
+    expect listed[i].hours == (row.once_connected else otherwise)
   }
 }
 

@@ -18,9 +18,11 @@ pub data Case { key id: Text, application: Application, status: Status }
 // The connection that a change would replace, or has replaced.
 pub data Earlier { terms: Connection, pole_name: Text }
 
-// `applicant` is a name, and is none for a recorded connection that's in nobody's name.
+// `applicant` is a name, and is none for a recorded connection that's in nobody's name. `hours`
+// are those that it holds, or had if it was a connection, or else those that it asked for.
 pub data Listed {
   case: Case,
+  hours: List<Int>,
   applicant: Text?,
   is_recorded: Bool,
   pole_name: Text,
@@ -76,6 +78,7 @@ pub fn case_of(db: State, user: User, id: Str, saved: Request) -> Case {
 pub fn listed(db: State, whole: Line, user: User, id: Str, saved: Request) -> Listed {
   Listed {
     case: case_of(db, user, id, saved),
+    hours: listed_hours(db, user, id, saved),
     applicant: saved.applicant_id.map(
       applicant_id => db.names.get(applicant_id) else "A deleted account"
     ),
@@ -83,6 +86,19 @@ pub fn listed(db: State, whole: Line, user: User, id: Str, saved: Request) -> Li
     pole_name: whole.name(saved.pole),
     made: saved.made,
     earlier: saved.replaces.map(terms => Earlier { terms, pole_name: whole.name(terms.pole) }),
+  }
+}
+
+// A closed connection doesn't keep its hours, but its history does.
+fn listed_hours(db: State, user: User, id: Str, saved: Request) -> List<Int> {
+  match saved.status {
+    :offered(_) | :connected(_) => saved.status.held_hours()
+    :closed(:disconnected | :replaced(_)) => {
+      connected = access.history(db, user, id).last_where(event => event.status is :connected(_))
+        else panic("a connection's start is in its history")
+      connected.status.held_hours()
+    }
+    :waiting | :closed(:canceled | :turned_down | :declined | :expired | :dropped) => saved.wanted
   }
 }
 

@@ -14,7 +14,7 @@ import ../../src/requests { Listed }
 import ../../src/supply
 import ./change_parts { changed_from }
 import ./deadlines { nepal }
-import ./labels { Spans, current_hours, status_label }
+import ./labels { Spans, status_label }
 import ./layout { Shell }
 
 table Tray  | label: Str  | date_label: Str        | empty: Str {
@@ -154,7 +154,7 @@ fn row_of(listed: Listed, line: [Stretch], accounts: Map<Text, Text>) -> Row {
     address: accounts.get(listed.case.id) else "—",
     pole: listed.pole_name,
     watts: asked.watts,
-    hours: hours_text(current_hours(listed.case)),
+    hours: hours_text(listed.hours),
     standing,
     tone,
     date: if status is :offered(offer) { offer.expires } else { listed.made },

@@ -4,7 +4,7 @@ import ../../share/purpose { Purpose }
 import ../../share/status { Status }
 import ../../share/hours { hours_text }
 import ../../share/watts { watts_text }
-import ../../src/requests { Case }
+import ../../src/requests { Listed }
 
 pub view StatusBadge(status: Status) {
   <span
@@ -44,15 +44,9 @@ pub view PurposeIcon(purpose: Purpose) {
   }
 }
 
-// The hours that a request holds, or else those that it asked for.
-pub fn current_hours(case: Case) -> List<Int> {
-  held = case.status.held_hours()
-  if held.is_empty() { case.application.hours } else { held }
-}
-
-pub view TermsText(case: Case) {
-  "{watts_text(case.application.watts)}, "
-  <HoursText hours={current_hours(case)}/>
+pub view TermsText(listed: Listed) {
+  "{watts_text(listed.case.application.watts)}, "
+  <HoursText hours={listed.hours}/>
 }
 
 pub view TermsAt(watts: Int, pole_name: Str, hours: [Int]) {

@@ -35,7 +35,7 @@ view RequestCard(listed: Listed) {
     <span class="symbol"><PurposeIcon purpose={@case.application.purpose}/></span>
     <span class="words">
       <strong>{@case.application.title}</strong>
-      <span><TermsText case={@case}/></span>
+      <span><TermsText listed={listed}/></span>
       <small class="muted">
         "{listed.pole_name}, {if listed.is_recorded { "recorded" } else { "applied" }} {locale.moment_date(listed.made)}"
       </small>

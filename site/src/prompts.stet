@@ -13,7 +13,7 @@ pub view OpenOffers(mine: [Listed]) {
       <p>
         <strong>
           "You have an offer {if listed.earlier is none { "for" } else { "to change" }} {listed.case.application.title}: "
-          <TermsText case={listed.case}/>"."
+          <TermsText listed={listed}/>"."
         </strong>
         " Answer by {deadline_text(offer.expires)}."
       </p>

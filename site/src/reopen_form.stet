@@ -4,7 +4,7 @@ import widgets/toasts
 import ../../src/reopening { Prospect }
 import ../../src/requests { Listed }
 import ./change_parts { BothTerms, RequestLink }
-import ./labels { StatusBadge, TermsAt, current_hours }
+import ./labels { StatusBadge, TermsAt }
 
 pub view ReopenCard(listed: Listed) {
   live prospect = Server.reopening.prospect(listed.case.id)
@@ -73,7 +73,11 @@ view LaterRequests(later: [Listed]) {
             <div>
               <RequestLink id={other.case.id}>{other.case.application.title}</RequestLink>
               <small>
-                <TermsAt watts={other.case.application.watts} pole_name={other.pole_name} hours={current_hours(other.case)}/>
+                <TermsAt
+                  watts={other.case.application.watts}
+                  pole_name={other.pole_name}
+                  hours={other.hours}
+                />
               </small>
             </div>
             <StatusBadge status={other.case.status}/>

@@ -5,7 +5,7 @@ import ../../share/hours { hour_text, whole_day }
 import ../../share/status { Offer }
 import ../../src/connections
 import ../../src/offers
-import ../../src/requests { Case, Listed }
+import ../../src/requests { Listed }
 import ./change_parts { BothTerms, RequestLink }
 import ./deadlines { TimeLeft, deadline_text }
 import ./holder_button { HolderButton }
@@ -22,7 +22,7 @@ pub view OfferCard(listed: Listed, offer: Offer, message: Str, is_mine: Bool, is
   <div class="card stack offer">
     <Terms
       heading={if is_mine { "You have an offer" } else { "Waiting for the applicant's answer" }}
-      case={listed.case}
+      listed={listed}
     />
     <BothTerms listed={listed} label="Offered" hours={offer.hours}/>
     if not message.is_blank() { <q>{message}</q> }
@@ -73,7 +73,7 @@ pub view ConnectionCard(listed: Listed, open_change: Text?, is_operator: Bool) {
   live decision = calls.deciding_on(listed.case)
 
   <div class="card stack connection">
-    <Terms heading="Connected for these hours, every day" case={listed.case}/>
+    <Terms heading="Connected for these hours, every day" listed={listed}/>
     if open_change is some(id) {
       <p class="alert">
         <span>
@@ -101,17 +101,16 @@ pub view ConnectionCard(listed: Listed, open_change: Text?, is_operator: Bool) {
   </div>
 }
 
-view Terms(heading: Str, case: Case) {
-  live held = case.status.held_hours()
-  live left_out = case.application.hours.filter(hour => not @held.has(hour))
+view Terms(heading: Str, listed: Listed) {
+  live left_out = listed.case.application.hours.filter(hour => not listed.hours.has(hour))
 
   <h2>{heading}</h2>
-  <p class="terms"><TermsText case={case}/></p>
+  <p class="terms"><TermsText listed={listed}/></p>
   <div>
     <div class="day-strip" aria-hidden="true">
       for hour in whole_day {
         <i
-          class.fits={@held.has(hour)}
+          class.fits={listed.hours.has(hour)}
           class.too-much={@left_out.has(hour)}
           data-tip={hour_text(hour)}
         ></i>
