@@ -1,5 +1,6 @@
 import server/scenarios {
-  Checkpoint, becomes_true, checkpoint, kill, last_as_reply, set_peer, start, wait,
+  Behavior, Checkpoint, becomes_true, checkpoint, kill, last_as_reply, set_peer, set_peer_behavior,
+  start, wait,
 }
 import ../share/hours { between, whole_day }
 import ./account { joined }
@@ -212,5 +213,50 @@ test "disconnecting ends the offer of a change, and its holder is mailed why" wi
     mails = mails_to("sita", since)
     expect mails.size == if is_offered { 1 } else { 0 }
     expect mails.all(text => text.contains("no longer held") and text.contains("Unpaid bills"))
+  })
+}
+
+// ## Refusals
+
+// The relay goes on taking everyone else's mail.
+fn refuse_mail_to(name: Str, code: Int) {
+  set_peer_behavior("smtp", Behavior { response: :status(code), path: "{name}@example.com" })
+}
+
+test "mail that's refused for two days is then sent once, and a neighbor's doesn't wait for it"
+    with scenarios {
+  (code, is_withdrawn) = (each(552, 550), each(false, true))
+  play(() => {
+    (operator, sita, hari) = (set_up_village(), joined("sita"), joined("hari"))
+    (id, since) = (apply(sita, mill, 2_000, [9]), checkpoint())
+    refuse_mail_to("sita", code)
+    offer(operator, id, [9], days: 7)
+    if is_withdrawn { withdraw(operator, id) }
+    wait(24h)
+    offer(operator, apply(hari, mill, 100, [9]), [9])
+    wait(2s)
+    expect mails_to("hari", since).size == 1
+
+    wait(24h)
+    set_peer("smtp", :ok)
+    wait(1h)
+    words = if is_withdrawn { "withdrawn its offer" } else { "offer you 2,000 W" }
+    expect mails_to("sita", since) is [only] and only.contains(words)
+    wait(24h)
+    expect mails_to("sita", since).size == 1
+  })
+}
+
+test "refused mail is given up after three days, or once its offer has expired" with scenarios {
+  (days, refused_for) = each((7, 96h), (1, 48h))
+  play(() => {
+    (operator, sita) = (set_up_village(), joined("sita"))
+    (id, since) = (apply(sita, mill, 2_000, [9]), checkpoint())
+    refuse_mail_to("sita", 552)
+    offer(operator, id, [9], days: days)
+    wait(refused_for)
+    set_peer("smtp", :ok)
+    wait(24h)
+    expect mails_to("sita", since).is_empty()
   })
 }
