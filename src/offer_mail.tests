@@ -8,8 +8,8 @@ import ./main { play }
 import ./offers
 import ./people { invited }
 import ./village {
-  accept, apply, ask_for_change, disconnect, look_up, mill, offer, school, seen, set_up_huller,
-  set_up_village, stretch, withdraw,
+  accept, apply, ask_for_change, disconnect, let_days_pass, reopen, look_up, mill, offer, school,
+  seen, set_up_huller, set_up_village, stretch, withdraw,
 }
 
 test "an applicant is mailed their offer, with its deadline in Nepal's time" with scenarios {
@@ -258,5 +258,62 @@ test "refused mail is given up after three days, or once its offer has expired" 
     set_peer("smtp", :ok)
     wait(24h)
     expect mails_to("sita", since).is_empty()
+  })
+}
+
+type Kind = offer | reopened | withdrawal | disconnection
+
+// Has Sita's next mail be of this kind. `before` is called just before the step that causes it.
+fn Kind.cause(self, before: fn()) {
+  (operator, sita, huller) = set_up_huller()
+  id = ask_for_change(sita, huller, mill, 3_100, [9])
+  if self is not :offer { offer(operator, id, [9], days: 1) }
+  wait(1m)
+  if self is :reopened { let_days_pass(1) }
+  before()
+  match self {
+    :offer => offer(operator, id, [9], days: 7)
+    :reopened => reopen(operator, id, days: 7)
+    :withdrawal => withdraw(operator, id)
+    :disconnection => disconnect(operator, huller)
+  }
+}
+
+test "each kind of mail about an offer is tried every hour for three days, even across a restart"
+    with scenarios {
+  set_time_limit(2m)
+  (code, kind) = (each(421, 452, 530, 550, 552, 554), each(Kind.all))
+  play(() => {
+    kind.cause(() => refuse_mail_to("sita", code))
+    for hour in 0..75 {
+      since = checkpoint()
+      if hour == 30 {
+        kill()
+        start([])
+      }
+
+      wait(1h, jumps: 4)
+      was_tried = not since.outgoing_calls("RCPT sita@example.com").is_empty()
+      if hour < 72 { expect was_tried }
+      if hour > 72 { expect not was_tried }
+    }
+  })
+}
+
+test "whatever the refusal, no mail is lost, and a neighbor is mailed at once" with scenarios {
+  set_time_limit(2m)
+  code = each(400..=599)
+  play(() => {
+    (operator, sita, hari) = (set_up_village(), joined("sita"), joined("hari"))
+    refuse_mail_to("sita", code)
+    for _ in 0..10 { offer(operator, apply(sita, mill, 100, [9]), [9]) }
+    wait(5s)
+    since = checkpoint()
+    offer(operator, apply(hari, mill, 100, [9]), [9])
+    wait(2s)
+    expect mails_to("hari", since).size == 1
+    set_peer("smtp", :ok)
+    wait(1h, jumps: 10)
+    expect mails_to("sita", since).size == 10
   })
 }
