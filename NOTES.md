@@ -18,6 +18,7 @@
 15. Only an operator reopens an offer, and only one that has expired. Every other closed request stays closed.
 16. A connection is recorded only if the operator has agreed to every hour that it overloads at the moment of saving.
 17. A connection, live or closed, is always listed with the hours that were connected.
+18. Mail about an offer that the relay refuses is tried for three days, while it's still news.
 
 ## Who may do what
 - **A visitor** can only sign in or join. Anyone with an email address may join.
@@ -32,7 +33,7 @@
 - An account can save 5,000 times in 24 hours. Entering 300 poles and 800 connections takes 1,100 of those. A save that's stopped to ask about an overload counts too.
 - An offer has all or some of the hours that were asked for, at the full power. To suggest others, the operator turns the request down with a message.
 - An offer is open for 1 to 30 days. Its deadline is always given in Nepal's time, and says so. The page shows other times in the device's zone. While more than a day is left, that's rounded to the nearest day.
-- An applicant is mailed when an offer is made or reopened, and when it's withdrawn, with the reason. Mail that can't be sent is tried for three days. A delayed offer isn't mailed once it has ended, nor a delayed withdrawal once a newer offer has been made on that request.
+- An applicant is mailed when an offer is made or reopened, and when it's withdrawn, with the reason. If that can't be sent, whatever the relay's refusal, it's tried at least hourly for three days from its first failure, and holds up nobody else's. A delayed offer isn't mailed once it has ended, nor a delayed withdrawal once a newer offer has been made on that request.
 - A withdrawn offer's request goes back to waiting. One that has expired or was declined is closed, and the villager can apply again. For an expired one, their screen also says that they can ask an operator to reopen it.
 - A closed request that was never connected is listed with the hours that it asked for. Every request's own screen gives those too.
 - Turning a request down, withdrawing an offer and disconnecting each need a reason, which the applicant sees.

@@ -58,14 +58,14 @@ pub fn send_all() {
   (mailer, site_url) = (mail_settings.mailer(), mail_settings.site_url()) catch _ { return }
   OfferMails {}.run_calls(
     database,
-    :one_peer,
+    :peer_per_owner,  // so that no refusal of one request's mail holds up another's
     job => send(mailer, site_url, job.value),
     options: jobs.Options { max_concurrent_per_owner: 1 },  // so that none overtakes an older one
   )
 }
 
-// If this fails, it's called again later. By then the offer may have gone, or the account been
-// disabled, and nothing is sent.
+// If this fails, it's called again for three days. By then the offer may have gone, or the account
+// been disabled, and nothing is sent.
 fn send(mailer: Mailer, site_url: Href, news: News) {
   saved = database.state().requests.get(news.request_id) else return
   link: Href = "{site_url}/requests/{news.request_id}"
@@ -89,7 +89,11 @@ fn send(mailer: Mailer, site_url: Href, news: News) {
     text,
   }
 
-  with mail.Transport = mailer.relay { jobs.require_sent(mail.try_send("", message)) }
+  verdict = mail.try_send_smtp(mailer.relay, "", message)
+
+  // A relay words a full mailbox as it does a bad address, so no refusal is taken as final.
+  if verdict is :give_up(refusal, _) { fail copy refusal }
+  jobs.require_sent(verdict)
 }
 
 fn offer_letter(saved: Request, offer: Offer, link: Href) -> Text {
