@@ -317,3 +317,31 @@ test "whatever the refusal, no mail is lost, and a neighbor is mailed at once" w
     expect mails_to("sita", since).size == 10
   })
 }
+
+// ## Deadlines
+
+test "after a power cut, a delayed offer is mailed only if its deadline hasn't passed"
+    with scenarios {
+  (is_reopened, hours_off) = (each(false, true), each(23, 25))
+  play(() => {
+    (operator, sita) = (set_up_village(), joined("sita"))
+    id = apply(sita, mill, 2_000, [9])
+    if is_reopened {
+      offer(operator, id, [9], days: 1)
+      wait(1m)
+      let_days_pass(1)
+    }
+
+    since = checkpoint()
+    set_peer("smtp", :down)
+    if is_reopened { reopen(operator, id, days: 1) } else { offer(operator, id, [9], days: 1) }
+    wait(1m)
+    kill()
+    wait(1h * hours_off)
+    set_peer("smtp", :ok)
+    start([])
+    wait(2h)
+    expect mails_to("sita", since).size == if hours_off == 23 { 1 } else { 0 }
+    expect look_up(sita, id).status == :closed(:expired)
+  })
+}
