@@ -3,11 +3,13 @@ import server/scenarios
 import ./account { joined }  // so that stet eval has it
 
 // Starts the server and runs a scene.
-pub fn play(scene: fn()) {
+pub fn play(scene: fn()) { play_with_relay(scenarios.mail_relay_address("smtp"), scene) }
+
+pub fn play_with_relay(relay: Str, scene: fn()) {
   settings: [Str] = [
     "ADMIN_EMAIL=admin@example.com",
     "ADMIN_PASSWORD=a-password",
-    "SMTP={scenarios.mail_relay_address("smtp")}",
+    "SMTP={relay}",
     "MAIL_FROM=app@example.com",
     "SITE_URL=https://app.example",
   ]

@@ -1,10 +1,10 @@
 import server/scenarios {
-  Behavior, Checkpoint, becomes_true, checkpoint, kill, last_as_reply, set_peer, set_peer_behavior,
-  start, wait,
+  Behavior, Checkpoint, becomes_true, checkpoint, kill, last_as_reply, listen_at, move_clock,
+  power_loss, send_sigterm, write, set_peer, set_peer_behavior, start, wait,
 }
 import ../share/hours { between, whole_day }
 import ./account { joined }
-import ./main { play }
+import ./main { play, play_with_relay }
 import ./offers
 import ./people { invited }
 import ./village {
@@ -343,5 +343,66 @@ test "after a power cut, a delayed offer is mailed only if its deadline hasn't p
     wait(2h)
     expect mails_to("sita", since).size == if hours_off == 23 { 1 } else { 0 }
     expect look_up(sita, id).status == :closed(:expired)
+  })
+}
+
+type Trouble = down | refusing | stalled
+type Passing = running | stopped | powerless | clock_jump
+type OfferDays = Int where 1 <= it <= 2
+type Hour = Int where 0 <= it < 60
+
+// Mail works again half an hour into `hour`.
+test "however time passes while mail is in trouble, an offer is only mailed before its deadline" (
+  trouble: Trouble,
+  passing: Passing,
+  days: OfferDays,
+  hour: Hour,
+) with scenarios {
+  set_time_limit(2m)
+  play(() => {
+    (operator, sita) = (set_up_village(), joined("sita"))
+    id = apply(sita, mill, 2_000, [9])
+    match trouble {
+      :down => set_peer("smtp", :down)
+      :refusing => refuse_mail_to("sita", 552)
+      :stalled => set_peer("smtp", :stall)
+    }
+
+    offer(operator, id, [9], days: days)
+    wait(1m)
+    if passing is :stopped { send_sigterm() }
+    if passing is :powerless { power_loss() }
+    time = 1h * hour + 29m
+    if passing is :clock_jump { move_clock(time) } else { wait(time, jumps: 20) }
+    since = checkpoint()
+    set_peer("smtp", :ok)
+    if passing is :stopped | :powerless { start([]) }
+    wait(1h)
+    expect mails_to("sita", since).size == if hour < 24 * days { 1 } else { 0 }
+  })
+}
+
+// The test plays the relay, which takes 20 seconds over one of its replies.
+test "an offer isn't mailed if its deadline passes while the relay is slow to answer"
+    with scenarios {
+  replies = ["220 relay", "250 relay", "250 sender", "250 recipient", "354 go on"]
+  (slow_one, seconds_left) = (each(0..replies.size), each(10, 30))
+  play_with_relay("127.0.0.1:2525", () => {
+    operator = set_up_village()
+    listen_at("relay", 2525)
+    offer(operator, apply(operator, mill, 2_000, [9]), [9], days: 1)
+    var heard = ""
+    for i, reply in replies {
+      if i == slow_one {
+        move_clock(24h - 1s * seconds_left)
+        wait(20s)
+      }
+
+      for sent in write("relay", "{reply}\r\n", 100ms) { heard.add(sent.body) }
+    }
+
+    // A relay discards a mail that doesn't end with a dot.
+    expect heard.contains("DATA\r\n")
+    expect heard.ends_with("\r\n.\r\n") == (seconds_left > 20)
   })
 }
