@@ -19,6 +19,7 @@
 16. A connection is recorded only if the operator has agreed to every hour that it overloads at the moment of saving.
 17. A connection, live or closed, is always listed with the hours that were connected.
 18. Mail about an offer that the relay refuses is tried for three days, while it's still news.
+19. An offer is never mailed once its deadline has passed.
 
 ## Who may do what
 - **A visitor** can only sign in or join. Anyone with an email address may join.

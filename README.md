@@ -61,7 +61,7 @@ These hold whatever anyone sends to the server. A *change* is a request for othe
 
 ## What's only tested
 - That the server accepts what it should, such as an existing connection that doesn't fit. It's compared with a separate model on generated histories of requests, offers, reopenings, changes to connections and to the line, new holders, disabled accounts, passing days and crashes. A village of 300 poles goes through the built server, as does the limit on an account's saves. That script reopens nothing, since no offer expires in under a day.
-- That offers do expire on time, and that applicants are mailed of new and reopened offers, withdrawals and offers that end with a disconnection, unless their account is disabled. After an outage, only a request's newest news is mailed. Mail that the relay refuses is tried hourly for three days, and doesn't hold up a neighbor's.
+- That offers do expire on time, and that applicants are mailed of new and reopened offers, withdrawals and offers that end with a disconnection, unless their account is disabled. After an outage, only a request's newest news is mailed. Mail that the relay refuses is tried hourly for three days, and doesn't hold up a neighbor's. No offer is mailed after its deadline, even after a power cut or with a slow relay.
 - That reopening uses none of the applicant's limits, and that the operator's screen says what's in its way.
 - That a connection is listed with the hours that were connected, also once it's closed.
 - That a new holder is shown a recorded connection's whole history, that it uses none of their limits, and that their invitation can't be deleted while it's live.

@@ -68,6 +68,7 @@ pub fn send_all() {
 // been disabled, and nothing is sent.
 fn send(mailer: Mailer, site_url: Href, news: News) {
   saved = database.state().requests.get(news.request_id) else return
+  if is_too_late(news, saved) { return }
   link: Href = "{site_url}/requests/{news.request_id}"
   (subject, text) = match (news.withdrawal_reason, saved.status) {
     (some(reason), _) if news.is_disconnection =>
@@ -89,11 +90,20 @@ fn send(mailer: Mailer, site_url: Href, news: News) {
     text,
   }
 
-  verdict = mail.try_send_smtp(mailer.relay, "", message)
+  // The relay may be slow, so this looks again just before it takes the mail.
+  verdict = mail.try_send_smtp_if(mailer.relay, "", message, () => not is_too_late(news, saved))
 
   // A relay words a full mailbox as it does a bad address, so no refusal is taken as final.
   if verdict is :give_up(refusal, _) { fail copy refusal }
   jobs.require_sent(verdict)
+}
+
+// `offers.expire` may not have run yet, as just after a start, so this looks at the deadline
+// itself.
+fn is_too_late(news: News, saved: Request) -> Bool {
+  news.withdrawal_reason is none
+    and saved.status is :offered(offer)
+    and offer.expires <= Clock.now()
 }
 
 fn offer_letter(saved: Request, offer: Offer, link: Href) -> Text {
