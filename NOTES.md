@@ -36,22 +36,22 @@
 - An offer is open for 1 to 30 days. Its deadline is always given in Nepal's time, and says so. The page shows other times in the device's zone. While more than a day is left, that's rounded to the nearest day.
 - An applicant is mailed when an offer is made or reopened, and when it's withdrawn, with the reason. If that can't be sent, whatever the relay's refusal, it's tried at least hourly for three days from its first failure, and holds up nobody else's. A delayed offer isn't mailed once it has ended, nor a delayed withdrawal once a newer offer has been made on that request.
 - A withdrawn offer's request goes back to waiting. One that has expired or was declined is closed, and the villager can apply again. For an expired one, their screen also says that they can ask an operator to reopen it.
-- A closed request that was never connected is listed with the hours that it asked for. Every request's own screen gives those too.
+- A closed request that was never connected is listed with the hours that it asked for. A closed connection's own screen still says what was asked for.
 - Turning a request down, withdrawing an offer and disconnecting each need a reason, which the applicant sees.
 - An operator may record an existing connection that doesn't fit, after being asked if they mean it. It draws its power anyway, and would otherwise be offered to someone else. The question names every hour that it would overload, and is asked again if another has filled up since. Until they agree, nothing is saved and the form stays filled in.
 - The output or a wire's limit may fall below what's connected. The overloaded hours are then shown in red, and nothing more is offered in them. Open offers in its way must be withdrawn first, so that the operator chooses who loses.
-- A half-made application stays on its device until it's sent, or its writer signs out.
-- A half-made offer's hours, days and message stay on their device, for that request alone, until the operator sends the offer, turns the request down or signs out. A kept hour that no longer fits, or is no longer asked for, stays ticked and is pointed out, but can't be offered.
+- A half-made application stays on its device until it's sent, or its writer signs out. Phones are shared, so it may also be erased when their 30-day sign-in runs out.
+- A half-made offer's hours, days and message stay on their device, for that request alone, until the operator sends the offer, turns the request down or signs out. They too may be erased when the sign-in runs out. A kept hour that no longer fits, or is no longer asked for, stays ticked and is pointed out, but can't be offered.
 - No two poles have the same name. A pole can be moved to another branch, with all that it feeds.
 - If a move would start or worsen an overload in any hour, the operator is asked first, and told each such wire, its limit, and its load in its busiest hour after the move. They're asked again if that has changed by the moment of saving. A new limit that's saved with the move counts as part of it. A move that would leave an open offer without room is refused, with no question.
 - People choose their own names, which needn't differ, and a history shows the names that they have now. So operators also see each person's email address, and whether their account is disabled.
-- Disabling an account leaves its requests, open offers and connections as they are, and it's sent no more mail. A request of its that's waiting says so in place of the offer form, and can be turned down.
+- Disabling an account leaves its requests, open offers and connections as they are, and it's sent no more mail, apart from a code that opens nothing if someone tries to join with its address. A request of its that's waiting says so in place of the offer form, and can be turned down.
 - A span of hours, such as "6 pm–8 pm", is never broken across lines.
 - A verdict names each wire, or the turbine, that blocks any hour, with its hours. A chart draws an hour that only other stretches block as "Blocked elsewhere".
 
 ## Reopening an offer
 - An operator reopens an expired offer for 1 to 30 days from that moment, with a message if they like. Its screen first shows the terms, which are those of the request's last offer and can't be edited. An open offer can't be given more days.
-- It's the same request, with its date, description and history, which gets one more entry. It uses none of the applicant's limits on requests. It's then an offer like any other, so it goes back to waiting if it's withdrawn, and can be reopened again if it expires.
+- It's the same request, with its date, description and history, which gets one more entry. It uses none of the limits on waiting or daily requests, but that entry does count toward the history's 30. It's then an offer like any other, so it goes back to waiting if it's withdrawn, and can be reopened again if it expires.
 - The rules for any offer outrank reopening. So it's refused if any of its hours no longer fits, if its pole has been removed, or while the applicant's account is disabled. It's never reopened for fewer hours.
 - The offer of a change is only reopened while the connection that it was to change is live, and has no other change waiting or offered. Once that connection has been disconnected or replaced, it can't be reopened.
 - The operator's screen says which of those is in the way. The villager's doesn't.

@@ -10,6 +10,11 @@ To check a change, run `stet prove --thorough` and then `stet test --thorough --
 
 ## Limits
 - The desk can't tell whether two requests are one machine. An expired offer's screen lists the applicant's later requests and connections, and the operator has to judge before reopening it.
+- Phones are shared, so a half-made offer or application may be erased when its writer's 30-day sign-in runs out, as it is when they sign out.
+- A disabled account's address is still mailed a code if someone tries to join with it. That code opens nothing.
+- Reopening uses none of the limits on waiting or daily requests, but its entry counts toward the 30 after which a request can't be edited.
+- Nobody is mailed that a request was turned down, or of a disconnection with no open offer.
+- Mail about an offer is given up after three days of trying, and an operator isn't told. Only the server's log says so.
 
 ## What's proved
 These hold whatever anyone sends to the server. A *change* is a request for other terms in place of a connection's.
@@ -62,7 +67,7 @@ These hold whatever anyone sends to the server. A *change* is a request for othe
 ## What's only tested
 - That the server accepts what it should, such as an existing connection that doesn't fit. It's compared with a separate model on generated histories of requests, offers, reopenings, changes to connections and to the line, new holders, disabled accounts, passing days and crashes. A village of 300 poles goes through the built server, as does the limit on an account's saves. That script reopens nothing, since no offer expires in under a day.
 - That offers do expire on time, and that applicants are mailed of new and reopened offers, withdrawals and offers that end with a disconnection, unless their account is disabled. After an outage, only a request's newest news is mailed. Mail that the relay refuses is tried hourly for three days, and doesn't hold up a neighbor's. No offer is mailed after its deadline, even after a power cut or with a slow relay.
-- That reopening uses none of the applicant's limits, and that the operator's screen says what's in its way.
+- That reopening uses none of the limits on waiting or daily requests, and that the operator's screen says what's in its way.
 - That a connection is listed with the hours that were connected, also once it's closed.
 - That a new holder is shown a recorded connection's whole history, that it uses none of their limits, and that their invitation can't be deleted while it's live.
 - That no other reply tells a villager anything of a neighbor's request, phone number, note, messages or reasons, or that they've applied. Everyone who is signed in does see each wire's total, and how much of it is in open offers.
