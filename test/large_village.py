@@ -32,6 +32,14 @@ def call(export, /, **arguments):
     return json.loads(browser.open(request, timeout=30).read() or "null")
 
 
+def needs_agreement(export, /, **arguments):
+    try:
+        call(export, **arguments)
+        return False
+    except urllib.error.HTTPError as refusal:
+        return "overload-not-agreed" in refusal.read().decode()
+
+
 def application(pole, watts, hours):
     return {"purpose": "home", "title": "Lights", "pole": pole, "watts": watts, "hours": hours}
 
@@ -74,6 +82,20 @@ def check_move(stretches):
     overloads = call("poles/overloads_after", id=branch["id"], wiring=wiring)
     print(f"Trying a move took {time.monotonic() - began:.3f} s.")
     assert overloads == [{"pole_name": branch["name"], "limit": 1, "peak": max(branch["load"])}]
+    was = {"name": branch["name"], "fed_from": branch["route"][1], "wire_watts": OUTPUT}
+    assert needs_agreement("poles/change", id=branch["id"], change={"was": was, "now": wiring})
+
+
+def check_overload():
+    """Records the whole output at the last pole, and disconnects it again."""
+    hog, began = application(POLES, OUTPUT, list(range(24))), time.monotonic()
+    overloaded = call("connections/overloaded_hours", application=hog)
+    assert overloaded == hog["hours"]
+    assert needs_agreement("connections/record", application=hog, agreed=overloaded[1:])
+    hog_id = call("connections/record", application=hog, agreed=overloaded)
+    call("connections/disconnect", seen=case_of(hog_id), reason="A slip")
+    assert call("requests/everyones")[-1]["hours"] == hog["hours"]
+    print(f"Recording an overload, ending it and listing it took {time.monotonic() - began:.3f} s.")
 
 
 def case_of(request_id):
@@ -128,14 +150,15 @@ try:
     print(f"Charting it took {time.monotonic() - began:.3f} s.")
     assert {stretch["id"]: stretch["load"] for stretch in stretches} == loads
     check_move(stretches)
+    check_overload()
     change_saves = check_changes(stretches)
 
     spare = OUTPUT - call("supply/stretches")[0]["load"][18]
     assert [can_offer(watts) for watts in (spare + 1, spare, 1)] == [False, True, False]
 
     # That whole village took under a quarter of the saves that one account may make in a day.
-    # The two offers that were refused count too.
-    saves = 1 + POLES + CONNECTIONS + change_saves + 6
+    # The move, the recording and the two offers that were refused count too.
+    saves = 1 + POLES + CONNECTIONS + 4 + change_saves + 6
     assert saves + repeat_until_refused(5_000) == 5_000
 finally:
     server.kill()
