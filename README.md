@@ -25,7 +25,7 @@ These hold whatever anyone sends to the server. A *change* is a request for othe
 - Open offers can be accepted, declined or left to expire in any order, and no overload starts or worsens. That can only happen when an operator edits the line or the output, or records a connection that's already there.
 - Every pole has just one way back to the turbine, and every request that isn't closed is at a pole on the line. So no load is left out of the sums.
 - The check for room refuses an offer only if it doesn't fit. It refuses an edit to the line, or a recorded connection, only if an open offer would no longer fit.
-- A recorded connection leaves nothing on its way over its limit in any of its hours, apart from those that were sent with it as agreed. The check for that finds just the hours that it would overload. That the page sends only hours that the operator was asked about is only tested.
+- When a connection is recorded, the turbine and every wire on its way are within their limits in each of its hours, apart from the hours that were sent with it as agreed. The separate check for that finds just the hours that it would overload. That the page sends only hours that the operator agreed to is only tested.
 - The code that the page uses to pick the hours that fit picks just those in which the server has room, for a new load or for a change.
 - The check before a pole is moved finds just the wires on which an overload would start or worsen, with their new limits and loads.
 
