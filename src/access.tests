@@ -10,8 +10,8 @@ import ./main { play }
 import ./people { id_of, invited }
 import ./requests { Case }
 import ./village {
-  accept, application, apply, assign, let_days_pass, reopen, mill, offer, ridge, seen,
-  set_up_village,
+  accept, application, apply, assign, cancel, decline, disconnect, let_days_pass, mill, offer,
+  reopen, ridge, seen, set_up_village, turn_down, withdraw,
 }
 import ./offers
 import ./connections
@@ -91,7 +91,7 @@ test "a villager can't tell that a neighbor has applied, or was turned down" wit
     (operator, sita, hari) = (set_up_village(), joined("sita"), joined("hari"))
     asked = application(mill, 100, [6])
     applied = worlds.secretly(owner: sita, outsiders: [hari, anonymous()], () => {
-      operator.send(Server.offers.turn_down(seen(operator, apply(sita, ridge, 900, [7])), "No"))
+      turn_down(operator, apply(sita, ridge, 900, [7]))
       sita.post_call(Server.applying.apply(asked))
     })
 
@@ -132,14 +132,14 @@ fn say_everywhere(operator: TestClient, villager: TestClient, ids: [Text], words
     operator.send(Server.offers.make(seen(operator, id), [6], 3, words))
   }
 
-  operator.send(Server.offers.withdraw(seen(operator, ids[2]), words))
+  withdraw(operator, ids[2], reason: words)
   offer(operator, ids[2], [6], days: 1)
   let_days_pass(1)
   reopen(operator, ids[2], message: words)
-  operator.send(Server.offers.withdraw(seen(operator, ids[2]), words))
-  operator.send(Server.offers.turn_down(seen(operator, ids[2]), words))
+  withdraw(operator, ids[2], reason: words)
+  turn_down(operator, ids[2], reason: words)
   accept(villager, ids[3])
-  operator.send(Server.connections.disconnect(seen(operator, ids[3]), words))
+  disconnect(operator, ids[3], reason: words)
   recorded = operator.send(Server.connections.record(reworded(asked, words)))
   assign(operator, recorded, id_of(operator, "sita"))
   larger = reworded(application(mill, 200, [6]), words)
@@ -188,25 +188,22 @@ fn add_requests(operator: TestClient, villager: TestClient, name: Str) {
   lights = application(ridge, 10, [18], title: "{name}'s lights")
   assign(operator, operator.send(Server.connections.record(lights)), id_of(operator, name))
   for purpose in Purpose.all {
-    villager.send(Server.applying.cancel(villager.send(Server.applying.apply(Application {
-      ..asked,
-      purpose,
-    }))))
+    cancel(villager, villager.send(Server.applying.apply(Application { ..asked, purpose })))
   }
 
   ids = List.filled_by(5, _ => villager.send(Server.applying.apply(asked)))
   for id in ids[..4] { offer(operator, id, [6, 7]) }
   accept(villager, ids[0])
-  villager.send(Server.offers.decline(seen(villager, ids[1])))
-  operator.send(Server.offers.withdraw(seen(operator, ids[2]), "Sorry, {name}"))
-  operator.send(Server.offers.turn_down(seen(operator, ids[2]), "Not now, {name}"))
+  decline(villager, ids[1])
+  withdraw(operator, ids[2], reason: "Sorry, {name}")
+  turn_down(operator, ids[2], reason: "Not now, {name}")
   recorded = operator.send(Server.connections.record(asked))
-  operator.send(Server.connections.disconnect(seen(operator, recorded), "Gone, {name}"))
+  disconnect(operator, recorded, reason: "Gone, {name}")
   noted = Application { ..asked, note: "Ask for {name}" }
   _ = villager.send(Server.applying.change(ids[4], Edit.of(asked, noted)))
   for purpose in Purpose.all {
     larger = Application { ..asked, purpose, watts: 200 }
     change = villager.send(Server.applying.ask_for_change(ids[0], larger))
-    villager.send(Server.applying.cancel(change))
+    cancel(villager, change)
   }
 }

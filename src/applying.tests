@@ -7,7 +7,7 @@ import ./poles { remove_pole }
 import ./requests
 import ./supply { set_up_evening }
 import ./village {
-  accept, application, apply, connect, look_up, mill, offer, ridge, set_up_village,
+  accept, application, apply, cancel, connect, look_up, mill, offer, ridge, set_up_village,
 }
 
 with scenarios
@@ -24,7 +24,7 @@ test "a villager applies, changes their request and cancels it" {
     change_watts(sita, id, 2_500)
     expect look_up(sita, id).application == application(mill, 2_500, [9, 10, 11])
 
-    sita.send(Server.applying.cancel(id))
+    cancel(sita, id)
     expect change_watts(sita, id, 100) fails e and e.message == "This request was canceled."
     expect sita.send(Server.requests.one(id)).history.map(it => it.deed.name)
       == ["applied", "changed", "closed"]
@@ -57,9 +57,9 @@ test "another villager can't see a request, and even an operator can't change or
     id = apply(sita, mill, 100, [6])
     expect hari.send(Server.requests.mine()).is_empty()
     expect look_up(hari, id) fails e and e.kind is :not_found
-    expect hari.send(Server.applying.cancel(id)) fails e and e.kind is :not_found
+    expect cancel(hari, id) fails e and e.kind is :not_found
     expect change_watts(operator, id, 50) fails e and e.kind is :forbidden
-    expect operator.send(Server.applying.cancel(id)) fails e and e.kind is :forbidden
+    expect cancel(operator, id) fails e and e.kind is :forbidden
   })
 }
 
@@ -69,7 +69,7 @@ test "a villager has at most five requests waiting" {
     ids = List.filled_by(5, _ => apply(sita, mill, 100, [6]))
     expect apply(sita, mill, 100, [6]) fails e and e.message.contains("5 requests waiting")
     _ = apply(joined("hari"), mill, 100, [6])
-    sita.send(Server.applying.cancel(ids[0]))
+    cancel(sita, ids[0])
     _ = apply(sita, mill, 100, [6])
   })
 }
@@ -78,9 +78,7 @@ test "a villager has at most five requests waiting" {
 test "a villager makes at most twenty requests in a day, even if they're canceled" {
   play(() => {
     (_, sita) = (set_up_village(), joined("sita"))
-    for _ in 0..20 {
-      sita.send(Server.applying.cancel(apply(sita, mill, 100, [6])))
-    }
+    for _ in 0..20 { cancel(sita, apply(sita, mill, 100, [6])) }
 
     wait(9h + 10m)
     expect apply(sita, mill, 100, [6]) fails e and e.message.contains("20 requests today")
@@ -97,7 +95,7 @@ test "a request can't be changed without end, but can still be answered or cance
     for watts in 1..30 { change_watts(sita, id, watts) }
     expect change_watts(sita, id, 100) fails e and e.message.contains("changed too many times")
     if each(true, false) {
-      sita.send(Server.applying.cancel(id))
+      cancel(sita, id)
     } else {
       offer(operator, id, [6])
       accept(sita, id)
@@ -122,7 +120,7 @@ test "a pole isn't removed until its requests are closed" {
     (operator, sita) = (set_up_village(), joined("sita"))
     id = apply(sita, ridge, 100, [6])
     expect remove_pole(operator, ridge) fails e and e.message.contains("open requests")
-    sita.send(Server.applying.cancel(id))
+    cancel(sita, id)
     remove_pole(operator, ridge)
     expect sita.send(Server.requests.mine())[0].pole_name == "A pole that was removed"
   })
@@ -214,7 +212,7 @@ fn begin_application(screen: Str) -> BrowserTab {
     apply(sita, ridge, 900, [9])
   }
 
-  if screen == "again" { sita.send(Server.applying.cancel(id)) }
+  if screen == "again" { cancel(sita, id) }
   client = if screen == "record" { operator } else { sita }
   tab = client.open_tab(match screen {
     "apply" => "/apply"

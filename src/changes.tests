@@ -7,12 +7,11 @@ import ../share/stretches { turbine }
 import ./account { joined }
 import ./applying { Application }
 import ./main { play }
-import ./offers
 import ./poles { remove_pole }
 import ./requests
 import ./village {
-  accept, application, apply, ask_for_change, bazaar, disconnect, look_up, mill, offer, record_load,
-  rewire, ridge, school, seen, set_output, set_up_huller, stretch, withdraw,
+  accept, application, apply, ask_for_change, bazaar, cancel, decline, disconnect, look_up, mill,
+  offer, record_load, rewire, ridge, school, set_output, set_up_huller, stretch, withdraw,
 }
 
 with scenarios
@@ -65,11 +64,11 @@ test "a connection has one open change at a time, which counts among the five th
     others = List.filled_by(4, _ => apply(sita, ridge, 100, [6]))
     expect apply(sita, ridge, 100, [6]) fails e and e.message.contains("5 requests waiting")
 
-    sita.send(Server.applying.cancel(id))
+    cancel(sita, id)
     _ = apply(sita, ridge, 100, [6])
     expect ask_for_change(sita, huller, mill, 100, [9]) fails e
       and e.message.contains("5 requests waiting")
-    sita.send(Server.applying.cancel(others[0]))
+    cancel(sita, others[0])
     _ = ask_for_change(sita, huller, mill, 100, [9])
   })
 }
@@ -78,9 +77,7 @@ test "a connection has one open change at a time, which counts among the five th
 test "changes count among a day's twenty requests" {
   play(() => {
     (_, sita, huller) = set_up_huller()
-    for _ in 0..19 {
-      sita.send(Server.applying.cancel(ask_for_change(sita, huller, mill, 100, [9])))
-    }
+    for _ in 0..19 { cancel(sita, ask_for_change(sita, huller, mill, 100, [9])) }
 
     expect ask_for_change(sita, huller, mill, 100, [9]) fails e
       and e.message.contains("20 requests today")
@@ -205,7 +202,7 @@ test "the old and the offered hours are both held, until one or the other is giv
     ending = each("accepted", "declined", "withdrawn", "expired")
     match ending {
       "accepted" => accept(sita, id)
-      "declined" => sita.send(Server.offers.decline(seen(sita, id)))
+      "declined" => decline(sita, id)
       "withdrawn" => withdraw(operator, id)
       else => {
         move_clock(24h)

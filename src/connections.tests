@@ -4,15 +4,11 @@ import ../share/stretches { turbine }
 import ./account { joined }
 import ./main { play }
 import ./village {
-  accept, application, apply, bazaar, connect, mill, offer, record_load, rewire, ridge, school,
-  seen, set_output, set_up_village, stretch,
+  accept, application, apply, bazaar, connect, disconnect, mill, offer, record_load, rewire, ridge,
+  school, seen, set_output, set_up_village, stretch, withdraw,
 }
 
 with scenarios
-
-fn cut_off(client: TestClient, id: Str) {
-  client.send(Server.connections.disconnect(seen(client, id), "Moved away"))
-}
 
 test "a recorded connection counts as load, and has to fit beside open offers" {
   play(() => {
@@ -30,10 +26,10 @@ test "only an operator disconnects, which frees the power" {
   play(() => {
     (operator, sita) = (set_up_village(), joined("sita"))
     id = connect(operator, sita, mill, 3_000, [18])
-    expect cut_off(sita, id) fails e and e.kind is :forbidden
-    cut_off(operator, id)
+    expect disconnect(sita, id) fails e and e.kind is :forbidden
+    disconnect(operator, id)
     expect stretch(sita, mill).load[18] == 0
-    expect cut_off(operator, id) fails e and e.message == "This connection has ended."
+    expect disconnect(operator, id) fails e and e.message == "This connection has ended."
   })
 }
 
@@ -57,7 +53,7 @@ test "a connection is corrected while the river is low, and its power isn't offe
     _ = record_load(operator, ridge, 2_000, [18])
     at_wrong_pole = record_load(operator, mill, 3_000, [9, 18])
     set_output(operator, 4_000)
-    cut_off(operator, at_wrong_pole)
+    disconnect(operator, at_wrong_pole)
     _ = operator.post_call(Server.connections.record(application(school, 3_000, [9, 18]), agreed: [
       18,
     ]))
@@ -85,7 +81,7 @@ test "the line can't be changed so that an open offer would overload it" {
     set_output(operator, 5_500)
     rewire(operator, school, bazaar, 1)
 
-    operator.send(Server.offers.withdraw(seen(operator, id), "The river is low"))
+    withdraw(operator, id)
     set_output(operator, 0)
   })
 }

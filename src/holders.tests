@@ -13,8 +13,8 @@ import ./people
 import ./people { id_of }
 import ./requests
 import ./village {
-  accept, application, apply, assign, connect, disconnect, look_up, mill, school, seen,
-  set_up_village, stretch,
+  accept, application, apply, assign, cancel, connect, disconnect, look_up, mill, school, seen,
+  set_disabled, set_up_village, stretch,
 }
 
 with scenarios
@@ -57,7 +57,7 @@ test "only an operator gives one, while it's live and in nobody's name, to an en
     expect sita.send(Server.connections.assign(seen(operator, id), each(sita_id, hari_id))) fails e
       and e.kind is :forbidden
 
-    operator.send(Server.people.set_disabled(hari_id, true))
+    set_disabled(operator, "hari", true)
     expect assign(operator, id, hari_id) fails e and e.message == "That account is disabled."
     expect assign(operator, id, each("", "missing")) fails e
       and e.message.contains("no such account")
@@ -76,9 +76,7 @@ test "being given a connection uses none of a villager's twenty requests, and ne
   play(() => {
     (operator, sita) = (set_up_village(), joined("sita"))
     assign(operator, record_lights(operator), id_of(operator, "sita"))
-    for _ in 0..20 {
-      sita.send(Server.applying.cancel(apply(sita, mill, 100, [6])))
-    }
+    for _ in 0..20 { cancel(sita, apply(sita, mill, 100, [6])) }
 
     assign(operator, record_lights(operator), id_of(operator, "sita"))
   })
@@ -102,7 +100,7 @@ test "an operator is warned, and chooses a holder by name and address" with test
   play(() => {
     (operator, sita, hari, _) = (set_up_village(), joined("sita"), joined("hari"), joined("gita"))
     _ = hari.send(Server.account.rename(Edit.of("hari", "sita")))
-    operator.send(Server.people.set_disabled(id_of(operator, "gita"), true))
+    set_disabled(operator, "gita", true)
     desk = operator.open_tab("/desk/requests/{record_lights(operator)}")
     desk.click("Put in someone's name…")
     expect desk.has_text(css("dialog .alert"), "will see its phone number, note and history")

@@ -4,11 +4,10 @@ import server/scenarios { TestClient, kill, start }
 import ../share/hours { between, hours_text }
 import ./account { joined }
 import ./main { play }
-import ./offers
 import ./people { id_of }
 import ./village {
-  accept, apply, ask_for_change, assign, disconnect, let_days_pass, mill, offer, record_load,
-  reopen, seen, set_up_village, withdraw,
+  accept, apply, ask_for_change, assign, decline, disconnect, let_days_pass, mill, offer,
+  record_load, reopen, set_up_village, turn_down, withdraw,
 }
 
 with scenarios, test_tabs
@@ -66,7 +65,7 @@ test "a request that was turned down is listed with the hours that it asked for"
   play(() => {
     (operator, sita) = (set_up_village(), joined("sita"))
     id = apply(sita, mill, 3_000, between(9, 13))
-    operator.send(Server.offers.turn_down(seen(operator, id), "No"))
+    turn_down(operator, id)
     expect villagers_list(sita) == ["Turned down: 3,000 W, 9 am–1 pm"]
     expect desk_terms(operator, "closed") == ["3,000 W, 9 am–1 pm"]
   })
@@ -110,7 +109,7 @@ test "however a connection began and ended, it's listed with the hours that were
 
       offer(operator, id, between(9, round.offered), days: 1)
       if round.answer is :decline {
-        sita.send(Server.offers.decline(seen(sita, id)))
+        decline(sita, id)
         expected.push((watts, hours_text(asked)))
         continue
       }

@@ -2,7 +2,7 @@
 import ../share/hours { Hours, between, whole_day }
 import ../share/status { Offer, Status }
 import ../share/stretches
-import ../share/stretches { fitting_hours, path_to, turbine }
+import ../share/stretches { fitting_hours, path_to }
 import ./line { Pole }
 import ./state { State }
 

@@ -4,7 +4,6 @@ import calls { CallError, Seen }
 import server/scenarios { TestClient, kill, move_clock, start, wait }
 import ../share/status { Ending }
 import ./account { joined, signed_in }
-import ./applying
 import ./connections
 import ./main { play }
 import ./offers
@@ -12,8 +11,8 @@ import ./people { id_of, invited }
 import ./requests
 import ./supply
 import ./village {
-  accept, apply, ask_for_change, assign, offer, record_load, reopen, rewire, seen, set_output,
-  set_up_village,
+  accept, apply, ask_for_change, assign, cancel, offer, record_load, reopen, rewire, seen,
+  set_disabled, set_output, set_up_village,
 }
 
 // There are few values of each, so that loads often meet each other, and meet a limit exactly.
@@ -315,8 +314,7 @@ fn send(clients: [TestClient], model: Model, action: Action) -> Text? {
     )
     :set_output(kilowatts) => set_output(operator, 2_000 * kilowatts)
     :rewire(pole, feed, kilowatts) => rewire(operator, pole, feed, 1_000 * kilowatts)
-    :disable_hari(is_disabled) =>
-      operator.send(Server.people.set_disabled(id_of(operator, "hari"), is_disabled))
+    :disable_hari(is_disabled) => set_disabled(operator, "hari", is_disabled)
     :next_day => {
       move_clock(24h)
       wait(3s)
@@ -336,7 +334,7 @@ fn send_answer(clients: [TestClient], row: Row, answer: Answer) {
   match answer {
     :accept => applicant.send(Server.offers.accept(shown))
     :decline => applicant.send(Server.offers.decline(shown))
-    :cancel => applicant.send(Server.applying.cancel(row.id))
+    :cancel => cancel(applicant, row.id)
     :withdraw => operator.send(Server.offers.withdraw(shown, "No"))
     :turn_down => operator.send(Server.offers.turn_down(shown, "No"))
     :disconnect => operator.send(Server.connections.disconnect(shown, "No"))

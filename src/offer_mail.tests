@@ -5,11 +5,10 @@ import server/scenarios {
 import ../share/hours { between, whole_day }
 import ./account { joined }
 import ./main { play, play_with_relay }
-import ./offers
 import ./people { invited }
 import ./village {
-  accept, apply, ask_for_change, disconnect, let_days_pass, reopen, look_up, mill, offer, school,
-  seen, set_up_huller, set_up_village, stretch, withdraw,
+  accept, apply, ask_for_change, decline, disconnect, let_days_pass, look_up, mill, offer, reopen,
+  school, set_disabled, set_up_huller, set_up_village, stretch, turn_down, withdraw,
 }
 
 test "an applicant is mailed their offer, with its deadline in Nepal's time" with scenarios {
@@ -31,14 +30,14 @@ test "an applicant is mailed their offer, with its deadline in Nepal's time" wit
 
 test "someone whose account is disabled isn't sent a mail that was delayed" with scenarios {
   play(() => {
-    (operator, (bo, bo_id)) = (set_up_village(), invited("bo"))
+    (operator, bo) = (set_up_village(), invited("bo").0)
     id = apply(bo, mill, 2_200, [9])
     since = checkpoint()
     set_peer("smtp", :down)
     offer(operator, id, [9])
     if each(false, true) { withdraw(operator, id) }
     wait(1m)
-    operator.send(Server.people.set_disabled(bo_id, true))
+    set_disabled(operator, "bo", true)
     set_peer("smtp", :ok)
     wait(1h)
     expect since.outgoing_calls("MAIL").is_empty()
@@ -54,12 +53,12 @@ pub fn mails_to(name: Str, since: Checkpoint) -> List<Text> {
 test "an applicant is mailed that their offer was withdrawn, unless their account is disabled"
     with scenarios {
   play(() => {
-    (operator, (bo, bo_id)) = (set_up_village(), invited("bo"))
+    (operator, bo) = (set_up_village(), invited("bo").0)
     (id, since) = (apply(bo, mill, 2_200, [9, 10]), checkpoint())
     offer(operator, id, [9, 10])
     wait(1m)
     is_disabled = each(false, true)
-    operator.send(Server.people.set_disabled(bo_id, is_disabled))
+    set_disabled(operator, "bo", is_disabled)
     withdraw(operator, id, reason: "The river is low")
     wait(1h)
 
@@ -147,9 +146,9 @@ test "after any outage, each request's newest offer or withdrawal is mailed once
             else => {}
           }
           :close(which) => match look_up(sita, ids[which]).status {
-            :waiting => operator.send(Server.offers.turn_down(seen(operator, ids[which]), "No"))
+            :waiting => turn_down(operator, ids[which])
             :offered(_) => {
-              sita.send(Server.offers.decline(seen(sita, ids[which])))
+              decline(sita, ids[which])
               news[which] = none
             }
             else => {}

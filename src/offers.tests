@@ -9,8 +9,8 @@ import ./main { play }
 import ./people { invited }
 import ./supply { set_up_evening }
 import ./village {
-  accept, apply, bazaar, look_up, connect, mill, offer, ridge, school, seen, set_up_village,
-  stretch,
+  accept, apply, bazaar, connect, decline, look_up, mill, offer, ridge, school, seen, set_disabled,
+  set_up_village, stretch, turn_down, withdraw,
 }
 
 with scenarios
@@ -65,8 +65,8 @@ test "an open offer holds its power until it's declined, withdrawn or expires" {
     wait(23h)
     expect offer(operator, second, [9]) fails e and e.message.contains("1,000 W to spare")
     match each("decline", "withdraw", "expire") {
-      "decline" => sita.send(Server.offers.decline(seen(sita, first)))
-      "withdraw" => operator.send(Server.offers.withdraw(seen(operator, first), "A mistake"))
+      "decline" => decline(sita, first)
+      "withdraw" => withdraw(operator, first, reason: "A mistake")
       else => wait(61m)
     }
 
@@ -99,23 +99,23 @@ test "only the applicant accepts or declines, and only an operator offers" {
     (operator, sita, hari) = (set_up_village(), joined("sita"), joined("hari"))
     id = apply(sita, mill, 500, [9])
     expect offer(sita, id, [9]) fails e and e.kind is :forbidden
-    expect sita.send(Server.offers.turn_down(seen(sita, id), "No")) fails e and e.kind is :forbidden
+    expect turn_down(sita, id) fails e and e.kind is :forbidden
     expect accept(sita, id) fails e and e.message.contains("no open offer")
 
     offer(operator, id, [9])
     answer = each(Server.offers.accept(seen(sita, id)), Server.offers.decline(seen(sita, id)))
     expect hari.send(answer) fails e and e.kind is :not_found
     expect operator.send(answer) fails e and e.message == "Only the applicant can do that."
-    expect sita.send(Server.offers.withdraw(seen(sita, id), "No")) fails e and e.kind is :forbidden
+    expect withdraw(sita, id, reason: "No") fails e and e.kind is :forbidden
     sita.send(answer)
   })
 }
 
 test "a disabled account is offered nothing, so its neighbor can have the power" {
   play(() => {
-    (operator, (bo, bo_id), sita) = (set_up_village(), invited("bo"), joined("sita"))
+    (operator, bo, sita) = (set_up_village(), invited("bo").0, joined("sita"))
     (first, second) = (apply(bo, mill, 4_000, [9, 10]), apply(sita, mill, 4_000, [9, 10]))
-    operator.send(Server.people.set_disabled(bo_id, true))
+    set_disabled(operator, "bo", true)
     expect offer(operator, first, [9, 10], days: 30) fails e
       and e.message == "The applicant's account is disabled, so nobody could accept an offer."
     detail = operator.send(Server.requests.one(first))
@@ -123,7 +123,7 @@ test "a disabled account is offered nothing, so its neighbor can have the power"
     expect stretch(operator, mill).load.max() == 0
 
     offer(operator, second, [9])
-    operator.send(Server.people.set_disabled(bo_id, false))
+    set_disabled(operator, "bo", false)
     offer(operator, first, [10])
     expect stretch(operator, mill).load[9..11] == [4_000, 4_000]
   })
@@ -131,10 +131,10 @@ test "a disabled account is offered nothing, so its neighbor can have the power"
 
 test "an offer that's open when its account is disabled stands until it expires" {
   play(() => {
-    (operator, (bo, bo_id)) = (set_up_village(), invited("bo"))
+    (operator, bo) = (set_up_village(), invited("bo").0)
     id = apply(bo, mill, 4_000, [9])
     offer(operator, id, [9], days: 1)
-    operator.send(Server.people.set_disabled(bo_id, true))
+    set_disabled(operator, "bo", true)
     wait(23h)
     expect look_up(operator, id).status is :offered(_) and spare_at(operator, mill, 9) == 0
     wait(61m)
@@ -198,7 +198,7 @@ test "nobody decides on terms that they haven't seen" {
     offer(operator, id, [9, 10])
     accepting = Server.offers.accept(seen(sita, id))
     expect change_watts(sita, id, 4_000) fails e and e.message == "This request has an open offer."
-    operator.send(Server.offers.withdraw(seen(operator, id), "Too much"))
+    withdraw(operator, id, reason: "Too much")
     offer(operator, id, [9])
     expect sita.send(accepting) fails e and e.code == "changed_elsewhere"
   })
@@ -306,11 +306,11 @@ test "of two operators who see the same spare power, the second is told where it
 test "a disabled account's request says so in place of the offer form, and can be turned down"
     with test_tabs {
   play(() => {
-    (operator, (bo, bo_id)) = (set_up_village(), invited("bo"))
+    (operator, bo) = (set_up_village(), invited("bo").0)
     tab = operator.open_tab("{each("", "/desk")}/requests/{apply(bo, mill, 4_000, [9])}")
     expect tab.is_visible("Send offer")
     for is_disabled in [true, false, true] {
-      operator.send(Server.people.set_disabled(bo_id, is_disabled))
+      set_disabled(operator, "bo", is_disabled)
       expect becomes_true(15s, () => tab.is_visible("Send offer") != is_disabled)
       expect tab.has_text(css("main"), "The applicant's account is disabled") == is_disabled
     }

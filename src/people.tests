@@ -6,7 +6,7 @@ import ./offers
 import ./people
 import ./reset
 import ./roles { Role }
-import ./village { apply, mill, offer, seen, set_up_village }
+import ./village { apply, mill, offer, seen, set_disabled, set_up_village }
 
 // Returns someone whom the admin has invited, and their account's id.
 pub fn invited(name: Str, role: Role = :villager) -> (TestClient, Text) {
@@ -68,11 +68,11 @@ test "whatever is done once an account is disabled, it's sent no mail" (deeds: D
     with scenarios {
   set_time_limit(2m)
   play(() => {
-    (admin, (bo, bo_id)) = (set_up_village(), invited("bo"))
+    (admin, bo) = (set_up_village(), invited("bo").0)
     ids = [apply(bo, mill, 100, [6]), apply(bo, mill, 100, [6])]
     offer(admin, ids[0], [6], days: 1)
     wait(1m)
-    admin.send(Server.people.set_disabled(bo_id, true))
+    set_disabled(admin, "bo", true)
 
     since = checkpoint()
     for deed in deeds {

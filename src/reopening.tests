@@ -7,14 +7,12 @@ import ./account { joined }
 import ./changes { offer_change }
 import ./main { play }
 import ./offer_mail { mails_to }
-import ./people { id_of, invited }
 import ./poles { remove_pole }
 import ./village {
-  accept, apply, ask_for_change, set_up_huller, connect, disconnect, let_days_pass, look_up, mill,
-  offer, record_load, reopen, reopening_of, school, seen, set_output, set_up_village, stretch,
-  withdraw,
+  accept, apply, ask_for_change, cancel, connect, decline, disconnect, let_days_pass, look_up, mill,
+  offer, record_load, reopen, reopening_of, school, seen, set_disabled, set_output, set_up_huller,
+  set_up_village, stretch, turn_down, withdraw,
 }
-import ./applying
 
 with scenarios
 
@@ -68,7 +66,7 @@ test "an offer can expire and be reopened again, but not once it's declined" {
     reopen(operator, id, days: 30)
     entry = sita.send(Server.requests.one(id)).history[5]
     expect entry.status == :offered(Offer { hours: [9, 10, 11], expires: entry.at + 720h })
-    sita.send(Server.offers.decline(seen(sita, id)))
+    decline(sita, id)
     expect reopen(operator, id) fails e and e.message.starts_with("This offer was declined.")
   })
 }
@@ -129,14 +127,12 @@ test "reopening needs no room in the applicant's limits, and uses none" {
     (operator, sita, id) = set_up_offer()
     let_days_pass(1)
     today = each(19, 20)
-    for _ in 5..today {
-      sita.send(Server.applying.cancel(apply(sita, school, 100, [6])))
-    }
+    for _ in 5..today { cancel(sita, apply(sita, school, 100, [6])) }
 
     waiting = List.filled_by(5, _ => apply(sita, school, 100, [6]))
     reopen(operator, id)
     if today == 20 { return }
-    sita.send(Server.applying.cancel(waiting[0]))
+    cancel(sita, waiting[0])
     _ = apply(sita, school, 100, [6])
   })
 }
@@ -172,8 +168,8 @@ test "no other request is reopened, even if an offer of its once expired" {
     }
 
     match status {
-      :closed(:canceled) => sita.send(Server.applying.cancel(id))
-      :closed(:turned_down) => operator.send(Server.offers.turn_down(seen(operator, id), "No"))
+      :closed(:canceled) => cancel(sita, id)
+      :closed(:turned_down) => turn_down(operator, id)
       :closed(:disconnected) => disconnect(operator, id)
       else => {}
     }
@@ -234,9 +230,9 @@ test "an offer isn't reopened while its applicant's account is disabled" {
   play(() => {
     (operator, _, id) = set_up_offer()
     let_days_pass(1)
-    operator.send(Server.people.set_disabled(id_of(operator, "sita"), true))
+    set_disabled(operator, "sita", true)
     expect reopen(operator, id) fails e and e.message == disabled_sentence
-    operator.send(Server.people.set_disabled(id_of(operator, "sita"), false))
+    set_disabled(operator, "sita", false)
     reopen(operator, id)
   })
 }

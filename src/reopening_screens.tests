@@ -5,16 +5,14 @@ import ../share/hours { between, hour_text, unbroken }
 import ../share/status { disabled_sentence }
 import ./account { joined }
 import ./main { play }
-import ./people { id_of, invited }
+import ./people { id_of }
 import ./poles { remove_pole }
 import ./reopening { set_up_expired_change, set_up_offer }
 import ./village {
-  accept, apply, ask_for_change, assign, connect, disconnect, let_days_pass, mill, offer,
-  record_load, reopen, ridge, seen, set_up_village, stretch, withdraw,
+  accept, apply, ask_for_change, assign, cancel, connect, decline, disconnect, let_days_pass, mill,
+  offer, record_load, reopen, ridge, set_disabled, set_up_village, stretch, turn_down, withdraw,
 }
 import ./requests
-import ./offers
-import ./applying
 
 with scenarios, test_tabs
 
@@ -73,14 +71,14 @@ test "no other request has the button, or says that it can be reopened" {
   play(() => {
     (operator, sita, id) = set_up_offer()
     match each("open", "declined", "canceled", "turned down", "disconnected") {
-      "declined" => sita.send(Server.offers.decline(seen(sita, id)))
+      "declined" => decline(sita, id)
       "canceled" => {
         withdraw(operator, id)
-        sita.send(Server.applying.cancel(id))
+        cancel(sita, id)
       }
       "turned down" => {
         withdraw(operator, id)
-        operator.send(Server.offers.turn_down(seen(operator, id), "No"))
+        turn_down(operator, id)
       }
       "disconnected" => {
         accept(sita, id)
@@ -120,7 +118,7 @@ test "an open screen says what has come in the way of reopening" {
         "It has 999 W to spare at {unbroken("10 am–11 am")}, and this needs 1,000 W more."
       }
       "account" => {
-        operator.send(Server.people.set_disabled(id_of(operator, "sita"), true))
+        set_disabled(operator, "sita", true)
         disabled_sentence
       }
       "change" => {
@@ -175,7 +173,7 @@ test "an expired offer's screen shows that its applicant has since been connecte
     id = apply(sita, mill, 2_000, between(9, 12))
     offer(operator, id, between(9, 12), days: 1)
     let_days_pass(1)
-    sita.send(Server.applying.cancel(apply(sita, ridge, 200, [19])))
+    cancel(sita, apply(sita, ridge, 200, [19]))
     _ = connect(operator, joined("hari"), ridge, 300, [20])
     tab = operator.open_tab("/desk/requests/{id}")
     expect tab.is_visible("Reopen offer") and not tab.screen().contains("on top of")
@@ -229,10 +227,10 @@ fn Fate.bring_about(
     else => apply(villager, ridge, 100, [hour, 23])
   }
 
-  if self is :canceled { villager.send(Server.applying.cancel(id)) }
+  if self is :canceled { cancel(villager, id) }
   if self is :waiting | :canceled { return id }
   offer(operator, id, [hour], days: 30)
-  if self is :declined { villager.send(Server.offers.decline(seen(villager, id))) }
+  if self is :declined { decline(villager, id) }
   if self is :connected | :changed | :disconnected { accept(villager, id) }
   if self is :disconnected { disconnect(operator, id) }
   id

@@ -4,14 +4,12 @@ import test_tabs { BrowserTab, css }
 import server/scenarios
 import ../share/hours { between, unbroken }
 import ./account { joined }
-import ./connections
 import ./main { play }
-import ./offers
 import ./people { invited }
 import ./supply { bar, hours_drawn, set_up_evening, style }
 import ./village {
-  add_pole, apply, connect, mill, offer, record_load, ridge, school, seen, set_output,
-  set_up_village,
+  add_pole, apply, cancel, connect, disconnect, mill, offer, record_load, ridge, school, set_output,
+  set_up_village, withdraw,
 }
 
 with scenarios, test_tabs
@@ -113,7 +111,7 @@ test "a history has each step under whoever took it" {
   play(() => {
     (first, (second, _), sita) = (set_up_village(), invited("ram", :operator), joined("sita"))
     id = connect(first, sita, mill, 500, [9])
-    second.send(Server.connections.disconnect(seen(second, id), "Unpaid"))
+    disconnect(second, id, reason: "Unpaid")
     expect sita.open_tab("/requests/{id}").texts(css(".history p"))
       == ["sita applied", "Admin offered 9 am–10 am", "sita accepted", "Disconnected by ram"]
   })
@@ -131,7 +129,7 @@ test "the desk lists each request in its tray, the oldest first, with how much o
     hari = joined("hari")
     _ = apply(hari, school, 2_000, [17, 18, 19])
     _ = apply(hari, ridge, 5_001, [3])
-    sita.send(Server.applying.cancel(apply(sita, mill, 10, [1])))
+    cancel(sita, apply(sita, mill, 10, [1]))
 
     tab = operator.open_tab("/desk")
     expect tab.texts(css("[role=tab]"))
@@ -175,7 +173,7 @@ test "whatever names people take, an operator sees whose account took each step"
 
     id = apply(applicant, mill, 100, [6])
     offer(ram, id, [6])
-    admin.send(Server.offers.withdraw(seen(admin, id), "Who is this?"))
+    withdraw(admin, id, reason: "Who is this?")
     for i, client in [copy admin, copy ram, copy hari] {
       name = client.send(Server.account.my_name())
       _ = client.send(Server.account.rename(Edit.of(name, aliases[i].name)))

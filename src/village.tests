@@ -11,6 +11,7 @@ import ./account { joined, signed_in }
 import ./applying { Application }
 import ./connections
 import ./offers
+import ./people { id_of }
 import ./poles { Wiring }
 import ./reopening { ExpiredOffer }
 import ./requests { Case }
@@ -73,6 +74,8 @@ pub fn ask_for_change(villager: TestClient, id: Str, pole: Int, watts: Int, hour
   villager.send(Server.applying.ask_for_change(id, application(pole, watts, hours)))
 }
 
+pub fn cancel(villager: TestClient, id: Str) { villager.send(Server.applying.cancel(id)) }
+
 pub fn look_up(client: TestClient, id: Str) -> Case {
   client.send(Server.requests.one(id)).listed.case
 }
@@ -81,6 +84,10 @@ pub fn seen(client: TestClient, id: Str) -> Seen<Case> { Seen.of(look_up(client,
 
 pub fn offer(operator: TestClient, id: Str, hours: [Int], days: Int = 3) {
   operator.send(Server.offers.make(seen(operator, id), hours, days, ""))
+}
+
+pub fn turn_down(operator: TestClient, id: Str, reason: Str = "No") {
+  operator.send(Server.offers.turn_down(seen(operator, id), reason))
 }
 
 pub fn withdraw(operator: TestClient, id: Str, reason: Str = "The river is low") {
@@ -118,6 +125,10 @@ pub fn accept(villager: TestClient, id: Str) {
   villager.send(Server.offers.accept(seen(villager, id)))
 }
 
+pub fn decline(villager: TestClient, id: Str) {
+  villager.send(Server.offers.decline(seen(villager, id)))
+}
+
 pub fn disconnect(operator: TestClient, id: Str, reason: Str = "Unpaid bills") {
   operator.send(Server.connections.disconnect(seen(operator, id), reason))
 }
@@ -145,6 +156,10 @@ pub fn record_load(operator: TestClient, pole: Int, watts: Int, hours: [Int]) ->
 
 pub fn assign(operator: TestClient, id: Str, holder_id: Str) {
   operator.send(Server.connections.assign(seen(operator, id), holder_id))
+}
+
+pub fn set_disabled(operator: TestClient, name: Str, is_disabled: Bool) {
+  operator.send(Server.people.set_disabled(id_of(operator, name), is_disabled))
 }
 
 // Returns the operator, Sita, and the id of her huller, which is 3,000 W at Mill, 9 am–noon.
