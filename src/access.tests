@@ -5,13 +5,13 @@ import server/scenarios { Reply, TestClient, anonymous }
 import server/two_worlds
 import ../share/purpose { Purpose }
 import ./account { joined, signed_in }
-import ./applying { Application, change_watts }
+import ./applying { Application }
 import ./main { play }
 import ./people { id_of, invited }
 import ./requests { Case }
 import ./village {
-  accept, application, apply, assign, cancel, decline, disconnect, let_days_pass, mill, offer,
-  reopen, ridge, seen, set_up_village, turn_down, withdraw,
+  accept, application, apply, assign, cancel, change_watts, decline, disconnect, let_days_pass,
+  mill, offer, reopen, ridge, seen, set_up_village, turn_down, withdraw,
 }
 import ./offers
 import ./connections

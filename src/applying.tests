@@ -1,21 +1,15 @@
 import test_tabs { BrowserTab, css }
-import server/scenarios { TestClient, kill, start, wait }
+import server/scenarios { kill, start, wait }
 import ../share/stretches { turbine }
 import ./account { joined, sign_in_by_form }
 import ./main { play }
-import ./poles { remove_pole }
 import ./requests
-import ./supply { set_up_evening }
 import ./village {
-  accept, application, apply, cancel, connect, look_up, mill, offer, ridge, set_up_village,
+  accept, application, apply, cancel, change_watts, connect, look_up, mill, offer, remove_pole,
+  ridge, set_up_evening, set_up_village,
 }
 
 with scenarios
-
-pub fn change_watts(villager: TestClient, id: Str, watts: Int) {
-  was = look_up(villager, id).application
-  _ = villager.send(Server.applying.change(id, Edit.of(was, Application { ..was, watts })))
-}
 
 test "a villager applies, changes their request and cancels it" {
   play(() => {

@@ -4,12 +4,11 @@ import server/scenarios
 import ../share/connection { same_terms_sentence }
 import ../share/hours { between, hour_text }
 import ./account { joined }
-import ./changes { offer_change, set_up_dry_season }
 import ./main { play }
-import ./supply { bar, hours_drawn, style }
+import ./readings { bar, column, hours_drawn, style }
 import ./village {
-  accept, apply, ask_for_change, bazaar, disconnect, mill, offer, record_load, school,
-  set_up_huller, set_up_village,
+  accept, apply, ask_for_change, bazaar, disconnect, mill, offer, offer_change, record_load, school,
+  set_up_dry_season, set_up_huller, set_up_village,
 }
 
 with scenarios, test_tabs
@@ -58,7 +57,7 @@ test "an overload blocks only the hours in which a change draws more, on every s
     )
     _ = ask_for_change(sita, huller, mill, watts, between(9, 13))
     tab = operator.open_tab("/desk")
-    expect tab.texts(css("tbody tr > :nth-child(7)")) == [standing]
+    expect column(tab, 7) == [standing]
     tab.click("Rice huller")
     expect headline(tab) == verdict and hours_drawn(tab, "fits") == between(from, 13)
     expect tab.is_visible("The turbine blocks 9 am–10 am.") == (from == 10)
@@ -158,7 +157,7 @@ test "an accepted change is the one live connection, and leads to the earlier te
     expect tab.texts(css("li .badge")) == ["Connected", "Replaced"]
 
     desk = operator.open_tab("/desk?tray=connected")
-    expect desk.texts(css("tbody tr > :nth-child(5)")) == ["4,000 W"]
+    expect column(desk, 5) == ["4,000 W"]
     expect desk.count(css(".changed-from")) == 0
     desk.click("Rice huller")
     desk.click("3,000 W at Mill, 9 am–noon")

@@ -7,11 +7,11 @@ import ../share/stretches { turbine }
 import ./account { joined }
 import ./applying { Application }
 import ./main { play }
-import ./poles { remove_pole }
 import ./requests
 import ./village {
   accept, application, apply, ask_for_change, bazaar, cancel, decline, disconnect, look_up, mill,
-  offer, record_load, rewire, ridge, school, set_output, set_up_huller, stretch, withdraw,
+  offer, offer_change, record_load, remove_pole, rewire, ridge, school, set_output,
+  set_up_dry_season, set_up_huller, stretch, withdraw,
 }
 
 with scenarios
@@ -108,20 +108,6 @@ test "disconnecting closes a waiting change, with the same reason and under the 
 
 // ## The load
 
-// Asks for these terms and is offered them. Returns the change's id.
-pub fn offer_change(
-  operator: TestClient,
-  villager: TestClient,
-  id: Str,
-  pole: Int,
-  watts: Int,
-  hours: [Int],
-) -> Text {
-  change = ask_for_change(villager, id, pole, watts, hours)
-  offer(operator, change, hours)
-  change
-}
-
 fn live_connections(villager: TestClient) -> List<Text> {
   cases = villager.send(Server.requests.mine()).map(it => it.case)
   cases.filter(case => case.status is :connected(_)).map(case => case.id)
@@ -214,14 +200,6 @@ test "the old and the offered hours are both held, until one or the other is giv
     now = sita.send(Server.requests.one(huller))
     expect ending == "accepted" or (now.listed == was.listed and now.history == was.history)
   })
-}
-
-// The turbine is then 2,000 W over at 9 am.
-pub fn set_up_dry_season() -> (TestClient, TestClient, Text) {
-  (operator, sita, huller) = set_up_huller()
-  _ = record_load(operator, ridge, 4_000, [9])
-  set_output(operator, 5_000)
-  (operator, sita, huller)
 }
 
 test "an overload doesn't stop a mill from cutting back" {

@@ -6,15 +6,14 @@ import ../share/hours { between }
 import ./account
 import ./account { joined }
 import ./applying { Application }
-import ./changes { offer_change }
 import ./connections
 import ./main { play }
 import ./people
 import ./people { id_of }
 import ./requests
 import ./village {
-  accept, application, apply, assign, cancel, connect, disconnect, look_up, mill, school, seen,
-  set_disabled, set_up_village, stretch,
+  accept, application, apply, assign, cancel, connect, disconnect, look_up, mill, offer_change,
+  school, seen, set_disabled, set_up_village, stretch,
 }
 
 with scenarios

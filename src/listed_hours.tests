@@ -5,9 +5,10 @@ import ../share/hours { between, hours_text }
 import ./account { joined }
 import ./main { play }
 import ./people { id_of }
+import ./readings { column }
 import ./village {
   accept, apply, ask_for_change, assign, decline, disconnect, let_days_pass, mill, offer,
-  record_load, reopen, set_up_village, turn_down, withdraw,
+  record_load, reopen, set_up_offer, set_up_village, turn_down, withdraw,
 }
 
 with scenarios, test_tabs
@@ -21,23 +22,14 @@ fn villagers_list(villager: TestClient) -> List<Text> {
 
 fn desk_terms(operator: TestClient, tray: Str) -> List<Text> {
   tab = operator.open_tab("/desk?tray={tray}")
-  (watts, hours) =
-    (tab.texts(css("tbody tr > :nth-child(5)")), tab.texts(css("tbody tr > :nth-child(6)")))
+  (watts, hours) = (column(tab, 5), column(tab, 6))
   List.filled_by(watts.size, i => "{watts[i]}, {hours[i]}")
-}
-
-// Returns the operator, Sita, and her huller, which asked for 9 am–1 pm and has 9 am–noon.
-fn set_up_restricted_huller() -> (TestClient, TestClient, Text) {
-  (operator, sita) = (set_up_village(), joined("sita"))
-  id = apply(sita, mill, 3_000, between(9, 13))
-  offer(operator, id, between(9, 12))
-  accept(sita, id)
-  (operator, sita, id)
 }
 
 test "a connection that was replaced is listed with the hours that it had" {
   play(() => {
-    (operator, sita, id) = set_up_restricted_huller()
+    (operator, sita, id) = set_up_offer()
+    accept(sita, id)
     change = ask_for_change(sita, id, mill, 3_000, between(9, 13))
     offer(operator, change, between(9, 13))
     accept(sita, change)
@@ -49,7 +41,8 @@ test "a connection that was replaced is listed with the hours that it had" {
 
 test "one that was disconnected is too, and its screen still says what was asked for" {
   play(() => {
-    (operator, sita, id) = set_up_restricted_huller()
+    (operator, sita, id) = set_up_offer()
+    accept(sita, id)
     disconnect(operator, id)
     kill()
     start([])

@@ -1,11 +1,12 @@
 import server/scenarios {
-  Behavior, Checkpoint, becomes_true, checkpoint, kill, last_as_reply, listen_at, move_clock,
-  power_loss, send_sigterm, write, set_peer, set_peer_behavior, start, wait,
+  Behavior, becomes_true, checkpoint, kill, last_as_reply, listen_at, move_clock, power_loss,
+  send_sigterm, set_peer, set_peer_behavior, start, wait, write,
 }
 import ../share/hours { between, whole_day }
 import ./account { joined }
 import ./main { play, play_with_relay }
 import ./people { invited }
+import ./readings { mails_to }
 import ./village {
   accept, apply, ask_for_change, decline, disconnect, let_days_pass, look_up, mill, offer, reopen,
   school, set_disabled, set_up_huller, set_up_village, stretch, turn_down, withdraw,
@@ -45,10 +46,6 @@ test "someone whose account is disabled isn't sent a mail that was delayed" with
 }
 
 // ## Withdrawals
-
-pub fn mails_to(name: Str, since: Checkpoint) -> List<Text> {
-  since.outgoing_calls("MAIL {name}@example.com").map(call => last_as_reply([call]).body)
-}
 
 test "an applicant is mailed that their offer was withdrawn, unless their account is disabled"
     with scenarios {

@@ -4,13 +4,11 @@ import server/scenarios { TestClient, becomes_true, kill, move_clock, start, wai
 import ../share/hours { unbroken }
 import ../share/stretches { turbine }
 import ./account { joined, signed_in }
-import ./applying { change_watts }
 import ./main { play }
 import ./people { invited }
-import ./supply { set_up_evening }
 import ./village {
-  accept, apply, bazaar, connect, decline, look_up, mill, offer, ridge, school, seen, set_disabled,
-  set_up_village, stretch, turn_down, withdraw,
+  accept, apply, bazaar, change_watts, connect, decline, look_up, mill, offer, ridge, school, seen,
+  set_disabled, set_up_evening, set_up_village, stretch, turn_down, withdraw,
 }
 
 with scenarios

@@ -4,15 +4,12 @@ import ../share/stretches { turbine }
 import ./account { joined, signed_in }
 import ./main { play }
 import ./village {
-  add_pole, bazaar, mill, rewire, ridge, school, set_output, set_up_village, stretch, wiring_of,
+  add_pole, bazaar, mill, remove_pole, rewire, ridge, school, set_output, set_up_evening,
+  set_up_village, stretch, wiring_of,
 }
-import ./supply { set_up_evening }
+import ./supply
 
 with scenarios
-
-pub fn remove_pole(operator: TestClient, id: Int) {
-  operator.send(Server.poles.remove(id, Seen.of(wiring_of(operator, id))))
-}
 
 test "everyone sees the line that the operator entered" {
   play(() => {

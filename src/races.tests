@@ -5,7 +5,6 @@ import tasks
 import server/scenarios { TestClient, checkpoint, move_clock, wait }
 import ../share/overloads { not_agreed }
 import ./applying
-import ./changes { offer_change }
 import ./connections
 import ./main { play }
 import ./offers
@@ -16,8 +15,8 @@ import ./poles { Wiring }
 import ./requests
 import ./supply
 import ./village {
-  application, apply, bazaar, connect, let_days_pass, reopening_of, look_up, mill, offer,
-  record_load, ridge, school, seen, set_up_village, stretch, wiring_of,
+  application, apply, bazaar, connect, let_days_pass, look_up, mill, offer, offer_change,
+  record_load, reopening_of, ridge, school, seen, set_up_village, stretch, wiring_of,
 }
 
 with scenarios

@@ -4,26 +4,15 @@ import server/scenarios { TestClient, checkpoint, kill, move_clock, start, wait 
 import ../share/hours { between, unbroken }
 import ../share/status { Status }
 import ./account { joined }
-import ./changes { offer_change }
 import ./main { play }
-import ./offer_mail { mails_to }
-import ./poles { remove_pole }
+import ./readings { mails_to }
 import ./village {
   accept, apply, ask_for_change, cancel, connect, decline, disconnect, let_days_pass, look_up, mill,
-  offer, record_load, reopen, reopening_of, school, seen, set_disabled, set_output, set_up_huller,
-  set_up_village, stretch, turn_down, withdraw,
+  offer, offer_change, record_load, remove_pole, reopen, reopening_of, school, seen, set_disabled,
+  set_output, set_up_expired_change, set_up_offer, stretch, turn_down, withdraw,
 }
 
 with scenarios
-
-// Returns the operator, Sita, and her request for 3,000 W at Mill, 9 am–1 pm. She has been offered
-// 9 am–noon for one day.
-pub fn set_up_offer() -> (TestClient, TestClient, Text) {
-  (operator, sita) = (set_up_village(), joined("sita"))
-  id = apply(sita, mill, 3_000, between(9, 13))
-  offer(operator, id, between(9, 12), days: 1)
-  (operator, sita, id)
-}
 
 fn deeds(client: TestClient, id: Str) -> List<Text> {
   client.send(Server.requests.one(id)).history.map(entry => Text(entry.deed.name))
@@ -238,15 +227,6 @@ test "an offer isn't reopened while its applicant's account is disabled" {
 }
 
 // ## Changes
-
-// Returns the operator, Sita, her connection of 3,000 W at Mill, 9 am–noon, and its change to
-// 4,000 W, 9 am–1 pm, whose offer has expired.
-pub fn set_up_expired_change() -> (TestClient, TestClient, Text, Text) {
-  (operator, sita, huller) = set_up_huller()
-  id = offer_change(operator, sita, huller, mill, 4_000, between(9, 13))
-  let_days_pass(3)
-  (operator, sita, huller, id)
-}
 
 test "a reopened change is mailed with both sets of terms, and replaces its connection" {
   play(() => {

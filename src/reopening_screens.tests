@@ -6,11 +6,10 @@ import ../share/status { disabled_sentence }
 import ./account { joined }
 import ./main { play }
 import ./people { id_of }
-import ./poles { remove_pole }
-import ./reopening { set_up_expired_change, set_up_offer }
 import ./village {
   accept, apply, ask_for_change, assign, cancel, connect, decline, disconnect, let_days_pass, mill,
-  offer, record_load, reopen, ridge, set_disabled, set_up_village, stretch, turn_down, withdraw,
+  offer, record_load, remove_pole, reopen, ridge, set_disabled, set_up_expired_change, set_up_offer,
+  set_up_village, stretch, turn_down, withdraw,
 }
 import ./requests
 

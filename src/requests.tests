@@ -1,15 +1,15 @@
 // Reads back what the page shows about requests.
 import calls { Edit }
-import test_tabs { BrowserTab, css }
+import test_tabs { css }
 import server/scenarios
 import ../share/hours { between, unbroken }
 import ./account { joined }
 import ./main { play }
 import ./people { invited }
-import ./supply { bar, hours_drawn, set_up_evening, style }
+import ./readings { bar, column, hours_drawn, style }
 import ./village {
   add_pole, apply, cancel, connect, disconnect, mill, offer, record_load, ridge, school, set_output,
-  set_up_village, withdraw,
+  set_up_evening, set_up_village, withdraw,
 }
 
 with scenarios, test_tabs
@@ -118,10 +118,6 @@ test "a history has each step under whoever took it" {
 }
 
 // ## The desk
-
-fn column(tab: BrowserTab, number: Int) -> List<Text> {
-  tab.texts(css("tbody tr > :nth-child({number})"))
-}
 
 test "the desk lists each request in its tray, the oldest first, with how much of it fits" {
   play(() => {

@@ -1,39 +1,16 @@
 // Reads back the figures and the chart on the overview.
 import test_tabs { BrowserTab, css, open_tab }
-import server/scenarios { TestClient, anonymous, becomes_true, wait }
-import ../share/hours { whole_day }
+import server/scenarios { anonymous, becomes_true, wait }
 import ../share/stretches { turbine }
 import ./account { join_by_form, joined, signed_in }
 import ./main { play }
+import ./readings { bar, style }
 import ./village {
-  apply, bazaar, mill, offer, record_load, rewire, ridge, school, set_output, set_up_village,
+  apply, bazaar, mill, offer, record_load, rewire, ridge, school, set_output, set_up_evening,
+  set_up_village,
 }
 
 with scenarios, test_tabs
-
-// At 6 pm, 4,500 W is connected. At 7 pm it's 3,000 W, and an offer holds 2,000 W more. The request
-// that's waiting counts for nothing.
-pub fn set_up_evening() -> (TestClient, TestClient) {
-  (operator, sita) = (set_up_village(), joined("sita"))
-  _ = record_load(operator, ridge, 3_000, [18, 19])
-  _ = record_load(operator, school, 1_500, [18])
-  offer(operator, apply(sita, mill, 2_000, [19, 20]), [19], days: 1)
-  _ = apply(sita, mill, 700, [19])
-  (operator, sita)
-}
-
-pub fn bar(tab: BrowserTab, hour: Int) -> Text {
-  tab.attribute(css(".bar[data-hour='{hour}']"), "aria-label") else ""
-}
-
-// The hours whose bars have a part of this class.
-pub fn hours_drawn(tab: BrowserTab, class: Str) -> List<Int> {
-  whole_day.filter(hour => tab.count(css(".bar[data-hour='{hour}'] .{class}")) > 0)
-}
-
-pub fn style(tab: BrowserTab, selector: Str) -> Text {
-  tab.attribute(css(selector), "style") else ""
-}
 
 test "a new server's overview is empty, and a visitor can't see it" {
   play(() => {
