@@ -4,23 +4,11 @@ import ../share/stretches { turbine }
 import ./account { joined }
 import ./main { play }
 import ./village {
-  accept, application, apply, bazaar, connect, disconnect, mill, offer, record_load, rewire, ridge,
-  school, seen, set_output, set_up_village, stretch, withdraw,
+  accept, apply, bazaar, connect, disconnect, mill, offer, record_load, rewire, ridge, school,
+  set_output, set_up_village, stretch, withdraw,
 }
 
 with scenarios
-
-test "a recorded connection counts as load, and has to fit beside open offers" {
-  play(() => {
-    (operator, sita) = (set_up_village(), joined("sita"))
-    offer(operator, apply(sita, mill, 3_000, [18]), [18])
-    expect record_load(operator, mill, 1_001, [18]) fails e and e.message.contains("wire to Mill")
-    id = record_load(operator, mill, 1_000, [18])
-    expect stretch(sita, bazaar).load[18] == 4_000 and stretch(sita, bazaar).offered[18] == 3_000
-    expect seen(sita, id) fails e and e.kind is :not_found
-    expect record_load(sita, ridge, 100, [18]) fails e and e.kind is :forbidden
-  })
-}
 
 test "only an operator disconnects, which frees the power" {
   play(() => {
@@ -44,24 +32,6 @@ test "the output may fall below what's connected, and then nothing is offered in
       and e.message.contains("turbine. It has 0 W to spare")
     offer(operator, id, [17])
     accept(sita, id)
-  })
-}
-
-test "a connection is corrected while the river is low, and its power isn't offered to others" {
-  play(() => {
-    (operator, sita) = (set_up_village(), joined("sita"))
-    _ = record_load(operator, ridge, 2_000, [18])
-    at_wrong_pole = record_load(operator, mill, 3_000, [9, 18])
-    set_output(operator, 4_000)
-    disconnect(operator, at_wrong_pole)
-    _ = operator.post_call(Server.connections.record(application(school, 3_000, [9, 18]), agreed: [
-      18,
-    ]))
-
-    id = apply(sita, ridge, 2_000, [9, 12, 18])
-    expect offer(operator, id, [each(9, 18)]) fails e and e.message.contains("overload the turbine")
-    expect stretch(sita, turbine).overloaded_hours() == [18]
-    offer(operator, id, [12])
   })
 }
 

@@ -1,14 +1,51 @@
-// The question that an operator is asked before a recorded connection overloads the line.
+// Recording a connection that was there before the app.
 import test_tabs { BrowserTab, css }
 import server/scenarios { TestClient, wait }
-import ../share/hours { between, hours_text }
+import ../share/hours { between, hours_text, unbroken }
+import ../share/stretches { turbine }
+import ./account { joined }
 import ./main { play }
+import ./readings { column }
 import ./requests
 import ./village {
-  bazaar, disconnect, mill, record_load, rewire, ridge, set_output, set_up_village, stretch,
+  application, apply, bazaar, disconnect, mill, offer, record_load, rewire, ridge, school, seen,
+  set_output, set_up_village, stretch,
 }
+import ./connections
 
 with scenarios, test_tabs
+
+test "a recorded connection counts as load, and has to fit beside open offers" {
+  play(() => {
+    (operator, sita) = (set_up_village(), joined("sita"))
+    offer(operator, apply(sita, mill, 3_000, [18]), [18])
+    expect record_load(operator, mill, 1_001, [18]) fails e and e.message.contains("wire to Mill")
+    id = record_load(operator, mill, 1_000, [18])
+    expect stretch(sita, bazaar).load[18] == 4_000 and stretch(sita, bazaar).offered[18] == 3_000
+    expect seen(sita, id) fails e and e.kind is :not_found
+    expect record_load(sita, ridge, 100, [18]) fails e and e.kind is :forbidden
+  })
+}
+
+test "a connection is corrected while the river is low, and its power isn't offered to others" {
+  play(() => {
+    (operator, sita) = (set_up_village(), joined("sita"))
+    _ = record_load(operator, ridge, 2_000, [18])
+    at_wrong_pole = record_load(operator, mill, 3_000, [9, 18])
+    set_output(operator, 4_000)
+    disconnect(operator, at_wrong_pole)
+    _ = operator.post_call(Server.connections.record(application(school, 3_000, [9, 18]), agreed: [
+      18,
+    ]))
+
+    id = apply(sita, ridge, 2_000, [9, 12, 18])
+    expect offer(operator, id, [each(9, 18)]) fails e and e.message.contains("overload the turbine")
+    expect stretch(sita, turbine).overloaded_hours() == [18]
+    offer(operator, id, [12])
+  })
+}
+
+// ## The question that an operator is asked before one overloads the line
 
 // Fills in 3,700 W at Mill, 9 am–4 pm.
 fn begin_flour_mill(operator: TestClient) -> BrowserTab {
@@ -26,6 +63,27 @@ fn question(tab: BrowserTab) -> Text {
 
 fn flour_mills(operator: TestClient) -> Int {
   operator.send(Server.requests.everyones()).count(it => it.case.application.title == "Flour mill")
+}
+
+test "an operator records a connection, and is asked first if the next doesn't fit" {
+  play(() => {
+    tab = set_up_village().open_tab("/desk")
+    expect tab.is_visible("Nobody is waiting for an answer.")
+    tab.click("Record a connection")
+    for _ in 0..2 {
+      tab.click("Mill")
+      tab.click("Flour mill, 3,700 W")
+      tab.type("Pole", "Mill")
+      tab.click("Record")
+    }
+
+    expect tab.is_visible("This overloads the line: {unbroken("9 am–4 pm")}.")
+    (answer, count) = each(("Go back", 1), ("Record it", 2))
+    tab.click(answer)
+    tab.click("Back to the desk")
+    expect column(tab, 1) == List.filled(count, Text("Flour mill"))
+    expect column(tab, 6) == List.filled(count, Text("9 am–4 pm"))
+  })
 }
 
 test "an operator whose signal dropped is asked about a load that was recorded meanwhile" {

@@ -2,7 +2,7 @@
 import calls { Edit }
 import test_tabs { css }
 import server/scenarios
-import ../share/hours { between, unbroken }
+import ../share/hours { between }
 import ./account { joined }
 import ./main { play }
 import ./people { invited }
@@ -192,26 +192,5 @@ test "a villager has no desk" {
     tab.visit("/desk/record")
     expect tab.is_visible("Only an operator can record a connection.")
     expect tab.texts(css("nav a")) == ["Overview", "My requests", "Line"]
-  })
-}
-
-test "an operator records a connection, and is asked first if the next doesn't fit" {
-  play(() => {
-    tab = set_up_village().open_tab("/desk")
-    expect tab.is_visible("Nobody is waiting for an answer.")
-    tab.click("Record a connection")
-    for _ in 0..2 {
-      tab.click("Mill")
-      tab.click("Flour mill, 3,700 W")
-      tab.type("Pole", "Mill")
-      tab.click("Record")
-    }
-
-    expect tab.is_visible("This overloads the line: {unbroken("9 am–4 pm")}.")
-    (answer, count) = each(("Go back", 1), ("Record it", 2))
-    tab.click(answer)
-    tab.click("Back to the desk")
-    expect column(tab, 1) == List.filled(count, Text("Flour mill"))
-    expect column(tab, 6) == List.filled(count, Text("9 am–4 pm"))
   })
 }
