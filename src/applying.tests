@@ -197,6 +197,22 @@ test "a villager changes a request, cancels it, and applies again from it" with 
   })
 }
 
+test "applying again from a pole that has been removed needs another to be chosen" with test_tabs {
+  play(() => {
+    (operator, sita) = (set_up_village(), joined("sita"))
+    id = apply(sita, mill, 2_000, [9])
+    cancel(sita, id)
+    remove_pole(operator, mill)
+    tab = sita.open_tab("/requests/{id}")
+    tab.click("Apply again")
+    expect tab.value("Power in watts") == "2000" and tab.value("Pole") == ""
+    expect tab.is_visible("Choose a pole to see which hours have room.")
+    tab.click("Send request")
+    expect tab.is_visible("Choose one of the options.")
+    expect sita.send(Server.requests.mine()).size == 1
+  })
+}
+
 // Opens one of the five screens that have the application form, and fills it in.
 fn begin_application(screen: Str) -> BrowserTab {
   (operator, sita) = (set_up_village(), joined("sita"))
@@ -228,6 +244,33 @@ test "a half-made application is still there after a reload" with test_tabs {
     expect tab.is_visible("Every hour fits: 5 am–6 am, 9 am–4 pm.") and tab.is_checked("Mill")
     expect tab.is_visible("On the way to Mill") and tab.value("Power in watts") == "2200"
     expect tab.value("Note (optional)") == "Behind the temple"
+  })
+}
+
+test "on one device, each form starts from its own watts and keeps its own draft" with test_tabs {
+  play(() => {
+    operator = set_up_village()
+    waiting = apply(operator, mill, 300, [9])
+    connected = connect(operator, operator, mill, 400, [9])
+    forms: List<(Text, Text, Text)> = [
+      ("/apply", "", "111"),
+      ("/desk/record", "", "222"),
+      ("/requests/{waiting}/change", "300", "333"),
+      ("/requests/{connected}/new-terms", "400", "444"),
+    ]
+
+    tab = operator.open_tab("/")
+    for (address, at_first, typed) in forms {
+      tab.visit(address)
+      expect tab.value("Power in watts") == at_first
+      tab.type("Power in watts", typed)
+      wait(2s)
+    }
+
+    for (address, _, typed) in forms {
+      tab.visit(address)
+      expect tab.value("Power in watts") == typed
+    }
   })
 }
 

@@ -8,8 +8,9 @@ import ./main { play, play_with_relay }
 import ./people { invited }
 import ./readings { mails_to }
 import ./village {
-  accept, apply, ask_for_change, decline, disconnect, let_days_pass, look_up, mill, offer, reopen,
-  school, set_disabled, set_up_huller, set_up_village, stretch, turn_down, withdraw,
+  accept, apply, ask_for_change, decline, disconnect, let_days_pass, look_up, mill, offer,
+  offer_change, reopen, school, set_disabled, set_up_huller, set_up_village, stretch, turn_down,
+  withdraw,
 }
 
 test "an applicant is mailed their offer, with its deadline in Nepal's time" with scenarios {
@@ -210,6 +211,56 @@ test "disconnecting ends the offer of a change, and its holder is mailed why" wi
     expect mails.size == if is_offered { 1 } else { 0 }
     expect mails.all(text => text.contains("no longer held") and text.contains("Unpaid bills"))
   })
+}
+
+// ## Restarts
+
+test "each kind of mail that was saved during an outage is sent once after a restart"
+    with scenarios {
+  play(() => {
+    (operator, sita, huller) = set_up_huller()
+    (offered, withdrawn) = (apply(sita, school, 100, [6]), apply(sita, school, 200, [6]))
+    wait(1m)
+    since = checkpoint()
+    set_peer("smtp", :down)
+    offer(operator, offered, [6], days: 7)
+    offer(operator, withdrawn, [6])
+    withdraw(operator, withdrawn, reason: "The river is low")
+    change = offer_change(operator, sita, huller, mill, 4_000, [9])
+    disconnect(operator, huller, reason: "Unpaid bills")
+    kill()
+    set_peer("smtp", :ok)
+    start([])
+    wait(2h)
+
+    mails = since.outgoing_calls("MAIL sita@example.com").map(call => last_as_reply([call]))
+    expect mails.size == 3
+    for (id, subject, words) in [
+      (offered, "You have an offer of power", "offer you 100 W, 6 am–7 am."),
+      (withdrawn, "Your offer of power was withdrawn", "reason: The river is low"),
+      (change, "Your connection and its offer have ended", "reason: Unpaid bills"),
+    ] {
+      expect mails.filter(it => it.contains(id)) is [only]
+        and only.header("subject") == subject
+        and only.contains(words)
+    }
+  })
+}
+
+// Jobs in this form are on disk, and a build that's rolled back to has to read new ones.
+test "each kind of mail is saved as earlier builds saved it" {
+  (saved, news) = each(
+    (`{"request_id":"r1","is_disconnection":false}`, News { request_id: "r1" }),
+    (
+      `{"request_id":"r1","withdrawal_reason":"Low","is_disconnection":false}`,
+      News { request_id: "r1", withdrawal_reason: "Low" },
+    ),
+    (
+      `{"request_id":"r1","withdrawal_reason":"Low","is_disconnection":true}`,
+      News { request_id: "r1", withdrawal_reason: "Low", is_disconnection: true },
+    ),
+  )
+  expect json.encode(news) == saved and json.decode<News>(saved) == news
 }
 
 // ## Refusals

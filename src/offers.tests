@@ -2,6 +2,7 @@ import tasks
 import test_tabs { css }
 import server/scenarios { TestClient, becomes_true, kill, move_clock, start, wait }
 import ../share/hours { unbroken }
+import ../share/status { disabled_sentence }
 import ../share/stretches { turbine }
 import ./account { joined, signed_in }
 import ./main { play }
@@ -116,6 +117,7 @@ test "a disabled account is offered nothing, so its neighbor can have the power"
     set_disabled(operator, "bo", true)
     expect offer(operator, first, [9, 10], days: 30) fails e
       and e.message == "The applicant's account is disabled, so nobody could accept an offer."
+    expect offer(operator, first, []) fails e and e.message == disabled_sentence
     detail = operator.send(Server.requests.one(first))
     expect detail.listed.case.status is :waiting and detail.history.size == 1
     expect stretch(operator, mill).load.max() == 0

@@ -164,6 +164,39 @@ test "after going back, a connection that has come to fit is recorded with no qu
   })
 }
 
+test "agreeing to an overload doesn't take an open offer's power, and the form stays filled in" {
+  play(() => {
+    (operator, sita) = (set_up_village(), joined("sita"))
+    offer(operator, apply(sita, mill, 2_000, between(9, 12)), between(9, 12))
+    tab = begin_flour_mill(operator)
+    tab.click("Record")
+    expect question(tab) == "This overloads the line: 9 am–noon."
+    tab.click("Record it")
+    expect tab.has_text(
+      css("form"),
+      "An open offer to sita would then overload the wire to Mill at {unbroken("9 am–10 am")}. Withdraw that offer first.",
+    )
+    expect tab.value("Power in watts") == "3700" and tab.value("Short description") == "Flour mill"
+    expect stretch(operator, mill).load[9] == 2_000
+  })
+}
+
+test "the question gives hours that run past midnight as one span, and a whole day as that" {
+  play(() => {
+    operator = set_up_village()
+    _ = record_load(operator, mill, 3_900, [6] + between(22, 2))
+    tab = begin_flour_mill(operator)
+    tab.click("All day")
+    tab.type("Power in watts", "200")
+    tab.click("Record")
+    expect question(tab) == "This overloads the line: 6 am–7 am, 10 pm–2 am."
+    tab.click("Go back")
+    tab.type("Power in watts", "4001")
+    tab.click("Record")
+    expect question(tab) == "This overloads the line: all day."
+  })
+}
+
 test "a connection is recorded once if the reply is lost, whether or not there was a question" {
   play(() => {
     operator = set_up_village()

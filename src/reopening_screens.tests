@@ -7,9 +7,9 @@ import ./account { joined }
 import ./main { play }
 import ./people { id_of }
 import ./village {
-  accept, apply, ask_for_change, assign, cancel, connect, decline, disconnect, let_days_pass, mill,
-  offer, record_load, remove_pole, reopen, ridge, set_disabled, set_up_expired_change, set_up_offer,
-  set_up_village, stretch, turn_down, withdraw,
+  accept, apply, ask_for_change, assign, bazaar, cancel, connect, decline, disconnect,
+  let_days_pass, mill, offer, record_load, remove_pole, reopen, ridge, set_disabled,
+  set_up_expired_change, set_up_offer, set_up_village, stretch, turn_down, withdraw,
 }
 import ./requests
 
@@ -145,6 +145,35 @@ test "an offer whose pole has been removed says so" {
   })
 }
 
+test "of several obstacles, a disabled account is named first, then a missing pole, then the load" {
+  play(() => {
+    (operator, sita) = (set_up_village(), joined("sita"))
+    id = apply(sita, mill, 2_000, between(9, 12))
+    offer(operator, id, between(9, 12), days: 1)
+    let_days_pass(1)
+    _ = record_load(operator, bazaar, 5_000, [9])
+    expect_obstacle(
+      operator,
+      id,
+      "That would overload the wire to Bazaar. It has 1,000 W to spare at {unbroken("9 am–10 am")}, and this needs 2,000 W.",
+    )
+    remove_pole(operator, mill)
+    expect_obstacle(operator, id, "That pole is no longer on the line.")
+    set_disabled(operator, "sita", true)
+    expect_obstacle(
+      operator,
+      id,
+      "The applicant's account is disabled, so nobody could accept an offer.",
+    )
+  })
+}
+
+// The screen and the refusal have to use the same words.
+fn expect_obstacle(operator: TestClient, id: Str, words: Str) {
+  expect operator.open_tab("/desk/requests/{id}").has_text(css(".obstacle"), words)
+  expect reopen(operator, id) fails e and e.message == words
+}
+
 test "an offer is reopened once if the reply is lost, and its message isn't kept for next time" {
   play(() => {
     (operator, _, id) = set_up_offer()
@@ -188,6 +217,24 @@ test "an expired offer's screen shows that its applicant has since been connecte
     tab.back()
     tab.click("Reopen offer")
     expect stretch(operator, mill).load[9..12] == [4_000, 4_000, 4_000]
+  })
+}
+
+test "a change that was asked for since is listed, though its connection is older" {
+  play(() => {
+    (operator, sita) = (set_up_village(), joined("sita"))
+    lights = connect(operator, sita, ridge, 100, between(18, 22))
+    huller = apply(sita, mill, 2_000, between(9, 12))
+    offer(operator, huller, between(9, 12), days: 1)
+    let_days_pass(1)
+    tab = operator.open_tab("/desk/requests/{huller}")
+    expect tab.is_visible("Reopen offer") and tab.count(css(".later")) == 0
+
+    change = ask_for_change(sita, lights, ridge, 150, between(18, 20))
+    expect becomes_true(15s, () => tab.count(css(".later")) == 1)
+    expect tab.texts(css(".later li small")) == ["150 W at Ridge, 6 pm–8 pm"]
+    expect tab.texts(css(".later li .badge")) == ["Waiting"]
+    expect tab.attribute(css(".later li a"), "href") == "/desk/requests/{change}"
   })
 }
 
