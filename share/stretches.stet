@@ -22,7 +22,7 @@ pub data Stretch {
 }
 
 // Watts that pass through each stretch of a route, in some hours. The default is none anywhere.
-// Below, `present` is what a connection draws now, if the load that's being tried would replace it.
+// Below, `replaces` is what the connection that a change would replace draws now.
 pub data Draw { route: List<Int> = [], watts: Int = 0, hours: List<Int> = [] }
 
 pub fn Draw.on(self, id: Int, hour: Int) -> Int {
@@ -42,13 +42,13 @@ pub fn Stretch.spare(self, hour: Int) -> Int { @limit - @load[hour] }
 
 // The most that a load could draw through it. What's drawn already can be kept, even in an
 // overload.
-pub fn Stretch.room(self, hour: Int, present: Draw) -> Int {
-  kept = present.on(@id, hour)
+pub fn Stretch.room(self, hour: Int, replaces: Draw) -> Int {
+  kept = replaces.on(@id, hour)
   if kept > 0 { kept + max(0, @spare(hour)) } else { @spare(hour) }
 }
 
-pub fn Stretch.least_room(self, hours: [Int], present: Draw) -> Int {
-  hours.map(hour => @room(hour, present)).min() else @limit
+pub fn Stretch.least_room(self, hours: [Int], replaces: Draw) -> Int {
+  hours.map(hour => @room(hour, replaces)).min() else @limit
 }
 
 // This is rounded down, so that only a full stretch shows 100, but an overloaded one shows more.
@@ -84,15 +84,15 @@ pub fn path_to(line: [Stretch], pole: Int) -> List<Stretch> {
   end.route.reversed().filter_map(id => line.first_where(stretch => stretch.id == id))
 }
 
-pub fn draw_of(line: [Stretch], present: Connection?) -> Draw {
-  terms = present else return Draw {}
+pub fn draw_of(line: [Stretch], replaces: Connection?) -> Draw {
+  terms = replaces else return Draw {}
   route = line.first_where(stretch => stretch.id == terms.pole)?.route else []
   Draw { route, watts: terms.watts, hours: terms.hours }
 }
 
 // The most that a new load at the end of this path could draw in an hour.
-pub fn spare_along(path: [Stretch], hour: Int, present: Draw = Draw {}) -> Int {
-  max(0, path.map(stretch => stretch.room(hour, present)).min() else 0)
+pub fn spare_along(path: [Stretch], hour: Int, replaces: Draw = Draw {}) -> Int {
+  max(0, path.map(stretch => stretch.room(hour, replaces)).min() else 0)
 }
 
 // Those of `hours` in which the whole path can carry a load of `watts`.
@@ -100,26 +100,26 @@ pub fn fitting_hours(
   path: [Stretch],
   watts: Int,
   hours: [Int],
-  present: Draw = Draw {},
+  replaces: Draw = Draw {},
 ) -> List<Int> {
-  require watts >= 1 and present.watts >= 0
+  require watts >= 1 and replaces.watts >= 0
   claim every hour in 0..24 {
     result.has(hour)
       == (hours.has(hour) and not path.is_empty() and every stretch in path {
-        more = watts - present.on(stretch.id, hour)
+        more = watts - replaces.on(stretch.id, hour)
         more <= 0 or stretch.load[hour] + more <= stretch.limit
       })
   }
 
-  hours.filter(hour => watts <= spare_along(path, hour, present: present))
+  hours.filter(hour => watts <= spare_along(path, hour, replaces: replaces))
 }
 
 // The stretch that has the least to spare in any of these hours.
-pub fn bottleneck(path: [Stretch], hours: [Int], present: Draw = Draw {}) -> Stretch? {
-  path.min_by(stretch => stretch.least_room(hours, present))
+pub fn bottleneck(path: [Stretch], hours: [Int], replaces: Draw = Draw {}) -> Stretch? {
+  path.min_by(stretch => stretch.least_room(hours, replaces))
 }
 
 // Those of `hours` in which this one stretch can't carry a load of `watts`.
-pub fn Stretch.blocked_hours(self, watts: Int, hours: [Int], present: Draw) -> List<Int> {
-  hours.filter(hour => watts > @room(hour, present))
+pub fn Stretch.blocked_hours(self, watts: Int, hours: [Int], replaces: Draw) -> List<Int> {
+  hours.filter(hour => watts > @room(hour, replaces))
 }

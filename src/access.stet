@@ -66,7 +66,7 @@ pub fn open_change(db: State, user: User, id: Str) -> Text? {
 
 spec fn is_visible_change(db: State, user: User, id: Str, key: Text) -> Bool {
   db.requests.row(key) is some(change)
-    and change.changing()?.id == id
+    and change.would_replace()?.id == id
     and (change.applicant_id == user.id or user.role >= Role.operator.rank())
 }
 

@@ -42,12 +42,12 @@ export mutation ask_for_change(
   application: Application,
 ) -> Text {
   saved = access.own_request(db, user, id)
-  present = saved.connection(id) else fail calls.invalid(saved.status.sentence())
+  replaces = saved.connection(id) else fail calls.invalid(saved.status.sentence())
   if not replacing.open_changes(db.requests, id).is_empty() {
     fail calls.invalid("This connection already has a change that's waiting or offered.")
   }
 
-  send_in(user, edit db, edit tx, application, present)
+  send_in(user, edit db, edit tx, application, replaces)
 }
 
 fn send_in(
@@ -109,7 +109,7 @@ pub fn check_is_waiting(saved: Request) {
 
 // Refuses a change that, with these hours, would leave its connection as it is.
 pub fn check_differs(asked: Request, hours: [Int]) {
-  if asked.replaces is some(present) and present.has_terms(asked.pole, asked.watts, hours) {
+  if asked.replaces is some(replaces) and replaces.has_terms(asked.pole, asked.watts, hours) {
     fail calls.invalid(same_terms_sentence)
   }
 }

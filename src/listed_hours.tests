@@ -91,7 +91,7 @@ test "however a connection began and ended, it's listed with the hours that were
     for i, round in rounds {
       watts = 200 + i
       id = match connection {
-        some(present) => ask_for_change(sita, present, mill, watts, asked)
+        some(replaces) => ask_for_change(sita, replaces, mill, watts, asked)
         none => apply(sita, mill, watts, asked)
       }
 

@@ -21,14 +21,14 @@ pub spec fn promised(requests: Requests, line: Line, id: Int, hour: Int) -> Int 
 pub spec fn draw(request: Request, line: Line, id: Int, hour: Int) -> Int {
   is_drawing = line.route(request.pole).has(id) and request.status.held_hours().has(hour)
   if is_drawing {
-    max(0, request.watts - drawn(request.changing(), line, id, hour))
+    max(0, request.watts - drawn(request.would_replace(), line, id, hour))
   } else {
     0
   }
 }
 
-pub spec fn drawn(present: Connection?, line: Line, id: Int, hour: Int) -> Int {
-  terms = present else return 0
+pub spec fn drawn(replaces: Connection?, line: Line, id: Int, hour: Int) -> Int {
+  terms = replaces else return 0
   if line.route(terms.pole).has(id) and terms.hours.has(hour) { terms.watts } else { 0 }
 }
 
@@ -63,10 +63,10 @@ pub spec fn offered(requests: Requests, line: Line, id: Int, hour: Int) -> Int {
 }
 
 // A request with its route worked out, since that's needed for every stretch.
-data Load { route: List<Int>, watts: Watts, hours: List<Int>, present: Draw, is_offer: Bool }
+data Load { route: List<Int>, watts: Watts, hours: List<Int>, replaces: Draw, is_offer: Bool }
 
 spec fn Load.on(self, id: Int, hour: Int) -> Int {
-  if @route.has(id) and @hours.has(hour) { max(0, @watts - @present.on(id, hour)) } else { 0 }
+  if @route.has(id) and @hours.has(hour) { max(0, @watts - @replaces.on(id, hour)) } else { 0 }
 }
 
 fn Load.add_to(self, edit totals: List<Int>, id: Int) {
@@ -74,20 +74,20 @@ fn Load.add_to(self, edit totals: List<Int>, id: Int) {
   claim every hour in 0..totals.size {
     totals[hour]
       == (old totals)[hour]
-        + if @hours.has(hour) { max(0, @watts - @present.on(id, hour)) } else { 0 }
+        + if @hours.has(hour) { max(0, @watts - @replaces.on(id, hour)) } else { 0 }
   }
 
   for hour in 0..totals.size {
-    if @hours.has(hour) { totals[hour] += max(0, @watts - @present.on(id, hour)) }
+    if @hours.has(hour) { totals[hour] += max(0, @watts - @replaces.on(id, hour)) }
   }
 }
 
-fn draw_of(present: Connection?, line: Line) -> Draw {
+fn draw_of(replaces: Connection?, line: Line) -> Draw {
   claim every id: Int {
-    every hour: Int { result.on(id, hour) == drawn(present, line, id, hour) }
+    every hour: Int { result.on(id, hour) == drawn(replaces, line, id, hour) }
   }
 
-  terms = present else return Draw {}
+  terms = replaces else return Draw {}
   Draw { route: line.route(terms.pole), watts: terms.watts, hours: terms.hours }
 }
 
@@ -109,7 +109,7 @@ fn loads_of(requests: Requests, line: Line) -> List<Load> {
     route: line.route(entry.1.pole),
     watts: entry.1.watts,
     hours: entry.1.status.held_hours(),
-    present: draw_of(entry.1.changing(), line),
+    replaces: draw_of(entry.1.would_replace(), line),
     is_offer: entry.1.status is :offered(_),
   })
 }
@@ -158,13 +158,13 @@ pub spec fn has_room(
   pole: Int,
   watts: Int,
   hours: [Int],
-  present: Connection?,
+  replaces: Connection?,
 ) -> Bool {
   opaque
 
   not line.route(pole).is_empty() and every id in line.route(pole) {
     every hour in hours {
-      more = watts - drawn(present, line, id, hour)
+      more = watts - drawn(replaces, line, id, hour)
       more <= 0 or promised(requests, line, id, hour) + more <= line.limit(id)
     }
   }
@@ -186,15 +186,15 @@ pub fn is_carried(requests: Requests, line: Line, saved: Request) -> Bool {
   claim result == carries(requests, line, saved)
 
   (path, hours) = (measure(requests, line, line.route(saved.pole)), saved.status.held_hours())
-  present = draw_of(saved.changing(), line)
+  replaces = draw_of(saved.would_replace(), line)
   prove every stretch in path {
     every hour in hours {
-      (saved.watts <= present.on(stretch.id, hour)) == (draw(saved, line, stretch.id, hour) == 0)
+      (saved.watts <= replaces.on(stretch.id, hour)) == (draw(saved, line, stretch.id, hour) == 0)
     }
   }
 
   not path.is_empty() and path.all(stretch => hours.all(hour => {
-    saved.watts <= present.on(stretch.id, hour) or stretch.load[hour] <= stretch.limit
+    saved.watts <= replaces.on(stretch.id, hour) or stretch.load[hour] <= stretch.limit
   }))
 }
 
@@ -235,7 +235,7 @@ pub fn counts_on(saved: Request, line: Line, id: Int, hour: Int) -> Bool {
   saved.status is :offered(offer)
     and offer.hours.has(hour)
     and line.route(saved.pole).has(id)
-    and saved.watts > draw_of(saved.changing(), line).on(id, hour)
+    and saved.watts > draw_of(saved.would_replace(), line).on(id, hour)
 }
 
 // Whether every stretch on the way to a saved request is within its limit, in each of its hours
@@ -339,7 +339,7 @@ fn is_worse(was: Stretch, now: Stretch) -> Bool {
 pub fn hold(edit requests: Requests, line: Line, id: Str, holder: Request) {
   spec hours = holder.status.held_hours()
   claim succeeds
-    == has_room(old requests, line, holder.pole, holder.watts, hours, holder.changing())
+    == has_room(old requests, line, holder.pole, holder.watts, hours, holder.would_replace())
   claim if succeeds { carries(requests, line, holder) }
   claim if succeeds {
     requests.differs_only_at(old requests, id) and identical(requests.row(id), some(holder))
@@ -362,7 +362,7 @@ pub fn hold(edit requests: Requests, line: Line, id: Str, holder: Request) {
     holder.pole,
     holder.watts,
     holder.status.held_hours(),
-    holder.changing(),
+    holder.would_replace(),
   )
   requests.put(id, holder)
 
@@ -382,22 +382,22 @@ pub fn check_room(
   pole: Int,
   watts: Watts,
   hours: [Int],
-  replaced: Connection?,
+  replaces: Connection?,
 ) {
-  claim succeeds == has_room(requests, line, pole, watts, hours, replaced)
+  claim succeeds == has_room(requests, line, pole, watts, hours, replaces)
 
   path = measure(requests, line, line.route(pole))
   if path.is_empty() { fail calls.invalid("That pole is no longer on the line.") }
-  present = draw_of(replaced, line)
+  footprint = draw_of(replaces, line)
   for stretch in path {
-    if hours.first_where(hour => stretch.room(hour, present) < watts) is some(hour) {
-      fail no_room(stretch, hour, watts, present)
+    if hours.first_where(hour => stretch.room(hour, footprint) < watts) is some(hour) {
+      fail no_room(stretch, hour, watts, footprint)
     }
   }
 }
 
-fn no_room(stretch: Stretch, hour: Int, watts: Int, present: Draw) -> calls.CallError {
-  (spare, kept) = (watts_text(max(0, stretch.spare(hour))), present.on(stretch.id, hour))
+fn no_room(stretch: Stretch, hour: Int, watts: Int, replaces: Draw) -> calls.CallError {
+  (spare, kept) = (watts_text(max(0, stretch.spare(hour))), replaces.on(stretch.id, hour))
   needed = if kept > 0 { "{watts_text(watts - kept)} more" } else { watts_text(watts) }
   calls.invalid(
     "That would overload {stretch.phrase()}. It has {spare} to spare at {unbroken(hour_text(hour))}, and this needs {needed}."

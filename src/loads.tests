@@ -92,16 +92,16 @@ test "the hours that the page shows as fitting a change are just those that the 
   new: Use,
 ) {
   db = village(wires, [Use { ..first, stage: :connected }] + others)
-  (whole, pole, present) = (db.line(), new.pole % 5 + 1, db.requests.get("0")?.connection("0"))
+  (whole, pole, replaces) = (db.line(), new.pole % 5 + 1, db.requests.get("0")?.connection("0"))
   shown = measure(db.requests, whole, whole.in_order())
   fitting = fitting_hours(
     path_to(shown, pole),
     new.watts(),
     whole_day,
-    present: stretches.draw_of(shown, present),
+    replaces: stretches.draw_of(shown, replaces),
   )
   for hour in [first.from, new.from] {
     expect fitting.has(hour)
-      != (check_room(db.requests, whole, pole, new.watts(), [hour], present) fails _)
+      != (check_room(db.requests, whole, pole, new.watts(), [hour], replaces) fails _)
   }
 }

@@ -123,9 +123,9 @@ fn Model.carries(self, row: Row) -> Bool {
 
 // Whether a change would, with these hours, leave its connection as it is.
 fn Model.changes_nothing(self, row: Row, hours: [Int]) -> Bool {
-  present = @rows[row.changes else return false]
-  (present.asked.pole, present.asked.kilowatts) == (row.asked.pole, row.asked.kilowatts)
-    and present.held == hours
+  replaces = @rows[row.changes else return false]
+  (replaces.asked.pole, replaces.asked.kilowatts) == (row.asked.pole, row.asked.kilowatts)
+    and replaces.held == hours
 }
 
 fn Model.waiting(self, person: Person) -> Int {
@@ -207,8 +207,8 @@ fn Model.take_action(edit self, action: Action) -> Bool {
     :reopen(pick, is_long) => {
       at = @picked_closed(pick)
       was = copy @rows[at]
-      has_lost_its_place = was.changes is some(present)
-        and (@rows[present].stage is not :connected or @open_change(present) is not none)
+      has_lost_its_place = was.changes is some(replaces)
+        and (@rows[replaces].stage is not :connected or @open_change(replaces) is not none)
       @rows[at] = Row {
         ..was,
         stage: :offered(@day + if is_long { 1 } else { 0 }),
@@ -252,8 +252,8 @@ fn Model.take_action(edit self, action: Action) -> Bool {
 
 fn Model.answer(edit self, at: Int, answer: Answer) -> Bool {
   stage = try_answer(@rows[at].stage, answer) else return false
-  if answer is :accept and @rows[at].changes is some(replaced) {
-    @close(replaced, :replaced(@rows[at].id), @rows[at].applicant)
+  if answer is :accept and @rows[at].changes is some(replaces) {
+    @close(replaces, :replaced(@rows[at].id), @rows[at].applicant)
   }
 
   if answer is :disconnect and @open_change(at) is some(change) { @close(change, :dropped, :ram) }

@@ -108,8 +108,8 @@ fn is_too_late(news: News, saved: Request) -> Bool {
 
 fn offer_letter(saved: Request, offer: Offer, link: Href) -> Text {
   nepal = tzdata.load("Asia/Kathmandu") else panic("that zone is built in")
-  terms = if saved.replaces is some(present) {
-    change_terms(present, saved, offer)
+  terms = if saved.replaces is some(replaces) {
+    change_terms(replaces, saved, offer)
   } else {
     "{watts_text(saved.watts)}, {hours_text(offer.hours)}."
   }
@@ -123,13 +123,13 @@ fn offer_letter(saved: Request, offer: Offer, link: Href) -> Text {
     """
 }
 
-fn change_terms(present: Connection, saved: Request, offer: Offer) -> Text {
-  (line, lost) = (database.state().line(), present.lost_hours(offer.hours))
+fn change_terms(replaces: Connection, saved: Request, offer: Offer) -> Text {
+  (line, lost) = (database.state().line(), replaces.lost_hours(offer.hours))
   loss = if lost.is_empty() { "" } else { " If you accept, you'd lose {hours_text(lost)}." }
   """
     {watts_text(saved.watts)} at {line.name(saved.pole)}, {hours_text(offer.hours)}.
 
-    That would replace your {watts_text(present.watts)} at {line.name(present.pole)}, {hours_text(present.hours)}.{loss}
+    That would replace your {watts_text(replaces.watts)} at {line.name(replaces.pole)}, {hours_text(replaces.hours)}.{loss}
     """
 }
 

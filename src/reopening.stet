@@ -99,9 +99,9 @@ fn obstacle(db: State, saved: Request, hours: [Int]) -> Text? {
 // ended, been replaced or had another asked for.
 fn check_has_place(db: State, saved: Request) {
   if not db.poles.has(saved.pole) { fail calls.invalid("That pole is no longer on the line.") }
-  present = saved.replaces else return
-  held = db.requests.get(present.id) else panic("a request is never removed")
-  if held.connection(present.id) != present {
+  replaces = saved.replaces else return
+  held = db.requests.get(replaces.id) else panic("a request is never removed")
+  if held.connection(replaces.id) != replaces {
     fail calls.invalid("The connection that this would change has since ended or been replaced.")
   }
 
@@ -109,7 +109,7 @@ fn check_has_place(db: State, saved: Request) {
     panic("a connection keeps its holder")
   }
 
-  if not replacing.open_changes(db.requests, present.id).is_empty() {
+  if not replacing.open_changes(db.requests, replaces.id).is_empty() {
     fail calls.invalid("Its connection now has another change that's waiting or offered.")
   }
 }

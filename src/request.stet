@@ -13,7 +13,8 @@ pub type Message = Text where it.char_count() <= 500, "Keep this to 500 characte
 
 // All that the sums and the rules need. A connection that an operator recorded has no applicant,
 // until it's put in someone's name and `is_assigned`. A change to a connection is a request too,
-// and `replaces` is that connection.
+// and `replaces` is that connection, whatever becomes of either. It has that name wherever it's
+// passed.
 pub data Request {
   applicant_id: Text?,
   pole: Int,
@@ -48,8 +49,8 @@ pub fn Request.owner(self) -> Text { @applicant_id else "" }
 
 pub fn Request.is_open(self) -> Bool { @status is not :closed(_) }
 
-// The connection that this asks to change, for as long as it's waiting or offered.
-pub fn Request.changing(self) -> Connection? {
+// `replaces`, for as long as the change is waiting or offered.
+pub fn Request.would_replace(self) -> Connection? {
   claim match @status {
     :waiting | :offered(_) => result == @replaces
     :connected(_) | :closed(_) => result is none

@@ -15,7 +15,7 @@ pub type Deed = request.Deed
 // All that a decision about a request depends on.
 pub data Case { key id: Text, application: Application, status: Status }
 
-// The connection that a change would replace, or has replaced.
+// A request's `replaces`, with its pole's name. The exported calls have it as `earlier`.
 pub data Earlier { terms: Connection, pole_name: Text }
 
 // `applicant` is a name, and is none for a recorded connection that's in nobody's name. `hours`

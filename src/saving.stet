@@ -45,13 +45,13 @@ pub fn State.hold_power(
 pub fn State.connect(edit self, edit tx: Tx, id: Str, saved: Request, offer: Offer) {
   proved require identical(@requests.row(id), some(saved)) and saved.status == :offered(offer)
 
-  if saved.replaces is some(present) {
-    was = @requests.get(present.id) else panic("a request is never removed")
-    if was.connection(present.id) != present or was.applicant_id != saved.applicant_id {
+  if saved.replaces is some(replaces) {
+    was = @requests.get(replaces.id) else panic("a request is never removed")
+    if was.connection(replaces.id) != replaces or was.applicant_id != saved.applicant_id {
       panic("an open change has the terms of its holder's connection")
     }
 
-    @close_request(edit tx, present.id, was, :replaced(id))
+    @close_request(edit tx, replaces.id, was, :replaced(id))
   }
 
   spec between = @requests

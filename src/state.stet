@@ -40,7 +40,7 @@ pub type Requests = store.Table<Text, Request, store.InMemory, RequestIndexes>
 pub data RequestIndexes {
   applicant: store.Index<Text>,
   applied: store.Index<(Text, Int)>,  // by applicant and day
-  changing: store.Index<Text>,        // the open changes, by their connection
+  would_replace: store.Index<Text>,   // the open changes, by their connection
   expires: store.Due,
 }
 
@@ -51,7 +51,7 @@ pub RequestIndexes is store.Indexes<Text, Request> {
       if not saved.is_assigned { @applied.add((applicant_id, quotas.day_of(saved.made))) }
     }
 
-    if saved.changing() is some(present) { @changing.add(present.id) }
+    if saved.would_replace() is some(replaces) { @would_replace.add(replaces.id) }
     if saved.status is :offered(offer) { @expires.add(offer.expires) }
   }
 }

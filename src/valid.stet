@@ -57,13 +57,13 @@ pub spec fn are_paired(requests: Requests) -> Bool {
 
 pub spec fn is_paired(requests: Requests, id: Text) -> Bool {
   change = requests.row(id) else return true
-  present = change.changing() else return true
-  requests.row(present.id) is some(held)
+  replaces = change.would_replace() else return true
+  requests.row(replaces.id) is some(held)
     and held.applicant_id is not none
     and held.applicant_id == change.applicant_id
-    and held.connection(present.id) == present
+    and held.connection(replaces.id) == replaces
     and every other: Text {
-      other == id or requests.row(other)?.changing()?.id != present.id
+      other == id or requests.row(other)?.would_replace()?.id != replaces.id
     }
 }
 
@@ -147,8 +147,8 @@ pub spec fn are_never_both_connected(requests: Requests) -> Bool {
   every id: Text {
     if requests.row(id) is some(saved)
         and saved.status is :connected(_)
-        and saved.replaces is some(earlier) {
-      requests.row(earlier.id)?.status is some(:closed(:replaced(_)))
+        and saved.replaces is some(replaces) {
+      requests.row(replaces.id)?.status is some(:closed(:replaced(_)))
     }
   }
 }

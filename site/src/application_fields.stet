@@ -44,9 +44,9 @@ pub view ApplicationFields(
   live path = if @draft.pole.value() is some(pole) { path_to(line, pole) } else { [] }
   live watts: Int = @draft.watts.value() else 0
   live hours = @draft.hours.value() else []
-  live present = draw_of(line, replaces)
+  live footprint = draw_of(line, replaces)
   live fitting = if @watts > 0 {
-    fitting_hours(@path, @watts, @hours, present: @present)
+    fitting_hours(@path, @watts, @hours, replaces: @footprint)
   } else {
     []
   }
@@ -74,7 +74,7 @@ pub view ApplicationFields(
         allowed={whole_day}
         path={@path}
         watts={@watts}
-        present={@present}
+        replaces={@footprint}
         on.change={@draft.hours.set(value)}
       >
         for (label, span) in [
@@ -100,7 +100,7 @@ pub view ApplicationFields(
       if @path.is_empty() {
         <p class="empty">"Choose a pole to see which hours have room."</p>
       } else {
-        <FitPanel path={@path} watts={@watts} hours={@hours} present={@present}/>
+        <FitPanel path={@path} watts={@watts} hours={@hours} replaces={@footprint}/>
       }
     </aside>
     <div class="stack">

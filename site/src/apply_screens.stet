@@ -20,7 +20,7 @@ import ./layout { Shell }
 view ApplyScreen() at "/apply" in Shell {
   live line = await Server.supply.stretches()
 
-  <ApplyForm line={@line} earlier={none}/>
+  <ApplyForm line={@line} start={none}/>
 }
 
 // Starts from a request that has been closed.
@@ -28,12 +28,13 @@ view ApplyAgainScreen(id: Text) at "/requests/{id}/again" in Shell {
   live line = await Server.supply.stretches()
   live detail = await Server.requests.one(id)
 
-  <ApplyForm line={@line} earlier={@detail.listed.case.application}/>
+  <ApplyForm line={@line} start={@detail.listed.case.application}/>
 }
 
-view ApplyForm(line: [Stretch], earlier: Application?) {
+// `start` is what the form is filled in with at first.
+view ApplyForm(line: [Stretch], start: Application?) {
   var draft = Draft<Application>.blank().preset((edit new) => {
-    if earlier is some(application) { new.set(application) }
+    if start is some(application) { new.set(application) }
   })
 
   <title>"Apply for power"</title>
@@ -117,10 +118,15 @@ view NewTermsScreen(id: Text) at "/requests/{id}/new-terms" in Shell {
     </hgroup>
   </header>
   if @detail.is_mine and @case.status is :connected(hours) {
-    present = Connection { id, pole: @case.application.pole, watts: @case.application.watts, hours }
+    replaces = Connection {
+      id,
+      pole: @case.application.pole,
+      watts: @case.application.watts,
+      hours,
+    }
     <p>
       "You now have "
-      <TermsAt watts={present.watts} pole_name={@detail.listed.pole_name} hours={hours}/>"."
+      <TermsAt watts={replaces.watts} pole_name={@detail.listed.pole_name} hours={hours}/>"."
     </p>
     if @detail.open_change is some(change_id) {
       <p class="alert warning">
@@ -130,7 +136,7 @@ view NewTermsScreen(id: Text) at "/requests/{id}/new-terms" in Shell {
         </span>
       </p>
     }
-    <NewTermsForm line={@line} present={present} asked={@case.application}/>
+    <NewTermsForm line={@line} replaces={replaces} asked={@case.application}/>
   } else {
     <p class="empty">
       if @detail.is_mine {
@@ -144,27 +150,27 @@ view NewTermsScreen(id: Text) at "/requests/{id}/new-terms" in Shell {
 }
 
 // It starts from the hours that are connected, which may be fewer than were `asked` for.
-view NewTermsForm(line: [Stretch], present: Connection, asked: Application) {
+view NewTermsForm(line: [Stretch], replaces: Connection, asked: Application) {
   var draft = Draft<Application>.blank()
-    .preset((edit new) => { new.set(Application { ..asked, hours: present.hours }) })
+    .preset((edit new) => { new.set(Application { ..asked, hours: replaces.hours }) })
 
   <form
     class="whole-width"
     edits={edit @draft}
-    key={present.id}
+    key={replaces.id}
     on.submit={
-      id = await Server.applying.ask_for_change(present.id, form)
+      id = await Server.applying.ask_for_change(replaces.id, form)
       form.reset()
       router.push("/requests/{id}")
     }
   >
-    <ApplicationFields draft={edit @draft} line={line} replaces={copy present}>
+    <ApplicationFields draft={edit @draft} line={line} replaces={copy replaces}>
       <button class="primary">"Send request"</button>
       <button
         type="button"
         on.click={
           form.reset()
-          router.push("/requests/{present.id}")
+          router.push("/requests/{replaces.id}")
         }
       >
         "Cancel"

@@ -3,28 +3,31 @@ import router
 import ../../src/requests { Earlier, Listed }
 import ./labels { HoursText, TermsAt }
 
-// The connection that a request is a change to. Once it's accepted, it's a connection like any
-// other.
-pub fn changed_from(listed: Listed) -> Earlier? {
+// Once a change is accepted, it's shown as a connection like any other.
+pub fn replaces_unless_accepted(listed: Listed) -> Earlier? {
   was_accepted = listed.case.status is :connected(_) | :closed(:disconnected | :replaced(_))
   if was_accepted { none } else { listed.earlier }
 }
 
 pub view ChangeBadge(listed: Listed) {
-  if changed_from(listed) is not none { <span class="badge hue-1">"Change"</span> }
+  if replaces_unless_accepted(listed) is not none { <span class="badge hue-1">"Change"</span> }
 }
 
-pub view EarlierTerms(earlier: Earlier) {
-  <TermsAt watts={earlier.terms.watts} pole_name={earlier.pole_name} hours={earlier.terms.hours}/>
+pub view ReplacedTerms(replaces: Earlier) {
+  <TermsAt
+    watts={replaces.terms.watts}
+    pole_name={replaces.pole_name}
+    hours={replaces.terms.hours}
+  />
 }
 
 // Draws nothing unless the request is a change. `label` says what its terms are, with these hours.
 pub view BothTerms(listed: Listed, label: Str, hours: [Int]) {
-  earlier = listed.earlier else return
-  lost = earlier.terms.lost_hours(hours)
+  replaces = listed.earlier else return
+  lost = replaces.terms.lost_hours(hours)
 
   <dl class="both-terms">
-    <dt>"Connected now"</dt><dd><EarlierTerms earlier={earlier}/></dd>
+    <dt>"Connected now"</dt><dd><ReplacedTerms replaces={replaces}/></dd>
     <dt>{label}</dt>
     <dd>
       <TermsAt watts={listed.case.application.watts} pole_name={listed.pole_name} hours={hours}/>

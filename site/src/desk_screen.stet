@@ -12,7 +12,7 @@ import ../../src/addresses
 import ../../src/applying { Application }
 import ../../src/requests { Listed }
 import ../../src/supply
-import ./change_parts { changed_from }
+import ./change_parts { replaces_unless_accepted }
 import ./deadlines { nepal }
 import ./labels { Spans, status_label }
 import ./layout { Shell }
@@ -144,12 +144,12 @@ fn row_of(listed: Listed, line: [Stretch], accounts: Map<Text, Text>) -> Row {
     (Text(status_label(status)), Tone.muted)
   }
 
-  earlier = changed_from(listed)
+  replaces = replaces_unless_accepted(listed)
   Row {
     id: listed.case.id,
     title: asked.title,
-    old_power: earlier.map(it => "{watts_text(it.terms.watts)} at {it.pole_name}") else "",
-    old_hours: earlier.map(it => hours_text(it.terms.hours)) else "",
+    old_power: replaces.map(it => "{watts_text(it.terms.watts)} at {it.pole_name}") else "",
+    old_hours: replaces.map(it => hours_text(it.terms.hours)) else "",
     applicant: listed.applicant else "—",
     address: accounts.get(listed.case.id) else "—",
     pole: listed.pole_name,
@@ -161,8 +161,9 @@ fn row_of(listed: Listed, line: [Stretch], accounts: Map<Text, Text>) -> Row {
   }
 }
 
-fn fit_of(asked: Application, line: [Stretch], present: Draw) -> (Text, Tone) {
-  count = fitting_hours(path_to(line, asked.pole), asked.watts, asked.hours, present: present).size
+fn fit_of(asked: Application, line: [Stretch], replaces: Draw) -> (Text, Tone) {
+  count =
+    fitting_hours(path_to(line, asked.pole), asked.watts, asked.hours, replaces: replaces).size
   if count == asked.hours.size { return ("Every hour", :success) }
   if count == 0 { return ("No hours", :danger) }
   ("{count} of {asked.hours.size} hours", :warning)

@@ -9,24 +9,24 @@ import ./load_chart { LoadChart, Proposal }
 // A longer way than this shows only its tightest stretches, until someone asks for the rest.
 const usual_rows = 6
 
-// `path` goes from the turbine to the pole. `watts` is 0 until it's known. `present` is the
+// `path` goes from the turbine to the pole. `watts` is 0 until it's known. `replaces` is the
 // connection that the load would replace.
-pub view FitPanel(path: [Stretch], watts: Int, hours: [Int], present: Draw) {
+pub view FitPanel(path: [Stretch], watts: Int, hours: [Int], replaces: Draw) {
   var chosen_id: Int? = none
   var shows_all = false
-  live proposal = propose(path, watts, hours, present)
+  live proposal = propose(path, watts, hours, replaces)
   live tightest =
-    path.sorted_by(stretch => stretch.least_room(hours, present)).map(stretch => stretch.id)
+    path.sorted_by(stretch => stretch.least_room(hours, replaces)).map(stretch => stretch.id)
   live rows = path.filter(stretch => @shows_all or (@tightest.find(stretch.id) else 0) < usual_rows)
 
   shown = path.first_where(stretch => stretch.id == @chosen_id)
-    else bottleneck(path, hours, present: present)
+    else bottleneck(path, hours, replaces: replaces)
     else return
 
   if @proposal.watts > 0 { <Verdict path={path} proposal={@proposal}/> }
   <h3>"Load on {shown.phrase()}"</h3>
   <LoadChart stretch={shown} proposal={@proposal}/>
-  if present.watts > 0 {
+  if replaces.watts > 0 {
     <p class="muted">
       "The chart adds only what's above the present connection. What's spare below includes its power."
     </p>
@@ -52,14 +52,19 @@ pub view FitPanel(path: [Stretch], watts: Int, hours: [Int], present: Draw) {
   </div>
 }
 
-fn propose(path: [Stretch], watts: Int, hours: [Int], present: Draw) -> Proposal {
-  if watts < 1 or hours.is_empty() { return Proposal { present } }
-  Proposal { watts, hours, fitting: fitting_hours(path, watts, hours, present: present), present }
+fn propose(path: [Stretch], watts: Int, hours: [Int], replaces: Draw) -> Proposal {
+  if watts < 1 or hours.is_empty() { return Proposal { replaces } }
+  Proposal {
+    watts,
+    hours,
+    fitting: fitting_hours(path, watts, hours, replaces: replaces),
+    replaces,
+  }
 }
 
 view Verdict(path: [Stretch], proposal: Proposal) {
   live refused = proposal.hours.filter(hour => not proposal.fitting.has(hour))
-  live others = fitting_hours(path, proposal.watts, whole_day, present: proposal.present)
+  live others = fitting_hours(path, proposal.watts, whole_day, replaces: proposal.replaces)
     .filter(hour => not proposal.hours.has(hour))
 
   if @refused.is_empty() {
@@ -78,7 +83,7 @@ view Verdict(path: [Stretch], proposal: Proposal) {
       <div>
         <p><strong><Headline proposal={proposal}/></strong></p>
         for stretch in path {
-          blocked = stretch.blocked_hours(proposal.watts, proposal.hours, proposal.present)
+          blocked = stretch.blocked_hours(proposal.watts, proposal.hours, proposal.replaces)
           if blocked.is_empty() { continue }
           <p>
             if stretch.is_turbine() { "The turbine" } else { "The wire to {stretch.name}" }
@@ -109,7 +114,7 @@ view Headline(proposal: Proposal) {
 view Strip(stretch: Stretch, proposal: Proposal) {
   live least = stretch.least_room(
     if proposal.watts > 0 { proposal.hours } else { whole_day },
-    proposal.present,
+    proposal.replaces,
   )
 
   <span class="label">
@@ -120,7 +125,7 @@ view Strip(stretch: Stretch, proposal: Proposal) {
   </span>
   <span class="day-strip">
     for hour in whole_day {
-      (is_needed, room) = (proposal.hours.has(hour), stretch.room(hour, proposal.present))
+      (is_needed, room) = (proposal.hours.has(hour), stretch.room(hour, proposal.replaces))
       <i
         class.fits={is_needed and proposal.watts <= room}
         class.too-much={is_needed and proposal.watts > room}

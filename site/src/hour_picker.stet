@@ -10,7 +10,7 @@ pub view HourPicker(
   allowed: [Int],
   path: [Stretch],
   watts: Int,
-  present: Draw,
+  replaces: Draw,
   children: view(),
   on.change: List<Int>,
 ) {
@@ -19,7 +19,7 @@ pub view HourPicker(
     <div class="row shortcuts">children()</div>
     <div class="tiles">
       for hour in whole_day {
-        spare = spare_along(path, hour, present: present)
+        spare = spare_along(path, hour, replaces: replaces)
         <label class="tile" class.full={not path.is_empty() and spare < max(1, watts)}>
           <input
             type="checkbox"
@@ -41,7 +41,7 @@ pub view HourPicker(
       "Each box is one hour, from the time that's on it."
       if not path.is_empty() {
         " The number is the watts to spare, in red if that's too few."
-        if present.watts > 0 { " It includes the present connection's power." }
+        if replaces.watts > 0 { " It includes the present connection's power." }
       }
     </small>
   </fieldset>

@@ -5,17 +5,17 @@ import ../../share/stretches { Draw, Stretch }
 import ../../share/watts { watts_text }
 
 // A load that isn't promised yet, to draw on top. `fitting` has those of its hours that the whole
-// way to its pole can carry, and `present` is the connection that it would replace.
+// way to its pole can carry, and `replaces` is the connection that it would replace.
 pub data Proposal {
   watts: Int = 0,
   hours: List<Int> = [],
   fitting: List<Int> = [],
-  present: Draw = Draw {},
+  replaces: Draw = Draw {},
 }
 
 // What it would add to a stretch's load.
 fn Proposal.added(self, stretch: Stretch, hour: Int) -> Int {
-  if @hours.has(hour) { max(0, @watts - @present.on(stretch.id, hour)) } else { 0 }
+  if @hours.has(hour) { max(0, @watts - @replaces.on(stretch.id, hour)) } else { 0 }
 }
 
 // How one of a proposal's hours fares on the stretch that's charted.
@@ -27,7 +27,7 @@ table Fit   | class: Literal | sentence: Str {
 
 fn Proposal.fit(self, stretch: Stretch, hour: Int) -> Fit {
   if @fitting.has(hour) { return :fits }
-  if stretch.blocked_hours(@watts, [hour], @present).is_empty() { :elsewhere } else { :too_much }
+  if stretch.blocked_hours(@watts, [hour], @replaces).is_empty() { :elsewhere } else { :too_much }
 }
 
 pub view LoadChart(stretch: Stretch, proposal: Proposal = Proposal {}) {

@@ -2,7 +2,7 @@
 import locale
 import ../../share/status { Status }
 import ../../src/requests { Listed }
-import ./change_parts { ChangeBadge, EarlierTerms, changed_from }
+import ./change_parts { ChangeBadge, ReplacedTerms, replaces_unless_accepted }
 import ./labels { ApplyLink, PurposeIcon, StatusBadge, TermsText }
 import ./layout { Shell }
 
@@ -39,9 +39,9 @@ view RequestCard(listed: Listed) {
       <small class="muted">
         "{listed.pole_name}, {if listed.is_recorded { "recorded" } else { "applied" }} {locale.moment_date(listed.made)}"
       </small>
-      if changed_from(listed) is some(earlier) {
+      if replaces_unless_accepted(listed) is some(replaces) {
         <small class="changed-from">
-          <ChangeBadge listed={listed}/>" from "<EarlierTerms earlier={earlier}/>
+          <ChangeBadge listed={listed}/>" from "<ReplacedTerms replaces={replaces}/>
         </small>
       }
     </span>

@@ -15,16 +15,16 @@ import ./labels { HoursText }
 import ./offer_draft { OfferDraft }
 import ./reason_button { ReasonButton }
 
-pub view OfferForm(listed: Listed, path: [Stretch], present: Draw) {
+pub view OfferForm(listed: Listed, path: [Stretch], replaces: Draw) {
   live case = listed.case
   live decision = calls.deciding_on(@case)
   live is_applicant_disabled = Server.addresses.is_applicant_disabled(@case.id)
   live watts = @case.application.watts
-  live fitting = fitting_hours(path, @watts, @case.application.hours, present: present)
+  live fitting = fitting_hours(path, @watts, @case.application.hours, replaces: replaces)
 
   // This doesn't follow `fitting`, so what's about to be offered never changes unnoticed.
   var suggested =
-    fitting_hours(path, @case.application.watts, @case.application.hours, present: present)
+    fitting_hours(path, @case.application.watts, @case.application.hours, replaces: replaces)
   live kept = storage.slot(offer_draft.key_for(@case.id), OfferDraft { hours: @suggested })
   live chosen = @kept.value.hours
   live changes_nothing =
@@ -65,7 +65,7 @@ pub view OfferForm(listed: Listed, path: [Stretch], present: Draw) {
           allowed={@fitting + @chosen}
           path={path}
           watts={@watts}
-          present={present}
+          replaces={replaces}
           on.change={@kept.change(draft => { draft.hours = value })}
         >
           if @chosen != @fitting {

@@ -8,7 +8,9 @@ import ../../src/addresses
 import ../../src/applying
 import ../../src/requests { Detail, Entry, Listed }
 import ../../src/supply
-import ./change_parts { BothTerms, ChangeBadge, EarlierTerms, RequestLink, changed_from }
+import ./change_parts {
+  BothTerms, ChangeBadge, ReplacedTerms, RequestLink, replaces_unless_accepted,
+}
 import ./fit_panel { FitPanel }
 import ./labels { HoursText, StatusBadge, status_label }
 import ./layout { Shell }
@@ -36,7 +38,7 @@ view DeskRequestScreen(id: Text) at "/desk/requests/{id}" in Shell {
 view RequestPage(detail: Detail, line: [Stretch], is_operator: Bool) {
   live case = detail.listed.case
   live path = path_to(line, @case.application.pole)
-  live present = draw_of(line, detail.listed.earlier?.terms)
+  live replaces = draw_of(line, detail.listed.earlier?.terms)
   live message = detail.history.last()?.message else ""
 
   <title>{@case.application.title}</title>
@@ -65,10 +67,10 @@ view RequestPage(detail: Detail, line: [Stretch], is_operator: Bool) {
             path={@path}
             watts={@case.application.watts}
             hours={@case.application.hours}
-            present={@present}
+            replaces={@replaces}
           />
           if is_operator {
-            <OfferForm key={@case.id} listed={detail.listed} path={@path} present={@present}/>
+            <OfferForm key={@case.id} listed={detail.listed} path={@path} replaces={@replaces}/>
           }
         }
         :offered(offer) => <OfferCard
@@ -148,8 +150,8 @@ view ApplicantsTools(detail: Detail) {
     }
   } else if case.status is :closed(ending) and ending is not :replaced(_) {
     // A new application would count on top of the connection that's still there.
-    if ending is not :dropped and changed_from(detail.listed) is some(earlier) {
-      <a class="button primary" href="/requests/{earlier.terms.id}/new-terms">"Ask again"</a>
+    if ending is not :dropped and replaces_unless_accepted(detail.listed) is some(replaces) {
+      <a class="button primary" href="/requests/{replaces.terms.id}/new-terms">"Ask again"</a>
     } else {
       <a class="button primary" href="/requests/{case.id}/again">"Apply again"</a>
     }
@@ -164,7 +166,7 @@ view Outcome(listed: Listed, reason: Str, is_operator: Bool) {
     if not reason.is_blank() { <q>{reason}</q> }
     if status is :closed(:replaced(by)) {
       <p><RequestLink id={by}>"See the terms that replaced them"</RequestLink></p>
-    } else if status is not :closed(:dropped) and changed_from(listed) is not none {
+    } else if status is not :closed(:dropped) and replaces_unless_accepted(listed) is not none {
       <p>"The connection was left as it was."</p>
     }
     if status is :closed(:expired) and not is_operator {
@@ -185,11 +187,13 @@ view Facts(listed: Listed, address: Text?) {
       if listed.is_recorded { "Hours" } else { "Asked for" }
     </dt>
     <dd><HoursText hours={@asked.hours}/></dd>
-    if listed.earlier is some(earlier) {
+    if listed.earlier is some(replaces) {
       <dt>
-        if changed_from(listed) is none { "Earlier terms" } else { "Change from" }
+        if replaces_unless_accepted(listed) is none { "Earlier terms" } else { "Change from" }
       </dt>
-      <dd><RequestLink id={earlier.terms.id}><EarlierTerms earlier={earlier}/></RequestLink></dd>
+      <dd>
+        <RequestLink id={replaces.terms.id}><ReplacedTerms replaces={replaces}/></RequestLink>
+      </dd>
     }
     if address is some(applicants) {
       <dt>"Account"</dt><dd class="account-address">{applicants}</dd>

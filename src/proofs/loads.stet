@@ -44,8 +44,8 @@ pub proof fn same_ways_have_same_loads(requests: Requests, a: Line, b: Line) {
   }
 
   require every key: Text {
-    if requests.row(key)?.changing() is some(present) {
-      a.route(present.pole) == b.route(present.pole)
+    if requests.row(key)?.would_replace() is some(replaces) {
+      a.route(replaces.pole) == b.route(replaces.pole)
     }
   }
 

@@ -8,14 +8,14 @@ pub fn fitting_hours_have_room(
   pole: Int,
   watts: Watts,
   hours: [Int],
-  replaced: Connection?,
+  replaces: Connection?,
 ) -> ProofOnly<Bool> fails nothing {
   claim result
 
   shown = stretches(user, db) catch _ { return proof_only(false) }
   path = path_to(shown, pole)
-  present = draw_of(shown, replaced)
-  fitting = fitting_hours(path, watts, hours, present: present)
+  footprint = draw_of(shown, replaces)
+  fitting = fitting_hours(path, watts, hours, replaces: footprint)
   line = db.line()
 
   // The reply has every stretch on the way, with its true limit and load.
@@ -35,13 +35,13 @@ pub fn fitting_hours_have_room(
   }
 
   // It has the old pole's way too, if there is one.
-  prove if replaced is some(terms) and not line.route(terms.pole).is_empty() {
+  prove if replaces is some(terms) and not line.route(terms.pole).is_empty() {
     line.in_order().has(terms.pole) and any stretch in shown { stretch.id == terms.pole }
   }
 
   prove every id: Int {
     every hour: Int {
-      present.on(id, hour) == loads.drawn(replaced, line, id, hour)
+      footprint.on(id, hour) == loads.drawn(replaces, line, id, hour)
     }
   }
 
@@ -53,20 +53,20 @@ pub fn fitting_hours_have_room(
   prove path.is_empty() == line.route(pole).is_empty()
   prove every hour in 0..24 {
     fitting.has(hour)
-      == (hours.has(hour) and loads.has_room(db.requests, line, pole, watts, [hour], replaced))
+      == (hours.has(hour) and loads.has_room(db.requests, line, pole, watts, [hour], replaces))
   } by {
     prove (every stretch in path {
-      more = watts - present.on(stretch.id, hour)
+      more = watts - footprint.on(stretch.id, hour)
       more <= 0 or stretch.load[hour] + more <= stretch.limit
     })
       == every id in line.route(pole) {
-        more = watts - loads.drawn(replaced, line, id, hour)
+        more = watts - loads.drawn(replaces, line, id, hour)
         more <= 0 or loads.promised(db.requests, line, id, hour) + more <= line.limit(id)
       }
 
-    prove loads.has_room(db.requests, line, pole, watts, [hour], replaced)
+    prove loads.has_room(db.requests, line, pole, watts, [hour], replaces)
       == (not line.route(pole).is_empty() and every id in line.route(pole) {
-        more = watts - loads.drawn(replaced, line, id, hour)
+        more = watts - loads.drawn(replaces, line, id, hour)
         more <= 0 or loads.promised(db.requests, line, id, hour) + more <= line.limit(id)
       })
   }
@@ -74,7 +74,7 @@ pub fn fitting_hours_have_room(
   proof_only(
     every hour in 0..24 {
       fitting.has(hour)
-        == (hours.has(hour) and loads.has_room(db.requests, line, pole, watts, [hour], replaced))
+        == (hours.has(hour) and loads.has_room(db.requests, line, pole, watts, [hour], replaces))
     }
   )
 }

@@ -166,10 +166,10 @@ spec fn is_accepted(before: Requests, between: Requests, after: Requests, id: Te
     and saved.status is :offered(offer)
     and after.differs_only_at(between, id)
     and after.row(id) == Request { ..saved, status: :connected(offer.hours) }
-    and if saved.replaces is some(present) {
-      between.differs_only_at(before, present.id)
-        and before.row(present.id)?.connection(present.id) == present
-        and between.row(present.id)?.status is some(:closed(_))
+    and if saved.replaces is some(replaces) {
+      between.differs_only_at(before, replaces.id)
+        and before.row(replaces.id)?.connection(replaces.id) == replaces
+        and between.row(replaces.id)?.status is some(:closed(_))
     } else {
       identical(between, before)
     }
@@ -243,8 +243,8 @@ proof fn accepting_on_a_stretch(
   prove connected(after, line, stretch, hour) <= promised(after, line, stretch, hour)
 
   saving_moves_the_sums(between, after, id, line, stretch, hour)
-  if before.row(id)?.replaces is some(present) {
-    saving_moves_the_sums(before, between, present.id, line, stretch, hour)
+  if before.row(id)?.replaces is some(replaces) {
+    saving_moves_the_sums(before, between, replaces.id, line, stretch, hour)
   }
 }
 
