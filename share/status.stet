@@ -2,7 +2,8 @@
 //
 //     waiting ⇄ offered → connected, and from any of those to closed
 //
-// An operator can take one whose offer has expired back to offered.
+// It's *open* while it's waiting or offered, so a live connection is neither open nor closed. An
+// operator can take one whose offer has expired back to offered.
 import ./hours { Hours }
 
 pub data Offer { hours: Hours, expires: Moment }

@@ -26,7 +26,7 @@ pub fn visible_request(db: State, user: User, id: Str) -> Request {
   saved
 }
 
-// A request for its applicant to change or answer. Even an operator can't do that for them.
+// A request for its applicant to edit or answer. Even an operator can't do that for them.
 pub fn own_request(db: State, user: User, id: Str) -> Request {
   claim succeeds == (db.requests.row(id)?.applicant_id == user.id)
   claim if succeeds { identical(db.requests.row(id), some(result)) }
@@ -84,7 +84,7 @@ pub fn later_requests(db: State, _: Staff, id: Str, applicant_id: Str) -> List<(
   }
 
   theirs = db.requests.all_with_key(it => it.applicant, applicant_id).to_list()
-  theirs.filter(((key, saved)) => key > id and saved.is_open())
+  theirs.filter(((key, saved)) => key > id and not saved.is_closed())
 }
 
 pub fn particulars(db: State, user: User, id: Str) -> Particulars? {

@@ -10,8 +10,8 @@ import ./main { play }
 import ./people { id_of, invited }
 import ./requests { Case }
 import ./village {
-  accept, application, apply, assign, cancel, change_watts, decline, disconnect, let_days_pass,
-  mill, offer, reopen, ridge, seen, set_up_village, turn_down, withdraw,
+  accept, application, apply, assign, cancel, decline, disconnect, edit_watts, let_days_pass, mill,
+  offer, reopen, ridge, seen, set_up_village, turn_down, withdraw,
 }
 import ./offers
 import ./connections
@@ -112,7 +112,7 @@ fn pry(outsider: TestClient, ids: [Text], guess: Application) {
     _ = outsider.post_call(Server.offers.decline(guessed))
   }
 
-  change_watts(outsider, outsider.send(Server.applying.apply(guess)), 200)
+  edit_watts(outsider, outsider.send(Server.applying.apply(guess)), 200)
 }
 
 fn reworded(asked: Application, words: Str) -> Application {

@@ -73,6 +73,9 @@ fn send_in(
   id
 }
 
+// Edits a request that's waiting. Elsewhere a *change* is a request for other terms in place of a
+// connection's. But this call, the address /requests/{id}/change and the saved `Deed.changed` are
+// all about an edit, and have to keep their names.
 export mutation change(
   user: User,
   edit db: State,

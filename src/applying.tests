@@ -5,33 +5,33 @@ import ./account { joined, sign_in_by_form }
 import ./main { play }
 import ./requests
 import ./village {
-  accept, application, apply, cancel, change_watts, connect, look_up, mill, offer, remove_pole,
-  ridge, set_up_evening, set_up_village,
+  accept, application, apply, cancel, connect, edit_watts, look_up, mill, offer, remove_pole, ridge,
+  set_up_evening, set_up_village,
 }
 
 with scenarios
 
-test "a villager applies, changes their request and cancels it" {
+test "a villager applies, edits their request and cancels it" {
   play(() => {
     (_, sita) = (set_up_village(), joined("sita"))
     id = apply(sita, mill, 3_000, [11, 9, 10, 9])
-    change_watts(sita, id, 2_500)
+    edit_watts(sita, id, 2_500)
     expect look_up(sita, id).application == application(mill, 2_500, [9, 10, 11])
 
     cancel(sita, id)
-    expect change_watts(sita, id, 100) fails e and e.message == "This request was canceled."
+    expect edit_watts(sita, id, 100) fails e and e.message == "This request was canceled."
     expect sita.send(Server.requests.one(id)).history.map(it => it.deed.name)
       == ["applied", "changed", "closed"]
   })
 }
 
-test "a request that's changed keeps its place" {
+test "a request that's edited keeps its place" {
   play(() => {
     (_, sita) = (set_up_village(), joined("sita"))
     id = apply(sita, mill, 3_000, [9])
     made = sita.send(Server.requests.mine())[0].made
     wait(1h)
-    change_watts(sita, id, 2_500)
+    edit_watts(sita, id, 2_500)
     expect sita.send(Server.requests.mine())[0].made == made
   })
 }
@@ -45,14 +45,14 @@ test "a request needs a pole that's on the line, and real hours" {
   })
 }
 
-test "another villager can't see a request, and even an operator can't change or cancel it" {
+test "another villager can't see a request, and even an operator can't edit or cancel it" {
   play(() => {
     (operator, sita, hari) = (set_up_village(), joined("sita"), joined("hari"))
     id = apply(sita, mill, 100, [6])
     expect hari.send(Server.requests.mine()).is_empty()
     expect look_up(hari, id) fails e and e.kind is :not_found
     expect cancel(hari, id) fails e and e.kind is :not_found
-    expect change_watts(operator, id, 50) fails e and e.kind is :forbidden
+    expect edit_watts(operator, id, 50) fails e and e.kind is :forbidden
     expect cancel(operator, id) fails e and e.kind is :forbidden
   })
 }
@@ -82,12 +82,12 @@ test "a villager makes at most twenty requests in a day, even if they're cancele
   })
 }
 
-test "a request can't be changed without end, but can still be answered or canceled" {
+test "a request can't be edited without end, but can still be answered or canceled" {
   play(() => {
     (operator, sita) = (set_up_village(), joined("sita"))
     id = apply(sita, mill, 100, [6])
-    for watts in 1..30 { change_watts(sita, id, watts) }
-    expect change_watts(sita, id, 100) fails e and e.message.contains("changed too many times")
+    for watts in 1..30 { edit_watts(sita, id, watts) }
+    expect edit_watts(sita, id, 100) fails e and e.message.contains("changed too many times")
     if each(true, false) {
       cancel(sita, id)
     } else {
@@ -177,7 +177,7 @@ test "a request is sent once, whatever the network does" with test_tabs {
   })
 }
 
-test "a villager changes a request, cancels it, and applies again from it" with test_tabs {
+test "a villager edits a request, cancels it, and applies again from it" with test_tabs {
   play(() => {
     (_, sita) = (set_up_village(), joined("sita"))
     tab = sita.open_tab("/requests/{apply(sita, mill, 900, [9])}")

@@ -107,7 +107,7 @@ export mutation disconnect(
 ) {
   (id, saved) = (seen.value.id, live_connection(db, staff, seen))
   if replacing.open_changes(db.requests, id).first() is some((change_id, change)) {
-    prove change_id != id and change.is_open()
+    prove change_id != id and not change.is_closed()
     db.close_request(edit tx, change_id, change, :dropped, reason)
     if change.status is :offered(_) { offer_mail.add_disconnection(edit tx, change_id, reason) }
   }

@@ -1,4 +1,4 @@
-// What each change has to add to the history. The server never runs this: `State.rules` proves it.
+// What each transaction has to add to the history. None of this runs: `State.rules` proves it.
 part proofs/entries
 
 import server/private_rows { Private }
@@ -9,7 +9,7 @@ import ./steps { Actor }
 
 type Key = (Text, Text)  // a request's id, and an entry's
 
-// Each request that a change touches gets a new entry.
+// Each request that a transaction touches gets a new entry.
 pub spec fn miss_no_step(before: State, after: State) -> Bool {
   every id: Text {
     if not identical(before.requests.row(id), after.requests.row(id))

@@ -297,7 +297,7 @@ spec fn suffers(requests: Requests, before: Line, after: Line, id: Int) -> Bool 
   }
 }
 
-// The stretches, as they'd be `after` a change to the line, on which it would start or worsen an
+// The stretches, as they'd be `after` an edit to the line, on which it would start or worsen an
 // overload in some hour.
 pub fn worsened(requests: Requests, before: Line, after: Line) -> List<Stretch> {
   claim every id: Int {

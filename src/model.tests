@@ -30,7 +30,7 @@ table Span | hours: List<Int> {
 
 data Asked { pole: Pole, kilowatts: Kilowatts, span: Span }
 
-// A Pick chooses among the requests that are open, or for `reopen`, those that are closed.
+// A Pick chooses among the requests that aren't closed, or for `reopen`, those that are.
 type Action =
   | apply(Person, Asked)
   | record(Asked)
@@ -137,8 +137,8 @@ fn Model.carries_offers(self) -> Bool {
 }
 
 fn Model.picked(self, pick: Pick) -> Int {
-  open = List.filled_by(@rows.size, i => i).filter(i => @rows[i].stage is not :closed(_))
-  if open.is_empty() { 0 } else { open[pick % open.size] }
+  unclosed = List.filled_by(@rows.size, i => i).filter(i => @rows[i].stage is not :closed(_))
+  if unclosed.is_empty() { 0 } else { unclosed[pick % unclosed.size] }
 }
 
 fn Model.picked_closed(self, pick: Pick) -> Int {

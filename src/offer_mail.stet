@@ -133,7 +133,7 @@ fn change_terms(replaces: Connection, saved: Request, offer: Offer) -> Text {
     """
 }
 
-// This gives no terms, since the request may have been changed or closed before it's sent.
+// This gives no terms, since the request may have been edited or closed before it's sent.
 fn withdrawal_letter(reason: Str, link: Href) -> Text {
   """
     The cooperative has withdrawn its offer, so that power is no longer held for you.

@@ -8,7 +8,7 @@ import ./account { joined, signed_in }
 import ./main { play }
 import ./people { invited }
 import ./village {
-  accept, apply, bazaar, change_watts, connect, decline, look_up, mill, offer, ridge, school, seen,
+  accept, apply, bazaar, connect, decline, edit_watts, look_up, mill, offer, ridge, school, seen,
   set_disabled, set_up_evening, set_up_village, stretch, turn_down, withdraw,
 }
 
@@ -192,12 +192,12 @@ test "nobody decides on terms that they haven't seen" {
     (operator, sita) = (set_up_village(), joined("sita"))
     id = apply(sita, mill, 500, [9, 10])
     offering = Server.offers.make(seen(operator, id), [9], 3, "")
-    change_watts(sita, id, 3_500)
+    edit_watts(sita, id, 3_500)
     expect operator.send(offering) fails e and e.code == "changed_elsewhere"
 
     offer(operator, id, [9, 10])
     accepting = Server.offers.accept(seen(sita, id))
-    expect change_watts(sita, id, 4_000) fails e and e.message == "This request has an open offer."
+    expect edit_watts(sita, id, 4_000) fails e and e.message == "This request has an open offer."
     withdraw(operator, id, reason: "Too much")
     offer(operator, id, [9])
     expect sita.send(accepting) fails e and e.code == "changed_elsewhere"

@@ -73,7 +73,7 @@ Invitation is backend.Change {
 export mutation withdraw(staff: Staff, edit db: State, edit tx: Tx, id: Text) {
   members.withdraw_invitation(edit tx, id, members.as_staff(staff), database)
   held = db.requests.all_with_key(it => it.applicant, id).values()
-  if held.any(saved => saved.is_open()) {
+  if held.any(saved => not saved.is_closed()) {
     fail calls.invalid("A connection is in their name. Disconnect it first, and record it again.")
   }
 

@@ -12,7 +12,7 @@ import ./state { State }
 
 // Every mutation that a villager may call with a request's id. Add a case for each new one.
 pub type Attempt =
-  | change(id: Text, change: Edit<Application>)
+  | edit_request(id: Text, edited: Edit<Application>)
   | ask_for_change(id: Text, application: Application)
   | cancel(id: Text)
   | accept(Seen<Case>)
@@ -27,14 +27,14 @@ fn outcome<T, E>(ask: fn() -> T fails E) -> Outcome<T, E> {
 
 fn Attempt.id(self) -> Text {
   match self {
-    :change(id, _) | :ask_for_change(id, _) | :cancel(id) => id
+    :edit_request(id, _) | :ask_for_change(id, _) | :cancel(id) => id
     :accept(seen) | :decline(seen) => seen.value.id
   }
 }
 
 fn Attempt.make(self, user: User, edit db: State, edit tx: Tx) {
   match self {
-    :change(id, change) => _ = applying.change(user, edit db, edit tx, id, change)
+    :edit_request(id, edited) => _ = applying.change(user, edit db, edit tx, id, edited)
     :ask_for_change(id, asked) => _ = applying.ask_for_change(user, edit db, edit tx, id, asked)
     :cancel(id) => applying.cancel(user, edit db, edit tx, id)
     :accept(seen) => offers.accept(user, edit db, edit tx, seen)

@@ -283,7 +283,7 @@ fn Fate.bring_about(
 }
 
 // Two others come before the request, one while its offer is open, and two once that has expired.
-test "whatever else was asked for, the screen lists just the applicant's later ones that are open" (
+test "whatever else was asked for, the screen lists just the applicant's later unclosed ones" (
   others: [Other; 5],
   is_clock_set_back: Bool,
 ) {

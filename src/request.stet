@@ -47,7 +47,7 @@ pub type Deed =
 // Who owns the private rows that it's given now. That's nobody if it has no applicant.
 pub fn Request.owner(self) -> Text { @applicant_id else "" }
 
-pub fn Request.is_open(self) -> Bool { @status is not :closed(_) }
+pub fn Request.is_closed(self) -> Bool { @status is :closed(_) }
 
 // `replaces`, for as long as the change is waiting or offered.
 pub fn Request.would_replace(self) -> Connection? {

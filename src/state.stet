@@ -1,5 +1,5 @@
-// What the server saves, and the rules that it follows. Rows are held in memory, and each change is
-// synced to a log on disk before the reply is sent.
+// What the server saves, and the rules that it follows. Rows are held in memory, and each
+// transaction is synced to a log on disk before the reply is sent.
 part saving
 
 import server/members
@@ -68,7 +68,7 @@ pub fn State.is_pole_in_use(self, id: Int) -> Bool {
     @requests.row(key) is some(saved) and saved.pole == id and saved.status is not :closed(_)
   }
 
-  @requests.all().values().any(saved => saved.pole == id and saved.is_open())
+  @requests.all().values().any(saved => saved.pole == id and not saved.is_closed())
 }
 
 pub State is store.Tables
@@ -92,8 +92,8 @@ pub State is saved_state.Stored {
   keeps_jobs = true
   staff_role = Role.operator.rank()  // The lowest rank for an export that takes `Staff`.
 
-  // This runs after every change, whichever mutation, job or sign-up made it. If a rule is broken,
-  // nothing is saved. Each `proved require` shows that no change can break the rule above it.
+  // This runs after every transaction, whichever mutation, job or sign-up made it. If a rule is
+  // broken, nothing is saved. Each `proved require` shows that none can break the rule above it.
   fn rules(before: State, after: State, edit tx: Tx) {
     State { names, output: _, poles: _, last_pole_id: _, requests, particulars, history } = after
     is_operator = tx.role >= Role.operator.rank()
@@ -241,12 +241,12 @@ pub State is saved_state.Stored {
     }
   }
 
-  // These run after every change too, and a new release tests them on all the rows that it finds.
+  // These run after every transaction too, and a new release tests them on all the rows it finds.
   fn invariants(before: State, after: State, edit checks: saved_state.Checks) {
     is_joined_up = has_same_line(before, after) or after.is_joined_up()
     checks.guard_rule("every pole has a way back to the turbine", is_joined_up)
     have_poles = are_on_poles(before, after)
-    checks.guard_rule("an open request's pole is on the line", have_poles)
+    checks.guard_rule("unless a request is closed, its pole is on the line", have_poles)
     offers_fit = do_offers_fit(before, after)
     checks.guard_rule("every open offer fits", offers_fit)
     are_paired = after.requests.all_changes(before.requests, (_, _, _) => false)
@@ -285,7 +285,7 @@ fn has_same_line(before: State, after: State) -> Bool {
 // This can be broken by saving a request, or by removing a pole.
 fn are_on_poles(before: State, after: State) -> Bool {
   have_poles = after.requests.all_changes(before.requests, (_, _, new) => {
-    if new is some(saved) and saved.is_open() { after.poles.has(saved.pole) } else { true }
+    if new is some(saved) and not saved.is_closed() { after.poles.has(saved.pole) } else { true }
   })
 
   have_poles and after.poles.all_changes(before.poles, (id, _, new) => {
@@ -293,7 +293,7 @@ fn are_on_poles(before: State, after: State) -> Bool {
   })
 }
 
-// Measuring the whole line takes a while, so it's skipped for a change that can't have harmed it.
+// Measuring the whole line takes a while, so it's skipped if nothing can have harmed an offer.
 fn do_offers_fit(before: State, after: State) -> Bool {
   holds_nothing = after.requests.all_changes(before.requests, (_, _, new) => {
     new?.status is not some(:offered(_) | :connected(_))

@@ -157,7 +157,7 @@ test "a long history only grows as its request moves on" {
   expect added == expected
 }
 
-test "an open request's pole is on the line" {
+test "unless a request is closed, its pole is on the line" {
   adrift = Request { ..request_by("sita", :waiting), pole: 9 }
   expect broken_rule("sita", db => db.requests.put("new", adrift)).contains("pole is on the line")
   expect broken_rule("ram", db => db.poles.remove(2)).contains("pole is on the line")

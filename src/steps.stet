@@ -1,11 +1,11 @@
 // The steps that a request may take, and who may take each. `State.rules` asks these of every
-// request that a change touches. `was` is none for a new one, and `new` for one that's removed.
+// request that a transaction touches. `was` is none for a new one, and `new` for a removed one.
 import ./request { Request }
 
-// Who is making a change, and when. `id` is "" for the server itself.
+// Who is making a transaction, and when. `id` is "" for the server itself.
 pub data Actor { id: Text, is_operator: Bool, now: Moment }
 
-// A request stays in its applicant's name for good, and only they can change what it asks for,
+// A request stays in its applicant's name for good, and only they can edit what it asks for,
 // while it's waiting. An operator can put a connection that has none in someone's name.
 pub fn is_asked_by_applicant(was: Request?, new: Request?, actor: Actor) -> Bool {
   after = new else return false
@@ -13,12 +13,12 @@ pub fn is_asked_by_applicant(was: Request?, new: Request?, actor: Actor) -> Bool
     else return not after.is_assigned and (is_recording(was, new) or after.applicant_id == actor.id)
 
   if is_assigning(before, after) { return actor.is_operator }
-  may_change =
+  may_edit =
     before.applicant_id == actor.id and before.status is :waiting and after.status is :waiting
   after.applicant_id == before.applicant_id
     and after.is_assigned == before.is_assigned
     and after.replaces == before.replaces
-    and (may_change or asks_the_same(before, after))
+    and (may_edit or asks_the_same(before, after))
 }
 
 // A request is only connected by its applicant, on the offer's terms and before its deadline. One

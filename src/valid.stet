@@ -1,5 +1,5 @@
 // What's true of the saved data at all times. None of this runs: `State.rules` proves that every
-// change keeps it true, and `State.invariants` that a server only starts on rows of which it's
+// transaction keeps it true, and `State.invariants` that a server only starts on rows of which it's
 // true.
 part proofs/valid
 
@@ -73,7 +73,7 @@ pub spec fn has_poles(line: Line, poles: Poles) -> Bool {
   every id: Int { line.poles.get(id) == poles.row(id) }
 }
 
-// ## Harm that no change may do
+// ## Harm that no transaction may do
 
 // No stretch is promised more than it can carry in any hour, unless it was promised at least as
 // much already.
@@ -153,7 +153,7 @@ pub spec fn are_never_both_connected(requests: Requests) -> Bool {
   }
 }
 
-// A change that only records what was already on the line may bring an overload to light.
+// A transaction that only records what was already on the line may bring an overload to light.
 pub spec fn only_records(before: Requests, after: Requests) -> Bool {
   every id: Text {
     identical(before.row(id), after.row(id)) or steps.is_recording(before.row(id), after.row(id))

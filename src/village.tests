@@ -89,7 +89,7 @@ pub fn look_up(client: TestClient, id: Str) -> Case {
 
 pub fn seen(client: TestClient, id: Str) -> Seen<Case> { Seen.of(look_up(client, id)) }
 
-pub fn change_watts(villager: TestClient, id: Str, watts: Int) {
+pub fn edit_watts(villager: TestClient, id: Str, watts: Int) {
   was = look_up(villager, id).application
   _ = villager.send(Server.applying.change(id, Edit.of(was, Application { ..was, watts })))
 }

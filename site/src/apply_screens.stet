@@ -69,7 +69,7 @@ view ApplyForm(line: [Stretch], start: Application?) {
   </form>
 }
 
-view ChangeScreen(id: Text) at "/requests/{id}/change" in Shell {
+view EditRequestScreen(id: Text) at "/requests/{id}/change" in Shell {
   live line = await Server.supply.stretches()
   live detail = await Server.requests.one(id)
   var draft = Draft.of(@detail.listed.case.application)
@@ -105,7 +105,7 @@ view ChangeScreen(id: Text) at "/requests/{id}/change" in Shell {
   </form>
 }
 
-view NewTermsScreen(id: Text) at "/requests/{id}/new-terms" in Shell {
+view AskForChangeScreen(id: Text) at "/requests/{id}/new-terms" in Shell {
   live line = await Server.supply.stretches()
   live detail = await Server.requests.one(id)
   live case = @detail.listed.case
@@ -136,7 +136,7 @@ view NewTermsScreen(id: Text) at "/requests/{id}/new-terms" in Shell {
         </span>
       </p>
     }
-    <NewTermsForm line={@line} replaces={replaces} asked={@case.application}/>
+    <AskForChangeForm line={@line} replaces={replaces} asked={@case.application}/>
   } else {
     <p class="empty">
       if @detail.is_mine {
@@ -150,7 +150,7 @@ view NewTermsScreen(id: Text) at "/requests/{id}/new-terms" in Shell {
 }
 
 // It starts from the hours that are connected, which may be fewer than were `asked` for.
-view NewTermsForm(line: [Stretch], replaces: Connection, asked: Application) {
+view AskForChangeForm(line: [Stretch], replaces: Connection, asked: Application) {
   var draft = Draft<Application>.blank()
     .preset((edit new) => { new.set(Application { ..asked, hours: replaces.hours }) })
 

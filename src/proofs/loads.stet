@@ -34,11 +34,11 @@ proof fn an_offer_is_there(requests: Requests, line: Line, id: Int, hour: Int) {
   }
 }
 
-// A change to the line that leaves every open request's way alone moves no load. A change's load
-// also depends on the way to its old pole.
+// An edit to the line moves no load if it leaves the way alone for every request that isn't closed.
+// A change's load also depends on the way to its old pole.
 pub proof fn same_ways_have_same_loads(requests: Requests, a: Line, b: Line) {
   require every key: Text {
-    if requests.row(key) is some(saved) and saved.is_open() {
+    if requests.row(key) is some(saved) and not saved.is_closed() {
       a.route(saved.pole) == b.route(saved.pole)
     }
   }

@@ -1,4 +1,4 @@
-// Lemmas that show that each kind of change keeps the saved data valid.
+// Lemmas that show that each kind of transaction keeps the saved data valid.
 part of valid
 
 // ## Reading the line
@@ -76,10 +76,10 @@ pub proof fn removing_a_pole(before: State, after: State, whole: Line, id: Int) 
   }
 }
 
-// Whether every open request has a way back that doesn't pass through this pole.
+// Whether every request that isn't closed has a way back that doesn't pass through this pole.
 spec fn is_idle(requests: Requests, whole: Line, id: Int) -> Bool {
   every key: Text {
-    if requests.row(key) is some(saved) and saved.is_open() {
+    if requests.row(key) is some(saved) and not saved.is_closed() {
       not whole.route(saved.pole).is_empty() and not whole.route(saved.pole).has(id)
     }
   }
@@ -104,11 +104,11 @@ proof fn idle_pole(requests: Requests, whole: Line, before: Poles, after: Poles,
     }
   } by {
     prove every key: Text {
-      if requests.row(key) is some(saved) and saved.is_open() {
+      if requests.row(key) is some(saved) and not saved.is_closed() {
         other.route(saved.pole) == whole.route(saved.pole)
       }
     } by {
-      if requests.row(key) is some(saved) and saved.is_open() {
+      if requests.row(key) is some(saved) and not saved.is_closed() {
         prove other.is_way(whole.route(saved.pole))
       }
     }
