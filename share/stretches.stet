@@ -21,11 +21,12 @@ pub data Stretch {
   offered: Hourly,
 }
 
-// Watts that pass through each stretch of a route, in some hours. The default is none anywhere.
-// Below, `replaces` is what the connection that a change would replace draws now.
-pub data Draw { route: List<Int> = [], watts: Int = 0, hours: List<Int> = [] }
+// Where and when a connection draws its watts: on each stretch of a route, in some hours. Below,
+// `replaces` is the footprint of the connection that a change would replace. A new load replaces
+// nothing, which is the default.
+pub data Footprint { route: List<Int> = [], watts: Int = 0, hours: List<Int> = [] }
 
-pub fn Draw.on(self, id: Int, hour: Int) -> Int {
+pub fn Footprint.on(self, id: Int, hour: Int) -> Int {
   if @route.has(id) and @hours.has(hour) { @watts } else { 0 }
 }
 
@@ -42,12 +43,12 @@ pub fn Stretch.spare(self, hour: Int) -> Int { @limit - @load[hour] }
 
 // The most that a load could draw through it. What's drawn already can be kept, even in an
 // overload.
-pub fn Stretch.room(self, hour: Int, replaces: Draw) -> Int {
+pub fn Stretch.room(self, hour: Int, replaces: Footprint) -> Int {
   kept = replaces.on(@id, hour)
   if kept > 0 { kept + max(0, @spare(hour)) } else { @spare(hour) }
 }
 
-pub fn Stretch.least_room(self, hours: [Int], replaces: Draw) -> Int {
+pub fn Stretch.least_room(self, hours: [Int], replaces: Footprint) -> Int {
   hours.map(hour => @room(hour, replaces)).min() else @limit
 }
 
@@ -84,14 +85,15 @@ pub fn path_to(line: [Stretch], pole: Int) -> List<Stretch> {
   end.route.reversed().filter_map(id => line.first_where(stretch => stretch.id == id))
 }
 
-pub fn draw_of(line: [Stretch], replaces: Connection?) -> Draw {
-  terms = replaces else return Draw {}
+// Finds a connection's route among the stretches that the page is shown.
+pub fn shown_footprint(line: [Stretch], replaces: Connection?) -> Footprint {
+  terms = replaces else return Footprint {}
   route = line.first_where(stretch => stretch.id == terms.pole)?.route else []
-  Draw { route, watts: terms.watts, hours: terms.hours }
+  Footprint { route, watts: terms.watts, hours: terms.hours }
 }
 
 // The most that a new load at the end of this path could draw in an hour.
-pub fn spare_along(path: [Stretch], hour: Int, replaces: Draw = Draw {}) -> Int {
+pub fn spare_along(path: [Stretch], hour: Int, replaces: Footprint = Footprint {}) -> Int {
   max(0, path.map(stretch => stretch.room(hour, replaces)).min() else 0)
 }
 
@@ -100,7 +102,7 @@ pub fn fitting_hours(
   path: [Stretch],
   watts: Int,
   hours: [Int],
-  replaces: Draw = Draw {},
+  replaces: Footprint = Footprint {},
 ) -> List<Int> {
   require watts >= 1 and replaces.watts >= 0
   claim every hour in 0..24 {
@@ -115,11 +117,11 @@ pub fn fitting_hours(
 }
 
 // The stretch that has the least to spare in any of these hours.
-pub fn bottleneck(path: [Stretch], hours: [Int], replaces: Draw = Draw {}) -> Stretch? {
+pub fn bottleneck(path: [Stretch], hours: [Int], replaces: Footprint = Footprint {}) -> Stretch? {
   path.min_by(stretch => stretch.least_room(hours, replaces))
 }
 
 // Those of `hours` in which this one stretch can't carry a load of `watts`.
-pub fn Stretch.blocked_hours(self, watts: Int, hours: [Int], replaces: Draw) -> List<Int> {
+pub fn Stretch.blocked_hours(self, watts: Int, hours: [Int], replaces: Footprint) -> List<Int> {
   hours.filter(hour => watts > @room(hour, replaces))
 }

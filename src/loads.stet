@@ -4,7 +4,7 @@ part proofs/loads
 import calls
 import ../share/connection { Connection }
 import ../share/hours { hour_text, unbroken }
-import ../share/stretches { Draw, Hourly, Stretch, turbine }
+import ../share/stretches { Footprint, Hourly, Stretch, turbine }
 import ../share/watts { Watts, watts_text }
 import ./line { Line }
 import ./request { Request }
@@ -13,26 +13,27 @@ import ./state { Requests }
 // What "load" means: the watts of every open offer and every connection whose way to the turbine
 // passes through this stretch, and whose hours include this one.
 pub spec fn promised(requests: Requests, line: Line, id: Int, hour: Int) -> Int {
-  requests.entries().sum(entry => draw(entry.1, line, id, hour))
+  requests.entries().sum(entry => watts_added(entry.1, line, id, hour))
 }
 
-// The offer of a change adds only what's above its connection's draw, so that the two together
-// count as the larger.
-pub spec fn draw(request: Request, line: Line, id: Int, hour: Int) -> Int {
+// One request's part of that. The offer of a change adds only what's above its connection's watts,
+// so that the two together count as the larger.
+pub spec fn watts_added(request: Request, line: Line, id: Int, hour: Int) -> Int {
   is_drawing = line.route(request.pole).has(id) and request.status.held_hours().has(hour)
   if is_drawing {
-    max(0, request.watts - drawn(request.would_replace(), line, id, hour))
+    max(0, request.watts - watts_replaced(request.would_replace(), line, id, hour))
   } else {
     0
   }
 }
 
-pub spec fn drawn(replaces: Connection?, line: Line, id: Int, hour: Int) -> Int {
+// What the connection that a change would replace draws through a stretch in this hour.
+pub spec fn watts_replaced(replaces: Connection?, line: Line, id: Int, hour: Int) -> Int {
   terms = replaces else return 0
   if line.route(terms.pole).has(id) and terms.hours.has(hour) { terms.watts } else { 0 }
 }
 
-// That says what's wanted: a connection and its offered change count as whichever draws more.
+// Those two say what's wanted: a connection and its offered change count as whichever draws more.
 pub proof fn a_change_counts_as_the_larger(
   held: Request,
   change: Request,
@@ -50,20 +51,20 @@ pub proof fn a_change_counts_as_the_larger(
   }
 
   claim if change.status is :offered(_) {
-    draw(held, line, id, hour) + draw(change, line, id, hour)
-      == max(draw(held, line, id, hour), draw(as_accepted, line, id, hour))
+    watts_added(held, line, id, hour) + watts_added(change, line, id, hour)
+      == max(watts_added(held, line, id, hour), watts_added(as_accepted, line, id, hour))
   }
 }
 
 // The part of the load that is in open offers.
 pub spec fn offered(requests: Requests, line: Line, id: Int, hour: Int) -> Int {
   requests.entries().sum(entry => {
-    if entry.1.status is :offered(_) { draw(entry.1, line, id, hour) } else { 0 }
+    if entry.1.status is :offered(_) { watts_added(entry.1, line, id, hour) } else { 0 }
   })
 }
 
 // A request with its route worked out, since that's needed for every stretch.
-data Load { route: List<Int>, watts: Watts, hours: List<Int>, replaces: Draw, is_offer: Bool }
+data Load { route: List<Int>, watts: Watts, hours: List<Int>, replaces: Footprint, is_offer: Bool }
 
 spec fn Load.on(self, id: Int, hour: Int) -> Int {
   if @route.has(id) and @hours.has(hour) { max(0, @watts - @replaces.on(id, hour)) } else { 0 }
@@ -82,13 +83,16 @@ fn Load.add_to(self, edit totals: List<Int>, id: Int) {
   }
 }
 
-fn draw_of(replaces: Connection?, line: Line) -> Draw {
+// The page has no Line, so it gets the same from `stretches.shown_footprint`.
+fn saved_footprint(replaces: Connection?, line: Line) -> Footprint {
   claim every id: Int {
-    every hour: Int { result.on(id, hour) == drawn(replaces, line, id, hour) }
+    every hour: Int {
+      result.on(id, hour) == watts_replaced(replaces, line, id, hour)
+    }
   }
 
-  terms = replaces else return Draw {}
-  Draw { route: line.route(terms.pole), watts: terms.watts, hours: terms.hours }
+  terms = replaces else return Footprint {}
+  Footprint { route: line.route(terms.pole), watts: terms.watts, hours: terms.hours }
 }
 
 fn loads_of(requests: Requests, line: Line) -> List<Load> {
@@ -109,7 +113,7 @@ fn loads_of(requests: Requests, line: Line) -> List<Load> {
     route: line.route(entry.1.pole),
     watts: entry.1.watts,
     hours: entry.1.status.held_hours(),
-    replaces: draw_of(entry.1.would_replace(), line),
+    replaces: saved_footprint(entry.1.would_replace(), line),
     is_offer: entry.1.status is :offered(_),
   })
 }
@@ -164,7 +168,7 @@ pub spec fn has_room(
 
   not line.route(pole).is_empty() and every id in line.route(pole) {
     every hour in hours {
-      more = watts - drawn(replaces, line, id, hour)
+      more = watts - watts_replaced(replaces, line, id, hour)
       more <= 0 or promised(requests, line, id, hour) + more <= line.limit(id)
     }
   }
@@ -177,7 +181,8 @@ pub spec fn carries(requests: Requests, line: Line, saved: Request) -> Bool {
 
   not line.route(saved.pole).is_empty() and every id in line.route(saved.pole) {
     every hour in saved.status.held_hours() {
-      draw(saved, line, id, hour) == 0 or promised(requests, line, id, hour) <= line.limit(id)
+      watts_added(saved, line, id, hour) == 0
+        or promised(requests, line, id, hour) <= line.limit(id)
     }
   }
 }
@@ -186,10 +191,11 @@ pub fn is_carried(requests: Requests, line: Line, saved: Request) -> Bool {
   claim result == carries(requests, line, saved)
 
   (path, hours) = (measure(requests, line, line.route(saved.pole)), saved.status.held_hours())
-  replaces = draw_of(saved.would_replace(), line)
+  replaces = saved_footprint(saved.would_replace(), line)
   prove every stretch in path {
     every hour in hours {
-      (saved.watts <= replaces.on(stretch.id, hour)) == (draw(saved, line, stretch.id, hour) == 0)
+      (saved.watts <= replaces.on(stretch.id, hour))
+        == (watts_added(saved, line, stretch.id, hour) == 0)
     }
   }
 
@@ -205,7 +211,8 @@ pub spec fn offers_fit(requests: Requests, line: Line) -> Bool {
     if requests.row(key) is some(saved) and saved.status is :offered(offer) {
       every id in line.route(saved.pole) {
         every hour in offer.hours {
-          draw(saved, line, id, hour) == 0 or promised(requests, line, id, hour) <= line.limit(id)
+          watts_added(saved, line, id, hour) == 0
+            or promised(requests, line, id, hour) <= line.limit(id)
         }
       }
     }
@@ -235,7 +242,7 @@ pub fn counts_on(saved: Request, line: Line, id: Int, hour: Int) -> Bool {
   saved.status is :offered(offer)
     and offer.hours.has(hour)
     and line.route(saved.pole).has(id)
-    and saved.watts > draw_of(saved.would_replace(), line).on(id, hour)
+    and saved.watts > saved_footprint(saved.would_replace(), line).on(id, hour)
 }
 
 // Whether every stretch on the way to a saved request is within its limit, in each of its hours
@@ -370,7 +377,7 @@ pub fn hold(edit requests: Requests, line: Line, id: Str, holder: Request) {
   prove every stretch: Int {
     every hour: Int {
       promised(requests, line, stretch, hour)
-        <= promised(before, line, stretch, hour) + draw(holder, line, stretch, hour)
+        <= promised(before, line, stretch, hour) + watts_added(holder, line, stretch, hour)
     }
   }
 }
@@ -388,7 +395,7 @@ pub fn check_room(
 
   path = measure(requests, line, line.route(pole))
   if path.is_empty() { fail calls.invalid("That pole is no longer on the line.") }
-  footprint = draw_of(replaces, line)
+  footprint = saved_footprint(replaces, line)
   for stretch in path {
     if hours.first_where(hour => stretch.room(hour, footprint) < watts) is some(hour) {
       fail no_room(stretch, hour, watts, footprint)
@@ -396,7 +403,7 @@ pub fn check_room(
   }
 }
 
-fn no_room(stretch: Stretch, hour: Int, watts: Int, replaces: Draw) -> calls.CallError {
+fn no_room(stretch: Stretch, hour: Int, watts: Int, replaces: Footprint) -> calls.CallError {
   (spare, kept) = (watts_text(max(0, stretch.spare(hour))), replaces.on(stretch.id, hour))
   needed = if kept > 0 { "{watts_text(watts - kept)} more" } else { watts_text(watts) }
   calls.invalid(

@@ -98,7 +98,7 @@ test "the hours that the page shows as fitting a change are just those that the 
     path_to(shown, pole),
     new.watts(),
     whole_day,
-    replaces: stretches.draw_of(shown, replaces),
+    replaces: stretches.shown_footprint(shown, replaces),
   )
   for hour in [first.from, new.from] {
     expect fitting.has(hour)

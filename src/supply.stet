@@ -4,7 +4,7 @@ part proofs/supply
 
 import server/backend { User }
 import ../share/connection { Connection }
-import ../share/stretches { Stretch, draw_of, fitting_hours, path_to }
+import ../share/stretches { Stretch, fitting_hours, path_to, shown_footprint }
 import ../share/watts { Watts }
 import ./loads
 import ./state { State }

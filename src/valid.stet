@@ -40,7 +40,9 @@ pub spec fn is_joined_up(poles: Poles) -> Bool {
   }
 }
 
-// Every open offer is within the limit of each stretch on its way, in each of its hours.
+// Each stretch on an open offer's way is within its limit, in each hour in which the offer adds to
+// its load. A change adds nothing where it draws no more than its connection, so it may be offered
+// in an overload there.
 pub spec fn offers_fit(requests: Requests, poles: Poles, output: Int) -> Bool {
   opaque
 
@@ -112,10 +114,10 @@ pub spec fn connects_no_overload(
 }
 
 spec fn connected(requests: Requests, line: Line, id: Int, hour: Int) -> Int {
-  requests.entries().sum(entry => connected_draw(entry.1, line, id, hour))
+  requests.entries().sum(entry => watts_connected(entry.1, line, id, hour))
 }
 
-spec fn connected_draw(saved: Request, line: Line, id: Int, hour: Int) -> Int {
+spec fn watts_connected(saved: Request, line: Line, id: Int, hour: Int) -> Int {
   :connected(hours) = saved.status else return 0
   if line.route(saved.pole).has(id) and hours.has(hour) { saved.watts } else { 0 }
 }

@@ -3,7 +3,7 @@ import editing { Draft }
 import ../../share/connection { Connection }
 import ../../share/hours { between, whole_day }
 import ../../share/purpose { Purpose }
-import ../../share/stretches { Stretch, draw_of, fitting_hours, path_to }
+import ../../share/stretches { Stretch, fitting_hours, path_to, shown_footprint }
 import ../../share/watts { Watts, watts_text }
 import ../../src/applying { Application, Title }
 import ./fit_panel { FitPanel }
@@ -44,7 +44,7 @@ pub view ApplicationFields(
   live path = if @draft.pole.value() is some(pole) { path_to(line, pole) } else { [] }
   live watts: Int = @draft.watts.value() else 0
   live hours = @draft.hours.value() else []
-  live footprint = draw_of(line, replaces)
+  live footprint = shown_footprint(line, replaces)
   live fitting = if @watts > 0 {
     fitting_hours(@path, @watts, @hours, replaces: @footprint)
   } else {

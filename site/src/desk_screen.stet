@@ -6,7 +6,7 @@ import extra/data_table { Column, DataTable }
 import widgets/tabs
 import ../../share/hours { hours_text }
 import ../../share/status { Status }
-import ../../share/stretches { Draw, Stretch, draw_of, fitting_hours, path_to }
+import ../../share/stretches { Footprint, Stretch, fitting_hours, path_to, shown_footprint }
 import ../../share/watts { watts_text }
 import ../../src/addresses
 import ../../src/applying { Application }
@@ -139,7 +139,7 @@ fn columns_of(tray: Tray) -> List<Column> {
 fn row_of(listed: Listed, line: [Stretch], accounts: Map<Text, Text>) -> Row {
   (asked, status) = (listed.case.application, listed.case.status)
   (standing, tone) = if status is :waiting {
-    fit_of(asked, line, draw_of(line, copy listed.earlier?.terms))
+    fit_of(asked, line, shown_footprint(line, copy listed.earlier?.terms))
   } else {
     (Text(status_label(status)), Tone.muted)
   }
@@ -161,7 +161,7 @@ fn row_of(listed: Listed, line: [Stretch], accounts: Map<Text, Text>) -> Row {
   }
 }
 
-fn fit_of(asked: Application, line: [Stretch], replaces: Draw) -> (Text, Tone) {
+fn fit_of(asked: Application, line: [Stretch], replaces: Footprint) -> (Text, Tone) {
   count =
     fitting_hours(path_to(line, asked.pole), asked.watts, asked.hours, replaces: replaces).size
   if count == asked.hours.size { return ("Every hour", :success) }

@@ -1,7 +1,7 @@
 // Shows which hours of a new load fit, and what's in the way of the rest.
 import icons { Icon }
 import ../../share/hours { hour_text, whole_day }
-import ../../share/stretches { Draw, Stretch, bottleneck, fitting_hours }
+import ../../share/stretches { Footprint, Stretch, bottleneck, fitting_hours }
 import ../../share/watts { watts_text }
 import ./labels { HoursText }
 import ./load_chart { LoadChart, Proposal }
@@ -11,7 +11,7 @@ const usual_rows = 6
 
 // `path` goes from the turbine to the pole. `watts` is 0 until it's known. `replaces` is the
 // connection that the load would replace.
-pub view FitPanel(path: [Stretch], watts: Int, hours: [Int], replaces: Draw) {
+pub view FitPanel(path: [Stretch], watts: Int, hours: [Int], replaces: Footprint) {
   var chosen_id: Int? = none
   var shows_all = false
   live proposal = propose(path, watts, hours, replaces)
@@ -52,7 +52,7 @@ pub view FitPanel(path: [Stretch], watts: Int, hours: [Int], replaces: Draw) {
   </div>
 }
 
-fn propose(path: [Stretch], watts: Int, hours: [Int], replaces: Draw) -> Proposal {
+fn propose(path: [Stretch], watts: Int, hours: [Int], replaces: Footprint) -> Proposal {
   if watts < 1 or hours.is_empty() { return Proposal { replaces } }
   Proposal {
     watts,

@@ -1,6 +1,6 @@
 // A box to tick for each hour of the day, which shows what's spare in it.
 import ../../share/hours { clock_text, hour_text, whole_day }
-import ../../share/stretches { Draw, Stretch, spare_along }
+import ../../share/stretches { Footprint, Stretch, spare_along }
 
 // Only the `allowed` hours can be ticked. Until there's a `path`, nothing is known about what's
 // spare. The children are the buttons that choose several hours at once.
@@ -10,7 +10,7 @@ pub view HourPicker(
   allowed: [Int],
   path: [Stretch],
   watts: Int,
-  replaces: Draw,
+  replaces: Footprint,
   children: view(),
   on.change: List<Int>,
 ) {

@@ -1,7 +1,7 @@
 // A stretch's load in each hour of the day, against its limit.
 import widgets/list_keys
 import ../../share/hours { clock_text, hour_text, whole_day }
-import ../../share/stretches { Draw, Stretch }
+import ../../share/stretches { Footprint, Stretch }
 import ../../share/watts { watts_text }
 
 // A load that isn't promised yet, to draw on top. `fitting` has those of its hours that the whole
@@ -10,7 +10,7 @@ pub data Proposal {
   watts: Int = 0,
   hours: List<Int> = [],
   fitting: List<Int> = [],
-  replaces: Draw = Draw {},
+  replaces: Footprint = Footprint {},
 }
 
 // What it would add to a stretch's load.

@@ -4,7 +4,7 @@ import storage
 import widgets/toasts
 import ../../share/connection { same_terms_sentence }
 import ../../share/status { disabled_sentence }
-import ../../share/stretches { Draw, Stretch, fitting_hours }
+import ../../share/stretches { Footprint, Stretch, fitting_hours }
 import ../../share/watts { watts_text }
 import ../../src/addresses
 import ../../src/offers
@@ -15,7 +15,7 @@ import ./labels { HoursText }
 import ./offer_draft { OfferDraft }
 import ./reason_button { ReasonButton }
 
-pub view OfferForm(listed: Listed, path: [Stretch], replaces: Draw) {
+pub view OfferForm(listed: Listed, path: [Stretch], replaces: Footprint) {
   live case = listed.case
   live decision = calls.deciding_on(@case)
   live is_applicant_disabled = Server.addresses.is_applicant_disabled(@case.id)

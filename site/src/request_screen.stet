@@ -1,7 +1,7 @@
 // One request, for its applicant or an operator.
 import locale
 import widgets/dialog
-import ../../share/stretches { Stretch, draw_of, path_to }
+import ../../share/stretches { Stretch, path_to, shown_footprint }
 import ../../share/watts { watts_text }
 import ../../src/account
 import ../../src/addresses
@@ -38,7 +38,7 @@ view DeskRequestScreen(id: Text) at "/desk/requests/{id}" in Shell {
 view RequestPage(detail: Detail, line: [Stretch], is_operator: Bool) {
   live case = detail.listed.case
   live path = path_to(line, @case.application.pole)
-  live replaces = draw_of(line, detail.listed.earlier?.terms)
+  live replaces = shown_footprint(line, detail.listed.earlier?.terms)
   live message = detail.history.last()?.message else ""
 
   <title>{@case.application.title}</title>

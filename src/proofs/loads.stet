@@ -17,7 +17,7 @@ proof fn no_offer_is_missed(requests: Requests, line: Line) {
       every id in line.route(saved.pole) {
         every hour in offer.hours {
           line.in_order().has(id)
-            and (draw(saved, line, id, hour) == 0 or offered(requests, line, id, hour) > 0)
+            and (watts_added(saved, line, id, hour) == 0 or offered(requests, line, id, hour) > 0)
         }
       }
     }
@@ -30,7 +30,7 @@ proof fn an_offer_is_there(requests: Requests, line: Line, id: Int, hour: Int) {
   claim if offers_fit(requests, line) { promised(requests, line, id, hour) <= line.limit(id) }
 
   prove any entry in requests.entries() {
-    entry.1.status is :offered(_) and draw(entry.1, line, id, hour) > 0
+    entry.1.status is :offered(_) and watts_added(entry.1, line, id, hour) > 0
   }
 }
 
@@ -81,7 +81,7 @@ pub proof fn adding_a_load(
   prove every id: Int {
     every hour: Int {
       promised(after, line, id, hour)
-        <= promised(before, line, id, hour) + draw(added, line, id, hour)
+        <= promised(before, line, id, hour) + watts_added(added, line, id, hour)
     }
   }
 }

@@ -14,7 +14,7 @@ pub fn fitting_hours_have_room(
 
   shown = stretches(user, db) catch _ { return proof_only(false) }
   path = path_to(shown, pole)
-  footprint = draw_of(shown, replaces)
+  footprint = shown_footprint(shown, replaces)
   fitting = fitting_hours(path, watts, hours, replaces: footprint)
   line = db.line()
 
@@ -41,7 +41,7 @@ pub fn fitting_hours_have_room(
 
   prove every id: Int {
     every hour: Int {
-      footprint.on(id, hour) == loads.drawn(replaces, line, id, hour)
+      footprint.on(id, hour) == loads.watts_replaced(replaces, line, id, hour)
     }
   }
 
@@ -60,13 +60,13 @@ pub fn fitting_hours_have_room(
       more <= 0 or stretch.load[hour] + more <= stretch.limit
     })
       == every id in line.route(pole) {
-        more = watts - loads.drawn(replaces, line, id, hour)
+        more = watts - loads.watts_replaced(replaces, line, id, hour)
         more <= 0 or loads.promised(db.requests, line, id, hour) + more <= line.limit(id)
       }
 
     prove loads.has_room(db.requests, line, pole, watts, [hour], replaces)
       == (not line.route(pole).is_empty() and every id in line.route(pole) {
-        more = watts - loads.drawn(replaces, line, id, hour)
+        more = watts - loads.watts_replaced(replaces, line, id, hour)
         more <= 0 or loads.promised(db.requests, line, id, hour) + more <= line.limit(id)
       })
   }

@@ -259,12 +259,12 @@ proof fn saving_moves_the_sums(
   require after.differs_only_at(before, id)
   claim if before.row(id) is some(was) and after.row(id) is some(now) {
     promised(after, line, stretch, hour) - promised(before, line, stretch, hour)
-      == loads.draw(now, line, stretch, hour) - loads.draw(was, line, stretch, hour)
+      == loads.watts_added(now, line, stretch, hour) - loads.watts_added(was, line, stretch, hour)
   }
 
   claim if before.row(id) is some(was) and after.row(id) is some(now) {
     connected(after, line, stretch, hour) - connected(before, line, stretch, hour)
-      == connected_draw(now, line, stretch, hour) - connected_draw(was, line, stretch, hour)
+      == watts_connected(now, line, stretch, hour) - watts_connected(was, line, stretch, hour)
   }
 }
 
