@@ -12,6 +12,7 @@ import ./offer_mail
 import ./offers { Reason }
 import ./poles
 import ./quotas
+import ./recording_overloads
 import ./replacing
 import ./request { Request }
 import ./requests { Case, case_of }
@@ -31,7 +32,7 @@ export mutation record(
   // Once it's saved, nothing on its way is over its limit in any other of its hours.
   claim if succeeds {
     db.requests.row(result) is some(saved)
-      and loads.only_overloads(db.requests, db.line(), saved, agreed)
+      and recording_overloads.only_overloads(db.requests, db.line(), saved, agreed)
   }
 
   id = tx.new_id()
@@ -39,15 +40,16 @@ export mutation record(
 
   var existing = application.to_request(db, none, tx.now, none)
   whole = db.line()
-  overloaded =
-    loads.overloaded_by(db.requests, whole, existing.pole, existing.watts, existing.wanted)
+  overloaded = recording_overloads.overloaded_by(
+    db.requests, whole, existing.pole, existing.watts, existing.wanted,
+  )
   if not overloaded.all(hour => agreed.has(hour)) {
     fail calls.invalid("That overloads the line, so it wasn't recorded.").with_code(not_agreed)
   }
 
   existing.status = :connected(existing.wanted)
   db.add_request(edit tx, id, existing, :recorded)
-  proof loads.adding_a_load(old db.requests, db.requests, whole, id, existing, agreed)
+  proof recording_overloads.adding_a_load(old db.requests, db.requests, whole, id, existing, agreed)
   poles.check_offers_still_fit(db)
   db.particulars.insert(id, Private(existing.owner(), application.particulars()))
   prove identical(db.line(), whole)
@@ -56,7 +58,7 @@ export mutation record(
 
 // The hours that `record` needs the operator to agree to.
 export query overloaded_hours(_: Staff, db: State, application: Application) -> List<Int> {
-  loads.overloaded_by(
+  recording_overloads.overloaded_by(
     db.requests,
     db.line(),
     application.pole,

@@ -4,6 +4,7 @@ import ../share/status { Offer, Status }
 import ../share/stretches
 import ../share/stretches { fitting_hours, path_to }
 import ./line { Pole }
+import ./room { check_room }
 import ./state { State }
 
 type Small = Int where 0 <= it < 8

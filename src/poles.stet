@@ -2,12 +2,14 @@
 import calls { Edit, Seen }
 import unicode
 import server/backend { Staff }
-import ../share/hours { hour_text, unbroken }
 import ../share/overloads { not_agreed }
 import ../share/watts { Output, Watts }
 import ./account
 import ./line { Line, Pole }
 import ./loads
+import ./move_overloads
+import ./open_offers
+import ./refusals
 import ./state { State }
 import ./valid
 
@@ -71,7 +73,7 @@ export query overloads_after(_: Staff, db: State, id: Int, wiring: Wiring) -> Li
 }
 
 fn overloads_since(db: State, before: Line) -> List<Overload> {
-  loads.worsened(db.requests, before, db.line()).map(wire => Overload {
+  move_overloads.worsened(db.requests, before, db.line()).map(wire => Overload {
     pole_name: wire.name,
     limit: wire.limit,
     peak: wire.load[wire.busiest_hour()],
@@ -130,12 +132,11 @@ pub fn check_offers_still_fit(db: State) {
 
   whole = db.line()
   proof valid.one_line_fits(db.requests, whole, db.poles)
-  (stretch, hour) = loads.overloaded_offer(db.requests, whole) else return
-  offers =
-    db.requests.all().values().filter(saved => loads.counts_on(saved, whole, stretch.id, hour))
+  (stretch, hour) = open_offers.overloaded_offer(db.requests, whole) else return
+  offers = db.requests.all()
+    .values()
+    .filter(saved => open_offers.counts_on(saved, whole, stretch.id, hour))
   name =
     account.name_of(db, offers.last()?.applicant_id else panic("an offer counts on that stretch"))
-  fail calls.invalid(
-    "An open offer to {name} would then overload {stretch.phrase()} at {unbroken(hour_text(hour))}. Withdraw that offer first."
-  )
+  fail refusals.offer_in_the_way(name, stretch, hour)
 }

@@ -8,9 +8,11 @@ import ./entries
 import ./loads
 import ./offer_mail
 import ./offers { Days, Message }
+import ./refusals
 import ./replacing
 import ./request { Request }
 import ./requests { Case, Listed, case_of, listed }
+import ./room
 import ./state { State, database }
 
 // All that the decision depends on. The case alone would look the same if other hours had since
@@ -87,7 +89,7 @@ fn obstacle(db: State, saved: Request, hours: [Int]) -> Text? {
   if database.members().get(saved.owner())?.disabled == true { return disabled_sentence }
   {
     check_has_place(db, saved)
-    loads.check_room(db.requests, db.line(), saved.pole, saved.watts, hours, saved.replaces)
+    room.check_room(db.requests, db.line(), saved.pole, saved.watts, hours, saved.replaces)
   } catch refusal {
     return refusal.message
   }
@@ -98,7 +100,7 @@ fn obstacle(db: State, saved: Request, hours: [Int]) -> Text? {
 // Since it expired, its pole may have been removed. If it's a change, its connection may have
 // ended, been replaced or had another asked for.
 fn check_has_place(db: State, saved: Request) {
-  if not db.poles.has(saved.pole) { fail calls.invalid("That pole is no longer on the line.") }
+  if not db.poles.has(saved.pole) { fail refusals.no_pole() }
   replaces = saved.replaces else return
   held = db.requests.get(replaces.id) else panic("a request is never removed")
   if held.connection(replaces.id) != replaces {

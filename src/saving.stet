@@ -30,14 +30,14 @@ pub fn State.hold_power(
   message: Message = "",
 ) {
   whole = @line()
-  loads.hold(edit @requests, whole, id, holder)
+  room.hold(edit @requests, whole, id, holder)
   proof valid.holding_power(old @requests, @requests, whole, @poles)
   proof valid.offering(old @requests, @requests, id, @poles, @output)
   @add_to_history(edit tx, id, holder, deed, message)
 
   // These carry what `hold` claims over to the rule in `State.rules`.
   prove identical(@line(), whole)
-  prove loads.carries(@requests, @line(), holder)
+  prove room.carries(@requests, @line(), holder)
 }
 
 // Connects an offer that has been accepted. If it's a change, its connection is closed in the same

@@ -11,10 +11,12 @@ import ../share/watts { Output }
 import ./entries
 import ./line { Line, Pole }
 import ./loads
+import ./open_offers
 import ./quotas
 import ./replacing
 import ./request { Deed, Event, Message, Particulars, Request }
 import ./roles { Role }
+import ./room
 import ./steps
 import ./valid
 
@@ -169,7 +171,7 @@ pub State is saved_state.Stored {
     has_room = requests.all_changes(before.requests, (_, was, new) => {
       added = new else return true
       if steps.is_recording(was, new) { return true }
-      not steps.adds_load(was, added) or loads.is_carried(requests, after.line(), added)
+      not steps.adds_load(was, added) or room.is_carried(requests, after.line(), added)
     })
 
     kept_room = tx.keeps_rule("no offer overloads the turbine or a wire", has_room)
@@ -308,5 +310,5 @@ fn State.do_offers_fit(self) -> Bool {
 
   whole = @line()
   proof valid.one_line_fits(@requests, whole, @poles)
-  loads.overloaded_offer(@requests, whole) is none
+  open_offers.overloaded_offer(@requests, whole) is none
 }

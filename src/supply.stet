@@ -7,6 +7,7 @@ import ../share/connection { Connection }
 import ../share/stretches { Stretch, fitting_hours, path_to, shown_footprint }
 import ../share/watts { Watts }
 import ./loads
+import ./room
 import ./state { State }
 
 // Gives the turbine first, and each pole before those that it feeds.

@@ -7,7 +7,9 @@ import server/store
 import ./line { Line, Pole }
 import ./loads
 import ./loads { promised }
+import ./open_offers
 import ./request { Request }
+import ./room
 import ./state { Requests, State }
 import ./steps
 
@@ -47,7 +49,7 @@ pub spec fn offers_fit(requests: Requests, poles: Poles, output: Int) -> Bool {
   opaque
 
   every line: Line {
-    if has_poles(line, poles) and line.output == output { loads.offers_fit(requests, line) }
+    if has_poles(line, poles) and line.output == output { open_offers.offers_fit(requests, line) }
   }
 }
 
@@ -171,7 +173,7 @@ pub spec fn accepted_offers_fit(before: State, after: State) -> Bool {
         and after.requests.row(id)?.status is some(:connected(_)) {
       every line: Line {
         if has_poles(line, after.poles) and line.output == after.output {
-          loads.carries(after.requests, line, accepted)
+          room.carries(after.requests, line, accepted)
         }
       }
     }

@@ -53,7 +53,7 @@ pub fn fitting_hours_have_room(
   prove path.is_empty() == line.route(pole).is_empty()
   prove every hour in 0..24 {
     fitting.has(hour)
-      == (hours.has(hour) and loads.has_room(db.requests, line, pole, watts, [hour], replaces))
+      == (hours.has(hour) and room.has_room(db.requests, line, pole, watts, [hour], replaces))
   } by {
     prove (every stretch in path {
       more = watts - footprint.on(stretch.id, hour)
@@ -64,7 +64,7 @@ pub fn fitting_hours_have_room(
         more <= 0 or loads.promised(db.requests, line, id, hour) + more <= line.limit(id)
       }
 
-    prove loads.has_room(db.requests, line, pole, watts, [hour], replaces)
+    prove room.has_room(db.requests, line, pole, watts, [hour], replaces)
       == (not line.route(pole).is_empty() and every id in line.route(pole) {
         more = watts - loads.watts_replaced(replaces, line, id, hour)
         more <= 0 or loads.promised(db.requests, line, id, hour) + more <= line.limit(id)
@@ -74,7 +74,7 @@ pub fn fitting_hours_have_room(
   proof_only(
     every hour in 0..24 {
       fitting.has(hour)
-        == (hours.has(hour) and loads.has_room(db.requests, line, pole, watts, [hour], replaces))
+        == (hours.has(hour) and room.has_room(db.requests, line, pole, watts, [hour], replaces))
     }
   )
 }

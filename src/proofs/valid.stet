@@ -17,13 +17,13 @@ pub proof fn one_line_is_joined_up(whole: Line, poles: Poles) {
 
 pub proof fn one_line_fits(requests: Requests, whole: Line, poles: Poles) {
   require has_poles(whole, poles)
-  claim offers_fit(requests, poles, whole.output) == loads.offers_fit(requests, whole)
+  claim offers_fit(requests, poles, whole.output) == open_offers.offers_fit(requests, whole)
 
   prove every other: Line {
     if has_poles(other, poles)
         and other.output == whole.output
-        and loads.offers_fit(requests, whole) {
-      loads.offers_fit(requests, other)
+        and open_offers.offers_fit(requests, whole) {
+      open_offers.offers_fit(requests, other)
     }
   } by {
     line.same_poles_have_same_routes(whole, other)
@@ -99,8 +99,8 @@ proof fn idle_pole(requests: Requests, whole: Line, before: Poles, after: Poles,
         and other.output == whole.output
         and is_idle(requests, whole, id)
         and are_paired(requests)
-        and loads.offers_fit(requests, whole) {
-      loads.offers_fit(requests, other)
+        and open_offers.offers_fit(requests, whole) {
+      open_offers.offers_fit(requests, other)
     }
   } by {
     prove every key: Text {
@@ -188,7 +188,7 @@ pub proof fn accepting_an_offer(before: State, between: Requests, after: Request
   claim if is_valid(before) and before.requests.row(id) is some(saved) {
     every line: Line {
       if has_poles(line, before.poles) and line.output == before.output {
-        loads.carries(after, line, saved)
+        room.carries(after, line, saved)
       }
     }
   }
@@ -204,7 +204,7 @@ pub proof fn accepting_an_offer(before: State, between: Requests, after: Request
   }
 
   prove every line: Line {
-    if loads.offers_fit(before.requests, line) {
+    if open_offers.offers_fit(before.requests, line) {
       every stretch: Int {
         every hour: Int {
           connected(after, line, stretch, hour)
@@ -235,7 +235,7 @@ proof fn accepting_on_a_stretch(
 ) {
   require is_accepted(before, between, after, id)
   claim promised(after, line, stretch, hour) <= promised(before, line, stretch, hour)
-  claim if loads.offers_fit(before, line) {
+  claim if open_offers.offers_fit(before, line) {
     connected(after, line, stretch, hour)
       <= max(line.limit(stretch), connected(before, line, stretch, hour))
   }
@@ -268,7 +268,7 @@ proof fn saving_moves_the_sums(
   }
 }
 
-// This carries what `loads.hold` claims of the line that was read over to any other.
+// This carries what `room.hold` claims of the line that was read over to any other.
 pub proof fn holding_power(before: Requests, after: Requests, whole: Line, poles: Poles) {
   require has_poles(whole, poles)
   require every id: Int {
@@ -278,8 +278,8 @@ pub proof fn holding_power(before: Requests, after: Requests, whole: Line, poles
   }
 
   claim adds_no_overload(before, after, poles, whole.output)
-  claim offers_fit(before, poles, whole.output) == loads.offers_fit(before, whole)
-  claim offers_fit(after, poles, whole.output) == loads.offers_fit(after, whole)
+  claim offers_fit(before, poles, whole.output) == open_offers.offers_fit(before, whole)
+  claim offers_fit(after, poles, whole.output) == open_offers.offers_fit(after, whole)
 
   one_line_fits(before, whole, poles)
   prove every other: Line {
