@@ -2,6 +2,7 @@
 // that account is disabled.
 import server/backend { Staff, User }
 import ./access
+import ./offering
 import ./state { database }
 
 // By a request's id. A connection that's in nobody's name is left out.
@@ -25,7 +26,7 @@ export query in_history(staff: Staff, id: Text) -> List<Text?> {
 
 export query is_applicant_disabled(staff: Staff, id: Text) -> Bool {
   saved = access.visible_request(database.state(), User.of_staff(staff), id)
-  database.members().get(saved.owner())?.disabled == true
+  offering.is_applicant_disabled(database.members(), saved)
 }
 
 fn address_of(user_id: Str) -> Text? {

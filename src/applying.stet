@@ -4,7 +4,7 @@ import calls { Edit, Seen }
 import server/backend { Tx, User }
 import server/private_rows { Private }
 import ../share/connection { Connection, same_terms_sentence }
-import ../share/hours { Hours, to_hours }
+import ../share/hours { to_hours }
 import ../share/purpose { Purpose }
 import ../share/watts { Watts }
 import ./access
@@ -117,8 +117,8 @@ pub fn check_differs(asked: Request, hours: [Int]) {
   }
 }
 
-pub fn checked_hours(chosen: [Int]) -> Hours {
-  to_hours(chosen) else fail calls.invalid("Choose at least one hour of the day.", field: "hours")
+pub fn no_hours() -> calls.CallError {
+  calls.invalid("Choose at least one hour of the day.", field: "hours")
 }
 
 pub fn Application.to_request(
@@ -132,7 +132,7 @@ pub fn Application.to_request(
     fail calls.invalid("That pole is no longer on the line. Choose another.", field: "pole")
   }
 
-  wanted = checked_hours(@hours)
+  wanted = to_hours(@hours) else fail no_hours()
   asked = Request {
     applicant_id,
     pole: @pole,

@@ -1,10 +1,12 @@
 // An operator answers a request with an offer, and its applicant answers that.
 import calls { Seen }
 import server/backend { Staff, Tx, User }
-import ../share/status { Offer, Status, disabled_sentence }
+import ../share/hours { to_hours }
+import ../share/status { Offer, Status }
 import ./access
-import ./applying { check_differs, check_is_waiting, checked_hours }
+import ./applying { check_is_waiting }
 import ./offer_mail
+import ./offering { make_offer }
 import ./request { Request }
 import ./requests { Case, case_of }
 import ./state { State }
@@ -33,18 +35,8 @@ export mutation make(
       and every hour: Int { made.hours.has(hour) == hours.has(hour) }
   }
 
-  id = seen.value.id
   saved = waiting_request(db, staff, seen)
-  if tx.members.get(saved.owner())?.disabled == true { fail calls.invalid(disabled_sentence) }
-
-  offer = Offer { hours: checked_hours(hours), expires: tx.now + 24h * days }
-  if not offer.hours.all(hour => saved.wanted.has(hour)) {
-    fail calls.invalid("Offer only hours that were asked for.", field: "hours")
-  }
-
-  check_differs(saved, offer.hours)
-  db.hold_power(edit tx, id, Request { ..saved, status: :offered(offer) }, :offered, message)
-  offer_mail.add_offer(edit tx, id)
+  make_offer(edit db, edit tx, seen.value.id, saved, to_hours(hours), days, :offered, message)
 }
 
 export mutation turn_down(

@@ -1,14 +1,12 @@
 // An operator reopens an offer that has expired, on the same terms and with a new deadline.
 import calls { Seen }
 import server/backend { Staff, Tx, User }
-import ../share/status { Offer, disabled_sentence }
+import ../share/status { Offer }
 import ./access
-import ./applying { check_differs }
 import ./entries
 import ./loads
-import ./offer_mail
+import ./offering
 import ./offers { Days, Message }
-import ./refusals
 import ./replacing
 import ./request { Request }
 import ./requests { Case, Listed, case_of, listed }
@@ -32,7 +30,8 @@ export query prospect(staff: Staff, id: Text) -> Prospect? {
   whole = db.line()
   later = access.later_requests(db, staff, id, saved.owner())
     .map(((other_id, other)) => listed(db, whole, user, other_id, other))
-  Prospect { expired, obstacle: obstacle(db, saved, expired.offer.hours), later }
+  obstacle = offering.obstacle(db, database.members(), id, saved, expired.offer.hours)
+  Prospect { expired, obstacle, later }
 }
 
 // Its power was freed when it expired, so it has to find room as a new offer does.
@@ -59,17 +58,7 @@ export mutation reopen(
   expired = expired_offer(db, user, id, saved)
     else fail calls.invalid("{saved.status.sentence()} Only an expired offer can be reopened.")
   seen.check_unchanged(expired)
-  if tx.members.get(saved.owner())?.disabled == true { fail calls.invalid(disabled_sentence) }
-  check_has_place(db, saved)
-
-  offer = Offer { hours: expired.offer.hours, expires: tx.now + 24h * days }
-  if not offer.hours.all(hour => saved.wanted.has(hour)) {
-    panic("an offer's hours were asked for")
-  }
-
-  check_differs(saved, offer.hours)
-  db.hold_power(edit tx, id, Request { ..saved, status: :offered(offer) }, :reopened, message)
-  offer_mail.add_offer(edit tx, id)
+  offering.make_offer(edit db, edit tx, id, saved, expired.offer.hours, days, :reopened, message)
 }
 
 // A closed request doesn't keep the hours that were offered, but its history does.
@@ -83,35 +72,4 @@ fn expired_offer(db: State, user: User, id: Str, saved: Request) -> ExpiredOffer
   some(:offered(offer)) = history.last_where(event => event.status is :offered(_))?.status
     else panic("an offer that has expired is in the history")
   ExpiredOffer { case: case_of(db, user, id, saved), offer }
-}
-
-fn obstacle(db: State, saved: Request, hours: [Int]) -> Text? {
-  if database.members().get(saved.owner())?.disabled == true { return disabled_sentence }
-  {
-    check_has_place(db, saved)
-    room.check_room(db.requests, db.line(), saved.pole, saved.watts, hours, saved.replaces)
-  } catch refusal {
-    return refusal.message
-  }
-
-  none
-}
-
-// Since it expired, its pole may have been removed. If it's a change, its connection may have
-// ended, been replaced or had another asked for.
-fn check_has_place(db: State, saved: Request) {
-  if not db.poles.has(saved.pole) { fail refusals.no_pole() }
-  replaces = saved.replaces else return
-  held = db.requests.get(replaces.id) else panic("a request is never removed")
-  if held.connection(replaces.id) != replaces {
-    fail calls.invalid("The connection that this would change has since ended or been replaced.")
-  }
-
-  if held.applicant_id is none or held.applicant_id != saved.applicant_id {
-    panic("a connection keeps its holder")
-  }
-
-  if not replacing.open_changes(db.requests, replaces.id).is_empty() {
-    fail calls.invalid("Its connection now has another change that's waiting or offered.")
-  }
 }

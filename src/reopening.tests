@@ -2,7 +2,7 @@
 // Nepal time.
 import server/scenarios { TestClient, checkpoint, kill, move_clock, start, wait }
 import ../share/hours { between, unbroken }
-import ../share/status { Status }
+import ../share/status { Status, disabled_sentence }
 import ./account { joined }
 import ./main { play }
 import ./readings { mails_to }
