@@ -36,8 +36,6 @@ export mutation record(
   }
 
   id = tx.new_id()
-  if db.requests.has(id) { panic("a new id isn't in use") }
-
   var existing = application.to_request(db, none, tx.now, none)
   whole = db.line()
   overloaded = recording_overloads.overloaded_by(
@@ -88,6 +86,8 @@ export mutation assign(
     fail calls.invalid("That account is disabled.", field: "holder_id")
   }
 
+  // This can't happen, since only its recording is in its history. But no proof knows that, and
+  // the rule "a long history only grows as its request moves on" has to be proved of this entry.
   if db.history.count_under(id) >= quotas.max_history {
     panic("a recorded connection has one entry")
   }

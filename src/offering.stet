@@ -57,6 +57,8 @@ fn check_conditions(
   if not db.poles.has(saved.pole) { fail refusals.no_pole() }
   check_connection(db, id, saved)
 
+  // A reopened offer's hours always pass, but the rule "only an operator offers, and only what was
+  // asked for" is proved from this check.
   hours = chosen else fail no_hours()
   if not hours.all(hour => saved.wanted.has(hour)) {
     fail calls.invalid("Offer only hours that were asked for.", field: "hours")

@@ -32,6 +32,8 @@ export mutation set_output(_: Staff, edit db: State, output: Edit<Output>) -> Ou
 export mutation add(_: Staff, edit db: State, wiring: Wiring) -> Int {
   db.last_pole_id += 1
   id = db.last_pole_id
+
+  // This can't happen. The proof that open offers still fit needs to know that no wire is replaced.
   if db.poles.has(id) { panic("a new id isn't in use") }
 
   save(edit db, id, wiring)

@@ -47,6 +47,9 @@ pub fn State.connect(edit self, edit tx: Tx, id: Str, saved: Request, offer: Off
 
   if saved.replaces is some(replaces) {
     was = @requests.get(replaces.id) else panic("a request is never removed")
+
+    // `valid.are_paired` rules this out. But the rules in `State.rules` are proved of any rows,
+    // valid or not, so they and `valid.accepting_an_offer` need the check.
     if was.connection(replaces.id) != replaces or was.applicant_id != saved.applicant_id {
       panic("an open change has the terms of its holder's connection")
     }
