@@ -111,7 +111,7 @@ export mutation disconnect(
   if replacing.open_changes(db.requests, id).first() is some((change_id, change)) {
     prove change_id != id and not change.is_closed()
     db.close_request(edit tx, change_id, change, :dropped, reason)
-    if change.status is :offered(_) { offer_mail.add_disconnection(edit tx, change_id, reason) }
+    if change.status is :offered(_) { offer_mail.add(edit tx, change_id, :disconnection(reason)) }
   }
 
   // The proof that each entry in the history is true takes these two entries one at a time.

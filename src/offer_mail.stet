@@ -3,23 +3,39 @@
 import error
 import json { Json }
 import smtp
-import tzdata
 import server/jobs
 import server/mail
 import server/saved_state { Tx }
-import ../share/connection { Connection }
-import ../share/hours { hours_text }
-import ../share/status { Offer }
-import ../share/watts { watts_text }
+import ./letters { Letter }
 import ./mail_settings { Mailer }
 import ./request { Request }
 import ./state { database }
 
-// It's about a withdrawal if it has the reason for one, and otherwise about the open offer.
-// `is_disconnection` says that the offer was of a change, and ended with its connection.
+pub type Topic =
+  | offer  // It's about whichever offer is open when it's sent.
+  | withdrawal(reason: Text)
+  | disconnection(reason: Text)  // The offer was of a change, and ended with its connection.
+
+// A request and a Topic, in the form in which jobs have always been saved. So `withdrawal_reason`
+// holds a disconnection's reason too. Only the two functions below use those last two fields.
 data News { request_id: Text, withdrawal_reason: Text? = none, is_disconnection: Bool = false }
 
 News is Json { is_saved = true }
+
+fn News.new(request_id: Str, topic: Topic) -> News {
+  claim result.request_id == request_id and result.topic() == topic
+
+  match topic {
+    :offer => News { request_id }
+    :withdrawal(reason) => News { request_id, withdrawal_reason: reason }
+    :disconnection(reason) => News { request_id, withdrawal_reason: reason, is_disconnection: true }
+  }
+}
+
+fn News.topic(self) -> Topic {
+  reason = @withdrawal_reason else return :offer
+  if @is_disconnection { :disconnection(reason) } else { :withdrawal(reason) }
+}
 
 data OfferMails {}
 
@@ -37,20 +53,10 @@ OfferMails is jobs.Queue {
   }
 }
 
-pub fn add_offer(edit tx: Tx, request_id: Str) { add(edit tx, News { request_id }) }
-
-pub fn add_withdrawal(edit tx: Tx, request_id: Str, reason: Str) {
-  add(edit tx, News { request_id, withdrawal_reason: reason })
-}
-
-pub fn add_disconnection(edit tx: Tx, request_id: Str, reason: Str) {
-  add(edit tx, News { request_id, withdrawal_reason: reason, is_disconnection: true })
-}
-
 // A request owns its jobs, so that its newest news can replace any that hasn't been sent.
-fn add(edit tx: Tx, news: News) {
-  OfferMails {}.remove_for(edit tx, news.request_id)
-  OfferMails {}.add(edit tx, news.request_id, news)
+pub fn add(edit tx: Tx, request_id: Str, topic: Topic) {
+  OfferMails {}.remove_for(edit tx, request_id)
+  OfferMails {}.add(edit tx, request_id, News(request_id, topic))
 }
 
 // Sends them until the server stops. `account_mail.send_links` logs what's wrong with the settings.
@@ -68,92 +74,51 @@ pub fn send_all() {
 // been disabled, and nothing is sent.
 fn send(mailer: Mailer, site_url: Href, news: News) {
   saved = database.state().requests.get(news.request_id) else return
-  if is_too_late(news, saved) { return }
-  link: Href = "{site_url}/requests/{news.request_id}"
-  (subject, text) = match (news.withdrawal_reason, saved.status) {
-    (some(reason), _) if news.is_disconnection =>
-      ("Your connection and its offer have ended", disconnection_letter(reason, link))
-    (some(reason), _) => ("Your offer of power was withdrawn", withdrawal_letter(reason, link))
-    (none, :offered(offer)) => ("You have an offer of power", offer_letter(saved, offer, link))
-    else => return
+  letter = letter_for(news.topic(), saved, "{site_url}/requests/{news.request_id}") else return
+  if is_too_late(letter) { return }
+  address = address_of(saved) else return
+  deliver(mailer, address, letter)
+}
+
+// It's none for an offer that's no longer open.
+fn letter_for(topic: Topic, saved: Request, link: Href) -> Letter? {
+  match topic {
+    :offer => {
+      :offered(offer) = saved.status else return none
+      letters.of_offer(database.state(), saved, offer, link)
+    }
+    :withdrawal(reason) => letters.of_withdrawal(reason, link)
+    :disconnection(reason) => letters.of_disconnection(reason, link)
   }
-
-  applicant = database.members().get(saved.owner()) else return
-  if applicant.disabled { return }
-  address = smtp.Address.parse_international(applicant.name)
-    else fail jobs.give_up(error.other("the applicant's address isn't valid"))
-
-  message = smtp.Mail {
-    sender: smtp.Mailbox { name: "", address: mailer.sender },
-    to: [smtp.Mailbox { name: "", address }],
-    subject,
-    text,
-  }
-
-  // The relay may be slow, so this looks again just before it takes the mail.
-  verdict = mail.try_send_smtp_if(mailer.relay, "", message, () => not is_too_late(news, saved))
-
-  // A relay words a full mailbox as it does a bad address, so no refusal is taken as final.
-  if verdict is :give_up(refusal, _) { fail copy refusal }
-  jobs.require_sent(verdict)
 }
 
 // `offers.expire` may not have run yet, as just after a start, so this looks at the deadline
 // itself.
-fn is_too_late(news: News, saved: Request) -> Bool {
-  news.withdrawal_reason is none
-    and saved.status is :offered(offer)
-    and offer.expires <= Clock.now()
+fn is_too_late(letter: Letter) -> Bool {
+  letter.expires is some(deadline) and deadline <= Clock.now()
 }
 
-fn offer_letter(saved: Request, offer: Offer, link: Href) -> Text {
-  nepal = tzdata.load("Asia/Kathmandu") else panic("that zone is built in")
-  terms = if saved.replaces is some(replaces) {
-    change_terms(replaces, saved, offer)
-  } else {
-    "{watts_text(saved.watts)}, {hours_text(offer.hours)}."
+// It's none if the applicant's account is gone or disabled.
+fn address_of(saved: Request) -> smtp.Address? {
+  applicant = try database.members().get(saved.owner())
+  if applicant.disabled { return none }
+  smtp.Address.parse_international(applicant.name)
+    else fail jobs.give_up(error.other("the applicant's address isn't valid"))
+}
+
+// Fails unless the relay takes it.
+fn deliver(mailer: Mailer, address: smtp.Address, letter: Letter) {
+  message = smtp.Mail {
+    sender: smtp.Mailbox { name: "", address: mailer.sender },
+    to: [smtp.Mailbox { name: "", address }],
+    subject: letter.subject,
+    text: letter.text,
   }
 
-  """
-    The cooperative can offer you {terms}
+  // The relay may be slow, so this looks again just before it takes the mail.
+  verdict = mail.try_send_smtp_if(mailer.relay, "", message, () => not is_too_late(letter))
 
-    It's held for you until {nepal.format("%F at %H:%M", offer.expires)}, Nepal time. To accept or decline it, open:
-    {link}
-
-    """
-}
-
-fn change_terms(replaces: Connection, saved: Request, offer: Offer) -> Text {
-  (line, lost) = (database.state().line(), replaces.lost_hours(offer.hours))
-  loss = if lost.is_empty() { "" } else { " If you accept, you'd lose {hours_text(lost)}." }
-  """
-    {watts_text(saved.watts)} at {line.name(saved.pole)}, {hours_text(offer.hours)}.
-
-    That would replace your {watts_text(replaces.watts)} at {line.name(replaces.pole)}, {hours_text(replaces.hours)}.{loss}
-    """
-}
-
-// This gives no terms, since the request may have been edited or closed before it's sent.
-fn withdrawal_letter(reason: Str, link: Href) -> Text {
-  """
-    The cooperative has withdrawn its offer, so that power is no longer held for you.
-
-    The operator's reason: {reason}
-
-    To see where your request stands, open:
-    {link}
-
-    """
-}
-
-fn disconnection_letter(reason: Str, link: Href) -> Text {
-  """
-    The cooperative has ended your connection, so the power that it offered in its place is no longer held for you.
-
-    The operator's reason: {reason}
-
-    To see the change that was closed, open:
-    {link}
-
-    """
+  // A relay words a full mailbox as it does a bad address, so no refusal is taken as final.
+  if verdict is :give_up(refusal, _) { fail copy refusal }
+  jobs.require_sent(verdict)
 }

@@ -249,18 +249,19 @@ test "each kind of mail that was saved during an outage is sent once after a res
 
 // Jobs in this form are on disk, and a build that's rolled back to has to read new ones.
 test "each kind of mail is saved as earlier builds saved it" {
-  (saved, news) = each(
-    (`{"request_id":"r1","is_disconnection":false}`, News { request_id: "r1" }),
+  (saved, topic) = each(
+    (`{"request_id":"r1","is_disconnection":false}`, Topic.offer),
     (
       `{"request_id":"r1","withdrawal_reason":"Low","is_disconnection":false}`,
-      News { request_id: "r1", withdrawal_reason: "Low" },
+      Topic.withdrawal("Low"),
     ),
     (
       `{"request_id":"r1","withdrawal_reason":"Low","is_disconnection":true}`,
-      News { request_id: "r1", withdrawal_reason: "Low", is_disconnection: true },
+      Topic.disconnection("Low"),
     ),
   )
-  expect json.encode(news) == saved and json.decode<News>(saved) == news
+  expect json.encode(News("r1", topic)) == saved
+  expect json.decode<News>(saved).request_id == "r1" and json.decode<News>(saved).topic() == topic
 }
 
 // ## Refusals

@@ -29,7 +29,7 @@ pub fn make_offer(
   }
 
   db.hold_power(edit tx, id, Request { ..saved, status: :offered(offer) }, deed, message)
-  offer_mail.add_offer(edit tx, id)
+  offer_mail.add(edit tx, id, :offer)
 }
 
 // Why `make_offer` would now refuse, if it would.

@@ -63,7 +63,7 @@ export mutation withdraw(
   _ = open_offer(saved, tx.now)
   seen.check_unchanged(case_of(db, user, id, saved))
   db.save_request(edit tx, id, Request { ..saved, status: :waiting }, :withdrew, reason)
-  offer_mail.add_withdrawal(edit tx, id, reason)
+  offer_mail.add(edit tx, id, :withdrawal(reason))
 }
 
 // The offer has counted as load since it was made, so there's no need to look for room.

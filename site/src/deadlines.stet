@@ -1,10 +1,9 @@
 // An offer's deadline is in Nepal's time on any device, as it is in the mail.
 import locale
-
-pub const nepal = "Asia/Kathmandu"
+import ../../share/nepal { nepal_zone }
 
 pub fn deadline_text(deadline: Moment) -> Text {
-  "{locale.date_time(deadline, zone: nepal)}, Nepal time"
+  "{locale.date_time(deadline, zone: nepal_zone)}, Nepal time"
 }
 
 pub view TimeLeft(deadline: Moment) {

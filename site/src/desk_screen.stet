@@ -5,6 +5,7 @@ import locale
 import extra/data_table { Column, DataTable }
 import widgets/tabs
 import ../../share/hours { hours_text }
+import ../../share/nepal { nepal_zone }
 import ../../share/status { Status }
 import ../../share/stretches { Footprint, Stretch, fitting_hours, path_to, shown_footprint }
 import ../../share/watts { watts_text }
@@ -13,7 +14,6 @@ import ../../src/applying { Application }
 import ../../src/requests { Listed }
 import ../../src/supply
 import ./change_parts { replaces_unless_accepted }
-import ./deadlines { nepal }
 import ./labels { Spans, status_label }
 import ./layout { Shell }
 
@@ -106,7 +106,7 @@ view RequestTable(tray: Tray, rows: List<Row>) {
         "hours" => <Spans text={row.hours}/>
         "watts" => "{watts_text(row.watts)}"
         "standing" => <span class="badge {row.tone.name}">{row.standing}</span>
-        "date" if tray is :offered => "{locale.moment_date(row.date, zone: nepal)}"
+        "date" if tray is :offered => "{locale.moment_date(row.date, zone: nepal_zone)}"
         "date" => "{locale.moment_date(row.date)}"
         else => "{@table.cell_text(row, field)}"
       }
