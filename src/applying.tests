@@ -247,6 +247,26 @@ test "a half-made application is still there after a reload" with test_tabs {
   })
 }
 
+// The page only knows this if the form's own handler gave `form` to the mutation.
+test "if a form's reply is lost and the page is reloaded, it says that the form was saved"
+    with test_tabs {
+  play(() => {
+    (screen, button) = each(
+      ("apply", "Send request"),
+      ("again", "Send request"),
+      ("change", "Save"),
+      ("new-terms", "Send request"),
+      ("record", "Record"),
+    )
+    tab = begin_application(screen)
+    tab.set_network(:lost_reply(1))
+    tab.click(button)
+    tab.reload()
+    wait(45s)
+    expect tab.has_text(css("body"), "The form that you sent before this page loaded was saved.")
+  })
+}
+
 test "on one device, each form starts from its own watts and keeps its own draft" with test_tabs {
   play(() => {
     operator = set_up_village()

@@ -10,6 +10,7 @@ import ./line_screen
 import ./my_requests_screen
 import ./overview_screen
 import ./people_screen
+import ./record_screen
 import ./request_screen
 import ./reset_screens
 import ./welcome { Welcome }

@@ -34,6 +34,12 @@ const examples: List<Example> = [
   Example { purpose: :other, title: "Water pump", watts: 750, hours: between(13, 15) },
 ]
 
+// Goes above the form. The children say what it's for.
+pub view FormHeading(title: Str, children: view()) {
+  <title>{title}</title>
+  <header><hgroup><h1>{title}</h1><p>children()</p></hgroup></header>
+}
+
 // `replaces` is the connection that this would change. The children are the form's buttons.
 pub view ApplicationFields(
   edit draft: Draft<Application>,

@@ -1,26 +1,20 @@
-// The screens on which someone fills in an application.
+// The screens on which a villager applies, asks for a change, or edits a request that's waiting.
 import drafts
 import editing { Draft }
 import router
-import widgets/dialog
-import widgets/toasts
 import ../../share/connection { Connection }
-import ../../share/hours { spans, unbroken }
-import ../../share/overloads { not_agreed }
 import ../../share/stretches { Stretch }
-import ../../src/account
 import ../../src/applying { Application }
-import ../../src/connections
 import ../../src/requests
 import ../../src/supply
-import ./application_fields { ApplicationFields }
+import ./application_fields { ApplicationFields, FormHeading }
 import ./labels { TermsAt }
 import ./layout { Shell }
 
 view ApplyScreen() at "/apply" in Shell {
   live line = await Server.supply.stretches()
 
-  <ApplyForm line={@line} start={none}/>
+  <ApplyPage line={@line} start={none}/>
 }
 
 // Starts from a request that has been closed.
@@ -28,81 +22,20 @@ view ApplyAgainScreen(id: Text) at "/requests/{id}/again" in Shell {
   live line = await Server.supply.stretches()
   live detail = await Server.requests.one(id)
 
-  <ApplyForm line={@line} start={@detail.listed.case.application}/>
+  <ApplyPage line={@line} start={@detail.listed.case.application}/>
 }
 
-// `start` is what the form is filled in with at first.
-view ApplyForm(line: [Stretch], start: Application?) {
-  var draft = Draft<Application>.blank().preset((edit new) => {
-    if start is some(application) { new.set(application) }
-  })
-
-  <title>"Apply for power"</title>
-  <header>
-    <hgroup>
-      <h1>"Apply for power"</h1>
-      <p>
-        "Ask for all the hours that you want. If some don't fit, the operator can offer you the rest."
-      </p>
-    </hgroup>
-  </header>
+view ApplyPage(line: [Stretch], start: Application?) {
+  <FormHeading title="Apply for power">
+    "Ask for all the hours that you want. If some don't fit, the operator can offer you the rest."
+  </FormHeading>
   if line.size == 1 {
     <p class="empty">
       "The operator hasn't entered any poles yet, so there's nowhere to apply for."
     </p>
-    return
+  } else {
+    <NewRequestForm line={line} start={start} replaces={none}/>
   }
-  <form
-    class="whole-width"
-    edits={edit @draft}
-    key={1}
-    on.submit={
-      id = await Server.applying.apply(form)
-      form.reset()
-      router.push("/requests/{id}")
-    }
-  >
-    <ApplicationFields draft={edit @draft} line={line}>
-      <button class="primary">"Send request"</button>
-    </ApplicationFields>
-    <drafts.Autosave name="application"/>
-  </form>
-}
-
-view EditRequestScreen(id: Text) at "/requests/{id}/change" in Shell {
-  live line = await Server.supply.stretches()
-  live detail = await Server.requests.one(id)
-  var draft = Draft.of(@detail.listed.case.application)
-
-  <title>"Change your request"</title>
-  <header>
-    <hgroup>
-      <h1>"Change your request"</h1><p>"It keeps its place among those that are waiting."</p>
-    </hgroup>
-  </header>
-  <form
-    class="whole-width"
-    edits={edit @draft}
-    key={id}
-    on.submit={
-      await Server.applying.change(id, form)
-      router.push("/requests/{id}")
-    }
-  >
-    <ApplicationFields draft={edit @draft} line={@line} replaces={@detail.listed.earlier?.terms}>
-      <button class="primary">"Save"</button>
-      <button
-        type="button"
-        on.click={
-          form.reset()
-          router.push("/requests/{id}")
-        }
-      >
-        "Cancel"
-      </button>
-    </ApplicationFields>
-    <drafts.Autosave name="application"/>
-  </form>
 }
 
 view AskForChangeScreen(id: Text) at "/requests/{id}/new-terms" in Shell {
@@ -110,13 +43,9 @@ view AskForChangeScreen(id: Text) at "/requests/{id}/new-terms" in Shell {
   live detail = await Server.requests.one(id)
   live case = @detail.listed.case
 
-  <title>"Ask for a change"</title>
-  <header>
-    <hgroup>
-      <h1>"Ask for a change"</h1>
-      <p>"A connection goes on as it is, unless its holder accepts an offer of other terms."</p>
-    </hgroup>
-  </header>
+  <FormHeading title="Ask for a change">
+    "A connection goes on as it is, unless its holder accepts an offer of other terms."
+  </FormHeading>
   if @detail.is_mine and @case.status is :connected(hours) {
     replaces = Connection {
       id,
@@ -136,7 +65,12 @@ view AskForChangeScreen(id: Text) at "/requests/{id}/new-terms" in Shell {
         </span>
       </p>
     }
-    <AskForChangeForm line={@line} replaces={replaces} asked={@case.application}/>
+    // The hours that are connected may be fewer than were once asked for.
+    <NewRequestForm
+      line={@line}
+      start={Application { ..@case.application, hours }}
+      replaces={replaces}
+    />
   } else {
     <p class="empty">
       if @detail.is_mine {
@@ -149,91 +83,75 @@ view AskForChangeScreen(id: Text) at "/requests/{id}/new-terms" in Shell {
   }
 }
 
-// It starts from the hours that are connected, which may be fewer than were `asked` for.
-view AskForChangeForm(line: [Stretch], replaces: Connection, asked: Application) {
-  var draft = Draft<Application>.blank()
-    .preset((edit new) => { new.set(Application { ..asked, hours: replaces.hours }) })
+// Applies for power, or asks for a change if there's a connection that it `replaces`. `start` is
+// what it's filled in with at first.
+view NewRequestForm(line: [Stretch], start: Application?, replaces: Connection?) {
+  var draft = Draft<Application>.blank().preset((edit new) => {
+    if start is some(application) { new.set(application) }
+  })
 
   <form
     class="whole-width"
     edits={edit @draft}
-    key={replaces.id}
+    key={replaces?.id else "1"}
     on.submit={
-      id = await Server.applying.ask_for_change(replaces.id, form)
+      check_fields(form)
+      id = match replaces {
+        some(connection) => await Server.applying.ask_for_change(connection.id, form)
+        none => await Server.applying.apply(form)
+      }
+
       form.reset()
       router.push("/requests/{id}")
     }
   >
-    <ApplicationFields draft={edit @draft} line={line} replaces={copy replaces}>
+    <ApplicationFields draft={edit @draft} line={line} replaces={replaces}>
       <button class="primary">"Send request"</button>
-      <button
-        type="button"
-        on.click={
-          form.reset()
-          router.push("/requests/{replaces.id}")
-        }
-      >
-        "Cancel"
-      </button>
+      if replaces is some(connection) { <CancelButton request_id={connection.id}/> }
     </ApplicationFields>
     <drafts.Autosave name="application"/>
   </form>
 }
 
-// The form stays open, since an operator who is starting out has a whole village to enter.
-view RecordScreen() at "/desk/record" in Shell {
-  live line = await Server.supply.stretches()
-  live is_operator = await Server.account.is_operator()
-  var draft = Draft<Application>.blank()
+// Passing `form` here checks its fields before a call is chosen. If it were only read in a branch,
+// a pole that has been removed would get "This is required." and not "Choose one of the options."
+fn check_fields(_application: Application) {}
 
-  <title>"Record a connection"</title>
-  <header>
-    <hgroup>
-      <h1>"Record a connection"</h1>
-      <p>"For a home or a machine that's already on the line. It counts as load at once."</p>
-    </hgroup>
-  </header>
-  if not @is_operator {
-    <p class="empty">"Only an operator can record a connection."</p>
-    return
-  }
+// This has a form of its own, since its draft has to follow what's saved.
+view EditRequestScreen(id: Text) at "/requests/{id}/change" in Shell {
+  live line = await Server.supply.stretches()
+  live detail = await Server.requests.one(id)
+  var draft = Draft.of(@detail.listed.case.application)
+
+  <FormHeading title="Change your request">
+    "It keeps its place among those that are waiting."
+  </FormHeading>
   <form
     class="whole-width"
     edits={edit @draft}
-    key={1}
+    key={id}
     on.submit={
-      var agreed = List<Int>()
-      loop {
-        _ = await Server.connections.record(form, agreed: agreed) catch refusal {
-          if refusal.code != not_agreed { fail refusal }
-          agreed = await Server.connections.overloaded_hours(form)
-          if await is_meant(agreed) { continue } else { return }
-        }
-
-        break
-      }
-
-      form.reset()
-      toasts.show("The connection has been recorded.", kind: :success)
+      await Server.applying.change(id, form)
+      router.push("/requests/{id}")
     }
   >
-    <ApplicationFields draft={edit @draft} line={@line}>
-      <button class="primary">"Record"</button>
-      <button type="button" on.click={router.push("/desk?tray=connected")}>
-        "Back to the desk"
-      </button>
+    <ApplicationFields draft={edit @draft} line={@line} replaces={@detail.listed.earlier?.terms}>
+      <button class="primary">"Save"</button>
+      <CancelButton request_id={id}/>
     </ApplicationFields>
     <drafts.Autosave name="application"/>
   </form>
 }
 
-// A connection that doesn't fit is recorded too, but it may be a slip, so this asks first.
-fn is_meant(overloaded: [Int]) -> Bool {
-  overloaded.is_empty()
-    or await dialog.confirm(
-      "This overloads the line: {spans(overloaded).map(span => unbroken(span)).join(", ")}.",
-      detail: "If it's really connected, record it, so that its power isn't offered to anyone else.",
-      accept: "Record it",
-      decline: "Go back",
-    )
+// Throws away the draft of the form that it's in, and goes back to the request.
+view CancelButton(request_id: Str) {
+  <button
+    type="button"
+    on.click={
+      form.reset()
+      router.push("/requests/{request_id}")
+    }
+  >
+    "Cancel"
+  </button>
 }
