@@ -1,10 +1,11 @@
 // The dialogs in which an operator enters the turbine's output and the poles.
+import calls { CallError }
 import editing { Draft }
 import widgets/dialog { Dialog }
-import ../../share/overloads { not_agreed }
 import ../../share/stretches { Stretch, turbine }
 import ../../share/watts { Output, watts_text }
 import ../../src/poles { Overload, Wiring }
+import ./agreeing
 import ./layout { Field }
 
 pub fn wiring_of(pole: Stretch) -> Wiring {
@@ -61,10 +62,9 @@ pub view EditPoleDialog(line: [Stretch], pole: Stretch, on.close) {
         var agreed = List<Overload>()
         loop {
           await Server.poles.change(pole.id, form, agreed: agreed) catch refusal {
-            if refusal.code != not_agreed { fail refusal }
-            wiring = @draft.value() else fail refusal
-            agreed = await Server.poles.overloads_after(pole.id, wiring)
-            if await is_move_meant(wiring.name, agreed) { continue } else { return }
+            agreed =
+              await ask_to_move(refusal, pole.id, @draft.value() else fail refusal) else return
+            continue
           }
 
           break
@@ -95,15 +95,18 @@ pub view EditPoleDialog(line: [Stretch], pole: Stretch, on.close) {
   </Dialog>
 }
 
-fn is_move_meant(name: Str, overloads: [Overload]) -> Bool {
-  overloads.is_empty()
-    or await dialog.confirm(
-      "Moving {name} overloads the line.",
+fn ask_to_move(refusal: CallError, id: Int, wiring: Wiring) -> List<Overload>? {
+  await agreeing.ask(
+    refusal,
+    () => await Server.poles.overloads_after(id, wiring),
+    overloads => await dialog.confirm(
+      "Moving {wiring.name} overloads the line.",
       detail: overloads.map(overload_text).join(" "),
       accept: "Move it",
       decline: "Go back",
       is_destructive: true,
-    )
+    ),
+  )
 }
 
 fn overload_text(overload: Overload) -> Text {

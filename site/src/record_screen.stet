@@ -1,15 +1,16 @@
 // Where an operator records a connection that was there before the app.
+import calls { CallError }
 import drafts
 import editing { Draft }
 import router
 import widgets/dialog
 import widgets/toasts
 import ../../share/hours { spans, unbroken }
-import ../../share/overloads { not_agreed }
 import ../../src/account
 import ../../src/applying { Application }
 import ../../src/connections
 import ../../src/supply
+import ./agreeing
 import ./application_fields { ApplicationFields, FormHeading }
 import ./layout { Shell }
 
@@ -34,9 +35,8 @@ view RecordScreen() at "/desk/record" in Shell {
       var agreed = List<Int>()
       loop {
         _ = await Server.connections.record(form, agreed: agreed) catch refusal {
-          if refusal.code != not_agreed { fail refusal }
-          agreed = await Server.connections.overloaded_hours(form)
-          if await is_meant(agreed) { continue } else { return }
+          agreed = await ask_to_record(refusal, @draft.value() else fail refusal) else return
+          continue
         }
 
         break
@@ -57,12 +57,15 @@ view RecordScreen() at "/desk/record" in Shell {
 }
 
 // A connection that doesn't fit is recorded too, but it may be a slip, so this asks first.
-fn is_meant(overloaded: [Int]) -> Bool {
-  overloaded.is_empty()
-    or await dialog.confirm(
-      "This overloads the line: {spans(overloaded).map(span => unbroken(span)).join(", ")}.",
+fn ask_to_record(refusal: CallError, application: Application) -> List<Int>? {
+  await agreeing.ask(
+    refusal,
+    () => await Server.connections.overloaded_hours(application),
+    hours => await dialog.confirm(
+      "This overloads the line: {spans(hours).map(span => unbroken(span)).join(", ")}.",
       detail: "If it's really connected, record it, so that its power isn't offered to anyone else.",
       accept: "Record it",
       decline: "Go back",
-    )
+    ),
+  )
 }
