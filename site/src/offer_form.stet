@@ -10,6 +10,7 @@ import ../../src/addresses
 import ../../src/offers
 import ../../src/requests { Listed }
 import ./change_parts { BothTerms }
+import ./days_and_message { DaysAndMessage }
 import ./hour_picker { HourPicker }
 import ./labels { HoursText }
 import ./offer_draft { OfferDraft }
@@ -83,31 +84,13 @@ pub view OfferForm(listed: Listed, path: [Stretch], replaces: Footprint) {
           <BothTerms listed={listed} label="To offer" hours={@chosen}/>
         }
         if @changes_nothing { <p class="alert warning">{same_terms_sentence}</p> }
-        <div class="terms">
-          <label>
-            "Open for"
-            <select
-              name="days"
-              value={@kept.value.days}
-              on.change={@kept.change(draft => { draft.days = value })}
-            >
-              for days in [1, 3, 7, 14, 30] {
-                <option value={days}>{days.with_noun("day", "days")}</option>
-              }
-            </select>
-          </label>
-          <div>
-            <label>
-              "Message (optional)"
-              <input
-                name="message"
-                autocomplete="off"
-                value={@kept.value.message}
-                on.input={@kept.change(draft => { draft.message = value })}
-              />
-            </label>
-          </div>
-        </div>
+        <DaysAndMessage
+          choices={[1, 3, 7, 14, 30]}
+          days={@kept.value.days}
+          message={@kept.value.message}
+          on.days={@kept.change(draft => { draft.days = value })}
+          on.message={@kept.change(draft => { draft.message = value })}
+        />
         <footer>
           if not @chosen.is_empty() {
             <output>"{watts_text(@watts)}, "<HoursText hours={@chosen}/></output>

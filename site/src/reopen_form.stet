@@ -4,6 +4,7 @@ import widgets/toasts
 import ../../src/reopening { Prospect }
 import ../../src/requests { Listed }
 import ./change_parts { BothTerms, RequestLink }
+import ./days_and_message { DaysAndMessage }
 import ./labels { StatusBadge, TermsAt }
 
 pub view ReopenCard(listed: Listed) {
@@ -39,17 +40,7 @@ view ReopenForm(listed: Listed, prospect: Prospect) {
       toasts.show("The offer has been reopened.", kind: :success)
     }
   >
-    <div class="choices">
-      <label>
-        "Open for"
-        <select name="days" value="7">
-          for days in 1..=30 {
-            <option value={days}>{days.with_noun("day", "days")}</option>
-          }
-        </select>
-      </label>
-      <div><label>"Message (optional)" <input name="message" autocomplete="off"/></label></div>
-    </div>
+    <DaysAndMessage choices={List.filled_by(30, i => i + 1)}/>
     <footer>
       <button class="primary" disabled={prospect.obstacle is not none}>"Reopen offer"</button>
     </footer>

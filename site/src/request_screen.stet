@@ -26,7 +26,8 @@ view RequestScreen(id: Text) at "/requests/{id}" in Shell {
   <RequestPage detail={@detail} line={@line} is_operator={@is_operator}/>
 }
 
-// The same, at an address that keeps an operator in the Desk.
+// The same, at an address that keeps an operator in the Desk. A view has only one address, and only
+// a view with an address can await a query, so all that the two can share is in RequestPage.
 view DeskRequestScreen(id: Text) at "/desk/requests/{id}" in Shell {
   live detail = await Server.requests.one(id)
   live line = await Server.supply.stretches()
