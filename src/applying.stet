@@ -1,6 +1,6 @@
 // How a villager applies for power or for a change to their connection, and edits or cancels a
 // request that's still waiting.
-import calls { Edit, Seen }
+import calls { Edit }
 import server/backend { Tx, User }
 import server/private_rows { Private }
 import ../share/connection { Connection, same_terms_sentence }

@@ -7,7 +7,6 @@ import ../share/overloads { not_agreed }
 import ./access
 import ./applying { Application }
 import ./entries
-import ./loads
 import ./offer_mail
 import ./offers { Reason }
 import ./poles

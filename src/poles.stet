@@ -6,7 +6,6 @@ import ../share/overloads { not_agreed }
 import ../share/watts { Output, Watts }
 import ./account
 import ./line { Line, Pole }
-import ./loads
 import ./move_overloads
 import ./open_offers
 import ./refusals

@@ -4,13 +4,10 @@ import server/backend { Staff, Tx, User }
 import ../share/status { Offer }
 import ./access
 import ./entries
-import ./loads
 import ./offering
 import ./offers { Days, Message }
-import ./replacing
 import ./request { Request }
 import ./requests { Case, Listed, case_of, listed }
-import ./room
 import ./state { State, database }
 
 // All that the decision depends on. The case alone would look the same if other hours had since

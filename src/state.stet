@@ -10,7 +10,6 @@ import ../share/status { Ending, Offer }
 import ../share/watts { Output }
 import ./entries
 import ./line { Line, Pole }
-import ./loads
 import ./open_offers
 import ./quotas
 import ./replacing

@@ -62,8 +62,8 @@ pub view EditPoleDialog(line: [Stretch], pole: Stretch, on.close) {
         var agreed = List<Overload>()
         loop {
           await Server.poles.change(pole.id, form, agreed: agreed) catch refusal {
-            agreed =
-              await ask_to_move(refusal, pole.id, @draft.value() else fail refusal) else return
+            wiring = @draft.value() else fail refusal
+            agreed = await ask_to_move(refusal, pole.id, wiring) else return
             continue
           }
 

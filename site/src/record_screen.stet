@@ -35,7 +35,8 @@ view RecordScreen() at "/desk/record" in Shell {
       var agreed = List<Int>()
       loop {
         _ = await Server.connections.record(form, agreed: agreed) catch refusal {
-          agreed = await ask_to_record(refusal, @draft.value() else fail refusal) else return
+          application = @draft.value() else fail refusal
+          agreed = await ask_to_record(refusal, application) else return
           continue
         }
 
