@@ -64,4 +64,4 @@
 - A closed request that was never connected is listed with the hours that it asked for. A closed connection's own screen says what was asked for too.
 - A span of hours, such as "6 pm–8 pm", is never broken across lines.
 - A verdict names each wire, or the turbine, that blocks any hour, with its hours. A chart draws an hour that only other stretches block as "Blocked elsewhere".
-- A half-made application stays on its device until it's sent. So do a half-made offer's hours, days and message, for that request alone, until the offer is sent or the request is turned down. A kept hour that no longer fits, or is no longer asked for, stays ticked and is pointed out, but can't be offered.
+- A half-made application stays on its device until it's sent or its writer signs out. So do a half-made offer's hours, days and message, for that request alone, and turning the request down erases those too. A kept hour that no longer fits, or is no longer asked for, stays ticked and is pointed out, but can't be offered.

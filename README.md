@@ -36,13 +36,13 @@ Stet's prover has shown that the following holds, whatever anyone sends to the s
 
 **An open offer keeps its room.** It goes on fitting whatever is done to the line and whatever is recorded, so it still fits when it's accepted. Offers can be accepted, declined or left to expire in any order, and no overload starts or worsens. That can only happen when an operator edits the line or the output, or records a connection that's already there. A recorded connection overloads only the hours that were sent with it as agreed.
 
-**The checks on the line are exact.** The check for room refuses an offer only if it doesn't fit, and refuses an edit or a recording only if an open offer would no longer fit. The code that picks the fitting hours for the page picks just those in which the server has room. The checks before a recording or a pole's move find just the overloads that it would cause.
+**The checks on the line are exact.** The check for room refuses an offer only if it doesn't fit, and refuses an edit or a recording only if an open offer would no longer fit. The code that picks the fitting hours for the page picks just those in which the server has room. The checks before a recording or a pole's move find just the overloads that it would start or worsen.
 
 **An offer is what the operator sent.** Only an operator makes one, of hours that were asked for, and never to a disabled account. It has just the hours and the days that they sent, and those never change. It ends only if its applicant answers, its deadline passes, or an operator withdraws it or disconnects the connection that it would change. Only the applicant accepts it, on its terms and in time.
 
 **A reopened offer is the same offer.** Only an operator reopens one, and only if it has expired. It has the pole, watts and hours of the request's last offer, and it's refused if the operator's screen showed others. The search for the applicant's later requests finds just those that came after it and aren't closed.
 
-**Nobody loses their power by asking for a change.** A connection keeps its terms and its holder, unless an operator disconnects it or its holder accepts a change in time. They then have just what was offered, and the old and the new are never both connected. A connection has at most one open change, which is its holder's, and disconnecting closes that. Only an operator gives a recorded connection its first holder.
+**Nobody loses their power by asking for a change.** A connection keeps its terms and its holder, unless an operator disconnects it or its holder accepts a change in time. They then have just what was offered, and the old and the new are never both connected. A connection has at most one open change, which is its holder's, and disconnecting closes that. Only an operator gives a live, recorded connection its first holder, whose account can't be disabled at the time.
 
 **Each person does only their own part.** Only an operator edits the line, turns a request down, records or disconnects a connection, or sets someone else's name. Nobody applies on another's account, or goes over a day's limit on requests. Only the applicant edits a request, while it's waiting and its history isn't full. Its date never changes, and each step adds just one entry to its history, which says what was done, when and by whom. No entry is changed or removed.
 
@@ -54,7 +54,7 @@ Stet's prover has shown that the following holds, whatever anyone sends to the s
 - Apart from an offer's hours and days, they don't show that the server saves what it was sent, such as a request's watts, a wire's limit or a reason.
 - They don't cover what a mail says, whom it goes to, or when.
 - They don't cover what the screens send or draw, or which figures they pass to the proved code. So they don't show that the hours sent as agreed are the ones that the operator agreed to. Nor do they cover working out the line after a move, or that it's only saved once its overloads are agreed to.
-- They show that a change is refused if it's found to have the present terms, but don't cover comparing the terms. They show that a request's limits are kept, but not that those are 20 and 30, that every request is counted, or where a day ends.
+- They show that a change is refused if it's found to have the present terms, but don't cover comparing the terms. They show that the limits on a day's requests and on editing are kept, but not that those are 20 and 30, that every request is counted, or where a day ends.
 - The privacy proofs cover a villager's list, and looking up, editing, canceling, accepting, declining and asking to change a request. A new call isn't covered. They say which requests are in the list and not what's shown of each, and nothing of how long a reply takes.
 - Two rules are checked on every offer, which saves nothing if one fails: that its hours were asked for, and that a change's connection is still its applicant's.
 - They're about what this build saves. When it first starts on another build's data, it checks that the line is joined up, that requests are on it, that open offers fit and that open changes match their connections, and it won't start otherwise. It's proved that those four checks miss nothing. The other rules aren't checked on that data.
